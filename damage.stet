@@ -1,0 +1,17 @@
+// What can be wrong with the bytes of a tree or an overlay.
+
+// `at` is the offset of the byte where the problem was found.
+pub data Damage { problem: Problem, at: Int }
+
+pub table Problem | message: Str {
+  not_a_tree      | "it isn't a flattened devicetree"
+  unknown_version | "it can't be read as version 17"
+  truncated       | "it's cut short"
+  bad_layout      | "a block is misaligned, out of bounds or on top of another"
+  bad_token       | "a token is unknown, incomplete or out of place"
+  bad_name        | "a name is missing or has a character that isn't allowed"
+}
+
+Damage is Shown {
+  fn text(self) -> Text { "{@problem.message} (at byte {@at})" }
+}
