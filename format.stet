@@ -38,6 +38,9 @@ pub const finish_tag: u32 = 9
 // A property's tag, size and name offset come before its value.
 pub const property_header_size = 12
 
+// This child of the root has a property for each label, whose value is the path of its node.
+pub const symbols_name = "__symbols__"
+
 pub data Block { start: u32, size: u32 }
 
 pub fn Block.end(self) -> Size { Int(@start) + @size }
@@ -59,6 +62,12 @@ pub fn padded(size: Int) -> Int {
   claim size <= result < size + 4
 
   (size + 3) / 4 * 4
+}
+
+// Returns a value without its zero byte, if it's a single string.
+pub fn string_in(value: [u8]) -> [u8]? {
+  end = try value.find(0)
+  if end == value.size - 1 { value[..end] } else { none }
 }
 
 // Returns the token at an offset, or the first after it that isn't `nothing`. It's none if the

@@ -83,6 +83,8 @@ fn number_nodes(edit node: Node, path: Str, taken: Set<u32>, edit labels: Labels
 
   for edit child in node.children {
     child_path = "{path}/{child.name}"
+
+    // allow(may-not-terminate): each call is for a child, and the sources are our own.
     number_nodes(edit child, child_path, taken, edit labels)
   }
 }
@@ -118,6 +120,8 @@ fn resolve(
 
   for edit child in node.children {
     child_path = "{path}/{child.name}"
+
+    // allow(may-not-terminate): each call is for a child, and the sources are our own.
     if resolve(edit child, child_path, numbers, edit outside) is some(part) {
       local.children.push(part)
     }

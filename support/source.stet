@@ -63,6 +63,7 @@ fn parse_body(edit input: Scanner, take node: Node) -> Node {
 
     if name.is_empty() { fail input.error("expected a name") }
     if input.skip_to_token() == '{' {
+      // allow(may-not-terminate): each call reads a brace, and the sources are our own.
       node.children.push(parse_body(edit input, Node { name, labels }))
     } else {
       value = if input.eat_token("=") { parse_value(edit input) } else { [] }
