@@ -10,6 +10,7 @@ pub table Problem | message: Str {
   bad_layout      | "a block is misaligned, out of bounds or on top of another"
   bad_token       | "a token is unknown, incomplete or out of place"
   bad_name        | "a name is missing or has a character that isn't allowed"
+  duplicate_name  | "two children or two properties of a node have the same name"
 }
 
 Damage is Shown {

@@ -1,0 +1,36 @@
+// The base and the overlays that one call reads, and how the scratch space points into them.
+
+import ./damage { Damage, Problem }
+import ./refusal { Refusal }
+import ./tree { Tree }
+
+pub data Inputs { base: Tree, overlays: [[u8]] }
+
+// The base is 0, and the overlays count from 1.
+pub type Input = distinct u32
+
+pub const base_input = Input(0)
+
+pub fn overlay_at(position: Size) -> Input { Input(u32(position + 1)) }
+
+pub fn Input.position(self) -> Size { Int(self) - 1 }
+
+pub fn Input.damaged(self, problem: Problem, at: Int) -> Refusal {
+  damage = Damage { problem, at }
+  if self == base_input { :damaged_base(damage) } else { :damaged_overlay(@position(), damage) }
+}
+
+// Some bytes of an input, such as a name or a value.
+pub data Span { input: Input, at: u32, size: u32 }
+
+pub fn Span.damaged(self, problem: Problem) -> Refusal { @input.damaged(problem, @at) }
+
+pub fn Span.within(self, bytes: [u8]) -> [u8] {
+  from bytes
+
+  bytes[@at..Int(@at) + @size]
+}
+
+pub fn Inputs.bytes(self, span: Span) -> [u8] {
+  span.within(if span.input == base_input { @base.bytes } else { @overlays[span.input.position()] })
+}

@@ -1,0 +1,109 @@
+// The caller's scratch space, in which the finished tree is planned before any byte is changed.
+//
+// It's an arena of slots that are handed out in order and never freed. The slots double as the
+// buckets of a chained hash table, so that the caller has only one array to provide.
+//
+// An id is a slot's index. Slot 0 is the header, so an id of 0 stands for none. Optional ids would
+// nearly double the size of a slot.
+
+import ./inputs { Span }
+import ./refusal { Refusal }
+
+pub type Slot { first_in_bucket: u32, next_in_bucket: u32, item: Item }
+
+pub fn Slot.new() -> Slot { Slot { first_in_bucket: 0, next_in_bucket: 0, item: :free } }
+
+internal type Item = free | header(Header) | node(Node) | property(Property)
+
+internal type NodeId = distinct u32
+internal type PropertyId = distinct u32
+
+internal const no_node = NodeId(0)
+internal const no_property = PropertyId(0)
+
+internal data Header { used: u32, bucket_count: u32 }
+
+// A node of the planned tree, which starts as the base's, or of an overlay's own tree.
+internal data Node {
+  name: Span,
+  parent: NodeId,
+  first_child: NodeId = no_node,
+  last_child: NodeId = no_node,
+  next_sibling: NodeId = no_node,
+  first_property: PropertyId = no_property,
+  last_property: PropertyId = no_property,
+  // Where its stored properties end in its input. It's 0 until they've been listed.
+  properties_end: u32 = 0,
+  // Where its end_node token is in its input.
+  end: u32 = 0,
+}
+
+internal data Property { owner: NodeId, name: Span, value: Span, next: PropertyId = no_property }
+
+// Forgets whatever the slots held. Only as many are cleared as will serve as buckets, so a generous
+// scratch space costs no time.
+internal fn start(edit slots: [Slot], expected_keys: Size) fails Refusal {
+  if slots.is_empty() { fail :out_of_scratch }
+  bucket_count = (expected_keys + 1).clamp(1, capacity(slots))
+  for edit slot in slots[..bucket_count] { slot.first_in_bucket = 0 }
+  slots[0].item = :header(Header { used: 1, bucket_count: u32(bucket_count) })
+}
+
+fn capacity(slots: [Slot]) -> Size { min(slots.size, u32.max_value()) }
+
+internal inline fn add(edit slots: [Slot], item: Item) -> u32 fails Refusal {
+  id = header(slots).used
+  if id == capacity(slots) { fail :out_of_scratch }
+  header(edit slots).used += 1
+  slots[id].item = item
+  id
+}
+
+// Adds an item that `find` can look up by the same hash.
+internal inline fn add_keyed(edit slots: [Slot], hash: u64, item: Item) -> u32 fails Refusal {
+  id = add(edit slots, item)
+  bucket = bucket_of(slots, hash)
+  slots[id].next_in_bucket = slots[bucket].first_in_bucket
+  slots[bucket].first_in_bucket = id
+  id
+}
+
+internal inline fn find(slots: [Slot], hash: u64, matches: fn(Item) -> Bool) -> u32? {
+  var id = slots[bucket_of(slots, hash)].first_in_bucket
+  while id != 0 {
+    if matches(slots[id].item) { return id }
+    id = slots[id].next_in_bucket
+  }
+
+  none
+}
+
+fn bucket_of(slots: [Slot], hash: u64) -> Int { Int(hash.mul_high(header(slots).bucket_count)) }
+
+// A bucket is chosen by the top bits of a hash, which are the ones that a multiplication mixes
+// best.
+fn mix(hash: u64, word: u64) -> u64 { (hash.rotate_left(23) ^ word) *% 0x9e37_79b9_7f4a_7c15 }
+
+internal fn hash_name(owner: u32, name: [u8]) -> u64 {
+  var hash = mix(0, owner), at = 0
+  while at + 8 < name.size {
+    hash = mix(hash, name.load_le64(at))
+    at += 8
+  }
+
+  mix(hash, name[at..].load_le64_padded())
+}
+
+internal fn header(slots: [Slot]) -> edit Header {
+  if edit slots[0].item is :header(found) { found } else { wrong_kind() }
+}
+
+internal fn node(slots: [Slot], id: NodeId) -> edit Node {
+  if edit slots[u32(id)].item is :node(found) { found } else { wrong_kind() }
+}
+
+internal fn property(slots: [Slot], id: PropertyId) -> edit Property {
+  if edit slots[u32(id)].item is :property(found) { found } else { wrong_kind() }
+}
+
+fn wrong_kind() -> never { panic("an id is only made for a slot of its own kind") }
