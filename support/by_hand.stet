@@ -32,3 +32,34 @@ pub fn with_word(bytes: [u8], at: Size, word: u32) -> List<u8> {
   changed.store_be32(at, word)
   changed
 }
+
+pub type BlockName = reservations | structure | names
+
+// Lays a packed tree out again, with its blocks in this order and at least `gap` bytes before each.
+// The reservations are replaced by one for 0x2000 bytes at 0x1000.
+pub fn rearranged(tree: [u8], order: [BlockName], gap: Size) -> List<u8> {
+  var bytes = copy tree[..40]
+  for name in order {
+    (start_at, alignment, block) = match name {
+      :reservations => (16, 8, words([0, 0x1000, 0, 0x2000, 0, 0, 0, 0]))
+      :structure => (8, 4, copy tree[tree.load_be32(8)..tree.load_be32(12)])
+      :names => (12, 1, copy tree[tree.load_be32(12)..])
+    }
+
+    bytes.grow_to((bytes.size + gap).round_up(alignment), 0xee)
+    bytes.store_be32(start_at, u32(bytes.size))
+    bytes.extend(block)
+  }
+
+  bytes.store_be32(4, u32(bytes.size))
+  bytes
+}
+
+pub const every_order: [[BlockName; 3]; 6] = [
+  [:reservations, :structure, :names],
+  [:reservations, :names, :structure],
+  [:structure, :reservations, :names],
+  [:structure, :names, :reservations],
+  [:names, :reservations, :structure],
+  [:names, :structure, :reservations],
+]
