@@ -3,7 +3,9 @@
 import ./format { Token }
 import ./inputs { Input, Inputs, Span, base_input }
 import ./refusal { Refusal }
-import ./scratch { Node, NodeId, Property, PropertyId, Slot, no_node, no_property, node, property }
+import ./scratch {
+  Name, NameId, Node, NodeId, Property, PropertyId, Slot, no_node, no_property, node, property,
+}
 import ./tree { Tree }
 
 // Adds every node of an input, and returns its root. Most of the base's properties are never looked
@@ -129,4 +131,27 @@ internal fn next_below(slots: [Slot], top: NodeId, id: NodeId) -> NodeId {
   }
 
   no_node
+}
+
+// Returns the planned node's property of this name, which is added if there's none.
+internal fn find_or_add_property(
+  edit slots: [Slot],
+  inputs: Inputs,
+  owner: NodeId,
+  name: Span,
+) -> PropertyId fails Refusal {
+  list_base_properties(edit slots, inputs, owner)
+  text = inputs.bytes(name)
+  if find_property(slots, inputs, owner, text) is some(found) { return found }
+  new_name = find_name(slots, inputs, text) else {
+    NameId(scratch.add_keyed(edit slots, scratch.hash_name(0, text), :name(Name { text: name })))
+  }
+
+  add_property(edit slots, inputs, Property { owner, name, new_name })
+}
+
+internal fn find_name(slots: [Slot], inputs: Inputs, text: [u8]) -> NameId? {
+  NameId(try scratch.find(slots, scratch.hash_name(0, text), item => {
+    item is :name(found) and inputs.bytes(found.text) == text
+  }))
 }

@@ -13,13 +13,21 @@ pub type Slot { first_in_bucket: u32, next_in_bucket: u32, item: Item }
 
 pub fn Slot.new() -> Slot { Slot { first_in_bucket: 0, next_in_bucket: 0, item: :free } }
 
-internal type Item = free | header(Header) | node(Node) | property(Property)
+internal type Item =
+  | free
+  | header(Header)
+  | node(Node)
+  | property(Property)
+  | name(Name)
+  | splice(Splice)
 
 internal type NodeId = distinct u32
 internal type PropertyId = distinct u32
+internal type NameId = distinct u32
 
 internal const no_node = NodeId(0)
 internal const no_property = PropertyId(0)
+internal const no_name = NameId(0)
 
 internal data Header { used: u32, bucket_count: u32 }
 
@@ -38,7 +46,28 @@ internal data Node {
   end: u32 = 0,
 }
 
-internal data Property { owner: NodeId, name: Span, value: Span, next: PropertyId = no_property }
+internal data Property {
+  owner: NodeId,
+  name: Span,
+  // The value as it's stored in an input. It's empty for a property that's being added.
+  value: Span = Span { input: inputs.base_input, at: 0, size: 0 },
+  next: PropertyId = no_property,
+  // Only a property that's being added has this.
+  new_name: NameId = no_name,
+  change: Change = :kept,
+}
+
+// What a planned property's value will be.
+internal type Change = kept | copy_of(PropertyId)
+
+// A name that added properties use, and its offset among the finished tree's names.
+internal data Name { text: Span, offset: Size? = none }
+
+// Says that `removed` bytes at `at` in the packed base give way to a piece of `size` bytes, which
+// will be at `to` in the finished tree.
+internal data Splice { at: Size, removed: Size, to: Size, size: Size, piece: Piece }
+
+internal type Piece = begin_node(NodeId) | end_node | property(PropertyId)
 
 // Forgets whatever the slots held. Only as many are cleared as will serve as buckets, so a generous
 // scratch space costs no time.
@@ -84,14 +113,27 @@ fn bucket_of(slots: [Slot], hash: u64) -> Int { Int(hash.mul_high(header(slots).
 // best.
 fn mix(hash: u64, word: u64) -> u64 { (hash.rotate_left(23) ^ word) *% 0x9e37_79b9_7f4a_7c15 }
 
-internal fn hash_name(owner: u32, name: [u8]) -> u64 {
+internal fn hash_name(owner: u32, text: [u8]) -> u64 {
   var hash = mix(0, owner), at = 0
-  while at + 8 < name.size {
-    hash = mix(hash, name.load_le64(at))
+  while at + 8 < text.size {
+    hash = mix(hash, text.load_le64(at))
     at += 8
   }
 
-  mix(hash, name[at..].load_le64_padded())
+  mix(hash, text[at..].load_le64_padded())
+}
+
+internal fn each_name(slots: [Slot], visit: fn(Name)) {
+  for slot in slots[..header(slots).used] {
+    if slot.item is :name(found) { visit(found) }
+  }
+}
+
+internal fn edit_names(edit slots: [Slot], change: fn(edit Name)) {
+  used = header(slots).used
+  for edit slot in slots[..used] {
+    if edit slot.item is :name(found) { change(edit found) }
+  }
 }
 
 internal fn header(slots: [Slot]) -> edit Header {
@@ -104,6 +146,14 @@ internal fn node(slots: [Slot], id: NodeId) -> edit Node {
 
 internal fn property(slots: [Slot], id: PropertyId) -> edit Property {
   if edit slots[u32(id)].item is :property(found) { found } else { wrong_kind() }
+}
+
+internal fn name(slots: [Slot], id: NameId) -> edit Name {
+  if edit slots[u32(id)].item is :name(found) { found } else { wrong_kind() }
+}
+
+internal fn splice(slots: [Slot], index: Int) -> edit Splice {
+  if edit slots[index].item is :splice(found) { found } else { wrong_kind() }
 }
 
 fn wrong_kind() -> never { panic("an id is only made for a slot of its own kind") }

@@ -1,0 +1,102 @@
+// Carries out a list of splices in the buffer. This is the only code that changes it, and nothing
+// here can fail.
+
+import ./format
+import ./inputs { Span }
+import ./pack
+import ./scratch { Property, Slot, no_name, node, property, splice }
+import ./splices { Splices }
+
+internal fn run(edit buffer: [u8], overlays: [[u8]], slots: [Slot], plan: Splices) {
+  claim buffer.size == old buffer.size
+
+  pack.move_blocks(edit buffer, plan.before)
+  shift_kept_bytes(edit buffer, slots, plan)
+  for index in plan.first..plan.end { write_piece(edit buffer, overlays, slots, plan, index) }
+
+  scratch.each_name(slots, name => {
+    if name.offset is some(offset) and offset >= plan.before.names.size {
+      at = plan.after.names.start + offset
+      buffer[at..at + name.text.size].copy_from(bytes_of(overlays, name.text))
+      buffer[at + name.text.size] = 0
+    }
+  })
+
+  pack.write_header(edit buffer, plan.after)
+}
+
+// Moves each run of bytes between two splices straight to its place, so no byte moves twice, and no
+// room is needed beyond the finished size. Runs that move down go first to last, and runs that move
+// up go last to first, so that none lands on one that has yet to move.
+fn shift_kept_bytes(edit buffer: [u8], slots: [Slot], plan: Splices) {
+  for index in plan.first..plan.end {
+    kept = run_after(slots, plan, index)
+    if kept.to < kept.at { buffer.copy_items(kept.at, kept.to, kept.size) }
+  }
+
+  for index in reverse plan.first..plan.end {
+    kept = run_after(slots, plan, index)
+    if kept.to > kept.at { buffer.copy_items(kept.at, kept.to, kept.size) }
+  }
+}
+
+data Run { at: Size, to: Size, size: Size }
+
+// The last run includes the base's names, which follow its structure.
+fn run_after(slots: [Slot], plan: Splices, index: Int) -> Run {
+  before = splice(slots, index)
+  end = if index + 1 < plan.end {
+    splice(slots, index + 1).at
+  } else {
+    pack.packed(plan.before).size
+  }
+
+  at = before.at + before.removed
+  Run { at, to: before.to + before.size, size: end - at }
+}
+
+fn write_piece(edit buffer: [u8], overlays: [[u8]], slots: [Slot], plan: Splices, index: Int) {
+  next = splice(slots, index)
+
+  // Any padding is in the last word.
+  buffer.store_be32(next.to + next.size - 4, 0)
+  match next.piece {
+    :begin_node(id) => {
+      name = bytes_of(overlays, node(slots, id).name)
+      buffer.store_be32(next.to, format.begin_node_tag)
+      buffer[next.to + 4..next.to + 4 + name.size].copy_from(name)
+    }
+    :end_node => buffer.store_be32(next.to, format.end_node_tag)
+    :property(id) =>
+      write_property(edit buffer, overlays, slots, plan, property(slots, id), next.to)
+  }
+}
+
+fn write_property(
+  edit buffer: [u8],
+  overlays: [[u8]],
+  slots: [Slot],
+  plan: Splices,
+  planned: Property,
+  to: Size,
+) {
+  name_offset = if planned.new_name == no_name {
+    Int(planned.name.at - plan.before.names.start)
+  } else {
+    scratch.name(slots, planned.new_name).offset else panic("every name has been placed")
+  }
+
+  size = splices.value_size(slots, planned)
+  buffer.store_be32(to, format.property_tag)
+  buffer.store_be32(to + 4, u32(size))
+  buffer.store_be32(to + 8, u32(name_offset))
+
+  at = to + format.property_header_size
+  match planned.change {
+    :kept => panic("a property that's kept has no splice")
+    :copy_of(given) =>
+      buffer[at..at + size].copy_from(bytes_of(overlays, property(slots, given).value))
+  }
+}
+
+fn bytes_of(overlays: [[u8]], span: Span) -> [u8] { span.within(overlays[span.input.position()]) }

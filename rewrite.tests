@@ -1,0 +1,70 @@
+import ./index
+import ./inputs { Inputs, base_input }
+import ./support/dtc
+import ./tree
+
+// Plans by hand that each node of `changes` is added or changed at the same path of the base, and
+// returns the tree that results in a buffer of this size.
+fn rewritten(base: Str, changes: Str, room: Size) -> List<u8> {
+  original = dtc.base(base)
+  overlay = dtc.base(changes)
+  overlays = [overlay[..]]
+  given = Inputs { base: tree.open(original), overlays }
+  var slots = [Slot(); 100]
+  scratch.start(edit slots, 50)
+  root = index.add_input(edit slots, given, base_input, given.base)
+  top = index.add_input(edit slots, given, inputs.overlay_at(0), tree.open(overlay))
+  plan_changes(edit slots, given, top, root)
+  plan = splices.list(edit slots, given, root, room)
+
+  var buffer = copy original
+  buffer.grow_to(room, 0xee)
+  run(edit buffer, overlays, slots, plan)
+  copy buffer[..plan.after.size]
+}
+
+fn plan_changes(edit slots: [Slot], given: Inputs, source: scratch.NodeId, target: scratch.NodeId) {
+  var id = node(slots, source).first_property, child = node(slots, source).first_child
+  while id != scratch.no_property {
+    planned = index.find_or_add_property(edit slots, given, target, property(slots, id).name)
+    property(edit slots, planned).change = :copy_of(id)
+    id = property(slots, id).next
+  }
+
+  while child != scratch.no_node {
+    name = node(slots, child).name
+    below = index.find_child(slots, given, target, given.bytes(name))
+      else index.add_child(edit slots, given, target, name)
+    plan_changes(edit slots, given, child, below)
+    child = node(slots, child).next_sibling
+  }
+}
+
+test "added properties and nodes follow the old ones, and names are shared" {
+  expected = dtc.base(`
+    / {
+      p = <1>; q;
+      a { p = "x"; b { q = [01]; }; seat { c { }; d { r = <2>; }; }; };
+      e { };
+      f { };
+    };
+    `)
+
+  base = `/ { p = <1>; q; a { b { }; }; e { }; };`
+  changes = `/ { a { p = "x"; seat { c { }; d { r = <2>; }; }; b { q = [01]; }; }; f { }; };`
+  expect rewritten(base, changes, expected.size) == expected
+  expect rewritten(base, changes, expected.size - 1) fails :no_room(needed)
+    and needed == expected.size
+}
+
+fn with_sizes(sizes: [Int], byte: Str) -> Text {
+  nodes = List.filled_by(sizes.size, i => "n{i} \{ p = [{byte.repeat(sizes[i])}]; q = <{i}>; };")
+  "/ \{ {nodes.join(" ")} };"
+}
+
+test "values grow and shrink in any mix, in a buffer with no room to spare" {
+  base = with_sizes([40, 40, 40], "11")
+  changed = with_sizes([each(0, 37, 41, 120), each(0, 40, 90), each(1, 39, 120)], "22")
+  expected = dtc.base(changed)
+  expect rewritten(base, changed, max(expected.size, dtc.base(base).size)) == expected
+}

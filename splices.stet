@@ -1,0 +1,140 @@
+// Turns a planned tree into a list of splices in the base's bytes, and works out its exact size.
+
+import ./format { Block, Layout }
+import ./index
+import ./inputs { Inputs, base_input }
+import ./pack
+import ./refusal { Refusal }
+import ./scratch {
+  NodeId, Piece, Property, Slot, Splice, no_name, no_node, no_property, node, property,
+}
+
+// The splices are in the slots from `first` up to `end`, in the order of their offsets.
+internal data Splices { first: Size, end: Size, before: Layout, after: Layout }
+
+// `shift` is how far packing moves the base's structure, and `growth` is what the splices so far
+// add.
+data Progress { shift: Int, growth: Int = 0 }
+
+internal fn list(edit slots: [Slot], inputs: Inputs, root: NodeId, room: Size) -> Splices
+    fails Refusal {
+  claim if succeeds { result.after.size <= room }
+
+  before = inputs.base.layout
+  packed = pack.packed(before)
+  first = scratch.header(slots).used
+  var progress = Progress { shift: Int(packed.structure.start) - before.structure.start }
+  splice_nodes(edit slots, root, edit progress)
+  names_size = place_names(edit slots, inputs)
+
+  // The header has only 32 bits for the size.
+  needed = packed.names.start + progress.growth + names_size
+  if needed > min(room, u32.max_value()) { fail :no_room(needed) }
+
+  structure = Block { ..packed.structure, size: u32(packed.structure.size + progress.growth) }
+  names = Block { start: u32(structure.end()), size: u32(names_size) }
+  after = Layout { ..packed, size: u32(needed), structure, names }
+  Splices { first, end: scratch.header(slots).used, before, after }
+}
+
+// Visits the nodes in the order of their tokens. Added ones go just before the end of the nearest
+// node above them that's in the base.
+fn splice_nodes(edit slots: [Slot], root: NodeId, edit progress: Progress) fails Refusal {
+  var id = root, added_at = 0
+  loop {
+    if is_added(slots, id) {
+      parent = node(slots, id).parent
+      if not is_added(slots, parent) { added_at = node(slots, parent).end }
+      size = 4 + format.padded(Int(node(slots, id).name.size) + 1)
+      add(edit slots, edit progress, added_at, 0, size, :begin_node(id))
+      splice_properties(edit slots, id, added_at, edit progress)
+    } else {
+      splice_properties(edit slots, id, node(slots, id).properties_end, edit progress)
+    }
+
+    var next = node(slots, id).first_child
+    while next == no_node {
+      if id == root { return }
+      if is_added(slots, id) { add(edit slots, edit progress, added_at, 0, 4, :end_node) }
+      next = node(slots, id).next_sibling
+      id = node(slots, id).parent
+    }
+
+    id = next
+  }
+}
+
+fn is_added(slots: [Slot], id: NodeId) -> Bool { node(slots, id).name.input != base_input }
+
+fn splice_properties(edit slots: [Slot], owner: NodeId, added_at: Size, edit progress: Progress)
+    fails Refusal {
+  var id = node(slots, owner).first_property
+  while id != no_property {
+    planned = property(slots, id)
+    if planned.change is not :kept {
+      size = token_size(value_size(slots, planned))
+      if planned.new_name == no_name {
+        at = planned.value.at - format.property_header_size
+        add(edit slots, edit progress, at, token_size(planned.value.size), size, :property(id))
+      } else {
+        add(edit slots, edit progress, added_at, 0, size, :property(id))
+      }
+    }
+
+    id = planned.next
+  }
+}
+
+fn token_size(size: Size) -> Size { format.property_header_size + format.padded(size) }
+
+internal fn value_size(slots: [Slot], planned: Property) -> Size {
+  match planned.change {
+    :kept => planned.value.size
+    :copy_of(given) => property(slots, given).value.size
+  }
+}
+
+fn add(
+  edit slots: [Slot],
+  edit progress: Progress,
+  stored_at: Size,
+  removed: Size,
+  size: Size,
+  piece: Piece,
+) fails Refusal {
+  at = stored_at + progress.shift
+  _ = scratch.add(edit slots, :splice(Splice {
+    at,
+    removed,
+    to: at + progress.growth,
+    size,
+    piece,
+  }))
+
+  progress.growth += size - removed
+}
+
+// Gives an offset to each name that added properties use, and returns the size of all the names.
+// A name that the base has already is shared, and the rest go after the base's.
+fn place_names(edit slots: [Slot], inputs: Inputs) -> Size {
+  block = inputs.base.layout.names
+  stored = inputs.base.bytes[block.start..block.end()]
+  var at = 0
+  while stored[at..].find(0) is some(size) {
+    if index.find_name(slots, inputs, stored[at..at + size]) is some(id) {
+      scratch.name(edit slots, id).offset = at
+    }
+
+    at += size + 1
+  }
+
+  var end = stored.size
+  scratch.edit_names(edit slots, (edit name) => {
+    if name.offset is none {
+      name.offset = end
+      end += name.text.size + 1
+    }
+  })
+
+  end
+}
