@@ -11,6 +11,7 @@ pub table Problem | message: Str {
   bad_token       | "a token is unknown, incomplete or out of place"
   bad_name        | "a name is missing or has a character that isn't allowed"
   duplicate_name  | "two children or two properties of a node have the same name"
+  bad_target      | "a fragment has no target, or one that can't be used"
 }
 
 Damage is Shown {

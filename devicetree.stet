@@ -3,6 +3,10 @@
 pub module
 
 import ./damage
+import ./plan
+import ./refusal
+import ./rewrite
+import ./scratch
 import ./tree
 
 pub type Tree = tree.Tree
@@ -13,8 +17,25 @@ pub type Children = tree.Children
 pub type Walk = tree.Walk
 pub type Step = tree.Step
 
+pub type Slot = scratch.Slot
+pub type Refusal = refusal.Refusal
+pub type Excerpt = refusal.Excerpt
 pub type Damage = damage.Damage
 pub type Problem = damage.Problem
+
+// Applies the overlays to the tree at the start of the buffer, and returns the finished tree's
+// size. The rest of the buffer is the room that it may grow into. Either every overlay is applied,
+// or the buffer isn't touched.
+//
+// `slots` is scratch space. What it holds before and after the call doesn't matter.
+pub fn apply(edit buffer: [u8], overlays: [[u8]], edit slots: [Slot]) -> Size fails Refusal {
+  claim if fails { buffer == old buffer } else { result <= buffer.size }
+  claim never allocates
+
+  splices = plan.make(edit slots, buffer, overlays)
+  rewrite.run(edit buffer, overlays, slots, splices)
+  splices.after.size
+}
 
 // Checks the structure of the tree at the start of these bytes, so that walking it can't fail.
 pub fn open(bytes: [u8]) -> Tree fails Damage {

@@ -58,7 +58,7 @@ pub type Kind = begin_node | end_node | property | finish
 pub data Token { kind: Kind, at: Size, data: [u8], name_offset: u32 = 0, next: Size }
 
 pub fn padded(size: Int) -> Int {
-  proved require 0 <= size <= 1 << 50
+  proved require 0 <= size <= 1 << 60
   claim size <= result < size + 4
 
   (size + 3) / 4 * 4

@@ -5,6 +5,7 @@ import ./damage { Damage }
 pub type Refusal =
   | damaged_base(Damage)
   | damaged_overlay(overlay: Size, damage: Damage)
+  | missing_path(overlay: Size, path: Excerpt)
   | no_room(needed: Size)
   | out_of_scratch
 
@@ -13,8 +14,36 @@ Refusal is Shown {
     match self {
       :damaged_base(damage) => "the base is damaged: {damage}"
       :damaged_overlay(overlay, damage) => "overlay {overlay} is damaged: {damage}"
+      :missing_path(overlay, path) => "overlay {overlay} targets {path}, which isn't there"
       :no_room(needed) => "the finished tree needs a buffer of {needed} bytes"
       :out_of_scratch => "the scratch space has too few slots"
     }
   }
+}
+
+const excerpt_size = 120
+
+// A name or a path for a message. It's held inline so that a refusal needs no heap, and a very long
+// one loses its start, which is then shown as "…".
+pub type Excerpt { buffer: [u8; excerpt_size], start: Size, pub readonly is_cut: Bool }
+  where start <= excerpt_size
+
+internal fn Excerpt.new(text: [u8]) -> Excerpt {
+  var excerpt = Excerpt { buffer: [0; excerpt_size], start: excerpt_size, is_cut: false }
+  excerpt.prepend(text)
+  excerpt
+}
+
+internal fn Excerpt.prepend(edit self, text: [u8]) {
+  kept = text.last_items(@start)
+  start = @start - kept.size
+  @buffer[start..start + kept.size].copy_from(kept)
+  @start = start
+  if kept.size < text.size { @is_cut = true }
+}
+
+pub fn Excerpt.bytes(self) -> [u8] { @buffer[@start..] }
+
+Excerpt is Shown {
+  fn text(self) -> Text { "{if @is_cut { "…" } else { "" }}{@bytes().utf8_lossy()}" }
 }

@@ -6,7 +6,7 @@
 // An id is a slot's index. Slot 0 is the header, so an id of 0 stands for none. Optional ids would
 // nearly double the size of a slot.
 
-import ./inputs { Span }
+import ./inputs { Input, Span }
 import ./refusal { Refusal }
 
 pub type Slot { first_in_bucket: u32, next_in_bucket: u32, item: Item }
@@ -16,6 +16,7 @@ pub fn Slot.new() -> Slot { Slot { first_in_bucket: 0, next_in_bucket: 0, item: 
 internal type Item =
   | free
   | header(Header)
+  | overlay(Overlay)
   | node(Node)
   | property(Property)
   | name(Name)
@@ -29,7 +30,10 @@ internal const no_node = NodeId(0)
 internal const no_property = PropertyId(0)
 internal const no_name = NameId(0)
 
-internal data Header { used: u32, bucket_count: u32 }
+// `root` is the root of the planned tree.
+internal data Header { used: u32, bucket_count: u32, root: NodeId = no_node }
+
+internal data Overlay { root: NodeId = no_node }
 
 // A node of the planned tree, which starts as the base's, or of an overlay's own tree.
 internal data Node {
@@ -44,6 +48,8 @@ internal data Node {
   properties_end: u32 = 0,
   // Where its end_node token is in its input.
   end: u32 = 0,
+  // For an overlay's node, the planned node that it's merged into.
+  lands_on: NodeId = no_node,
 }
 
 internal data Property {
@@ -138,6 +144,10 @@ internal fn edit_names(edit slots: [Slot], change: fn(edit Name)) {
 
 internal fn header(slots: [Slot]) -> edit Header {
   if edit slots[0].item is :header(found) { found } else { wrong_kind() }
+}
+
+internal fn overlay(slots: [Slot], input: Input) -> edit Overlay {
+  if edit slots[u32(input)].item is :overlay(found) { found } else { wrong_kind() }
 }
 
 internal fn node(slots: [Slot], id: NodeId) -> edit Node {

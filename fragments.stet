@@ -1,0 +1,50 @@
+// Finds the planned node that each node of an overlay lands on, and adds those that are new.
+//
+// A fragment is a child of an overlay's root that has a child named __overlay__, its body. The body
+// lands on the fragment's target, and each node below it on the child of the same name.
+
+import ./format
+import ./index
+import ./inputs { Input, Inputs }
+import ./refusal { Excerpt, Refusal }
+import ./scratch { NodeId, Slot, header, no_node, node, overlay, property }
+
+const body_name = "__overlay__"
+
+internal fn place(edit slots: [Slot], inputs: Inputs, input: Input) fails Refusal {
+  var fragment = node(slots, overlay(slots, input).root).first_child
+  while fragment != no_node {
+    if index.find_child(slots, inputs, fragment, body_name) is some(body) {
+      graft(edit slots, inputs, body, find_target(slots, inputs, fragment))
+    }
+
+    fragment = node(slots, fragment).next_sibling
+  }
+}
+
+fn find_target(slots: [Slot], inputs: Inputs, fragment: NodeId) -> NodeId fails Refusal {
+  name = node(slots, fragment).name
+  id = index.find_property(slots, inputs, fragment, "target-path")
+    else fail name.damaged(:bad_target)
+
+  value = property(slots, id).value
+  path = format.string_in(inputs.bytes(value)) else fail value.damaged(:bad_target)
+  index.at_path(slots, inputs, header(slots).root, path)
+    else fail :missing_path(name.input.position(), Excerpt(path))
+}
+
+fn graft(edit slots: [Slot], inputs: Inputs, body: NodeId, target: NodeId) fails Refusal {
+  var id = body
+  while id != no_node {
+    planned = if id == body { target } else { find_or_add_node(edit slots, inputs, id) }
+    node(edit slots, id).lands_on = planned
+    id = index.next_below(slots, body, id)
+  }
+}
+
+fn find_or_add_node(edit slots: [Slot], inputs: Inputs, id: NodeId) -> NodeId fails Refusal {
+  name = node(slots, id).name
+  parent = node(slots, node(slots, id).parent).lands_on
+  index.find_child(slots, inputs, parent, inputs.bytes(name))
+    else index.add_child(edit slots, inputs, parent, name)
+}

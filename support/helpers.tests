@@ -1,0 +1,45 @@
+import codec
+import devicetree { Slot }
+import ./dtc
+
+// Returns the finished tree. Whenever it's refused, this checks that the buffer hasn't changed.
+pub fn applied_to_bytes(base: [u8], overlays: [List<u8>], room: Size = 4000) -> List<u8> {
+  var buffer = copy base, slots = List.filled(1000, Slot())
+  buffer.grow_to(room, 0xee)
+  before = copy buffer
+  size = devicetree.apply(edit buffer, overlays.map(bytes => bytes[..]), edit slots) catch refusal {
+    expect buffer == before
+    fail refusal
+  }
+
+  expect devicetree.open(buffer).bytes.size == size
+  copy buffer[..size]
+}
+
+// Applies overlays to a base, which are all given as source, and returns the result's outline.
+pub fn applied(base: Str, overlays: [Str]) -> Text {
+  outline_of(applied_to_bytes(dtc.base(base), overlays.map(text => dtc.overlay(text))))
+}
+
+// Returns the message of the refusal.
+pub fn refused(base: Str, overlays: [Str]) -> Text {
+  _ = applied(base, overlays) catch devicetree.Refusal(refusal) { return "{refusal}" }
+  "it was applied"
+}
+
+// The outline of a tree that's given as source.
+pub fn outline(text: Str) -> Text { outline_of(dtc.base(text)) }
+
+// Lists every node and property in order. It leaves out only how the names block is arranged.
+pub fn outline_of(bytes: [u8]) -> Text {
+  var text = ""
+  for step in devicetree.open(bytes).root().walk() {
+    match step {
+      :enter(node) => text.add("{node.name} \{ ")
+      :property(property) => text.add("{property.name()} = [{codec.hex(property.value)}]; ")
+      :leave => text.add("}; ")
+    }
+  }
+
+  text
+}
