@@ -5,9 +5,13 @@
 
 import ./format
 import ./index
-import ./inputs { Input, Inputs }
+import ./inputs { Input, Inputs, base_input }
+import ./numbers
+import ./references
 import ./refusal { Excerpt, Refusal }
-import ./scratch { NodeId, Slot, header, no_node, node, overlay, property }
+import ./scratch {
+  NodeId, PropertyId, Slot, header, no_node, no_reference, node, overlay, property,
+}
 
 const body_name = "__overlay__"
 
@@ -23,6 +27,10 @@ internal fn place(edit slots: [Slot], inputs: Inputs, input: Input) fails Refusa
 }
 
 fn find_target(slots: [Slot], inputs: Inputs, fragment: NodeId) -> NodeId fails Refusal {
+  if index.find_property(slots, inputs, fragment, "target") is some(target) {
+    return numbered_target(slots, inputs, target)
+  }
+
   name = node(slots, fragment).name
   id = index.find_property(slots, inputs, fragment, "target-path")
     else fail name.damaged(:bad_target)
@@ -31,6 +39,20 @@ fn find_target(slots: [Slot], inputs: Inputs, fragment: NodeId) -> NodeId fails 
   path = format.string_in(inputs.bytes(value)) else fail value.damaged(:bad_target)
   index.at_path(slots, inputs, header(slots).root, path)
     else fail :missing_path(name.input.position(), Excerpt(path))
+}
+
+// A target is a reference, or else the plain number of a node in the base.
+fn numbered_target(slots: [Slot], inputs: Inputs, id: PropertyId) -> NodeId fails Refusal {
+  target = property(slots, id)
+  if target.value.size != 4 { fail target.value.damaged(:bad_target) }
+  if target.first_reference != no_reference {
+    return references.destination(slots, target.first_reference)
+      else fail target.value.damaged(:bad_target)
+  }
+
+  number = inputs.bytes(target.value).load_be32(0)
+  numbers.find(slots, base_input, number)
+    else fail :missing_number(target.value.input.position(), number)
 }
 
 fn graft(edit slots: [Slot], inputs: Inputs, body: NodeId, target: NodeId) fails Refusal {

@@ -2,6 +2,7 @@
 
 import ./format { Token }
 import ./inputs { Input, Inputs, Span, base_input }
+import ./numbers
 import ./refusal { Refusal }
 import ./scratch {
   Name, NameId, Node, NodeId, Property, PropertyId, Slot, no_node, no_property, node, property,
@@ -32,6 +33,8 @@ internal fn add_input(edit slots: [Slot], inputs: Inputs, input: Input, tree: Tr
     } else if token.kind is :end_node {
       node(edit slots, current).end = u32(token.at)
       current = node(slots, current).parent
+    } else if tree.is_number_name(token.name_offset) {
+      numbers.record(edit slots, current, token)
     }
   }
 
@@ -64,7 +67,8 @@ fn list_properties(edit slots: [Slot], inputs: Inputs, owner: NodeId, tree: Tree
     }
 
     if find_property(slots, inputs, owner, text) is not none { fail value.damaged(:duplicate_name) }
-    _ = add_property(edit slots, inputs, Property { owner, name, value })
+    is_number = tree.is_number_name(token.name_offset)
+    _ = add_property(edit slots, inputs, Property { owner, name, value, is_number })
     at = token.next
   }
 

@@ -11,6 +11,12 @@ pub type Input = distinct u32
 
 pub const base_input = Input(0)
 
+// This stands for the names that are written even if no input has them.
+const built_in = Input(0xffff_ffff)
+const built_in_names = "phandle"
+
+pub const number_name = Span { input: built_in, at: 0, size: 7 }
+
 pub fn overlay_at(position: Size) -> Input { Input(u32(position + 1)) }
 
 pub fn Input.position(self) -> Size { Int(self) - 1 }
@@ -25,12 +31,19 @@ pub data Span { input: Input, at: u32, size: u32 }
 
 pub fn Span.damaged(self, problem: Problem) -> Refusal { @input.damaged(problem, @at) }
 
-pub fn Span.within(self, bytes: [u8]) -> [u8] {
+fn Span.within(self, bytes: [u8]) -> [u8] {
   from bytes
 
   bytes[@at..Int(@at) + @size]
 }
 
 pub fn Inputs.bytes(self, span: Span) -> [u8] {
-  span.within(if span.input == base_input { @base.bytes } else { @overlays[span.input.position()] })
+  if span.input == base_input { span.within(@base.bytes) } else { new_bytes(@overlays, span) }
+}
+
+// Reads a span that isn't in the base, which can be done while the buffer is being changed.
+pub fn new_bytes(overlays: [[u8]], span: Span) -> [u8] {
+  span.within(
+    if span.input == built_in { built_in_names.bytes } else { overlays[span.input.position()] }
+  )
 }

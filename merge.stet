@@ -2,13 +2,20 @@
 
 import ./index
 import ./inputs { Input, Inputs }
+import ./numbers
+import ./references
 import ./refusal { Refusal }
 import ./scratch { NodeId, PropertyId, Slot, no_node, no_property, node, overlay, property }
 
 internal fn set_properties(edit slots: [Slot], inputs: Inputs, input: Input) fails Refusal {
   each_given(edit slots, input, (edit plan, target, given) => {
-    planned = index.find_or_add_property(edit plan, inputs, target, property(plan, given).name)
-    property(edit plan, planned).change = :copy_of(given)
+    if property(plan, given).is_number {
+      _ = numbers.assign(edit plan, inputs, target)
+    } else {
+      planned = index.find_or_add_property(edit plan, inputs, target, property(plan, given).name)
+      property(edit plan, planned).change = :copy_of(given)
+      references.connect(edit plan, inputs, given)
+    }
   })
 }
 

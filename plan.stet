@@ -5,6 +5,7 @@ import ./fragments
 import ./index
 import ./inputs { Inputs, base_input, overlay_at }
 import ./merge
+import ./references
 import ./refusal { Refusal }
 import ./scratch { Overlay, Slot, header, overlay }
 import ./splices { Splices }
@@ -20,6 +21,7 @@ internal fn make(edit slots: [Slot], buffer: [u8], overlays: [[u8]]) -> Splices 
   index_inputs(edit slots, inputs)
   for position in 0..overlays.size {
     input = overlay_at(position)
+    references.read_local(edit slots, inputs, input)
     fragments.place(edit slots, inputs, input)
     merge.set_properties(edit slots, inputs, input)
   }

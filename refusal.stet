@@ -6,6 +6,7 @@ pub type Refusal =
   | damaged_base(Damage)
   | damaged_overlay(overlay: Size, damage: Damage)
   | missing_path(overlay: Size, path: Excerpt)
+  | missing_number(overlay: Size, number: u32)
   | no_room(needed: Size)
   | out_of_scratch
 
@@ -15,6 +16,8 @@ Refusal is Shown {
       :damaged_base(damage) => "the base is damaged: {damage}"
       :damaged_overlay(overlay, damage) => "overlay {overlay} is damaged: {damage}"
       :missing_path(overlay, path) => "overlay {overlay} targets {path}, which isn't there"
+      :missing_number(overlay, number) =>
+        "overlay {overlay} targets node {number}, which isn't in the base"
       :no_room(needed) => "the finished tree needs a buffer of {needed} bytes"
       :out_of_scratch => "the scratch space has too few slots"
     }

@@ -2,9 +2,9 @@
 // here can fail.
 
 import ./format
-import ./inputs { Span }
+import ./inputs { new_bytes }
 import ./pack
-import ./scratch { Property, Slot, no_name, node, property, splice }
+import ./scratch { Property, Slot, no_name, no_reference, node, property, reference, splice }
 import ./splices { Splices }
 
 internal fn run(edit buffer: [u8], overlays: [[u8]], slots: [Slot], plan: Splices) {
@@ -17,7 +17,7 @@ internal fn run(edit buffer: [u8], overlays: [[u8]], slots: [Slot], plan: Splice
   scratch.each_name(slots, name => {
     if name.offset is some(offset) and offset >= plan.before.names.size {
       at = plan.after.names.start + offset
-      buffer[at..at + name.text.size].copy_from(bytes_of(overlays, name.text))
+      buffer[at..at + name.text.size].copy_from(new_bytes(overlays, name.text))
       buffer[at + name.text.size] = 0
     }
   })
@@ -62,7 +62,7 @@ fn write_piece(edit buffer: [u8], overlays: [[u8]], slots: [Slot], plan: Splices
   buffer.store_be32(next.to + next.size - 4, 0)
   match next.piece {
     :begin_node(id) => {
-      name = bytes_of(overlays, node(slots, id).name)
+      name = new_bytes(overlays, node(slots, id).name)
       buffer.store_be32(next.to, format.begin_node_tag)
       buffer[next.to + 4..next.to + 4 + name.size].copy_from(name)
     }
@@ -95,8 +95,16 @@ fn write_property(
   match planned.change {
     :kept => panic("a property that's kept has no splice")
     :copy_of(given) =>
-      buffer[at..at + size].copy_from(bytes_of(overlays, property(slots, given).value))
+      write_copy(edit buffer[at..at + size], overlays, slots, property(slots, given))
+    :number => buffer.store_be32(at, node(slots, planned.owner).number)
   }
 }
 
-fn bytes_of(overlays: [[u8]], span: Span) -> [u8] { span.within(overlays[span.input.position()]) }
+fn write_copy(edit value: [u8], overlays: [[u8]], slots: [Slot], given: Property) {
+  value.copy_from(new_bytes(overlays, given.value))
+  var id = given.first_reference
+  while id != no_reference {
+    value.store_be32(reference(slots, id).offset, reference(slots, id).number)
+    id = reference(slots, id).next
+  }
+}

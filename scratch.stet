@@ -19,19 +19,23 @@ internal type Item =
   | overlay(Overlay)
   | node(Node)
   | property(Property)
+  | number(Number)
+  | reference(Reference)
   | name(Name)
   | splice(Splice)
 
 internal type NodeId = distinct u32
 internal type PropertyId = distinct u32
+internal type ReferenceId = distinct u32
 internal type NameId = distinct u32
 
 internal const no_node = NodeId(0)
 internal const no_property = PropertyId(0)
+internal const no_reference = ReferenceId(0)
 internal const no_name = NameId(0)
 
-// `root` is the root of the planned tree.
-internal data Header { used: u32, bucket_count: u32, root: NodeId = no_node }
+// `root` is the root of the planned tree, and fresh node numbers follow `last_number`.
+internal data Header { used: u32, bucket_count: u32, root: NodeId = no_node, last_number: u32 = 0 }
 
 internal data Overlay { root: NodeId = no_node }
 
@@ -48,6 +52,8 @@ internal data Node {
   properties_end: u32 = 0,
   // Where its end_node token is in its input.
   end: u32 = 0,
+  // It's 0 if the node has none.
+  number: u32 = 0,
   // For an overlay's node, the planned node that it's merged into.
   lands_on: NodeId = no_node,
 }
@@ -61,10 +67,24 @@ internal data Property {
   // Only a property that's being added has this.
   new_name: NameId = no_name,
   change: Change = :kept,
+  // Whether it's a stored property that gives its node's number.
+  is_number: Bool = false,
+  first_reference: ReferenceId = no_reference,
 }
 
 // What a planned property's value will be.
-internal type Change = kept | copy_of(PropertyId)
+internal type Change = kept | copy_of(PropertyId) | number
+
+internal data Number { input: Input, number: u32, owner: NodeId }
+
+// Four bytes of an overlay's value that are to be replaced by `number`, once that's known.
+internal data Reference {
+  owner: PropertyId,
+  offset: u32,
+  target: NodeId,
+  number: u32 = 0,
+  next: ReferenceId = no_reference,
+}
 
 // A name that added properties use, and its offset among the finished tree's names.
 internal data Name { text: Span, offset: Size? = none }
@@ -119,6 +139,8 @@ fn bucket_of(slots: [Slot], hash: u64) -> Int { Int(hash.mul_high(header(slots).
 // best.
 fn mix(hash: u64, word: u64) -> u64 { (hash.rotate_left(23) ^ word) *% 0x9e37_79b9_7f4a_7c15 }
 
+internal fn hash_number(owner: u32, key: u32) -> u64 { mix(mix(0, owner), key) }
+
 internal fn hash_name(owner: u32, text: [u8]) -> u64 {
   var hash = mix(0, owner), at = 0
   while at + 8 < text.size {
@@ -156,6 +178,14 @@ internal fn node(slots: [Slot], id: NodeId) -> edit Node {
 
 internal fn property(slots: [Slot], id: PropertyId) -> edit Property {
   if edit slots[u32(id)].item is :property(found) { found } else { wrong_kind() }
+}
+
+internal fn number(slots: [Slot], id: u32) -> edit Number {
+  if edit slots[id].item is :number(found) { found } else { wrong_kind() }
+}
+
+internal fn reference(slots: [Slot], id: ReferenceId) -> edit Reference {
+  if edit slots[u32(id)].item is :reference(found) { found } else { wrong_kind() }
 }
 
 internal fn name(slots: [Slot], id: NameId) -> edit Name {

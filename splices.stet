@@ -91,6 +91,7 @@ internal fn value_size(slots: [Slot], planned: Property) -> Size {
   match planned.change {
     :kept => planned.value.size
     :copy_of(given) => property(slots, given).value.size
+    :number => 4
   }
 }
 

@@ -43,3 +43,13 @@ pub fn outline_of(bytes: [u8]) -> Text {
 
   text
 }
+
+// Applies one overlay whose whole tree is written out, and returns the result's outline.
+pub fn applied_raw(base: Str, overlay: Str) -> Text {
+  outline_of(applied_to_bytes(dtc.base(base), [dtc.base(overlay)]))
+}
+
+pub fn problem_in_raw(base: Str, overlay: Str) -> devicetree.Problem? {
+  _ = applied_raw(base, overlay) catch :damaged_overlay(0, damage) { return damage.problem }
+  none
+}
