@@ -15,6 +15,8 @@ pub table Problem  | message: Str {
   bad_number       | "a node's number isn't a single one from 1 to 0xfffffffe"
   duplicate_number | "two nodes have the same number"
   bad_reference    | "a reference is out of bounds, overlaps another or leads nowhere"
+  bad_label        | "a label's value isn't the path of a node"
+  edits_labels     | "a fragment changes /__symbols__ directly"
 }
 
 Damage is Shown {

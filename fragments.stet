@@ -6,6 +6,7 @@
 import ./format
 import ./index
 import ./inputs { Input, Inputs, base_input }
+import ./labels
 import ./numbers
 import ./references
 import ./refusal { Excerpt, Refusal }
@@ -58,15 +59,17 @@ fn numbered_target(slots: [Slot], inputs: Inputs, id: PropertyId) -> NodeId fail
 fn graft(edit slots: [Slot], inputs: Inputs, body: NodeId, target: NodeId) fails Refusal {
   var id = body
   while id != no_node {
-    planned = if id == body { target } else { find_or_add_node(edit slots, inputs, id) }
+    name = node(slots, id).name
+    planned = if id == body {
+      target
+    } else {
+      parent = node(slots, node(slots, id).parent).lands_on
+      index.find_or_add_child(edit slots, inputs, parent, name)
+    }
+
+    // That would be a way to move a label to another node.
+    if labels.is_symbols_node(slots, inputs, planned) { fail name.damaged(:edits_labels) }
     node(edit slots, id).lands_on = planned
     id = index.next_below(slots, body, id)
   }
-}
-
-fn find_or_add_node(edit slots: [Slot], inputs: Inputs, id: NodeId) -> NodeId fails Refusal {
-  name = node(slots, id).name
-  parent = node(slots, node(slots, id).parent).lands_on
-  index.find_child(slots, inputs, parent, inputs.bytes(name))
-    else index.add_child(edit slots, inputs, parent, name)
 }

@@ -75,7 +75,7 @@ fn list_properties(edit slots: [Slot], inputs: Inputs, owner: NodeId, tree: Tree
   node(edit slots, owner).properties_end = u32(at)
 }
 
-internal fn add_child(edit slots: [Slot], inputs: Inputs, parent: NodeId, name: Span) -> NodeId
+fn add_child(edit slots: [Slot], inputs: Inputs, parent: NodeId, name: Span) -> NodeId
     fails Refusal {
   hash = scratch.hash_name(u32(parent), inputs.bytes(name))
   id = NodeId(scratch.add_keyed(edit slots, hash, :node(Node { name, parent })))
@@ -158,4 +158,26 @@ internal fn find_name(slots: [Slot], inputs: Inputs, text: [u8]) -> NameId? {
   NameId(try scratch.find(slots, scratch.hash_name(0, text), item => {
     item is :name(found) and inputs.bytes(found.text) == text
   }))
+}
+
+internal fn find_or_add_child(
+  edit slots: [Slot],
+  inputs: Inputs,
+  parent: NodeId,
+  name: Span,
+) -> NodeId fails Refusal {
+  find_child(slots, inputs, parent, inputs.bytes(name))
+    else add_child(edit slots, inputs, parent, name)
+}
+
+// Returns the first property of a child of an overlay's root, such as __symbols__, or no_property.
+internal fn first_property_of(
+  slots: [Slot],
+  inputs: Inputs,
+  input: Input,
+  child_name: [u8],
+) -> PropertyId {
+  child = find_child(slots, inputs, scratch.overlay(slots, input).root, child_name)
+    else return no_property
+  node(slots, child).first_property
 }

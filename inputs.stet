@@ -13,9 +13,10 @@ pub const base_input = Input(0)
 
 // This stands for the names that are written even if no input has them.
 const built_in = Input(0xffff_ffff)
-const built_in_names = "phandle"
+const built_in_names = "phandle__symbols__"
 
 pub const number_name = Span { input: built_in, at: 0, size: 7 }
+pub const symbols_name = Span { input: built_in, at: 7, size: 11 }
 
 pub fn overlay_at(position: Size) -> Input { Input(u32(position + 1)) }
 

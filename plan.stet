@@ -3,11 +3,12 @@
 
 import ./fragments
 import ./index
-import ./inputs { Inputs, base_input, overlay_at }
+import ./inputs { Input, Inputs, base_input, overlay_at }
+import ./labels
 import ./merge
 import ./references
-import ./refusal { Refusal }
-import ./scratch { Overlay, Slot, header, overlay }
+import ./refusal { Excerpt, Refusal }
+import ./scratch { Overlay, Slot, header, no_property, overlay, property }
 import ./splices { Splices }
 import ./tree { Tree }
 
@@ -22,7 +23,9 @@ internal fn make(edit slots: [Slot], buffer: [u8], overlays: [[u8]]) -> Splices 
   for position in 0..overlays.size {
     input = overlay_at(position)
     references.read_local(edit slots, inputs, input)
+    connect_labels(edit slots, inputs, input)
     fragments.place(edit slots, inputs, input)
+    labels.define(edit slots, inputs, input)
     merge.set_properties(edit slots, inputs, input)
   }
 
@@ -42,6 +45,18 @@ fn index_inputs(edit slots: [Slot], inputs: Inputs) fails Refusal {
     input = overlay_at(position)
     own_root = index.add_input(edit slots, inputs, input, open_overlay(bytes, position))
     overlay(edit slots, input).root = own_root
+  }
+}
+
+fn connect_labels(edit slots: [Slot], inputs: Inputs, input: Input) fails Refusal {
+  var fixup = index.first_property_of(slots, inputs, input, "__fixups__")
+  while fixup != no_property {
+    name = inputs.bytes(property(slots, fixup).name)
+    label = labels.find(edit slots, inputs, name)
+      else fail :missing_label(input.position(), Excerpt(name))
+    planned = labels.node_of(slots, inputs, label)
+    references.read_outside(edit slots, inputs, fixup, planned)
+    fixup = property(slots, fixup).next
   }
 }
 

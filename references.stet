@@ -2,6 +2,9 @@
 //
 // __local_fixups__ lists those to the overlay's own nodes. It has the shape of the overlay's tree,
 // and each of its properties has the offsets of the references in the property of the same name.
+//
+// __fixups__ lists those to outside labels. It has a property for each label, whose value has a
+// string for each use, as in "/fragment@0:target:0": a path, a property's name and an offset.
 
 import ./index
 import ./inputs { Input, Inputs, Span }
@@ -52,11 +55,33 @@ fn read_offsets(edit slots: [Slot], inputs: Inputs, lists: NodeId, described: No
       target =
         numbers.find(slots, list.value.input, number) else fail list.value.damaged(:bad_reference)
 
-      add(edit slots, Reference { owner, offset, target }, list.value)
+      add(edit slots, Reference { owner, offset, target: :own(target) }, list.value)
     }
 
     id = list.next
   }
+}
+
+// Reads one property of __fixups__, whose label is on this planned node.
+internal fn read_outside(edit slots: [Slot], inputs: Inputs, fixup: PropertyId, planned: NodeId)
+    fails Refusal {
+  value = property(slots, fixup).value
+  root = overlay(slots, value.input).root
+  places = inputs.bytes(value).strip_suffix("\0") else fail value.damaged(:bad_reference)
+  for place in places.split(0) {
+    (owner, offset) = find_place(slots, inputs, root, place) else fail value.damaged(:bad_reference)
+    add(edit slots, Reference { owner, offset, target: :planned(planned) }, value)
+  }
+}
+
+fn find_place(slots: [Slot], inputs: Inputs, root: NodeId, place: [u8]) -> (PropertyId, u32)? {
+  (rest, digits) = place.cut_last(':')
+  (path, name) = rest.cut_last(':')
+  holder = try index.at_path(slots, inputs, root, path)
+  (
+    try index.find_property(slots, inputs, holder, try name),
+    try u32.of(try (try digits).parse_digits(10)),
+  )
 }
 
 // If two references overlapped, writing the second would spoil the first.
@@ -91,7 +116,11 @@ internal fn covering(slots: [Slot], owner: PropertyId, at: u32) -> ReferenceId? 
 // Returns the planned node that a reference leads to. It's none for one of the overlay's own nodes
 // that hasn't landed anywhere.
 internal fn destination(slots: [Slot], id: ReferenceId) -> NodeId? {
-  planned = node(slots, reference(slots, id).target).lands_on
+  planned = match reference(slots, id).target {
+    :own(own) => node(slots, own).lands_on
+    :planned(labeled) => labeled
+  }
+
   if planned == no_node { none } else { planned }
 }
 

@@ -5,8 +5,10 @@ import ./damage { Damage }
 pub type Refusal =
   | damaged_base(Damage)
   | damaged_overlay(overlay: Size, damage: Damage)
+  | missing_label(overlay: Size, label: Excerpt)
   | missing_path(overlay: Size, path: Excerpt)
   | missing_number(overlay: Size, number: u32)
+  | label_taken(overlay: Size, label: Excerpt)
   | no_room(needed: Size)
   | out_of_scratch
 
@@ -15,9 +17,11 @@ Refusal is Shown {
     match self {
       :damaged_base(damage) => "the base is damaged: {damage}"
       :damaged_overlay(overlay, damage) => "overlay {overlay} is damaged: {damage}"
+      :missing_label(overlay, label) => "overlay {overlay} uses &{label}, which nothing defines"
       :missing_path(overlay, path) => "overlay {overlay} targets {path}, which isn't there"
       :missing_number(overlay, number) =>
         "overlay {overlay} targets node {number}, which isn't in the base"
+      :label_taken(overlay, label) => "overlay {overlay} puts &{label} on a second node"
       :no_room(needed) => "the finished tree needs a buffer of {needed} bytes"
       :out_of_scratch => "the scratch space has too few slots"
     }

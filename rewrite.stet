@@ -2,9 +2,11 @@
 // here can fail.
 
 import ./format
-import ./inputs { new_bytes }
+import ./inputs { base_input, new_bytes }
 import ./pack
-import ./scratch { Property, Slot, no_name, no_reference, node, property, reference, splice }
+import ./scratch {
+  NodeId, Property, Slot, no_name, no_node, no_reference, node, property, reference, splice,
+}
 import ./splices { Splices }
 
 internal fn run(edit buffer: [u8], overlays: [[u8]], slots: [Slot], plan: Splices) {
@@ -97,6 +99,7 @@ fn write_property(
     :copy_of(given) =>
       write_copy(edit buffer[at..at + size], overlays, slots, property(slots, given))
     :number => buffer.store_be32(at, node(slots, planned.owner).number)
+    :path_of(labeled) => write_path(edit buffer, overlays, slots, plan, labeled, at, size)
   }
 }
 
@@ -107,4 +110,40 @@ fn write_copy(edit value: [u8], overlays: [[u8]], slots: [Slot], given: Property
     value.store_be32(reference(slots, id).offset, reference(slots, id).number)
     id = reference(slots, id).next
   }
+}
+
+// Writes a node's path from its end back to its start. Its zero byte was written with the padding.
+fn write_path(
+  edit buffer: [u8],
+  overlays: [[u8]],
+  slots: [Slot],
+  plan: Splices,
+  last: NodeId,
+  start: Size,
+  size: Size,
+) {
+  var id = last, at = start + size - 1
+  buffer[start] = '/'
+  while node(slots, id).parent != no_node {
+    name = node(slots, id).name
+    at -= name.size
+    if name.input == base_input {
+      buffer.copy_items(moved(slots, plan, name.at), at, name.size)
+    } else {
+      buffer[at..at + name.size].copy_from(new_bytes(overlays, name))
+    }
+
+    at -= 1
+    buffer[at] = '/'
+    id = node(slots, id).parent
+  }
+}
+
+// Returns where a byte that was kept from the base's structure has been shifted to.
+fn moved(slots: [Slot], plan: Splices, stored_at: Size) -> Size {
+  at = stored_at - plan.before.structure.start + plan.after.structure.start
+  before = slots[plan.first..plan.end].partition_point(slot => slot.splice_at() <= at)
+  if before == 0 { return at }
+  kept = run_after(slots, plan, plan.first + before - 1)
+  at - kept.at + kept.to
 }

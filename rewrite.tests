@@ -32,9 +32,7 @@ fn plan_changes(edit slots: [Slot], given: Inputs, source: scratch.NodeId, targe
   }
 
   while child != scratch.no_node {
-    name = node(slots, child).name
-    below = index.find_child(slots, given, target, given.bytes(name))
-      else index.add_child(edit slots, given, target, name)
+    below = index.find_or_add_child(edit slots, given, target, node(slots, child).name)
     plan_changes(edit slots, given, child, below)
     child = node(slots, child).next_sibling
   }

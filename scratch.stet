@@ -73,7 +73,7 @@ internal data Property {
 }
 
 // What a planned property's value will be.
-internal type Change = kept | copy_of(PropertyId) | number
+internal type Change = kept | copy_of(PropertyId) | number | path_of(NodeId)
 
 internal data Number { input: Input, number: u32, owner: NodeId }
 
@@ -81,10 +81,13 @@ internal data Number { input: Input, number: u32, owner: NodeId }
 internal data Reference {
   owner: PropertyId,
   offset: u32,
-  target: NodeId,
+  target: Target,
   number: u32 = 0,
   next: ReferenceId = no_reference,
 }
+
+// A node of the overlay itself, or the planned node that has an outside label.
+internal type Target = own(NodeId) | planned(NodeId)
 
 // A name that added properties use, and its offset among the finished tree's names.
 internal data Name { text: Span, offset: Size? = none }
@@ -194,6 +197,10 @@ internal fn name(slots: [Slot], id: NameId) -> edit Name {
 
 internal fn splice(slots: [Slot], index: Int) -> edit Splice {
   if edit slots[index].item is :splice(found) { found } else { wrong_kind() }
+}
+
+internal fn Slot.splice_at(self) -> Size {
+  if @item is :splice(found) { found.at } else { wrong_kind() }
 }
 
 fn wrong_kind() -> never { panic("an id is only made for a slot of its own kind") }

@@ -92,7 +92,19 @@ internal fn value_size(slots: [Slot], planned: Property) -> Size {
     :kept => planned.value.size
     :copy_of(given) => property(slots, given).value.size
     :number => 4
+    :path_of(labeled) => path_size(slots, labeled) + 1
   }
+}
+
+fn path_size(slots: [Slot], last: NodeId) -> Size {
+  var id = last, size = 0
+  while node(slots, id).parent != no_node {
+    size += 1 + Int(node(slots, id).name.size)
+    id = node(slots, id).parent
+  }
+
+  // The root's path is "/".
+  max(size, 1)
 }
 
 fn add(
