@@ -4,42 +4,53 @@
 // lands on the fragment's target, and each node below it on the child of the same name.
 
 import ./format
+import ./givers
 import ./index
 import ./inputs { Input, Inputs, base_input }
 import ./labels
 import ./numbers
 import ./references
-import ./refusal { Excerpt, Refusal }
+import ./refusal { Refusal }
 import ./scratch {
   NodeId, PropertyId, Slot, header, no_node, no_reference, node, overlay, property,
 }
 
 const body_name = "__overlay__"
 
-internal fn place(edit slots: [Slot], inputs: Inputs, input: Input) fails Refusal {
-  var fragment = node(slots, overlay(slots, input).root).first_child
-  while fragment != no_node {
+// Carries on from the fragment where it last stopped, and returns false if it has to stop again,
+// for a target path that isn't there yet.
+internal fn place(edit slots: [Slot], inputs: Inputs, input: Input) -> Bool fails Refusal {
+  while overlay(slots, input).next_fragment != no_node {
+    fragment = overlay(slots, input).next_fragment
     if index.find_child(slots, inputs, fragment, body_name) is some(body) {
-      graft(edit slots, inputs, body, find_target(slots, inputs, fragment))
+      target = find_target(edit slots, inputs, fragment) else return false
+      graft(edit slots, inputs, body, target)
     }
 
-    fragment = node(slots, fragment).next_sibling
+    overlay(edit slots, input).next_fragment = node(slots, fragment).next_sibling
   }
+
+  true
 }
 
-fn find_target(slots: [Slot], inputs: Inputs, fragment: NodeId) -> NodeId fails Refusal {
+fn find_target(edit slots: [Slot], inputs: Inputs, fragment: NodeId) -> NodeId? fails Refusal {
   if index.find_property(slots, inputs, fragment, "target") is some(target) {
     return numbered_target(slots, inputs, target)
   }
 
-  name = node(slots, fragment).name
+  found = try index.at_path(slots, inputs, header(slots).root, target_path(slots, inputs, fragment))
+  input = node(slots, fragment).name.input
+  if givers.build_on(edit slots, input, node(slots, found).givers) { found } else { none }
+}
+
+internal fn target_path(slots: [Slot], inputs: Inputs, fragment: NodeId) -> [u8] fails Refusal {
+  from inputs
+
   id = index.find_property(slots, inputs, fragment, "target-path")
-    else fail name.damaged(:bad_target)
+    else fail node(slots, fragment).name.damaged(:bad_target)
 
   value = property(slots, id).value
-  path = format.string_in(inputs.bytes(value)) else fail value.damaged(:bad_target)
-  index.at_path(slots, inputs, header(slots).root, path)
-    else fail :missing_path(name.input.position(), Excerpt(path))
+  format.string_in(inputs.bytes(value)) else fail value.damaged(:bad_target)
 }
 
 // A target is a reference, or else the plain number of a node in the base.
@@ -60,16 +71,23 @@ fn graft(edit slots: [Slot], inputs: Inputs, body: NodeId, target: NodeId) fails
   var id = body
   while id != no_node {
     name = node(slots, id).name
-    planned = if id == body {
-      target
-    } else {
-      parent = node(slots, node(slots, id).parent).lands_on
-      index.find_or_add_child(edit slots, inputs, parent, name)
-    }
+    planned = if id == body { target } else { add_or_merge(edit slots, inputs, id) }
 
     // That would be a way to move a label to another node.
     if labels.is_symbols_node(slots, inputs, planned) { fail name.damaged(:edits_labels) }
     node(edit slots, id).lands_on = planned
     id = index.next_below(slots, body, id)
   }
+}
+
+fn add_or_merge(edit slots: [Slot], inputs: Inputs, id: NodeId) -> NodeId fails Refusal {
+  name = node(slots, id).name
+  parent = node(slots, node(slots, id).parent).lands_on
+  planned = index.find_or_add_child(edit slots, inputs, parent, name)
+  if node(slots, planned).name.input != base_input {
+    longer = givers.prepend(edit slots, name.input, node(slots, planned).givers)
+    node(edit slots, planned).givers = longer
+  }
+
+  planned
 }

@@ -1,31 +1,42 @@
 // Labels, which are the properties of /__symbols__. Each one's value is the path of its node.
 
 import ./format
+import ./givers
 import ./index
-import ./inputs { Input, Inputs, symbols_name }
+import ./inputs { Input, Inputs, Span, symbols_name }
 import ./refusal { Excerpt, Refusal }
 import ./scratch { NodeId, PropertyId, Slot, header, no_node, no_property, node, overlay, property }
 
-// Adds the labels of an overlay whose nodes have landed. If a label could move to another node, the
-// overlays that use it might not reach the one that they meant, so that's refused.
+// Adds the labels of an overlay whose nodes have landed.
 internal fn define(edit slots: [Slot], inputs: Inputs, input: Input) fails Refusal {
   var id = index.first_property_of(slots, inputs, input, format.symbols_name)
   while id != no_property {
-    own = property(slots, id)
     landed = node(slots, follow(slots, inputs, overlay(slots, input).root, id)).lands_on
     if landed != no_node {
-      if find(edit slots, inputs, inputs.bytes(own.name)) is some(label) {
-        if node_of(slots, inputs, label) != landed {
-          fail :label_taken(input.position(), Excerpt(inputs.bytes(own.name)))
-        }
-      } else {
-        symbols = index.find_or_add_child(edit slots, inputs, header(slots).root, symbols_name)
-        label = index.find_or_add_property(edit slots, inputs, symbols, own.name)
-        property(edit slots, label).change = :path_of(landed)
-      }
+      put_label(edit slots, inputs, property(slots, id).name, landed)
     }
 
-    id = own.next
+    id = property(slots, id).next
+  }
+}
+
+// If a label could move to another node, the overlays that use it might not reach the one that they
+// meant, so that's refused.
+fn put_label(edit slots: [Slot], inputs: Inputs, name: Span, labeled: NodeId) fails Refusal {
+  label = find(edit slots, inputs, inputs.bytes(name)) else {
+    symbols = index.find_or_add_child(edit slots, inputs, header(slots).root, symbols_name)
+    added = index.find_or_add_property(edit slots, inputs, symbols, name)
+    property(edit slots, added).change = :path_of(labeled)
+    added
+  }
+
+  if node_of(slots, inputs, label) != labeled {
+    fail :label_taken(name.input.position(), Excerpt(inputs.bytes(name)))
+  }
+
+  if property(slots, label).change is not :kept {
+    longer = givers.prepend(edit slots, name.input, property(slots, label).givers)
+    property(edit slots, label).givers = longer
   }
 }
 

@@ -1,14 +1,12 @@
 // Works out the finished tree in the scratch space, reading the buffer and never changing it. Every
 // reason to refuse is found here.
 
-import ./fragments
 import ./index
-import ./inputs { Input, Inputs, base_input, overlay_at }
-import ./labels
-import ./merge
+import ./inputs { Inputs, base_input, overlay_at }
+import ./order
 import ./references
-import ./refusal { Excerpt, Refusal }
-import ./scratch { Overlay, Slot, header, no_property, overlay, property }
+import ./refusal { Refusal }
+import ./scratch { Overlay, Slot, header, node, overlay }
 import ./splices { Splices }
 import ./tree { Tree }
 
@@ -20,15 +18,7 @@ internal fn make(edit slots: [Slot], buffer: [u8], overlays: [[u8]]) -> Splices 
 
   inputs = Inputs { base: open_base(buffer), overlays }
   index_inputs(edit slots, inputs)
-  for position in 0..overlays.size {
-    input = overlay_at(position)
-    references.read_local(edit slots, inputs, input)
-    connect_labels(edit slots, inputs, input)
-    fragments.place(edit slots, inputs, input)
-    labels.define(edit slots, inputs, input)
-    merge.set_properties(edit slots, inputs, input)
-  }
-
+  order.plan_overlays(edit slots, inputs)
   splices.list(edit slots, inputs, header(slots).root, buffer.size)
 }
 
@@ -45,18 +35,10 @@ fn index_inputs(edit slots: [Slot], inputs: Inputs) fails Refusal {
     input = overlay_at(position)
     own_root = index.add_input(edit slots, inputs, input, open_overlay(bytes, position))
     overlay(edit slots, input).root = own_root
-  }
-}
-
-fn connect_labels(edit slots: [Slot], inputs: Inputs, input: Input) fails Refusal {
-  var fixup = index.first_property_of(slots, inputs, input, "__fixups__")
-  while fixup != no_property {
-    name = inputs.bytes(property(slots, fixup).name)
-    label = labels.find(edit slots, inputs, name)
-      else fail :missing_label(input.position(), Excerpt(name))
-    planned = labels.node_of(slots, inputs, label)
-    references.read_outside(edit slots, inputs, fixup, planned)
-    fixup = property(slots, fixup).next
+    overlay(edit slots, input).next_fragment = node(slots, own_root).first_child
+    first_fixup = index.first_property_of(slots, inputs, input, "__fixups__")
+    overlay(edit slots, input).next_fixup = first_fixup
+    references.read_local(edit slots, inputs, input)
   }
 }
 

@@ -8,6 +8,7 @@ pub type Refusal =
   | missing_label(overlay: Size, label: Excerpt)
   | missing_path(overlay: Size, path: Excerpt)
   | missing_number(overlay: Size, number: u32)
+  | cycle(overlay: Size, label: Excerpt)
   | label_taken(overlay: Size, label: Excerpt)
   | no_room(needed: Size)
   | out_of_scratch
@@ -21,6 +22,8 @@ Refusal is Shown {
       :missing_path(overlay, path) => "overlay {overlay} targets {path}, which isn't there"
       :missing_number(overlay, number) =>
         "overlay {overlay} targets node {number}, which isn't in the base"
+      :cycle(overlay, label) =>
+        "overlay {overlay} needs &{label} from an overlay that's waiting for it"
       :label_taken(overlay, label) => "overlay {overlay} puts &{label} on a second node"
       :no_room(needed) => "the finished tree needs a buffer of {needed} bytes"
       :out_of_scratch => "the scratch space has too few slots"

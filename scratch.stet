@@ -21,23 +21,46 @@ internal type Item =
   | property(Property)
   | number(Number)
   | reference(Reference)
+  | giver(Giver)
   | name(Name)
   | splice(Splice)
 
 internal type NodeId = distinct u32
 internal type PropertyId = distinct u32
 internal type ReferenceId = distinct u32
+internal type GiverId = distinct u32
 internal type NameId = distinct u32
 
 internal const no_node = NodeId(0)
 internal const no_property = PropertyId(0)
 internal const no_reference = ReferenceId(0)
+internal const no_giver = GiverId(0)
 internal const no_name = NameId(0)
 
-// `root` is the root of the planned tree, and fresh node numbers follow `last_number`.
-internal data Header { used: u32, bucket_count: u32, root: NodeId = no_node, last_number: u32 = 0 }
+internal data Header {
+  used: u32,
+  bucket_count: u32,
+  // The root of the planned tree.
+  root: NodeId = no_node,
+  // Fresh node numbers follow this one.
+  last_number: u32 = 0,
+  round: u32 = 0,
+}
 
-internal data Overlay { root: NodeId = no_node }
+internal data Overlay {
+  root: NodeId = no_node,
+  // The first outside label and the first fragment that it has yet to deal with.
+  next_fixup: PropertyId = no_property,
+  next_fragment: NodeId = no_node,
+  // The round that it was applied in, counting from 1, or 0 while it waits.
+  round: u32 = 0,
+  builds_on: GiverId = no_giver,
+}
+
+internal fn Overlay.is_applied(self) -> Bool { @round != 0 }
+
+// A link in a list of overlays.
+internal data Giver { input: Input, next: GiverId }
 
 // A node of the planned tree, which starts as the base's, or of an overlay's own tree.
 internal data Node {
@@ -56,6 +79,8 @@ internal data Node {
   number: u32 = 0,
   // For an overlay's node, the planned node that it's merged into.
   lands_on: NodeId = no_node,
+  // For an added node, the overlays that have it.
+  givers: GiverId = no_giver,
 }
 
 internal data Property {
@@ -70,6 +95,8 @@ internal data Property {
   // Whether it's a stored property that gives its node's number.
   is_number: Bool = false,
   first_reference: ReferenceId = no_reference,
+  // For an added label, the overlays that define it.
+  givers: GiverId = no_giver,
 }
 
 // What a planned property's value will be.
@@ -189,6 +216,10 @@ internal fn number(slots: [Slot], id: u32) -> edit Number {
 
 internal fn reference(slots: [Slot], id: ReferenceId) -> edit Reference {
   if edit slots[u32(id)].item is :reference(found) { found } else { wrong_kind() }
+}
+
+internal fn giver(slots: [Slot], id: GiverId) -> edit Giver {
+  if edit slots[u32(id)].item is :giver(found) { found } else { wrong_kind() }
 }
 
 internal fn name(slots: [Slot], id: NameId) -> edit Name {

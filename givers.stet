@@ -1,0 +1,40 @@
+// Records which overlays gave each added node and label, and so which overlays build on which.
+
+import ./inputs { Input }
+import ./refusal { Refusal }
+import ./scratch { Giver, GiverId, Slot, giver, header, no_giver, overlay }
+
+// Returns a list that has this giver in front of the rest.
+internal fn prepend(edit slots: [Slot], input: Input, rest: GiverId) -> GiverId fails Refusal {
+  GiverId(scratch.add(edit slots, :giver(Giver { input, next: rest })))
+}
+
+// Says whether an overlay can use a node or a label yet, given the list of its givers, which is
+// empty for one of the base's. If so, the overlay now builds on those that added it, which are the
+// givers from the earliest round. Any later ones only mentioned something that was there already.
+internal fn build_on(edit slots: [Slot], user: Input, givers: GiverId) -> Bool fails Refusal {
+  if givers == no_giver { return true }
+
+  var earliest = header(slots).round, id = givers
+  while id != no_giver {
+    input = giver(slots, id).input
+    if input == user { return true }
+    if overlay(slots, input).is_applied() { earliest = min(earliest, overlay(slots, input).round) }
+    id = giver(slots, id).next
+  }
+
+  if earliest == header(slots).round { return false }
+
+  id = givers
+  while id != no_giver {
+    input = giver(slots, id).input
+    if overlay(slots, input).round == earliest {
+      longer = prepend(edit slots, input, overlay(slots, user).builds_on)
+      overlay(edit slots, user).builds_on = longer
+    }
+
+    id = giver(slots, id).next
+  }
+
+  true
+}
