@@ -1,6 +1,6 @@
 // Records which overlays gave each added node and label, and so which overlays build on which.
 
-import ./inputs { Input }
+import ./inputs { Input, base_input }
 import ./refusal { Refusal }
 import ./scratch { Giver, GiverId, Slot, giver, header, no_giver, overlay }
 
@@ -37,4 +37,28 @@ internal fn build_on(edit slots: [Slot], user: Input, givers: GiverId) -> Bool f
   }
 
   true
+}
+
+// Sets `supports` in each overlay that this one builds on, directly or not. An overlay is applied
+// after all that it builds on, so one pass from the latest to the first reaches them all.
+internal fn mark_foundations(edit slots: [Slot], top: Input) {
+  if overlay(slots, top).supports == top { return }
+  overlay(edit slots, top).supports = top
+
+  var input = top
+  while input != base_input {
+    var id = if overlay(slots, input).supports == top {
+      overlay(slots, input).builds_on
+    } else {
+      no_giver
+    }
+
+    while id != no_giver {
+      foundation = giver(slots, id).input
+      overlay(edit slots, foundation).supports = top
+      id = giver(slots, id).next
+    }
+
+    input = overlay(slots, input).follows
+  }
 }

@@ -49,6 +49,8 @@ fn connect_labels(edit slots: [Slot], inputs: Inputs, input: Input) -> Bool fail
 
 fn finish(edit slots: [Slot], inputs: Inputs, input: Input) fails Refusal {
   overlay(edit slots, input).round = header(slots).round
+  overlay(edit slots, input).follows = header(slots).last_applied
+  header(edit slots).last_applied = input
   labels.define(edit slots, inputs, input)
   merge.set_properties(edit slots, inputs, input)
 }

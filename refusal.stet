@@ -10,6 +10,7 @@ pub type Refusal =
   | missing_number(overlay: Size, number: u32)
   | cycle(overlay: Size, label: Excerpt)
   | label_taken(overlay: Size, label: Excerpt)
+  | conflict(first: Size, second: Size, property: Excerpt)
   | no_room(needed: Size)
   | out_of_scratch
 
@@ -25,6 +26,8 @@ Refusal is Shown {
       :cycle(overlay, label) =>
         "overlay {overlay} needs &{label} from an overlay that's waiting for it"
       :label_taken(overlay, label) => "overlay {overlay} puts &{label} on a second node"
+      :conflict(first, second, property) =>
+        "overlays {first} and {second} give {property} different values"
       :no_room(needed) => "the finished tree needs a buffer of {needed} bytes"
       :out_of_scratch => "the scratch space has too few slots"
     }

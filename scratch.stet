@@ -6,7 +6,7 @@
 // An id is a slot's index. Slot 0 is the header, so an id of 0 stands for none. Optional ids would
 // nearly double the size of a slot.
 
-import ./inputs { Input, Span }
+import ./inputs { Input, Span, base_input }
 import ./refusal { Refusal }
 
 pub type Slot { first_in_bucket: u32, next_in_bucket: u32, item: Item }
@@ -45,6 +45,7 @@ internal data Header {
   // Fresh node numbers follow this one.
   last_number: u32 = 0,
   round: u32 = 0,
+  last_applied: Input = base_input,
 }
 
 internal data Overlay {
@@ -55,12 +56,16 @@ internal data Overlay {
   // The round that it was applied in, counting from 1, or 0 while it waits.
   round: u32 = 0,
   builds_on: GiverId = no_giver,
+  // The overlay that was applied just before it, or the base.
+  follows: Input = base_input,
+  // The latest overlay that was found to build on it, directly or not.
+  supports: Input = base_input,
 }
 
 internal fn Overlay.is_applied(self) -> Bool { @round != 0 }
 
-// A link in a list of overlays.
-internal data Giver { input: Input, next: GiverId }
+// A link in a list of overlays. If they gave a property a value, `given` is the overlay's property.
+internal data Giver { input: Input, next: GiverId, given: PropertyId = no_property }
 
 // A node of the planned tree, which starts as the base's, or of an overlay's own tree.
 internal data Node {
@@ -87,7 +92,7 @@ internal data Property {
   owner: NodeId,
   name: Span,
   // The value as it's stored in an input. It's empty for a property that's being added.
-  value: Span = Span { input: inputs.base_input, at: 0, size: 0 },
+  value: Span = Span { input: base_input, at: 0, size: 0 },
   next: PropertyId = no_property,
   // Only a property that's being added has this.
   new_name: NameId = no_name,
@@ -95,7 +100,7 @@ internal data Property {
   // Whether it's a stored property that gives its node's number.
   is_number: Bool = false,
   first_reference: ReferenceId = no_reference,
-  // For an added label, the overlays that define it.
+  // For a planned property or an added label, the overlays that set it, latest first.
   givers: GiverId = no_giver,
 }
 

@@ -1,0 +1,69 @@
+import ./support/helpers { applied, refused }
+
+const car = `/ { body { seat: seat { level = <0>; }; }; can: bus { }; lin: bus2 { }; };`
+
+// Tries the overlays forward and backward.
+fn conflict_in(overlays: List<Text>) -> Text? {
+  listed = if each(true, false) { overlays } else { overlays.reversed() }
+  _ = applied(car, listed.map(text => text[..])) catch :conflict(_, _, place) { return "{place}" }
+  none
+}
+
+test "a conflict names both overlays and the property" {
+  expect refused(car, [
+    `&seat { level = <1>; };`,
+    `&can { p; };`,
+    `&{/body} { seat { level = <2>; }; };`,
+  ]) == "overlays 0 and 2 give /body/seat:level different values"
+
+  expect conflict_in([`&{/} { p; };`, `&{/} { p = [00]; };`]) == "/:p"
+}
+
+test "it's a conflict even if one of them repeats the base's value" {
+  expect conflict_in([`&seat { level = <0>; };`, `&seat { level = <1>; };`]) == "/body/seat:level"
+}
+
+test "unrelated overlays can agree, or set different properties" {
+  expect conflict_in([`&seat { level = <1>; a { p; }; };`, `&seat { level = <1>; a { q; }; };`])
+    is none
+}
+
+test "only an overlay's last value counts" {
+  twice = `&seat { level = <1>; }; &seat { level = <2>; };`
+  expect conflict_in([twice, `&seat { level = <2>; };`]) is none
+  expect conflict_in([twice, `&seat { level = <1>; };`]) == "/body/seat:level"
+}
+
+test "references are compared by where they lead, and not by their bytes in the overlays" {
+  expect conflict_in([`&seat { p = <&can>; };`, `&seat { p = <&lin>; };`]) == "/body/seat:p"
+  expect conflict_in([`&seat { p = <&x>; x: a { }; };`, `&seat { p = <&y>; y: b { }; };`])
+    == "/body/seat:p"
+  expect conflict_in([`&seat { p = <&can 1>; };`, `&seat { p = <&can 2>; };`]) == "/body/seat:p"
+  expect conflict_in([
+    `&seat { p = [01], <&x>; x: a { }; };`,
+    `&seat { p = [01], <&z>; y: b { }; z: a { }; };`,
+  ]) is none
+}
+
+const heated = `&seat { level = <1>; pad: pad { }; };`
+
+test "an overlay can override one that it builds on, directly or not" {
+  expect conflict_in([heated, `&pad { }; &seat { level = <2>; };`]) is none
+  expect conflict_in([heated, `&{/body/seat/pad} { }; &seat { level = <2>; };`]) is none
+  expect conflict_in([heated, `&pad { fan: fan { }; };`, `&fan { }; &seat { level = <2>; };`])
+    is none
+}
+
+test "building on the same overlay doesn't make two related" {
+  expect conflict_in([heated, `&pad { p = <1>; };`, `&pad { p = <2>; };`]) == "/body/seat/pad:p"
+}
+
+test "a relative's value doesn't hide an equal one from a stranger" {
+  expect conflict_in([`&seat { level = <1>; };`, heated, `&pad { }; &seat { level = <2>; };`])
+    == "/body/seat:level"
+}
+
+test "an overlay builds on all that add a label, but not on one that repeats it" {
+  expect conflict_in([heated, heated, `&pad { }; &seat { level = <2>; };`]) is none
+  expect conflict_in([`&{/} { can: bus { p = <1>; }; };`, `&can { p = <2>; };`]) == "/bus:p"
+}
