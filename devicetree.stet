@@ -7,6 +7,7 @@ import ./plan
 import ./refusal
 import ./rewrite
 import ./scratch
+import ./sizing
 import ./tree
 
 pub type Tree = tree.Tree
@@ -27,7 +28,8 @@ pub type Problem = damage.Problem
 // size. The rest of the buffer is the room that it may grow into. Either every overlay is applied,
 // or the buffer isn't touched.
 //
-// `slots` is scratch space. What it holds before and after the call doesn't matter.
+// `slots` is scratch space. What it holds before and after the call doesn't matter, and
+// `slots_needed` says how many are sure to be enough.
 pub fn apply(edit buffer: [u8], overlays: [[u8]], edit slots: [Slot]) -> Size fails Refusal {
   claim if fails { buffer == old buffer } else { result <= buffer.size }
   claim never allocates
@@ -35,6 +37,14 @@ pub fn apply(edit buffer: [u8], overlays: [[u8]], edit slots: [Slot]) -> Size fa
   splices = plan.make(edit slots, buffer, overlays)
   rewrite.run(edit buffer, overlays, slots, splices)
   splices.after.size
+}
+
+// Returns a number of slots with which `apply` won't run out of scratch space, for these overlays
+// or any selection from them.
+pub fn slots_needed(buffer: [u8], overlays: [[u8]]) -> Size fails Refusal {
+  claim never allocates
+
+  sizing.slots_needed(buffer, overlays)
 }
 
 // Checks the structure of the tree at the start of these bytes, so that walking it can't fail.

@@ -60,6 +60,26 @@ test "a base's gaps count as room, and its reservations and boot CPU are kept" {
   expect finished.be32(28) == 3
 }
 
+test "with too few slots nothing changes, and slots can be used again" {
+  base = dtc.base(car)
+  compiled = [dtc.overlay(`&pad { p = <&pad>; };`), dtc.overlay(`&{/bus} { pad: pad { }; };`)]
+  overlays = compiled.map(bytes => bytes[..])
+  expected = applied_to_bytes(base, compiled)
+  var slots = [Slot(); 100], has_fitted = false
+  for count in 0..=slots_needed(base, overlays) {
+    var buffer = base + [0; 200]
+    size = apply(edit buffer, overlays, edit slots[..count]) catch :out_of_scratch {
+      expect not has_fitted and buffer == base + [0; 200]
+      continue
+    }
+
+    has_fitted = true
+    expect buffer[..size] == expected
+  }
+
+  expect has_fitted
+}
+
 test "a refusal says which input is damaged" {
   base = dtc.base(car)
   sound = dtc.overlay(`&{/} { p; };`)

@@ -41,6 +41,10 @@ pub const property_header_size = 12
 // This child of the root has a property for each label, whose value is the path of its node.
 pub const symbols_name = "__symbols__"
 
+// These children of an overlay's root list its references, as references.stet describes.
+pub const fixups_name = "__fixups__"
+pub const local_fixups_name = "__local_fixups__"
+
 pub data Block { start: u32, size: u32 }
 
 pub fn Block.end(self) -> Size { Int(@start) + @size }

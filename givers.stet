@@ -2,7 +2,10 @@
 
 import ./inputs { Input, base_input }
 import ./refusal { Refusal }
-import ./scratch { Giver, GiverId, Slot, giver, header, no_giver, overlay }
+import ./scratch {
+  Foundation, FoundationId, Giver, GiverId, Slot, foundation, giver, header, no_foundation,
+  no_giver, overlay,
+}
 
 // Returns a list that has this giver in front of the rest.
 internal fn prepend(edit slots: [Slot], input: Input, rest: GiverId) -> GiverId fails Refusal {
@@ -25,17 +28,9 @@ internal fn build_on(edit slots: [Slot], user: Input, givers: GiverId) -> Bool f
 
   if earliest == header(slots).round { return false }
 
-  id = givers
-  while id != no_giver {
-    input = giver(slots, id).input
-    if overlay(slots, input).round == earliest {
-      longer = prepend(edit slots, input, overlay(slots, user).builds_on)
-      overlay(edit slots, user).builds_on = longer
-    }
-
-    id = giver(slots, id).next
-  }
-
+  added = Foundation { givers, round: earliest, next: overlay(slots, user).builds_on }
+  first = FoundationId(scratch.add(edit slots, :foundation(added)))
+  overlay(edit slots, user).builds_on = first
   true
 }
 
@@ -47,18 +42,22 @@ internal fn mark_foundations(edit slots: [Slot], top: Input) {
 
   var input = top
   while input != base_input {
-    var id = if overlay(slots, input).supports == top {
-      overlay(slots, input).builds_on
-    } else {
-      no_giver
-    }
+    if overlay(slots, input).supports == top { mark_direct(edit slots, input, top) }
+    input = overlay(slots, input).follows
+  }
+}
 
+fn mark_direct(edit slots: [Slot], user: Input, top: Input) {
+  var next = overlay(slots, user).builds_on
+  while next != no_foundation {
+    Foundation { givers, round, next: after } = foundation(slots, next)
+    var id = givers
     while id != no_giver {
-      foundation = giver(slots, id).input
-      overlay(edit slots, foundation).supports = top
+      input = giver(slots, id).input
+      if overlay(slots, input).round == round { overlay(edit slots, input).supports = top }
       id = giver(slots, id).next
     }
 
-    input = overlay(slots, input).follows
+    next = after
   }
 }

@@ -1,6 +1,7 @@
 // Works out the finished tree in the scratch space, reading the buffer and never changing it. Every
 // reason to refuse is found here.
 
+import ./format
 import ./index
 import ./inputs { Inputs, base_input, overlay_at }
 import ./order
@@ -36,16 +37,16 @@ fn index_inputs(edit slots: [Slot], inputs: Inputs) fails Refusal {
     own_root = index.add_input(edit slots, inputs, input, open_overlay(bytes, position))
     overlay(edit slots, input).root = own_root
     overlay(edit slots, input).next_fragment = node(slots, own_root).first_child
-    first_fixup = index.first_property_of(slots, inputs, input, "__fixups__")
+    first_fixup = index.first_property_of(slots, inputs, input, format.fixups_name)
     overlay(edit slots, input).next_fixup = first_fixup
     references.read_local(edit slots, inputs, input)
   }
 }
 
-fn open_base(buffer: [u8]) -> Tree fails Refusal {
+internal fn open_base(buffer: [u8]) -> Tree fails Refusal {
   tree.open(buffer) catch damage { fail :damaged_base(damage) }
 }
 
-fn open_overlay(bytes: [u8], position: Size) -> Tree fails Refusal {
+internal fn open_overlay(bytes: [u8], position: Size) -> Tree fails Refusal {
   tree.open(bytes) catch damage { fail :damaged_overlay(position, damage) }
 }

@@ -6,6 +6,7 @@
 // __fixups__ lists those to outside labels. It has a property for each label, whose value has a
 // string for each use, as in "/fragment@0:target:0": a path, a property's name and an offset.
 
+import ./format
 import ./index
 import ./inputs { Input, Inputs, Span }
 import ./numbers
@@ -17,7 +18,7 @@ import ./scratch {
 
 internal fn read_local(edit slots: [Slot], inputs: Inputs, input: Input) fails Refusal {
   root = overlay(slots, input).root
-  top = index.find_child(slots, inputs, root, "__local_fixups__") else return
+  top = index.find_child(slots, inputs, root, format.local_fixups_name) else return
 
   // `described` is the node whose references `id` lists.
   var id = top, described = root

@@ -22,6 +22,7 @@ internal type Item =
   | number(Number)
   | reference(Reference)
   | giver(Giver)
+  | foundation(Foundation)
   | name(Name)
   | splice(Splice)
 
@@ -29,12 +30,14 @@ internal type NodeId = distinct u32
 internal type PropertyId = distinct u32
 internal type ReferenceId = distinct u32
 internal type GiverId = distinct u32
+internal type FoundationId = distinct u32
 internal type NameId = distinct u32
 
 internal const no_node = NodeId(0)
 internal const no_property = PropertyId(0)
 internal const no_reference = ReferenceId(0)
 internal const no_giver = GiverId(0)
+internal const no_foundation = FoundationId(0)
 internal const no_name = NameId(0)
 
 internal data Header {
@@ -55,7 +58,7 @@ internal data Overlay {
   next_fragment: NodeId = no_node,
   // The round that it was applied in, counting from 1, or 0 while it waits.
   round: u32 = 0,
-  builds_on: GiverId = no_giver,
+  builds_on: FoundationId = no_foundation,
   // The overlay that was applied just before it, or the base.
   follows: Input = base_input,
   // The latest overlay that was found to build on it, directly or not.
@@ -66,6 +69,10 @@ internal fn Overlay.is_applied(self) -> Bool { @round != 0 }
 
 // A link in a list of overlays. If they gave a property a value, `given` is the overlay's property.
 internal data Giver { input: Input, next: GiverId, given: PropertyId = no_property }
+
+// An overlay builds on those of these givers that were applied in this round. Pointing at their
+// list takes one slot, however many they are.
+internal data Foundation { givers: GiverId, round: u32, next: FoundationId }
 
 // A node of the planned tree, which starts as the base's, or of an overlay's own tree.
 internal data Node {
@@ -225,6 +232,10 @@ internal fn reference(slots: [Slot], id: ReferenceId) -> edit Reference {
 
 internal fn giver(slots: [Slot], id: GiverId) -> edit Giver {
   if edit slots[u32(id)].item is :giver(found) { found } else { wrong_kind() }
+}
+
+internal fn foundation(slots: [Slot], id: FoundationId) -> edit Foundation {
+  if edit slots[u32(id)].item is :foundation(found) { found } else { wrong_kind() }
 }
 
 internal fn name(slots: [Slot], id: NameId) -> edit Name {

@@ -116,7 +116,7 @@ pub fn Property.text(self) -> Str? {
   (try format.string_in(@value)).utf8()
 }
 
-fn Property.as_number(self) -> u32? {
+internal fn Property.as_number(self) -> u32? {
   if @value.size == 4 and @tree.is_number_name(@name_offset) { @cell(0) } else { none }
 }
 

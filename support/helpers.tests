@@ -4,10 +4,14 @@ import ./dtc
 
 // Returns the finished tree. Whenever it's refused, this checks that the buffer hasn't changed.
 pub fn applied_to_bytes(base: [u8], overlays: [List<u8>], room: Size = 4000) -> List<u8> {
-  var buffer = copy base, slots = List.filled(1000, Slot())
+  slices = overlays.map(bytes => bytes[..])
+
+  // If an input is too damaged to be measured, `apply` still gets its turn to refuse it.
+  count = devicetree.slots_needed(base, slices) catch _ { 1000 }
+  var buffer = copy base, slots = List.filled(count, Slot())
   buffer.grow_to(room, 0xee)
   before = copy buffer
-  size = devicetree.apply(edit buffer, overlays.map(bytes => bytes[..]), edit slots) catch refusal {
+  size = devicetree.apply(edit buffer, slices, edit slots) catch refusal {
     expect buffer == before
     fail refusal
   }
