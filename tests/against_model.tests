@@ -1,0 +1,120 @@
+import devicetree { Node, Refusal }
+import ../support/dtc
+import ../support/helpers { applied_to_bytes }
+import ../support/source
+import ./garage { Order }
+import ./model { Car }
+
+const room = 20_000
+
+test "made-up orders come out as the plain version says" (seed: Int) {
+  _ = compare(garage.make_order(seed))
+}
+
+test "so do a thousand fixed ones, which have every outcome" {
+  set_time_limit(120s)
+  var counts = Map<Text, Int>()
+  for seed in 0..1000 { counts.increment(compare(garage.make_order(seed))) }
+  expect counts["finished"] > 400
+  for name in ["conflict", "label_taken", "missing_label", "missing_path", "cycle"] {
+    expect counts[name] > 10
+  }
+}
+
+test "the order of the list changes neither whether it works nor what's described" (seed: Int) {
+  order = garage.make_order(seed)
+  backward = Order { ..order, overlays: order.overlays.reversed() }
+  match expected_of(order) {
+    :finished(car) => expect_same(finish(backward), car)
+    :refused(_) => expect finish(backward) fails
+  }
+}
+
+fn expected_of(order: Order) -> model.Outcome {
+  model.apply(source.parse_base(order.base), order.overlays.map(text => source.parse_overlay(text)))
+}
+
+fn finish(order: Order) -> List<u8> {
+  applied_to_bytes(dtc.base(order.base), order.overlays.map(text => dtc.overlay(text)), room)
+}
+
+// Returns the name of the outcome.
+fn compare(order: Order) -> Text {
+  expected = expected_of(order)
+  base = dtc.base(order.base)
+  overlays = order.overlays.map(text => dtc.overlay(text))
+  finished = applied_to_bytes(base, overlays, room) catch refusal {
+    expect expected is :refused(reasons) and reasons.has(reason_for(refusal))
+    return refusal.name
+  }
+
+  :finished(car) = expected else panic("it should have been refused")
+  expect_same(finished, car)
+
+  now = nodes_of(finished)
+  for path, node in nodes_of(base) {
+    if node.get("phandle") is some(number) { expect now[path]["phandle"] == number }
+  }
+
+  expect applied_to_bytes(base, overlays, max(base.size, finished.size)) == finished
+  if finished.size > base.size {
+    expect applied_to_bytes(base, overlays, finished.size - 1) fails :no_room(_)
+  }
+
+  "finished"
+}
+
+fn reason_for(refusal: Refusal) -> Text {
+  match refusal {
+    :conflict(first, second, place) => "conflict {first} {second} {place}"
+    :label_taken(overlay, label) | :missing_label(overlay, label) | :cycle(overlay, label) =>
+      "{refusal.name} {overlay} {label}"
+    :missing_path(overlay, _) => "missing_path {overlay}"
+    else => "{refusal}"
+  }
+}
+
+// Each reference has to be the number of the node that was meant, and of no other.
+fn expect_same(bytes: [u8], car: Car) {
+  var nodes = nodes_of(bytes), numbers = Map<Text, List<u8>>()
+  symbols = nodes.swap_remove("/__symbols__") else Map()
+  expect symbols
+    == Map.of_pairs(car.labels.map((label, path) => (copy label, concat([path, "\0"]))))
+
+  for path, edit properties in nodes {
+    if properties.swap_remove("phandle") is some(number) { numbers[path] = number }
+  }
+
+  expect Set.of(numbers.values()).size == numbers.size
+  expect Set.of(numbers.keys()) == Set.of(car.labels.values())
+
+  var expected = Map<Text, Map<Text, List<u8>>>()
+  for path, properties in car.nodes {
+    expected[path] = Map()
+    for name, pieces in properties {
+      expected[path][name] = pieces.flat_map(piece => match piece {
+        :byte(byte) => [byte]
+        :reference(target) => numbers[target]
+      })
+    }
+  }
+
+  expect nodes == expected
+}
+
+fn nodes_of(bytes: [u8]) -> Map<Text, Map<Text, List<u8>>> {
+  var nodes = Map<Text, Map<Text, List<u8>>>()
+  collect(devicetree.open(bytes).root(), "", edit nodes)
+  nodes
+}
+
+fn collect(node: Node, path: Str, edit nodes: Map<Text, Map<Text, List<u8>>>) {
+  expect not nodes.has(path)
+  nodes[path] = Map()
+  for property in node.properties() {
+    expect not nodes[path].has(property.name())
+    nodes[path][property.name()] = copy property.value
+  }
+
+  for child in node.children() { collect(child, "{path}/{child.name}", edit nodes) }
+}

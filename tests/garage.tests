@@ -1,0 +1,111 @@
+// Makes up a base and some overlays, as source. There are few names, so that overlays often meet.
+
+import random { Rng }
+
+pub data Order { base: Text, overlays: List<Text> }
+
+const node_names = ["a", "bus", "seat"]
+const property_names = ["p", "level", "a-much-longer-name", "vel"]
+
+// `paths` and `labels` are what has been written so far. `taken` has the labels that the current
+// source has defined or targeted, which it mustn't define again.
+data Writer {
+  rng: Rng,
+  // In percent, the chance of each property, and of using something that may not be there.
+  busyness: Int,
+  sloppiness: Int = 0,
+  paths: List<Text> = [""],
+  labels: Map<Text, Text> = Map(),
+  taken: Set<Text> = Set(),
+}
+
+pub fn make_order(seed: Int) -> Order {
+  var rng = random.new(seed)
+  busyness = 5 + rng.below(30)
+  var writer = Writer { rng, busyness }
+  base = "/ {writer.body("", 3)}"
+  writer.sloppiness = if writer.chance(30) { 12 } else { 0 }
+
+  var overlays = List<Text>()
+  for _ in 0..1 + writer.rng.below(6) { overlays.push(writer.overlay()) }
+  if writer.chance(8) {
+    overlays.append(["&ring1 \{ ring2: a \{ }; };", "&ring2 \{ ring1: a \{ }; };"])
+  }
+
+  writer.rng.shuffle(edit overlays)
+  Order { base, overlays }
+}
+
+fn Writer.chance(edit self, percent: Int) -> Bool { @rng.below(100) < percent }
+
+// Favors the latest, so that overlays build on each other.
+fn Writer.pick(edit self, items: [Text]) -> Text {
+  items[max(@rng.below(items.size), @rng.below(items.size))]
+}
+
+fn Writer.any_path(edit self) -> Text {
+  parent = @pick(copy @paths)
+  "{parent}/{node_names[@rng.below(3)]}"
+}
+
+fn label_for(path: Str) -> Text { "l{path.replace("/", "_")}" }
+
+fn Writer.overlay(edit self) -> Text {
+  @taken = Set()
+  var text = ""
+  for _ in 0..1 + @rng.below(3) {
+    if not @labels.is_empty() and @chance(60) {
+      label = @pick(@labels.keys())
+      @taken.add(label)
+      path = copy @labels[label]
+      text.add("&{label} {@body(path, 2)}\n")
+    } else {
+      path = if @chance(@sloppiness) { @any_path() } else { @pick(copy @paths) }
+      text.add("&\{{if path == "" { "/" } else { path }}} {@body(path, 2)}\n")
+    }
+  }
+
+  text
+}
+
+// The children are made first, so that the properties can refer to them.
+fn Writer.body(edit self, path: Str, depth: Int) -> Text {
+  var children = "", properties = ""
+  for name in node_names {
+    if depth == 0 or not @chance(35) { continue }
+    below = "{path}/{name}"
+    @paths.push_unique(below)
+    is_stolen = not @labels.is_empty() and @chance(@sloppiness)
+    label = if is_stolen { @pick(@labels.keys()) } else { label_for(below) }
+    if @chance(55) and not @taken.has(label) {
+      @taken.add(label)
+      @labels[label] = below
+      children.add("{label}: ")
+    }
+
+    children.add("{name} {@body(below, depth - 1)} ")
+  }
+
+  for name in property_names {
+    if @chance(@busyness) { properties.add("{name} = {@value()}; ") }
+  }
+
+  "\{ {properties}{children}};"
+}
+
+// No literal byte is one that a node's number could have, so values are equal only if their source
+// is.
+fn Writer.value(edit self) -> Text {
+  var parts: List<Text> = ["[]"]
+  for _ in 0..@rng.below(4) {
+    if @chance(@sloppiness / 4) {
+      parts.push("<&{label_for(@any_path())}>")
+    } else if not @labels.is_empty() and @chance(50) {
+      parts.push("<&{@pick(@labels.keys())}>")
+    } else {
+      parts.push("[{"a1".repeat(1 + @rng.below(9))}]")
+    }
+  }
+
+  parts.join(", ")
+}

@@ -1,0 +1,180 @@
+// A plain version of applying overlays. It works on source, in which a reference is a label, and
+// knows nothing of bytes, numbers or the package's code.
+
+import ../support/source { Fragment, Node }
+
+pub type Piece = byte(u8) | reference(path: Text)
+
+// The root's path is "".
+pub data Car { nodes: Map<Text, Map<Text, List<Piece>>> = Map(), labels: Map<Text, Text> = Map() }
+
+// If several things are wrong, any of them may be reported.
+pub type Outcome = finished(Car) | refused(reasons: Set<Text>)
+
+// What one overlay says, once its targets and references are known. `uses` has the labels and
+// target paths that it takes from the car.
+data Effect { changes: Car, uses: Set<Text> }
+
+pub fn apply(base: Node, overlays: [List<Fragment>]) -> Outcome {
+  var car = Car { nodes: Map.of_pairs([("", Map<Text, List<Piece>>())]) }
+  car = (effect_of(car, [Fragment { target: :path("/"), body: base }])
+    else panic("bad base")).changes
+
+  var effects = Map<Int, Effect>()
+  var adders = Map<Text, List<Int>>()
+  var builds_on = Map<Int, Set<Int>>()
+  while effects.size < overlays.size {
+    before = copy car
+    applied_before = effects.size
+    var reasons = Set<Text>()
+    for i, fragments in overlays {
+      if effects.has(i) { continue }
+      effect = effect_of(before, fragments) else continue
+
+      var foundations = Set<Int>()
+      for used in effect.uses {
+        for adder in adders.get(used) else [] {
+          foundations.add(adder)
+          foundations.add_all(builds_on[adder])
+        }
+      }
+
+      for j, other in effects {
+        if foundations.has(j) { continue }
+        for place in disagreements(effect.changes, other.changes) {
+          reasons.add("conflict {min(i, j)} {max(i, j)} {place}")
+        }
+      }
+
+      for label, path in effect.changes.labels {
+        if not before.labels.has(label) { adders.get_or_insert(label, []).push(i) }
+        if car.labels.get_or_insert(label, path) != path { reasons.add("label_taken {i} {label}") }
+      }
+
+      for path, properties in effect.changes.nodes {
+        if not before.nodes.has(path) { adders.get_or_insert(path, []).push(i) }
+        edit node = car.nodes.get_or_insert(path, Map())
+        for name, value in properties { node[name] = value }
+      }
+
+      effects[i] = effect
+      builds_on[i] = foundations
+    }
+
+    if not reasons.is_empty() { return :refused(reasons) }
+    if effects.size == applied_before { return :refused(why_stuck(car, overlays, effects.keys())) }
+  }
+
+  :finished(car)
+}
+
+fn disagreements(one: Car, other: Car) -> List<Text> {
+  var places = List<Text>()
+  for path, properties in one.nodes {
+    for name, value in properties {
+      if other.nodes.get(path)?.get(name) is some(rival) and rival != value {
+        places.push("{if path == "" { "/" } else { path }}:{name}")
+      }
+    }
+  }
+
+  places
+}
+
+// Returns none if the car lacks something that the overlay needs.
+fn effect_of(car: Car, fragments: [Fragment]) -> Effect? {
+  var changes = Car {}, uses = Set<Text>(), placed = List<(Text, Node)>()
+  for label in outside_labels(fragments) {
+    if not car.labels.has(label) { return none }
+    uses.add(label)
+  }
+
+  for fragment in fragments {
+    target: Text = match fragment.target {
+      :label(label) => changes.labels.get(label) else car.labels[label]
+      :path(written) => {
+        path = written.trim_suffix("/")
+        if not changes.nodes.has(path) {
+          if not car.nodes.has(path) { return none }
+          uses.add(path)
+        }
+
+        path
+      }
+    }
+
+    for (path, node) in flattened(target, fragment.body) {
+      _ = changes.nodes.get_or_insert(path, Map())
+      for label in node.labels { changes.labels[label] = path }
+      placed.push((path, node))
+    }
+  }
+
+  for (path, node) in placed {
+    for property in node.properties {
+      value = property.value.flat_map(part => match part {
+        :bytes(bytes) => bytes.map(Piece.byte)
+        :reference(label) => [:reference(changes.labels.get(label) else car.labels[label])]
+      })
+
+      changes.nodes[path][property.name] = value
+    }
+  }
+
+  Effect { changes, uses }
+}
+
+fn flattened(path: Str, node: Node) -> List<(Text, Node)> {
+  var all: List<(Text, Node)> = [(path, node)]
+  for child in node.children { all.append(flattened("{path}/{child.name}", child)) }
+  all
+}
+
+fn nodes_in(fragments: [Fragment]) -> List<Node> {
+  fragments.flat_map(fragment => flattened("", fragment.body).map(pair => pair.1))
+}
+
+fn own_labels(fragments: [Fragment]) -> List<Text> {
+  nodes_in(fragments).flat_map(node => node.labels)
+}
+
+fn outside_labels(fragments: [Fragment]) -> List<Text> {
+  var used = List<Text>()
+  for fragment in fragments {
+    if fragment.target is :label(label) { used.push(label) }
+  }
+
+  for property in nodes_in(fragments).flat_map(node => node.properties) {
+    for part in property.value {
+      if part is :reference(label) { used.push(label) }
+    }
+  }
+
+  own = own_labels(fragments)
+  used.filter(label => not own.has(label))
+}
+
+fn why_stuck(car: Car, overlays: [List<Fragment>], applied: [Int]) -> Set<Text> {
+  defined = overlays.flat_map(fragments => own_labels(fragments))
+  var missing = Set<Text>(), lacking_paths = Set<Text>(), waiting = Set<Text>()
+  for i, fragments in overlays {
+    if applied.has(i) { continue }
+    awaited = outside_labels(fragments).filter(label => not car.labels.has(label))
+    if awaited.is_empty() { lacking_paths.add("missing_path {i}") }
+    for label in awaited {
+      if defined.has(label) {
+        waiting.add("cycle {i} {label}")
+      } else {
+        missing.add("missing_label {i} {label}")
+      }
+    }
+  }
+
+  if not missing.is_empty() {
+    missing
+  } else if not lacking_paths.is_empty() {
+    lacking_paths
+  } else {
+    waiting
+  }
+}
