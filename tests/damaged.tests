@@ -1,0 +1,51 @@
+import devicetree { Refusal }
+import random
+import ../support/dtc
+import ../support/helpers { applied_to_bytes, outline_of }
+import ./garage
+
+// Damage can leave something that's still a tree, and then the result has to be a sound one.
+fn expect_no_harm(inputs: [List<u8>]) {
+  finished = applied_to_bytes(inputs[0], inputs[1..], 20_000) catch refusal {
+    expect refusal is not (:out_of_scratch | :no_room(_))
+    return
+  }
+
+  // Applying nothing checks that names and numbers are unique.
+  expect applied_to_bytes(finished, [], finished.size) == finished
+  expect not outline_of(finished).is_empty()
+}
+
+const sample = [
+  dtc.base(`/ { body { seat: seat { level = <1>; bus = <&can>; }; }; can: bus { }; };`),
+  dtc.overlay(`&pad { level = <3>; }; &{/body/seat/pad} { bus = [01], <&can>; };`),
+  dtc.overlay(`&seat { level = <2 2>; pad: pad { links = <&can &pad>; }; };`),
+]
+
+test "any one byte of a base or an overlay can be wrong" {
+  set_time_limit(120s)
+  which = each(0..sample.size)
+  for at, byte in sample[which] {
+    for wrong in [0, 0xff, byte ^ 1, byte ^ 2, byte +% 4, '/', ':'] {
+      var inputs = copy sample[..]
+      inputs[which][at] = wrong
+      expect_no_harm(inputs)
+    }
+  }
+}
+
+test "words can be copied from one place to another" (seed: Int) {
+  order = garage.make_order(seed)
+  var rng = random.new(seed)
+  compiled = [dtc.base(order.base)] + order.overlays.map(text => dtc.overlay(text))
+  for _ in 0..20 {
+    var inputs = copy compiled
+    edit bytes = inputs[rng.below(compiled.size)]
+    for _ in 0..1 + rng.below(3) {
+      words = bytes.size / 4
+      bytes.copy_items(4 * rng.below(words), 4 * rng.below(words), 4)
+    }
+
+    expect_no_harm(inputs)
+  }
+}
