@@ -1,0 +1,4 @@
+/dts-v1/;
+/plugin/;
+
+&driver_seat { cover = "suede"; };
