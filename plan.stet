@@ -11,8 +11,8 @@ import ./scratch { Overlay, Slot, header, node, overlay }
 import ./splices { Splices }
 import ./tree { Tree }
 
-// A typical tree has a key for about every 64 bytes. A denser one only makes the chains longer.
-const bytes_per_key = 64
+// A typical overlay has a key for about every 32 bytes. A denser one only makes the chains longer.
+const bytes_per_key = 32
 
 internal fn make(edit slots: [Slot], buffer: [u8], overlays: [[u8]]) -> Splices fails Refusal {
   claim if succeeds { result.after.size <= buffer.size }
