@@ -1,0 +1,43 @@
+import devicetree
+import ../support/by_hand
+import ../support/dtc
+import ../support/helpers { applied_to_bytes }
+
+// The tokens of a chain of nodes that are all named "a", with these tokens in the innermost.
+fn nested(depth: Size, inside: [u32]) -> List<u32> {
+  [u32(1), 0x6100_0000].repeat(depth) + inside + [u32(2)].repeat(depth)
+}
+
+test "a tree of any depth needs no stack" {
+  names = "target-path\0p\0"
+  base = by_hand.tree_of([u32(1), 0] + nested(50_000, []) + [2, 9], names)
+
+  // / { f { target-path = "/"; __overlay__ { a { a { … p; }; }; }; }; };
+  opening: List<u32> = [
+    1, 0, 1, 0x6600_0000, 3, 2, 0, 0x2f00_0000, 1, 0x5f5f_6f76, 0x6572_6c61, 0x795f_5f00,
+  ]
+  overlay = by_hand.tree_of(opening + nested(100_000, [3, 0, 12]) + [2, 2, 2, 9], names)
+
+  expected = by_hand.tree_of([u32(1), 0] + nested(100_000, [3, 0, 12]) + [2, 9], names)
+  expect applied_to_bytes(base, [overlay], expected.size) == expected
+  expect devicetree.open(expected).root().walk().count() == 200_003
+}
+
+test "a long chain of overlays, listed last first, lets the last override the first" {
+  base = dtc.base(`/ { n0: n0 { }; };`)
+  overlays = List.filled_by(300, i => {
+    dtc.overlay("&n{299 - i} \{ }; &\{/} \{ last = <&n{300 - i}>; n{300 - i}: n{300 - i} \{ }; };")
+  })
+
+  finished = applied_to_bytes(base, overlays, 30_000)
+  tree = devicetree.open(finished)
+  expect tree.numbered(try tree.root().property("last")?.cell(0))?.name == "n300"
+}
+
+test "a value can be nothing but references, and overlays can agree on it" {
+  base = dtc.base(`/ { a: a { }; };`)
+  overlay = dtc.overlay("&a \{ all = <{"&a &b ".repeat(5000)}>; b: b \{ }; };")
+  finished = applied_to_bytes(base, [overlay, overlay], 50_000)
+  all = try devicetree.open(finished).labeled("a")?.property("all")
+  expect all.value == by_hand.words([u32(1), 2].repeat(5000))
+}
