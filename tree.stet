@@ -89,12 +89,24 @@ pub fn Node.child(self, name: Str) -> Node? {
   @children().first_where(child => child.name == name)
 }
 
-pub fn Node.properties(self) -> Properties { Properties { tree: @tree, at: @body } }
+pub fn Node.properties(self) -> Properties {
+  claim never allocates
 
-pub fn Node.children(self) -> Children { Children { tree: @tree, at: @body, depth: 1 } }
+  Properties { tree: @tree, at: @body }
+}
+
+pub fn Node.children(self) -> Children {
+  claim never allocates
+
+  Children { tree: @tree, at: @body, depth: 1 }
+}
 
 // Visits this node and everything below it, in one pass over their bytes.
-pub fn Node.walk(self) -> Walk { Walk { start: self, at: none, depth: 1 } }
+pub fn Node.walk(self) -> Walk {
+  claim never allocates
+
+  Walk { start: self, at: none, depth: 1 }
+}
 
 pub fn Property.name(self) -> Str {
   claim never allocates
