@@ -22,3 +22,30 @@
    no overlay mentions is changed.
 6. Neither applying overlays nor walking the tree allocates memory.
 7. Damaged bytes are refused, and never crash startup.
+
+## Other rules
+- The base's node numbers never change. A node keeps its number when an overlay that's merged into it
+  has another, and that overlay's references get the kept one.
+- New numbers count up from the base's highest, and after 0xfffffffe use the gaps from 1. They're
+  written as `phandle`. `linux,phandle` is read too.
+- A labeled node that has no number gets one when a value refers to it.
+- The order of the list can change which new numbers are given, the order of added nodes and
+  properties, and which of several faults is reported. Added ones follow those that were there.
+- Overlays go in rounds, each as soon as what it needs is there. If several add the same node or
+  label in one round, its users build on them all. One that only repeats it later isn't built on.
+- Values are compared as they'd be written, with their references connected. If an overlay sets a
+  property twice, only its last value counts. A conflict stands even if a third overlay would
+  override both.
+- A fragment may target a node that an earlier fragment of its overlay added, but not a later one.
+- A path starts with `/` and spells each name in full, with its `@address`. Aliases aren't followed.
+- Only the references that an overlay lists as fixups are renumbered. A path in a string is copied as
+  it is, apart from those of labels.
+- Whatever is outside the `__overlay__` nodes of an overlay is left out, as are labels on it. So a
+  tree that has no fragments is an overlay that changes nothing.
+- An overlay can't delete anything, or write to `/__symbols__` through a fragment.
+- Names have to be ASCII. `apply` refuses two siblings of one name, and two properties of one name in
+  an overlay or in a node whose properties it looks up. `open` doesn't check for those, or that
+  numbers are unique.
+- The finished tree is packed, and its header gives its exact size, so any padding in the base counts
+  as room. Reservations and the boot CPU are kept. The bytes past its end mean nothing.
+- A name or path in a refusal keeps only its last 120 bytes, and is shown after "…" if it was cut.
