@@ -5,7 +5,10 @@
   overlays (.dtbo files). We use that format, version 17. A "node number" is a `phandle`.
 - **What makes two overlays related?** We say that one builds on another if it uses a label, or
   targets a path, that the other adds, directly or through others. It may then override the other's
-  values. Any other two are unrelated.
+  values. Any other two are unrelated. What an overlay supplies for itself doesn't count: a label
+  that it defines, or a path to a node that's written inside one of its earlier fragments. So one
+  that adds /n and then targets /n doesn't build on another that adds /n, but with those two
+  fragments swapped it does. The owner has confirmed that case.
 - **If one overlay of several is refused, are the rest applied?** We say no, since a car with half
   of its options described is worse than a clear failure. The refusal says which overlay it was.
 - **Should overlays from separate calls conflict?** The format doesn't record who set a property, so

@@ -45,7 +45,8 @@ demo/ has the source of those three files, and a program that also shows two ref
 
 An overlay *builds on* another if it uses a label, or targets a path, that the other adds, directly or
 through others. It's then applied later, and may override the other's values. To say so without
-changing anything, give it an empty fragment such as `&seat_controller { };`.
+changing anything, give it an empty fragment such as `&seat_controller { };`. A label that it defines
+itself doesn't count, and nor does the path of a node that's written inside one of its earlier fragments.
 
 A `Refusal` prints as a message, and names overlays by their positions in your list, from 0.
 

@@ -67,3 +67,22 @@ test "an overlay builds on all that add a label, but not on one that repeats it"
   expect conflict_in([heated, heated, `&pad { }; &seat { level = <2>; };`]) is none
   expect conflict_in([`&{/} { can: bus { p = <1>; }; };`, `&can { p = <2>; };`]) == "/bus:p"
 }
+
+test "targeting a node builds on its adder, unless an earlier fragment wrote that node too" {
+  other = `&{/} { n { p = <1>; }; };`
+  (adds, targets) = (`&{/} { n { }; };`, `&{/n} { p = <2>; };`)
+  expect conflict_in([other, adds + targets]) == "/n:p"
+  expect conflict_in([other, targets + adds]) is none
+  expect applied(car, [targets + adds, other]).contains("n \{ p = [00000002]; }")
+}
+
+test "using a label that it defines itself doesn't build on another that defines it" {
+  expect conflict_in([`&{/} { n: n { p = <1>; }; };`, `&{/} { n: n { }; }; &n { p = <2>; };`])
+    == "/n:p"
+}
+
+test "a node's label and its path can lead to different overlays to build on" {
+  (unlabeled, labeled) = (`&{/} { n { p = <1>; }; };`, `&{/} { n: n { }; };`)
+  expect conflict_in([unlabeled, labeled, `&n { p = <2>; };`]) == "/n:p"
+  expect conflict_in([unlabeled, labeled, `&n { }; &{/n} { p = <2>; };`]) is none
+}
