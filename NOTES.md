@@ -49,6 +49,7 @@
 - Names have to be ASCII. `apply` refuses two siblings of one name, and two properties of one name in
   an overlay or in a node whose properties it looks up. `open` doesn't check for those, or that
   numbers are unique.
-- The finished tree is packed, and its header gives its exact size, so any padding in the base counts
-  as room. Reservations and the boot CPU are kept. The bytes past its end mean nothing.
+- The finished tree is packed, and its header gives its exact size, so any padding around the base's
+  blocks counts as room. Reservations and the boot CPU are kept. The bytes past its end mean nothing.
+- The base's `nothing` tokens (FDT_NOP) are kept, and don't count as room. An overlay's are left out.
 - A name or path in a refusal keeps only its last 120 bytes, and is shown after "…" if it was cut.
