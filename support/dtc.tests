@@ -35,3 +35,12 @@ test "an overlay has fragments, and lists its references" {
     };
     `)
 }
+
+test "labels before a fragment are on its body" {
+  expect overlay(`a: b: &{/} { };`) == base(`
+    / {
+      fragment@0 { target-path = "/"; __overlay__ { phandle = <1>; }; };
+      __symbols__ { a = "/fragment@0/__overlay__"; b = "/fragment@0/__overlay__"; };
+    };
+    `)
+}

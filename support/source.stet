@@ -1,7 +1,7 @@
 // Parses a small part of the devicetree source language, for the tests, the demo and the benchmark.
 //
 //   / { seat: seat@1 { side = "left"; size = <1 0x20 &bus>, [00 ff]; heated; }; };   a base
-//   &seat { level = <3>; };  &{/body} { roof {}; };                                  an overlay
+//   &seat { level = <3>; };  body: &{/body} { roof {}; };                            an overlay
 
 import codec
 import scan { Scanner }
@@ -37,7 +37,12 @@ pub fn parse_overlay(text: Str) -> List<Fragment> {
   _ = input.eat_token("/dts-v1/;")
   _ = input.eat_token("/plugin/;")
   while input.skip_to_token() is not none {
-    input.expect_token("&")
+    var body = Node { name: "__overlay__" }
+    while not input.eat_token("&") {
+      body.labels.push(input.eat_word(label_bytes))
+      input.expect_token(":")
+    }
+
     target: Target = if input.eat("\{") {
       path = input.eat_until('}')
       input.expect_token("}")
@@ -46,7 +51,7 @@ pub fn parse_overlay(text: Str) -> List<Fragment> {
       :label(input.eat_word(label_bytes))
     }
 
-    fragments.push(Fragment { target, body: parse_body(edit input, Node { name: "__overlay__" }) })
+    fragments.push(Fragment { target, body: parse_body(edit input, body) })
   }
 
   fragments

@@ -6,6 +6,7 @@ import ./garage { Order }
 import ./model { Car }
 
 const room = 20_000
+const number_names = ["phandle", "linux,phandle"]
 
 test "made-up orders come out as the plain version says" (seed: Int) {
   _ = compare(garage.make_order(seed))
@@ -53,7 +54,9 @@ fn compare(order: Order) -> Text {
 
   now = nodes_of(finished)
   for path, node in nodes_of(base) {
-    if node.get("phandle") is some(number) { expect now[path]["phandle"] == number }
+    for name in number_names {
+      if node.get(name) is some(number) { expect now[path][name] == number }
+    }
   }
 
   expect applied_to_bytes(base, overlays, max(base.size, finished.size)) == finished
@@ -78,15 +81,21 @@ fn reason_for(refusal: Refusal) -> Text {
 fn expect_same(bytes: [u8], car: Car) {
   var nodes = nodes_of(bytes), numbers = Map<Text, List<u8>>()
   symbols = nodes.swap_remove("/__symbols__") else Map()
-  expect symbols
-    == Map.of_pairs(car.labels.map((label, path) => (copy label, concat([path, "\0"]))))
+  expect symbols == Map.of_pairs(
+    car.labels.map(
+      (label, path) => (copy label, concat([if path == "" { "/" } else { path }, "\0"]))
+    )
+  )
 
   for path, edit properties in nodes {
-    if properties.swap_remove("phandle") is some(number) { numbers[path] = number }
+    for name in number_names {
+      number = properties.swap_remove(name) else continue
+      expect numbers.get_or_insert(path, number) == number
+    }
   }
 
   expect Set.of(numbers.values()).size == numbers.size
-  expect Set.of(numbers.keys()) == Set.of(car.labels.values())
+  expect Set.of(numbers.keys()) == Set.of(car.labels.values()).union(car.numbered)
 
   var expected = Map<Text, Map<Text, List<u8>>>()
   for path, properties in car.nodes {

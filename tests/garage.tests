@@ -4,11 +4,12 @@ import random { Rng }
 
 pub data Order { base: Text, overlays: List<Text> }
 
-const node_names = ["a", "bus", "seat"]
+const node_names = ["a", "bus", "seat", "seat@1", "seat@10"]
 const property_names = ["p", "level", "a-much-longer-name", "vel"]
 
 // `paths` and `labels` are what has been written so far. `taken` has the labels that the current
-// source has defined or targeted, which it mustn't define again.
+// source has defined or targeted, which it mustn't define again, and `numbers` those that it has
+// given to nodes.
 data Writer {
   rng: Rng,
   // In percent, the chance of each property, and of using something that may not be there.
@@ -17,6 +18,7 @@ data Writer {
   paths: List<Text> = [""],
   labels: Map<Text, Text> = Map(),
   taken: Set<Text> = Set(),
+  numbers: Set<Int> = Set(),
 }
 
 pub fn make_order(seed: Int) -> Order {
@@ -45,22 +47,25 @@ fn Writer.pick(edit self, items: [Text]) -> Text {
 
 fn Writer.any_path(edit self) -> Text {
   parent = @pick(copy @paths)
-  "{parent}/{node_names[@rng.below(3)]}"
+  "{parent}/{node_names[@rng.below(node_names.size)]}"
 }
 
-fn label_for(path: Str) -> Text { "l{path.replace("/", "_")}" }
+fn label_for(path: Str) -> Text { "l{path.replace("/", "_").replace("@", "")}" }
 
 fn Writer.overlay(edit self) -> Text {
   @taken = Set()
+  @numbers = Set()
   var text = ""
   for _ in 0..1 + @rng.below(3) {
     if not @labels.is_empty() and @chance(60) {
       label = @pick(@labels.keys())
       @taken.add(label)
       path = copy @labels[label]
+      if @chance(15) { text.add(@labels_on(path)) }
       text.add("&{label} {@body(path, 2)}\n")
     } else {
       path = if @chance(@sloppiness) { @any_path() } else { @pick(copy @paths) }
+      if @chance(15) { text.add(@labels_on(path)) }
       text.add("&\{{if path == "" { "/" } else { path }}} {@body(path, 2)}\n")
     }
   }
@@ -72,17 +77,10 @@ fn Writer.overlay(edit self) -> Text {
 fn Writer.body(edit self, path: Str, depth: Int) -> Text {
   var children = "", properties = ""
   for name in node_names {
-    if depth == 0 or not @chance(35) { continue }
+    if depth == 0 or not @chance(21) { continue }
     below = "{path}/{name}"
     @paths.push_unique(below)
-    is_stolen = not @labels.is_empty() and @chance(@sloppiness)
-    label = if is_stolen { @pick(@labels.keys()) } else { label_for(below) }
-    if @chance(55) and not @taken.has(label) {
-      @taken.add(label)
-      @labels[label] = below
-      children.add("{label}: ")
-    }
-
+    if @chance(55) { children.add(@labels_on(below)) }
     children.add("{name} {@body(below, depth - 1)} ")
   }
 
@@ -90,7 +88,34 @@ fn Writer.body(edit self, path: Str, depth: Int) -> Text {
     if @chance(@busyness) { properties.add("{name} = {@value()}; ") }
   }
 
+  if @chance(15) { properties = @number() + properties }
   "\{ {properties}{children}};"
+}
+
+fn Writer.labels_on(edit self, path: Str) -> Text {
+  var text = ""
+  for suffix in ["", "_too"].first_items(if @chance(30) { 2 } else { 1 }) {
+    is_stolen = not @labels.is_empty() and @chance(@sloppiness)
+    label = if is_stolen { @pick(@labels.keys()) } else { label_for(path) + suffix }
+    if @taken.has(label) { continue }
+    @taken.add(label)
+    @labels[label] = path
+    text.add("{label}: ")
+  }
+
+  text
+}
+
+// Numbers leave gaps among the lowest, straddle the sign bit, or are so high that new ones run out.
+fn Writer.number(edit self) -> Text {
+  number = [1, 0x7fff_fffc, 0xffff_fff7][@rng.below(3)] + @rng.below(8)
+  if @numbers.has(number) { return "" }
+  @numbers.add(number)
+  match @rng.below(4) {
+    0 => "linux,phandle = <{number}>; "
+    1 => "linux,phandle = <{number}>; phandle = <{number}>; "
+    else => "phandle = <{number}>; "
+  }
 }
 
 // No literal byte is one that a node's number could have, so values are equal only if their source

@@ -1,12 +1,17 @@
 // A plain version of applying overlays. It works on source, in which a reference is a label, and
-// knows nothing of bytes, numbers or the package's code.
+// knows nothing of bytes or the package's code. Of numbers, it only knows which nodes were given
+// one.
 
 import ../support/source { Fragment, Node }
 
 pub type Piece = byte(u8) | reference(path: Text)
 
 // The root's path is "".
-pub data Car { nodes: Map<Text, Map<Text, List<Piece>>> = Map(), labels: Map<Text, Text> = Map() }
+pub data Car {
+  nodes: Map<Text, Map<Text, List<Piece>>> = Map(),
+  labels: Map<Text, Text> = Map(),
+  numbered: Set<Text> = Set(),
+}
 
 // If several things are wrong, any of them may be reported.
 pub type Outcome = finished(Car) | refused(reasons: Set<Text>)
@@ -57,6 +62,7 @@ pub fn apply(base: Node, overlays: [List<Fragment>]) -> Outcome {
         for name, value in properties { node[name] = value }
       }
 
+      car.numbered.add_all(effect.changes.numbered)
       effects[i] = effect
       builds_on[i] = foundations
     }
@@ -112,6 +118,11 @@ fn effect_of(car: Car, fragments: [Fragment]) -> Effect? {
 
   for (path, node) in placed {
     for property in node.properties {
+      if property.name is "phandle" | "linux,phandle" {
+        changes.numbered.add(path)
+        continue
+      }
+
       value = property.value.flat_map(part => match part {
         :bytes(bytes) => bytes.map(Piece.byte)
         :reference(label) => [:reference(changes.labels.get(label) else car.labels[label])]
