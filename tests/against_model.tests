@@ -1,4 +1,6 @@
 import devicetree { Node, Refusal }
+import random
+import ../support/disguise
 import ../support/dtc
 import ../support/helpers { applied_to_bytes }
 import ../support/source
@@ -22,6 +24,16 @@ test "so do a thousand fixed ones, which have every outcome" {
   }
 }
 
+test "so do those whose bytes aren't as dtc leaves them" (seed: Int) {
+  order = garage.make_order(seed)
+  var rng = random.new(seed)
+  for _ in 0..4 {
+    base = disguise.at_random(dtc.base(order.base), edit rng)
+    overlays = order.overlays.map(text => disguise.at_random(dtc.overlay(text), edit rng))
+    _ = compare_bytes(expected_of(order), base, overlays)
+  }
+}
+
 test "the order of the list changes neither whether it works nor what's described" (seed: Int) {
   order = garage.make_order(seed)
   backward = Order { ..order, overlays: order.overlays.reversed() }
@@ -41,9 +53,11 @@ fn finish(order: Order) -> List<u8> {
 
 // Returns the name of the outcome.
 fn compare(order: Order) -> Text {
-  expected = expected_of(order)
-  base = dtc.base(order.base)
   overlays = order.overlays.map(text => dtc.overlay(text))
+  compare_bytes(expected_of(order), dtc.base(order.base), overlays)
+}
+
+fn compare_bytes(expected: model.Outcome, base: [u8], overlays: [List<u8>]) -> Text {
   finished = applied_to_bytes(base, overlays, room) catch refusal {
     expect expected is :refused(reasons) and reasons.has(reason_for(refusal))
     return refusal.name

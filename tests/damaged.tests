@@ -1,5 +1,7 @@
 import devicetree { Refusal }
 import random
+import ../support/by_hand
+import ../support/disguise
 import ../support/dtc
 import ../support/helpers { applied_to_bytes, outline_of }
 import ./garage
@@ -46,6 +48,30 @@ test "words can be copied from one place to another" (seed: Int) {
       bytes.copy_items(4 * rng.below(words), 4 * rng.below(words), 4)
     }
 
+    expect_no_harm(inputs)
+  }
+}
+
+// Most damage to bytes is refused when they're opened. This kind usually gets as far as the plan.
+test "whole properties can be moved, repeated, renamed or lost" (seed: Int) {
+  order = garage.make_order(seed)
+  var rng = random.new(seed)
+  compiled = [dtc.base(order.base)] + order.overlays.map(text => dtc.overlay(text))
+  for _ in 0..20 {
+    var inputs = copy compiled
+    which = rng.below(compiled.size)
+    var tokens = disguise.tokens_of(compiled[which])
+    (one, other) = (rng.below(tokens.size), rng.below(tokens.size))
+    if tokens[one][0] != 3 or tokens[other][0] != 3 { continue }
+    match rng.below(4) {
+      0 => tokens.swap(one, other)
+      1 => tokens.insert(other, copy tokens[one])
+      2 => tokens[one][2] = tokens[other][2]
+      else => tokens.remove(one)
+    }
+
+    names = compiled[which][compiled[which].load_be32(12)..]
+    inputs[which] = disguise.at_random(by_hand.tree_of(tokens.flatten(), names), edit rng)
     expect_no_harm(inputs)
   }
 }
