@@ -17,7 +17,7 @@ pub fn tokens_of(tree: [u8]) -> List<List<u32>> {
       else => 4
     }
 
-    tokens.push(List.filled_by(size.ceil_div(4), i => tree.load_be32(at + 4 * i)))
+    tokens.push(tree[at..at + size.round_up(4)].chunks(4).map(word => word.load_be32(0)))
     if tag == 9 { return tokens }
     at += size.round_up(4)
   }

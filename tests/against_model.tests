@@ -34,6 +34,18 @@ test "so do those whose bytes aren't as dtc leaves them" (seed: Int) {
   }
 }
 
+// Made-up orders seldom have three overlays that meet in just the way that tells two rules apart.
+test "so does every way for two overlays to disagree about a node, with a third beside them" {
+  set_time_limit(120s)
+  for first in garage.ways_to_reach_a_node("p = [01];") {
+    for second in garage.ways_to_reach_a_node("p = [02];") {
+      for third in Set.of(garage.ways_to_reach_a_node("")) {
+        _ = compare(Order { base: `/ { };`, overlays: [first, second, third] })
+      }
+    }
+  }
+}
+
 test "the order of the list changes neither whether it works nor what's described" (seed: Int) {
   order = garage.make_order(seed)
   backward = Order { ..order, overlays: order.overlays.reversed() }

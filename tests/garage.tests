@@ -134,3 +134,26 @@ fn Writer.value(edit self) -> Text {
 
   parts.join(", ")
 }
+
+// Every overlay of one or two fragments that add /n, label it or target it. Each comes both with
+// and without this property in its last fragment.
+pub fn ways_to_reach_a_node(property: Str) -> List<Text> {
+  openings = [`&{/} { n {`, `&{/} { l: n {`, `&{/n} {`, `l: &{/n} {`, `&l {`]
+  var overlays = List<Text>()
+  for last in openings {
+    for contents in ["", property] {
+      overlays.push(fragment(last, contents))
+      for first in openings {
+        // An overlay can't define a label that it has already defined or targeted.
+        if first.has('l') and last.contains("l:") { continue }
+        overlays.push(fragment(first, "") + fragment(last, contents))
+      }
+    }
+  }
+
+  overlays
+}
+
+fn fragment(opening: Str, contents: Str) -> Text {
+  "{opening} {contents} {"}; ".repeat(opening.count(" \{"))}"
+}

@@ -90,6 +90,7 @@ fn disagreements(one: Car, other: Car) -> List<Text> {
 // Returns none if the car lacks something that the overlay needs.
 fn effect_of(car: Car, fragments: [Fragment]) -> Effect? {
   var changes = Car {}, uses = Set<Text>(), placed = List<(Text, Node)>()
+  var supplied = Set<Text>()
   for label in outside_labels(fragments) {
     if not car.labels.has(label) { return none }
     uses.add(label)
@@ -100,7 +101,7 @@ fn effect_of(car: Car, fragments: [Fragment]) -> Effect? {
       :label(label) => changes.labels.get(label) else car.labels[label]
       :path(written) => {
         path = written.trim_suffix("/")
-        if not changes.nodes.has(path) {
+        if not supplied.has(path) {
           if not car.nodes.has(path) { return none }
           uses.add(path)
         }
@@ -112,6 +113,7 @@ fn effect_of(car: Car, fragments: [Fragment]) -> Effect? {
     for (path, node) in flattened(target, fragment.body) {
       _ = changes.nodes.get_or_insert(path, Map())
       for label in node.labels { changes.labels[label] = path }
+      if path != target { supplied.add(path) }
       placed.push((path, node))
     }
   }
