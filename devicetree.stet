@@ -48,6 +48,7 @@ pub fn slots_needed(buffer: [u8], overlays: [[u8]]) -> Size fails Refusal {
 }
 
 // Checks the structure of the tree at the start of these bytes, so that walking it can't fail.
+// tree.stet claims that of each method of a Tree and its parts.
 pub fn open(bytes: [u8]) -> Tree fails Damage {
   claim never allocates
   claim never panics

@@ -108,6 +108,7 @@ pub inline fn token_at(bytes: [u8], start: Size) -> Token? {
 // size in the header.
 pub fn check(bytes: [u8]) -> Layout fails Damage {
   claim if succeeds { result.size <= bytes.size and holds_its_blocks(result) }
+  claim if succeeds { is_readable(bytes[..result.size], result) }
   claim terminates
 
   layout = read_layout(bytes)
@@ -119,6 +120,59 @@ pub spec fn holds_its_blocks(layout: Layout) -> Bool {
   layout.reservations.end() <= layout.size
     and layout.structure.end() <= layout.size
     and layout.names.end() <= layout.size
+}
+
+// What a walk relies on: the names are text, and the structure starts with a node that ends.
+pub spec fn is_readable(bytes: [u8], layout: Layout) -> Bool {
+  layout.structure.end() <= bytes.size
+    and layout.names.end() <= bytes.size
+    and is_text(bytes[layout.names.start..layout.names.end()])
+    and has_root(bytes[..layout.structure.end()], layout)
+}
+
+spec fn has_root(tokens: [u8], layout: Layout) -> Bool {
+  require tokens.size <= 1 << 33
+
+  token_at(tokens, layout.structure.start) is some(root)
+    and root.kind is :begin_node
+    and root.data.size == 0
+    and closes(tokens, layout.names.size, root.next, 1)
+}
+
+// Whether the tokens from `at` on can be read until `depth` open nodes have ended.
+pub spec fn closes(tokens: [u8], names_size: Int, at: Size, depth: Int) -> Bool {
+  require tokens.size <= 1 << 33
+  decreases max(tokens.size - at, 0)
+
+  if depth <= 0 { return true }
+  token = token_at(tokens, at) else return false
+  match token.kind {
+    :begin_node => is_text(token.data) and closes(tokens, names_size, token.next, depth + 1)
+    :property => token.name_offset < names_size and closes(tokens, names_size, token.next, depth)
+    :end_node => closes(tokens, names_size, token.next, depth - 1)
+    :finish => false
+  }
+}
+
+pub spec fn is_text(bytes: [u8]) -> Bool {
+  every byte in bytes { byte < 128 }
+}
+
+// If several nodes are open, the innermost is the first to end.
+pub proof fn innermost_closes(tokens: [u8], names_size: Int, at: Size, depth: Int, fewer: Int) {
+  require tokens.size <= 1 << 33, fewer <= depth, closes(tokens, names_size, at, depth)
+  claim closes(tokens, names_size, at, fewer)
+  decreases max(tokens.size - at, 0)
+
+  if fewer > 0 and token_at(tokens, at) is some(token) {
+    change = match token.kind {
+      :begin_node => 1
+      :end_node => -1
+      :property | :finish => 0
+    }
+
+    innermost_closes(tokens, names_size, token.next, depth + change, fewer + change)
+  }
 }
 
 fn read_layout(bytes: [u8]) -> Layout fails Damage {
@@ -179,6 +233,7 @@ fn find_reservations(bytes: [u8], start: u32) -> Block? {
 
 fn check_structure(bytes: [u8], layout: Layout) fails Damage {
   proved require layout.size <= bytes.size and holds_its_blocks(layout)
+  claim if succeeds { is_readable(bytes, layout) }
 
   names = bytes[layout.names.start..layout.names.end()]
   if not names.is_ascii() { fail Damage { problem: :bad_name, at: layout.names.start } }
@@ -189,6 +244,12 @@ fn check_structure(bytes: [u8], layout: Layout) fails Damage {
   var at: Size = layout.structure.start, depth = 0, previous: Kind? = none
   loop {
     invariant 0 <= depth <= at <= tokens.size
+    invariant if previous is none {
+      at == layout.structure.start and depth == 0
+    } else if closes(tokens, layout.names.size, at, depth) {
+      has_root(tokens, layout)
+    }
+
     decreases tokens.size - at
 
     token = token_at(tokens, at) else fail Damage { problem: :bad_token, at }

@@ -8,11 +8,14 @@ import ./format { Layout, Token }
 // A tree whose structure is known to be sound. Its `bytes` end where its header says that it does.
 pub type Tree { pub readonly bytes: [u8], internal readonly layout: Layout }
   where layout.structure.end() <= bytes.size, layout.names.end() <= bytes.size
+  claim format.is_readable(@bytes, @layout)
 
 // `body` is the offset of the token that follows the node's name.
 pub type Node { pub readonly name: Str, tree: Tree, body: Size }
+  claim @tree.closes(@body, 1)
 
 pub type Property { pub readonly value: [u8], tree: Tree, name_offset: u32 }
+  claim @name_offset < @tree.layout.names.size
 
 pub type Step = enter(Node) | property(Property) | leave
 
@@ -23,6 +26,8 @@ internal fn open(bytes: [u8]) -> Tree fails Damage {
 
 pub fn Tree.root(self) -> Node {
   claim never allocates
+  claim never panics
+  claim terminates
 
   @node_of(@token_at(@layout.structure.start))
 }
@@ -31,6 +36,8 @@ pub fn Tree.root(self) -> Node {
 pub fn Tree.at_path(self, path: Str) -> Node? {
   from self
   claim never allocates
+  claim never panics
+  claim terminates
 
   var node = @root()
   for name in (try path.strip_prefix("/")).split('/') {
@@ -43,6 +50,8 @@ pub fn Tree.at_path(self, path: Str) -> Node? {
 pub fn Tree.labeled(self, label: Str) -> Node? {
   from self
   claim never allocates
+  claim never panics
+  claim terminates
 
   @at_path(try @root().child(format.symbols_name)?.property(label)?.text())
 }
@@ -50,9 +59,13 @@ pub fn Tree.labeled(self, label: Str) -> Node? {
 // Follows a reference. It reads the tree from its start, up to the node that has this number.
 pub fn Tree.numbered(self, number: u32) -> Node? {
   claim never allocates
+  claim never panics
+  claim terminates
 
-  var node = @root()
-  for step in @root().walk() {
+  var node = @root(), steps = @root().walk()
+  while steps.next() is some(step) {
+    decreases steps.unread()
+
     match step {
       :enter(entered) => node = entered
       :property(property) => if property.as_number() == number { return node }
@@ -66,6 +79,8 @@ pub fn Tree.numbered(self, number: u32) -> Node? {
 // Returns the number that references to this node use, which is its phandle.
 pub fn Node.number(self) -> u32? {
   claim never allocates
+  claim never panics
+  claim terminates
 
   for property in @properties() {
     if property.as_number() is some(number) { return number }
@@ -77,6 +92,8 @@ pub fn Node.number(self) -> u32? {
 pub fn Node.property(self, name: Str) -> Property? {
   from self
   claim never allocates
+  claim never panics
+  claim terminates
 
   @properties().first_where(property => property.name() == name)
 }
@@ -85,18 +102,31 @@ pub fn Node.property(self, name: Str) -> Property? {
 pub fn Node.child(self, name: Str) -> Node? {
   from self
   claim never allocates
+  claim never panics
+  claim terminates
 
-  @children().first_where(child => child.name == name)
+  var children = @children()
+  while children.next() is some(child) {
+    decreases children.unread()
+
+    if child.name == name { return child }
+  }
+
+  none
 }
 
 pub fn Node.properties(self) -> Properties {
   claim never allocates
+  claim never panics
+  claim terminates
 
   Properties { tree: @tree, at: @body }
 }
 
 pub fn Node.children(self) -> Children {
   claim never allocates
+  claim never panics
+  claim terminates
 
   Children { tree: @tree, at: @body, depth: 1 }
 }
@@ -104,12 +134,16 @@ pub fn Node.children(self) -> Children {
 // Visits this node and everything below it, in one pass over their bytes.
 pub fn Node.walk(self) -> Walk {
   claim never allocates
+  claim never panics
+  claim terminates
 
   Walk { start: self, at: none, depth: 1 }
 }
 
 pub fn Property.name(self) -> Str {
   claim never allocates
+  claim never panics
+  claim terminates
 
   as_text(@tree.name_at(@name_offset))
 }
@@ -117,6 +151,8 @@ pub fn Property.name(self) -> Str {
 // Returns one of the value's 32-bit numbers, counting from 0, or none if it has too few.
 pub fn Property.cell(self, index: Size) -> u32? {
   claim never allocates
+  claim never panics
+  claim terminates
 
   @value.be32(4 * index)
 }
@@ -124,6 +160,8 @@ pub fn Property.cell(self, index: Size) -> u32? {
 // Returns the value if it's a single string.
 pub fn Property.text(self) -> Str? {
   claim never allocates
+  claim never panics
+  claim terminates
 
   (try format.string_in(@value)).utf8()
 }
@@ -133,10 +171,17 @@ internal fn Property.as_number(self) -> u32? {
 }
 
 pub type Properties { tree: Tree, at: Size }
+  claim @tree.closes(@at, 1)
+
+// This falls with each item that an iterator gives, so a caller's loop over one ends.
+pub spec fn Properties.unread(self) -> Int { @tree.bytes.size - @at }
 
 pub Properties is Iterator {
   fn next(edit self) -> Property? {
+    claim result is none or 0 <= @unread() < (old self).unread()
     claim never allocates
+    claim never panics
+    claim terminates
 
     token = @tree.token_at(@at)
     if token.kind is not :property { return none }
@@ -147,10 +192,16 @@ pub Properties is Iterator {
 
 // `depth` counts the nodes that are open at `at`, starting with the parent.
 pub type Children { tree: Tree, at: Size, depth: Size }
+  claim @tree.closes(@at, @depth) and @depth <= @at + 1
+
+pub spec fn Children.unread(self) -> Int { @tree.bytes.size - @at }
 
 pub Children is Iterator {
   fn next(edit self) -> Node? {
+    claim result is none or 0 <= @unread() < (old self).unread()
     claim never allocates
+    claim never panics
+    claim terminates
 
     while @depth > 0 {
       token = @tree.token_at(@at)
@@ -159,6 +210,7 @@ pub Children is Iterator {
         @depth -= 1
       } else if token.kind is :begin_node {
         @depth += 1
+        proof innermost_closes(@tree, token.next, @depth)
         if @depth == 2 { return @tree.node_of(token) }
       }
     }
@@ -169,10 +221,16 @@ pub Children is Iterator {
 
 // `at` is none until the walk has entered its first node.
 pub type Walk { start: Node, at: Size?, depth: Size }
+  claim @start.tree.closes(@at else @start.body, @depth) and @depth <= (@at else 0) + 1
+
+pub spec fn Walk.unread(self) -> Int { @start.tree.bytes.size - (@at else -1) }
 
 pub Walk is Iterator {
   fn next(edit self) -> Step? {
+    claim result is none or 0 <= @unread() < (old self).unread()
     claim never allocates
+    claim never panics
+    claim terminates
 
     if @depth == 0 { return none }
     at = @at else {
@@ -185,6 +243,7 @@ pub Walk is Iterator {
     match token.kind {
       :begin_node => {
         @depth += 1
+        proof innermost_closes(@start.tree, token.next, @depth)
         :enter(@start.tree.node_of(token))
       }
       :property => :property(@start.tree.property_of(token))
@@ -195,6 +254,18 @@ pub Walk is Iterator {
       :finish => panic("open checked that every node ends")
     }
   }
+}
+
+internal spec fn Tree.closes(self, at: Size, depth: Int) -> Bool {
+  format.closes(@bytes[..@layout.structure.end()], @layout.names.size, at, depth)
+}
+
+proof fn innermost_closes(tree: Tree, at: Size, depth: Int) {
+  require depth >= 1, tree.closes(at, depth)
+  claim tree.closes(at, 1)
+
+  tokens = tree.bytes[..tree.layout.structure.end()]
+  format.innermost_closes(tokens, tree.layout.names.size, at, depth, 1)
 }
 
 internal inline fn Tree.token_at(self, at: Size) -> Token {
@@ -218,10 +289,14 @@ fn Tree.names_from(self, offset: u32) -> [u8] {
 }
 
 fn Tree.node_of(self, token: Token) -> Node {
+  proved require @closes(token.next, 1)
+
   Node { name: as_text(token.data), tree: self, body: token.next }
 }
 
 fn Tree.property_of(self, token: Token) -> Property {
+  proved require token.name_offset < @layout.names.size
+
   Property { value: token.data, tree: self, name_offset: token.name_offset }
 }
 
