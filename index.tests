@@ -5,7 +5,7 @@ import ./tree as trees
 const car = dtc.base(`/ { body { seat { size = <4>; side = "left"; }; roof { }; }; seat { }; };`)
 
 fn index_base(edit slots: [Slot], inputs: Inputs, expected_keys: Size = 20) -> NodeId {
-  scratch.start(edit slots, expected_keys)
+  scratch.start(edit slots, inputs, expected_keys)
   add_input(edit slots, inputs, base_input, inputs.base)
 }
 

@@ -1,10 +1,19 @@
 // The base and the overlays that one call reads, and how the scratch space points into them.
 
 import ./damage { Damage, Problem }
+import ./format
 import ./refusal { Refusal }
 import ./tree { Tree }
 
 pub data Inputs { base: Tree, overlays: [[u8]] }
+
+// Whether this is what opening one of the inputs gives.
+pub spec fn Inputs.has_tree(self, input: Input, tree: Tree) -> Bool {
+  if input == base_input { return identical(tree, @base) }
+  input != built_in
+    and Int(input) <= @overlays.size
+    and tree.bytes.size <= @overlays[Int(input) - 1].size
+}
 
 // The base is 0, and the overlays count from 1.
 pub type Input = distinct u32
@@ -12,8 +21,8 @@ pub type Input = distinct u32
 pub const base_input = Input(0)
 
 // This stands for the names that are written even if no input has them.
-const built_in = Input(0xffff_ffff)
-const built_in_names = "phandle__symbols__"
+pub const built_in = Input(0xffff_ffff)
+pub const built_in_names = "phandle__symbols__"
 
 pub const number_name = Span { input: built_in, at: 0, size: 7 }
 pub const symbols_name = Span { input: built_in, at: 7, size: 11 }
@@ -31,6 +40,9 @@ pub fn Input.damaged(self, problem: Problem, at: Int) -> Refusal {
 pub data Span { input: Input, at: u32, size: u32 }
 
 pub fn Span.damaged(self, problem: Problem) -> Refusal { @input.damaged(problem, @at) }
+
+// For a node's name, returns where the token after it starts.
+pub fn Span.next_token(self) -> Size { @at + format.padded(Int(@size) + 1) }
 
 fn Span.within(self, bytes: [u8]) -> [u8] {
   from bytes

@@ -6,12 +6,17 @@ import ./format { Token }
 import ./index
 import ./inputs { Input, Inputs, base_input, number_name }
 import ./refusal { Refusal }
-import ./scratch { NodeId, Number, Slot, header, node, property }
-
-const max_number: u32 = 0xffff_fffe
+import ./scratch {
+  NodeId, Number, Slot, header, is_ready, is_sound, keeps_references, known, lists_number,
+  max_number, node, property,
+}
 
 // Notes the number that a property of an input gives to its node.
 internal fn record(edit slots: [Slot], owner: NodeId, token: Token) fails Refusal {
+  proved require is_sound(slots), known(slots).has_node(owner)
+  proved require known(slots).indexed == Int(known(slots).tree_of(owner))
+  claim if succeeds { keeps_references(old slots, slots) }
+
   input = node(slots, owner).name.input
   if token.data.size != 4 { fail input.damaged(:bad_number, token.at) }
   number = token.data.load_be32(0)
@@ -22,16 +27,20 @@ internal fn record(edit slots: [Slot], owner: NodeId, token: Token) fails Refusa
   if node(slots, owner).number != 0 { fail input.damaged(:bad_number, token.at) }
   if find(slots, input, number) is not none { fail input.damaged(:duplicate_number, token.at) }
 
-  node(edit slots, owner).number = number
   hash = scratch.hash_number(u32(input), number)
   _ = scratch.add_keyed(edit slots, hash, :number(Number { input, number, owner }))
+  scratch.set_number(edit slots, owner, number)
   if input == base_input {
-    header(edit slots).last_number = max(header(slots).last_number, number)
+    header(edit slots).highest_number = max(header(slots).highest_number, number)
   }
 }
 
 // Finds the node that has this number in an input's own bytes.
 internal fn find(slots: [Slot], input: Input, number: u32) -> NodeId? {
+  proved require is_sound(slots)
+  claim (result is not none) == lists_number(known(slots).entries, input, number)
+  claim if result is some(id) { known(slots).has_node_in(id, input) }
+
   id = try scratch.find(slots, scratch.hash_number(u32(input), number), item => {
     item is :number(found) and found.input == input and found.number == number
   })
@@ -41,11 +50,15 @@ internal fn find(slots: [Slot], input: Input, number: u32) -> NodeId? {
 
 // Returns a planned node's number, and gives it one if it has none.
 internal fn assign(edit slots: [Slot], inputs: Inputs, id: NodeId) -> u32 fails Refusal {
+  proved require is_ready(slots, inputs), known(slots).has_planned(id)
+  claim if succeeds { keeps_references(old slots, slots) }
+  claim if succeeds { result != 0 and result == known(slots).numbers[Int(id)] }
+
   if node(slots, id).number == 0 {
+    number = fresh(edit slots)
+    scratch.set_number(edit slots, id, number)
     planned = index.find_or_add_property(edit slots, inputs, id, number_name)
     property(edit slots, planned).change = :number
-    number = fresh(edit slots)
-    node(edit slots, id).number = number
   }
 
   node(slots, id).number
@@ -55,12 +68,22 @@ internal fn assign(edit slots: [Slot], inputs: Inputs, id: NodeId) -> u32 fails 
 // numbers that the base doesn't use. It can't come full circle, as there are fewer slots than
 // numbers.
 fn fresh(edit slots: [Slot]) -> u32 {
-  var number = header(slots).last_number
-  loop {
-    number = if number == max_number { 1 } else { number + 1 }
-    if find(slots, base_input, number) is none { break }
+  proved require is_sound(slots), known(slots).indexed > 0
+  claim 1 <= result <= 0xffff_fffe and not known(slots).numbers.has(result)
+  claim scratch.steps_to(result, header(slots).highest_number) <= header(slots).numbers_tried
+  claim keeps_references(old slots, slots) and known(slots) == known(old slots)
+
+  highest = Int(header(slots).highest_number)
+  for steps in Int(header(slots).numbers_tried) + 1..=max_number {
+    number =
+      u32(if highest + steps > max_number { highest + steps - max_number } else { highest + steps })
+    if find(slots, base_input, number) is none {
+      header(edit slots).numbers_tried = u32(steps)
+      return number
+    }
   }
 
-  header(edit slots).last_number = number
-  number
+  numbers_ran_out()
 }
+
+fn numbers_ran_out() -> never { panic("there are fewer slots than numbers") }

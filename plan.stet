@@ -7,7 +7,7 @@ import ./inputs { Inputs, base_input, overlay_at }
 import ./order
 import ./references
 import ./refusal { Refusal }
-import ./scratch { Overlay, Slot, header, node, overlay }
+import ./scratch { Slot, header, node, overlay }
 import ./splices { Splices }
 import ./tree { Tree }
 
@@ -25,10 +25,7 @@ internal fn make(edit slots: [Slot], buffer: [u8], overlays: [[u8]]) -> Splices 
 
 fn index_inputs(edit slots: [Slot], inputs: Inputs) fails Refusal {
   total_size = inputs.base.bytes.size + inputs.overlays.sum(bytes => bytes.size)
-  scratch.start(edit slots, total_size / bytes_per_key)
-
-  // These come first, so that an overlay's Input is also the index of its slot.
-  for _ in inputs.overlays { _ = scratch.add(edit slots, :overlay(Overlay {})) }
+  scratch.start(edit slots, inputs, total_size / bytes_per_key)
 
   root = index.add_input(edit slots, inputs, base_input, inputs.base)
   header(edit slots).root = root

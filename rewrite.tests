@@ -11,7 +11,7 @@ fn rewritten(base: Str, changes: Str, room: Size) -> List<u8> {
   overlays = [overlay[..]]
   given = Inputs { base: tree.open(original), overlays }
   var slots = [Slot(); 100]
-  scratch.start(edit slots, 50)
+  scratch.start(edit slots, given, 50)
   root = index.add_input(edit slots, given, base_input, given.base)
   top = index.add_input(edit slots, given, inputs.overlay_at(0), tree.open(overlay))
   plan_changes(edit slots, given, top, root)

@@ -6,10 +6,20 @@
 // An id is a slot's index. Slot 0 is the header, so an id of 0 stands for none. Optional ids would
 // nearly double the size of a slot.
 
-import ./inputs { Input, Span, base_input }
+part soundness
+
+import ./inputs { Input, Inputs, Span, base_input }
+import ./ledger as ledgers { Entry, Ledger, repeated, sources_of, weight, weight_falls }
 import ./refusal { Refusal }
 
-pub type Slot { first_in_bucket: u32, next_in_bucket: u32, item: Item }
+pub type Slot {
+  first_in_bucket: u32,
+  next_in_bucket: u32,
+  item: Item,
+  // These take no space, and only slot 0's mean anything.
+  ledger: ProofOnly<Ledger> = proof_only(Ledger {}),
+  table: ProofOnly<Table> = proof_only(Table {}),
+}
 
 pub fn Slot.new() -> Slot { Slot { first_in_bucket: 0, next_in_bucket: 0, item: :free } }
 
@@ -40,13 +50,16 @@ internal const no_giver = GiverId(0)
 internal const no_foundation = FoundationId(0)
 internal const no_name = NameId(0)
 
+internal const max_number: u32 = 0xffff_fffe
+
 internal data Header {
   used: u32,
   bucket_count: u32,
   // The root of the planned tree.
   root: NodeId = no_node,
-  // Fresh node numbers follow this one.
-  last_number: u32 = 0,
+  // The base's highest node number, and how many after it have been given out or passed over.
+  highest_number: u32 = 0,
+  numbers_tried: u32 = 0,
   round: u32 = 0,
   last_applied: Input = base_input,
 }
@@ -139,35 +152,118 @@ internal type Piece = begin_node(NodeId) | end_node | property(PropertyId)
 
 // Forgets whatever the slots held. Only as many are cleared as will serve as buckets, so a generous
 // scratch space costs no time.
-internal fn start(edit slots: [Slot], expected_keys: Size) fails Refusal {
-  if slots.is_empty() { fail :out_of_scratch }
+internal fn start(edit slots: [Slot], inputs: Inputs, expected_keys: Size) fails Refusal {
+  claim if succeeds {
+    is_sound_for(slots, inputs) and known(slots).indexed == 0 and round_of(slots) == 0
+  }
+
+  // The overlays come first, so that an overlay's Input is also the index of its slot.
+  used = 1 + inputs.overlays.size
+  if used > capacity(slots) { fail :out_of_scratch }
   bucket_count = (expected_keys + 1).clamp(1, capacity(slots))
-  for edit slot in slots[..bucket_count] { slot.first_in_bucket = 0 }
-  slots[0].item = :header(Header { used: 1, bucket_count: u32(bucket_count) })
+  for bucket in 0..bucket_count {
+    invariant every done in 0..bucket { slots[done].first_in_bucket == 0 }
+
+    slots[bucket].first_in_bucket = 0
+  }
+
+  for id in 1..used {
+    invariant every done in 0..bucket_count { slots[done].first_in_bucket == 0 }
+    invariant every done in 1..id { slots[done].item == :overlay(Overlay {}) }
+
+    slots[id].item = :overlay(Overlay {})
+  }
+
+  slots[0].item = :header(Header { used: u32(used), bucket_count: u32(bucket_count) })
+  slots[0].ledger = proof_only(
+    Ledger {
+      sources: sources_of(inputs),
+      entries: repeated(Entry { kind: :other }, used),
+      numbers: repeated(0, used),
+      turns: repeated(0, used),
+    }
+  )
+
+  slots[0].table = proof_only(
+    Table {
+      firsts: repeated(0, bucket_count),
+      nexts: repeated(0, used),
+      buckets: repeated(-1, used),
+    }
+  )
 }
 
 fn capacity(slots: [Slot]) -> Size { min(slots.size, u32.max_value()) }
 
 internal inline fn add(edit slots: [Slot], item: Item) -> u32 fails Refusal {
-  id = header(slots).used
-  if id == capacity(slots) { fail :out_of_scratch }
-  header(edit slots).used += 1
-  slots[id].item = item
-  id
+  proved require can_add(slots, item), item is not :number(_)
+  claim if succeeds { was_added(old slots, slots, item, result) }
+
+  put(edit slots, none, item)
 }
 
 // Adds an item that `find` can look up by the same hash.
 internal inline fn add_keyed(edit slots: [Slot], hash: u64, item: Item) -> u32 fails Refusal {
-  id = add(edit slots, item)
-  bucket = bucket_of(slots, hash)
-  slots[id].next_in_bucket = slots[bucket].first_in_bucket
-  slots[bucket].first_in_bucket = id
+  proved require can_add(slots, item)
+  proved require if item is :number(added) { hash == hash_number(u32(added.input), added.number) }
+  claim if succeeds { was_added(old slots, slots, item, result) }
+
+  put(edit slots, hash, item)
+}
+
+inline fn put(edit slots: [Slot], hash: u64?, item: Item) -> u32 fails Refusal {
+  proved require can_add(slots, item)
+  proved require if item is :number(added) { hash == hash_number(u32(added.input), added.number) }
+  claim if succeeds { was_added(old slots, slots, item, result) }
+
+  spec before = slots
+  id = header(slots).used
+  if id == capacity(slots) { fail :out_of_scratch }
+  bucket = hash.map(key => bucket_of(key, header(slots).bucket_count))
+  header(edit slots).used += 1
+  slots[id].item = item
+  if bucket is some(chosen) {
+    slots[id].next_in_bucket = slots[chosen].first_in_bucket
+    slots[chosen].first_in_bucket = id
+  }
+
+  spec entry = known(before).entry_for(item, id)
+  slots[0].ledger = proof_only(known(before).with_entry(entry))
+  slots[0].table = proof_only(filed(before[0].table, bucket else -1))
+  proof {
+    stays_chained(before[0].table, bucket else -1)
+    header_stays_allowed(known(before), header(before), entry)
+    new_item_holds(known(before), id, item)
+    prove every other in 1..id { holds(known(slots), u32(other), slots[other].item) } by {
+      still_holds(known(before), u32(other), before[other].item, entry)
+    }
+  }
+
   id
 }
 
 internal inline fn find(slots: [Slot], hash: u64, matches: fn(Item) -> Bool) -> u32? {
-  var id = slots[bucket_of(slots, hash)].first_in_bucket
+  proved require is_sound(slots)
+  claim if result is some(found) {
+    0 < found < header(slots).used and matches(slots[found].item)
+  }
+
+  claim if result is none {
+    every other in 1..header(slots).used {
+      not (is_filed(slots, other, hash) and matches(slots[other].item))
+    }
+  }
+
+  proof unfold is_chained(slots[0].table)
+  var id = slots[bucket_of(hash, header(slots).bucket_count)].first_in_bucket
   while id != 0 {
+    invariant id < header(slots).used and (id == 0 or is_filed(slots, id, hash))
+    invariant every other in id + 1..header(slots).used {
+      not (is_filed(slots, other, hash) and matches(slots[other].item))
+    }
+
+    decreases id
+
     if matches(slots[id].item) { return id }
     id = slots[id].next_in_bucket
   }
@@ -175,7 +271,11 @@ internal inline fn find(slots: [Slot], hash: u64, matches: fn(Item) -> Bool) -> 
   none
 }
 
-fn bucket_of(slots: [Slot], hash: u64) -> Int { Int(hash.mul_high(header(slots).bucket_count)) }
+fn bucket_of(hash: u64, bucket_count: u32) -> Int {
+  claim 0 <= result < max(bucket_count, 1)
+
+  Int(hash.mul_high(bucket_count))
+}
 
 // A bucket is chosen by the top bits of a hash, which are the ones that a multiplication mixes
 // best.
@@ -191,6 +291,19 @@ internal fn hash_name(owner: u32, text: [u8]) -> u64 {
   }
 
   mix(hash, text[at..].load_le64_padded())
+}
+
+// Numbers are only set here, so that each has to be proved new to the planned tree.
+internal fn set_number(edit slots: [Slot], id: NodeId, given: u32) {
+  proved require is_sound(slots), known(slots).has_node(id), node(slots, id).number == 0
+  proved require if known(slots).has_planned(id) { can_give(known(slots), header(slots), given) }
+  claim stays_sound(old slots, slots) and node(slots, id).number == given
+
+  spec before = known(slots)
+  node(edit slots, id).number = given
+  slots[0].ledger =
+    proof_only(if before.has_planned(id) { before.with_number(id, given) } else { before })
+  proof if before.has_planned(id) { stay_unique(before, header(old slots), id, given) }
 }
 
 internal fn each_name(slots: [Slot], visit: fn(Name)) {

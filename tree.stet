@@ -8,7 +8,7 @@ import ./format { Layout, Token }
 // A tree whose structure is known to be sound. Its `bytes` end where its header says that it does.
 pub type Tree { pub readonly bytes: [u8], internal readonly layout: Layout }
   where layout.structure.end() <= bytes.size, layout.names.end() <= bytes.size
-  claim format.is_readable(@bytes, @layout)
+  claim @bytes.size == @layout.size and format.is_readable(@bytes, @layout)
 
 // `body` is the offset of the token that follows the node's name.
 pub type Node { pub readonly name: Str, tree: Tree, body: Size }
@@ -260,7 +260,7 @@ internal spec fn Tree.closes(self, at: Size, depth: Int) -> Bool {
   format.closes(@bytes[..@layout.structure.end()], @layout.names.size, at, depth)
 }
 
-proof fn innermost_closes(tree: Tree, at: Size, depth: Int) {
+internal proof fn innermost_closes(tree: Tree, at: Size, depth: Int) {
   require depth >= 1, tree.closes(at, depth)
   claim tree.closes(at, 1)
 
