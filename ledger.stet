@@ -35,7 +35,7 @@ internal spec type Kind =
   | node
   | property(value_size: u32)
   | number(u32)
-  | reference(owner: PropertyId)
+  | reference(owner: PropertyId, offset: u32, next: ReferenceId)
   | giver(has_value: Bool)
   | foundation
   | name
@@ -122,9 +122,18 @@ internal spec fn Ledger.has_given(self, id: PropertyId) -> Bool {
 
 internal spec fn Ledger.has_name(self, id: NameId) -> Bool { @entry(Int(id)).kind is :name }
 
+internal spec fn Ledger.is_reference_in(self, id: Int, given: PropertyId) -> Bool {
+  @entry(id).kind is :reference(owner, _, _) and owner == given
+}
+
+// Whether a slot has a reference that includes this byte of a value.
+internal spec fn Ledger.covers(self, id: Int, given: PropertyId, at: Int) -> Bool {
+  @entry(id).kind is :reference(owner, offset, _) and owner == given and offset <= at < offset + 4
+}
+
 // These three are about a list, which may be empty.
 internal spec fn Ledger.has_references(self, id: ReferenceId, owner: PropertyId) -> Bool {
-  id == no_reference or @entry(Int(id)).kind == :reference(owner)
+  id == no_reference or @is_reference_in(Int(id), owner)
 }
 
 internal spec fn Ledger.has_givers(self, id: GiverId, need_values: Bool) -> Bool {
@@ -195,7 +204,9 @@ internal spec fn Ledger.entry_for(self, item: Item, id: u32) -> Entry {
       tree: @tree_of(property.owner),
     }
     :number(number) => Entry { kind: :number(number.number), tree: number.input }
-    :reference(reference) => Entry { kind: :reference(reference.owner) }
+    :reference(reference) => Entry {
+      kind: :reference(reference.owner, reference.offset, reference.next),
+    }
     :giver(giver) => Entry { kind: :giver(giver.given != no_property) }
     :foundation(_) => Entry { kind: :foundation }
     :name(_) => Entry { kind: :name }
@@ -231,4 +242,9 @@ internal spec fn repeated<T: Exact>(item: T, count: Int) -> [T] {
   claim every i in 0..result.size { identical(result[i], item) }
 
   range_list(0, count).map(_ => item)
+}
+
+// This falls along a list of properties, since their ids rise.
+internal spec fn properties_left(id: PropertyId) -> Int {
+  if id == no_property { 0 } else { (1 << 32) - Int(id) }
 }

@@ -9,24 +9,42 @@
 import ./format
 import ./index
 import ./inputs { Input, Inputs, Span }
+import ./ledger
 import ./numbers
 import ./refusal { Refusal }
 import ./scratch {
-  NodeId, PropertyId, Reference, ReferenceId, Slot, no_node, no_property, no_reference, node,
-  overlay, property, reference,
+  NodeId, PropertyId, Reference, ReferenceId, Slot, is_ready, is_sound, is_sound_for, known,
+  no_node, no_property, no_reference, node, overlay, property, reference, stays_sound,
 }
 
 internal fn read_local(edit slots: [Slot], inputs: Inputs, input: Input) fails Refusal {
+  proved require is_sound_for(slots, inputs), known(slots).has_overlay(input)
+  proved require Int(input) < known(slots).indexed
+  claim if succeeds { stays_sound(old slots, slots) }
+
   root = overlay(slots, input).root
   top = index.find_child(slots, inputs, root, format.local_fixups_name) else return
 
   // `described` is the node whose references `id` lists.
   var id = top, described = root
   loop {
+    invariant stays_sound(old slots, slots)
+    invariant known(slots).is_within(id, top) and known(slots).has_node_in(described, input)
+    invariant known(slots).depth(described) >= known(slots).depth(id) - known(slots).depth(top)
+    decreases known(slots).left_at(id)
+
     read_offsets(edit slots, inputs, id, described)
     next = index.next_below(slots, top, id)
     if next == no_node { return }
+    proof scratch.parent_is_above(slots, next)
     while id != node(slots, next).parent {
+      invariant known(slots).is_within(id, node(slots, next).parent)
+      invariant known(slots).has_node_in(described, input)
+      invariant known(slots).depth(described) >= known(slots).depth(id) - known(slots).depth(top)
+      decreases Int(id)
+
+      proof scratch.parent_is_above(slots, id)
+      proof scratch.parent_is_above(slots, described)
       id = node(slots, id).parent
       described = node(slots, described).parent
     }
@@ -40,15 +58,25 @@ internal fn read_local(edit slots: [Slot], inputs: Inputs, input: Input) fails R
 
 fn read_offsets(edit slots: [Slot], inputs: Inputs, lists: NodeId, described: NodeId)
     fails Refusal {
+  proved require is_sound_for(slots, inputs), known(slots).has_node(lists)
+  claim if succeeds { stays_sound(old slots, slots) }
+
   var id = node(slots, lists).first_property
   while id != no_property {
+    invariant stays_sound(old slots, slots)
+    invariant id == no_property or known(slots).has_property(id)
+    decreases ledger.properties_left(id)
+
     list = property(slots, id)
     owner = index.find_property(slots, inputs, described, inputs.bytes(list.name))
       else fail list.value.damaged(:bad_reference)
 
     offsets = inputs.bytes(list.value)
     if offsets.size % 4 != 0 { fail list.value.damaged(:bad_reference) }
+    spec before = slots
     for at in 0..offsets.size by 4 {
+      invariant stays_sound(before, slots)
+
       offset = offsets.load_be32(at)
       number = inputs.bytes(property(slots, owner).value).be32(offset)
         else fail list.value.damaged(:bad_reference)
@@ -66,16 +94,25 @@ fn read_offsets(edit slots: [Slot], inputs: Inputs, lists: NodeId, described: No
 // Reads one property of __fixups__, whose label is on this planned node.
 internal fn read_outside(edit slots: [Slot], inputs: Inputs, fixup: PropertyId, planned: NodeId)
     fails Refusal {
+  proved require is_ready(slots, inputs), known(slots).has_given(fixup)
+  proved require known(slots).has_planned(planned)
+  claim if succeeds { stays_sound(old slots, slots) }
+
   value = property(slots, fixup).value
   root = overlay(slots, value.input).root
   places = inputs.bytes(value).strip_suffix("\0") else fail value.damaged(:bad_reference)
   for place in places.split(0) {
+    invariant stays_sound(old slots, slots)
+
     (owner, offset) = find_place(slots, inputs, root, place) else fail value.damaged(:bad_reference)
     add(edit slots, Reference { owner, offset, target: :planned(planned) }, value)
   }
 }
 
 fn find_place(slots: [Slot], inputs: Inputs, root: NodeId, place: [u8]) -> (PropertyId, u32)? {
+  proved require is_sound_for(slots, inputs), known(slots).has_node(root)
+  claim if result is some((owner, _)) { known(slots).has_property(owner) }
+
   (rest, digits) = place.cut_last(':')
   (path, name) = rest.cut_last(':')
   holder = try index.at_path(slots, inputs, root, path)
@@ -87,6 +124,10 @@ fn find_place(slots: [Slot], inputs: Inputs, root: NodeId, place: [u8]) -> (Prop
 
 // If two references overlapped, writing the second would spoil the first.
 fn add(edit slots: [Slot], added: Reference, listed_at: Span) fails Refusal {
+  proved require is_sound(slots), known(slots).has_property(added.owner)
+  proved require scratch.allows_target(known(slots), added.target)
+  claim if succeeds { stays_sound(old slots, slots) }
+
   Reference { owner, offset, .. } = added
   if Int(offset) + 4 > property(slots, owner).value.size
       or covering(slots, owner, offset) is not none
@@ -103,7 +144,21 @@ fn add(edit slots: [Slot], added: Reference, listed_at: Span) fails Refusal {
 // Finds the reference that includes this byte of a value. A reference is filed under the word that
 // it starts in, and one that isn't aligned runs on into the next.
 internal fn covering(slots: [Slot], owner: PropertyId, at: u32) -> ReferenceId? {
-  for word in at.saturating_sub(3) / 4..=at / 4 {
+  proved require is_sound(slots)
+  claim if result is some(found) {
+    known(slots).covers(Int(found), owner, at)
+  } else {
+    every other in 0..known(slots).entries.size { not known(slots).covers(other, owner, at) }
+  }
+
+  for word in at.saturating_sub(3) / 4..at / 4 + 1 {
+    invariant every other in 0..known(slots).entries.size {
+      if known(slots).covers(other, owner, at)
+          and known(slots).entry(other).kind is :reference(_, offset, _) {
+        offset / 4 >= word
+      }
+    }
+
     id = scratch.find(slots, scratch.hash_number(u32(owner), word), item => {
       item is :reference(found) and found.owner == owner and found.offset <= at < found.offset + 4
     })
@@ -117,6 +172,11 @@ internal fn covering(slots: [Slot], owner: PropertyId, at: u32) -> ReferenceId? 
 // Returns the planned node that a reference leads to. It's none for one of the overlay's own nodes
 // that hasn't landed anywhere.
 internal fn destination(slots: [Slot], id: ReferenceId) -> NodeId? {
+  proved require is_sound(slots), known(slots).entry(Int(id)).kind is :reference(_, _, _)
+  claim if result is some(found) {
+    known(slots).has_planned(found) and leads_to(slots, Int(id)) == found
+  }
+
   planned = match reference(slots, id).target {
     :own(own) => node(slots, own).lands_on
     :planned(labeled) => labeled
@@ -125,13 +185,74 @@ internal fn destination(slots: [Slot], id: ReferenceId) -> NodeId? {
   if planned == no_node { none } else { planned }
 }
 
+// The planned node that the reference in this slot is meant to reach.
+spec fn leads_to(slots: [Slot], id: Int) -> NodeId {
+  :reference(found) = scratch.item_at(slots, id) else return no_node
+  match found.target {
+    :planned(labeled) => labeled
+    :own(own) => if scratch.item_at(slots, Int(own)) is :node(target) {
+      target.lands_on
+    } else {
+      no_node
+    }
+  }
+}
+
+// Whether the reference in this slot has that node's number, which no other planned node has.
+spec fn is_connected(slots: [Slot], id: Int) -> Bool {
+  scratch.item_at(slots, id) is :reference(found)
+    and found.number != 0
+    and known(slots).numbers.get(Int(leads_to(slots, id))) == Int(found.number)
+}
+
+internal spec fn are_connected(slots: [Slot], given: PropertyId, after: ReferenceId) -> Bool {
+  every id in Int(after) + 1..known(slots).entries.size {
+    if known(slots).is_reference_in(id, given) { is_connected(slots, id) }
+  }
+}
+
 // Works out the number that each reference in a property is to have.
 internal fn connect(edit slots: [Slot], inputs: Inputs, given: PropertyId) fails Refusal {
+  proved require is_ready(slots, inputs), known(slots).has_property(given)
+  claim if succeeds { stays_sound(old slots, slots) }
+  claim if succeeds { are_connected(slots, given, after: no_reference) }
+
   var id = property(slots, given).first_reference
   while id != no_reference {
+    invariant stays_sound(old slots, slots)
+    invariant known(slots).has_references(id, given) and are_connected(slots, given, after: id)
+    decreases Int(id)
+
     planned = destination(slots, id) else fail property(slots, given).value.damaged(:bad_reference)
+    spec before = slots
     number = numbers.assign(edit slots, inputs, planned)
+    proof stay_connected(before, slots, given, id)
+    spec numbered = slots
     reference(edit slots, id).number = number
+    proof one_more_is_connected(numbered, slots, given, id, number)
     id = reference(slots, id).next
   }
+}
+
+proof fn stay_connected(before: [Slot], slots: [Slot], given: PropertyId, id: ReferenceId) {
+  require is_sound(before), scratch.keeps_references(before, slots)
+  require known(before).is_reference_in(Int(id), given), are_connected(before, given, id)
+  claim are_connected(slots, given, id) and leads_to(slots, Int(id)) == leads_to(before, Int(id))
+}
+
+proof fn one_more_is_connected(
+  before: [Slot],
+  slots: [Slot],
+  given: PropertyId,
+  id: ReferenceId,
+  number: u32,
+) {
+  require is_sound(before), known(slots) == known(before)
+  require known(before).is_reference_in(Int(id), given), are_connected(before, given, id)
+  require number != 0, known(before).numbers.get(Int(leads_to(before, Int(id)))) == Int(number)
+  require slots.size == before.size,
+    every other in 0..slots.size { other == Int(id) or slots[other] == before[other] }
+  require scratch.item_at(slots, Int(id))
+    == :reference(Reference { ..reference(before, id), number })
+  claim are_connected(slots, given, reference(slots, id).next)
 }

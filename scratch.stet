@@ -196,7 +196,7 @@ internal fn start(edit slots: [Slot], inputs: Inputs, expected_keys: Size) fails
 fn capacity(slots: [Slot]) -> Size { min(slots.size, u32.max_value()) }
 
 internal inline fn add(edit slots: [Slot], item: Item) -> u32 fails Refusal {
-  proved require can_add(slots, item), item is not :number(_)
+  proved require can_add(slots, item), is_hash_for(item, none)
   claim if succeeds { was_added(old slots, slots, item, result) }
 
   put(edit slots, none, item)
@@ -205,7 +205,7 @@ internal inline fn add(edit slots: [Slot], item: Item) -> u32 fails Refusal {
 // Adds an item that `find` can look up by the same hash.
 internal inline fn add_keyed(edit slots: [Slot], hash: u64, item: Item) -> u32 fails Refusal {
   proved require can_add(slots, item)
-  proved require if item is :number(added) { hash == hash_number(u32(added.input), added.number) }
+  proved require is_hash_for(item, hash)
   claim if succeeds { was_added(old slots, slots, item, result) }
 
   put(edit slots, hash, item)
@@ -213,7 +213,7 @@ internal inline fn add_keyed(edit slots: [Slot], hash: u64, item: Item) -> u32 f
 
 inline fn put(edit slots: [Slot], hash: u64?, item: Item) -> u32 fails Refusal {
   proved require can_add(slots, item)
-  proved require if item is :number(added) { hash == hash_number(u32(added.input), added.number) }
+  proved require is_hash_for(item, hash)
   claim if succeeds { was_added(old slots, slots, item, result) }
 
   spec before = slots

@@ -9,7 +9,24 @@ internal spec fn known(slots: [Slot]) -> Ledger {
   if slots.size > 0 { slots[0].ledger } else { Ledger {} }
 }
 
+internal spec fn item_at(slots: [Slot], id: Int) -> Item {
+  if 0 <= id < slots.size { slots[id].item } else { :free }
+}
+
 internal spec fn is_sound(slots: [Slot]) -> Bool {
+  is_consistent(slots) and every id in 1..known(slots).entries.size { is_listed(slots, id) }
+}
+
+// No reference is later than the first in its property's list.
+spec fn is_listed(slots: [Slot], id: Int) -> Bool {
+  :reference(owner, _, _) = known(slots).entry(id).kind else return true
+  Int(owner) < slots.size
+    and slots[Int(owner)].item is :property(found)
+    and id <= Int(found.first_reference)
+}
+
+// This much holds even when a reference has been added, and has yet to be put in its list.
+spec fn is_consistent(slots: [Slot]) -> Bool {
   ledger = known(slots)
   slots.size > 0
     and slots[0].item is :header(top)
@@ -37,11 +54,14 @@ internal spec fn stays_sound(before: [Slot], after: [Slot]) -> Bool {
   is_sound(after) and known(after).extends(known(before)) and round_of(after) == round_of(before)
 }
 
-// This also says that each reference leads where it did, and has the number that it had.
+// This also says that there's no new reference, and that each has the node and number that it had.
 internal spec fn keeps_references(before: [Slot], after: [Slot]) -> Bool {
   stays_sound(before, after)
     and known(before).entries.size <= before.size
     and (every id in 1..known(before).entries.size { leads_alike(before[id].item, after[id].item) })
+    and (every id in known(before).entries.size..known(after).entries.size {
+      known(after).entries[id].kind is not :reference(_, _, _)
+    })
 }
 
 spec fn leads_alike(before: Item, after: Item) -> Bool {
@@ -61,10 +81,25 @@ internal spec fn can_add(slots: [Slot], item: Item) -> Bool {
   is_sound(slots)
     and allows(known(slots), u32(known(slots).entries.size), item)
     and (if item is :node(added) { added.number == 0 })
+    and can_follow_all(
+      known(slots).entries,
+      known(slots).entry_for(item, u32(known(slots).entries.size)),
+    )
+}
+
+// These two kinds have to be found whenever they're there.
+spec fn is_hash_for(item: Item, hash: u64?) -> Bool {
+  match item {
+    :number(added) => hash == hash_number(u32(added.input), added.number)
+    :reference(added) => hash == hash_number(u32(added.owner), added.offset / 4)
+    else => true
+  }
 }
 
 internal spec fn was_added(before: [Slot], after: [Slot], item: Item, id: u32) -> Bool {
-  keeps_references(before, after)
+  (item is :reference(_) or keeps_references(before, after))
+    and is_consistent(after)
+    and round_of(after) == round_of(before)
     and after.size == before.size
     and id == known(before).entries.size
     and known(after) == known(before).with_entry(known(before).entry_for(item, id))
@@ -105,6 +140,7 @@ spec fn allows_header(ledger: Ledger, top: Header) -> Bool {
     and (top.last_applied == base_input or ledger.turn(top.last_applied) > 0)
     and top.highest_number <= max_number
     and top.numbers_tried <= max_number
+    and are_in_sequence(ledger.entries)
     and are_unique(ledger.numbers)
     and are_accounted_for(ledger.numbers, ledger.entries, top.highest_number, top.numbers_tried)
 }
@@ -172,9 +208,30 @@ internal spec fn allows_target(ledger: Ledger, target: Target) -> Bool {
 
 spec fn allows_giver(ledger: Ledger, id: GiverId, found: Giver) -> Bool {
   ledger.has_overlay(found.input)
-    and (found.given == no_property or ledger.has_property(found.given))
+    and (found.given == no_property or ledger.has_given(found.given))
     and ledger.has_givers(found.next, found.given != no_property)
     and found.next < id
+}
+
+internal spec fn are_in_sequence(entries: [Entry]) -> Bool {
+  opaque
+
+  every i in 0..entries.size {
+    every j in 0..i { can_follow(entries[i], entries[j], j) }
+  }
+}
+
+spec fn can_follow_all(entries: [Entry], added: Entry) -> Bool {
+  added.kind is not :reference(_, _, _)
+    or every id in 0..entries.size { can_follow(added, entries[id], id) }
+}
+
+// Two references in one value don't overlap, and the later one's link doesn't skip the earlier.
+spec fn can_follow(later: Entry, earlier: Entry, earlier_id: Int) -> Bool {
+  :reference(owner, offset, next) = later.kind else return true
+  :reference(other_owner, other_offset, _) = earlier.kind else return true
+  owner != other_owner
+    or (earlier_id <= Int(next) and (offset + 4 <= other_offset or other_offset + 4 <= offset))
 }
 
 internal spec fn are_unique(numbers: [Int]) -> Bool {
@@ -233,7 +290,7 @@ spec fn matches_table(slots: [Slot], top: Header) -> Bool {
     and (every bucket in 0..firsts.size { slots[bucket].first_in_bucket == firsts[bucket] })
     and (every id in 0..nexts.size { buckets[id] < 0 or slots[id].next_in_bucket == nexts[id] })
     and is_chained(slots[0].table)
-    and files_numbers(buckets, known(slots).entries, top.bucket_count)
+    and files_keys(buckets, known(slots).entries, top.bucket_count)
 }
 
 internal spec fn is_filed(slots: [Slot], id: Int, hash: u64) -> Bool {
@@ -275,12 +332,14 @@ spec fn is_latest(buckets: [Int], bucket: Int, id: Int, end: Int) -> Bool {
     and (every later in id + 1..end { buckets[later] != bucket })
 }
 
-spec fn files_numbers(buckets: [Int], entries: [Entry], bucket_count: u32) -> Bool {
+spec fn files_keys(buckets: [Int], entries: [Entry], bucket_count: u32) -> Bool {
   opaque
 
   buckets.size == entries.size and every id in 0..entries.size {
     if entries[id].kind is :number(found) {
       buckets[id] == bucket_of(hash_number(u32(entries[id].tree), found), bucket_count)
+    } else if entries[id].kind is :reference(owner, offset, _) {
+      buckets[id] == bucket_of(hash_number(u32(owner), offset / 4), bucket_count)
     }
   }
 }
@@ -306,7 +365,7 @@ proof fn new_item_holds(ledger: Ledger, id: u32, item: Item) {
 }
 
 proof fn header_stays_allowed(ledger: Ledger, top: Header, added: Entry) {
-  require allows_header(ledger, top)
+  require allows_header(ledger, top), can_follow_all(ledger.entries, added)
   claim allows_header(ledger.with_entry(added), top)
 }
 
@@ -336,6 +395,22 @@ internal proof fn links_lead_on(slots: [Slot], id: NodeId) {
     adds_its_weight(slots, here.parent, here.next_sibling)
     weight_falls(Int(id), Int(here.next_sibling))
   }
+}
+
+internal proof fn parent_is_above(slots: [Slot], id: NodeId) {
+  spec ledger = known(slots)
+  spec parent = node(slots, id).parent
+
+  require is_sound(slots), ledger.has_node(id)
+
+  claim parent < id
+  claim if parent == no_node {
+    ledger.path(id) == [id]
+  } else {
+    ledger.has_node_in(parent, ledger.tree_of(id)) and ledger.path(id) == ledger.path(parent) + [id]
+  }
+
+  prove holds(ledger, u32(id), slots[u32(id)].item)
 }
 
 proof fn adds_its_weight(slots: [Slot], parent: NodeId, id: NodeId) {
