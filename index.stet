@@ -194,6 +194,7 @@ internal fn next_below(slots: [Slot], top: NodeId, id: NodeId) -> NodeId {
   proved require is_sound(slots), ledger.is_within(id, top)
   claim result == no_node or (ledger.is_within(result, top) and result != top)
   claim result == no_node or ledger.is_within(id, node(slots, result).parent)
+  claim result == no_node or ledger.path(node(slots, result).parent).is_prefix_of(ledger.path(id))
   claim result == no_node or ledger.depth(result) > ledger.depth(top)
   claim result == no_node or ledger.left_at(result) < ledger.left_at(id)
 

@@ -244,7 +244,11 @@ internal spec fn repeated<T: Exact>(item: T, count: Int) -> [T] {
   range_list(0, count).map(_ => item)
 }
 
-// This falls along a list of properties, since their ids rise.
+// These fall along a list of properties or of siblings, since their ids rise.
 internal spec fn properties_left(id: PropertyId) -> Int {
   if id == no_property { 0 } else { (1 << 32) - Int(id) }
+}
+
+internal spec fn siblings_left(id: NodeId) -> Int {
+  if id == no_node { 0 } else { (1 << 32) - Int(id) }
 }

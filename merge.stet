@@ -36,13 +36,13 @@ fn set(edit slots: [Slot], inputs: Inputs, target: NodeId, given: PropertyId) fa
   property(edit slots, planned).change = :copy_of(given)
   references.connect(edit slots, inputs, given)
 
-  var latest = property(slots, planned).givers
+  latest = property(slots, planned).givers
   if latest == no_giver or giver(slots, latest).input != name.input {
-    latest = givers.prepend(edit slots, name.input, latest)
-    property(edit slots, planned).givers = latest
+    longer = givers.prepend(edit slots, name.input, given, latest)
+    property(edit slots, planned).givers = longer
+  } else {
+    giver(edit slots, latest).given = given
   }
-
-  giver(edit slots, latest).given = given
 }
 
 // Visits each property in the bodies of an overlay's fragments, with the planned node that it's

@@ -80,8 +80,8 @@ internal data Overlay {
 
 internal fn Overlay.is_applied(self) -> Bool { @round != 0 }
 
-// A link in a list of overlays. If they gave a property a value, `given` is the overlay's property.
-internal data Giver { input: Input, next: GiverId, given: PropertyId = no_property }
+// A link in a list of overlays. If they gave a value or a label, `given` is the overlay's property.
+internal data Giver { input: Input, next: GiverId, given: PropertyId }
 
 // An overlay builds on those of these givers that were applied in this round. Pointing at their
 // list takes one slot, however many they are.
