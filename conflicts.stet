@@ -3,20 +3,46 @@
 
 import ./givers
 import ./inputs { Inputs }
-import ./references
+import ./references { final_value }
 import ./refusal { Excerpt, Refusal }
 import ./scratch {
-  Property, PropertyId, Slot, giver, no_giver, no_node, no_reference, node, overlay, property,
-  reference,
+  Giver, GiverId, Property, PropertyId, Slot, giver, is_ready, known, no_giver, no_node,
+  no_reference, node, overlay, property, reference, stays_sound,
 }
 
 // Compares the value that a planned property has just been given with each that it had before. The
 // latest one isn't enough, as that may be from a relative and hide an equal one from a stranger.
 internal fn check(edit slots: [Slot], inputs: Inputs, planned: PropertyId) fails Refusal {
+  proved require is_ready(slots, inputs), known(slots).has_property(planned)
+  proved require property(slots, planned).givers != no_giver
+  claim givers.only_marks(old slots, slots)
+
+  // It fails exactly if the latest value clashes with an earlier one, and then names two that
+  // clash.
+  claim fails == any earlier in givers_of(slots, planned)[1..] {
+    clash(slots, inputs, earlier, givers_of(slots, planned)[0])
+  }
+
+  claim if fails refusal {
+    refusal is :conflict(first, second, _) and any earlier in givers_of(slots, planned)[1..] {
+      latest = givers_of(slots, planned)[0]
+      clash(slots, inputs, earlier, latest)
+        and first + 1 == min(Int(earlier.input), Int(latest.input))
+        and second + 1 == max(Int(earlier.input), Int(latest.input))
+    }
+  }
+
   latest = giver(slots, property(slots, planned).givers)
   var id = latest.next
   if id != no_giver { givers.mark_foundations(edit slots, latest.input) }
+  prove givers_of(slots, planned) == [latest] + listed_from(slots, latest.next)
+  spec var compared = List<Giver>()
   while id != no_giver {
+    invariant known(slots).has_givers(id, true)
+    invariant listed_from(slots, latest.next) == compared + listed_from(slots, id)
+    invariant every passed in compared { not clash(slots, inputs, passed, latest) }
+    decreases Int(id)
+
     earlier = giver(slots, id)
     is_related = overlay(slots, earlier.input).supports == latest.input
     if not is_related and not have_same_value(slots, inputs, earlier.given, latest.given) {
@@ -28,19 +54,53 @@ internal fn check(edit slots: [Slot], inputs: Inputs, planned: PropertyId) fails
       )
     }
 
+    spec compared += [earlier]
     id = earlier.next
   }
 }
 
+// The overlays that have set a planned property, latest first.
+spec fn givers_of(slots: [Slot], planned: PropertyId) -> [Giver] {
+  :property(found) = scratch.item_at(slots, Int(planned)) else return []
+  listed_from(slots, found.givers)
+}
+
+spec fn listed_from(slots: [Slot], id: GiverId) -> [Giver] {
+  decreases Int(id)
+
+  :giver(found) = scratch.item_at(slots, Int(id)) else return []
+  [found] + if found.next < id { listed_from(slots, found.next) } else { [] }
+}
+
+// The later overlay isn't marked as building on the earlier, and their values differ.
+spec fn clash(slots: [Slot], inputs: Inputs, earlier: Giver, latest: Giver) -> Bool {
+  scratch.item_at(slots, Int(earlier.input)) is :overlay(found)
+    and found.supports != latest.input
+    and final_value(slots, inputs.overlays, earlier.given)
+      != final_value(slots, inputs.overlays, latest.given)
+}
+
 // It's the bytes that would be written that count, with their references connected.
 fn have_same_value(slots: [Slot], inputs: Inputs, one: PropertyId, other: PropertyId) -> Bool {
+  proved require is_ready(slots, inputs)
+  proved require known(slots).has_given(one), known(slots).has_given(other)
+  claim result
+    == (final_value(slots, inputs.overlays, one) == final_value(slots, inputs.overlays, other))
+
   (first, second) = (property(slots, one), property(slots, other))
   if first.value.size != second.value.size { return false }
   if first.first_reference == no_reference and second.first_reference == no_reference {
+    proof references.is_as_stored(slots, inputs.overlays, one)
+    proof references.is_as_stored(slots, inputs.overlays, other)
     return inputs.bytes(first.value) == inputs.bytes(second.value)
   }
 
   for at in 0..first.value.size {
+    invariant every done in 0..at {
+      final_value(slots, inputs.overlays, one)[done]
+        == final_value(slots, inputs.overlays, other)[done]
+    }
+
     if final_byte(slots, inputs, one, at) != final_byte(slots, inputs, other, at) { return false }
   }
 
@@ -48,16 +108,31 @@ fn have_same_value(slots: [Slot], inputs: Inputs, one: PropertyId, other: Proper
 }
 
 fn final_byte(slots: [Slot], inputs: Inputs, given: PropertyId, at: u32) -> u8 {
-  id = references.covering(slots, given, at)
-    else return inputs.bytes(property(slots, given).value)[at]
+  proved require is_ready(slots, inputs), known(slots).has_given(given)
+  proved require at < property(slots, given).value.size
+  claim result == final_value(slots, inputs.overlays, given)[at]
+
+  stored = inputs.bytes(property(slots, given).value)[at]
+  id = references.covering(slots, given, at) else {
+    proof references.is_not_patched(slots, given, at, stored)
+    return stored
+  }
+
+  proof references.is_patched_by(slots, given, at, stored, Int(id))
   reference(slots, id).number.be_bytes()[at - reference(slots, id).offset]
 }
 
 // Returns a text such as "/body/seat:level".
 fn describe(slots: [Slot], inputs: Inputs, planned: Property) -> Excerpt {
+  proved require is_ready(slots, inputs)
+  proved require known(slots).has_node(planned.owner), known(slots).sources.has(planned.name)
+
   var text = Excerpt(inputs.bytes(planned.name)), id = planned.owner
   text.prepend(if node(slots, id).parent == no_node { "/:" } else { ":" })
   while node(slots, id).parent != no_node {
+    invariant known(slots).has_node(id)
+    decreases Int(id)
+
     text.prepend(inputs.bytes(node(slots, id).name))
     text.prepend("/")
     id = node(slots, id).parent

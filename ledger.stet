@@ -128,7 +128,11 @@ internal spec fn Ledger.is_reference_in(self, id: Int, given: PropertyId) -> Boo
 
 // Whether a slot has a reference that includes this byte of a value.
 internal spec fn Ledger.covers(self, id: Int, given: PropertyId, at: Int) -> Bool {
-  @entry(id).kind is :reference(owner, offset, _) and owner == given and offset <= at < offset + 4
+  @entry(id).covers(given, at)
+}
+
+internal spec fn Entry.covers(self, given: PropertyId, at: Int) -> Bool {
+  @kind is :reference(owner, offset, _) and owner == given and offset <= at < offset + 4
 }
 
 // These three are about a list, which may be empty.

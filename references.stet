@@ -256,3 +256,62 @@ proof fn one_more_is_connected(
     == :reference(Reference { ..reference(before, id), number })
   claim are_connected(slots, given, reference(slots, id).next)
 }
+
+// An overlay's value as it has to be written: its stored bytes, with each reference's number put
+// in.
+internal spec fn final_value(slots: [Slot], overlays: [[u8]], given: PropertyId) -> [u8] {
+  opaque
+
+  claim result.size == stored_value(slots, overlays, given).size
+  claim every at in 0..result.size {
+    result[at] == patched(slots, given, at, stored_value(slots, overlays, given)[at])
+  }
+
+  stored = stored_value(slots, overlays, given)
+  range_list(0, stored.size).map(at => patched(slots, given, at, stored.get(at) else 0))
+}
+
+internal spec fn stored_value(slots: [Slot], overlays: [[u8]], given: PropertyId) -> [u8] {
+  :property(found) = scratch.item_at(slots, Int(given)) else return []
+  Span { input, at, size } = found.value
+  bytes = overlays.get(Int(input) - 1) else return []
+  if at + size <= bytes.size { bytes[at..at + size] } else { [] }
+}
+
+internal spec fn patched(slots: [Slot], given: PropertyId, at: Int, stored: u8) -> u8 {
+  opaque
+
+  id = known(slots).entries.find_where(entry => entry.covers(given, at)) else return stored
+  byte_of(slots, id, at)
+}
+
+internal spec fn byte_of(slots: [Slot], id: Int, at: Int) -> u8 {
+  :reference(found) = scratch.item_at(slots, id) else return 0
+  big_endian_bytes(Int(found.number), 4).get(at - found.offset) else 0
+}
+
+// References don't overlap, so a byte comes from any that includes it.
+internal proof fn is_patched_by(slots: [Slot], given: PropertyId, at: Int, stored: u8, id: Int) {
+  require is_sound(slots), known(slots).covers(id, given, at)
+  claim patched(slots, given, at, stored) == byte_of(slots, id, at)
+
+  unfold scratch.are_in_sequence(known(slots).entries)
+  unfold patched(slots, given, at, stored)
+}
+
+internal proof fn is_not_patched(slots: [Slot], given: PropertyId, at: Int, stored: u8) {
+  require every id in 0..known(slots).entries.size { not known(slots).covers(id, given, at) }
+  claim patched(slots, given, at, stored) == stored
+}
+
+internal proof fn is_as_stored(slots: [Slot], overlays: [[u8]], given: PropertyId) {
+  require is_sound(slots),
+    known(slots).has_property(given),
+    property(slots, given).first_reference == no_reference
+  claim final_value(slots, overlays, given) == stored_value(slots, overlays, given)
+
+  stored = stored_value(slots, overlays, given)
+  prove every at in 0..stored.size { patched(slots, given, at, stored[at]) == stored[at] } by {
+    is_not_patched(slots, given, at, stored[at])
+  }
+}
