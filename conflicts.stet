@@ -15,6 +15,7 @@ import ./scratch {
 internal fn check(edit slots: [Slot], inputs: Inputs, planned: PropertyId) fails Refusal {
   proved require is_ready(slots, inputs), known(slots).has_property(planned)
   proved require property(slots, planned).givers != no_giver
+  claim never panics
   claim givers.only_marks(old slots, slots)
 
   // It fails exactly if the latest value clashes with an earlier one, and then names two that

@@ -116,10 +116,16 @@ pub fn check(bytes: [u8]) -> Layout fails Damage {
   layout
 }
 
+// The blocks are after the header and inside the tree, and none is on top of another.
 pub spec fn holds_its_blocks(layout: Layout) -> Bool {
   layout.reservations.end() <= layout.size
     and layout.structure.end() <= layout.size
     and layout.names.end() <= layout.size
+    and min(layout.reservations.start, min(layout.structure.start, layout.names.start))
+      >= header_size
+    and not layout.structure.overlaps(layout.reservations)
+    and not layout.names.overlaps(layout.reservations)
+    and not layout.names.overlaps(layout.structure)
 }
 
 // What a walk relies on: the names are text, and the structure starts with a node that ends.
@@ -216,7 +222,7 @@ fn read_layout(bytes: [u8]) -> Layout fails Damage {
 // The header doesn't give this block's size, so it's found by looking for the pair of zeros.
 fn find_reservations(bytes: [u8], start: u32) -> Block? {
   proved require bytes.size <= u32.max_value()
-  claim if result is some(block) { block.end() <= bytes.size }
+  claim if result is some(block) { header_size <= block.start and block.end() <= bytes.size }
 
   if start < header_size or start % 8 != 0 { return none }
   var at = Int(start)

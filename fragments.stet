@@ -23,6 +23,7 @@ const body_name = "__overlay__"
 // for a target path that isn't there yet.
 internal fn place(edit slots: [Slot], inputs: Inputs, input: Input) -> Bool fails Refusal {
   proved require is_ready(slots, inputs), known(slots).has_overlay(input)
+  claim never panics
   claim if succeeds { stays_sound(old slots, slots) }
 
   while overlay(slots, input).next_fragment != no_node {
@@ -58,6 +59,7 @@ fn find_target(edit slots: [Slot], inputs: Inputs, fragment: NodeId) -> NodeId? 
 internal fn target_path(slots: [Slot], inputs: Inputs, fragment: NodeId) -> [u8] fails Refusal {
   from inputs
   proved require is_ready(slots, inputs), known(slots).has_own(fragment)
+  claim never panics
 
   id = index.find_property(slots, inputs, fragment, "target-path")
     else fail node(slots, fragment).name.damaged(:bad_target)
@@ -86,6 +88,7 @@ fn numbered_target(slots: [Slot], inputs: Inputs, id: PropertyId) -> NodeId fail
 fn graft(edit slots: [Slot], inputs: Inputs, body: NodeId, target: NodeId) fails Refusal {
   proved require is_ready(slots, inputs)
   proved require known(slots).has_own(body), known(slots).has_planned(target)
+  claim never panics
   claim if succeeds { stays_sound(old slots, slots) }
 
   var id = body

@@ -16,6 +16,7 @@ internal fn add_input(edit slots: [Slot], inputs: Inputs, input: Input, tree: Tr
     fails Refusal {
   proved require is_sound_for(slots, inputs), inputs.has_tree(input, tree)
   proved require known(slots).indexed == Int(input)
+  claim never panics
   claim if succeeds { keeps_references(old slots, slots) }
   claim if succeeds { known(slots).has_node_in(result, input) }
 
@@ -32,7 +33,9 @@ internal fn add_input(edit slots: [Slot], inputs: Inputs, input: Input, tree: Tr
     invariant known(slots).has_node_in(root, input)
     decreases tree.bytes.size - at
 
+    proof scratch.parent_is_above(slots, current)
     token = tree.token_at(at)
+    prove token.kind is not :property or token.name_offset < tree.layout.names.size
     at = token.next
     if token.kind is :begin_node {
       proof trees.innermost_closes(tree, at, known(slots).depth(current) + 2)
@@ -46,7 +49,7 @@ internal fn add_input(edit slots: [Slot], inputs: Inputs, input: Input, tree: Tr
     } else if token.kind is :end_node {
       node(edit slots, current).end = u32(token.at)
       current = node(slots, current).parent
-    } else if tree.is_number_name(token.name_offset) {
+    } else if token.kind is :property and tree.is_number_name(token.name_offset) {
       numbers.record(edit slots, current, token)
     }
   }
@@ -61,6 +64,7 @@ fn name_of(input: Input, token: Token) -> Span {
 // Call this before looking for a property of a planned node, or adding one to it.
 internal fn list_base_properties(edit slots: [Slot], inputs: Inputs, id: NodeId) fails Refusal {
   proved require is_sound_for(slots, inputs), known(slots).has_planned(id)
+  claim never panics
   claim if succeeds { keeps_references(old slots, slots) }
 
   if node(slots, id).name.input == base_input and node(slots, id).properties_end == 0 {
@@ -73,6 +77,7 @@ fn list_properties(edit slots: [Slot], inputs: Inputs, owner: NodeId, tree: Tree
   proved require known(slots).tree_of(owner) == node(slots, owner).name.input
   proved require inputs.has_tree(known(slots).tree_of(owner), tree)
   proved require tree.closes(node(slots, owner).name.next_token(), 1)
+  claim never panics
   claim if succeeds { keeps_references(old slots, slots) }
 
   input = node(slots, owner).name.input
@@ -146,6 +151,7 @@ internal fn add_property(edit slots: [Slot], inputs: Inputs, added: Property) ->
 
 internal fn find_child(slots: [Slot], inputs: Inputs, parent: NodeId, name: [u8]) -> NodeId? {
   proved require is_sound_for(slots, inputs), known(slots).has_node(parent)
+  claim never panics
   claim if result is some(id) {
     known(slots).has_child(parent, id) and inputs.bytes(node(slots, id).name) == name
   }
@@ -159,6 +165,7 @@ internal fn find_child(slots: [Slot], inputs: Inputs, parent: NodeId, name: [u8]
 
 internal fn find_property(slots: [Slot], inputs: Inputs, owner: NodeId, name: [u8]) -> PropertyId? {
   proved require is_sound_for(slots, inputs)
+  claim never panics
   claim if result is some(id) {
     known(slots).has_property_in(id, known(slots).tree_of(owner))
   }
@@ -174,6 +181,7 @@ internal fn find_property(slots: [Slot], inputs: Inputs, owner: NodeId, name: [u
 
 internal fn at_path(slots: [Slot], inputs: Inputs, root: NodeId, path: [u8]) -> NodeId? {
   proved require is_sound_for(slots, inputs), known(slots).has_node(root)
+  claim never panics
   claim if result is some(id) { known(slots).has_node_in(id, known(slots).tree_of(root)) }
 
   var found = root
@@ -192,6 +200,7 @@ internal fn next_below(slots: [Slot], top: NodeId, id: NodeId) -> NodeId {
   spec ledger = known(slots)
 
   proved require is_sound(slots), ledger.is_within(id, top)
+  claim never panics
   claim result == no_node or (ledger.is_within(result, top) and result != top)
   claim result == no_node or ledger.is_within(id, node(slots, result).parent)
   claim result == no_node or ledger.path(node(slots, result).parent).is_prefix_of(ledger.path(id))
@@ -225,6 +234,7 @@ internal fn find_or_add_property(
 ) -> PropertyId fails Refusal {
   proved require is_ready(slots, inputs), known(slots).has_planned(owner)
   proved require known(slots).sources.has(name), name.input != base_input
+  claim never panics
   claim if succeeds { keeps_references(old slots, slots) }
   claim if succeeds { known(slots).has_property_in(result, base_input) }
 
@@ -240,6 +250,7 @@ internal fn find_or_add_property(
 
 internal fn find_name(slots: [Slot], inputs: Inputs, text: [u8]) -> NameId? {
   proved require is_sound_for(slots, inputs)
+  claim never panics
   claim if result is some(id) { known(slots).has_name(id) }
 
   NameId(try scratch.find(slots, scratch.hash_name(0, text), item => {
@@ -255,6 +266,7 @@ internal fn find_or_add_child(
 ) -> NodeId fails Refusal {
   proved require is_ready(slots, inputs), known(slots).has_planned(parent)
   proved require known(slots).sources.has(name), name.input != base_input
+  claim never panics
   claim if succeeds { keeps_references(old slots, slots) }
   claim if succeeds { known(slots).has_planned(result) }
 

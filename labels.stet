@@ -14,6 +14,7 @@ import ./scratch {
 // Adds the labels of an overlay whose nodes have landed.
 internal fn define(edit slots: [Slot], inputs: Inputs, input: Input) fails Refusal {
   proved require is_ready(slots, inputs), known(slots).has_overlay(input)
+  claim never panics
   claim if succeeds { stays_sound(old slots, slots) }
 
   var id = index.first_property_of(slots, inputs, input, format.symbols_name)
@@ -67,6 +68,7 @@ fn add_label(edit slots: [Slot], inputs: Inputs, name: Span, labeled: NodeId) ->
 // Finds a label in the planned tree.
 internal fn find(edit slots: [Slot], inputs: Inputs, name: [u8]) -> PropertyId? fails Refusal {
   proved require is_ready(slots, inputs)
+  claim never panics
   claim if succeeds { stays_sound(old slots, slots) }
   claim if succeeds and result is some(label) { known(slots).has_property_in(label, base_input) }
 
@@ -77,6 +79,7 @@ internal fn find(edit slots: [Slot], inputs: Inputs, name: [u8]) -> PropertyId? 
 
 internal fn node_of(slots: [Slot], inputs: Inputs, label: PropertyId) -> NodeId fails Refusal {
   proved require is_ready(slots, inputs), known(slots).has_property(label)
+  claim never panics
   claim if succeeds { known(slots).has_planned(result) }
 
   if property(slots, label).change is :path_of(planned) { return planned }
@@ -98,6 +101,9 @@ fn follow(slots: [Slot], inputs: Inputs, root: NodeId, label: PropertyId) -> Nod
 }
 
 internal fn is_symbols_node(slots: [Slot], inputs: Inputs, id: NodeId) -> Bool {
+  proved require is_ready(slots, inputs), known(slots).has_node(id)
+  claim never panics
+
   node(slots, id).parent == header(slots).root
     and inputs.bytes(node(slots, id).name) == format.symbols_name.bytes
 }

@@ -10,17 +10,31 @@ import ./givers
 import ./index
 import ./inputs { Input, Inputs, overlay_at }
 import ./labels
+import ./ledger
 import ./merge
+import ./numbers
 import ./references
 import ./refusal { Excerpt, Refusal }
-import ./scratch { Slot, header, no_node, no_property, overlay, property }
+import ./scratch {
+  Slot, header, is_ready, known, no_node, no_property, overlay, property, round_of, stays_sound,
+}
 
 internal fn plan_overlays(edit slots: [Slot], inputs: Inputs) fails Refusal {
+  proved require is_ready(slots, inputs), round_of(slots) == 0
+  claim if succeeds { is_ready(slots, inputs) }
+  claim never panics except [numbers.numbers_ran_out, merge.property_was_lost, no_reason_to_wait]
+
   var waiting = inputs.overlays.size
   while waiting > 0 {
+    invariant is_ready(slots, inputs) and round_of(slots) + waiting <= inputs.overlays.size
+    decreases max(waiting, 0)
+
     header(edit slots).round += 1
     waiting_before = waiting
     for position in 0..inputs.overlays.size {
+      invariant is_ready(slots, inputs) and waiting_before - position <= waiting <= waiting_before
+      invariant 0 < round_of(slots) <= inputs.overlays.size + 1 - waiting_before
+
       input = overlay_at(position)
       if overlay(slots, input).is_applied() { continue }
       if connect_labels(edit slots, inputs, input) and fragments.place(edit slots, inputs, input) {
@@ -35,7 +49,14 @@ internal fn plan_overlays(edit slots: [Slot], inputs: Inputs) fails Refusal {
 
 // Carries on from the label where it last stopped, and returns false if it has to stop again.
 fn connect_labels(edit slots: [Slot], inputs: Inputs, input: Input) -> Bool fails Refusal {
+  proved require is_ready(slots, inputs), known(slots).has_overlay(input)
+  claim never panics
+  claim if succeeds { stays_sound(old slots, slots) }
+
   while overlay(slots, input).next_fixup != no_property {
+    invariant stays_sound(old slots, slots)
+    decreases ledger.properties_left(overlay(slots, input).next_fixup)
+
     fixup = overlay(slots, input).next_fixup
     name = inputs.bytes(property(slots, fixup).name)
     label = labels.find(edit slots, inputs, name) else return false
@@ -48,9 +69,13 @@ fn connect_labels(edit slots: [Slot], inputs: Inputs, input: Input) -> Bool fail
 }
 
 fn finish(edit slots: [Slot], inputs: Inputs, input: Input) fails Refusal {
-  overlay(edit slots, input).round = header(slots).round
-  overlay(edit slots, input).follows = header(slots).last_applied
-  header(edit slots).last_applied = input
+  proved require is_ready(slots, inputs), round_of(slots) > 0
+  proved require known(slots).has_overlay(input), known(slots).turn(input) == 0
+  claim if succeeds {
+    is_ready(slots, inputs) and round_of(slots) == round_of(old slots)
+  }
+
+  scratch.note_applied(edit slots, input)
   labels.define(edit slots, inputs, input)
   merge.set_properties(edit slots, inputs, input)
 }
@@ -58,9 +83,18 @@ fn finish(edit slots: [Slot], inputs: Inputs, input: Input) fails Refusal {
 // Looks for the root of the trouble, since most of the waiting overlays may only be waiting for one
 // of the others.
 fn why_stuck(edit slots: [Slot], inputs: Inputs) -> Refusal fails Refusal {
+  proved require is_ready(slots, inputs)
+  claim never panics except [no_reason_to_wait]
+
   for position in 0..inputs.overlays.size {
+    invariant stays_sound(old slots, slots)
+
     var fixup = overlay(slots, overlay_at(position)).next_fixup
     while fixup != no_property {
+      invariant stays_sound(old slots, slots)
+      invariant fixup == no_property or known(slots).has_property(fixup)
+      decreases ledger.properties_left(fixup)
+
       name = inputs.bytes(property(slots, fixup).name)
       if labels.find(edit slots, inputs, name) is none
           and waiting_definer(slots, inputs, name) is none {
@@ -73,6 +107,8 @@ fn why_stuck(edit slots: [Slot], inputs: Inputs) -> Refusal fails Refusal {
 
   var member: Input? = none
   for position in 0..inputs.overlays.size {
+    invariant if member is some(input) { known(slots).has_overlay(input) }
+
     waiting = overlay(slots, overlay_at(position))
     if waiting.next_fixup != no_property {
       member = member else overlay_at(position)
@@ -84,16 +120,21 @@ fn why_stuck(edit slots: [Slot], inputs: Inputs) -> Refusal fails Refusal {
     }
   }
 
-  find_cycle(slots, inputs, member else panic("some overlay is waiting"))
+  find_cycle(slots, inputs, member else no_reason_to_wait())
 }
 
 // Every waiting overlay needs a label from another, so following them for long enough ends in a
 // cycle.
 fn find_cycle(slots: [Slot], inputs: Inputs, start: Input) -> Refusal {
+  proved require is_ready(slots, inputs)
+  proved require known(slots).has_overlay(start)
+
   var input = start
   for _ in inputs.overlays {
-    input = waiting_definer(slots, inputs, awaited_label(slots, inputs, input))
-      else panic("no label is missing")
+    invariant known(slots).has_overlay(input)
+
+    input =
+      waiting_definer(slots, inputs, awaited_label(slots, inputs, input)) else no_reason_to_wait()
   }
 
   :cycle(input.position(), Excerpt(awaited_label(slots, inputs, input)))
@@ -101,11 +142,18 @@ fn find_cycle(slots: [Slot], inputs: Inputs, start: Input) -> Refusal {
 
 fn awaited_label(slots: [Slot], inputs: Inputs, input: Input) -> [u8] {
   from inputs
+  proved require is_ready(slots, inputs), known(slots).has_overlay(input)
 
-  inputs.bytes(property(slots, overlay(slots, input).next_fixup).name)
+  fixup = overlay(slots, input).next_fixup
+  if fixup == no_property { no_reason_to_wait() }
+  inputs.bytes(property(slots, fixup).name)
 }
 
 fn waiting_definer(slots: [Slot], inputs: Inputs, label: [u8]) -> Input? {
+  proved require is_ready(slots, inputs)
+  claim if result is some(input) { known(slots).has_overlay(input) }
+  claim never panics
+
   for position in 0..inputs.overlays.size {
     input = overlay_at(position)
     if overlay(slots, input).is_applied() { continue }
@@ -115,4 +163,8 @@ fn waiting_definer(slots: [Slot], inputs: Inputs, label: [u8]) -> Input? {
   }
 
   none
+}
+
+fn no_reason_to_wait() -> never {
+  panic("if no label or path is missing, a waiting overlay needs a label from another")
 }

@@ -5,6 +5,13 @@ import ./format { Block, Layout }
 
 // Returns where the blocks of a tree would be once it's packed.
 internal fn packed(layout: Layout) -> Layout {
+  proved require format.holds_its_blocks(layout)
+  claim never panics
+  claim result.size <= layout.size
+
+  prove format.header_size + layout.reservations.size + layout.structure.size + layout.names.size
+    <= layout.size
+
   reservations = Block { start: format.header_size, size: layout.reservations.size }
   structure = Block { start: u32(reservations.end()), size: layout.structure.size }
   names = Block { start: u32(structure.end()), size: layout.names.size }

@@ -3,11 +3,13 @@
 
 import ./format
 import ./index
-import ./inputs { Inputs, base_input, overlay_at }
+import ./inputs { Input, Inputs, base_input, overlay_at }
+import ./merge
+import ./numbers
 import ./order
 import ./references
 import ./refusal { Refusal }
-import ./scratch { Slot, header, node, overlay }
+import ./scratch { Slot, header, is_ready, is_sound_for, known, node, overlay, round_of }
 import ./splices { Splices }
 import ./tree { Tree }
 
@@ -16,6 +18,19 @@ const bytes_per_key = 32
 
 internal fn make(edit slots: [Slot], buffer: [u8], overlays: [[u8]]) -> Splices fails Refusal {
   claim if succeeds { result.after.size <= buffer.size }
+  claim terminates
+  claim never panics except [
+    numbers.numbers_ran_out,
+    merge.property_was_lost,
+    order.no_reason_to_wait,
+    splices.list,
+    splices.add,
+    splices.place_names,
+    splices.splice_properties,
+    splices.token_size,
+    splices.path_size,
+    splices.value_size,
+  ]
 
   inputs = Inputs { base: open_base(buffer), overlays }
   index_inputs(edit slots, inputs)
@@ -24,20 +39,40 @@ internal fn make(edit slots: [Slot], buffer: [u8], overlays: [[u8]]) -> Splices 
 }
 
 fn index_inputs(edit slots: [Slot], inputs: Inputs) fails Refusal {
-  total_size = inputs.base.bytes.size + inputs.overlays.sum(bytes => bytes.size)
-  scratch.start(edit slots, inputs, total_size / bytes_per_key)
+  claim if succeeds { is_ready(slots, inputs) and round_of(slots) == 0 }
+  claim never panics
+
+  // There can't be more keys than slots.
+  var keys = inputs.base.bytes.size / bytes_per_key
+  for bytes in inputs.overlays { keys = min(keys + bytes.size / bytes_per_key, slots.size) }
+  scratch.start(edit slots, inputs, keys)
 
   root = index.add_input(edit slots, inputs, base_input, inputs.base)
   header(edit slots).root = root
+  scratch.note_indexed(edit slots, base_input)
   for position, bytes in inputs.overlays {
-    input = overlay_at(position)
-    own_root = index.add_input(edit slots, inputs, input, open_overlay(bytes, position))
-    overlay(edit slots, input).root = own_root
-    overlay(edit slots, input).next_fragment = node(slots, own_root).first_child
-    first_fixup = index.first_property_of(slots, inputs, input, format.fixups_name)
-    overlay(edit slots, input).next_fixup = first_fixup
-    references.read_local(edit slots, inputs, input)
+    invariant has_indexed(slots, inputs, position + 1)
+
+    index_overlay(edit slots, inputs, overlay_at(position), open_overlay(bytes, position))
   }
+}
+
+fn index_overlay(edit slots: [Slot], inputs: Inputs, input: Input, opened: Tree) fails Refusal {
+  proved require has_indexed(slots, inputs, Int(input))
+  proved require input != base_input, inputs.has_tree(input, opened)
+  claim if succeeds { has_indexed(slots, inputs, Int(input) + 1) }
+
+  root = index.add_input(edit slots, inputs, input, opened)
+  overlay(edit slots, input).root = root
+  overlay(edit slots, input).next_fragment = node(slots, root).first_child
+  scratch.note_indexed(edit slots, input)
+  first_fixup = index.first_property_of(slots, inputs, input, format.fixups_name)
+  overlay(edit slots, input).next_fixup = first_fixup
+  references.read_local(edit slots, inputs, input)
+}
+
+spec fn has_indexed(slots: [Slot], inputs: Inputs, count: Int) -> Bool {
+  is_sound_for(slots, inputs) and known(slots).indexed == count and round_of(slots) == 0
 }
 
 internal fn open_base(buffer: [u8]) -> Tree fails Refusal {

@@ -20,6 +20,7 @@ import ./scratch {
 internal fn read_local(edit slots: [Slot], inputs: Inputs, input: Input) fails Refusal {
   proved require is_sound_for(slots, inputs), known(slots).has_overlay(input)
   proved require Int(input) < known(slots).indexed
+  claim never panics
   claim if succeeds { stays_sound(old slots, slots) }
 
   root = overlay(slots, input).root
@@ -96,6 +97,7 @@ internal fn read_outside(edit slots: [Slot], inputs: Inputs, fixup: PropertyId, 
     fails Refusal {
   proved require is_ready(slots, inputs), known(slots).has_given(fixup)
   proved require known(slots).has_planned(planned)
+  claim never panics
   claim if succeeds { stays_sound(old slots, slots) }
 
   value = property(slots, fixup).value

@@ -5,7 +5,7 @@ import ./format
 import ./inputs { base_input, new_bytes }
 import ./pack
 import ./scratch {
-  NodeId, Property, Slot, no_name, no_node, no_reference, node, property, reference, splice,
+  NameId, NodeId, Property, Slot, no_name, no_node, no_reference, node, property, reference, splice,
 }
 import ./splices { Splices }
 
@@ -16,13 +16,15 @@ internal fn run(edit buffer: [u8], overlays: [[u8]], slots: [Slot], plan: Splice
   shift_kept_bytes(edit buffer, slots, plan)
   for index in plan.first..plan.end { write_piece(edit buffer, overlays, slots, plan, index) }
 
-  scratch.each_name(slots, name => {
+  for id in 1..scratch.header(slots).used {
+    if not slots[id].is_name() { continue }
+    name = scratch.name(slots, NameId(id))
     if name.offset is some(offset) and offset >= plan.before.names.size {
       at = plan.after.names.start + offset
       buffer[at..at + name.text.size].copy_from(new_bytes(overlays, name.text))
       buffer[at + name.text.size] = 0
     }
-  })
+  }
 
   pack.write_header(edit buffer, plan.after)
 }

@@ -293,6 +293,37 @@ internal fn hash_name(owner: u32, text: [u8]) -> u64 {
   mix(hash, text[at..].load_le64_padded())
 }
 
+// Tells proofs that the next input has its root. It does nothing when the program runs.
+internal fn note_indexed(edit slots: [Slot], input: Input) {
+  proved require is_sound(slots), known(slots).indexed == Int(input)
+  proved require if input == base_input {
+    known(slots).has_planned(header(slots).root)
+  } else {
+    known(slots).has_overlay(input) and known(slots).has_node_in(overlay(slots, input).root, input)
+  }
+
+  claim is_sound(slots) and round_of(slots) == round_of(old slots)
+  claim known(slots) == Ledger { ..known(old slots), indexed: Int(input) + 1 }
+
+  slots[0].ledger = proof_only(Ledger { ..known(slots), indexed: Int(input) + 1 })
+}
+
+internal fn note_applied(edit slots: [Slot], input: Input) {
+  proved require is_sound(slots), round_of(slots) > 0
+  proved require known(slots).has_overlay(input), known(slots).turn(input) == 0
+  claim is_sound(slots) and round_of(slots) == round_of(old slots)
+  claim known(slots) == Ledger { ..known(old slots), turns: known(slots).turns }
+
+  Header { round, last_applied, .. } = header(slots)
+  overlay(edit slots, input).round = round
+  overlay(edit slots, input).follows = last_applied
+  header(edit slots).last_applied = input
+
+  spec before = known(slots)
+  spec turns = before.turns.with_item_at(Int(input), before.turn(last_applied) + 1)
+  slots[0].ledger = proof_only(Ledger { ..before, turns })
+}
+
 // Numbers are only set here, so that each has to be proved new to the planned tree.
 internal fn set_number(edit slots: [Slot], id: NodeId, given: u32) {
   proved require is_sound(slots), known(slots).has_node(id), node(slots, id).number == 0
@@ -306,18 +337,7 @@ internal fn set_number(edit slots: [Slot], id: NodeId, given: u32) {
   proof if before.has_planned(id) { stay_unique(before, header(old slots), id, given) }
 }
 
-internal fn each_name(slots: [Slot], visit: fn(Name)) {
-  for slot in slots[..header(slots).used] {
-    if slot.item is :name(found) { visit(found) }
-  }
-}
-
-internal fn edit_names(edit slots: [Slot], change: fn(edit Name)) {
-  used = header(slots).used
-  for edit slot in slots[..used] {
-    if edit slot.item is :name(found) { change(edit found) }
-  }
-}
+internal fn Slot.is_name(self) -> Bool { @item is :name(_) }
 
 internal fn header(slots: [Slot]) -> edit Header {
   if edit slots[0].item is :header(found) { found } else { wrong_kind() }

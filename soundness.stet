@@ -138,6 +138,7 @@ spec fn allows_header(ledger: Ledger, top: Header) -> Bool {
   (if ledger.indexed > 0 { ledger.has_planned(top.root) } else { top.numbers_tried == 0 })
     and Int(top.last_applied) < ledger.turns.size
     and (top.last_applied == base_input or ledger.turn(top.last_applied) > 0)
+    and ledger.turn(base_input) == 0
     and top.highest_number <= max_number
     and top.numbers_tried <= max_number
     and are_in_sequence(ledger.entries)
@@ -163,7 +164,8 @@ spec fn allows_node(ledger: Ledger, id: NodeId, found: Node) -> Bool {
     and (found.parent == no_node or (ledger.has_node(found.parent) and found.parent < id))
     and (found.first_child == no_node
       or (found.first_child > id and ledger.has_child(id, found.first_child)))
-    and (found.last_child == no_node or ledger.has_child(id, found.last_child))
+    and (found.last_child == no_node
+      or (found.last_child > id and ledger.has_child(id, found.last_child)))
     and (found.next_sibling == no_node
       or (found.next_sibling > id and ledger.has_child(found.parent, found.next_sibling)))
     and (found.first_property == no_property or ledger.has_property_in(found.first_property, tree))
@@ -184,11 +186,15 @@ spec fn allows_property(ledger: Ledger, id: PropertyId, found: Property) -> Bool
     and (found.new_name == no_name or ledger.has_name(found.new_name))
     and ledger.has_references(found.first_reference, id)
     and ledger.has_givers(found.givers, true)
-    and match found.change {
-      :kept | :number => true
-      :copy_of(given) => ledger.has_given(given)
-      :path_of(labeled) => ledger.has_planned(labeled)
-    }
+    and allows_change(ledger, found.change)
+}
+
+internal spec fn allows_change(ledger: Ledger, change: Change) -> Bool {
+  match change {
+    :kept | :number => true
+    :copy_of(given) => ledger.has_given(given)
+    :path_of(labeled) => ledger.has_planned(labeled)
+  }
 }
 
 spec fn allows_reference(ledger: Ledger, id: ReferenceId, found: Reference) -> Bool {

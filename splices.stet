@@ -3,10 +3,12 @@
 import ./format { Block, Layout }
 import ./index
 import ./inputs { Inputs, base_input }
+import ./ledger
 import ./pack
 import ./refusal { Refusal }
 import ./scratch {
-  NodeId, Piece, Property, Slot, Splice, no_name, no_node, no_property, node, property,
+  NameId, NodeId, Piece, Property, Slot, Splice, is_ready, is_sound, known, no_name, no_node,
+  no_property, node, property, stays_sound,
 }
 
 // The splices are in the slots from `first` up to `end`, in the order of their offsets.
@@ -18,6 +20,18 @@ data Progress { shift: Int, growth: Int = 0 }
 
 internal fn list(edit slots: [Slot], inputs: Inputs, root: NodeId, room: Size) -> Splices
     fails Refusal {
+  proved require is_ready(slots, inputs), known(slots).has_planned(root)
+  claim if succeeds { is_ready(slots, inputs) }
+  claim if succeeds {
+    result.before == inputs.base.layout
+      and are_placed(
+        slots,
+        result.before.names.size,
+        result.after.names.size,
+        known(slots).entries.size,
+      )
+  }
+
   claim if succeeds { result.after.size <= room }
 
   before = inputs.base.layout
@@ -40,8 +54,17 @@ internal fn list(edit slots: [Slot], inputs: Inputs, root: NodeId, room: Size) -
 // Visits the nodes in the order of their tokens. Added ones go just before the end of the nearest
 // node above them that's in the base.
 fn splice_nodes(edit slots: [Slot], root: NodeId, edit progress: Progress) fails Refusal {
+  proved require is_sound(slots), known(slots).has_planned(root)
+  claim if succeeds { stays_sound(old slots, slots) }
+
+  proof scratch.parent_is_above(slots, root)
+
   var id = root, added_at = 0
   loop {
+    invariant stays_sound(old slots, slots)
+    invariant known(slots).is_within(id, root)
+    decreases known(slots).left_at(id)
+
     if is_added(slots, id) {
       parent = node(slots, id).parent
       if not is_added(slots, parent) { added_at = node(slots, parent).end }
@@ -52,10 +75,20 @@ fn splice_nodes(edit slots: [Slot], root: NodeId, edit progress: Progress) fails
       splice_properties(edit slots, id, node(slots, id).properties_end, edit progress)
     }
 
+    spec left = known(slots).left_at(id)
+    proof scratch.links_lead_on(slots, id)
     var next = node(slots, id).first_child
     while next == no_node {
+      invariant stays_sound(old slots, slots)
+      invariant known(slots).is_within(id, root) and known(slots).left_after(id) <= left
+      invariant next == no_node
+        or (known(slots).is_within(next, root) and known(slots).left_at(next) < left)
+      decreases Int(id)
+
       if id == root { return }
       if is_added(slots, id) { add(edit slots, edit progress, added_at, 0, 4, :end_node) }
+      proof scratch.links_lead_on(slots, id)
+      proof scratch.parent_is_above(slots, id)
       next = node(slots, id).next_sibling
       id = node(slots, id).parent
     }
@@ -68,8 +101,15 @@ fn is_added(slots: [Slot], id: NodeId) -> Bool { node(slots, id).name.input != b
 
 fn splice_properties(edit slots: [Slot], owner: NodeId, added_at: Size, edit progress: Progress)
     fails Refusal {
+  proved require is_sound(slots), known(slots).has_node(owner)
+  claim if succeeds { stays_sound(old slots, slots) }
+
   var id = node(slots, owner).first_property
   while id != no_property {
+    invariant stays_sound(old slots, slots)
+    invariant id == no_property or known(slots).has_property(id)
+    decreases ledger.properties_left(id)
+
     planned = property(slots, id)
     if planned.change is not :kept {
       size = token_size(value_size(slots, planned))
@@ -88,6 +128,8 @@ fn splice_properties(edit slots: [Slot], owner: NodeId, added_at: Size, edit pro
 fn token_size(size: Size) -> Size { format.property_header_size + format.padded(size) }
 
 internal fn value_size(slots: [Slot], planned: Property) -> Size {
+  proved require is_sound(slots), scratch.allows_change(known(slots), planned.change)
+
   match planned.change {
     :kept => planned.value.size
     :copy_of(given) => property(slots, given).value.size
@@ -97,8 +139,13 @@ internal fn value_size(slots: [Slot], planned: Property) -> Size {
 }
 
 fn path_size(slots: [Slot], last: NodeId) -> Size {
+  proved require is_sound(slots), known(slots).has_node(last)
+
   var id = last, size = 0
   while node(slots, id).parent != no_node {
+    invariant known(slots).has_node(id)
+    decreases Int(id)
+
     size += 1 + Int(node(slots, id).name.size)
     id = node(slots, id).parent
   }
@@ -115,6 +162,9 @@ fn add(
   size: Size,
   piece: Piece,
 ) fails Refusal {
+  proved require is_sound(slots)
+  claim if succeeds { stays_sound(old slots, slots) }
+
   at = stored_at + progress.shift
   _ = scratch.add(edit slots, :splice(Splice {
     at,
@@ -130,10 +180,18 @@ fn add(
 // Gives an offset to each name that added properties use, and returns the size of all the names.
 // A name that the base has already is shared, and the rest go after the base's.
 fn place_names(edit slots: [Slot], inputs: Inputs) -> Size {
+  proved require is_ready(slots, inputs)
+  claim is_sound(slots) and known(slots) == known(old slots)
+  claim are_placed(slots, inputs.base.layout.names.size, result, known(slots).entries.size)
+
   block = inputs.base.layout.names
   stored = inputs.base.bytes[block.start..block.end()]
   var at = 0
   while stored[at..].find(0) is some(size) {
+    invariant is_sound(slots) and known(slots) == known(old slots)
+    invariant 0 <= at <= stored.size
+    decreases stored.size - at
+
     if index.find_name(slots, inputs, stored[at..at + size]) is some(id) {
       scratch.name(edit slots, id).offset = at
     }
@@ -142,12 +200,29 @@ fn place_names(edit slots: [Slot], inputs: Inputs) -> Size {
   }
 
   var end = stored.size
-  scratch.edit_names(edit slots, (edit name) => {
-    if name.offset is none {
+  used = scratch.header(slots).used
+  for id in 1..used {
+    invariant is_sound(slots) and known(slots) == known(old slots)
+    invariant stored.size <= end and are_placed(slots, stored.size, end, id)
+
+    if not slots[id].is_name() { continue }
+    edit name = scratch.name(edit slots, NameId(id))
+    is_shared = name.offset is some(offset) and offset < stored.size
+    if not is_shared {
       name.offset = end
       end += name.text.size + 1
     }
-  })
+  }
 
   end
+}
+
+// Each name in the first `count` slots is one of the base's, or else fits among the finished names.
+internal spec fn are_placed(slots: [Slot], base_size: Int, finished_size: Int, count: Int) -> Bool {
+  every id in 1..count {
+    if scratch.item_at(slots, id) is :name(name) {
+      name.offset is some(offset)
+        and (offset < base_size or offset + name.text.size < finished_size)
+    }
+  }
 }

@@ -1,4 +1,3 @@
-import devicetree { Refusal }
 import random
 import ../support/by_hand
 import ../support/disguise
