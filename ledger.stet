@@ -58,11 +58,15 @@ internal spec fn sources_of(inputs: Inputs) -> Sources {
 }
 
 internal spec fn Sources.are(self, inputs: Inputs) -> Bool {
-  @sizes.size == inputs.overlays.size + 1
+  @has_overlays(inputs.overlays)
     and @sizes[0] == inputs.base.bytes.size
-    and (every i in 1..@sizes.size { @sizes[i] == inputs.overlays[i - 1].size })
     and @base_tokens == inputs.base.bytes[..inputs.base.layout.structure.end()]
     and @base_names_size == inputs.base.layout.names.size
+}
+
+internal spec fn Sources.has_overlays(self, overlays: [[u8]]) -> Bool {
+  @sizes.size == overlays.size + 1
+    and every i in 1..@sizes.size { @sizes[i] == overlays[i - 1].size }
 }
 
 internal spec fn Sources.has(self, span: Span) -> Bool {

@@ -3,6 +3,13 @@
 
 import ./format { Block, Layout }
 
+internal spec fn is_packed(layout: Layout) -> Bool {
+  layout.reservations.start == format.header_size
+    and layout.structure.start == layout.reservations.end()
+    and layout.names.start == layout.structure.end()
+    and layout.size == layout.names.end()
+}
+
 // Returns where the blocks of a tree would be once it's packed.
 internal fn packed(layout: Layout) -> Layout {
   proved require format.holds_its_blocks(layout)
@@ -20,6 +27,9 @@ internal fn packed(layout: Layout) -> Layout {
 
 // Moves the blocks, and leaves the header as it was.
 internal fn move_blocks(edit buffer: [u8], layout: Layout) {
+  proved require format.holds_its_blocks(layout), layout.size <= buffer.size
+  claim never panics
+
   var blocks = [layout.reservations, layout.structure, layout.names], to = format.header_size
   for index in 0..3 {
     block = blocks[index]

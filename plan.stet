@@ -7,8 +7,10 @@ import ./inputs { Input, Inputs, base_input, overlay_at }
 import ./merge
 import ./numbers
 import ./order
+import ./preflight
 import ./references
 import ./refusal { Refusal }
+import ./rewrite
 import ./scratch { Slot, header, is_ready, is_sound_for, known, node, overlay, round_of }
 import ./splices { Splices }
 import ./tree { Tree }
@@ -17,7 +19,7 @@ import ./tree { Tree }
 const bytes_per_key = 32
 
 internal fn make(edit slots: [Slot], buffer: [u8], overlays: [[u8]]) -> Splices fails Refusal {
-  claim if succeeds { result.after.size <= buffer.size }
+  claim if succeeds { rewrite.can_run(buffer.size, overlays, slots, result) }
   claim terminates
   claim never panics except [
     numbers.numbers_ran_out,
@@ -30,12 +32,19 @@ internal fn make(edit slots: [Slot], buffer: [u8], overlays: [[u8]]) -> Splices 
     splices.token_size,
     splices.path_size,
     splices.value_size,
+    splices_are_wrong,
   ]
 
   inputs = Inputs { base: open_base(buffer), overlays }
   index_inputs(edit slots, inputs)
   order.plan_overlays(edit slots, inputs)
-  splices.list(edit slots, inputs, header(slots).root, buffer.size)
+  listed = splices.list(edit slots, inputs, header(slots).root, buffer.size)
+  if not preflight.check(slots, listed) { splices_are_wrong() }
+  listed
+}
+
+fn splices_are_wrong() -> never {
+  panic("the splices were listed in order, with their exact sizes")
 }
 
 fn index_inputs(edit slots: [Slot], inputs: Inputs) fails Refusal {

@@ -4,17 +4,43 @@
 import ./format
 import ./inputs { base_input, new_bytes }
 import ./pack
+import ./preflight { is_in_order, listed, moved, run_after, start_at, start_to }
+import ./references
 import ./scratch {
-  NameId, NodeId, Property, Slot, no_name, no_node, no_reference, node, property, reference, splice,
+  NameId, NodeId, Property, PropertyId, Slot, is_sound, known, no_name, no_node, no_reference, node,
+  property, reference, splice,
 }
 import ./splices { Splices }
 
 internal fn run(edit buffer: [u8], overlays: [[u8]], slots: [Slot], plan: Splices) {
+  proved require can_run(buffer.size, overlays, slots, plan)
+  claim never panics
+  claim terminates
   claim buffer.size == old buffer.size
 
   pack.move_blocks(edit buffer, plan.before)
   shift_kept_bytes(edit buffer, slots, plan)
   for index in plan.first..plan.end { write_piece(edit buffer, overlays, slots, plan, index) }
+  write_names(edit buffer, overlays, slots, plan)
+  pack.write_header(edit buffer, plan.after)
+}
+
+// What the rewrite relies on. None of it is about the buffer's contents.
+internal spec fn can_run(room: Int, overlays: [[u8]], slots: [Slot], plan: Splices) -> Bool {
+  preflight.is_valid(slots, plan)
+    and max(plan.before.size, plan.after.size) <= room
+    and known(slots).sources.has_overlays(overlays)
+    and splices.are_placed(
+      slots,
+      plan.before.names.size,
+      plan.after.names.size,
+      known(slots).entries.size,
+    )
+}
+
+fn write_names(edit buffer: [u8], overlays: [[u8]], slots: [Slot], plan: Splices) {
+  proved require can_run(buffer.size, overlays, slots, plan)
+  claim never panics
 
   for id in 1..scratch.header(slots).used {
     if not slots[id].is_name() { continue }
@@ -25,14 +51,15 @@ internal fn run(edit buffer: [u8], overlays: [[u8]], slots: [Slot], plan: Splice
       buffer[at + name.text.size] = 0
     }
   }
-
-  pack.write_header(edit buffer, plan.after)
 }
 
 // Moves each run of bytes between two splices straight to its place, so no byte moves twice, and no
 // room is needed beyond the finished size. Runs that move down go first to last, and runs that move
 // up go last to first, so that none lands on one that has yet to move.
 fn shift_kept_bytes(edit buffer: [u8], slots: [Slot], plan: Splices) {
+  proved require is_in_order(slots, plan), max(plan.packed.size, plan.after.size) <= buffer.size
+  claim never panics
+
   for index in plan.first..plan.end {
     kept = run_after(slots, plan, index)
     if kept.to < kept.at { buffer.copy_items(kept.at, kept.to, kept.size) }
@@ -44,22 +71,11 @@ fn shift_kept_bytes(edit buffer: [u8], slots: [Slot], plan: Splices) {
   }
 }
 
-data Run { at: Size, to: Size, size: Size }
-
-// The last run includes the base's names, which follow its structure.
-fn run_after(slots: [Slot], plan: Splices, index: Int) -> Run {
-  before = splice(slots, index)
-  end = if index + 1 < plan.end {
-    splice(slots, index + 1).at
-  } else {
-    pack.packed(plan.before).size
-  }
-
-  at = before.at + before.removed
-  Run { at, to: before.to + before.size, size: end - at }
-}
-
 fn write_piece(edit buffer: [u8], overlays: [[u8]], slots: [Slot], plan: Splices, index: Int) {
+  proved require can_run(buffer.size, overlays, slots, plan)
+  proved require plan.first <= index < plan.end
+  claim never panics
+
   next = splice(slots, index)
 
   // Any padding is in the last word.
@@ -71,8 +87,7 @@ fn write_piece(edit buffer: [u8], overlays: [[u8]], slots: [Slot], plan: Splices
       buffer[next.to + 4..next.to + 4 + name.size].copy_from(name)
     }
     :end_node => buffer.store_be32(next.to, format.end_node_tag)
-    :property(id) =>
-      write_property(edit buffer, overlays, slots, plan, property(slots, id), next.to)
+    :property(id, size) => write_property(edit buffer, overlays, slots, plan, id, next.to, size)
   }
 }
 
@@ -81,16 +96,27 @@ fn write_property(
   overlays: [[u8]],
   slots: [Slot],
   plan: Splices,
-  planned: Property,
+  id: PropertyId,
   to: Size,
+  size: Size,
 ) {
+  proved require can_run(buffer.size, overlays, slots, plan)
+  proved require to + format.property_header_size + size <= plan.after.size
+  proved require preflight.piece_fits(
+    slots,
+    plan,
+    :property(id, size),
+    format.property_header_size + format.padded(size),
+  )
+  claim never panics
+
+  planned = property(slots, id)
   name_offset = if planned.new_name == no_name {
     Int(planned.name.at - plan.before.names.start)
   } else {
     scratch.name(slots, planned.new_name).offset else panic("every name has been placed")
   }
 
-  size = splices.value_size(slots, planned)
   buffer.store_be32(to, format.property_tag)
   buffer.store_be32(to + 4, u32(size))
   buffer.store_be32(to + 8, u32(name_offset))
@@ -98,17 +124,23 @@ fn write_property(
   at = to + format.property_header_size
   match planned.change {
     :kept => panic("a property that's kept has no splice")
-    :copy_of(given) =>
-      write_copy(edit buffer[at..at + size], overlays, slots, property(slots, given))
+    :copy_of(given) => write_copy(edit buffer[at..at + size], overlays, slots, given)
     :number => buffer.store_be32(at, node(slots, planned.owner).number)
     :path_of(labeled) => write_path(edit buffer, overlays, slots, plan, labeled, at, size)
   }
 }
 
-fn write_copy(edit value: [u8], overlays: [[u8]], slots: [Slot], given: Property) {
-  value.copy_from(new_bytes(overlays, given.value))
-  var id = given.first_reference
+fn write_copy(edit value: [u8], overlays: [[u8]], slots: [Slot], given: PropertyId) {
+  proved require is_sound(slots), known(slots).sources.has_overlays(overlays)
+  proved require known(slots).has_given(given), value.size == property(slots, given).value.size
+  claim never panics
+
+  value.copy_from(new_bytes(overlays, property(slots, given).value))
+  var id = property(slots, given).first_reference
   while id != no_reference {
+    invariant known(slots).has_references(id, given)
+    decreases Int(id)
+
     value.store_be32(reference(slots, id).offset, reference(slots, id).number)
     id = reference(slots, id).next
   }
@@ -124,9 +156,18 @@ fn write_path(
   start: Size,
   size: Size,
 ) {
+  proved require can_run(buffer.size, overlays, slots, plan)
+  proved require known(slots).has_node(last), preflight.names_fit(slots, plan, last)
+  proved require size == max(splices.path_length(slots, last), 1) + 1, start + size <= buffer.size
+  claim never panics
+
   var id = last, at = start + size - 1
   buffer[start] = '/'
   while node(slots, id).parent != no_node {
+    invariant known(slots).has_node(id) and preflight.names_fit(slots, plan, id)
+    invariant start + splices.path_length(slots, id) <= at < start + size
+    decreases Int(id)
+
     name = node(slots, id).name
     at -= name.size
     if name.input == base_input {
@@ -139,13 +180,4 @@ fn write_path(
     buffer[at] = '/'
     id = node(slots, id).parent
   }
-}
-
-// Returns where a byte that was kept from the base's structure has been shifted to.
-fn moved(slots: [Slot], plan: Splices, stored_at: Size) -> Size {
-  at = stored_at - plan.before.structure.start + plan.after.structure.start
-  before = slots[plan.first..plan.end].partition_point(slot => slot.splice_at() <= at)
-  if before == 0 { return at }
-  kept = run_after(slots, plan, plan.first + before - 1)
-  at - kept.at + kept.to
 }

@@ -11,16 +11,21 @@ fn rewritten(base: Str, changes: Str, room: Size) -> List<u8> {
   overlays = [overlay[..]]
   given = Inputs { base: tree.open(original), overlays }
   var slots = [Slot(); 100]
-  scratch.start(edit slots, given, 50)
-  root = index.add_input(edit slots, given, base_input, given.base)
-  top = index.add_input(edit slots, given, inputs.overlay_at(0), tree.open(overlay))
-  plan_changes(edit slots, given, top, root)
-  plan = splices.list(edit slots, given, root, room)
+  plan = plan_by_hand(edit slots, given, room)
+  expect preflight.check(slots, plan)
 
   var buffer = copy original
   buffer.grow_to(room, 0xee)
   run(edit buffer, overlays, slots, plan)
   copy buffer[..plan.after.size]
+}
+
+fn plan_by_hand(edit slots: [Slot], given: Inputs, room: Size) -> Splices {
+  scratch.start(edit slots, given, 50)
+  root = index.add_input(edit slots, given, base_input, given.base)
+  top = index.add_input(edit slots, given, inputs.overlay_at(0), tree.open(given.overlays[0]))
+  plan_changes(edit slots, given, top, root)
+  splices.list(edit slots, given, root, room)
 }
 
 fn plan_changes(edit slots: [Slot], given: Inputs, source: scratch.NodeId, target: scratch.NodeId) {
@@ -65,4 +70,26 @@ test "values grow and shrink in any mix, in a buffer with no room to spare" {
   changed = with_sizes([each(0, 37, 41, 120), each(0, 40, 90), each(1, 39, 120)], "22")
   expected = dtc.base(changed)
   expect rewritten(base, changed, max(expected.size, dtc.base(base).size)) == expected
+}
+
+test "a plan is stopped if any splice is out of place, the wrong size or left out" {
+  base = dtc.base(`/ { p = <1 2>; a { q; }; };`)
+  overlay = dtc.base(`/ { p; a { q = <3>; r; }; b { }; };`)
+  overlays = [overlay[..]]
+  var slots = [Slot(); 100]
+  plan = plan_by_hand(edit slots, Inputs { base: tree.open(base), overlays }, 1000)
+  expect preflight.check(slots, plan) and plan.end - plan.first == 5
+  expect not preflight.check(slots, Splices { ..plan, first: plan.first + 1 })
+  expect not preflight.check(slots, Splices { ..plan, end: plan.end - 1 })
+
+  edit wrong = splice(edit slots, plan.first + each(0..5))
+  match each(0..5) {
+    0 => wrong.at += 4
+    1 => wrong.to -= 4
+    2 => wrong.removed += 4
+    3 => (wrong.at, wrong.to) = (wrong.at + 400, wrong.to + 400)
+    else => wrong.piece = if wrong.piece is :end_node { :begin_node(NodeId(2)) } else { :end_node }
+  }
+
+  expect not preflight.check(slots, plan)
 }

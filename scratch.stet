@@ -148,7 +148,7 @@ internal data Name { text: Span, offset: Size? = none }
 // will be at `to` in the finished tree.
 internal data Splice { at: Size, removed: Size, to: Size, size: Size, piece: Piece }
 
-internal type Piece = begin_node(NodeId) | end_node | property(PropertyId)
+internal type Piece = begin_node(NodeId) | end_node | property(id: PropertyId, value_size: Size)
 
 // Forgets whatever the slots held. Only as many are cleared as will serve as buckets, so a generous
 // scratch space costs no time.
@@ -339,6 +339,10 @@ internal fn set_number(edit slots: [Slot], id: NodeId, given: u32) {
 
 internal fn Slot.is_name(self) -> Bool { @item is :name(_) }
 
+internal fn Slot.is_splice(self) -> Bool { @item is :splice(_) }
+
+internal fn Slot.is_splice_by(self, at: Int) -> Bool { @item is :splice(found) and found.at <= at }
+
 internal fn header(slots: [Slot]) -> edit Header {
   if edit slots[0].item is :header(found) { found } else { wrong_kind() }
 }
@@ -377,10 +381,6 @@ internal fn name(slots: [Slot], id: NameId) -> edit Name {
 
 internal fn splice(slots: [Slot], index: Int) -> edit Splice {
   if edit slots[index].item is :splice(found) { found } else { wrong_kind() }
-}
-
-internal fn Slot.splice_at(self) -> Size {
-  if @item is :splice(found) { found.at } else { wrong_kind() }
 }
 
 fn wrong_kind() -> never { panic("an id is only made for a slot of its own kind") }

@@ -130,7 +130,7 @@ internal spec fn allows(ledger: Ledger, id: u32, item: Item) -> Bool {
       and ledger.has_foundations(found.next)
       and u32(found.next) < id
     :name(found) => ledger.sources.has(found.text) and found.text.input != base_input
-    :splice(_) => true
+    :splice(found) => allows_piece(ledger, found.piece)
   }
 }
 
@@ -209,6 +209,14 @@ internal spec fn allows_target(ledger: Ledger, target: Target) -> Bool {
   match target {
     :own(own) => ledger.has_node(own)
     :planned(labeled) => ledger.has_planned(labeled)
+  }
+}
+
+internal spec fn allows_piece(ledger: Ledger, piece: Piece) -> Bool {
+  match piece {
+    :begin_node(id) => ledger.has_node(id)
+    :end_node => true
+    :property(id, _) => ledger.has_property(id)
   }
 }
 

@@ -12,7 +12,20 @@ import ./scratch {
 }
 
 // The splices are in the slots from `first` up to `end`, in the order of their offsets.
-internal data Splices { first: Size, end: Size, before: Layout, after: Layout }
+internal data Splices { first: Size, end: Size, before: Layout, packed: Layout, after: Layout }
+
+// Both later layouts are packed, and the finished one has room for all of the base's names.
+internal spec fn Splices.is_laid_out(self) -> Bool {
+  format.holds_its_blocks(@before)
+    and pack.is_packed(@packed)
+    and pack.is_packed(@after)
+    and @packed.size <= @before.size
+    and @before.reservations.size == @packed.reservations.size
+    and @packed.reservations.size == @after.reservations.size
+    and @before.structure.size == @packed.structure.size
+    and @before.names.size == @packed.names.size
+    and @packed.names.size <= @after.names.size
+}
 
 // `shift` is how far packing moves the base's structure, and `growth` is what the splices so far
 // add.
@@ -32,7 +45,8 @@ internal fn list(edit slots: [Slot], inputs: Inputs, root: NodeId, room: Size) -
       )
   }
 
-  claim if succeeds { result.after.size <= room }
+  claim if succeeds { result.after.size <= room and result.is_laid_out() }
+  claim if succeeds { 1 <= result.first <= result.end <= known(slots).entries.size }
 
   before = inputs.base.layout
   packed = pack.packed(before)
@@ -48,7 +62,7 @@ internal fn list(edit slots: [Slot], inputs: Inputs, root: NodeId, room: Size) -
   structure = Block { ..packed.structure, size: u32(packed.structure.size + progress.growth) }
   names = Block { start: u32(structure.end()), size: u32(names_size) }
   after = Layout { ..packed, size: u32(needed), structure, names }
-  Splices { first, end: scratch.header(slots).used, before, after }
+  Splices { first, end: scratch.header(slots).used, before, packed, after }
 }
 
 // Visits the nodes in the order of their tokens. Added ones go just before the end of the nearest
@@ -112,12 +126,13 @@ fn splice_properties(edit slots: [Slot], owner: NodeId, added_at: Size, edit pro
 
     planned = property(slots, id)
     if planned.change is not :kept {
-      size = token_size(value_size(slots, planned))
+      new_size = value_size(slots, planned)
+      (size, piece) = (token_size(new_size), Piece.property(id, new_size))
       if planned.new_name == no_name {
         at = planned.value.at - format.property_header_size
-        add(edit slots, edit progress, at, token_size(planned.value.size), size, :property(id))
+        add(edit slots, edit progress, at, token_size(planned.value.size), size, piece)
       } else {
-        add(edit slots, edit progress, added_at, 0, size, :property(id))
+        add(edit slots, edit progress, added_at, 0, size, piece)
       }
     }
 
@@ -127,7 +142,7 @@ fn splice_properties(edit slots: [Slot], owner: NodeId, added_at: Size, edit pro
 
 fn token_size(size: Size) -> Size { format.property_header_size + format.padded(size) }
 
-internal fn value_size(slots: [Slot], planned: Property) -> Size {
+fn value_size(slots: [Slot], planned: Property) -> Size {
   proved require is_sound(slots), scratch.allows_change(known(slots), planned.change)
 
   match planned.change {
@@ -135,6 +150,19 @@ internal fn value_size(slots: [Slot], planned: Property) -> Size {
     :copy_of(given) => property(slots, given).value.size
     :number => 4
     :path_of(labeled) => path_size(slots, labeled) + 1
+  }
+}
+
+// The size of a node's path, where the root's is empty.
+internal spec fn path_length(slots: [Slot], id: NodeId) -> Int {
+  claim result >= 0
+  decreases Int(id)
+
+  :node(found) = scratch.item_at(slots, Int(id)) else return 0
+  if no_node < found.parent < id {
+    1 + found.name.size + path_length(slots, found.parent)
+  } else {
+    0
   }
 }
 
@@ -163,6 +191,7 @@ fn add(
   piece: Piece,
 ) fails Refusal {
   proved require is_sound(slots)
+  proved require scratch.allows_piece(known(slots), piece)
   claim if succeeds { stays_sound(old slots, slots) }
 
   at = stored_at + progress.shift

@@ -1,0 +1,248 @@
+// Checks a list of splices before any byte is changed. Nothing proves that splices.stet lists them
+// in order, but rewrite.stet is proved to carry out any list that passes, without a panic.
+
+import ./format
+import ./inputs { base_input }
+import ./pack
+import ./scratch {
+  NodeId, Piece, Property, Slot, Splice, is_sound, known, no_name, no_node, node, property, splice,
+}
+import ./splices { Splices }
+
+// The bytes of the packed base from one splice up to the next, and where they'll be. The last run
+// includes the base's names, which follow its structure.
+internal data Run { at: Int, to: Int, size: Int }
+
+internal spec fn is_valid(slots: [Slot], plan: Splices) -> Bool {
+  is_sound(slots)
+    and is_in_order(slots, plan)
+    and (every index in plan.first..plan.end {
+      piece_fits(slots, plan, listed(slots, index).piece, listed(slots, index).size)
+    })
+}
+
+internal fn check(slots: [Slot], plan: Splices) -> Bool {
+  proved require is_sound(slots),
+    plan.is_laid_out(),
+    1 <= plan.first <= plan.end <= known(slots).entries.size
+  claim never panics
+  claim if result { is_valid(slots, plan) }
+
+  if not check_order(slots, plan) { return false }
+  for index in plan.first..plan.end {
+    invariant every done in plan.first..index {
+      piece_fits(slots, plan, listed(slots, done).piece, listed(slots, done).size)
+    }
+
+    if not check_piece(slots, plan, splice(slots, index).piece, splice(slots, index).size) {
+      return false
+    }
+  }
+
+  true
+}
+
+internal spec fn listed(slots: [Slot], index: Int) -> Splice {
+  :splice(found) = scratch.item_at(slots, index)
+    else return Splice { at: 0, removed: 0, to: 0, size: 0, piece: :end_node }
+  found
+}
+
+// Where a splice starts before and after the rewrite. Past the last, it's the end of the base's
+// names.
+internal spec fn start_at(slots: [Slot], plan: Splices, index: Int) -> Int {
+  if index < plan.end { listed(slots, index).at } else { plan.packed.size }
+}
+
+internal spec fn start_to(slots: [Slot], plan: Splices, index: Int) -> Int {
+  if index < plan.end {
+    listed(slots, index).to
+  } else {
+    plan.after.names.start + plan.before.names.size
+  }
+}
+
+// The pieces and the runs between them fill the finished structure, with no gap and no overlap.
+internal spec fn is_in_order(slots: [Slot], plan: Splices) -> Bool {
+  plan.is_laid_out()
+    and plan.first <= plan.end <= slots.size
+    and start_at(slots, plan, plan.first) == start_to(slots, plan, plan.first)
+    and (every index in plan.first..plan.end {
+      is_inside(slots, plan, index) and meets_next(slots, plan, index)
+    })
+}
+
+internal spec fn is_inside(slots: [Slot], plan: Splices, index: Int) -> Bool {
+  scratch.item_at(slots, index) is :splice(found)
+    and plan.packed.structure.start <= min(found.at, found.to)
+    and found.at + found.removed <= plan.packed.names.start
+    and found.to + found.size <= plan.after.names.start
+}
+
+internal spec fn meets_next(slots: [Slot], plan: Splices, index: Int) -> Bool {
+  Splice { at, removed, to, size, .. } = listed(slots, index)
+  kept = start_at(slots, plan, index + 1) - at - removed
+  kept >= 0 and to + size + kept == start_to(slots, plan, index + 1)
+}
+
+fn check_order(slots: [Slot], plan: Splices) -> Bool {
+  proved require plan.is_laid_out(), plan.first <= plan.end <= slots.size
+  claim never panics
+  claim if result { is_in_order(slots, plan) }
+
+  var at = Int(plan.packed.structure.start), to = at
+  for index in plan.first..plan.end {
+    invariant plan.packed.structure.start <= at <= plan.packed.names.start
+    invariant plan.packed.structure.start <= to <= plan.after.names.start
+    invariant every done in plan.first..index { is_inside(slots, plan, done) }
+    invariant every done in plan.first..index - 1 { meets_next(slots, plan, done) }
+    invariant index == plan.first or listed(slots, plan.first).at == listed(slots, plan.first).to
+    invariant if index == plan.first {
+      at == to
+    } else {
+      last = listed(slots, index - 1)
+      at == last.at + last.removed and to == last.to + last.size
+    }
+
+    if not slots[index].is_splice() { return false }
+    next = splice(slots, index)
+    if next.at < at or next.to - to != next.at - at { return false }
+    (at, to) = (next.at + next.removed, next.to + next.size)
+    if at > plan.packed.names.start or to > plan.after.names.start { return false }
+  }
+
+  plan.after.names.start - to == plan.packed.names.start - at
+}
+
+internal spec fn piece_fits(slots: [Slot], plan: Splices, piece: Piece, size: Int) -> Bool {
+  match piece {
+    :begin_node(id) => known(slots).has_node(id)
+      and scratch.item_at(slots, Int(id)) is :node(added)
+      and added.name.input != base_input
+      and size == 4 + format.padded(added.name.size + 1)
+    :end_node => size == 4
+    :property(id, value_size) => known(slots).has_property(id)
+      and scratch.item_at(slots, Int(id)) is :property(planned)
+      and size == format.property_header_size + format.padded(value_size)
+      and (planned.new_name != no_name
+        or plan.before.names.start <= planned.name.at < plan.before.names.end())
+      and value_fits(slots, plan, planned, value_size)
+  }
+}
+
+internal spec fn value_fits(slots: [Slot], plan: Splices, planned: Property, size: Int) -> Bool {
+  match planned.change {
+    :kept => false
+    :copy_of(given) => known(slots).entry(Int(given)).kind is :property(stored) and size == stored
+    :number => size == 4
+    :path_of(labeled) =>
+      size == max(splices.path_length(slots, labeled), 1) + 1 and names_fit(slots, plan, labeled)
+  }
+}
+
+fn check_piece(slots: [Slot], plan: Splices, piece: Piece, size: Size) -> Bool {
+  proved require is_sound(slots),
+    is_in_order(slots, plan),
+    scratch.allows_piece(known(slots), piece)
+  claim never panics
+  claim if result { piece_fits(slots, plan, piece, size) }
+
+  match piece {
+    :begin_node(id) => {
+      name = node(slots, id).name
+      name.input != base_input and size == 4 + format.padded(Int(name.size) + 1)
+    }
+    :end_node => size == 4
+    :property(id, value_size) => {
+      planned = property(slots, id)
+      size == format.property_header_size + format.padded(value_size)
+        and (planned.new_name != no_name
+          or plan.before.names.start <= planned.name.at < plan.before.names.end())
+        and check_value(slots, plan, planned, value_size)
+    }
+  }
+}
+
+fn check_value(slots: [Slot], plan: Splices, planned: Property, size: Size) -> Bool {
+  proved require is_sound(slots),
+    is_in_order(slots, plan),
+    scratch.allows_change(known(slots), planned.change)
+  claim never panics
+  claim if result { value_fits(slots, plan, planned, size) }
+
+  match planned.change {
+    :kept => false
+    :copy_of(given) => size == property(slots, given).value.size
+    :number => size == 4
+    :path_of(labeled) => check_path(slots, plan, labeled, size)
+  }
+}
+
+fn check_path(slots: [Slot], plan: Splices, last: NodeId, size: Size) -> Bool {
+  proved require is_sound(slots), is_in_order(slots, plan), known(slots).has_node(last)
+  claim never panics
+  claim if result {
+    size == max(splices.path_length(slots, last), 1) + 1 and names_fit(slots, plan, last)
+  }
+
+  if node(slots, last).parent == no_node { return size == 2 }
+
+  var id = last, left = Int(size)
+  while node(slots, id).parent != no_node {
+    invariant known(slots).has_node(id) and 0 <= left <= size
+    invariant size - left + splices.path_length(slots, id) == splices.path_length(slots, last)
+    invariant names_fit(slots, plan, id) == names_fit(slots, plan, last)
+    decreases Int(id)
+
+    name = node(slots, id).name
+    left -= 1 + Int(name.size)
+    if left < 0 { return false }
+    if name.input == base_input
+        and not 0 <= moved(slots, plan, name.at) <= Int(plan.after.size) - name.size {
+      return false
+    }
+
+    id = node(slots, id).parent
+  }
+
+  left == 1
+}
+
+// Each of the base's names in a node's path will be inside the finished tree.
+internal spec fn names_fit(slots: [Slot], plan: Splices, id: NodeId) -> Bool {
+  decreases Int(id)
+
+  :node(found) = scratch.item_at(slots, Int(id)) else return false
+  if not no_node < found.parent < id or not is_in_order(slots, plan) { return true }
+  (found.name.input != base_input
+      or 0 <= moved(slots, plan, found.name.at) <= plan.after.size - found.name.size)
+    and names_fit(slots, plan, found.parent)
+}
+
+// Returns where a byte that was kept from the base's structure is shifted to.
+internal fn moved(slots: [Slot], plan: Splices, stored_at: u32) -> Int {
+  proved require is_in_order(slots, plan)
+  claim never panics
+  claim terminates
+
+  at = Int(stored_at) - plan.before.structure.start + plan.packed.structure.start
+  before = slots[plan.first..plan.end].partition_point(slot => slot.is_splice_by(at))
+  if before == 0 { return at }
+  kept = run_after(slots, plan, plan.first + before - 1)
+  at - kept.at + kept.to
+}
+
+internal fn run_after(slots: [Slot], plan: Splices, index: Int) -> Run {
+  proved require is_in_order(slots, plan), plan.first <= index < plan.end
+  claim never panics
+  claim result.at == listed(slots, index).at + listed(slots, index).removed
+  claim result.to == listed(slots, index).to + listed(slots, index).size
+  claim 0 <= result.size
+  claim result.at + result.size == start_at(slots, plan, index + 1) <= plan.packed.size
+  claim result.to + result.size == start_to(slots, plan, index + 1) <= plan.after.size
+
+  before = splice(slots, index)
+  end = if index + 1 < plan.end { splice(slots, index + 1).at } else { plan.packed.size }
+  at = before.at + before.removed
+  Run { at, to: before.to + before.size, size: end - at }
+}
