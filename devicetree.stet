@@ -33,8 +33,14 @@ pub type Problem = damage.Problem
 pub fn apply(edit buffer: [u8], overlays: [[u8]], edit slots: [Slot]) -> Size fails Refusal {
   claim if fails { buffer == old buffer } else { result <= buffer.size }
   claim never allocates
+  claim terminates
 
+  // No two nodes of the planned tree, the base's or added, have the same number.
+  claim if succeeds { scratch.has_unique_numbers(slots) }
+
+  // Only planning can panic, and only in the places that its claim lists. It can't edit the buffer.
   splices = plan.make(edit slots, buffer, overlays)
+  proof scratch.numbers_are_unique(slots)
   rewrite.run(edit buffer, overlays, slots, splices)
   splices.after.size
 }

@@ -60,3 +60,14 @@ pub fn new_bytes(overlays: [[u8]], span: Span) -> [u8] {
     if span.input == built_in { built_in_names.bytes } else { overlays[span.input.position()] }
   )
 }
+
+// The same for proofs, in which a span that's out of bounds has no bytes.
+pub spec fn new_text(overlays: [[u8]], span: Span) -> [u8] {
+  bytes = if span.input == built_in {
+    built_in_names.bytes
+  } else {
+    overlays.get(Int(span.input) - 1) else []
+  }
+
+  if span.at + span.size <= bytes.size { bytes[span.at..span.at + span.size] } else { [] }
+}

@@ -28,24 +28,83 @@ internal fn packed(layout: Layout) -> Layout {
 // Moves the blocks, and leaves the header as it was.
 internal fn move_blocks(edit buffer: [u8], layout: Layout) {
   proved require format.holds_its_blocks(layout), layout.size <= buffer.size
+  claim buffer.size == old buffer.size and was_packed(old buffer, buffer, layout)
+  claim was_copied(packed_bytes(old buffer, layout), 0, buffer, 0, packed(layout).size)
   claim never panics
 
-  var blocks = [layout.reservations, layout.structure, layout.names], to = format.header_size
-  for index in 0..3 {
-    block = blocks[index]
-    if block.size > 0 and block.start != to {
-      // A rotation brings the block down, and lifts whatever was in its way without losing it.
-      buffer[to..block.end()].rotate_right(block.size)
-      for edit later in blocks[index + 1..] {
-        if later.start < block.start { later.start += block.size }
-      }
-    }
+  Layout { reservations, structure, names, .. } = layout
+  after = packed(layout)
+  bring_down(edit buffer, reservations, after.reservations.start)
+  lifted_structure = lifted(structure, reservations)
+  bring_down(edit buffer, lifted_structure, after.structure.start)
+  bring_down(edit buffer, lifted(lifted(names, reservations), lifted_structure), after.names.start)
+}
 
-    to += block.size
+// A rotation brings the block down, and lifts whatever was in its way without losing it.
+fn bring_down(edit buffer: [u8], block: Block, to: u32) {
+  proved require block.size == 0 or (to <= block.start and block.end() <= buffer.size)
+  claim never panics
+  claim buffer.size == old buffer.size
+  claim every at in 0..buffer.size {
+    buffer[at]
+      == (old buffer)[
+        if at < to or at >= block.end() {
+          at
+        } else if at < to + block.size {
+          at - to + block.start
+        } else {
+          at - block.size
+        }
+      ]
+  }
+
+  if block.size > 0 and block.start != to { buffer[to..block.end()].rotate_right(block.size) }
+}
+
+// Returns where a block is once another has been brought down.
+fn lifted(block: Block, lowered: Block) -> Block {
+  if block.start < lowered.start {
+    Block { ..block, start: block.start + lowered.size }
+  } else {
+    block
   }
 }
 
+internal spec fn was_packed(before: [u8], after: [u8], layout: Layout) -> Bool {
+  Layout { reservations, structure, names, .. } = layout
+  structure_to = format.header_size + reservations.size
+  was_copied(before, 0, after, 0, format.header_size)
+    and was_copied(before, reservations.start, after, format.header_size, reservations.size)
+    and was_copied(before, structure.start, after, structure_to, structure.size)
+    and was_copied(before, names.start, after, structure_to + structure.size, names.size)
+}
+
+// A tree's bytes once it's packed.
+internal spec fn packed_bytes(bytes: [u8], layout: Layout) -> [u8] {
+  opaque
+
+  require format.holds_its_blocks(layout), layout.size <= bytes.size
+  claim was_packed(bytes, result, layout)
+
+  Layout { reservations, structure, names, .. } = layout
+  bytes[..format.header_size]
+    + bytes[reservations.start..reservations.end()]
+    + bytes[structure.start..structure.end()]
+    + bytes[names.start..names.end()]
+}
+
+// Whether the bytes that were at one offset are now at another.
+internal spec fn was_copied(before: [u8], at: Int, after: [u8], to: Int, size: Int) -> Bool {
+  0 <= at <= before.size - size
+    and 0 <= to <= after.size - size
+    and (every place in to..to + size { after[place] == before[place - to + at] })
+}
+
 internal fn write_header(edit buffer: [u8], layout: Layout) {
+  proved require buffer.size >= format.header_size
+  claim buffer.size == old buffer.size
+  claim every at in format.header_size..buffer.size { buffer[at] == (old buffer)[at] }
+
   buffer.store_be32(format.total_size_at, layout.size)
   buffer.store_be32(format.reservations_start_at, layout.reservations.start)
   buffer.store_be32(format.structure_start_at, layout.structure.start)

@@ -8,7 +8,7 @@
 
 import ./format
 import ./index
-import ./inputs { Input, Inputs, Span }
+import ./inputs { Input, Inputs, Span, new_text }
 import ./ledger
 import ./numbers
 import ./refusal { Refusal }
@@ -275,9 +275,7 @@ internal spec fn final_value(slots: [Slot], overlays: [[u8]], given: PropertyId)
 
 internal spec fn stored_value(slots: [Slot], overlays: [[u8]], given: PropertyId) -> [u8] {
   :property(found) = scratch.item_at(slots, Int(given)) else return []
-  Span { input, at, size } = found.value
-  bytes = overlays.get(Int(input) - 1) else return []
-  if at + size <= bytes.size { bytes[at..at + size] } else { [] }
+  new_text(overlays, found.value)
 }
 
 internal spec fn patched(slots: [Slot], given: PropertyId, at: Int, stored: u8) -> u8 {

@@ -1,14 +1,16 @@
 // Carries out a list of splices in the buffer. This is the only code that changes it, and nothing
 // here can fail.
 
+part rewritten
+
 import ./format
 import ./inputs { base_input, new_bytes }
-import ./pack
+import ./pack { was_copied }
 import ./preflight { is_in_order, listed, moved, run_after, start_at, start_to }
 import ./references
 import ./scratch {
-  NameId, NodeId, Property, PropertyId, Slot, is_sound, known, no_name, no_node, no_reference, node,
-  property, reference, splice,
+  NameId, NodeId, Piece, Property, PropertyId, ReferenceId, Slot, Splice, is_sound, known, no_name,
+  no_node, no_reference, node, property, reference, splice,
 }
 import ./splices { Splices }
 
@@ -18,11 +20,22 @@ internal fn run(edit buffer: [u8], overlays: [[u8]], slots: [Slot], plan: Splice
   claim terminates
   claim buffer.size == old buffer.size
 
+  // Whatever no splice replaces comes through unchanged, and each new token is written in full.
+  claim has_kept_bytes(pack.packed_bytes(old buffer, plan.before), buffer, slots, plan)
+  claim has_pieces(buffer, overlays, slots, plan, plan.end)
+
+  spec base = pack.packed_bytes(buffer, plan.before)
   pack.move_blocks(edit buffer, plan.before)
   shift_kept_bytes(edit buffer, slots, plan)
-  for index in plan.first..plan.end { write_piece(edit buffer, overlays, slots, plan, index) }
+  prove has_kept_bytes(base, buffer, slots, plan)
+  write_pieces(edit buffer, overlays, slots, plan)
+  prove has_kept_bytes(base, buffer, slots, plan)
+  spec spliced = buffer
   write_names(edit buffer, overlays, slots, plan)
   pack.write_header(edit buffer, plan.after)
+  prove every index in plan.first..plan.end { has_piece(buffer, overlays, slots, plan, index) } by {
+    piece_stays(spliced, buffer, overlays, slots, plan, index)
+  }
 }
 
 // What the rewrite relies on. None of it is about the buffer's contents.
@@ -40,9 +53,12 @@ internal spec fn can_run(room: Int, overlays: [[u8]], slots: [Slot], plan: Splic
 
 fn write_names(edit buffer: [u8], overlays: [[u8]], slots: [Slot], plan: Splices) {
   proved require can_run(buffer.size, overlays, slots, plan)
+  claim is_same_outside(old buffer, buffer, start_to(slots, plan, plan.end), plan.after.size)
   claim never panics
 
   for id in 1..scratch.header(slots).used {
+    invariant is_same_outside(old buffer, buffer, start_to(slots, plan, plan.end), plan.after.size)
+
     if not slots[id].is_name() { continue }
     name = scratch.name(slots, NameId(id))
     if name.offset is some(offset) and offset >= plan.before.names.size {
@@ -58,22 +74,61 @@ fn write_names(edit buffer: [u8], overlays: [[u8]], slots: [Slot], plan: Splices
 // up go last to first, so that none lands on one that has yet to move.
 fn shift_kept_bytes(edit buffer: [u8], slots: [Slot], plan: Splices) {
   proved require is_in_order(slots, plan), max(plan.packed.size, plan.after.size) <= buffer.size
+  claim buffer.size == old buffer.size and has_kept_bytes(old buffer, buffer, slots, plan)
   claim never panics
 
   for index in plan.first..plan.end {
+    invariant was_copied(old buffer, 0, buffer, 0, start_to(slots, plan, plan.first))
+    invariant every other in plan.first..plan.end {
+      has_run(old buffer, buffer, slots, plan, other, other < index and shift(slots, other) < 0)
+    }
+
+    proof runs_are_apart(slots, plan, index)
     kept = run_after(slots, plan, index)
     if kept.to < kept.at { buffer.copy_items(kept.at, kept.to, kept.size) }
   }
 
   for index in reverse plan.first..plan.end {
+    invariant was_copied(old buffer, 0, buffer, 0, start_to(slots, plan, plan.first))
+    invariant every other in plan.first..plan.end {
+      has_run(old buffer, buffer, slots, plan, other, other >= index or shift(slots, other) < 0)
+    }
+
+    proof runs_are_apart(slots, plan, index)
     kept = run_after(slots, plan, index)
     if kept.to > kept.at { buffer.copy_items(kept.at, kept.to, kept.size) }
+  }
+}
+
+fn write_pieces(edit buffer: [u8], overlays: [[u8]], slots: [Slot], plan: Splices) {
+  proved require can_run(buffer.size, overlays, slots, plan)
+  claim never panics
+  claim has_pieces(buffer, overlays, slots, plan, plan.end)
+  claim leaves_runs(old buffer, buffer, slots, plan)
+
+  for index in plan.first..plan.end {
+    invariant has_pieces(buffer, overlays, slots, plan, index)
+    invariant leaves_runs(old buffer, buffer, slots, plan)
+
+    spec before = buffer
+    write_piece(edit buffer, overlays, slots, plan, index)
+    proof runs_are_apart(slots, plan, index)
+    prove every done in plan.first..index { has_piece(buffer, overlays, slots, plan, done) } by {
+      piece_stays(before, buffer, overlays, slots, plan, done)
+    }
   }
 }
 
 fn write_piece(edit buffer: [u8], overlays: [[u8]], slots: [Slot], plan: Splices, index: Int) {
   proved require can_run(buffer.size, overlays, slots, plan)
   proved require plan.first <= index < plan.end
+  claim is_same_outside(
+    old buffer,
+    buffer,
+    listed(slots, index).to,
+    listed(slots, index).to + listed(slots, index).size,
+  )
+  claim has_piece(buffer, overlays, slots, plan, index)
   claim never panics
 
   next = splice(slots, index)
@@ -108,6 +163,8 @@ fn write_property(
     :property(id, size),
     format.property_header_size + format.padded(size),
   )
+  claim is_same_outside(old buffer, buffer, to, to + format.property_header_size + size)
+  claim is_piece(buffer, to, overlays, slots, plan, :property(id, size))
   claim never panics
 
   planned = property(slots, id)
@@ -133,15 +190,41 @@ fn write_property(
 fn write_copy(edit value: [u8], overlays: [[u8]], slots: [Slot], given: PropertyId) {
   proved require is_sound(slots), known(slots).sources.has_overlays(overlays)
   proved require known(slots).has_given(given), value.size == property(slots, given).value.size
+  claim value == references.final_value(slots, overlays, given)
   claim never panics
 
   value.copy_from(new_bytes(overlays, property(slots, given).value))
+  spec stored = references.stored_value(slots, overlays, given)
+  prove every at in 0..value.size {
+    is_patched_after(
+      slots,
+      given,
+      property(slots, given).first_reference,
+      at,
+      stored[at],
+      value[at],
+    )
+  } by {
+    unfold references.patched(slots, given, at, stored[at])
+  }
+
   var id = property(slots, given).first_reference
   while id != no_reference {
-    invariant known(slots).has_references(id, given)
+    invariant known(slots).has_references(id, given) and value.size == stored.size
+    invariant every at in 0..value.size {
+      is_patched_after(slots, given, id, at, stored[at], value[at])
+    }
+
     decreases Int(id)
 
+    spec before = value
     value.store_be32(reference(slots, id).offset, reference(slots, id).number)
+    prove every at in 0..value.size {
+      is_patched_after(slots, given, reference(slots, id).next, at, stored[at], value[at])
+    } by {
+      patches_one_more(slots, given, id, at, stored[at], before[at], value[at])
+    }
+
     id = reference(slots, id).next
   }
 }
@@ -159,12 +242,14 @@ fn write_path(
   proved require can_run(buffer.size, overlays, slots, plan)
   proved require known(slots).has_node(last), preflight.names_fit(slots, plan, last)
   proved require size == max(splices.path_length(slots, last), 1) + 1, start + size <= buffer.size
+  claim is_same_outside(old buffer, buffer, start, start + size)
   claim never panics
 
   var id = last, at = start + size - 1
   buffer[start] = '/'
   while node(slots, id).parent != no_node {
     invariant known(slots).has_node(id) and preflight.names_fit(slots, plan, id)
+    invariant is_same_outside(old buffer, buffer, start, start + size)
     invariant start + splices.path_length(slots, id) <= at < start + size
     decreases Int(id)
 

@@ -113,7 +113,7 @@ spec fn holds(ledger: Ledger, id: u32, item: Item) -> Bool {
     and allows(ledger, id, item)
 }
 
-spec fn planned_number(ledger: Ledger, id: u32, item: Item) -> Int {
+spec fn planned_number(ledger: Ledger, id: Int, item: Item) -> Int {
   if item is :node(found) and ledger.entry(id).tree == base_input { found.number } else { 0 }
 }
 
@@ -433,6 +433,22 @@ proof fn adds_its_weight(slots: [Slot], parent: NodeId, id: NodeId) {
 
   prove holds(known(slots), u32(id), slots[u32(id)].item)
   prove known(slots).path(id) == known(slots).path(parent) + [id]
+}
+
+internal spec fn has_unique_numbers(slots: [Slot]) -> Bool {
+  every one in 1..known(slots).entries.size {
+    every other in 1..one {
+      held = planned_number(known(slots), one, item_at(slots, one))
+      held == 0 or held != planned_number(known(slots), other, item_at(slots, other))
+    }
+  }
+}
+
+internal proof fn numbers_are_unique(slots: [Slot]) {
+  require is_sound(slots)
+  claim has_unique_numbers(slots)
+
+  unfold are_unique(known(slots).numbers)
 }
 
 proof fn stay_unique(ledger: Ledger, top: Header, id: NodeId, given: u32) {

@@ -1,0 +1,200 @@
+// What the buffer holds once a list of splices has been carried out, and why.
+
+part of rewrite
+
+spec fn is_same_outside(before: [u8], after: [u8], start: Int, end: Int) -> Bool {
+  after.size == before.size
+    and every at in 0..after.size { start <= at < end or after[at] == before[at] }
+}
+
+// Each byte of the packed base's blocks that no splice removes is in its place in the finished
+// tree.
+spec fn has_kept_bytes(base: [u8], buffer: [u8], slots: [Slot], plan: Splices) -> Bool {
+  start = format.header_size
+  was_copied(base, start, buffer, start, start_to(slots, plan, plan.first) - start)
+    and (every index in plan.first..plan.end { has_run(base, buffer, slots, plan, index, true) })
+}
+
+spec fn has_run(
+  base: [u8],
+  buffer: [u8],
+  slots: [Slot],
+  plan: Splices,
+  index: Int,
+  has_moved: Bool,
+) -> Bool {
+  at = listed(slots, index).at + listed(slots, index).removed
+  size = start_at(slots, plan, index + 1) - at
+  if has_moved {
+    was_copied(base, at, buffer, at + shift(slots, index), size)
+  } else {
+    was_copied(base, at, buffer, at, size)
+  }
+}
+
+// How far the run after a splice moves.
+spec fn shift(slots: [Slot], index: Int) -> Int {
+  Splice { at, removed, to, size, .. } = listed(slots, index)
+  to + size - at - removed
+}
+
+spec fn leaves_runs(before: [u8], after: [u8], slots: [Slot], plan: Splices) -> Bool {
+  after.size == before.size
+    and was_copied(before, 0, after, 0, start_to(slots, plan, plan.first))
+    and (every index in plan.first..plan.end {
+      to = listed(slots, index).to + listed(slots, index).size
+      was_copied(before, to, after, to, start_to(slots, plan, index + 1) - to)
+    })
+}
+
+spec fn has_pieces(buffer: [u8], overlays: [[u8]], slots: [Slot], plan: Splices, end: Int) -> Bool {
+  every index in plan.first..end { has_piece(buffer, overlays, slots, plan, index) }
+}
+
+spec fn has_piece(
+  buffer: [u8],
+  overlays: [[u8]],
+  slots: [Slot],
+  plan: Splices,
+  index: Int,
+) -> Bool {
+  opaque
+
+  is_piece(buffer, listed(slots, index).to, overlays, slots, plan, listed(slots, index).piece)
+}
+
+// A label's path is the one value that this doesn't spell out.
+spec fn is_piece(
+  buffer: [u8],
+  to: Int,
+  overlays: [[u8]],
+  slots: [Slot],
+  plan: Splices,
+  piece: Piece,
+) -> Bool {
+  match piece {
+    :begin_node(id) => scratch.item_at(slots, Int(id)) is :node(added)
+      and has_word(buffer, to, format.begin_node_tag)
+      and has_bytes(buffer, to + 4, inputs.new_text(overlays, added.name))
+      and buffer.get(to + 4 + added.name.size) == 0
+    :end_node => has_word(buffer, to, format.end_node_tag)
+    :property(id, size) => scratch.item_at(slots, Int(id)) is :property(planned)
+      and has_word(buffer, to, format.property_tag)
+      and has_word(buffer, to + 4, size)
+      and has_word(buffer, to + 8, offset_of_name(slots, plan, planned))
+      and has_value(buffer, to + 12, overlays, slots, planned)
+  }
+}
+
+spec fn offset_of_name(slots: [Slot], plan: Splices, planned: Property) -> Int {
+  if planned.new_name == no_name { return planned.name.at - plan.before.names.start }
+  if scratch.item_at(slots, Int(planned.new_name)) is :name(name) { name.offset else 0 } else { 0 }
+}
+
+spec fn has_value(
+  buffer: [u8],
+  at: Int,
+  overlays: [[u8]],
+  slots: [Slot],
+  planned: Property,
+) -> Bool {
+  match planned.change {
+    :copy_of(given) => has_bytes(buffer, at, references.final_value(slots, overlays, given))
+    :number => scratch.item_at(slots, Int(planned.owner)) is :node(owner)
+      and has_word(buffer, at, owner.number)
+    :kept | :path_of(_) => true
+  }
+}
+
+spec fn has_word(buffer: [u8], at: Int, word: Int) -> Bool {
+  0 <= at <= buffer.size - 4 and buffer.load_be32(at) == word
+}
+
+spec fn has_bytes(buffer: [u8], at: Int, bytes: [u8]) -> Bool {
+  was_copied(bytes, 0, buffer, at, bytes.size)
+}
+
+// Whether a byte is right, if only the references after `id` have been written.
+spec fn is_patched_after(
+  slots: [Slot],
+  given: PropertyId,
+  id: ReferenceId,
+  at: Int,
+  stored: u8,
+  byte: u8,
+) -> Bool {
+  byte == references.patched(slots, given, at, stored)
+    or any other in 1..Int(id) + 1 { known(slots).covers(other, given, at) }
+}
+
+proof fn patches_one_more(
+  slots: [Slot],
+  given: PropertyId,
+  id: ReferenceId,
+  at: Int,
+  stored: u8,
+  before: u8,
+  after: u8,
+) {
+  require is_sound(slots), known(slots).is_reference_in(Int(id), given)
+  require is_patched_after(slots, given, id, at, stored, before)
+  require after
+    == if known(slots).covers(Int(id), given, at) {
+      references.byte_of(slots, Int(id), at)
+    } else {
+      before
+    }
+
+  claim is_patched_after(slots, given, reference(slots, id).next, at, stored, after)
+
+  unfold scratch.are_in_sequence(known(slots).entries)
+  if known(slots).covers(Int(id), given, at) {
+    references.is_patched_by(slots, given, at, stored, Int(id))
+  }
+}
+
+proof fn piece_stays(
+  before: [u8],
+  after: [u8],
+  overlays: [[u8]],
+  slots: [Slot],
+  plan: Splices,
+  index: Int,
+) {
+  spec next = listed(slots, index)
+
+  require is_sound(slots), known(slots).sources.has_overlays(overlays)
+  require preflight.piece_fits(slots, plan, next.piece, next.size)
+  require has_piece(before, overlays, slots, plan, index),
+    was_copied(before, next.to, after, next.to, next.size)
+
+  claim has_piece(after, overlays, slots, plan, index)
+
+  unfold has_piece(before, overlays, slots, plan, index)
+  unfold has_piece(after, overlays, slots, plan, index)
+}
+
+spec fn precedes(slots: [Slot], plan: Splices, one: Int, other: Int) -> Bool {
+  start_at(slots, plan, one) <= start_at(slots, plan, other)
+    and start_to(slots, plan, one) <= start_to(slots, plan, other)
+}
+
+proof fn runs_are_apart(slots: [Slot], plan: Splices, index: Int) {
+  require is_in_order(slots, plan), plan.first <= index < plan.end
+  claim precedes(slots, plan, plan.first, index) by { starts_rise(slots, plan, plan.first, index) }
+  claim every other in plan.first..index { precedes(slots, plan, other + 1, index) } by {
+    starts_rise(slots, plan, other + 1, index)
+  }
+
+  claim every other in index + 1..plan.end { precedes(slots, plan, index + 1, other) } by {
+    starts_rise(slots, plan, index + 1, other)
+  }
+}
+
+proof fn starts_rise(slots: [Slot], plan: Splices, one: Int, other: Int) {
+  require is_in_order(slots, plan), plan.first <= one <= other <= plan.end
+  claim precedes(slots, plan, one, other)
+  decreases other - one
+
+  if one < other { starts_rise(slots, plan, one + 1, other) }
+}
