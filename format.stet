@@ -13,6 +13,8 @@
 
 must not panic
 
+part grammar
+
 import ./damage { Damage }
 
 pub const magic: u32 = 0xd00d_feed
@@ -78,9 +80,20 @@ pub fn string_in(value: [u8]) -> [u8]? {
 // token is unknown or incomplete. The bytes have to end where the structure does.
 pub inline fn token_at(bytes: [u8], start: Size) -> Token? {
   claim if result is some(token) { start <= token.at < token.next <= bytes.size }
+  claim identical(result, read_token(bytes, past_nothings(bytes, start)))
 
   var at = start
-  while at + 4 <= bytes.size and bytes.load_be32(at) == nothing_tag { at += 4 }
+  while at + 4 <= bytes.size and bytes.load_be32(at) == nothing_tag {
+    invariant past_nothings(bytes, at) == past_nothings(bytes, start)
+
+    at += 4
+  }
+
+  read_token(bytes, at)
+}
+
+inline fn read_token(bytes: [u8], at: Int) -> Token? {
+  claim if result is some(token) { at == token.at < token.next <= bytes.size }
 
   tag = try bytes.be32(at)
   if tag == property_tag {
@@ -110,6 +123,12 @@ pub fn check(bytes: [u8]) -> Layout fails Damage {
   claim if succeeds { result.size <= bytes.size and holds_its_blocks(result) }
   claim if succeeds { is_readable(bytes[..result.size], result) }
   claim terminates
+
+  // It accepts every tree that the grammar allows, and nothing else.
+  claim if succeeds { is_tree(bytes, result) }
+  claim every wanted: Layout {
+    if is_tree(bytes, wanted) { succeeds and result.size == wanted.size }
+  }
 
   layout = read_layout(bytes)
   check_structure(bytes, layout)
@@ -183,6 +202,10 @@ pub proof fn innermost_closes(tokens: [u8], names_size: Int, at: Size, depth: In
 
 fn read_layout(bytes: [u8]) -> Layout fails Damage {
   claim if succeeds { result.size <= bytes.size and holds_its_blocks(result) }
+  claim if succeeds { has_layout(bytes, result) }
+  claim every wanted: Layout {
+    if has_layout(bytes, wanted) { succeeds }
+  }
 
   if bytes.be32(0) != magic { fail Damage { problem: :not_a_tree, at: 0 } }
   if bytes.size < header_size { fail Damage { problem: :truncated, at: bytes.size } }
@@ -222,11 +245,20 @@ fn read_layout(bytes: [u8]) -> Layout fails Damage {
 // The header doesn't give this block's size, so it's found by looking for the pair of zeros.
 fn find_reservations(bytes: [u8], start: u32) -> Block? {
   proved require bytes.size <= u32.max_value()
-  claim if result is some(block) { header_size <= block.start and block.end() <= bytes.size }
+  claim if result is some(block) {
+    block.start == start and has_reservations(bytes, block)
+  } else {
+    every block: Block { block.start != start or not has_reservations(bytes, block) }
+  }
 
   if start < header_size or start % 8 != 0 { return none }
   var at = Int(start)
   while at + 16 <= bytes.size {
+    invariant at >= start and (at - start) % 16 == 0
+    invariant every block: Block {
+      block.start != start or block.end() > at or not has_reservations(bytes, block)
+    }
+
     if bytes.load_be64(at) == 0 and bytes.load_be64(at + 8) == 0 {
       return Block { start, size: u32(at + 16 - start) }
     }
@@ -240,6 +272,9 @@ fn find_reservations(bytes: [u8], start: u32) -> Block? {
 fn check_structure(bytes: [u8], layout: Layout) fails Damage {
   proved require layout.size <= bytes.size and holds_its_blocks(layout)
   claim if succeeds { is_readable(bytes, layout) }
+  claim succeeds
+    == (is_text(bytes[layout.names.start..layout.names.end()])
+      and tokens_of(bytes, layout).finish_from(first_place(layout)))
 
   names = bytes[layout.names.start..layout.names.end()]
   if not names.is_ascii() { fail Damage { problem: :bad_name, at: layout.names.start } }
@@ -247,6 +282,7 @@ fn check_structure(bytes: [u8], layout: Layout) fails Damage {
   // A name that starts after the last zero byte would run off the end of the block.
   last_zero = names.find_last(0) else -1
   tokens = bytes[..layout.structure.end()]
+  spec grammar = tokens_of(bytes, layout)
   var at: Size = layout.structure.start, depth = 0, previous: Kind? = none
   loop {
     invariant 0 <= depth <= at <= tokens.size
@@ -256,8 +292,12 @@ fn check_structure(bytes: [u8], layout: Layout) fails Damage {
       has_root(tokens, layout)
     }
 
+    invariant grammar.finish_from(place_after(previous, at, depth))
+      == grammar.finish_from(first_place(layout))
     decreases tokens.size - at
 
+    proof nothings_are_skipped(grammar, place_after(previous, at, depth))
+    proof unfold grammar.step(place_after(previous, past_nothings(tokens, at), depth))
     token = token_at(tokens, at) else fail Damage { problem: :bad_token, at }
     is_in_place = match token.kind {
       :begin_node => depth > 0 or previous is none
