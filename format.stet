@@ -125,7 +125,10 @@ pub fn check(bytes: [u8]) -> Layout fails Damage {
   claim terminates
 
   // It accepts every tree that the grammar allows, and nothing else.
-  claim if succeeds { is_tree(bytes, result) }
+  claim if succeeds {
+    is_tree(bytes, result) and is_tree(bytes[..result.size], result)
+  }
+
   claim every wanted: Layout {
     if is_tree(bytes, wanted) { succeeds and result.size == wanted.size }
   }

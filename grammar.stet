@@ -26,6 +26,8 @@ pub spec fn first_place(layout: Layout) -> Place {
 }
 
 pub spec fn is_tree(bytes: [u8], layout: Layout) -> Bool {
+  opaque
+
   has_layout(bytes, layout)
     and is_text(bytes[layout.names.start..layout.names.end()])
     and tokens_of(bytes, layout).finish_from(first_place(layout))
@@ -116,7 +118,7 @@ spec fn place_after(previous: Kind?, at: Int, depth: Int) -> Place {
 }
 
 // Where the first token from this offset on is that isn't `nothing`.
-spec fn past_nothings(bytes: [u8], at: Int) -> Int {
+pub spec fn past_nothings(bytes: [u8], at: Int) -> Int {
   claim not has_word(bytes, result, nothing_tag) and at <= result <= max(at, bytes.size)
   decreases max(bytes.size - at, 0)
 

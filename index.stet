@@ -8,6 +8,7 @@ import ./scratch {
   Name, NameId, Node, NodeId, Property, PropertyId, Slot, is_ready, is_sound, is_sound_for,
   keeps_references, known, no_node, no_property, node, property,
 }
+import ./sites
 import ./tree as trees { Tree }
 
 // Adds every node of an input, and returns its root. Most of the base's properties are never looked
@@ -20,6 +21,10 @@ internal fn add_input(edit slots: [Slot], inputs: Inputs, input: Input, tree: Tr
   claim if succeeds { keeps_references(old slots, slots) }
   claim if succeeds { known(slots).has_node_in(result, input) }
 
+  proof if input == base_input {
+    sites.around_token(known(slots).sources.sites, tree.layout.structure.start)
+  }
+
   first = tree.token_at(tree.layout.structure.start)
   root =
     NodeId(scratch.add(edit slots, :node(Node { name: name_of(input, first), parent: no_node })))
@@ -31,9 +36,11 @@ internal fn add_input(edit slots: [Slot], inputs: Inputs, input: Input, tree: Tr
     invariant current == no_node or known(slots).has_node_in(current, input)
     invariant current == no_node or tree.closes(at, known(slots).depth(current) + 1)
     invariant known(slots).has_node_in(root, input)
+    invariant input != base_input or known(slots).sources.sites.is_between_tokens(at)
     decreases tree.bytes.size - at
 
     proof scratch.parent_is_above(slots, current)
+    proof if input == base_input { sites.around_token(known(slots).sources.sites, at) }
     token = tree.token_at(at)
     prove token.kind is not :property or token.name_offset < tree.layout.names.size
     at = token.next
@@ -85,8 +92,10 @@ fn list_properties(edit slots: [Slot], inputs: Inputs, owner: NodeId, tree: Tree
   loop {
     invariant keeps_references(old slots, slots)
     invariant tree.closes(at, 1)
+    invariant input != base_input or known(slots).sources.sites.takes_property(at, 0)
     decreases tree.bytes.size - at
 
+    proof if input == base_input { sites.around_token(known(slots).sources.sites, at) }
     token = tree.token_at(at)
     if token.kind is not :property { break }
     text = tree.name_at(token.name_offset)

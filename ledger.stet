@@ -9,6 +9,7 @@ import ./scratch {
   FoundationId, GiverId, Item, NameId, NodeId, PropertyId, ReferenceId, no_foundation, no_giver,
   no_node, no_property, no_reference,
 }
+import ./sites { Sites, shift_of, sites_of }
 
 internal spec data Ledger {
   sources: Sources = Sources {},
@@ -43,7 +44,9 @@ internal spec type Kind =
 // What has to be known of the inputs in order to read them.
 internal spec data Sources {
   sizes: List<Int> = [],
-  base_tokens: List<u8> = [],
+  sites: Sites = Sites {},
+  // How far packing moves the base's structure.
+  shift: Int = 0,
   base_names_size: Int = 0,
 }
 
@@ -52,7 +55,8 @@ internal spec fn sources_of(inputs: Inputs) -> Sources {
 
   Sources {
     sizes: [inputs.base.bytes.size] + inputs.overlays.map(bytes => bytes.size),
-    base_tokens: inputs.base.bytes[..inputs.base.layout.structure.end()],
+    sites: sites_of(inputs.base.bytes, inputs.base.layout),
+    shift: shift_of(inputs.base.layout),
     base_names_size: inputs.base.layout.names.size,
   }
 }
@@ -60,7 +64,8 @@ internal spec fn sources_of(inputs: Inputs) -> Sources {
 internal spec fn Sources.are(self, inputs: Inputs) -> Bool {
   @has_overlays(inputs.overlays)
     and @sizes[0] == inputs.base.bytes.size
-    and @base_tokens == inputs.base.bytes[..inputs.base.layout.structure.end()]
+    and @sites == sites_of(inputs.base.bytes, inputs.base.layout)
+    and @shift == shift_of(inputs.base.layout)
     and @base_names_size == inputs.base.layout.names.size
 }
 
@@ -82,8 +87,8 @@ internal spec fn Sources.has(self, span: Span) -> Bool {
 internal spec fn Sources.has_body_after(self, name: Span) -> Bool {
   opaque
 
-  @base_tokens.size <= 1 << 33
-    and format.closes(@base_tokens, @base_names_size, name.next_token(), 1)
+  @sites.tokens.bytes.size <= 1 << 33
+    and format.closes(@sites.tokens.bytes, @base_names_size, name.next_token(), 1)
 }
 
 internal spec fn Ledger.entry(self, id: Int) -> Entry {

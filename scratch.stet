@@ -8,6 +8,7 @@
 
 part soundness
 
+import ./format
 import ./inputs { Input, Inputs, Span, base_input }
 import ./ledger as ledgers { Entry, Ledger, repeated, sources_of, weight, weight_falls }
 import ./refusal { Refusal }
@@ -146,7 +147,14 @@ internal data Name { text: Span, offset: Size? = none }
 
 // Says that `removed` bytes at `at` in the packed base give way to a piece of `size` bytes, which
 // will be at `to` in the finished tree.
-internal data Splice { at: Size, removed: Size, to: Size, size: Size, piece: Piece }
+internal data Splice {
+  at: Size,
+  removed: Size,
+  to: Size,
+  size: Size,
+  piece: Piece,
+  is_for_added_node: Bool = false,
+}
 
 internal type Piece = begin_node(NodeId) | end_node | property(id: PropertyId, value_size: Size)
 

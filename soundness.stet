@@ -131,6 +131,12 @@ internal spec fn allows(ledger: Ledger, id: u32, item: Item) -> Bool {
       and u32(found.next) < id
     :name(found) => ledger.sources.has(found.text) and found.text.input != base_input
     :splice(found) => allows_piece(ledger, found.piece)
+      and allows_site(
+        ledger,
+        found.at - ledger.sources.shift,
+        found.removed,
+        found.is_for_added_node,
+      )
   }
 }
 
@@ -160,7 +166,7 @@ spec fn allows_node(ledger: Ledger, id: NodeId, found: Node) -> Bool {
   tree = if found.parent == no_node { found.name.input } else { ledger.tree_of(found.parent) }
   ledger.sources.has(found.name)
     and (found.name.input == tree or (tree == base_input and ledger.indexed > 0))
-    and (found.name.input != base_input or ledger.sources.has_body_after(found.name))
+    and (found.name.input != base_input or is_in_base(ledger, found))
     and (found.parent == no_node or (ledger.has_node(found.parent) and found.parent < id))
     and (found.first_child == no_node
       or (found.first_child > id and ledger.has_child(id, found.first_child)))
@@ -174,12 +180,42 @@ spec fn allows_node(ledger: Ledger, id: NodeId, found: Node) -> Bool {
     and ledger.has_givers(found.givers, false)
 }
 
+// The offsets that have been noted for one of the base's nodes are those of suitable tokens.
+spec fn is_in_base(ledger: Ledger, found: Node) -> Bool {
+  sites = ledger.sources.sites
+  ledger.sources.has_body_after(found.name)
+    and sites.takes_property(found.name.next_token(), 0)
+    and (found.properties_end == 0 or sites.takes_property(found.properties_end, 0))
+    and (found.end == 0 or sites.takes_nodes(found.end))
+}
+
+// An offset of 0 is one that was never noted, and preflight.stet refuses it.
+internal spec fn allows_site(
+  ledger: Ledger,
+  stored_at: Int,
+  removed: Int,
+  is_for_added_node: Bool,
+) -> Bool {
+  stored_at == 0
+    or if is_for_added_node {
+      removed == 0 and ledger.sources.sites.takes_nodes(stored_at)
+    } else {
+      ledger.sources.sites.takes_property(stored_at, removed)
+    }
+}
+
 spec fn allows_property(ledger: Ledger, id: PropertyId, found: Property) -> Bool {
   tree = ledger.tree_of(found.owner)
   ledger.has_node(found.owner)
     and ledger.sources.has(found.name)
     and ledger.sources.has(found.value)
     and found.value.input == tree
+    and (tree != base_input
+      or found.new_name != no_name
+      or ledger.sources.sites.takes_property(
+        found.value.at - 12,
+        12 + format.padded(found.value.size),
+      ))
     and (tree == base_input or found.name.input == tree)
     and (found.next == no_property
       or (found.next > id and ledger.has_property_in(found.next, tree)))

@@ -31,6 +31,13 @@ internal spec fn Splices.is_laid_out(self) -> Bool {
 // add.
 data Progress { shift: Int, growth: Int = 0 }
 
+// Where a piece goes in the base as it's stored.
+data Site { at: Size, removed: Size = 0, is_for_added_node: Bool = false }
+
+spec fn Site.is_allowed(self, slots: [Slot]) -> Bool {
+  scratch.allows_site(known(slots), @at, @removed, @is_for_added_node)
+}
+
 internal fn list(edit slots: [Slot], inputs: Inputs, root: NodeId, room: Size) -> Splices
     fails Refusal {
   proved require is_ready(slots, inputs), known(slots).has_planned(root)
@@ -69,24 +76,28 @@ internal fn list(edit slots: [Slot], inputs: Inputs, root: NodeId, room: Size) -
 // node above them that's in the base.
 fn splice_nodes(edit slots: [Slot], root: NodeId, edit progress: Progress) fails Refusal {
   proved require is_sound(slots), known(slots).has_planned(root)
+  proved require progress.shift == known(slots).sources.shift
   claim if succeeds { stays_sound(old slots, slots) }
 
   proof scratch.parent_is_above(slots, root)
 
-  var id = root, added_at = 0
+  var id = root, added_site = Site { at: 0, is_for_added_node: true }
   loop {
     invariant stays_sound(old slots, slots)
     invariant known(slots).is_within(id, root)
+    invariant added_site.is_allowed(slots)
+      and added_site.is_for_added_node
+      and added_site.removed == 0
     decreases known(slots).left_at(id)
 
     if is_added(slots, id) {
       parent = node(slots, id).parent
-      if not is_added(slots, parent) { added_at = node(slots, parent).end }
+      if not is_added(slots, parent) { added_site.at = node(slots, parent).end }
       size = 4 + format.padded(Int(node(slots, id).name.size) + 1)
-      add(edit slots, edit progress, added_at, 0, size, :begin_node(id))
-      splice_properties(edit slots, id, added_at, edit progress)
+      add(edit slots, edit progress, added_site, size, :begin_node(id))
+      splice_properties(edit slots, id, added_site, edit progress)
     } else {
-      splice_properties(edit slots, id, node(slots, id).properties_end, edit progress)
+      splice_properties(edit slots, id, Site { at: node(slots, id).properties_end }, edit progress)
     }
 
     spec left = known(slots).left_at(id)
@@ -100,7 +111,7 @@ fn splice_nodes(edit slots: [Slot], root: NodeId, edit progress: Progress) fails
       decreases Int(id)
 
       if id == root { return }
-      if is_added(slots, id) { add(edit slots, edit progress, added_at, 0, 4, :end_node) }
+      if is_added(slots, id) { add(edit slots, edit progress, added_site, 4, :end_node) }
       proof scratch.links_lead_on(slots, id)
       proof scratch.parent_is_above(slots, id)
       next = node(slots, id).next_sibling
@@ -113,15 +124,16 @@ fn splice_nodes(edit slots: [Slot], root: NodeId, edit progress: Progress) fails
 
 fn is_added(slots: [Slot], id: NodeId) -> Bool { node(slots, id).name.input != base_input }
 
-fn splice_properties(edit slots: [Slot], owner: NodeId, added_at: Size, edit progress: Progress)
+fn splice_properties(edit slots: [Slot], owner: NodeId, site: Site, edit progress: Progress)
     fails Refusal {
-  proved require is_sound(slots), known(slots).has_node(owner)
+  proved require is_sound(slots), known(slots).has_planned(owner), site.is_allowed(slots)
+  proved require progress.shift == known(slots).sources.shift
   claim if succeeds { stays_sound(old slots, slots) }
 
   var id = node(slots, owner).first_property
   while id != no_property {
     invariant stays_sound(old slots, slots)
-    invariant id == no_property or known(slots).has_property(id)
+    invariant id == no_property or known(slots).has_property_in(id, base_input)
     decreases ledger.properties_left(id)
 
     planned = property(slots, id)
@@ -130,9 +142,15 @@ fn splice_properties(edit slots: [Slot], owner: NodeId, added_at: Size, edit pro
       (size, piece) = (token_size(new_size), Piece.property(id, new_size))
       if planned.new_name == no_name {
         at = planned.value.at - format.property_header_size
-        add(edit slots, edit progress, at, token_size(planned.value.size), size, piece)
+        add(
+          edit slots,
+          edit progress,
+          Site { at, removed: token_size(planned.value.size) },
+          size,
+          piece,
+        )
       } else {
-        add(edit slots, edit progress, added_at, 0, size, piece)
+        add(edit slots, edit progress, site, size, piece)
       }
     }
 
@@ -182,25 +200,22 @@ fn path_size(slots: [Slot], last: NodeId) -> Size {
   max(size, 1)
 }
 
-fn add(
-  edit slots: [Slot],
-  edit progress: Progress,
-  stored_at: Size,
-  removed: Size,
-  size: Size,
-  piece: Piece,
-) fails Refusal {
+fn add(edit slots: [Slot], edit progress: Progress, site: Site, size: Size, piece: Piece)
+    fails Refusal {
   proved require is_sound(slots)
-  proved require scratch.allows_piece(known(slots), piece)
+  proved require scratch.allows_piece(known(slots), piece), site.is_allowed(slots)
+  proved require progress.shift == known(slots).sources.shift
   claim if succeeds { stays_sound(old slots, slots) }
 
-  at = stored_at + progress.shift
+  Site { removed, is_for_added_node, .. } = site
+  at = site.at + progress.shift
   _ = scratch.add(edit slots, :splice(Splice {
     at,
     removed,
     to: at + progress.growth,
     size,
     piece,
+    is_for_added_node,
   }))
 
   progress.growth += size - removed

@@ -9,7 +9,7 @@ import ./format { Layout, Token }
 pub type Tree { pub readonly bytes: [u8], internal readonly layout: Layout }
   where layout.structure.end() <= bytes.size, layout.names.end() <= bytes.size
   claim @bytes.size == @layout.size and format.holds_its_blocks(@layout)
-  claim format.is_readable(@bytes, @layout)
+  claim format.is_readable(@bytes, @layout) and format.is_tree(@bytes, @layout)
 
 // `body` is the offset of the token that follows the node's name.
 pub type Node { pub readonly name: Str, tree: Tree, body: Size }
