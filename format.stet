@@ -329,6 +329,6 @@ fn check_structure(bytes: [u8], layout: Layout) fails Damage {
 }
 
 // With an empty name or a slash, a node's path could lead to some other node.
-fn is_node_name(name: [u8]) -> Bool {
+pub fn is_node_name(name: [u8]) -> Bool {
   not name.is_empty() and name.is_ascii() and not name.has('/')
 }

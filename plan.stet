@@ -39,7 +39,7 @@ internal fn make(edit slots: [Slot], buffer: [u8], overlays: [[u8]]) -> Splices 
   index_inputs(edit slots, inputs)
   order.plan_overlays(edit slots, inputs)
   listed = splices.list(edit slots, inputs, header(slots).root, buffer.size)
-  if not preflight.check(slots, listed) { splices_are_wrong() }
+  if not preflight.check(overlays, slots, listed) { splices_are_wrong() }
   listed
 }
 

@@ -2,10 +2,11 @@
 // in order, but rewrite.stet is proved to carry out any list that passes, without a panic.
 
 import ./format
-import ./inputs { base_input }
+import ./inputs { base_input, new_bytes, new_text }
 import ./pack
 import ./scratch {
-  NodeId, Piece, Property, Slot, Splice, is_sound, known, no_name, no_node, node, property, splice,
+  Name, NodeId, Piece, Property, Slot, Splice, is_sound, known, no_name, no_node, node, property,
+  splice,
 }
 import ./splices { Splices }
 
@@ -13,30 +14,35 @@ import ./splices { Splices }
 // includes the base's names, which follow its structure.
 internal data Run { at: Int, to: Int, size: Int }
 
-internal spec fn is_valid(slots: [Slot], plan: Splices) -> Bool {
+internal spec fn is_valid(overlays: [[u8]], slots: [Slot], plan: Splices) -> Bool {
   is_sound(slots)
     and is_in_order(slots, plan)
+    and (every index in plan.first..plan.end { is_nested(slots, plan, index) })
     and (every index in plan.first..plan.end {
-      piece_fits(slots, plan, listed(slots, index).piece, listed(slots, index).size)
+      can_write(overlays, slots, plan, listed(slots, index))
     })
 }
 
-internal fn check(slots: [Slot], plan: Splices) -> Bool {
-  proved require is_sound(slots),
-    plan.is_laid_out(),
-    1 <= plan.first <= plan.end <= known(slots).entries.size
-  claim never panics
-  claim if result { is_valid(slots, plan) }
+spec fn can_write(overlays: [[u8]], slots: [Slot], plan: Splices, next: Splice) -> Bool {
+  piece_fits(slots, plan, next.piece, next.size)
+    and has_valid_name(overlays, slots, plan, next.piece)
+}
 
-  if not check_order(slots, plan) { return false }
+internal fn check(overlays: [[u8]], slots: [Slot], plan: Splices) -> Bool {
+  proved require is_sound(slots), known(slots).sources.has_overlays(overlays)
+  proved require plan.is_laid_out(), 1 <= plan.first <= plan.end <= known(slots).entries.size
+  claim never panics
+  claim if result { is_valid(overlays, slots, plan) }
+
+  if not check_order(slots, plan) or not check_nesting(slots, plan) { return false }
   for index in plan.first..plan.end {
     invariant every done in plan.first..index {
-      piece_fits(slots, plan, listed(slots, done).piece, listed(slots, done).size)
+      can_write(overlays, slots, plan, listed(slots, done))
     }
 
-    if not check_piece(slots, plan, splice(slots, index).piece, splice(slots, index).size) {
-      return false
-    }
+    Splice { piece, size, .. } = splice(slots, index)
+    if not check_piece(slots, plan, piece, size) { return false }
+    if not check_name(overlays, slots, plan, piece) { return false }
   }
 
   true
@@ -112,6 +118,113 @@ fn check_order(slots: [Slot], plan: Splices) -> Bool {
   }
 
   plan.after.names.start - to == plan.packed.names.start - at
+}
+
+// How many added nodes are open just before a splice.
+internal spec fn nesting(slots: [Slot], first: Int, index: Int) -> Int {
+  decreases max(index - first, 0)
+
+  if index <= first { return 0 }
+  nesting(slots, first, index - 1) + opens(listed(slots, index - 1).piece)
+}
+
+internal fn opens(piece: Piece) -> Int {
+  match piece {
+    :begin_node(_) => 1
+    :end_node => -1
+    :property(_, _) => 0
+  }
+}
+
+// An added node's pieces are together, it ends, and no property follows a child.
+internal spec fn is_nested(slots: [Slot], plan: Splices, index: Int) -> Bool {
+  (here, next) = (listed(slots, index), listed(slots, index + 1))
+  open = nesting(slots, plan.first, index)
+  is_joined = index + 1 < plan.end and next.at == here.at
+  open >= 0
+    and open + opens(here.piece) >= 0
+    and here.is_for_added_node == (open > 0 or here.piece is :begin_node(_))
+    and (is_joined or open + opens(here.piece) == 0)
+    and not (is_joined and here.piece is :end_node and next.piece is :property(_, _))
+}
+
+fn check_nesting(slots: [Slot], plan: Splices) -> Bool {
+  proved require is_in_order(slots, plan)
+  claim never panics
+  claim if result {
+    every index in plan.first..plan.end { is_nested(slots, plan, index) }
+  }
+
+  var open = 0
+  for index in plan.first..plan.end {
+    invariant 0 <= open <= index and open == nesting(slots, plan.first, index)
+    invariant every done in plan.first..index { is_nested(slots, plan, done) }
+
+    here = splice(slots, index)
+    if here.is_for_added_node != (open > 0 or here.piece is :begin_node(_)) { return false }
+    open += opens(here.piece)
+    is_joined = index + 1 < plan.end and splice(slots, index + 1).at == here.at
+    if open < 0 or (open > 0 and not is_joined) { return false }
+    if is_joined and here.piece is :end_node and splice(slots, index + 1).piece is :property(_, _) {
+      return false
+    }
+  }
+
+  true
+}
+
+// A property's name is one of the base's, or else is text that fits after them.
+internal spec fn has_valid_name(
+  overlays: [[u8]],
+  slots: [Slot],
+  plan: Splices,
+  piece: Piece,
+) -> Bool {
+  match piece {
+    :begin_node(id) => scratch.item_at(slots, Int(id)) is :node(added)
+      and format.is_name(new_text(overlays, added.name))
+    :end_node => true
+    :property(id, _) => scratch.item_at(slots, Int(id)) is :property(planned)
+      and if planned.new_name == no_name {
+        planned.name.at - plan.before.names.start <= plan.last_name
+      } else {
+        scratch.item_at(slots, Int(planned.new_name)) is :name(name)
+          and is_placed(overlays, plan, name)
+      }
+  }
+}
+
+spec fn is_placed(overlays: [[u8]], plan: Splices, name: Name) -> Bool {
+  offset = name.offset else return false
+  if offset < plan.before.names.size { return offset <= plan.last_name }
+  offset + name.text.size < plan.after.names.size and format.is_text(new_text(overlays, name.text))
+}
+
+fn check_name(overlays: [[u8]], slots: [Slot], plan: Splices, piece: Piece) -> Bool {
+  proved require is_sound(slots), known(slots).sources.has_overlays(overlays)
+  proved require scratch.allows_piece(known(slots), piece)
+  claim never panics
+  claim if result { has_valid_name(overlays, slots, plan, piece) }
+
+  match piece {
+    :begin_node(id) => {
+      if node(slots, id).name.input == base_input { return false }
+      name = new_bytes(overlays, node(slots, id).name)
+      format.is_node_name(name) and not name.has(0)
+    }
+    :end_node => true
+    :property(id, _) => {
+      planned = property(slots, id)
+      if planned.new_name == no_name {
+        return Int(planned.name.at) - plan.before.names.start <= plan.last_name
+      }
+
+      name = scratch.name(slots, planned.new_name)
+      offset = name.offset else return false
+      if offset < plan.before.names.size { return offset <= plan.last_name }
+      offset + name.text.size < plan.after.names.size and new_bytes(overlays, name.text).is_ascii()
+    }
+  }
 }
 
 internal spec fn piece_fits(slots: [Slot], plan: Splices, piece: Piece, size: Int) -> Bool {

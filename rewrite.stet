@@ -3,7 +3,7 @@
 
 part rewritten
 
-import ./format
+import ./format { has_word }
 import ./inputs { base_input, new_bytes }
 import ./pack { was_copied }
 import ./preflight { is_in_order, listed, moved, run_after, start_at, start_to }
@@ -40,31 +40,26 @@ internal fn run(edit buffer: [u8], overlays: [[u8]], slots: [Slot], plan: Splice
 
 // What the rewrite relies on. None of it is about the buffer's contents.
 internal spec fn can_run(room: Int, overlays: [[u8]], slots: [Slot], plan: Splices) -> Bool {
-  preflight.is_valid(slots, plan)
+  preflight.is_valid(overlays, slots, plan)
     and max(plan.before.size, plan.after.size) <= room
     and known(slots).sources.has_overlays(overlays)
-    and splices.are_placed(
-      slots,
-      plan.before.names.size,
-      plan.after.names.size,
-      known(slots).entries.size,
-    )
 }
 
 fn write_names(edit buffer: [u8], overlays: [[u8]], slots: [Slot], plan: Splices) {
   proved require can_run(buffer.size, overlays, slots, plan)
-  claim is_same_outside(old buffer, buffer, start_to(slots, plan, plan.end), plan.after.size)
+  claim has_new_names(old buffer, buffer, plan)
   claim never panics
 
-  for id in 1..scratch.header(slots).used {
-    invariant is_same_outside(old buffer, buffer, start_to(slots, plan, plan.end), plan.after.size)
+  buffer[plan.after.names.start + plan.before.names.size..plan.after.size].fill(0)
+  for index in plan.first..plan.end {
+    invariant has_new_names(old buffer, buffer, plan)
 
-    if not slots[id].is_name() { continue }
-    name = scratch.name(slots, NameId(id))
+    :property(id, _) = splice(slots, index).piece else continue
+    if property(slots, id).new_name == no_name { continue }
+    name = scratch.name(slots, property(slots, id).new_name)
     if name.offset is some(offset) and offset >= plan.before.names.size {
       at = plan.after.names.start + offset
       buffer[at..at + name.text.size].copy_from(new_bytes(overlays, name.text))
-      buffer[at + name.text.size] = 0
     }
   }
 }

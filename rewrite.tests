@@ -12,7 +12,7 @@ fn rewritten(base: Str, changes: Str, room: Size) -> List<u8> {
   given = Inputs { base: tree.open(original), overlays }
   var slots = [Slot(); 100]
   plan = plan_by_hand(edit slots, given, room)
-  expect preflight.check(slots, plan)
+  expect preflight.check(overlays, slots, plan)
 
   var buffer = copy original
   buffer.grow_to(room, 0xee)
@@ -78,18 +78,19 @@ test "a plan is stopped if any splice is out of place, the wrong size or left ou
   overlays = [overlay[..]]
   var slots = [Slot(); 100]
   plan = plan_by_hand(edit slots, Inputs { base: tree.open(base), overlays }, 1000)
-  expect preflight.check(slots, plan) and plan.end - plan.first == 5
-  expect not preflight.check(slots, Splices { ..plan, first: plan.first + 1 })
-  expect not preflight.check(slots, Splices { ..plan, end: plan.end - 1 })
+  expect preflight.check(overlays, slots, plan) and plan.end - plan.first == 5
+  expect not preflight.check(overlays, slots, Splices { ..plan, first: plan.first + 1 })
+  expect not preflight.check(overlays, slots, Splices { ..plan, end: plan.end - 1 })
 
   edit wrong = splice(edit slots, plan.first + each(0..5))
-  match each(0..5) {
+  match each(0..6) {
     0 => wrong.at += 4
     1 => wrong.to -= 4
     2 => wrong.removed += 4
     3 => (wrong.at, wrong.to) = (wrong.at + 400, wrong.to + 400)
+    4 => wrong.is_for_added_node = not wrong.is_for_added_node
     else => wrong.piece = if wrong.piece is :end_node { :begin_node(NodeId(2)) } else { :end_node }
   }
 
-  expect not preflight.check(slots, plan)
+  expect not preflight.check(overlays, slots, plan)
 }

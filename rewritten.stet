@@ -7,6 +7,15 @@ spec fn is_same_outside(before: [u8], after: [u8], start: Int, end: Int) -> Bool
     and every at in 0..after.size { start <= at < end or after[at] == before[at] }
 }
 
+// What follows the base's names is text, and ends with a zero byte.
+spec fn has_new_names(before: [u8], after: [u8], plan: Splices) -> Bool {
+  (start, end) = (plan.after.names.start + plan.before.names.size, plan.after.size)
+  is_same_outside(before, after, start, end)
+    and start <= end <= after.size
+    and (every at in start..end { after[at] < 128 })
+    and (start == end or after[end - 1] == 0)
+}
+
 // Each byte of the packed base's blocks that no splice removes is in its place in the finished
 // tree.
 spec fn has_kept_bytes(base: [u8], buffer: [u8], slots: [Slot], plan: Splices) -> Bool {
@@ -104,10 +113,6 @@ spec fn has_value(
       and has_word(buffer, at, owner.number)
     :kept | :path_of(_) => true
   }
-}
-
-spec fn has_word(buffer: [u8], at: Int, word: Int) -> Bool {
-  0 <= at <= buffer.size - 4 and buffer.load_be32(at) == word
 }
 
 spec fn has_bytes(buffer: [u8], at: Int, bytes: [u8]) -> Bool {

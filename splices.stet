@@ -12,7 +12,15 @@ import ./scratch {
 }
 
 // The splices are in the slots from `first` up to `end`, in the order of their offsets.
-internal data Splices { first: Size, end: Size, before: Layout, packed: Layout, after: Layout }
+// `last_name` is the offset of the last zero byte among the base's names, or -1.
+internal data Splices {
+  first: Size,
+  end: Size,
+  before: Layout,
+  packed: Layout,
+  after: Layout,
+  last_name: Int,
+}
 
 // Both later layouts are packed, and the finished one has room for all of the base's names.
 internal spec fn Splices.is_laid_out(self) -> Bool {
@@ -44,12 +52,7 @@ internal fn list(edit slots: [Slot], inputs: Inputs, root: NodeId, room: Size) -
   claim if succeeds { is_ready(slots, inputs) }
   claim if succeeds {
     result.before == inputs.base.layout
-      and are_placed(
-        slots,
-        result.before.names.size,
-        result.after.names.size,
-        known(slots).entries.size,
-      )
+      and result.last_name == known(slots).sources.sites.tokens.last_name
   }
 
   claim if succeeds { result.after.size <= room and result.is_laid_out() }
@@ -69,7 +72,8 @@ internal fn list(edit slots: [Slot], inputs: Inputs, root: NodeId, room: Size) -
   structure = Block { ..packed.structure, size: u32(packed.structure.size + progress.growth) }
   names = Block { start: u32(structure.end()), size: u32(names_size) }
   after = Layout { ..packed, size: u32(needed), structure, names }
-  Splices { first, end: scratch.header(slots).used, before, packed, after }
+  last_name = inputs.base.bytes[before.names.start..before.names.end()].find_last(0) else -1
+  Splices { first, end: scratch.header(slots).used, before, packed, after, last_name }
 }
 
 // Visits the nodes in the order of their tokens. Added ones go just before the end of the nearest
@@ -226,7 +230,7 @@ fn add(edit slots: [Slot], edit progress: Progress, site: Site, size: Size, piec
 fn place_names(edit slots: [Slot], inputs: Inputs) -> Size {
   proved require is_ready(slots, inputs)
   claim is_sound(slots) and known(slots) == known(old slots)
-  claim are_placed(slots, inputs.base.layout.names.size, result, known(slots).entries.size)
+  claim result >= inputs.base.layout.names.size
 
   block = inputs.base.layout.names
   stored = inputs.base.bytes[block.start..block.end()]
@@ -247,26 +251,15 @@ fn place_names(edit slots: [Slot], inputs: Inputs) -> Size {
   used = scratch.header(slots).used
   for id in 1..used {
     invariant is_sound(slots) and known(slots) == known(old slots)
-    invariant stored.size <= end and are_placed(slots, stored.size, end, id)
+    invariant stored.size <= end
 
     if not slots[id].is_name() { continue }
     edit name = scratch.name(edit slots, NameId(id))
-    is_shared = name.offset is some(offset) and offset < stored.size
-    if not is_shared {
+    if name.offset is none {
       name.offset = end
       end += name.text.size + 1
     }
   }
 
   end
-}
-
-// Each name in the first `count` slots is one of the base's, or else fits among the finished names.
-internal spec fn are_placed(slots: [Slot], base_size: Int, finished_size: Int, count: Int) -> Bool {
-  every id in 1..count {
-    if scratch.item_at(slots, id) is :name(name) {
-      name.offset is some(offset)
-        and (offset < base_size or offset + name.text.size < finished_size)
-    }
-  }
 }
