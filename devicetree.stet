@@ -35,6 +35,9 @@ pub fn apply(edit buffer: [u8], overlays: [[u8]], edit slots: [Slot]) -> Size fa
   claim never allocates
   claim terminates
 
+  // The finished tree opens, and has the size that's returned.
+  claim if succeeds { open(buffer).bytes.size == result }
+
   // No two nodes of the planned tree, the base's or added, have the same number.
   claim if succeeds { scratch.has_unique_numbers(slots) }
 

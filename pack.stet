@@ -100,9 +100,18 @@ internal spec fn was_copied(before: [u8], at: Int, after: [u8], to: Int, size: I
     and (every place in to..to + size { after[place] == before[place - to + at] })
 }
 
+// The magic number, the oldest version that can read the tree and the boot CPU are as they were.
+internal spec fn has_new_header(before: [u8], after: [u8], layout: Layout) -> Bool {
+  format.has_header(after, layout)
+    and format.has_word(after, format.version_at, format.version)
+    and was_copied(before, 0, after, 0, 4)
+    and was_copied(before, format.oldest_version_at, after, format.oldest_version_at, 8)
+}
+
 internal fn write_header(edit buffer: [u8], layout: Layout) {
   proved require buffer.size >= format.header_size
   claim buffer.size == old buffer.size
+  claim has_new_header(old buffer, buffer, layout)
   claim every at in format.header_size..buffer.size { buffer[at] == (old buffer)[at] }
 
   buffer.store_be32(format.total_size_at, layout.size)

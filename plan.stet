@@ -12,6 +12,7 @@ import ./references
 import ./refusal { Refusal }
 import ./rewrite
 import ./scratch { Slot, header, is_ready, is_sound_for, known, node, overlay, round_of }
+import ./sites { sites_of }
 import ./splices { Splices }
 import ./tree { Tree }
 
@@ -20,6 +21,7 @@ const bytes_per_key = 32
 
 internal fn make(edit slots: [Slot], buffer: [u8], overlays: [[u8]]) -> Splices fails Refusal {
   claim if succeeds { rewrite.can_run(buffer.size, overlays, slots, result) }
+  claim if succeeds { rewrite.is_plan_for(buffer, slots, result) }
   claim terminates
   claim never panics except [
     numbers.numbers_ran_out,
@@ -85,6 +87,15 @@ spec fn has_indexed(slots: [Slot], inputs: Inputs, count: Int) -> Bool {
 }
 
 internal fn open_base(buffer: [u8]) -> Tree fails Refusal {
+  claim never panics
+  claim if succeeds {
+    format.has_layout(buffer, result.layout) and format.is_tree(buffer, result.layout)
+  }
+
+  claim if succeeds {
+    sites_of(result.bytes, result.layout) == sites_of(buffer, result.layout)
+  }
+
   tree.open(buffer) catch damage { fail :damaged_base(damage) }
 }
 

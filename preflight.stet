@@ -16,6 +16,7 @@ internal data Run { at: Int, to: Int, size: Int }
 
 internal spec fn is_valid(overlays: [[u8]], slots: [Slot], plan: Splices) -> Bool {
   is_sound(slots)
+    and 1 <= plan.first <= plan.end <= known(slots).entries.size
     and is_in_order(slots, plan)
     and (every index in plan.first..plan.end { is_nested(slots, plan, index) })
     and (every index in plan.first..plan.end {

@@ -1,23 +1,25 @@
 // Carries out a list of splices in the buffer. This is the only code that changes it, and nothing
 // here can fail.
 
-part rewritten
+part reopening, rewritten
 
-import ./format { has_word }
+import ./format { Phase, Place, Tokens, has_word }
 import ./inputs { base_input, new_bytes }
 import ./pack { was_copied }
-import ./preflight { is_in_order, listed, moved, run_after, start_at, start_to }
+import ./preflight { is_in_order, listed, moved, nesting, run_after, start_at, start_to }
 import ./references
 import ./scratch {
   NameId, NodeId, Piece, Property, PropertyId, ReferenceId, Slot, Splice, is_sound, known, no_name,
   no_node, no_reference, node, property, reference, splice,
 }
+import ./sites
 import ./splices { Splices }
 
 internal fn run(edit buffer: [u8], overlays: [[u8]], slots: [Slot], plan: Splices) {
-  proved require can_run(buffer.size, overlays, slots, plan)
+  proved require can_run(buffer.size, overlays, slots, plan), is_plan_for(buffer, slots, plan)
   claim never panics
   claim terminates
+  claim format.is_tree(buffer, plan.after)
   claim buffer.size == old buffer.size
 
   // Whatever no splice replaces comes through unchanged, and each new token is written in full.
@@ -36,6 +38,9 @@ internal fn run(edit buffer: [u8], overlays: [[u8]], slots: [Slot], plan: Splice
   prove every index in plan.first..plan.end { has_piece(buffer, overlays, slots, plan, index) } by {
     piece_stays(spliced, buffer, overlays, slots, plan, index)
   }
+
+  proof has_its_layout(old buffer, buffer, overlays, slots, plan)
+  proof is_a_tree_again(old buffer, buffer, overlays, slots, plan)
 }
 
 // What the rewrite relies on. None of it is about the buffer's contents.
@@ -70,6 +75,7 @@ fn write_names(edit buffer: [u8], overlays: [[u8]], slots: [Slot], plan: Splices
 fn shift_kept_bytes(edit buffer: [u8], slots: [Slot], plan: Splices) {
   proved require is_in_order(slots, plan), max(plan.packed.size, plan.after.size) <= buffer.size
   claim buffer.size == old buffer.size and has_kept_bytes(old buffer, buffer, slots, plan)
+  claim was_copied(old buffer, 0, buffer, 0, format.header_size)
   claim never panics
 
   for index in plan.first..plan.end {
@@ -151,6 +157,7 @@ fn write_property(
   size: Size,
 ) {
   proved require can_run(buffer.size, overlays, slots, plan)
+  proved require preflight.has_valid_name(overlays, slots, plan, :property(id, size))
   proved require to + format.property_header_size + size <= plan.after.size
   proved require preflight.piece_fits(
     slots,

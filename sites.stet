@@ -36,7 +36,9 @@ internal spec fn seek(tokens: Tokens, place: Place, at: Int) -> Place? {
 internal spec fn Sites.is_between_tokens(self, at: Int) -> Bool {
   opaque
 
-  @place_at(at) is some(place) and @tokens.finish_from(place)
+  @place_at(at) is some(place)
+    and @tokens.finish_from(place)
+    and place.depth >= if place.phase is :properties { 1 } else { 0 }
 }
 
 // A node ends here, so more children can go in.
@@ -56,6 +58,7 @@ internal spec fn Sites.takes_property(self, at: Int, removed: Int) -> Bool {
 
   @is_between_tokens(at)
     and @place_at(at) is some(place)
+    and place.depth > 0
     and place.phase is :properties
     and @place_at(at + removed) == place.shifted(removed)
 }
