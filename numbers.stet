@@ -16,6 +16,7 @@ internal fn record(edit slots: [Slot], owner: NodeId, token: Token) fails Refusa
   proved require is_sound(slots), known(slots).has_node(owner)
   proved require known(slots).indexed == Int(known(slots).tree_of(owner))
   claim if succeeds { keeps_references(old slots, slots) }
+  claim if succeeds { token.data.be32(0) == node(slots, owner).number }
 
   input = node(slots, owner).name.input
   if token.data.size != 4 { fail input.damaged(:bad_number, token.at) }
@@ -54,6 +55,11 @@ internal fn assign(edit slots: [Slot], inputs: Inputs, id: NodeId) -> u32 fails 
   claim if succeeds { keeps_references(old slots, slots) }
   claim if succeeds { result != 0 and result == known(slots).numbers[Int(id)] }
 
+  // A node keeps the number that it had, or else gets a valid one that no planned node had.
+  spec before = known(old slots).numbers
+  claim if succeeds and before[Int(id)] != 0 { result == before[Int(id)] }
+  claim if succeeds and before[Int(id)] == 0 { result <= 0xffff_fffe and not before.has(result) }
+
   if node(slots, id).number == 0 {
     number = fresh(edit slots)
     scratch.set_number(edit slots, id, number)
@@ -65,8 +71,7 @@ internal fn assign(edit slots: [Slot], inputs: Inputs, id: NodeId) -> u32 fails 
 }
 
 // Counts up from the base's highest number. If that reaches the top, it goes on with the low
-// numbers that the base doesn't use. It can't come full circle, as there are fewer slots than
-// numbers.
+// numbers that the base doesn't use. No number is tried twice.
 fn fresh(edit slots: [Slot]) -> u32 {
   proved require is_sound(slots), known(slots).indexed > 0
   claim 1 <= result <= 0xffff_fffe and not known(slots).numbers.has(result)
