@@ -300,7 +300,6 @@ fn check_structure(bytes: [u8], layout: Layout) fails Damage {
     decreases tokens.size - at
 
     proof nothings_are_skipped(grammar, place_after(previous, at, depth))
-    proof unfold grammar.step(place_after(previous, past_nothings(tokens, at), depth))
     token = token_at(tokens, at) else fail Damage { problem: :bad_token, at }
     is_in_place = match token.kind {
       :begin_node => depth > 0 or previous is none

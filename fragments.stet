@@ -151,7 +151,4 @@ proof fn share_ancestors(slots: [Slot], path: [NodeId], top: Int, id: NodeId) {
     have_landed(slots, path, top, path.size)
   require known(slots).path(node(slots, id).parent).is_prefix_of(path)
   claim have_landed(slots, known(slots).path(id), top, known(slots).depth(id))
-
-  scratch.parent_is_above(slots, id)
-  prove every depth in 0..known(slots).depth(id) { known(slots).path(id)[depth] == path[depth] }
 }

@@ -130,7 +130,6 @@ proof fn nothings_are_skipped(tokens: Tokens, place: Place) {
     == tokens.finish_from(Place { ..place, at: past_nothings(tokens.bytes, place.at) })
   decreases max(tokens.bytes.size - place.at, 0)
 
-  unfold tokens.step(place)
   if has_word(tokens.bytes, place.at, nothing_tag) {
     nothings_are_skipped(tokens, place.shifted(4))
   }

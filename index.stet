@@ -195,8 +195,6 @@ internal fn at_path(slots: [Slot], inputs: Inputs, root: NodeId, path: [u8]) -> 
 
   var found = root
   for name in (try path.strip_prefix("/")).split('/') {
-    invariant known(slots).has_node_in(found, known(slots).tree_of(root))
-
     if not name.is_empty() { found = try find_child(slots, inputs, found, name) }
   }
 

@@ -194,7 +194,6 @@ internal proof fn weight_falls(low: Int, high: Int) {
   claim 2 * weight(high) < weight(low)
   decreases high - low
 
-  unfold weight(low)
   if low + 1 < high { weight_falls(low + 1, high) }
 }
 

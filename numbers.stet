@@ -27,13 +27,28 @@ internal fn record(edit slots: [Slot], owner: NodeId, token: Token) fails Refusa
   if node(slots, owner).number == number { return }
   if node(slots, owner).number != 0 { fail input.damaged(:bad_number, token.at) }
   if find(slots, input, number) is not none { fail input.damaged(:duplicate_number, token.at) }
+  add_stored(edit slots, input, number, owner)
+}
+
+fn add_stored(edit slots: [Slot], input: Input, number: u32, owner: NodeId) fails Refusal {
+  proved require is_sound(slots), known(slots).indexed == Int(input)
+  proved require known(slots).has_node_in(owner, input), node(slots, owner).number == 0
+  proved require 1 <= number <= max_number, not lists_number(known(slots).entries, input, number)
+  claim if succeeds {
+    keeps_references(old slots, slots) and node(slots, owner).number == number
+  }
 
   hash = scratch.hash_number(u32(input), number)
   _ = scratch.add_keyed(edit slots, hash, :number(Number { input, number, owner }))
   scratch.set_number(edit slots, owner, number)
-  if input == base_input {
-    header(edit slots).highest_number = max(header(slots).highest_number, number)
-  }
+  if input == base_input { raise_highest(edit slots, number) }
+}
+
+fn raise_highest(edit slots: [Slot], number: u32) {
+  proved require is_sound(slots), known(slots).indexed == 0, number <= max_number
+  claim keeps_references(old slots, slots)
+
+  header(edit slots).highest_number = max(header(slots).highest_number, number)
 }
 
 // Finds the node that has this number in an input's own bytes.

@@ -32,7 +32,6 @@ internal fn plan_overlays(edit slots: [Slot], inputs: Inputs) fails Refusal {
     header(edit slots).round += 1
     waiting_before = waiting
     for position in 0..inputs.overlays.size {
-      invariant is_ready(slots, inputs) and waiting_before - position <= waiting <= waiting_before
       invariant 0 < round_of(slots) <= inputs.overlays.size + 1 - waiting_before
 
       input = overlay_at(position)
@@ -131,8 +130,6 @@ fn find_cycle(slots: [Slot], inputs: Inputs, start: Input) -> Refusal {
 
   var input = start
   for _ in inputs.overlays {
-    invariant known(slots).has_overlay(input)
-
     input =
       waiting_definer(slots, inputs, awaited_label(slots, inputs, input)) else no_reason_to_wait()
   }

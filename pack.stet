@@ -16,9 +16,6 @@ internal fn packed(layout: Layout) -> Layout {
   claim never panics
   claim result.size <= layout.size
 
-  prove format.header_size + layout.reservations.size + layout.structure.size + layout.names.size
-    <= layout.size
-
   reservations = Block { start: format.header_size, size: layout.reservations.size }
   structure = Block { start: u32(reservations.end()), size: layout.structure.size }
   names = Block { start: u32(structure.end()), size: layout.names.size }

@@ -62,8 +62,6 @@ fn index_inputs(edit slots: [Slot], inputs: Inputs) fails Refusal {
   header(edit slots).root = root
   scratch.note_indexed(edit slots, base_input)
   for position, bytes in inputs.overlays {
-    invariant has_indexed(slots, inputs, position + 1)
-
     index_overlay(edit slots, inputs, overlay_at(position), open_overlay(bytes, position))
   }
 }

@@ -37,10 +37,6 @@ internal fn check(overlays: [[u8]], slots: [Slot], plan: Splices) -> Bool {
 
   if not check_order(slots, plan) or not check_nesting(slots, plan) { return false }
   for index in plan.first..plan.end {
-    invariant every done in plan.first..index {
-      can_write(overlays, slots, plan, listed(slots, done))
-    }
-
     Splice { piece, size, .. } = splice(slots, index)
     if not check_piece(slots, plan, piece, size) { return false }
     if not check_name(overlays, slots, plan, piece) { return false }
@@ -100,7 +96,6 @@ fn check_order(slots: [Slot], plan: Splices) -> Bool {
   var at = Int(plan.packed.structure.start), to = at
   for index in plan.first..plan.end {
     invariant plan.packed.structure.start <= at <= plan.packed.names.start
-    invariant plan.packed.structure.start <= to <= plan.after.names.start
     invariant every done in plan.first..index { is_inside(slots, plan, done) }
     invariant every done in plan.first..index - 1 { meets_next(slots, plan, done) }
     invariant index == plan.first or listed(slots, plan.first).at == listed(slots, plan.first).to

@@ -296,7 +296,6 @@ internal proof fn is_patched_by(slots: [Slot], given: PropertyId, at: Int, store
   claim patched(slots, given, at, stored) == byte_of(slots, id, at)
 
   unfold scratch.are_in_sequence(known(slots).entries)
-  unfold patched(slots, given, at, stored)
 }
 
 internal proof fn is_not_patched(slots: [Slot], given: PropertyId, at: Int, stored: u8) {
@@ -309,9 +308,4 @@ internal proof fn is_as_stored(slots: [Slot], overlays: [[u8]], given: PropertyI
     known(slots).has_property(given),
     property(slots, given).first_reference == no_reference
   claim final_value(slots, overlays, given) == stored_value(slots, overlays, given)
-
-  stored = stored_value(slots, overlays, given)
-  prove every at in 0..stored.size { patched(slots, given, at, stored[at]) == stored[at] } by {
-    is_not_patched(slots, given, at, stored[at])
-  }
 }

@@ -96,27 +96,13 @@ proof fn has_a_site(overlays: [[u8]], slots: [Slot], plan: Splices, index: Int) 
 
   ledger = known(slots)
   stored_at = here.at - ledger.sources.shift
-  prove preflight.is_inside(slots, plan, index) and stored_at > 0
   prove scratch.allows_site(ledger, stored_at, here.removed, here.is_for_added_node)
-  unfold ledger.sources.sites.takes_nodes(stored_at)
-  unfold ledger.sources.sites.takes_property(stored_at, here.removed)
 }
 
 proof fn token_is_copied(base: Tokens, finished: Tokens, place: Place, next: Place, distance: Int) {
   require base.step(place) == next, base.last_name <= finished.last_name
   require was_copied(base.bytes, place.at, finished.bytes, place.at + distance, next.at - place.at)
   claim finished.step(place.shifted(distance)) == next.shifted(distance)
-
-  unfold base.step(place)
-  unfold finished.step(place.shifted(distance))
-  if has_word(base.bytes, place.at, format.begin_node_tag)
-      and base.bytes[place.at + 4..].find(0) is some(size) {
-    name_ends(
-      finished.bytes,
-      place.at + distance + 4,
-      base.bytes[place.at + 4..place.at + 4 + size],
-    )
-  }
 }
 
 proof fn name_ends(bytes: [u8], at: Int, name: [u8]) {
@@ -151,10 +137,9 @@ proof fn rest_is_copied(base: Tokens, finished: Tokens, place: Place, distance: 
   decreases max(base.bytes.size - place.at, 0)
 
   if base.step(place) is some(next) {
+    // A token that's copied whole is read the same in its new place.
     token_is_copied(base, finished, place, next, distance)
     rest_is_copied(base, finished, next, distance)
-  } else {
-    unfold finished.step(place.shifted(distance))
   }
 }
 
@@ -184,7 +169,6 @@ proof fn run_finishes(
     if base_place(slots, listed(slots, index).at) is some(site) {
       sites.seeks_through(base_tokens(slots), sources.sites.start, place, site.at)
       run_is_copied(base_tokens(slots), finished, place, site, to - place.at)
-      prove finishes_from(finished, slots, plan, index, site.phase)
     }
   }
 }
@@ -207,7 +191,6 @@ proof fn piece_is_a_token(
   claim finished.step(place) == place_past(here, place.depth)
 
   unfold has_piece(finished.bytes, overlays, slots, plan, index)
-  unfold finished.step(place)
   if here.piece is :begin_node(id) and scratch.item_at(slots, Int(id)) is :node(added) {
     name_ends(finished.bytes, here.to + 4, inputs.new_text(overlays, added.name))
   }
@@ -225,9 +208,6 @@ spec fn place_past(here: Splice, depth: Int) -> Place {
 proof fn ends_in_any_phase(tokens: Tokens, place: Place) {
   require has_word(tokens.bytes, place.at, format.end_node_tag), tokens.finish_from(place)
   claim tokens.finish_from(Place { ..place, phase: :children })
-
-  unfold tokens.step(place)
-  unfold tokens.step(Place { ..place, phase: :children })
 }
 
 proof fn splice_finishes(
@@ -251,13 +231,13 @@ proof fn splice_finishes(
   }
 
   has_a_site(overlays, slots, plan, index)
-  prove preflight.is_nested(slots, plan, index) and preflight.meets_next(slots, plan, index)
   unfold keeps_tokens_after(finished, slots, plan, index)
   if base_place(slots, here.at) is some(site) {
     depth = site.depth + nesting(slots, plan.first, index)
     next = place_past(here, depth)
     piece_is_a_token(finished, overlays, slots, plan, index, Place { at: here.to, depth, phase })
     if here.is_for_added_node and index + 1 < plan.end and listed(slots, index + 1).at == here.at {
+      // More of the added nodes follows at once, with no run between.
       prove finishes_from(finished, slots, plan, index + 1, next.phase)
     } else {
       run_finishes(finished, overlays, slots, plan, site.shifted(here.removed), next.at, index + 1)
@@ -270,14 +250,11 @@ proof fn splice_finishes(
             site,
             listed(slots, index + 1).at - known(slots).sources.shift,
           )
-          prove here.at + 4 <= listed(slots, index + 1).at
         }
 
         ends_in_any_phase(finished, Place { ..site, at: next.at })
       }
     }
-
-    prove finished.finish_from(next)
   }
 }
 
@@ -307,14 +284,6 @@ proof fn names_are_kept(base: [u8], buffer: [u8], overlays: [[u8]], slots: [Slot
   }
 }
 
-proof fn names_are_text(stored: [u8], names: [u8]) {
-  require was_copied(stored, 0, names, 0, stored.size), format.is_text(stored)
-  require every at in stored.size..names.size { names[at] < 128 }
-  require names.size == stored.size or names[names.size - 1] == 0
-  claim format.is_text(names) and (stored.find_last(0) else -1) <= (names.find_last(0) else -1)
-  claim names.size == stored.size or names.find_last(0) == names.size - 1
-}
-
 proof fn tokens_are_kept(
   base: [u8],
   buffer: [u8],
@@ -328,8 +297,6 @@ proof fn tokens_are_kept(
   claim keeps_tokens_after(format.tokens_of(buffer, plan.after), slots, plan, index)
   claim has_piece(format.tokens_of(buffer, plan.after).bytes, overlays, slots, plan, index)
 
-  prove has_run(pack.packed_bytes(base, plan.before), buffer, slots, plan, index, true)
-
   piece_stays(buffer, format.tokens_of(buffer, plan.after).bytes, overlays, slots, plan, index)
 }
 
@@ -341,9 +308,7 @@ proof fn was_spliced(base: [u8], buffer: [u8], overlays: [[u8]], slots: [Slot], 
 
   claim is_spliced(finished, overlays, slots, plan) and format.is_text(names)
 
-  unfold format.is_tree(base, plan.before)
   names_are_kept(base, buffer, overlays, slots, plan)
-  names_are_text(base[plan.before.names.start..plan.before.names.end()], names)
   prove every index in plan.first..plan.end {
     keeps_tokens_after(finished, slots, plan, index)
       and has_piece(finished.bytes, overlays, slots, plan, index)
@@ -372,14 +337,10 @@ proof fn is_a_tree_again(base: [u8], buffer: [u8], overlays: [[u8]], slots: [Slo
     plan.after.structure.start,
     plan.first,
   )
-  unfold format.is_tree(buffer, plan.after)
 }
 
 proof fn has_its_layout(base: [u8], buffer: [u8], overlays: [[u8]], slots: [Slot], plan: Splices) {
   require is_rewritten(base, buffer, overlays, slots, plan), format.has_layout(base, plan.before)
   require pack.has_new_header(base, buffer, plan.after)
   claim format.has_layout(buffer, plan.after)
-
-  block = plan.before.reservations
-  prove was_copied(base, block.start, buffer, format.header_size, block.size)
 }

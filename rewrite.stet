@@ -57,8 +57,6 @@ fn write_names(edit buffer: [u8], overlays: [[u8]], slots: [Slot], plan: Splices
 
   buffer[plan.after.names.start + plan.before.names.size..plan.after.size].fill(0)
   for index in plan.first..plan.end {
-    invariant has_new_names(old buffer, buffer, plan)
-
     :property(id, _) = splice(slots, index).piece else continue
     if property(slots, id).new_name == no_name { continue }
     name = scratch.name(slots, property(slots, id).new_name)
@@ -79,7 +77,6 @@ fn shift_kept_bytes(edit buffer: [u8], slots: [Slot], plan: Splices) {
   claim never panics
 
   for index in plan.first..plan.end {
-    invariant was_copied(old buffer, 0, buffer, 0, start_to(slots, plan, plan.first))
     invariant every other in plan.first..plan.end {
       has_run(old buffer, buffer, slots, plan, other, other < index and shift(slots, other) < 0)
     }
@@ -108,7 +105,6 @@ fn write_pieces(edit buffer: [u8], overlays: [[u8]], slots: [Slot], plan: Splice
   claim leaves_runs(old buffer, buffer, slots, plan)
 
   for index in plan.first..plan.end {
-    invariant has_pieces(buffer, overlays, slots, plan, index)
     invariant leaves_runs(old buffer, buffer, slots, plan)
 
     spec before = buffer

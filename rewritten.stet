@@ -153,9 +153,6 @@ proof fn patches_one_more(
   claim is_patched_after(slots, given, reference(slots, id).next, at, stored, after)
 
   unfold scratch.are_in_sequence(known(slots).entries)
-  if known(slots).covers(Int(id), given, at) {
-    references.is_patched_by(slots, given, at, stored, Int(id))
-  }
 }
 
 proof fn piece_stays(
@@ -174,9 +171,6 @@ proof fn piece_stays(
     was_copied(before, next.to, after, next.to, next.size)
 
   claim has_piece(after, overlays, slots, plan, index)
-
-  unfold has_piece(before, overlays, slots, plan, index)
-  unfold has_piece(after, overlays, slots, plan, index)
 }
 
 spec fn precedes(slots: [Slot], plan: Splices, one: Int, other: Int) -> Bool {
@@ -187,13 +181,9 @@ spec fn precedes(slots: [Slot], plan: Splices, one: Int, other: Int) -> Bool {
 proof fn runs_are_apart(slots: [Slot], plan: Splices, index: Int) {
   require is_in_order(slots, plan), plan.first <= index < plan.end
   claim precedes(slots, plan, plan.first, index) by { starts_rise(slots, plan, plan.first, index) }
-  claim every other in plan.first..index { precedes(slots, plan, other + 1, index) } by {
-    starts_rise(slots, plan, other + 1, index)
-  }
+  claim every other in plan.first..index { precedes(slots, plan, other + 1, index) }
 
-  claim every other in index + 1..plan.end { precedes(slots, plan, index + 1, other) } by {
-    starts_rise(slots, plan, index + 1, other)
-  }
+  claim every other in index + 1..plan.end { precedes(slots, plan, index + 1, other) }
 }
 
 proof fn starts_rise(slots: [Slot], plan: Splices, one: Int, other: Int) {

@@ -91,7 +91,6 @@ proof fn passes_nothings(sites: Sites, at: Int) {
 
   if format.has_word(sites.tokens.bytes, at, format.nothing_tag)
       and sites.place_at(at) is some(place) {
-    unfold sites.tokens.step(place)
     seeks_next(sites.tokens, sites.start, place)
     passes_nothings(sites, at + 4)
   }
@@ -100,8 +99,6 @@ proof fn passes_nothings(sites: Sites, at: Int) {
 proof fn seeks_next(tokens: Tokens, start: Place, place: Place) {
   require seek(tokens, start, place.at) == place
   claim if tokens.step(place) is some(next) { seek(tokens, start, next.at) == next }
-
-  if tokens.step(place) is some(next) { seeks_through(tokens, start, place, next.at) }
 }
 
 internal proof fn seeks_through(tokens: Tokens, start: Place, place: Place, at: Int) {

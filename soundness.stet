@@ -435,16 +435,9 @@ internal proof fn links_lead_on(slots: [Slot], id: NodeId) {
   claim here.next_sibling == no_node or ledger.left_at(here.next_sibling) < ledger.left_after(id)
   claim here.parent == no_node or ledger.left_after(here.parent) <= ledger.left_after(id)
 
-  if here.parent != no_node { adds_its_weight(slots, here.parent, id) }
-  if here.first_child != no_node {
-    adds_its_weight(slots, id, here.first_child)
-    weight_falls(Int(id), Int(here.first_child))
-  }
+  if here.first_child != no_node { weight_falls(Int(id), Int(here.first_child)) }
 
-  if here.next_sibling != no_node {
-    adds_its_weight(slots, here.parent, here.next_sibling)
-    weight_falls(Int(id), Int(here.next_sibling))
-  }
+  if here.next_sibling != no_node { weight_falls(Int(id), Int(here.next_sibling)) }
 }
 
 internal proof fn parent_is_above(slots: [Slot], id: NodeId) {
@@ -459,16 +452,6 @@ internal proof fn parent_is_above(slots: [Slot], id: NodeId) {
   } else {
     ledger.has_node_in(parent, ledger.tree_of(id)) and ledger.path(id) == ledger.path(parent) + [id]
   }
-
-  prove holds(ledger, u32(id), slots[u32(id)].item)
-}
-
-proof fn adds_its_weight(slots: [Slot], parent: NodeId, id: NodeId) {
-  require is_sound(slots), known(slots).has_child(parent, id)
-  claim known(slots).left_after(id) == known(slots).left_after(parent) + weight(Int(id))
-
-  prove holds(known(slots), u32(id), slots[u32(id)].item)
-  prove known(slots).path(id) == known(slots).path(parent) + [id]
 }
 
 internal spec fn has_unique_numbers(slots: [Slot]) -> Bool {
@@ -483,8 +466,6 @@ internal spec fn has_unique_numbers(slots: [Slot]) -> Bool {
 internal proof fn numbers_are_unique(slots: [Slot]) {
   require is_sound(slots)
   claim has_unique_numbers(slots)
-
-  unfold are_unique(known(slots).numbers)
 }
 
 proof fn stay_unique(ledger: Ledger, top: Header, id: NodeId, given: u32) {
