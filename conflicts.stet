@@ -7,7 +7,7 @@ import ./references { final_value }
 import ./refusal { Excerpt, Refusal }
 import ./scratch {
   Giver, GiverId, Property, PropertyId, Slot, giver, is_ready, known, no_giver, no_node,
-  no_reference, node, overlay, property, reference, stays_sound,
+  no_reference, node, overlay, property, reference,
 }
 
 // Compares the value that a planned property has just been given with each that it had before. The

@@ -3,11 +3,15 @@
 pub module
 
 import ./damage
+import ./merge
+import ./numbers
+import ./order
 import ./plan
 import ./refusal
 import ./rewrite
 import ./scratch
 import ./sizing
+import ./splices
 import ./tree
 
 pub type Tree = tree.Tree
@@ -41,11 +45,25 @@ pub fn apply(edit buffer: [u8], overlays: [[u8]], edit slots: [Slot]) -> Size fa
   // No two nodes of the planned tree, the base's or added, have the same number.
   claim if succeeds { scratch.has_unique_numbers(slots) }
 
-  // Only planning can panic, and only in the places that its claim lists. It can't edit the buffer.
-  splices = plan.make(edit slots, buffer, overlays)
+  // These are all part of planning, which can't edit the buffer. `rewrite.run` never panics.
+  claim never panics except [
+    numbers.numbers_ran_out,
+    merge.property_was_lost,
+    order.no_reason_to_wait,
+    splices.list,
+    splices.add,
+    splices.place_names,
+    splices.splice_properties,
+    splices.token_size,
+    splices.path_size,
+    splices.value_size,
+    plan.splices_are_wrong,
+  ]
+
+  listed = plan.make(edit slots, buffer, overlays)
   proof scratch.numbers_are_unique(slots)
-  rewrite.run(edit buffer, overlays, slots, splices)
-  splices.after.size
+  rewrite.run(edit buffer, overlays, slots, listed)
+  listed.after.size
 }
 
 // Returns a number of slots with which `apply` won't run out of scratch space, for these overlays

@@ -23,19 +23,6 @@ internal fn make(edit slots: [Slot], buffer: [u8], overlays: [[u8]]) -> Splices 
   claim if succeeds { rewrite.can_run(buffer.size, overlays, slots, result) }
   claim if succeeds { rewrite.is_plan_for(buffer, slots, result) }
   claim terminates
-  claim never panics except [
-    numbers.numbers_ran_out,
-    merge.property_was_lost,
-    order.no_reason_to_wait,
-    splices.list,
-    splices.add,
-    splices.place_names,
-    splices.splice_properties,
-    splices.token_size,
-    splices.path_size,
-    splices.value_size,
-    splices_are_wrong,
-  ]
 
   inputs = Inputs { base: open_base(buffer), overlays }
   index_inputs(edit slots, inputs)

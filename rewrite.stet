@@ -1,7 +1,7 @@
 // Carries out a list of splices in the buffer. This is the only code that changes it, and nothing
 // here can fail.
 
-part reopening, rewritten
+part rewritten, proofs/reopening, proofs/rewritten
 
 import ./format { Phase, Place, Tokens, has_word }
 import ./inputs { base_input, new_bytes }
@@ -9,8 +9,8 @@ import ./pack { was_copied }
 import ./preflight { is_in_order, listed, moved, nesting, run_after, start_at, start_to }
 import ./references
 import ./scratch {
-  NameId, NodeId, Piece, Property, PropertyId, ReferenceId, Slot, Splice, is_sound, known, no_name,
-  no_node, no_reference, node, property, reference, splice,
+  NodeId, Piece, Property, PropertyId, ReferenceId, Slot, Splice, is_sound, known, no_name, no_node,
+  no_reference, node, property, reference, splice,
 }
 import ./sites
 import ./splices { Splices }

@@ -5,12 +5,14 @@
 //
 // An id is a slot's index. Slot 0 is the header, so an id of 0 stands for none. Optional ids would
 // nearly double the size of a slot.
+//
+// soundness.stet has the rules that the slots keep.
 
-part soundness
+part soundness, proofs/soundness
 
 import ./format
 import ./inputs { Input, Inputs, Span, base_input }
-import ./ledger as ledgers { Entry, Ledger, repeated, sources_of, weight, weight_falls }
+import ./ledger as ledgers { Entry, Ledger, repeated, sources_of, weight_falls }
 import ./refusal { Refusal }
 
 pub type Slot {
