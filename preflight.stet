@@ -68,7 +68,7 @@ internal spec fn start_to(slots: [Slot], plan: Splices, index: Int) -> Int {
 // The pieces and the runs between them fill the finished structure, with no gap and no overlap.
 internal spec fn is_in_order(slots: [Slot], plan: Splices) -> Bool {
   plan.is_laid_out()
-    and plan.first <= plan.end <= slots.size
+    and plan.first <= plan.end <= slots.size <= Size.max_items()
     and start_at(slots, plan, plan.first) == start_to(slots, plan, plan.first)
     and (every index in plan.first..plan.end {
       is_inside(slots, plan, index) and meets_next(slots, plan, index)

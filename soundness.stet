@@ -28,7 +28,9 @@ spec fn is_listed(slots: [Slot], id: Int) -> Bool {
 // This much holds even when a reference has been added, and has yet to be put in its list.
 spec fn is_consistent(slots: [Slot]) -> Bool {
   ledger = known(slots)
-  slots.size > 0
+
+  // An importer's proof needs the upper limit spelled out, though ours doesn't.
+  0 < slots.size <= Size.max_items()
     and slots[0].item is :header(top)
     and 1 <= ledger.sources.sizes.size <= top.used <= slots.size
     and ledger.turns.size == ledger.sources.sizes.size
