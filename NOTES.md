@@ -25,6 +25,7 @@
    no overlay mentions is changed.
 6. Neither applying overlays nor walking the tree allocates memory.
 7. Damaged bytes are refused, and never crash startup.
+8. The buffer is never left half changed. A finished tree opens, and walking an opened tree can't fail.
 
 ## Other rules
 - The base's node numbers never change. A node keeps its number when an overlay that's merged into it

@@ -64,8 +64,9 @@ NOTES.md has the finer rules.
 
 ## How it works
 
-`apply` first plans the whole result in the slots, without writing to the buffer (plan.stet). Only then
-does it shift the base's bytes, each straight to its final place, and fill in the gaps (rewrite.stet).
+`apply` first plans the whole result in the slots, without writing to the buffer (plan.stet), and
+checks that the plan can be carried out (preflight.stet). Only then does it shift the base's bytes, each
+straight to its final place, and fill in the gaps (rewrite.stet).
 
 bench/main.stet measured these times for `apply` on one x86-64 core. Opening and walking the first
 result takes 0.07 ms.
@@ -81,19 +82,58 @@ property, and nothing limits it for input that was made to be slow.
 
 ## What's proved
 
-- Whenever `apply` refuses, for any reason, the whole buffer is byte for byte unchanged. When it
-  succeeds, the size that it returns fits in the buffer.
-- No call in the table above allocates memory in a native build. Printing a refusal does.
-- `open` ends and doesn't panic, whatever bytes it's given.
+These hold for any bytes, and whatever the slots held before the call.
+
+- Whenever `apply` refuses, for any reason, the whole buffer is byte for byte unchanged.
+- Whenever it succeeds, the finished tree opens, and has the size that was returned.
+- `apply` always ends, and once it has begun to change the buffer it can't panic. Before that, it can
+  only panic at the checks in the next section.
+- `open` ends and doesn't panic. The same goes for every call on a `Tree` or its parts, and their
+  iterators all come to an end.
+- No call in the first table allocates memory in a native build. Printing a refusal does.
+
+The spec's other rules are proved for single steps of `apply`. No proof joins the steps up, so each
+rule as a whole is only tested.
+
+| Rule | Proved | Only tested |
+|-|-|-|
+| Numbers stay unique | No two nodes of the finished plan have the same number. A node that has one keeps it, and a new one is valid. | That every `phandle` in the base is noted in the plan, and that the finished tree has just the planned ones. |
+| References reach their nodes | When a value is set, each reference that was found in it gets the number of the node that it was resolved to. A value is written with those numbers, and its other bytes as they were. | Reading the fixups, and resolving labels, paths and targets to the right nodes. Writing a label's path. |
+| Conflicts are reported | When a property's latest value is compared, a conflict is reported exactly if it would be written differently from an earlier one on the property's list, whose overlay isn't marked as built on. It names two such overlays. | That the right overlays are marked, and that every value gets on the list and is compared. The path in the message. |
+| Nothing else changes | Each byte of the base's blocks that the plan doesn't replace is in the finished tree, in the same order. | That the plan changes what the overlays ask for and nothing else, under the right names. |
+
+soundness.stet has the rules that each step of planning keeps, grammar.stet says which bytes open,
+and rewritten.stet says what the rewrite leaves in the buffer.
+
+A program that imports the package proves much of this again, so its first `stet prove` takes most of a
+minute on four cores. The panics, guards and loops that `stet add` counts include those that the claims
+rule out.
+
+## What's checked on every call
+
+A bug in planning could fail one of these checks. That's a panic, with the buffer still unchanged.
+The claim on `apply` lists them.
+
+- The planned edits are in order, don't overlap, add up to the finished size, and have valid names and
+  nesting (preflight.stet). The proofs that the rewrite can't panic, and that its result opens, rest on
+  this check.
+- The sums that give those edits their offsets and sizes are in range.
+- There's a number left to give, a property that was just set can be found, and an overlay that's stuck
+  is waiting for something.
 
 ## What's only tested
 
-- That `apply` succeeds when it should, every reference reaches its intended node, numbers stay
-  unique, overlays go in dependency order, and exactly the real conflicts are reported. Besides
-  examples, over a thousand made-up orders are compared with a plain version (tests/model.tests).
-- That a buffer of exactly the finished size is enough, and that so is `slots_needed`.
-- That `apply` and walking end without a panic. They're tried on damaged input, and on trees that are
-  100,000 nodes deep. Their indexes and sums are checked at run time where they aren't proved.
+- The last column above, that `apply` succeeds when it should, and that overlays go in dependency
+  order. Besides examples, `apply` is compared with a plain version (tests/model.tests) on:
+  - over a thousand made-up orders, with addresses, scattered numbers, labeled fragments and nodes that
+    have two labels;
+  - such orders with their blocks rearranged, their names shared and `nothing` tokens put in;
+  - every way for three small overlays to add, label or target one node, while two disagree about it.
+- That the checks above never fail. They're also tried on damaged input, and on trees that are 100,000
+  nodes deep.
+- That a buffer of exactly the finished size is enough. That `slots_needed` gives enough slots, ends and
+  doesn't panic.
+- That a walk or a search gives the right nodes and values.
 
 The tests' trees are written by hand from the Devicetree Specification, or compiled by a stand-in for
 dtc in support/. The package hasn't yet been tried on the output of the real dtc, or against libfdt.
