@@ -264,8 +264,8 @@ internal inline fn find(slots: [Slot], hash: u64, matches: fn(Item) -> Bool) -> 
     }
   }
 
-  proof unfold is_chained(slots[0].table)
   var id = slots[bucket_of(hash, header(slots).bucket_count)].first_in_bucket
+  proof chain_skips_nothing(slots, hash, id, header(slots).used)
   while id != 0 {
     invariant id < header(slots).used and (id == 0 or is_filed(slots, id, hash))
     invariant every other in id + 1..header(slots).used {
@@ -275,6 +275,7 @@ internal inline fn find(slots: [Slot], hash: u64, matches: fn(Item) -> Bool) -> 
     decreases id
 
     if matches(slots[id].item) { return id }
+    proof chain_skips_nothing(slots, hash, slots[id].next_in_bucket, id)
     id = slots[id].next_in_bucket
   }
 

@@ -71,3 +71,18 @@ proof fn stay_unique(ledger: Ledger, top: Header, id: NodeId, given: u32) {
   require allows_header(ledger, top), Int(id) < ledger.numbers.size, can_give(ledger, top, given)
   claim allows_header(ledger.with_number(id, given), top)
 }
+
+// Each link of a bucket's chain leads to the latest of its slots that's left.
+proof fn chain_skips_nothing(slots: [Slot], hash: u64, link: u32, end: Int) {
+  require is_sound(slots), 0 < end <= header(slots).used
+  require if end == header(slots).used {
+    link == slots[bucket_of(hash, header(slots).bucket_count)].first_in_bucket
+  } else {
+    is_filed(slots, end, hash) and link == slots[end].next_in_bucket
+  }
+
+  claim link < end and (link == 0 or is_filed(slots, link, hash))
+  claim every other in link + 1..end { not is_filed(slots, other, hash) }
+
+  unfold is_chained(slots[0].table)
+}
