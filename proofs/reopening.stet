@@ -231,7 +231,6 @@ proof fn splice_finishes(
   }
 
   has_a_site(overlays, slots, plan, index)
-  unfold keeps_tokens_after(finished, slots, plan, index)
   if base_place(slots, here.at) is some(site) {
     depth = site.depth + nesting(slots, plan.first, index)
     next = place_past(here, depth)
