@@ -28,6 +28,13 @@ test "a reference to a node that's merged into one of the base's gets that one's
     == outline(`/ { p = <1>; seat { phandle = <1>; }; };`)
 }
 
+// This is how `a: a { linux,phandle = <&a>; };` is compiled.
+test "a node's number can be written as a reference to itself" {
+  overlay = with_fixups(`a { linux,phandle = <1>; phandle = <1>; };`, `a { linux,phandle = <0>; };`)
+  expect applied_raw(car, overlay)
+    == outline(`/ { seat { phandle = <1>; }; a { phandle = <2>; }; };`)
+}
+
 test "a fragment can target a node of an earlier fragment, but not of a later one" {
   adds = `f { target-path = "/"; __overlay__ { a { phandle = <1>; }; }; };`
   uses = `g { target = <1>; __overlay__ { p; }; };`
