@@ -71,7 +71,12 @@ fn number_nodes(edit node: Node, path: Str, taken: Set<u32>, edit labels: Labels
     number = written_number(node) else {
       labels.last_number += 1
       while taken.has(labels.last_number) { labels.last_number += 1 }
-      node.properties.push(cells_property("phandle", [labels.last_number]))
+
+      // The source may have written it already, as a reference to this node.
+      if not node.properties.any(property => property.name == "phandle") {
+        node.properties.push(cells_property("phandle", [labels.last_number]))
+      }
+
       labels.last_number
     }
 

@@ -7,6 +7,10 @@ pub data Order { base: Text, overlays: List<Text> }
 const node_names = ["a", "bus", "seat", "seat@1", "seat@10"]
 const property_names = ["p", "level", "a-much-longer-name", "vel"]
 
+// These mean something at the top of an overlay, and are ordinary names anywhere else.
+const special_node_names = ["__overlay__", "__fixups__", "__local_fixups__", "__symbols__"]
+const special_property_names = ["target", "target-path"]
+
 // `paths` and `labels` are what has been written so far. `taken` has the labels that the current
 // source has defined or targeted, which it mustn't define again, and `numbers` those that it has
 // given to nodes.
@@ -73,23 +77,42 @@ fn Writer.overlay(edit self) -> Text {
   text
 }
 
-// The children are made first, so that the properties can refer to them.
-fn Writer.body(edit self, path: Str, depth: Int) -> Text {
+// The children are made first, so that the properties can refer to them. `labels` is what was
+// written before the node's name.
+fn Writer.body(edit self, path: Str, depth: Int, labels: Str = "") -> Text {
   var children = "", properties = ""
-  for name in node_names {
-    if depth == 0 or not @chance(21) { continue }
+  for name in @child_names(path) {
+    if depth == 0 { break }
     below = "{path}/{name}"
     @paths.push_unique(below)
-    if @chance(55) { children.add(@labels_on(below)) }
-    children.add("{name} {@body(below, depth - 1)} ")
+    child_labels = if @chance(55) { @labels_on(below) } else { "" }
+    children.add("{child_labels}{name} {@body(below, depth - 1, child_labels)} ")
   }
 
   for name in property_names {
     if @chance(@busyness) { properties.add("{name} = {@value()}; ") }
   }
 
-  if @chance(15) { properties = @number() + properties }
+  for name in special_property_names {
+    if @chance(3) { properties.add("{name} = {@value()}; ") }
+  }
+
+  if @chance(15) { properties = @number(labels) + properties }
   "\{ {properties}{children}};"
+}
+
+fn Writer.child_names(edit self, path: Str) -> List<Text> {
+  var names = List<Text>()
+  for name in node_names {
+    if @chance(21) { names.push(name) }
+  }
+
+  for name in special_node_names {
+    // The compiler writes that one.
+    if "{path}/{name}" != "/__symbols__" and @chance(3) { names.push(name) }
+  }
+
+  names
 }
 
 fn Writer.labels_on(edit self, path: Str) -> Text {
@@ -107,14 +130,16 @@ fn Writer.labels_on(edit self, path: Str) -> Text {
 }
 
 // Numbers leave gaps among the lowest, straddle the sign bit, or are so high that new ones run out.
-fn Writer.number(edit self) -> Text {
+// A labeled node may refer to itself instead, which leaves the choice to the compiler.
+fn Writer.number(edit self, labels: Str) -> Text {
   number = [1, 0x7fff_fffc, 0xffff_fff7][@rng.below(3)] + @rng.below(8)
   if @numbers.has(number) { return "" }
   @numbers.add(number)
+  cell = if not labels.is_empty() and @chance(30) { "&{labels.cut(':').0}" } else { "{number}" }
   match @rng.below(4) {
-    0 => "linux,phandle = <{number}>; "
-    1 => "linux,phandle = <{number}>; phandle = <{number}>; "
-    else => "phandle = <{number}>; "
+    0 => "linux,phandle = <{cell}>; "
+    1 => "linux,phandle = <{cell}>; phandle = <{cell}>; "
+    else => "phandle = <{cell}>; "
   }
 }
 
