@@ -30,7 +30,8 @@ internal fn add_input(edit slots: [Slot], inputs: Inputs, input: Input, tree: Tr
     NodeId(scratch.add(edit slots, :node(Node { name: name_of(input, first), parent: no_node })))
   if input != base_input { list_properties(edit slots, inputs, root, tree) }
 
-  var current = root, at = first.next
+  // Among an overlay's local fixups, a property named "phandle" holds an offset and not a number.
+  var current = root, at = first.next, is_in_fixups = false
   while current != no_node {
     invariant keeps_references(old slots, slots)
     invariant current == no_node or known(slots).has_node_in(current, input)
@@ -51,12 +52,18 @@ internal fn add_input(edit slots: [Slot], inputs: Inputs, input: Input, tree: Tr
         fail name.damaged(:duplicate_name)
       }
 
+      if current == root and input != base_input {
+        is_in_fixups = token.data == format.local_fixups_name.bytes
+      }
+
       current = add_child(edit slots, inputs, current, name)
       if input != base_input { list_properties(edit slots, inputs, current, tree) }
     } else if token.kind is :end_node {
       node(edit slots, current).end = u32(token.at)
       current = node(slots, current).parent
-    } else if token.kind is :property and tree.is_number_name(token.name_offset) {
+    } else if token.kind is :property
+        and tree.is_number_name(token.name_offset)
+        and not is_in_fixups {
       numbers.record(edit slots, current, token)
     }
   }
