@@ -45,6 +45,11 @@ test "references are compared by where they lead, and not by their bytes in the 
   ]) is none
 }
 
+test "a plain number doesn't agree with a reference to a new node that happens to get it" {
+  expect conflict_in([`&seat { p = <&pad>; pad: pad { }; };`, `&seat { p = <4>; };`])
+    == "/body/seat:p"
+}
+
 const heated = `&seat { level = <1>; pad: pad { }; };`
 
 test "an overlay can override one that it builds on, directly or not" {
