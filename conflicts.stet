@@ -3,7 +3,7 @@
 
 import ./givers
 import ./inputs { Inputs }
-import ./references { final_value }
+import ./references { final_value, has_new_number }
 import ./refusal { Excerpt, Refusal }
 import ./scratch {
   Giver, GiverId, Property, PropertyId, Slot, giver, is_ready, known, no_giver, no_node,
@@ -77,8 +77,15 @@ spec fn listed_from(slots: [Slot], id: GiverId) -> [Giver] {
 spec fn clash(slots: [Slot], inputs: Inputs, earlier: Giver, latest: Giver) -> Bool {
   scratch.item_at(slots, Int(earlier.input)) is :overlay(found)
     and found.supports != latest.input
-    and final_value(slots, inputs.overlays, earlier.given)
-      != final_value(slots, inputs.overlays, latest.given)
+    and not agree(slots, inputs, earlier.given, latest.given)
+}
+
+// Two values would be written alike, and not just by the luck of which new number a node was given.
+spec fn agree(slots: [Slot], inputs: Inputs, one: PropertyId, other: PropertyId) -> Bool {
+  written = final_value(slots, inputs.overlays, one)
+  written == final_value(slots, inputs.overlays, other) and every at in 0..written.size {
+    has_new_number(slots, one, at) == has_new_number(slots, other, at)
+  }
 }
 
 // It's the bytes that would be written that count, with their references connected.

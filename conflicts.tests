@@ -50,6 +50,41 @@ test "a plain number doesn't agree with a reference to a new node that happens t
     == "/body/seat:p"
 }
 
+// Values in one group mean the same. The base gives `a` the number 1, and gives `b` none.
+const meanings: List<List<Text>> = [
+  ["<&a 0>", "<1 0>"],
+  ["<&b 0>"],
+  ["<&c 0>", "<&c_too 0>"],
+  ["<0 &c>"],
+  ["<&c 2>"],
+  ["<2 &c>"],
+  ["<2 0>"],
+  ["<3 0>"],
+  ["<4 0>"],
+  ["[00], <&a>, [000000]", "<0 0x1000000>"],
+  ["[00], <&c>, [000000]"],
+  ["<0 0x2000000>"],
+]
+
+test "values agree exactly if they mean the same, whichever new numbers are given" {
+  base = `/ { a { phandle = <1>; }; b { }; __symbols__ { a = "/a"; b = "/b"; }; };`
+  (one, other) = (each(0..meanings.size), each(0..meanings.size))
+  for first in meanings[one] {
+    for second in meanings[other] {
+      for place in 0..3 {
+        var overlays = [first, second].map(value => "&\{/} \{ p = {value}; c: c_too: c \{ }; };")
+        overlays.insert(place, `&{/} { bystander: d { }; };`)
+        sources = overlays.map(text => text[..])
+        if one == other {
+          expect applied(base, sources) succeeds
+        } else {
+          expect applied(base, sources) fails :conflict(_, _, _)
+        }
+      }
+    }
+  }
+}
+
 const heated = `&seat { level = <1>; pad: pad { }; };`
 
 test "an overlay can override one that it builds on, directly or not" {

@@ -10,7 +10,7 @@ part proofs/references
 
 import ./format
 import ./index
-import ./inputs { Input, Inputs, Span, new_text }
+import ./inputs { Input, Inputs, Span, base_input, new_text }
 import ./ledger
 import ./numbers
 import ./refusal { Refusal }
@@ -267,4 +267,16 @@ internal spec fn patched(slots: [Slot], given: PropertyId, at: Int, stored: u8) 
 internal spec fn byte_of(slots: [Slot], id: Int, at: Int) -> u8 {
   :reference(found) = scratch.item_at(slots, id) else return 0
   big_endian_bytes(Int(found.number), 4).get(at - found.offset) else 0
+}
+
+// Whether a reference starts at this byte of a value, with a number that the base doesn't have.
+internal spec fn has_new_number(slots: [Slot], given: PropertyId, at: Int) -> Bool {
+  opaque
+
+  any id in 0..known(slots).entries.size {
+    known(slots).covers(id, given, at)
+      and scratch.item_at(slots, id) is :reference(found)
+      and found.offset == at
+      and not scratch.lists_number(known(slots).entries, base_input, found.number)
+  }
 }
