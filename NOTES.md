@@ -37,9 +37,10 @@
   properties, and which of several faults is reported. Added ones follow those that were there.
 - Overlays go in rounds, each as soon as what it needs is there. If several add the same node or
   label in one round, its users build on them all. One that only repeats it later isn't built on.
-- Values are compared as they'd be written, with their references connected. If an overlay sets a
-  property twice, only its last value counts. A conflict stands even if a third overlay would
-  override both.
+- Values are compared by what they mean. A reference agrees with another to the same node, and with a
+  plain number only if the base gives the node that number.
+- If an overlay sets a property twice, only its last value counts. A conflict stands even if a third
+  overlay would override both.
 - A fragment may target a node that an earlier fragment of its overlay added, but not a later one.
 - A path starts with `/` and spells each name in full, with its `@address`. Aliases aren't followed.
 - Only the references that an overlay lists as fixups are renumbered. A path in a string is copied as

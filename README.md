@@ -99,7 +99,7 @@ rule as a whole is only tested.
 |-|-|-|
 | Numbers stay unique | No two nodes of the finished plan have the same number. Numbering a node keeps the number that it has, or else gives it a valid one. | That every `phandle` in the base is noted in the plan, and that the finished tree has just the planned ones. |
 | References reach their nodes | When a value is set, each reference that was found in it gets the number of the node that it was resolved to. A value is written with those numbers, and its other bytes as they were. | Reading the fixups, and resolving labels, paths and targets to the right nodes. Writing a label's path. |
-| Conflicts are reported | When a property's latest value is compared, a conflict is reported exactly if it would be written differently from an earlier one on the property's list, whose overlay isn't marked as built on. It names two such overlays. | That the right overlays are marked, and that every value gets on the list and is compared. The path in the message. |
+| Conflicts are reported | When a property's latest value is compared, a conflict is reported exactly if it differs from an earlier one on the property's list, whose overlay isn't marked as built on. It names two such overlays. Values differ if they'd be written differently, or if one refers to a newly numbered node where the other doesn't. | That the right overlays are marked, and that every value gets on the list and is compared. The path in the message. |
 | Nothing else changes | Each byte of the base's blocks that the plan doesn't replace is in the finished tree, in the same order. | That the plan changes what the overlays ask for and nothing else, under the right names. |
 
 soundness.stet has the rules that each step of planning keeps, grammar.stet says which bytes open,

@@ -2,7 +2,8 @@
 // has to agree, or the result would depend on which of the two happened to go last.
 
 import ./givers
-import ./inputs { Inputs }
+import ./inputs { Inputs, base_input }
+import ./numbers
 import ./references { final_value, has_new_number }
 import ./refusal { Excerpt, Refusal }
 import ./scratch {
@@ -88,12 +89,10 @@ spec fn agree(slots: [Slot], inputs: Inputs, one: PropertyId, other: PropertyId)
   }
 }
 
-// It's the bytes that would be written that count, with their references connected.
 fn have_same_value(slots: [Slot], inputs: Inputs, one: PropertyId, other: PropertyId) -> Bool {
   proved require is_ready(slots, inputs)
   proved require known(slots).has_given(one), known(slots).has_given(other)
-  claim result
-    == (final_value(slots, inputs.overlays, one) == final_value(slots, inputs.overlays, other))
+  claim result == agree(slots, inputs, one, other)
 
   (first, second) = (property(slots, one), property(slots, other))
   if first.value.size != second.value.size { return false }
@@ -106,10 +105,12 @@ fn have_same_value(slots: [Slot], inputs: Inputs, one: PropertyId, other: Proper
   for at in 0..first.value.size {
     invariant every done in 0..at {
       final_value(slots, inputs.overlays, one)[done]
-        == final_value(slots, inputs.overlays, other)[done]
+          == final_value(slots, inputs.overlays, other)[done]
+        and has_new_number(slots, one, done) == has_new_number(slots, other, done)
     }
 
     if final_byte(slots, inputs, one, at) != final_byte(slots, inputs, other, at) { return false }
+    if starts_new_number(slots, one, at) != starts_new_number(slots, other, at) { return false }
   }
 
   true
@@ -128,6 +129,16 @@ fn final_byte(slots: [Slot], inputs: Inputs, given: PropertyId, at: u32) -> u8 {
 
   proof references.is_patched_by(slots, given, at, stored, Int(id))
   reference(slots, id).number.be_bytes()[at - reference(slots, id).offset]
+}
+
+fn starts_new_number(slots: [Slot], given: PropertyId, at: u32) -> Bool {
+  proved require scratch.is_sound(slots)
+  claim result == has_new_number(slots, given, at)
+
+  id = references.covering(slots, given, at) else return false
+  proof references.only_one_covers(slots, given, at, Int(id))
+  found = reference(slots, id)
+  found.offset == at and numbers.find(slots, base_input, found.number) is none
 }
 
 // Returns a text such as "/body/seat:level".

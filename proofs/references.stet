@@ -33,6 +33,15 @@ internal proof fn is_patched_by(slots: [Slot], given: PropertyId, at: Int, store
   unfold scratch.are_in_sequence(known(slots).entries)
 }
 
+internal proof fn only_one_covers(slots: [Slot], given: PropertyId, at: Int, id: Int) {
+  require is_sound(slots), known(slots).covers(id, given, at)
+  claim every other in 0..known(slots).entries.size {
+    other == id or not known(slots).covers(other, given, at)
+  }
+
+  unfold scratch.are_in_sequence(known(slots).entries)
+}
+
 internal proof fn is_not_patched(slots: [Slot], given: PropertyId, at: Int, stored: u8) {
   require every id in 0..known(slots).entries.size { not known(slots).covers(id, given, at) }
   claim patched(slots, given, at, stored) == stored
@@ -43,4 +52,5 @@ internal proof fn is_as_stored(slots: [Slot], overlays: [[u8]], given: PropertyI
     known(slots).has_property(given),
     property(slots, given).first_reference == no_reference
   claim final_value(slots, overlays, given) == stored_value(slots, overlays, given)
+  claim every at: Int { not has_new_number(slots, given, at) }
 }

@@ -144,7 +144,7 @@ fn Writer.number(edit self, labels: Str) -> Text {
 }
 
 // No literal byte is one that a node's number could have, so values are equal only if their source
-// is.
+// is. conflicts.tests has the literals that can equal a reference.
 fn Writer.value(edit self) -> Text {
   var parts: List<Text> = ["[]"]
   for _ in 0..@rng.below(4) {
