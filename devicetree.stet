@@ -50,13 +50,6 @@ pub fn apply(edit buffer: [u8], overlays: [[u8]], edit slots: [Slot]) -> Size fa
     numbers.numbers_ran_out,
     merge.property_was_lost,
     order.no_reason_to_wait,
-    splices.list,
-    splices.add,
-    splices.place_names,
-    splices.splice_properties,
-    splices.token_size,
-    splices.path_size,
-    splices.value_size,
     plan.splices_are_wrong,
   ]
 
