@@ -56,7 +56,7 @@ A `Refusal` prints as a message, and names overlays by their positions in your l
 | `:missing_label`, `:missing_path`, `:missing_number` | An overlay needs something that isn't there. |
 | `:cycle` | Overlays need each other's labels. |
 | `:label_taken` | An overlay puts a label that's in use on a different node. |
-| `:no_room` | The finished tree wouldn't fit. It has the exact size that's needed. |
+| `:no_room` | The finished tree wouldn't fit. It has the exact size that's needed, or 2^32 if the tree would be too large for the format, and then no buffer will do. |
 | `:out_of_scratch` | There are too few slots. |
 | `:damaged_base`, `:damaged_overlay` | The bytes are invalid. It says how and where. |
 
@@ -117,7 +117,7 @@ The claim on `apply` lists them.
 - The planned edits are in order, don't overlap, add up to the finished size, and have valid names and
   nesting (preflight.stet). The proofs that the rewrite can't panic, and that its result opens, rest on
   this check.
-- The sums that give those edits their offsets and sizes are in range.
+- No offset or size comes out negative.
 - There's a number left to give, a property that was just set can be found, and an overlay that's stuck
   is waiting for something.
 

@@ -50,6 +50,7 @@ pub fn apply(edit buffer: [u8], overlays: [[u8]], edit slots: [Slot]) -> Size fa
     numbers.numbers_ran_out,
     merge.property_was_lost,
     order.no_reason_to_wait,
+    splices.size_is_negative,
     plan.splices_are_wrong,
   ]
 

@@ -14,6 +14,9 @@ pub type Refusal =
   | no_room(needed: Size)
   | out_of_scratch
 
+// What :no_room says is needed for a tree that no buffer could hold, since its size has 32 bits.
+internal const too_large = 1 << 32
+
 Refusal is Shown {
   fn text(self) -> Text {
     match self {
@@ -28,6 +31,7 @@ Refusal is Shown {
       :label_taken(overlay, label) => "overlay {overlay} puts &{label} on a second node"
       :conflict(first, second, property) =>
         "overlays {first} and {second} give {property} different values"
+      :no_room(needed) if needed >= too_large => "the finished tree is too large for the format"
       :no_room(needed) => "the finished tree needs a buffer of {needed} bytes"
       :out_of_scratch => "the scratch space has too few slots"
     }

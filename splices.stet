@@ -5,7 +5,7 @@ import ./index
 import ./inputs { Inputs, base_input }
 import ./ledger
 import ./pack
-import ./refusal { Refusal }
+import ./refusal { Refusal, too_large }
 import ./scratch {
   NameId, NodeId, Piece, Property, Slot, Splice, is_ready, is_sound, known, no_name, no_node,
   no_property, node, property, stays_sound,
@@ -37,10 +37,13 @@ internal spec fn Splices.is_laid_out(self) -> Bool {
 
 // `shift` is how far packing moves the base's structure, and `growth` is what the splices so far
 // add.
-data Progress { shift: Int, growth: Int = 0 }
+data Progress { shift: Distance, growth: Distance = 0 }
+
+// It's made from a few offsets and sizes of 32 bits.
+type Distance = Int where -(1 << 34) <= it <= 1 << 34
 
 // Where a piece goes in the base as it's stored.
-data Site { at: Size, removed: Size = 0, is_for_added_node: Bool = false }
+data Site { at: u32, removed: u32 = 0, is_for_added_node: Bool = false }
 
 spec fn Site.is_allowed(self, slots: [Slot]) -> Bool {
   scratch.allows_site(known(slots), @at, @removed, @is_for_added_node)
@@ -65,16 +68,27 @@ internal fn list(edit slots: [Slot], inputs: Inputs, root: NodeId, room: Size) -
   splice_nodes(edit slots, root, edit progress)
   names_size = place_names(edit slots, inputs)
 
-  // The header has only 32 bits for the size.
-  needed = packed.names.start + progress.growth + names_size
-  if needed > min(room, u32.max_value()) { fail :no_room(needed) }
+  structure_size = in_32_bits(packed.structure.size + progress.growth)
+  structure = Block { ..packed.structure, size: structure_size }
+  needed = in_32_bits(structure.end() + names_size)
+  if needed > room { fail :no_room(needed) }
 
-  structure = Block { ..packed.structure, size: u32(packed.structure.size + progress.growth) }
-  names = Block { start: u32(structure.end()), size: u32(names_size) }
-  after = Layout { ..packed, size: u32(needed), structure, names }
+  names = Block { start: u32(structure.end()), size: names_size }
+  after = Layout { ..packed, size: needed, structure, names }
   last_name = inputs.base.bytes[before.names.start..before.names.end()].find_last(0) else -1
   Splices { first, end: scratch.header(slots).used, before, packed, after, last_name }
 }
+
+// Every size and offset in the finished tree has to fit its header. Labels repeat paths and names
+// can overlap, so the sums can be far larger than the inputs, and are checked as they grow.
+fn in_32_bits(size: Int) -> u32 fails Refusal {
+  claim if size > 0xffff_ffff { fails } else { succeeds and result == size }
+
+  if size < 0 { size_is_negative() }
+  u32.of(size) else fail :no_room(too_large)
+}
+
+fn size_is_negative() -> never { panic("a splice only removes bytes that the base has") }
 
 // Visits the nodes in the order of their tokens. Added ones go just before the end of the nearest
 // node above them that's in the base.
@@ -97,7 +111,7 @@ fn splice_nodes(edit slots: [Slot], root: NodeId, edit progress: Progress) fails
     if is_added(slots, id) {
       parent = node(slots, id).parent
       if not is_added(slots, parent) { added_site.at = node(slots, parent).end }
-      size = 4 + format.padded(Int(node(slots, id).name.size) + 1)
+      size = in_32_bits(4 + format.padded(Int(node(slots, id).name.size) + 1))
       add(edit slots, edit progress, added_site, size, :begin_node(id))
       splice_properties(edit slots, id, added_site, edit progress)
     } else {
@@ -162,16 +176,18 @@ fn splice_properties(edit slots: [Slot], owner: NodeId, site: Site, edit progres
   }
 }
 
-fn token_size(size: Size) -> Size { format.property_header_size + format.padded(size) }
+fn token_size(size: u32) -> u32 fails Refusal {
+  in_32_bits(format.property_header_size + format.padded(size))
+}
 
-fn value_size(slots: [Slot], planned: Property) -> Size {
+fn value_size(slots: [Slot], planned: Property) -> u32 fails Refusal {
   proved require is_sound(slots), scratch.allows_change(known(slots), planned.change)
 
   match planned.change {
     :kept => planned.value.size
     :copy_of(given) => property(slots, given).value.size
     :number => 4
-    :path_of(labeled) => path_size(slots, labeled) + 1
+    :path_of(labeled) => in_32_bits(Int(path_size(slots, labeled)) + 1)
   }
 }
 
@@ -188,15 +204,15 @@ internal spec fn path_length(slots: [Slot], id: NodeId) -> Int {
   }
 }
 
-fn path_size(slots: [Slot], last: NodeId) -> Size {
+fn path_size(slots: [Slot], last: NodeId) -> u32 fails Refusal {
   proved require is_sound(slots), known(slots).has_node(last)
 
-  var id = last, size = 0
+  var id = last, size = u32(0)
   while node(slots, id).parent != no_node {
     invariant known(slots).has_node(id)
     decreases Int(id)
 
-    size += 1 + Int(node(slots, id).name.size)
+    size = in_32_bits(Int(size) + 1 + node(slots, id).name.size)
     id = node(slots, id).parent
   }
 
@@ -204,7 +220,7 @@ fn path_size(slots: [Slot], last: NodeId) -> Size {
   max(size, 1)
 }
 
-fn add(edit slots: [Slot], edit progress: Progress, site: Site, size: Size, piece: Piece)
+fn add(edit slots: [Slot], edit progress: Progress, site: Site, size: u32, piece: Piece)
     fails Refusal {
   proved require is_sound(slots)
   proved require scratch.allows_piece(known(slots), piece), site.is_allowed(slots)
@@ -212,25 +228,25 @@ fn add(edit slots: [Slot], edit progress: Progress, site: Site, size: Size, piec
   claim if succeeds { stays_sound(old slots, slots) }
 
   Site { removed, is_for_added_node, .. } = site
-  at = site.at + progress.shift
+  at = in_32_bits(site.at + progress.shift)
   _ = scratch.add(edit slots, :splice(Splice {
     at,
     removed,
-    to: at + progress.growth,
+    to: in_32_bits(at + progress.growth),
     size,
     piece,
     is_for_added_node,
   }))
 
-  progress.growth += size - removed
+  progress.growth += Int(size) - removed
 }
 
 // Gives an offset to each name that added properties use, and returns the size of all the names.
 // A name that the base has already is shared, and the rest go after the base's.
-fn place_names(edit slots: [Slot], inputs: Inputs) -> Size {
+fn place_names(edit slots: [Slot], inputs: Inputs) -> u32 fails Refusal {
   proved require is_ready(slots, inputs)
-  claim is_sound(slots) and known(slots) == known(old slots)
-  claim result >= inputs.base.layout.names.size
+  claim if succeeds { is_sound(slots) and known(slots) == known(old slots) }
+  claim if succeeds { result >= inputs.base.layout.names.size }
 
   block = inputs.base.layout.names
   stored = inputs.base.bytes[block.start..block.end()]
@@ -247,7 +263,7 @@ fn place_names(edit slots: [Slot], inputs: Inputs) -> Size {
     at += size + 1
   }
 
-  var end = stored.size
+  var end = block.size
   used = scratch.header(slots).used
   for id in 1..used {
     invariant is_sound(slots) and known(slots) == known(old slots)
@@ -257,7 +273,7 @@ fn place_names(edit slots: [Slot], inputs: Inputs) -> Size {
     edit name = scratch.name(edit slots, NameId(id))
     if name.offset is none {
       name.offset = end
-      end += name.text.size + 1
+      end = in_32_bits(Int(end) + name.text.size + 1)
     }
   }
 

@@ -41,3 +41,10 @@ test "a value can be nothing but references, and overlays can agree on it" {
   all = try devicetree.open(finished).labeled("a")?.property("all")
   expect all.value == by_hand.words([u32(1), 2].repeat(5000))
 }
+
+// slow/oversized.sh goes much further.
+test "small inputs that would make a tree of over 4 GiB are refused" {
+  base = dtc.base("/ \{ l: {"x".repeat(1 << 20)} \{ }; };")
+  overlay = dtc.overlay(List.filled_by(4096, i => "l{i}: ").join("") + "&l \{ };")
+  expect applied_to_bytes(base, [overlay], base.size) fails :no_room(needed) and needed == 1 << 32
+}
