@@ -94,6 +94,29 @@ test "an overlay can override one that it builds on, directly or not" {
     is none
 }
 
+test "however four overlays depend on each other, one can override only those that it leads to" {
+  var sources = List<Text>(), foundations = List<Set<Int>>()
+  for user in 0..4 {
+    var text = "&seat \{ l{user}: n{user} \{ }; };", reached = Set<Int>()
+    for used in 0..user {
+      if each(true, false) {
+        text.add("&l{used} \{ };")
+        reached.add(used)
+        reached.add_all(foundations[used])
+      }
+    }
+
+    sources.push(text)
+    foundations.push(reached)
+  }
+
+  later = each(1..4)
+  earlier = each(0..later)
+  sources[earlier].add(`&can { p = <1>; };`)
+  sources[later].add(`&can { p = <2>; };`)
+  expect (conflict_in(sources) is none) == foundations[later].has(earlier)
+}
+
 test "building on the same overlay doesn't make two related" {
   expect conflict_in([heated, `&pad { p = <1>; };`, `&pad { p = <2>; };`]) == "/body/seat/pad:p"
 }
@@ -114,6 +137,15 @@ test "targeting a node builds on its adder, unless an earlier fragment wrote tha
   expect conflict_in([other, adds + targets]) == "/n:p"
   expect conflict_in([other, targets + adds]) is none
   expect applied(car, [targets + adds, other]).contains("n \{ p = [00000002]; }")
+}
+
+test "an overlay that has to wait builds on no more of a node's writers than it otherwise would" {
+  delays: List<Text> = [`&can { a { }; };`, `&{/bus/a} { b { }; };`]
+  (adds, targets) = (`&{/} { n { }; };`, `&{/bus/a/b} { }; &{/n} { p = <2>; };`)
+  sets = `&{/} { n { p = <1>; }; };`
+  expect conflict_in(delays + [targets, adds, sets]) is none
+  expect conflict_in(delays + [targets, adds, `&{/n} { };` + sets]) == "/n:p"
+  expect conflict_in(delays + [adds + targets, sets]) == "/n:p"
 }
 
 test "using a label that it defines itself doesn't build on another that defines it" {
