@@ -43,6 +43,12 @@ test "a fragment can target a number in the base" {
   )
 }
 
+test "all 32 bits of a target's number count" {
+  base = `/ { a { phandle = <5>; }; b { phandle = <0x80000005>; }; };`
+  expect applied_raw(base, `/ { f { target = <0x80000005>; __overlay__ { p; }; }; };`)
+    == outline(`/ { a { phandle = <5>; }; b { phandle = <0x80000005>; p; }; };`)
+}
+
 test "a number that's invalid or used twice is refused" {
   (nodes, expected) = each(
     (`a { phandle = <0>; };`, Problem.bad_number),

@@ -36,6 +36,7 @@ test "a node lists its own properties and children, and not theirs" {
   expect root.children().map(child => child.name) == ["body", "bus", "__symbols__"]
   expect (try root.child("bus")).children().count() == 0
   expect root.child("seat@1") is none and root.property("size") is none
+  expect root.property(each("mode", "odel", "models")) is none
 }
 
 fn name_at(path: Str) -> Text? { (try open(car).at_path(path)).name }
@@ -56,6 +57,11 @@ test "a reference leads to its node" {
   expect tree.numbered(number)?.name == "bus" and tree.labeled("can")?.number() == number
   expect tree.numbered(9)?.name == "seat@2"
   expect tree.numbered(40) is none and tree.root().number() is none and tree.labeled("x") is none
+}
+
+test "a number of the wrong size doesn't count" {
+  bytes = dtc.base("/ \{ phandle = {each("<1 2>", "[000001]")}; };")
+  expect open(bytes).root().number() is none and open(bytes).numbered(1) is none
 }
 
 test "a value is read as numbers or as a string" {

@@ -42,6 +42,14 @@ test "a value can be nothing but references, and overlays can agree on it" {
   expect all.value == by_hand.words([u32(1), 2].repeat(5000))
 }
 
+test "names can be shared and added far into a large table" {
+  had = List.filled_by(4000, i => "one-of-the-bases-{i};").join(" ")
+  added = had.replace("bases", "overlays")
+  overlay = dtc.overlay("&\{/} \{ {had} n \{ {had} {added} }; };")
+  expected = dtc.base("/ \{ {had} n \{ {had} {added} }; };")
+  expect applied_to_bytes(dtc.base("/ \{ {had} };"), [overlay], expected.size) == expected
+}
+
 // slow/oversized.sh goes much further.
 test "small inputs that would make a tree of over 4 GiB are refused" {
   base = dtc.base("/ \{ l: {"x".repeat(1 << 20)} \{ }; };")

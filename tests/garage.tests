@@ -9,7 +9,9 @@ const property_names = ["p", "level", "a-much-longer-name", "vel"]
 
 // These mean something at the top of an overlay, and are ordinary names anywhere else.
 const special_node_names = ["__overlay__", "__fixups__", "__local_fixups__", "__symbols__"]
-const special_property_names = ["target", "target-path"]
+
+// These mean something in a fragment, or else only resemble the names of a node's number.
+const special_property_names = ["target", "target-path", "phandles", "linux,code", "cpu-phandle"]
 
 // `paths` and `labels` are what has been written so far. `taken` has the labels that the current
 // source has defined or targeted, which it mustn't define again, and `numbers` those that it has
