@@ -145,6 +145,7 @@ test "an overlay that has to wait builds on no more of a node's writers than it 
   sets = `&{/} { n { p = <1>; }; };`
   expect conflict_in(delays + [targets, adds, sets]) is none
   expect conflict_in(delays + [targets, adds, `&{/n} { };` + sets]) == "/n:p"
+  expect conflict_in(delays + [targets, adds, sets + `&{/bus/a} { };`]) == "/n:p"
   expect conflict_in(delays + [adds + targets, sets]) == "/n:p"
 }
 
