@@ -14,6 +14,17 @@
 - **Should overlays from separate calls conflict?** The format doesn't record who set a property, so
   a finished tree is just a base to the next call, which may override it. Pass all of a car's
   overlays in one call.
+- **Should a shared parent node make overlays related?** If several overlays each write a new
+  `/options { … }` around their own nodes, one that targets /options builds on them all. It can then
+  override any of their values, anywhere, with no conflict. The alternative is that a node with
+  several adders relates nobody, which would refuse some orders that work today.
+- **Who's blamed for a missing path?** We name the first overlay in the list that's waiting for one,
+  even if another would have added it but is stuck too, on a path of its own or in a cycle. Naming
+  that other overlay would take a trial run of the fragments that are waiting.
+- **Is a path in a string a reference?** We say no, since SPEC.md's references are numbered, and the
+  format doesn't mark such strings. So an alias to an overlay's own node keeps its
+  "/fragment@0/__overlay__/…" path, which leads nowhere. The alternative is to rewrite or refuse every
+  value that looks like one.
 
 ## Rules that must always hold
 1. Every reference still reaches the node that its author meant.
@@ -32,6 +43,9 @@
   has another, and that overlay's references get the kept one.
 - New numbers count up from the base's highest, and after 0xfffffffe use the gaps from 1. They're
   written as `phandle`. `linux,phandle` is read too.
+- A base doesn't mark its references. If one is left over from an erased node, a new node may get its
+  number.
+- A label named `phandle` or `linux,phandle` is read as a number, so an overlay with one is refused.
 - A labeled node that has no number gets one when a value refers to it.
 - The order of the list can change which new numbers are given, the order of added nodes and
   properties, and which of several faults is reported. Added ones follow those that were there.
@@ -43,8 +57,7 @@
   overlay would override both.
 - A fragment may target a node that an earlier fragment of its overlay added, but not a later one.
 - A path starts with `/` and spells each name in full, with its `@address`. Aliases aren't followed.
-- Only the references that an overlay lists as fixups are renumbered. A path in a string is copied as
-  it is, apart from those of labels.
+- Only the references that an overlay lists as fixups are renumbered.
 - Whatever is outside the `__overlay__` nodes of an overlay is left out, as are labels on it. So a
   tree that has no fragments is an overlay that changes nothing.
 - An overlay can't delete anything, or write to `/__symbols__` through a fragment.

@@ -78,7 +78,8 @@ result takes 0.07 ms.
 | 190 KB | 1,000, each building on the next | 36 ms |
 
 The time grows with the square of a chain's length, or of the number of overlays that set one
-property, and nothing limits it for input that was made to be slow.
+property. It grows with the cube if each overlay of a chain also overrides a property of a node that
+many others add: 1,000 of each take a second. Nothing limits it for input that was made to be slow.
 
 ## What's proved
 
@@ -90,7 +91,8 @@ These hold for any bytes, and whatever the slots held before the call.
   only panic at the checks in the next section.
 - `open` ends and doesn't panic. The same goes for every call on a `Tree` or its parts, and their
   iterators all come to an end.
-- No call in the first table allocates memory in a native build. Printing a refusal does.
+- No call in the first table allocates memory in a native build. The compiler checks that in this
+  package's own builds, and not again in an importer's. Printing a refusal does allocate.
 
 The spec's other rules are proved for single steps of `apply`. No proof joins the steps up, so each
 rule as a whole is only tested.
@@ -125,12 +127,12 @@ The claim on `apply` lists them.
 
 - The last column above, that `apply` succeeds when it should, and that overlays go in dependency
   order. Besides examples, `apply` is compared with a plain version (tests/model.tests) on:
-  - over a thousand made-up orders, with addresses, scattered numbers, labeled fragments and nodes that
-    have two labels;
+  - over a thousand made-up orders, with addresses, scattered numbers, labeled fragments, nodes that
+    have two labels, and the format's special names where they mean nothing;
   - such orders with their blocks rearranged, their names shared and `nothing` tokens put in;
   - every way for three small overlays to add, label or target one node, while two disagree about it.
-- That the checks above never fail. They're also tried on damaged input, and on trees that are 100,000
-  nodes deep.
+- That the checks above never fail. They're also tried on damaged input, on trees that are 100,000
+  nodes deep, and by slow/oversized.sh on a tree that would have over 2^56 bytes.
 - That a buffer of exactly the finished size is enough. That `slots_needed` gives enough slots, ends and
   doesn't panic.
 - That a walk or a search gives the right nodes and values.

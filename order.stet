@@ -80,7 +80,8 @@ fn finish(edit slots: [Slot], inputs: Inputs, input: Input) fails Refusal {
 }
 
 // Looks for the root of the trouble, since most of the waiting overlays may only be waiting for one
-// of the others.
+// of the others. It can't tell which paths a waiting overlay would add, so it blames the first that
+// lacks one.
 fn why_stuck(edit slots: [Slot], inputs: Inputs) -> Refusal fails Refusal {
   proved require is_ready(slots, inputs)
   claim never panics except [no_reason_to_wait]
