@@ -41,14 +41,19 @@ pub fn overlay(text: Str) -> List<u8> {
 // `local` has the offsets of the other references, in a tree of the same shape as the source's.
 data Links { outside: Map<Text, List<Text>>, local: Node? }
 
-data Labels { numbers: Map<Text, u32> = Map(), symbols: List<Property> = [], last_number: u32 = 0 }
+data Labels {
+  numbers: Map<Text, u32> = Map(),
+  paths: Map<Text, Text> = Map(),
+  symbols: List<Property> = [],
+  last_number: u32 = 0,
+}
 
-// Replaces each reference with a number.
+// Replaces each reference with a number or a path.
 fn link(edit root: Node) -> Links {
   var labels = Labels {}, outside = Map<Text, List<Text>>(), taken = Set<u32>()
   collect_numbers(root, edit taken)
   number_nodes(edit root, "", taken, edit labels)
-  local = resolve(edit root, "", labels.numbers, edit outside)
+  local = resolve(edit root, "", labels, edit outside)
   if not labels.symbols.is_empty() {
     root.children.push(Node { name: "__symbols__", properties: labels.symbols })
   }
@@ -82,6 +87,7 @@ fn number_nodes(edit node: Node, path: Str, taken: Set<u32>, edit labels: Labels
 
     for label in node.labels {
       labels.numbers[label] = number
+      labels.paths[label] = path
       labels.symbols.push(text_property(label, [path]))
     }
   }
@@ -98,7 +104,7 @@ fn number_nodes(edit node: Node, path: Str, taken: Set<u32>, edit labels: Labels
 fn resolve(
   edit node: Node,
   path: Str,
-  numbers: Map<Text, u32>,
+  labels: Labels,
   edit outside: Map<Text, List<Text>>,
 ) -> Node? {
   var local = Node { name: node.name }
@@ -107,7 +113,9 @@ fn resolve(
     for part in property.value {
       match part {
         :bytes(more) => bytes.extend(more)
-        :reference(label) => if numbers.get(label) is some(number) {
+        // The format has no fixup for a path, so its label has to be in the same source.
+        :path(label) => bytes.extend("{labels.paths.get(label) else fail UnknownLabel { label }}\0")
+        :reference(label) => if labels.numbers.get(label) is some(number) {
           offsets.push(u32(bytes.size))
           bytes.put_be32(number)
         } else {
@@ -127,7 +135,7 @@ fn resolve(
     child_path = "{path}/{child.name}"
 
     // allow(may-not-terminate): each call is for a child, and the sources are our own.
-    if resolve(edit child, child_path, numbers, edit outside) is some(part) {
+    if resolve(edit child, child_path, labels, edit outside) is some(part) {
       local.children.push(part)
     }
   }

@@ -44,3 +44,12 @@ test "labels before a fragment are on its body" {
     };
     `)
 }
+
+test "a label that isn't among cells stands for its node's path in the same source" {
+  expect base(`/ { p = &a, [01]; x { a: y { }; }; };`)
+    == base(`/ { p = "/x/y", [01]; x { a: y { }; }; };`)
+  expect overlay(`&bus { p = &a; a: y { }; };`)
+    == overlay(`&bus { p = "/fragment@0/__overlay__/y"; a: y { }; };`)
+
+  expect overlay(`&bus { p = &bus; };`) fails UnknownLabel { label: "bus" }
+}

@@ -6,7 +6,9 @@
 import codec
 import scan { Scanner }
 
-pub type Part = bytes(List<u8>) | reference(label: Text)
+// Among cells, &seat stands for the number of the node with that label, and elsewhere for its path.
+pub type Part = bytes(List<u8>) | reference(label: Text) | path(label: Text)
+
 pub data Property { name: Text, value: List<Part> }
 
 pub data Node {
@@ -91,6 +93,8 @@ fn parse_value(edit input: Scanner) -> List<Part> {
       digits = input.eat_until(']').replace(" ", "")
       parts.push(:bytes(codec.from_hex(digits) else fail input.error("expected bytes in hex")))
       input.expect_token("]")
+    } else if input.eat_token("&") {
+      parts.push(:path(input.eat_word(label_bytes)))
     } else {
       input.expect_token("<")
       while not input.eat_token(">") { parts.push(parse_cell(edit input)) }

@@ -128,6 +128,7 @@ fn effect_of(car: Car, fragments: [Fragment]) -> Effect? {
       value = property.value.flat_map(part => match part {
         :bytes(bytes) => bytes.map(Piece.byte)
         :reference(label) => [:reference(changes.labels.get(label) else car.labels[label])]
+        :path(label) => spelled(changes.labels[label])
       })
 
       changes.nodes[path][property.name] = value
@@ -135,6 +136,10 @@ fn effect_of(car: Car, fragments: [Fragment]) -> Effect? {
   }
 
   Effect { changes, uses }
+}
+
+fn spelled(path: Str) -> List<Piece> {
+  concat([if path == "" { "/" } else { path }, "\0"]).map(Piece.byte)
 }
 
 fn flattened(path: Str, node: Node) -> List<(Text, Node)> {
