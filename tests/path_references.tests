@@ -1,0 +1,99 @@
+// Values that are the path of one of their overlay's own nodes, such as aliases.
+
+import devicetree
+import ../support/dtc
+import ../support/helpers { applied_to_bytes, outline, outline_of }
+
+const car = `/ { aliases { }; chosen { }; can: can@1000 { }; seat: seat { }; };`
+const tow = `&can { tow: tow { }; }; &{/aliases} { hitch = &tow; };`
+
+// Tries the overlays in every order.
+fn fitted(take sources: List<Text>) -> List<u8> {
+  var overlays = List<List<u8>>()
+  while not sources.is_empty() {
+    overlays.push(dtc.overlay(sources.remove(each(0..sources.size))))
+  }
+
+  applied_to_bytes(dtc.base(car), overlays)
+}
+
+fn text_at(finished: [u8], path: Str, name: Str) -> Text? {
+  devicetree.open(finished).at_path(path)?.property(name)?.text()
+}
+
+test "an alias to an option's own device leads to it" {
+  finished = fitted([tow])
+  hitch = try text_at(finished, "/aliases", "hitch")
+  expect hitch == "/can@1000/tow"
+
+  tree = devicetree.open(finished)
+  expect tree.at_path(hitch)?.number() == try tree.labeled("tow")?.number()
+}
+
+test "aliases to different devices conflict, though they're stored alike" {
+  other = `&seat { tow { }; }; &{/aliases} { hitch = "/fragment@0/__overlay__/tow"; };`
+  expect fitted([tow, other]) fails :conflict(0, 1, place) and "{place}" == "/aliases:hitch"
+}
+
+test "aliases to one device agree, however they're stored" {
+  finished = fitted([
+    tow,
+    `&{/aliases} { hitch = "/fragment@1/__overlay__/tow"; }; &can { tow { }; };`,
+    `&{/aliases} { hitch = "/can@1000/tow"; };`,
+  ])
+
+  expect text_at(finished, "/aliases", "hitch") == "/can@1000/tow"
+}
+
+test "an overlay can move the alias of one that it builds on, to a node that gets no number" {
+  plug = `&tow { plug { }; }; &{/aliases} { hitch = "/fragment@0/__overlay__/plug"; };`
+  finished = fitted([tow, plug])
+  expect text_at(finished, "/aliases", "hitch") == "/can@1000/tow/plug"
+  expect (try devicetree.open(finished).at_path("/can@1000/tow/plug")).number() is none
+}
+
+test "a path can lead to a fragment's target, or to a node that the base has too" {
+  finished = fitted([
+    `
+      &{/} { seat { }; };
+      &{/chosen} { a = "/fragment@0/__overlay__"; b = "/fragment@0/__overlay__/seat"; };
+      `,
+  ])
+
+  expect text_at(finished, "/chosen", "a") == "/"
+  expect text_at(finished, "/chosen", "b") == "/seat"
+}
+
+test "values that only resemble such a path stay as they're written" {
+  values = `
+    a = "/fragment@0/__overlay__/gone";
+    b = "/fragment@0";
+    c = "/fragment@0/__overlay__/tow:9600";
+    d = "/fragment@0/__overlay__/tow", "/fragment@0/__overlay__/tow";
+    e = [2f 667261676d656e744030 2f 5f5f6f7665726c61795f5f 2f 746f77];
+    `
+
+  finished = fitted(["&can \{ tow \{ }; }; &\{/chosen} \{ {values} };"])
+  expect outline_of(finished).contains("chosen{outline("/ \{ {values} };")}")
+}
+
+test "a buffer of the finished size is just enough, whether the path shrinks or grows" {
+  zoned = `
+    / {
+      aliases { };
+      chosen { };
+      body-domain-controller { rear-zone { can: can@1000 { }; }; };
+      seat: seat { };
+    };
+    `
+
+  (source, hitch) =
+    each((car, "/can@1000/tow"), (zoned, "/body-domain-controller/rear-zone/can@1000/tow"))
+
+  (base, overlays) = (dtc.base(source), [dtc.overlay(tow)])
+  finished = applied_to_bytes(base, overlays)
+  expect text_at(finished, "/aliases", "hitch") == hitch
+  expect applied_to_bytes(base, overlays, finished.size) == finished
+  expect applied_to_bytes(base, overlays, finished.size - 1) fails :no_room(needed)
+    and needed == finished.size
+}
