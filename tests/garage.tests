@@ -1,5 +1,6 @@
 // Makes up a base and some overlays, as source. There are few names, so that overlays often meet.
 
+import codec
 import random { Rng }
 
 pub data Order { base: Text, overlays: List<Text> }
@@ -25,13 +26,17 @@ data Writer {
   labels: Map<Text, Text> = Map(),
   taken: Set<Text> = Set(),
   numbers: Set<Int> = Set(),
+  // The labels that the current source has defined.
+  defined: List<Text> = [],
+  // The path of each node of the overlays so far, within its own overlay's tree.
+  stored_paths: List<Text> = ["/fragment@0/__overlay__"],
 }
 
 pub fn make_order(seed: Int) -> Order {
   var rng = random.new(seed)
   busyness = 5 + rng.below(30)
   var writer = Writer { rng, busyness }
-  base = "/ {writer.body("", 3)}"
+  base = "/ {writer.body("", "", 3)}"
   writer.sloppiness = if writer.chance(30) { 12 } else { 0 }
 
   var overlays = List<Text>()
@@ -61,18 +66,20 @@ fn label_for(path: Str) -> Text { "l{path.replace("/", "_").replace("@", "")}" }
 fn Writer.overlay(edit self) -> Text {
   @taken = Set()
   @numbers = Set()
+  @defined = []
   var text = ""
-  for _ in 0..1 + @rng.below(3) {
+  for i in 0..1 + @rng.below(3) {
+    stored = "/fragment@{i}/__overlay__"
     if not @labels.is_empty() and @chance(60) {
       label = @pick(@labels.keys())
       @taken.add(label)
       path = copy @labels[label]
       if @chance(15) { text.add(@labels_on(path)) }
-      text.add("&{label} {@body(path, 2)}\n")
+      text.add("&{label} {@body(path, stored, 2)}\n")
     } else {
       path = if @chance(@sloppiness) { @any_path() } else { @pick(copy @paths) }
       if @chance(15) { text.add(@labels_on(path)) }
-      text.add("&\{{if path == "" { "/" } else { path }}} {@body(path, 2)}\n")
+      text.add("&\{{if path == "" { "/" } else { path }}} {@body(path, stored, 2)}\n")
     }
   }
 
@@ -80,15 +87,17 @@ fn Writer.overlay(edit self) -> Text {
 }
 
 // The children are made first, so that the properties can refer to them. `labels` is what was
-// written before the node's name.
-fn Writer.body(edit self, path: Str, depth: Int, labels: Str = "") -> Text {
+// written before the node's name, and `stored` is its path in its own source's tree.
+fn Writer.body(edit self, path: Str, stored: Str, depth: Int, labels: Str = "") -> Text {
+  if stored != path { @stored_paths.push(stored) }
   var children = "", properties = ""
   for name in @child_names(path) {
     if depth == 0 { break }
     below = "{path}/{name}"
     @paths.push_unique(below)
     child_labels = if @chance(55) { @labels_on(below) } else { "" }
-    children.add("{child_labels}{name} {@body(below, depth - 1, child_labels)} ")
+    child_body = @body(below, "{stored}/{name}", depth - 1, child_labels)
+    children.add("{child_labels}{name} {child_body} ")
   }
 
   for name in property_names {
@@ -124,6 +133,7 @@ fn Writer.labels_on(edit self, path: Str) -> Text {
     label = if is_stolen { @pick(@labels.keys()) } else { label_for(path) + suffix }
     if @taken.has(label) { continue }
     @taken.add(label)
+    @defined.push(label)
     @labels[label] = path
     text.add("{label}: ")
   }
@@ -145,9 +155,10 @@ fn Writer.number(edit self, labels: Str) -> Text {
   }
 }
 
-// No literal byte is one that a node's number could have, so values are equal only if their source
-// is. conflicts.tests has the literals that can equal a reference.
+// No literal has four bytes that a node's number could have, so none equals a numbered reference.
+// conflicts.tests has those that can.
 fn Writer.value(edit self) -> Text {
+  if @chance(30) { return @path_value() }
   var parts: List<Text> = ["[]"]
   for _ in 0..@rng.below(4) {
     if @chance(@sloppiness / 4) {
@@ -160,6 +171,31 @@ fn Writer.value(edit self) -> Text {
   }
 
   parts.join(", ")
+}
+
+// A node's path in the car or in an overlay, or something that's nearly one. A path that was
+// written for an earlier overlay may be in any fragment of this one, or in none.
+fn Writer.path_value(edit self) -> Text {
+  stored = @pick(copy @stored_paths.last_items(6))
+  match @rng.below(6) {
+    0 if not @defined.is_empty() => "&{@pick(copy @defined)}"
+    1 => "\"{@pick(copy @paths)}\""
+    2 => @pick([
+      "\"{stored}/\"",
+      "\"/{stored}\"",
+      "\"{stored[1..]}\"",
+      "\"{stored}:9600\"",
+      "\"{stored[..stored.size - 1]}\"",
+      "\"{stored.cut_last('/').0}\"",
+      "\"{stored.replace("/__", "//__")}\"",
+      "\"/__local_fixups__{stored}\"",
+      "\"{stored}\", \"{stored}\"",
+      "\"{stored}\", [00]",
+      "[{codec.hex(stored)}]",
+      "[{codec.hex(stored)}a1]",
+    ])
+    else => "\"{stored}\""
+  }
 }
 
 // Every overlay of one or two fragments that add /n, label it or target it. Each comes both with

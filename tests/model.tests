@@ -22,7 +22,7 @@ data Effect { changes: Car, uses: Set<Text> }
 
 pub fn apply(base: Node, overlays: [List<Fragment>]) -> Outcome {
   var car = Car { nodes: Map.of_pairs([("", Map<Text, List<Piece>>())]) }
-  car = (effect_of(car, [Fragment { target: :path("/"), body: base }])
+  car = (effect_of(car, [Fragment { target: :path("/"), body: base }], is_overlay: false)
     else panic("bad base")).changes
 
   var effects = Map<Int, Effect>()
@@ -88,15 +88,18 @@ fn disagreements(one: Car, other: Car) -> List<Text> {
 }
 
 // Returns none if the car lacks something that the overlay needs.
-fn effect_of(car: Car, fragments: [Fragment]) -> Effect? {
+fn effect_of(car: Car, fragments: [Fragment], is_overlay: Bool = true) -> Effect? {
   var changes = Car {}, uses = Set<Text>(), placed = List<(Text, Node)>()
   var supplied = Set<Text>()
+
+  // Each node's path in the compiled overlay, and its path in the car.
+  var moves = Map<Text, Text>()
   for label in outside_labels(fragments) {
     if not car.labels.has(label) { return none }
     uses.add(label)
   }
 
-  for fragment in fragments {
+  for i, fragment in fragments {
     target: Text = match fragment.target {
       :label(label) => changes.labels.get(label) else car.labels[label]
       :path(written) => {
@@ -114,6 +117,10 @@ fn effect_of(car: Car, fragments: [Fragment]) -> Effect? {
       _ = changes.nodes.get_or_insert(path, Map())
       for label in node.labels { changes.labels[label] = path }
       if path != target { supplied.add(path) }
+      if is_overlay {
+        moves["/fragment@{i}/__overlay__{path.trim_prefix(target)}"] = path
+      }
+
       placed.push((path, node))
     }
   }
@@ -128,14 +135,23 @@ fn effect_of(car: Car, fragments: [Fragment]) -> Effect? {
       value = property.value.flat_map(part => match part {
         :bytes(bytes) => bytes.map(Piece.byte)
         :reference(label) => [:reference(changes.labels.get(label) else car.labels[label])]
-        :path(label) => spelled(changes.labels[label])
+        :path(label) if property.value.size == 1 => spelled(changes.labels[label])
+        :path(_) => panic("a made-up order only uses a label's path as a whole value")
       })
 
-      changes.nodes[path][property.name] = value
+      changes.nodes[path][property.name] = with_path_moved(value, moves)
     }
   }
 
   Effect { changes, uses }
+}
+
+fn with_path_moved(value: [Piece], moves: Map<Text, Text>) -> List<Piece> {
+  for stored, finished in moves {
+    if value == spelled(stored) { return spelled(finished) }
+  }
+
+  value
 }
 
 fn spelled(path: Str) -> List<Piece> {

@@ -97,3 +97,39 @@ test "a buffer of the finished size is just enough, whether the path shrinks or 
   expect applied_to_bytes(base, overlays, finished.size - 1) fails :no_room(needed)
     and needed == finished.size
 }
+
+// Values in one group would be written alike, in the overlay below. The number of `n` spells "/ab".
+const meanings: List<List<Text>> = [
+  [`"/fragment@0/__overlay__"`, `"/"`],
+  [`"/fragment@0/__overlay__/a"`, `"/fragment@1/__overlay__"`, `"/a"`],
+  [`"/fragment@0/__overlay__/b"`, `"/b"`],
+  [`"/fragment@0/__overlay__/ab"`, `"/ab"`, `<&n>`],
+  [`"/fragment@0/__overlay__/a/ab"`, `"/fragment@1/__overlay__/ab"`, `"/a/ab"`, `[2f61], <&n>`],
+  [`"/fragment@0/__overlay__/b/ab"`, `"/b/ab"`],
+  [`"/fragment@1/__overlay__/"`],
+  [`"/a/"`],
+  [`"//a"`],
+  [`"/a.ab"`],
+  [`"/a", ""`],
+  [`"a"`],
+  [`[2f61]`],
+  [`[2f6162]`],
+  [`""`],
+  [`[]`],
+]
+
+test "paths agree exactly if they'd be written alike" {
+  base = dtc.base(`/ { a { }; n: n { phandle = <0x2f616200>; }; };`)
+  template = `&{/} { p = VALUE; a { ab { }; }; b { ab { }; }; ab { }; }; &{/a} { ab { }; };`
+  (one, other) = (each(0..meanings.size), each(0..meanings.size))
+  for first in meanings[one] {
+    for second in meanings[other] {
+      overlays = [first, second].map(value => dtc.overlay(template.replace("VALUE", value)))
+      if one == other {
+        expect applied_to_bytes(base, overlays) succeeds
+      } else {
+        expect applied_to_bytes(base, overlays) fails :conflict(0, 1, _)
+      }
+    }
+  }
+}
