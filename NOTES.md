@@ -21,15 +21,17 @@
 - **Who's blamed for a missing path?** We name the first overlay in the list that's waiting for one,
   even if another would have added it but is stuck too, on a path of its own or in a cycle. Naming
   that other overlay would take a trial run of the fragments that are waiting.
-- **Is a path in a string a reference?** We say no, since SPEC.md's references are numbered, and the
-  format doesn't mark such strings. So an alias to an overlay's own node keeps its
-  "/fragment@0/__overlay__/…" path, which leads nowhere. The alternative is to rewrite or refuse every
-  value that looks like one.
+- **Is a value that has a fixup ever a path reference?** We say no, even if its stored bytes spell such
+  a path, since rewriting it would lose the numbered reference and break rule 1.
+- **Is a fragment's own `target-path` a path reference?** We say no, since it isn't given to any node of
+  the car. So targeting "/fragment@0/__overlay__/tow" is refused as `:missing_path`.
 
 ## Rules that must always hold
-1. Every reference still reaches the node that its author meant.
+1. Every reference still reaches the node that its author meant, whether it's a number or a path
+   reference, which README.md defines.
 2. No two nodes have the same number.
-3. Two unrelated overlays that give one property different values are reported as conflicting.
+3. Two unrelated overlays that give one property different values are reported as conflicting, in any
+   order. That includes pointing it at different nodes.
 4. A refusal, such as for a missing label or too little room, leaves the buffer byte for byte
    unchanged.
 5. Each overlay is applied after those that it builds on, however they're listed, and nothing that
@@ -51,8 +53,9 @@
   properties, and which of several faults is reported. Added ones follow those that were there.
 - Overlays go in rounds, each as soon as what it needs is there. If several add the same node or
   label in one round, its users build on them all. One that only repeats it later isn't built on.
-- Values are compared by what they mean. A reference agrees with another to the same node, and with a
-  plain number only if the base gives the node that number.
+- Values are compared by what they mean. A numbered reference agrees with another to the same node,
+  and with a plain number only if the base gives the node that number.
+- A string with a doubled slash, or one at its end, isn't a path reference, though `at_path` allows both.
 - If an overlay sets a property twice, only its last value counts. A conflict stands even if a third
   overlay would override both.
 - A fragment may target a node that an earlier fragment of its overlay added, but not a later one.

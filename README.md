@@ -48,6 +48,26 @@ through others. It's then applied later, and may override the other's values. To
 changing anything, give it an empty fragment such as `&seat_controller { };`. A label that it defines
 itself doesn't count, and nor does the path of a node that's written inside one of its earlier fragments.
 
+An overlay can give one of its own nodes an alias:
+
+```dts
+&can { tow: tow { }; };
+&{/aliases} { hitch = &tow; };  // Stored as "/fragment@0/__overlay__/tow", and becomes "/can@1000/tow".
+```
+
+The format doesn't mark such strings. So a value that an overlay gives to any property is a *path
+reference* if it's a single string, whose only zero byte is its last, and is exactly the path, in that
+overlay's own tree, of a fragment's `__overlay__` node or of a node inside one. The fragment may come
+earlier or later, and the node needs no label.
+
+- It's written as the node's full path in the finished tree. For an `__overlay__` node that's its
+  target's path, and the root's is "/".
+- For conflicts it's compared as it would be written, so it agrees with another path reference to the
+  same node, and with a plain string that spells the finished path.
+- It gives no node a number, and makes no overlay build on another.
+- **A path with a suffix, such as ":9600", or in a list of strings, isn't rewritten,** and nothing
+  warns of it. Nor is any of the base's values.
+
 A `Refusal` prints as a message, and names overlays by their positions in your list, from 0.
 
 | Refusal | When |
@@ -100,8 +120,9 @@ rule as a whole is only tested.
 | Rule | Proved | Only tested |
 |-|-|-|
 | Numbers stay unique | No two nodes of the finished plan have the same number. Numbering a node keeps the number that it has, or else gives it a valid one. | That every `phandle` in the base is noted in the plan, and that the finished tree has just the planned ones. |
-| References reach their nodes | When a value is set, each reference that was found in it gets the number of the node that it was resolved to. A value is written with those numbers, and its other bytes as they were. | Reading the fixups, and resolving labels, paths and targets to the right nodes. Writing a label's path. |
-| Conflicts are reported | When a property's latest value is compared, a conflict is reported exactly if it differs from an earlier one on the property's list, whose overlay isn't marked as built on. It names two such overlays. Values differ if they'd be written differently, or if one refers to a newly numbered node where the other doesn't. | That the right overlays are marked, and that every value gets on the list and is compared. The path in the message. |
+| Numbered references reach their nodes | When a value is set, each reference that was found in it gets the number of the node that it was resolved to. A value that isn't taken for a path reference is written with those numbers, and its other bytes as they were. | Reading the fixups, and resolving labels, paths and targets to the right nodes. Writing a label's path. |
+| Path references reach their nodes | Looking up a value only gives a node if the value is exactly the path of one of its overlay's nodes, and then gives the one that this was merged into. | That every path reference is found, that nodes are merged into the right ones, and that the path of the node that was found is what's written. |
+| Conflicts are reported | When a property's latest value is compared, a conflict is reported exactly if it differs from an earlier one on the property's list, whose overlay isn't marked as built on. It names two such overlays. Values differ if they'd be written differently, or if one refers to a newly numbered node where the other doesn't. A path reference counts as its node's path in the plan, and two differ if their nodes do. | That the right overlays are marked, that each path reference has the right node, and that every value gets on the list and is compared. The path in the message. |
 | Nothing else changes | Each byte of the base's blocks that the plan doesn't replace is in the finished tree, in the same order. | That the plan changes what the overlays ask for and nothing else, under the right names. |
 
 soundness.stet has the rules that each step of planning keeps, grammar.stet says which bytes open,
@@ -128,7 +149,8 @@ The claim on `apply` lists them.
 - The last column above, that `apply` succeeds when it should, and that overlays go in dependency
   order. Besides examples, `apply` is compared with a plain version (tests/model.tests) on:
   - over a thousand made-up orders, with addresses, scattered numbers, labeled fragments, nodes that
-    have two labels, and the format's special names where they mean nothing;
+    have two labels, path references, values that nearly are, and the format's special names where
+    they mean nothing;
   - such orders with their blocks rearranged, their names shared and `nothing` tokens put in;
   - every way for three small overlays to add, label or target one node, while two disagree about it.
 - That the checks above never fail. They're also tried on damaged input, on trees that are 100,000

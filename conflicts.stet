@@ -4,10 +4,11 @@
 import ./givers
 import ./inputs { Inputs, base_input }
 import ./numbers
+import ./paths
 import ./references { final_value, has_new_number }
 import ./refusal { Excerpt, Refusal }
 import ./scratch {
-  Giver, GiverId, Property, PropertyId, Slot, giver, is_ready, known, no_giver, no_node,
+  Giver, GiverId, NodeId, Property, PropertyId, Slot, giver, is_ready, known, no_giver, no_node,
   no_reference, node, overlay, property, reference,
 }
 
@@ -81,8 +82,34 @@ spec fn clash(slots: [Slot], inputs: Inputs, earlier: Giver, latest: Giver) -> B
     and not agree(slots, inputs, earlier.given, latest.given)
 }
 
-// Two values would be written alike, and not just by the luck of which new number a node was given.
 spec fn agree(slots: [Slot], inputs: Inputs, one: PropertyId, other: PropertyId) -> Bool {
+  (first, second) = (path_to(slots, one), path_to(slots, other))
+  match (first != no_node, second != no_node) {
+    (true, true) => first == second
+    (true, false) => is_path_of(slots, inputs, other, first)
+    (false, true) => is_path_of(slots, inputs, one, second)
+    (false, false) => are_written_alike(slots, inputs, one, other)
+  }
+}
+
+spec fn path_to(slots: [Slot], given: PropertyId) -> NodeId {
+  if scratch.item_at(slots, Int(given)) is :property(found) { found.path_to } else { no_node }
+}
+
+// A value would be written as this node's path, whichever new numbers were given.
+spec fn is_path_of(slots: [Slot], inputs: Inputs, given: PropertyId, id: NodeId) -> Bool {
+  written = final_value(slots, inputs.overlays, given)
+  written == paths.value_for(slots, inputs, id)
+    and every at in 0..written.size { not has_new_number(slots, given, at) }
+}
+
+// Two values would be written alike, and not just by the luck of which new number a node was given.
+spec fn are_written_alike(
+  slots: [Slot],
+  inputs: Inputs,
+  one: PropertyId,
+  other: PropertyId,
+) -> Bool {
   written = final_value(slots, inputs.overlays, one)
   written == final_value(slots, inputs.overlays, other) and every at in 0..written.size {
     has_new_number(slots, one, at) == has_new_number(slots, other, at)
@@ -93,6 +120,18 @@ fn have_same_value(slots: [Slot], inputs: Inputs, one: PropertyId, other: Proper
   proved require is_ready(slots, inputs)
   proved require known(slots).has_given(one), known(slots).has_given(other)
   claim result == agree(slots, inputs, one, other)
+
+  (first, second) = (property(slots, one).path_to, property(slots, other).path_to)
+  if first == no_node and second == no_node { return have_same_bytes(slots, inputs, one, other) }
+  if first == no_node { return spells_path(slots, inputs, one, second) }
+  if second == no_node { return spells_path(slots, inputs, other, first) }
+  first == second
+}
+
+fn have_same_bytes(slots: [Slot], inputs: Inputs, one: PropertyId, other: PropertyId) -> Bool {
+  proved require is_ready(slots, inputs)
+  proved require known(slots).has_given(one), known(slots).has_given(other)
+  claim result == are_written_alike(slots, inputs, one, other)
 
   (first, second) = (property(slots, one), property(slots, other))
   if first.value.size != second.value.size { return false }
@@ -114,6 +153,61 @@ fn have_same_value(slots: [Slot], inputs: Inputs, one: PropertyId, other: Proper
   }
 
   true
+}
+
+// A node only links to its parent, so its path is compared from the end back to the start.
+fn spells_path(slots: [Slot], inputs: Inputs, given: PropertyId, last: NodeId) -> Bool {
+  proved require is_ready(slots, inputs), known(slots).has_given(given), known(slots).has_node(last)
+  claim result == is_path_of(slots, inputs, given, last)
+
+  spec written = final_value(slots, inputs.overlays, given)
+  size = property(slots, given).value.size
+  if has_any_new_number(slots, given) { return false }
+  if node(slots, last).parent == no_node { return start_of(slots, inputs, given, size, "/\0") == 0 }
+
+  var id = last, end = start_of(slots, inputs, given, size, "\0") else return false
+  while node(slots, id).parent != no_node {
+    invariant known(slots).has_node(id) and end <= size
+    invariant (written == paths.value_for(slots, inputs, last))
+      == (written[..end] == paths.text_of(slots, inputs, id))
+    decreases Int(id)
+
+    end = start_of(slots, inputs, given, end, inputs.bytes(node(slots, id).name)) else return false
+    end = start_of(slots, inputs, given, end, "/") else return false
+    id = node(slots, id).parent
+  }
+
+  end == 0
+}
+
+// If a value would be written with this text just before `end`, returns where the text starts.
+fn start_of(slots: [Slot], inputs: Inputs, given: PropertyId, end: u32, text: [u8]) -> u32? {
+  spec written = final_value(slots, inputs.overlays, given)
+
+  proved require is_ready(slots, inputs), known(slots).has_given(given), end <= written.size
+  claim (result is not none) == (text.size <= end and written[end - text.size..end] == text)
+  claim if result is some(start) { start == end - text.size }
+
+  start = try u32.of(end - text.size)
+  for i, byte in text {
+    invariant every done in 0..i { written[start + done] == text[done] }
+
+    if final_byte(slots, inputs, given, u32(start + i)) != byte { return none }
+  }
+
+  start
+}
+
+fn has_any_new_number(slots: [Slot], given: PropertyId) -> Bool {
+  proved require scratch.is_sound(slots), known(slots).has_given(given)
+  claim result
+    == any at in 0..property(slots, given).value.size { has_new_number(slots, given, at) }
+
+  for at in 0..property(slots, given).value.size {
+    if starts_new_number(slots, given, at) { return true }
+  }
+
+  false
 }
 
 fn final_byte(slots: [Slot], inputs: Inputs, given: PropertyId, at: u32) -> u8 {

@@ -71,3 +71,9 @@ pub spec fn new_text(overlays: [[u8]], span: Span) -> [u8] {
 
   if span.at + span.size <= bytes.size { bytes[span.at..span.at + span.size] } else { [] }
 }
+
+// The same for any span.
+pub spec fn Inputs.text_at(self, span: Span) -> [u8] {
+  if span.input != base_input { return new_text(@overlays, span) }
+  @base.bytes.slice(span.at, span.at + span.size) else []
+}

@@ -6,6 +6,7 @@ import ./index
 import ./inputs { Input, Inputs }
 import ./ledger
 import ./numbers
+import ./paths
 import ./references
 import ./refusal { Refusal }
 import ./scratch {
@@ -75,7 +76,14 @@ fn set(edit slots: [Slot], inputs: Inputs, target: NodeId, given: PropertyId) fa
 
   name = property(slots, given).name
   planned = index.find_or_add_property(edit slots, inputs, target, name)
-  property(edit slots, planned).change = :copy_of(given)
+  path_to = paths.destination(slots, inputs, given)
+  property(edit slots, given).path_to = path_to
+  property(edit slots, planned).change = if path_to == no_node {
+    :copy_of(given)
+  } else {
+    :path_of(path_to)
+  }
+
   note_giver(edit slots, planned, given)
   references.connect(edit slots, inputs, given)
 }

@@ -1,4 +1,4 @@
-// Finds the references in an overlay's values, and the planned nodes that they lead to.
+// Finds the numbered references in an overlay's values, and the planned nodes that they lead to.
 //
 // __local_fixups__ lists those to the overlay's own nodes. It has the shape of the overlay's tree,
 // and each of its properties has the offsets of the references in the property of the same name.

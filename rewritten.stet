@@ -72,7 +72,7 @@ spec fn has_piece(
   is_piece(buffer, listed(slots, index).to, overlays, slots, plan, listed(slots, index).piece)
 }
 
-// A label's path is the one value that this doesn't spell out.
+// A node's path is the one value that this doesn't spell out.
 spec fn is_piece(
   buffer: [u8],
   to: Int,

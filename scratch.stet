@@ -123,6 +123,8 @@ internal data Property {
   // Whether it's a stored property that gives its node's number.
   is_number: Bool = false,
   first_reference: ReferenceId = no_reference,
+  // For an overlay's path reference, the planned node that it leads to, once it has been set.
+  path_to: NodeId = no_node,
   // For a planned property or an added label, the overlays that set it, latest first.
   givers: GiverId = no_giver,
 }

@@ -223,6 +223,7 @@ spec fn allows_property(ledger: Ledger, id: PropertyId, found: Property) -> Bool
       or (found.next > id and ledger.has_property_in(found.next, tree)))
     and (found.new_name == no_name or ledger.has_name(found.new_name))
     and ledger.has_references(found.first_reference, id)
+    and (found.path_to == no_node or ledger.has_planned(found.path_to))
     and ledger.has_givers(found.givers, true)
     and allows_change(ledger, found.change)
 }

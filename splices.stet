@@ -79,7 +79,7 @@ internal fn list(edit slots: [Slot], inputs: Inputs, root: NodeId, room: Size) -
   Splices { first, end: scratch.header(slots).used, before, packed, after, last_name }
 }
 
-// Every size and offset in the finished tree has to fit its header. Labels repeat paths and names
+// Every size and offset in the finished tree has to fit its header. Values repeat paths and names
 // can overlap, so the sums can be far larger than the inputs, and are checked as they grow.
 fn in_32_bits(size: Int) -> u32 fails Refusal {
   claim if size > 0xffff_ffff { fails } else { succeeds and result == size }

@@ -8,19 +8,40 @@ fn nested(depth: Size, inside: [u32]) -> List<u32> {
   [u32(1), 0x6100_0000].repeat(depth) + inside + [u32(2)].repeat(depth)
 }
 
+// The tokens for `/ { f { target-path = "/"; __overlay__ {`.
+const opening: List<u32> = [
+  1, 0, 1, 0x6600_0000, 3, 2, 0, 0x2f00_0000, 1, 0x5f5f_6f76, 0x6572_6c61, 0x795f_5f00,
+]
+
 test "a tree of any depth needs no stack" {
   names = "target-path\0p\0"
   base = by_hand.tree_of([u32(1), 0] + nested(50_000, []) + [2, 9], names)
-
-  // / { f { target-path = "/"; __overlay__ { a { a { … p; }; }; }; }; };
-  opening: List<u32> = [
-    1, 0, 1, 0x6600_0000, 3, 2, 0, 0x2f00_0000, 1, 0x5f5f_6f76, 0x6572_6c61, 0x795f_5f00,
-  ]
   overlay = by_hand.tree_of(opening + nested(100_000, [3, 0, 12]) + [2, 2, 2, 9], names)
 
   expected = by_hand.tree_of([u32(1), 0] + nested(100_000, [3, 0, 12]) + [2, 9], names)
   expect applied_to_bytes(base, [overlay], expected.size) == expected
   expect devicetree.open(expected).root().walk().count() == 200_003
+}
+
+test "a path of any depth is rewritten, and agrees with a plain string" {
+  names = "target-path\0p\0"
+  base = by_hand.tree_of([1, 0, 2, 9], names)
+  path = "/a".repeat(100_000)
+  overlays = ["/f/__overlay__{path}", path].map(text => {
+    by_hand.tree_of(opening + string_property(text) + nested(100_000, []) + [2, 2, 2, 9], names)
+  })
+
+  tokens = [u32(1), 0] + string_property(path) + nested(100_000, []) + [2, 9]
+  expected = by_hand.tree_of(tokens, names)
+  expect applied_to_bytes(base, overlays, expected.size) == expected
+}
+
+// The token for `p = "text";`.
+fn string_property(text: Str) -> List<u32> {
+  var bytes = concat([text, "\0"])
+  size = u32(bytes.size)
+  bytes.grow_to(bytes.size.round_up(4), 0)
+  [u32(3), size, 12] + List.filled_by(bytes.size / 4, i => bytes.load_be32(4 * i))
 }
 
 test "a long chain of overlays, listed last first, lets the last override the first" {
@@ -53,6 +74,8 @@ test "names can be shared and added far into a large table" {
 // slow/oversized.sh goes much further.
 test "small inputs that would make a tree of over 4 GiB are refused" {
   base = dtc.base("/ \{ l: {"x".repeat(1 << 20)} \{ }; };")
-  overlay = dtc.overlay(List.filled_by(4096, i => "l{i}: ").join("") + "&l \{ };")
+  labels = List.filled_by(4096, i => "l{i}: ").join("")
+  paths = List.filled_by(4096, i => "p{i} = \"/fragment@0/__overlay__\"; ").join("")
+  overlay = dtc.overlay(each("{labels}&l \{ };", "&l \{ {paths}};"))
   expect applied_to_bytes(base, [overlay], base.size) fails :no_room(needed) and needed == 1 << 32
 }

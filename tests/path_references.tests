@@ -2,7 +2,7 @@
 
 import devicetree
 import ../support/dtc
-import ../support/helpers { applied_to_bytes, outline, outline_of }
+import ../support/helpers { applied_raw, applied_to_bytes, outline, outline_of }
 
 const car = `/ { aliases { }; chosen { }; can: can@1000 { }; seat: seat { }; };`
 const tow = `&can { tow: tow { }; }; &{/aliases} { hitch = &tow; };`
@@ -132,4 +132,55 @@ test "paths agree exactly if they'd be written alike" {
       }
     }
   }
+}
+
+test "a value with a numbered reference in it isn't a path, whatever holds the number's place" {
+  overlay = `
+    / {
+      f { target-path = "/"; __overlay__ { p = "/f/__overlay__"; }; };
+      __fixups__ { can = "/f/__overlay__:p:0"; };
+    };
+    `
+
+  expect applied_raw(`/ { can: can { }; };`, overlay)
+    == outline(`/ { p = <&can>, "_overlay__"; can: can { }; };`)
+}
+
+test "a fragment can have any name, but what's beside its body isn't inside it" {
+  overlay = `
+    / {
+      f {
+        target-path = "/n";
+        __overlay__ { a = "/f/__overlay__"; b = "/f/g/__overlay__"; c = "/"; d = ""; };
+        g { __overlay__ { }; };
+      };
+    };
+    `
+
+  expect applied_raw(`/ { n { }; };`, overlay)
+    == outline(`/ { n { a = "/n"; b = "/f/g/__overlay__"; c = "/"; d = ""; }; };`)
+}
+
+test "a fragment's target is always a path in the car" {
+  expect fitted([`&can { tow { }; }; &{/fragment@0/__overlay__/tow} { };`]) fails :missing_path(
+    0,
+    _,
+  )
+}
+
+test "a path to a node that another overlay adds too doesn't build on that one" {
+  points = `&can { p = <2>; q = "/fragment@0/__overlay__/tow"; tow { }; }; &{/seat/late} { };`
+  expect fitted([`&can { p = <1>; tow { }; };`, points, `&seat { late { }; };`]) fails :conflict(
+    _, _, _,
+  )
+}
+
+test "a path doesn't agree with a reference whose new number happens to spell it" {
+  base = dtc.base(`/ { phandle = <0x2f6161ff>; };`)
+  numbered = dtc.overlay(`&{/} { p = <&n>; n: n { }; };`)
+  expect text_at(applied_to_bytes(base, [numbered]), "/", "p") == "/ab"
+
+  path = dtc.overlay(`&{/} { p = "/fragment@0/__overlay__/ab"; ab { }; };`)
+  expect applied_to_bytes(base, [numbered, path]) fails :conflict(0, 1, _)
+  expect applied_to_bytes(base, [path, numbered]) fails :conflict(0, 1, _)
 }
