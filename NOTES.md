@@ -1,26 +1,6 @@
 # Notes
 
 ## Open questions about the spec
-- **Which bytes?** SPEC.md names no format, but describes a flattened devicetree (a .dtb) and its
-  overlays (.dtbo files). We use that format, version 17. A "node number" is a `phandle`.
-- **What makes two overlays related?** We say that one builds on another if it uses a label, or
-  targets a path, that the other adds, directly or through others. It may then override the other's
-  values. Any other two are unrelated. What an overlay supplies for itself doesn't count: a label
-  that it defines, or a path to a node that's written inside one of its earlier fragments. So one
-  that adds /n and then targets /n doesn't build on another that adds /n, but with those two
-  fragments swapped it does. The owner has confirmed that case.
-- **If one overlay of several is refused, are the rest applied?** We say no, since a car with half
-  of its options described is worse than a clear failure. The refusal says which overlay it was.
-- **Should overlays from separate calls conflict?** The format doesn't record who set a property, so
-  a finished tree is just a base to the next call, which may override it. Pass all of a car's
-  overlays in one call.
-- **Should a shared parent node make overlays related?** If several overlays each write a new
-  `/options { … }` around their own nodes, one that targets /options builds on them all. It can then
-  override any of their values, anywhere, with no conflict. The alternative is that a node with
-  several adders relates nobody, which would refuse some orders that work today.
-- **Who's blamed for a missing path?** We name the first overlay in the list that's waiting for one,
-  even if another would have added it but is stuck too, on a path of its own or in a cycle. Naming
-  that other overlay would take a trial run of the fragments that are waiting.
 - **Is a value that has a fixup ever a path reference?** We say no, even if its stored bytes spell such
   a path, since rewriting it would lose the numbered reference and break rule 1.
 - **Is a fragment's own `target-path` a path reference?** We say no, since it isn't given to any node of
@@ -41,6 +21,21 @@
 8. The buffer is never left half changed. A finished tree opens, and walking an opened tree can't fail.
 
 ## Other rules
+- The base is a flattened devicetree (a .dtb) of version 17, and the overlays are .dtbo files. A "node
+  number" is a `phandle`.
+- One overlay builds on another if it uses a label, or targets a path, that the other adds, directly or
+  through others. It may then override the other's values. Any other two are unrelated. What an overlay
+  supplies for itself doesn't count: a label that it defines, or a path to a node that's written inside
+  one of its earlier fragments. So one that adds /n and then targets /n doesn't build on another that
+  adds /n, but with those two fragments swapped it does.
+- If several overlays each write a new `/options { … }` around their own nodes, one that targets
+  /options builds on them all. It can then override any of their values, anywhere, with no conflict.
+- If one overlay of several is refused, none is applied. The refusal says which it was.
+- Overlays from separate calls don't conflict. A finished tree is just a base to the next call, which
+  may override it.
+- `:missing_path` names the first overlay in the list that's waiting for a path, even if another would
+  have added it but is stuck too, on a path of its own or in a cycle.
+- For a tree that's too large for the format, `:no_room` has 2^32 as the size.
 - The base's node numbers never change. A node keeps its number when an overlay that's merged into it
   has another, and that overlay's references get the kept one.
 - New numbers count up from the base's highest, and after 0xfffffffe use the gaps from 1. They're

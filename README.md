@@ -47,6 +47,8 @@ An overlay *builds on* another if it uses a label, or targets a path, that the o
 through others. It's then applied later, and may override the other's values. To say so without
 changing anything, give it an empty fragment such as `&seat_controller { };`. A label that it defines
 itself doesn't count, and nor does the path of a node that's written inside one of its earlier fragments.
+An overlay that targets a shared parent, such as /options, builds on all who add it. To stay unrelated,
+and have its conflicts reported, it should write that parent itself, as in `&{/} { options { … }; };`.
 
 An overlay can give one of its own nodes an alias:
 
@@ -79,6 +81,8 @@ A `Refusal` prints as a message, and names overlays by their positions in your l
 | `:no_room` | The finished tree wouldn't fit. It has the exact size that's needed, or 2^32 if the tree would be too large for the format, and then no buffer will do. |
 | `:out_of_scratch` | There are too few slots. |
 | `:damaged_base`, `:damaged_overlay` | The bytes are invalid. It says how and where. |
+
+The overlay that `:missing_path` names may only be waiting for another that's stuck.
 
 NOTES.md has the finer rules.
 
