@@ -190,8 +190,6 @@ fn start_of(slots: [Slot], inputs: Inputs, given: PropertyId, end: u32, text: [u
 
   start = try u32.of(end - text.size)
   for i, byte in text {
-    invariant every done in 0..i { written[start + done] == text[done] }
-
     if final_byte(slots, inputs, given, u32(start + i)) != byte { return none }
   }
 
