@@ -1,17 +1,19 @@
 # Notes
 
 ## Open questions about the spec
-- **Is a value that has a fixup ever a path reference?** We say no, even if its stored bytes spell such
-  a path, since rewriting it would lose the numbered reference and break rule 1.
-- **Is a fragment's own `target-path` a path reference?** We say no, since it isn't given to any node of
-  the car. So targeting "/fragment@0/__overlay__/tow" is refused as `:missing_path`.
+- **Is a name that ends in `+` special outside an overlay's `__overlay__` nodes?** We say no, since it
+  isn't given to any node of the car. So a fragment's own `target+` or `x++` is left out and isn't
+  refused, and a label named `a+`, which dtc can't write, is an ordinary label.
+- **Do two unrelated overlays conflict if each sets a property and then extends it, in just the same
+  way?** We say yes, unless they're twins, since each sets what the other extends.
 
 ## Rules that must always hold
 1. Every reference still reaches the node that its author meant, whether it's a number or a path
    reference, which README.md defines.
 2. No two nodes have the same number.
 3. Two unrelated overlays that give one property different values are reported as conflicting, in any
-   order. That includes pointing it at different nodes.
+   order. That includes pointing it at different nodes, and one setting it while the other extends it,
+   whatever the values. Overlays that only extend it don't conflict over it, and nor do twins.
 4. A refusal, such as for a missing label or too little room, leaves the buffer byte for byte
    unchanged.
 5. Each overlay is applied after those that it builds on, however they're listed, and nothing that
@@ -19,6 +21,8 @@
 6. Neither applying overlays nor walking the tree allocates memory.
 7. Damaged bytes are refused, and never crash startup.
 8. The buffer is never left half changed. A finished tree opens, and walking an opened tree can't fail.
+9. A finished list is its starting value and then each piece that wasn't discarded, whole and exactly
+   once, in the same order however the overlays are listed.
 
 ## Other rules
 - The base is a flattened devicetree (a .dtb) of version 17, and the overlays are .dtbo files. A "node
@@ -51,8 +55,17 @@
 - Values are compared by what they mean. A numbered reference agrees with another to the same node,
   and with a plain number only if the base gives the node that number.
 - A string with a doubled slash, or one at its end, isn't a path reference, though `at_path` allows both.
+- A value that has a fixup is never a path reference, even if its stored bytes spell such a path.
+- A fragment's own `target-path` isn't a path reference, so targeting "/fragment@0/__overlay__/tow" is
+  refused as `:missing_path`.
 - If an overlay sets a property twice, only its last value counts. A conflict stands even if a third
-  overlay would override both.
+  overlay would override both, or would discard the piece that caused it.
+- Within a node, `NAME` and `NAME+` take effect as written, so `p+ = <1>; p = <2>;` gives `<2>`.
+- A discarded piece's references still have to lead somewhere, and still give their nodes numbers, as an
+  overridden value's do.
+- A conflict with an overlay that extends something, and is listed twice, names the first of the twins.
+- `phandle+`, `linux,phandle+`, `+` and a name that ends in `++` are refused with the problem `:bad_name`.
+- An overlay can't set or extend a property of the base whose name ends in `+`. Its `odd+` extends `odd`.
 - A fragment may target a node that an earlier fragment of its overlay added, but not a later one.
 - A path starts with `/` and spells each name in full, with its `@address`. Aliases aren't followed.
 - Only the references that an overlay lists as fixups are renumbered.
