@@ -18,6 +18,7 @@ pub type Tree = tree.Tree
 pub type Node = tree.Node
 pub type Property = tree.Property
 pub type Properties = tree.Properties
+pub type Texts = tree.Texts
 pub type Children = tree.Children
 pub type Walk = tree.Walk
 pub type Step = tree.Step

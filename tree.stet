@@ -167,8 +167,47 @@ pub fn Property.text(self) -> Str? {
   (try format.string_in(@value)).utf8()
 }
 
+// Steps through the value's strings, or returns none if it isn't a list of strings. An empty value
+// is an empty list.
+pub fn Property.texts(self) -> Texts? {
+  claim (result is not none)
+    == (@value.is_empty() or (@value.last() == 0 and @value.utf8() is not none))
+  claim if result is some(texts) { texts.rest.bytes == @value }
+  claim never allocates
+  claim never panics
+  claim terminates
+
+  if @value.last() is some(last) and last != 0 { return none }
+  Texts { rest: try @value.utf8() }
+}
+
 internal fn Property.as_number(self) -> u32? {
   if @value.size == 4 and @tree.is_number_name(@name_offset) { @cell(0) } else { none }
+}
+
+pub type Texts { rest: Str }
+  claim @rest.is_empty() or @rest.bytes.last() == 0
+
+pub spec fn Texts.unread(self) -> Int { @rest.size }
+
+pub Texts is Iterator {
+  fn next(edit self) -> Str? {
+    // It gives what's before the next zero byte and steps over that byte, until nothing is left.
+    claim if result is some(text) {
+      (old @rest).bytes == text.bytes + [0] + @rest.bytes and not text.bytes.has(0)
+    } else {
+      (old @rest).is_empty()
+    }
+
+    claim result is none or 0 <= @unread() < (old self).unread()
+    claim never allocates
+    claim never panics
+    claim terminates
+
+    (text, after) = @rest.cut(0)
+    @rest = try after
+    text
+  }
 }
 
 pub type Properties { tree: Tree, at: Size }

@@ -74,6 +74,30 @@ test "a value is read as numbers or as a string" {
   expect (try seat.property("sides")).text() is none
 }
 
+fn texts_in(value: Str) -> List<Text>? {
+  bytes = dtc.base("/ \{ p = {value}; };")
+  property = open(bytes).root().property("p") else panic("it was just written")
+  (try property.texts()).map(text => copy text)
+}
+
+test texts_in {
+  `[]`              => []
+  `"door"`          => ["door"]
+  `"door", "tür"`   => ["door", "tür"]
+  `""`              => [""]
+  `"", "a", "", ""` => ["", "a", "", ""]
+  `[61]`            => none
+  `"door", <1>`     => none
+  `"door", [ff 00]` => none
+  `[c3 00 bc 00]`   => none
+}
+
+test "a string can be kept while the next is read" {
+  var sides = try open(car).at_path("/body/seat@2")?.property("sides")?.texts()
+  (first, second) = (sides.next(), sides.next())
+  expect sides.next() is none and sides.next() is none and first == "a" and second == "b"
+}
+
 test "tokens that mean nothing are skipped" {
   bytes = by_hand.tree_of([4, 1, 0, 4, 3, 0, 0, 4, 1, 0x6200_0000, 4, 2, 4, 2, 9], "a\0")
   expect outline(open(bytes).root()) == "(a:0 b())"
