@@ -6,8 +6,8 @@
 import ./format
 import ./inputs { Input, Inputs, Span, base_input, built_in, built_in_names }
 import ./scratch {
-  FoundationId, GiverId, Item, NameId, NodeId, PropertyId, ReferenceId, no_foundation, no_giver,
-  no_node, no_property, no_reference,
+  Change, FoundationId, GiverId, Item, NameId, NodeId, PropertyId, ReferenceId, no_foundation,
+  no_giver, no_node, no_property, no_reference,
 }
 import ./sites { Sites, shift_of, sites_of }
 
@@ -39,6 +39,7 @@ internal spec type Kind =
   | reference(owner: PropertyId, offset: u32, next: ReferenceId)
   | giver(has_value: Bool)
   | foundation
+  | extension
   | name
 
 // What has to be known of the inputs in order to read them.
@@ -221,6 +222,7 @@ internal spec fn Ledger.entry_for(self, item: Item, id: u32) -> Entry {
     }
     :giver(giver) => Entry { kind: :giver(giver.given != no_property) }
     :foundation(_) => Entry { kind: :foundation }
+    :extension(_) => Entry { kind: :extension }
     :name(_) => Entry { kind: :name }
     :free | :header(_) | :overlay(_) | :splice(_) => Entry { kind: :other }
   }
@@ -263,4 +265,9 @@ internal spec fn properties_left(id: PropertyId) -> Int {
 
 internal spec fn siblings_left(id: NodeId) -> Int {
   if id == no_node { 0 } else { (1 << 32) - Int(id) }
+}
+
+// This falls from an extended value to the one that it was before.
+internal spec fn extensions_left(change: Change) -> Int {
+  if change is :extended(id) { 1 + Int(id) } else { 0 }
 }

@@ -3,12 +3,13 @@
 
 import ./format
 import ./inputs { base_input, new_bytes, new_text }
+import ./ledger
 import ./pack
 import ./scratch {
-  Name, NodeId, Piece, Property, Slot, Splice, is_sound, known, no_name, no_node, node, property,
-  splice,
+  Change, Extension, Name, NodeId, Piece, Property, Slot, Splice, extension, is_sound, known,
+  no_name, no_node, node, property, splice,
 }
-import ./splices { Splices }
+import ./splices { Splices, parts_of }
 
 // The bytes of the packed base from one splice up to the next, and where they'll be. The last run
 // includes the base's names, which follow its structure.
@@ -240,12 +241,25 @@ internal spec fn piece_fits(slots: [Slot], plan: Splices, piece: Piece, size: In
 }
 
 internal spec fn value_fits(slots: [Slot], plan: Splices, planned: Property, size: Int) -> Bool {
-  match planned.change {
-    :kept => false
+  planned.change is not :kept and every part in parts_of(slots, planned.change, size) {
+    part_fits(slots, plan, planned, part.change, part.size)
+  }
+}
+
+internal spec fn part_fits(
+  slots: [Slot],
+  plan: Splices,
+  planned: Property,
+  change: Change,
+  size: Int,
+) -> Bool {
+  scratch.allows_change(known(slots), change) and match change {
+    :kept => size == planned.value.size
     :copy_of(given) => known(slots).entry(Int(given)).kind is :property(stored) and size == stored
     :number => size == 4
     :path_of(labeled) =>
       size == max(splices.path_length(slots, labeled), 1) + 1 and names_fit(slots, plan, labeled)
+    :extended(_) => false
   }
 }
 
@@ -279,11 +293,39 @@ fn check_value(slots: [Slot], plan: Splices, planned: Property, size: Size) -> B
   claim never panics
   claim if result { value_fits(slots, plan, planned, size) }
 
-  match planned.change {
-    :kept => false
+  if planned.change is :kept { return false }
+
+  var change = planned.change, left = size
+  spec var checked = List<splices.Part>()
+  while change is :extended(id) {
+    invariant scratch.allows_change(known(slots), change)
+    invariant parts_of(slots, planned.change, size) == parts_of(slots, change, left) + checked
+    invariant every part in checked { part_fits(slots, plan, planned, part.change, part.size) }
+    decreases ledger.extensions_left(change)
+
+    Extension { before, added, added_size } = extension(slots, id)
+    if added_size > left or not check_part(slots, plan, planned, added, added_size) { return false }
+    left -= added_size
+    spec checked = [splices.Part { change: added, at: left, size: added_size }] + checked
+    change = before
+  }
+
+  check_part(slots, plan, planned, change, left)
+}
+
+fn check_part(slots: [Slot], plan: Splices, planned: Property, change: Change, size: Size) -> Bool {
+  proved require is_sound(slots),
+    is_in_order(slots, plan),
+    scratch.allows_change(known(slots), change)
+  claim never panics
+  claim if result { part_fits(slots, plan, planned, change, size) }
+
+  match change {
+    :kept => size == planned.value.size
     :copy_of(given) => size == property(slots, given).value.size
     :number => size == 4
     :path_of(labeled) => check_path(slots, plan, labeled, size)
+    :extended(_) => false
   }
 }
 

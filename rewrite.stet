@@ -5,15 +5,16 @@ part rewritten, proofs/reopening, proofs/rewritten
 
 import ./format { Phase, Place, Tokens, has_word }
 import ./inputs { base_input, new_bytes }
+import ./ledger
 import ./pack { was_copied }
 import ./preflight { is_in_order, listed, moved, nesting, run_after, start_at, start_to }
 import ./references
 import ./scratch {
-  NodeId, Piece, Property, PropertyId, ReferenceId, Slot, Splice, is_sound, known, no_name, no_node,
-  no_reference, node, property, reference, splice,
+  Change, Extension, NodeId, Piece, Property, PropertyId, ReferenceId, Slot, Splice, extension,
+  is_sound, known, no_name, no_node, no_reference, node, property, reference, splice,
 }
 import ./sites
-import ./splices { Splices }
+import ./splices { Part, Splices, parts_of }
 
 internal fn run(edit buffer: [u8], overlays: [[u8]], slots: [Slot], plan: Splices) {
   proved require can_run(buffer.size, overlays, slots, plan), is_plan_for(buffer, slots, plan)
@@ -69,7 +70,8 @@ fn write_names(edit buffer: [u8], overlays: [[u8]], slots: [Slot], plan: Splices
 
 // Moves each run of bytes between two splices straight to its place, so no byte moves twice, and no
 // room is needed beyond the finished size. Runs that move down go first to last, and runs that move
-// up go last to first, so that none lands on one that has yet to move.
+// up go last to first, so that none lands on one that has yet to move. Each takes with it the bytes
+// that the next splice carries.
 fn shift_kept_bytes(edit buffer: [u8], slots: [Slot], plan: Splices) {
   proved require is_in_order(slots, plan), max(plan.packed.size, plan.after.size) <= buffer.size
   claim buffer.size == old buffer.size and has_kept_bytes(old buffer, buffer, slots, plan)
@@ -82,7 +84,7 @@ fn shift_kept_bytes(edit buffer: [u8], slots: [Slot], plan: Splices) {
     }
 
     proof runs_are_apart(slots, plan, index)
-    kept = run_after(slots, plan, index)
+    kept = moving_after(slots, plan, index)
     if kept.to < kept.at { buffer.copy_items(kept.at, kept.to, kept.size) }
   }
 
@@ -93,9 +95,17 @@ fn shift_kept_bytes(edit buffer: [u8], slots: [Slot], plan: Splices) {
     }
 
     proof runs_are_apart(slots, plan, index)
-    kept = run_after(slots, plan, index)
+    kept = moving_after(slots, plan, index)
     if kept.to > kept.at { buffer.copy_items(kept.at, kept.to, kept.size) }
   }
+}
+
+fn moving_after(slots: [Slot], plan: Splices, index: Int) -> preflight.Run {
+  proved require is_in_order(slots, plan), plan.first <= index < plan.end
+
+  var moving = run_after(slots, plan, index)
+  if index + 1 < plan.end { moving.size += splice(slots, index + 1).carried() }
+  moving
 }
 
 fn write_pieces(edit buffer: [u8], overlays: [[u8]], slots: [Slot], plan: Splices) {
@@ -129,17 +139,19 @@ fn write_piece(edit buffer: [u8], overlays: [[u8]], slots: [Slot], plan: Splices
   claim never panics
 
   next = splice(slots, index)
-
-  // Any padding is in the last word.
-  buffer.store_be32(next.to + next.size - 4, 0)
   match next.piece {
     :begin_node(id) => {
+      // The name's zero byte and any padding are in the last word.
+      buffer.store_be32(next.to + next.size - 4, 0)
       name = new_bytes(overlays, node(slots, id).name)
       buffer.store_be32(next.to, format.begin_node_tag)
       buffer[next.to + 4..next.to + 4 + name.size].copy_from(name)
     }
     :end_node => buffer.store_be32(next.to, format.end_node_tag)
-    :property(id, size) => write_property(edit buffer, overlays, slots, plan, id, next.to, size)
+    :property(id, size) => {
+      buffer[next.to + format.property_header_size + size..next.to + next.size].fill(0)
+      write_property(edit buffer, overlays, slots, plan, id, next.to, size)
+    }
   }
 }
 
@@ -175,13 +187,73 @@ fn write_property(
   buffer.store_be32(to, format.property_tag)
   buffer.store_be32(to + 4, u32(size))
   buffer.store_be32(to + 8, u32(name_offset))
+  write_value(edit buffer, overlays, slots, plan, planned, to + format.property_header_size, size)
+}
 
-  at = to + format.property_header_size
-  match planned.change {
-    :kept => panic("a property that's kept has no splice")
+// Writes a value's parts from the last back to the first.
+fn write_value(
+  edit buffer: [u8],
+  overlays: [[u8]],
+  slots: [Slot],
+  plan: Splices,
+  planned: Property,
+  at: Size,
+  size: Size,
+) {
+  proved require can_run(buffer.size, overlays, slots, plan), known(slots).has_node(planned.owner)
+  proved require scratch.allows_change(known(slots), planned.change)
+  proved require preflight.value_fits(slots, plan, planned, size), at + size <= buffer.size
+  claim is_same_outside(old buffer, buffer, at, at + size)
+  claim has_value(buffer, at, size, overlays, slots, planned)
+  claim never panics
+
+  var change = planned.change, left = size
+  spec var written = List<Part>()
+  while change is :extended(id) {
+    invariant scratch.allows_change(known(slots), change) and 0 <= left <= size
+    invariant parts_of(slots, planned.change, size) == parts_of(slots, change, left) + written
+    invariant is_same_outside(old buffer, buffer, at + left, at + size)
+    invariant every part in written {
+      part.at >= left and has_part(buffer, at + part.at, overlays, slots, planned, part.change)
+    }
+
+    decreases ledger.extensions_left(change)
+
+    Extension { before, added, added_size } = extension(slots, id)
+    left -= added_size
+    write_part(edit buffer, overlays, slots, plan, planned, added, at + left, added_size)
+    spec written = [Part { change: added, at: left, size: added_size }] + written
+    change = before
+  }
+
+  // The base's value was carried here when the bytes before it were shifted.
+  if change is not :kept {
+    write_part(edit buffer, overlays, slots, plan, planned, change, at, left)
+  }
+}
+
+fn write_part(
+  edit buffer: [u8],
+  overlays: [[u8]],
+  slots: [Slot],
+  plan: Splices,
+  planned: Property,
+  change: Change,
+  at: Size,
+  size: Size,
+) {
+  proved require can_run(buffer.size, overlays, slots, plan), known(slots).has_node(planned.owner)
+  proved require change is not :kept, preflight.part_fits(slots, plan, planned, change, size)
+  proved require at + size <= buffer.size
+  claim is_same_outside(old buffer, buffer, at, at + size)
+  claim has_part(buffer, at, overlays, slots, planned, change)
+  claim never panics
+
+  match change {
     :copy_of(given) => write_copy(edit buffer[at..at + size], overlays, slots, given)
     :number => buffer.store_be32(at, node(slots, planned.owner).number)
     :path_of(labeled) => write_path(edit buffer, overlays, slots, plan, labeled, at, size)
+    :kept | :extended(_) => panic("write_value deals with these")
   }
 }
 
@@ -227,7 +299,7 @@ fn write_copy(edit value: [u8], overlays: [[u8]], slots: [Slot], given: Property
   }
 }
 
-// Writes a node's path from its end back to its start. Its zero byte was written with the padding.
+// Writes a node's path from its end back to its start.
 fn write_path(
   edit buffer: [u8],
   overlays: [[u8]],
@@ -245,6 +317,7 @@ fn write_path(
 
   var id = last, at = start + size - 1
   buffer[start] = '/'
+  buffer[at] = 0
   while node(slots, id).parent != no_node {
     invariant known(slots).has_node(id) and preflight.names_fit(slots, plan, id)
     invariant is_same_outside(old buffer, buffer, start, start + size)

@@ -4,14 +4,15 @@ import ./support/dtc
 import ./tree
 
 // Plans by hand that each node of `changes` is added or changed at the same path of the base, and
-// returns the tree that results in a buffer of this size.
-fn rewritten(base: Str, changes: Str, room: Size) -> List<u8> {
+// returns the tree that results in a buffer of this size. If there are `extensions`, each value
+// goes on the end of the old one that many times.
+fn rewritten(base: Str, changes: Str, room: Size, extensions: Size = 0) -> List<u8> {
   original = dtc.base(base)
   overlay = dtc.base(changes)
   overlays = [overlay[..]]
   given = Inputs { base: tree.open(original), overlays }
   var slots = [Slot(); 100]
-  plan = plan_by_hand(edit slots, given, room)
+  plan = plan_by_hand(edit slots, given, room, extensions)
   expect preflight.check(overlays, slots, plan)
 
   var buffer = copy original
@@ -20,25 +21,38 @@ fn rewritten(base: Str, changes: Str, room: Size) -> List<u8> {
   copy buffer[..plan.after.size]
 }
 
-fn plan_by_hand(edit slots: [Slot], given: Inputs, room: Size) -> Splices {
+fn plan_by_hand(edit slots: [Slot], given: Inputs, room: Size, extensions: Size = 0) -> Splices {
   scratch.start(edit slots, given, 50)
   root = index.add_input(edit slots, given, base_input, given.base)
   top = index.add_input(edit slots, given, inputs.overlay_at(0), tree.open(given.overlays[0]))
-  plan_changes(edit slots, given, top, root)
+  plan_changes(edit slots, given, top, root, extensions)
   splices.list(edit slots, given, root, room)
 }
 
-fn plan_changes(edit slots: [Slot], given: Inputs, source: scratch.NodeId, target: scratch.NodeId) {
+fn plan_changes(
+  edit slots: [Slot],
+  given: Inputs,
+  source: scratch.NodeId,
+  target: scratch.NodeId,
+  extensions: Size,
+) {
   var id = node(slots, source).first_property, child = node(slots, source).first_child
   while id != scratch.no_property {
     planned = index.find_or_add_property(edit slots, given, target, property(slots, id).name)
-    property(edit slots, planned).change = :copy_of(id)
+    var change: Change = if extensions == 0 { :copy_of(id) } else { :kept }
+    for _ in 0..extensions {
+      longer =
+        scratch.add(edit slots, :extension(Extension { before: change, added: :copy_of(id) }))
+      change = :extended(scratch.ExtensionId(longer))
+    }
+
+    property(edit slots, planned).change = change
     id = property(slots, id).next
   }
 
   while child != scratch.no_node {
     below = index.find_or_add_child(edit slots, given, target, node(slots, child).name)
-    plan_changes(edit slots, given, child, below)
+    plan_changes(edit slots, given, child, below, extensions)
     child = node(slots, child).next_sibling
   }
 }
@@ -70,6 +84,28 @@ test "values grow and shrink in any mix, in a buffer with no room to spare" {
   changed = with_sizes([each(0, 37, 41, 120), each(0, 40, 90), each(1, 39, 120)], "22")
   expected = dtc.base(changed)
   expect rewritten(base, changed, max(expected.size, dtc.base(base).size)) == expected
+}
+
+test "the base's values are extended at any alignment, in a buffer with no room to spare" {
+  (had, added) = ("0102030405"[..2 * each(0..6)], "a1a2a3"[..2 * each(0..4)])
+  base = "/ \{ p = [{had}]; q = [{had}]; n \{ kept = <7>; p = [{had}]; }; };"
+  changes = "/ \{ p = [{added}]; q = [{added}]; n \{ p = [{added}]; }; };"
+  all = "[{had}{added.repeat(3)}]"
+  expected = dtc.base("/ \{ p = {all}; q = {all}; n \{ kept = <7>; p = {all}; }; };")
+  expect rewritten(base, changes, expected.size, extensions: 3) == expected
+}
+
+test "a plan is stopped if an extension has the wrong size" {
+  base = dtc.base(`/ { p = <1 2>; };`)
+  overlays = [base[..]]
+  var slots = [Slot(); 100]
+  plan = plan_by_hand(edit slots, Inputs { base: tree.open(base), overlays }, 1000, 2)
+  expect preflight.check(overlays, slots, plan)
+
+  :property(planned, _) = splice(slots, plan.first).piece else panic("only p is changed")
+  :extended(last) = property(slots, planned).change else panic("p was extended")
+  extension(edit slots, last).added_size = each(0, 7, 9, 100)
+  expect not preflight.check(overlays, slots, plan)
 }
 
 test "a plan is stopped if any splice is out of place, the wrong size or left out" {

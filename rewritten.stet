@@ -72,7 +72,7 @@ spec fn has_piece(
   is_piece(buffer, listed(slots, index).to, overlays, slots, plan, listed(slots, index).piece)
 }
 
-// A node's path is the one value that this doesn't spell out.
+// This doesn't spell out a node's path, or a value that was carried from the base.
 spec fn is_piece(
   buffer: [u8],
   to: Int,
@@ -91,7 +91,7 @@ spec fn is_piece(
       and has_word(buffer, to, format.property_tag)
       and has_word(buffer, to + 4, size)
       and has_word(buffer, to + 8, offset_of_name(slots, plan, planned))
-      and has_value(buffer, to + 12, overlays, slots, planned)
+      and has_value(buffer, to + 12, size, overlays, slots, planned)
   }
 }
 
@@ -103,15 +103,30 @@ spec fn offset_of_name(slots: [Slot], plan: Splices, planned: Property) -> Int {
 spec fn has_value(
   buffer: [u8],
   at: Int,
+  size: Int,
   overlays: [[u8]],
   slots: [Slot],
   planned: Property,
 ) -> Bool {
-  match planned.change {
+  every part in parts_of(slots, planned.change, size) {
+    has_part(buffer, at + part.at, overlays, slots, planned, part.change)
+  }
+}
+
+spec fn has_part(
+  buffer: [u8],
+  at: Int,
+  overlays: [[u8]],
+  slots: [Slot],
+  planned: Property,
+  change: Change,
+) -> Bool {
+  match change {
     :copy_of(given) => has_bytes(buffer, at, references.final_value(slots, overlays, given))
     :number => scratch.item_at(slots, Int(planned.owner)) is :node(owner)
       and has_word(buffer, at, owner.number)
     :kept | :path_of(_) => true
+    :extended(_) => false
   }
 }
 

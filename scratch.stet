@@ -12,7 +12,7 @@ part soundness, proofs/soundness
 
 import ./format
 import ./inputs { Input, Inputs, Span, base_input }
-import ./ledger as ledgers { Entry, Ledger, repeated, sources_of, weight_falls }
+import ./ledger as ledgers { Entry, Ledger, extensions_left, repeated, sources_of, weight_falls }
 import ./refusal { Refusal }
 
 pub type Slot {
@@ -36,6 +36,7 @@ internal type Item =
   | reference(Reference)
   | giver(Giver)
   | foundation(Foundation)
+  | extension(Extension)
   | name(Name)
   | splice(Splice)
 
@@ -44,6 +45,7 @@ internal type PropertyId = distinct u32
 internal type ReferenceId = distinct u32
 internal type GiverId = distinct u32
 internal type FoundationId = distinct u32
+internal type ExtensionId = distinct u32
 internal type NameId = distinct u32
 
 internal const no_node = NodeId(0)
@@ -130,7 +132,11 @@ internal data Property {
 }
 
 // What a planned property's value will be.
-internal type Change = kept | copy_of(PropertyId) | number | path_of(NodeId)
+internal type Change = kept | copy_of(PropertyId) | number | path_of(NodeId) | extended(ExtensionId)
+
+// The value `before`, with `added` on its end, which is a copy or a path. `added_size` is worked
+// out when the splices are listed.
+internal data Extension { before: Change, added: Change, added_size: u32 = 0 }
 
 internal data Number { input: Input, number: u32, owner: NodeId }
 
@@ -159,6 +165,10 @@ internal data Splice {
   piece: Piece,
   is_for_added_node: Bool = false,
 }
+
+// How many of the removed bytes are moved to where the piece goes, before it's written over them.
+// That's how a value of the base's gets to the start of its extended one.
+internal fn Splice.carried(self) -> Size { min(@removed, @size) }
 
 internal type Piece = begin_node(NodeId) | end_node | property(id: PropertyId, value_size: Size)
 
@@ -386,6 +396,10 @@ internal fn giver(slots: [Slot], id: GiverId) -> edit Giver {
 
 internal fn foundation(slots: [Slot], id: FoundationId) -> edit Foundation {
   if edit slots[u32(id)].item is :foundation(found) { found } else { wrong_kind() }
+}
+
+internal fn extension(slots: [Slot], id: ExtensionId) -> edit Extension {
+  if edit slots[u32(id)].item is :extension(found) { found } else { wrong_kind() }
 }
 
 internal fn name(slots: [Slot], id: NameId) -> edit Name {

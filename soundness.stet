@@ -131,6 +131,7 @@ internal spec fn allows(ledger: Ledger, id: u32, item: Item) -> Bool {
     :foundation(found) => ledger.has_givers(found.givers, false)
       and ledger.has_foundations(found.next)
       and u32(found.next) < id
+    :extension(found) => allows_extension(ledger, id, found)
     :name(found) => ledger.sources.has(found.text) and found.text.input != base_input
     :splice(found) => allows_piece(ledger, found.piece)
       and allows_site(
@@ -233,7 +234,15 @@ internal spec fn allows_change(ledger: Ledger, change: Change) -> Bool {
     :kept | :number => true
     :copy_of(given) => ledger.has_given(given)
     :path_of(labeled) => ledger.has_planned(labeled)
+    :extended(id) => ledger.entry(Int(id)).kind is :extension
   }
+}
+
+spec fn allows_extension(ledger: Ledger, id: u32, found: Extension) -> Bool {
+  allows_change(ledger, found.before)
+    and extensions_left(found.before) <= id
+    and allows_change(ledger, found.added)
+    and found.added is :copy_of(_) | :path_of(_)
 }
 
 spec fn allows_reference(ledger: Ledger, id: ReferenceId, found: Reference) -> Bool {

@@ -7,8 +7,8 @@ import ./ledger
 import ./pack
 import ./refusal { Refusal, too_large }
 import ./scratch {
-  NameId, NodeId, Piece, Property, Slot, Splice, is_ready, is_sound, known, no_name, no_node,
-  no_property, node, property, stays_sound,
+  Change, NameId, NodeId, Piece, Property, Slot, Splice, extension, is_ready, is_sound, known,
+  no_name, no_node, no_property, node, property, stays_sound,
 }
 
 // The splices are in the slots from `first` up to `end`, in the order of their offsets.
@@ -156,7 +156,7 @@ fn splice_properties(edit slots: [Slot], owner: NodeId, site: Site, edit progres
 
     planned = property(slots, id)
     if planned.change is not :kept {
-      new_size = value_size(slots, planned)
+      new_size = measure_value(edit slots, planned)
       (size, piece) = (token_size(new_size), Piece.property(id, new_size))
       if planned.new_name == no_name {
         at = planned.value.at - format.property_header_size
@@ -180,15 +180,58 @@ fn token_size(size: u32) -> u32 fails Refusal {
   in_32_bits(format.property_header_size + format.padded(size))
 }
 
-fn value_size(slots: [Slot], planned: Property) -> u32 fails Refusal {
+// Returns the size of a planned value, and notes how much each of its extensions adds.
+fn measure_value(edit slots: [Slot], planned: Property) -> u32 fails Refusal {
   proved require is_sound(slots), scratch.allows_change(known(slots), planned.change)
+  claim if succeeds { stays_sound(old slots, slots) }
 
-  match planned.change {
+  var change = planned.change, size = u32(0)
+  while change is :extended(id) {
+    invariant stays_sound(old slots, slots) and scratch.allows_change(known(slots), change)
+    decreases ledger.extensions_left(change)
+
+    added_size = part_size(slots, planned, extension(slots, id).added)
+    extension(edit slots, id).added_size = added_size
+    size = in_32_bits(Int(size) + added_size)
+    change = extension(slots, id).before
+  }
+
+  in_32_bits(Int(size) + part_size(slots, planned, change))
+}
+
+fn part_size(slots: [Slot], planned: Property, change: Change) -> u32 fails Refusal {
+  proved require is_sound(slots), scratch.allows_change(known(slots), change)
+  proved require change is not :extended(_)
+
+  match change {
     :kept => planned.value.size
     :copy_of(given) => property(slots, given).value.size
     :number => 4
     :path_of(labeled) => in_32_bits(Int(path_size(slots, labeled)) + 1)
+    :extended(_) => panic("it has been taken apart")
   }
+}
+
+// A value's start, or what one extension adds to it, and where that is in the value.
+internal spec data Part { change: Change, at: Int, size: Int }
+
+// The parts of a value of this size, first to last, with nothing between them. If the sizes don't
+// add up, the first is still :extended.
+internal spec fn parts_of(slots: [Slot], change: Change, size: Int) -> [Part] {
+  claim result.size > 0 and result[0].at == 0
+  claim size < 0 or every part in result { 0 <= part.at <= part.at + part.size <= size }
+  decreases ledger.extensions_left(change)
+
+  if change is :extended(id)
+      and scratch.item_at(slots, Int(id)) is :extension(last)
+      and ledger.extensions_left(last.before) <= Int(id)
+      and last.added_size <= size {
+    at = size - last.added_size
+    return parts_of(slots, last.before, at)
+      + [Part { change: last.added, at, size: last.added_size }]
+  }
+
+  [Part { change, at: 0, size }]
 }
 
 // The size of a node's path, where the root's is empty.
