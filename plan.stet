@@ -8,6 +8,7 @@ import ./merge
 import ./numbers
 import ./order
 import ./preflight
+import ./ranking
 import ./references
 import ./refusal { Refusal }
 import ./rewrite
@@ -26,6 +27,7 @@ internal fn make(edit slots: [Slot], buffer: [u8], overlays: [[u8]]) -> Splices 
 
   inputs = Inputs { base: open_base(buffer), overlays }
   index_inputs(edit slots, inputs)
+  ranking.rank(edit slots, inputs)
   order.plan_overlays(edit slots, inputs)
   listed = splices.list(edit slots, inputs, header(slots).root, buffer.size)
   if not preflight.check(overlays, slots, listed) { splices_are_wrong() }
@@ -61,6 +63,8 @@ fn index_overlay(edit slots: [Slot], inputs: Inputs, input: Input, opened: Tree)
   root = index.add_input(edit slots, inputs, input, opened)
   overlay(edit slots, input).root = root
   overlay(edit slots, input).next_fragment = node(slots, root).first_child
+  overlay(edit slots, input).size = opened.layout.size
+  overlay(edit slots, input).may_extend = opened.has_name_ending_in_plus()
   scratch.note_indexed(edit slots, input)
   first_fixup = index.first_property_of(slots, inputs, input, format.fixups_name)
   overlay(edit slots, input).next_fixup = first_fixup

@@ -81,6 +81,14 @@ internal data Overlay {
   follows: Input = base_input,
   // The latest overlay that was found to build on it, directly or not.
   supports: Input = base_input,
+  // The size in its header, and whether any of its names ends in "+".
+  size: u32 = 0,
+  may_extend: Bool = false,
+  // Whether it may extend, and has the same bytes as an overlay that's listed before it.
+  is_twin: Bool = false,
+  // This isn't about this overlay. It's the one at this position in ranking.stet's order, or the
+  // base past its end.
+  ranked: Input = base_input,
 }
 
 internal fn Overlay.is_applied(self) -> Bool { @round != 0 }

@@ -161,6 +161,8 @@ spec fn allows_overlay(ledger: Ledger, input: Input, found: Overlay) -> Bool {
     and (found.next_fragment == no_node or ledger.has_node_in(found.next_fragment, input))
     and ledger.has_foundations(found.builds_on)
     and (found.round != 0 or ledger.turn(input) == 0)
+    and found.size <= (ledger.sources.sizes.get(Int(input)) else 0)
+    and (found.ranked == base_input or ledger.has_overlay(found.ranked))
     and ledger.turn(input) >= 0
     and (found.follows == base_input or 0 < ledger.turn(found.follows) < ledger.turn(input))
 }

@@ -323,6 +323,8 @@ internal fn Tree.is_number_name(self, offset: u32) -> Bool {
   rest.starts_with("phandle\0") or rest.starts_with("linux,phandle\0")
 }
 
+internal fn Tree.has_name_ending_in_plus(self) -> Bool { @names_from(0).contains("+\0") }
+
 fn Tree.names_from(self, offset: u32) -> [u8] {
   @bytes.slice(Int(@layout.names.start) + offset, @layout.names.end())
     else panic("open checked every name's offset")
