@@ -1,5 +1,6 @@
 // An overlay may override the base, and the overlays that it builds on. With any other overlay it
-// has to agree, or the result would depend on which of the two happened to go last.
+// has to agree, or the result would depend on which of the two happened to go last. For the
+// same reason it can't set what the other extends, though both may extend it.
 
 import ./givers
 import ./inputs { Inputs, base_input }
@@ -8,8 +9,8 @@ import ./paths
 import ./references { final_value, has_new_number }
 import ./refusal { Excerpt, Refusal }
 import ./scratch {
-  Giver, GiverId, NodeId, Property, PropertyId, Slot, giver, is_ready, known, no_giver, no_node,
-  no_reference, node, overlay, property, reference,
+  Giver, GiverId, NodeId, Property, PropertyId, Role, Slot, giver, is_ready, known, no_giver,
+  no_node, no_reference, node, overlay, property, reference,
 }
 
 // Compares the value that a planned property has just been given with each that it had before. The
@@ -48,7 +49,7 @@ internal fn check(edit slots: [Slot], inputs: Inputs, planned: PropertyId) fails
 
     earlier = giver(slots, id)
     is_related = overlay(slots, earlier.input).supports == latest.input
-    if not is_related and not have_same_value(slots, inputs, earlier.given, latest.given) {
+    if not is_related and not get_along(slots, inputs, earlier, latest) {
       (one, other) = (earlier.input.position(), latest.input.position())
       fail :conflict(
         min(one, other),
@@ -75,12 +76,21 @@ spec fn listed_from(slots: [Slot], id: GiverId) -> [Giver] {
   [found] + if found.next < id { listed_from(slots, found.next) } else { [] }
 }
 
-// The later overlay isn't marked as building on the earlier, and their values differ.
+// The later overlay isn't marked as building on the earlier, and either one sets what the other
+// extends, or both set it and their values differ.
 spec fn clash(slots: [Slot], inputs: Inputs, earlier: Giver, latest: Giver) -> Bool {
   scratch.item_at(slots, Int(earlier.input)) is :overlay(found)
     and found.supports != latest.input
-    and not agree(slots, inputs, earlier.given, latest.given)
+    and ((sets(earlier.role) and extends(latest.role))
+      or (extends(earlier.role) and sets(latest.role))
+      or (sets(earlier.role)
+        and sets(latest.role)
+        and not agree(slots, inputs, earlier.given, latest.given)))
 }
+
+spec fn sets(role: Role) -> Bool { role is :sets | :sets_and_extends }
+
+spec fn extends(role: Role) -> Bool { role is :extends | :sets_and_extends }
 
 spec fn agree(slots: [Slot], inputs: Inputs, one: PropertyId, other: PropertyId) -> Bool {
   (first, second) = (path_to(slots, one), path_to(slots, other))
@@ -113,6 +123,17 @@ spec fn are_written_alike(
   written = final_value(slots, inputs.overlays, one)
   written == final_value(slots, inputs.overlays, other) and every at in 0..written.size {
     has_new_number(slots, one, at) == has_new_number(slots, other, at)
+  }
+}
+
+fn get_along(slots: [Slot], inputs: Inputs, one: Giver, other: Giver) -> Bool {
+  proved require is_ready(slots, inputs)
+  proved require known(slots).has_given(one.given), known(slots).has_given(other.given)
+
+  match (one.role, other.role) {
+    (:sets, :sets) => have_same_value(slots, inputs, one.given, other.given)
+    (:extends, :extends) => true
+    else => false
   }
 }
 

@@ -1,20 +1,22 @@
 // Gives an overlay's properties to the planned nodes that its own nodes have landed on.
+//
+// One that's named NAME+ is a piece, which goes on the end of NAME. Any other sets its property.
 
 import ./conflicts
 import ./givers
 import ./index
-import ./inputs { Input, Inputs }
+import ./inputs { Input, Inputs, Span }
 import ./ledger
 import ./numbers
 import ./paths
 import ./references
 import ./refusal { Refusal }
 import ./scratch {
-  Giver, NodeId, PropertyId, Slot, giver, is_ready, is_sound, known, no_giver, no_node, no_property,
-  no_reference, node, overlay, property, stays_sound,
+  Change, Extension, ExtensionId, Giver, NodeId, PropertyId, Role, Slot, giver, is_ready, is_sound,
+  known, no_giver, no_node, no_property, no_reference, node, overlay, property, stays_sound,
 }
 
-type Pass = setting | comparing
+type Pass = setting | comparing | joining
 
 internal fn set_properties(edit slots: [Slot], inputs: Inputs, input: Input) fails Refusal {
   proved require is_ready(slots, inputs), known(slots).has_overlay(input)
@@ -24,6 +26,14 @@ internal fn set_properties(edit slots: [Slot], inputs: Inputs, input: Input) fai
 
   // This waits until they're all set, since a later fragment may override an earlier one.
   visit_nodes(edit slots, inputs, input, :comparing)
+}
+
+// Puts an overlay's pieces on the ends of their lists, once `set_properties` has accepted them.
+internal fn join_pieces(edit slots: [Slot], inputs: Inputs, input: Input) fails Refusal {
+  proved require is_ready(slots, inputs), known(slots).has_overlay(input)
+  claim if succeeds { stays_sound(old slots, slots) }
+
+  visit_nodes(edit slots, inputs, input, :joining)
 }
 
 // Only the nodes in the bodies of an overlay's fragments have landed anywhere.
@@ -62,6 +72,7 @@ fn visit_properties(edit slots: [Slot], inputs: Inputs, own: NodeId, target: Nod
       :setting if is_number => _ = numbers.assign(edit slots, inputs, target)
       :setting => set(edit slots, inputs, target, given)
       :comparing => if not is_number { compare(edit slots, inputs, target, given) }
+      :joining => if not is_number { join(edit slots, inputs, target, given) }
     }
 
     given = property(slots, given).next
@@ -75,20 +86,42 @@ fn set(edit slots: [Slot], inputs: Inputs, target: NodeId, given: PropertyId) fa
   claim if succeeds { references.are_connected(slots, given, after: no_reference) }
 
   name = property(slots, given).name
-  planned = index.find_or_add_property(edit slots, inputs, target, name)
-  path_to = paths.destination(slots, inputs, given)
-  property(edit slots, given).path_to = path_to
-  property(edit slots, planned).change = if path_to == no_node {
-    :copy_of(given)
-  } else {
-    :path_of(path_to)
+  is_piece = names_a_piece(inputs, name)
+  if is_piece and not can_be_extended(inputs.bytes(planned_name(inputs, name))) {
+    fail name.damaged(:bad_name)
   }
 
-  note_giver(edit slots, planned, given)
+  planned = index.find_or_add_property(edit slots, inputs, target, planned_name(inputs, name))
+  path_to = paths.destination(slots, inputs, given)
+  property(edit slots, given).path_to = path_to
+  value = value_of(slots, given)
+  if not is_piece { property(edit slots, planned).change = value }
+
+  note_giver(edit slots, planned, given, is_piece)
   references.connect(edit slots, inputs, given)
 }
 
-fn note_giver(edit slots: [Slot], planned: PropertyId, given: PropertyId) fails Refusal {
+fn names_a_piece(inputs: Inputs, name: Span) -> Bool { inputs.bytes(name).last() == '+' }
+
+fn planned_name(inputs: Inputs, name: Span) -> Span {
+  if names_a_piece(inputs, name) { Span { ..name, size: name.size - 1 } } else { name }
+}
+
+// A node has only one number, and no name that's empty or ends in "+" may be written.
+fn can_be_extended(name: [u8]) -> Bool {
+  name.last() is some(last)
+    and last != '+'
+    and name != "phandle".bytes
+    and name != "linux,phandle".bytes
+}
+
+fn value_of(slots: [Slot], given: PropertyId) -> Change {
+  path_to = property(slots, given).path_to
+  if path_to == no_node { :copy_of(given) } else { :path_of(path_to) }
+}
+
+fn note_giver(edit slots: [Slot], planned: PropertyId, given: PropertyId, is_piece: Bool)
+    fails Refusal {
   proved require is_sound(slots), known(slots).has_property(planned), known(slots).has_given(given)
   claim if succeeds { stays_sound(old slots, slots) }
 
@@ -98,17 +131,27 @@ fn note_giver(edit slots: [Slot], planned: PropertyId, given: PropertyId) fails 
     now = giver(slots, property(slots, planned).givers)
     now.given == given
       and now.input == known(slots).entry(Int(given)).tree
-      and (now.next == was or now == Giver { ..giver(old slots, was), given })
+      and (now.role is :sets) != is_piece
+      and (now.next == was or now == Giver { ..giver(old slots, was), given, role: now.role })
   }
 
   name = property(slots, given).name
   latest = property(slots, planned).givers
   if latest == no_giver or giver(slots, latest).input != name.input {
     longer = givers.prepend(edit slots, name.input, given, latest)
+    giver(edit slots, longer).role = role_after(none, is_piece)
     property(edit slots, planned).givers = longer
   } else {
-    giver(edit slots, latest).given = given
+    edit own = giver(edit slots, latest)
+    own.given = given
+    own.role = role_after(own.role, is_piece)
   }
+}
+
+table role_after(earlier: Role?, is_piece: Bool) -> Role {
+  _                      | false => :sets
+  none or some(:extends) | true  => :extends
+  _                      | true  => :sets_and_extends
 }
 
 fn compare(edit slots: [Slot], inputs: Inputs, target: NodeId, given: PropertyId) fails Refusal {
@@ -116,11 +159,50 @@ fn compare(edit slots: [Slot], inputs: Inputs, target: NodeId, given: PropertyId
   proved require known(slots).has_planned(target), known(slots).has_given(given)
   claim if succeeds { stays_sound(old slots, slots) }
 
-  planned = index.find_property(slots, inputs, target, inputs.bytes(property(slots, given).name))
-    else property_was_lost()
-
+  planned = find_planned(slots, inputs, target, given)
   if property(slots, planned).givers == no_giver { property_was_lost() }
   conflicts.check(edit slots, inputs, planned)
+}
+
+// A value that isn't a piece is set again, which discards its overlay's earlier pieces. It can't
+// discard another's from this round, since those would have conflicted with it.
+fn join(edit slots: [Slot], inputs: Inputs, target: NodeId, given: PropertyId) fails Refusal {
+  proved require is_ready(slots, inputs)
+  proved require known(slots).has_planned(target), known(slots).has_given(given)
+  claim if succeeds { stays_sound(old slots, slots) }
+
+  planned = find_planned(slots, inputs, target, given)
+  value = value_of(slots, given)
+  if names_a_piece(inputs, property(slots, given).name) {
+    extend(edit slots, planned, value)
+  } else {
+    property(edit slots, planned).change = value
+  }
+}
+
+fn extend(edit slots: [Slot], planned: PropertyId, added: Change) fails Refusal {
+  proved require is_sound(slots), known(slots).has_property(planned)
+  proved require scratch.allows_change(known(slots), added), added is :copy_of(_) | :path_of(_)
+  claim if succeeds { stays_sound(old slots, slots) }
+
+  // The value is all that it was, and then this piece.
+  claim if succeeds {
+    property(slots, planned).change is :extended(id)
+      and scratch.extension(slots, id)
+        == Extension { before: property(old slots, planned).change, added }
+  }
+
+  before = property(slots, planned).change
+  longer = ExtensionId(scratch.add(edit slots, :extension(Extension { before, added })))
+  property(edit slots, planned).change = :extended(longer)
+}
+
+fn find_planned(slots: [Slot], inputs: Inputs, target: NodeId, given: PropertyId) -> PropertyId {
+  proved require is_ready(slots, inputs), known(slots).has_given(given)
+  claim known(slots).has_property(result)
+
+  name = planned_name(inputs, property(slots, given).name)
+  index.find_property(slots, inputs, target, inputs.bytes(name)) else property_was_lost()
 }
 
 fn property_was_lost() -> never { panic("it has just been set") }

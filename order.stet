@@ -13,6 +13,7 @@ import ./labels
 import ./ledger
 import ./merge
 import ./numbers
+import ./ranking
 import ./references
 import ./refusal { Excerpt, Refusal }
 import ./scratch {
@@ -43,6 +44,22 @@ internal fn plan_overlays(edit slots: [Slot], inputs: Inputs) fails Refusal {
     }
 
     if waiting == waiting_before { fail why_stuck(edit slots, inputs) }
+    join_pieces(edit slots, inputs)
+  }
+}
+
+// A round's overlays are applied as they're listed, so their pieces wait until it ends.
+fn join_pieces(edit slots: [Slot], inputs: Inputs) fails Refusal {
+  proved require is_ready(slots, inputs)
+  claim if succeeds { stays_sound(old slots, slots) }
+
+  for place in 0..inputs.overlays.size {
+    invariant stays_sound(old slots, slots)
+
+    input = ranking.at(slots, place) else return
+    if overlay(slots, input).round == header(slots).round {
+      merge.join_pieces(edit slots, inputs, input)
+    }
   }
 }
 
@@ -76,7 +93,9 @@ fn finish(edit slots: [Slot], inputs: Inputs, input: Input) fails Refusal {
 
   scratch.note_applied(edit slots, input)
   labels.define(edit slots, inputs, input)
-  merge.set_properties(edit slots, inputs, input)
+
+  // Twins need the same things, so the first has already given their properties in this round.
+  if not overlay(slots, input).is_twin { merge.set_properties(edit slots, inputs, input) }
 }
 
 // Looks for the root of the trouble, since most of the waiting overlays may only be waiting for one

@@ -28,14 +28,11 @@ internal fn rank(edit slots: [Slot], inputs: Inputs) {
 }
 
 // Returns the overlay at a place in the ranking, counting from 0, or none past its end.
-internal fn at(slots: [Slot], inputs: Inputs, place: Size) -> Input? {
-  proved require is_ready(slots, inputs)
-  claim if result is some(input) {
-    place < inputs.overlays.size and known(slots).has_overlay(input)
-  }
+internal fn at(slots: [Slot], place: Size) -> Input? {
+  proved require scratch.is_sound(slots), place + 1 < known(slots).sources.sizes.size
+  claim if result is some(input) { known(slots).has_overlay(input) }
 
-  if place >= inputs.overlays.size or ranked(slots, place) == base_input { return none }
-  ranked(slots, place)
+  if ranked(slots, place) == base_input { none } else { ranked(slots, place) }
 }
 
 // Returns where these bytes go among the `count` that are ranked, or none if they're there already.

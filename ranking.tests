@@ -10,7 +10,7 @@ fn ranking_of(overlays: [List<u8>]) -> (List<Int>, List<Int>) {
 
   var order = List<Int>(), twins = List<Int>()
   for position in 0..overlays.size {
-    if at(slots, given, position) is some(input) { order.push(input.position()) }
+    if at(slots, position) is some(input) { order.push(input.position()) }
     if overlay(slots, overlay_at(position)).is_twin { twins.push(position) }
   }
 

@@ -15,6 +15,9 @@ const slots_per_overlay_node = 5
 // of fixups takes other slots, but fewer.
 const slots_per_overlay_property = 5
 
+// A piece takes an extension too.
+const slots_per_piece = slots_per_overlay_property + 1
+
 internal fn slots_needed(base: [u8], overlays: [[u8]]) -> Size fails Refusal {
   var total = fixed_slots + overlays.size
   for step in plan.open_base(base).root().walk() {
@@ -31,6 +34,7 @@ internal fn slots_needed(base: [u8], overlays: [[u8]]) -> Size fails Refusal {
     for step in root.walk() {
       match step {
         :enter(_) => total += slots_per_overlay_node
+        :property(given) if given.name().ends_with("+") => total += slots_per_piece
         :property(_) => total += slots_per_overlay_property
         :leave => {}
       }

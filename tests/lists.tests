@@ -1,0 +1,146 @@
+// Properties named NAME+, with which several options extend one list.
+
+import devicetree { Damage }
+import random
+import ../support/dtc
+import ../support/helpers { applied_to_bytes }
+
+const car = dtc.base(`
+  / {
+    can: can@1000 { door: door { }; };
+    gw: gateway { wake = <&door>; names = "door"; odd+ = <7>; };
+  };
+  `)
+
+fn option(word: Str) -> Text {
+  `&can { #: # { }; }; &gw { wake+ = <&#>; names+ = "#"; levels+ = <1>; };`.replace("#", word)
+}
+
+const tow = option("tow")
+const keyless = option("keyless")
+
+// Tries the overlays in every order.
+fn fitted(take sources: List<Text>, room: Size = 4000) -> List<u8> {
+  var overlays = List<List<u8>>()
+  while not sources.is_empty() {
+    overlays.push(dtc.overlay(sources.remove(each(0..sources.size))))
+  }
+
+  applied_to_bytes(car, overlays, room)
+}
+
+fn of_gateway(finished: [u8], name: Str) -> devicetree.Property {
+  from finished
+
+  devicetree.open(finished).at_path("/gateway")?.property(name) else panic("{name} is missing")
+}
+
+fn strings(finished: [u8], name: Str) -> List<Text>? {
+  (try of_gateway(finished, name).texts()).map(text => copy text)
+}
+
+// The names of the nodes that `wake` refers to.
+fn wakers(finished: [u8]) -> List<Text> {
+  tree = devicetree.open(finished)
+  of_gateway(finished, "wake").value.chunks(4).map(cell => {
+    copy (tree.numbered(cell.load_be32(0))?.name else panic("a reference leads nowhere"))
+  })
+}
+
+test "each option's piece goes on the end, and one that's listed twice counts once" {
+  finished = fitted(if each(false, true) { [tow, keyless, tow] } else { [tow, keyless] })
+  expect wakers(finished) == ["door", "tow", "keyless"]
+  expect strings(finished, "names") == ["door", "tow", "keyless"]
+  expect of_gateway(finished, "levels").value == [0, 0, 0, 1, 0, 0, 0, 1]
+  expect of_gateway(finished, "odd+").value == [0, 0, 0, 7]
+
+  for step in devicetree.open(finished).root().walk() {
+    if step is :property(found) {
+      expect found.name() == "odd+" or not found.name().ends_with("+")
+    }
+  }
+}
+
+test "the room that's needed is exact" {
+  size = applied_to_bytes(car, [dtc.overlay(tow), dtc.overlay(keyless)]).size
+  expect fitted([tow, keyless], size).size == size
+  expect fitted([tow, keyless], size - 1) fails :no_room(needed) and needed == size
+}
+
+test "options of one size go in the order of their bytes" {
+  expect wakers(fitted([option("horn"), option("hook")])) == ["door", "hook", "horn"]
+}
+
+test "a later round goes last, however small its overlay is" {
+  finished = fitted([tow, keyless, `&tow { }; &gw { wake+ = <&can>; };`])
+  expect wakers(finished) == ["door", "tow", "keyless", "can@1000"]
+}
+
+test "setting conflicts with an unrelated piece, even if it sets the base's value" {
+  expect fitted([tow, `&gw { wake = <&door>; };`]) fails :conflict(0, 1, place)
+    and "{place}" == "/gateway:wake"
+}
+
+const tow_only = `&gw { wake = <&tow>; };`
+
+test "setting discards the pieces of an overlay that it builds on" {
+  finished = fitted([tow, tow_only])
+  expect wakers(finished) == ["tow"] and strings(finished, "names") == ["door", "tow"]
+}
+
+test "but it can't discard a stranger's" {
+  var sources: List<Text> = [tow]
+  sources.insert(each(0..2), keyless)
+  sources.insert(each(0..3), tow_only)
+  expect applied_to_bytes(car, sources.map(text => dtc.overlay(text))) fails :conflict(
+    first, second, place,
+  )
+    and Set.of([sources[first], sources[second]]) == Set.of([keyless, tow_only])
+    and "{place}" == "/gateway:wake"
+}
+
+test "an overlay that builds on a setter extends what was set" {
+  van = `&can { van: van { }; }; &gw { wake = <&van>; };`
+  expect wakers(fitted([van, `&van { }; &gw { wake+ = <&door>; };`])) == ["van", "door"]
+}
+
+test "an overlay discards its own pieces, and doesn't conflict with its twin" {
+  both: Text = `&gw { wake+ = <&door>; }; &gw { wake = <&can>; }; &gw { wake+ = <&gw>; };`
+  expect wakers(fitted(List.filled(each(1, 2), both))) == ["can@1000", "gateway"]
+}
+
+const tow_by_path = `&can { tow: tow { }; }; &gw { names+ = &tow; flag+; };`
+
+test "a piece can be a path reference, and an empty one creates its property" {
+  finished = fitted([tow_by_path])
+  expect strings(finished, "names") == ["door", "/can@1000/tow"]
+  expect strings(finished, "flag") == []
+}
+
+test "a reference can follow a path, at any offset" {
+  finished = fitted([tow_by_path + `&gw { names+ = <&tow>; };`])
+  number = try devicetree.open(finished).labeled("tow")?.number()
+  names = of_gateway(finished, "names")
+  expect names.value == concat(["door\0/can@1000/tow\0", number.be_bytes()])
+  expect names.value.size == 23 and names.value.be32(19) == number and names.texts() is none
+}
+
+test "a number can't be extended, and nor can a name that's empty or ends in +" {
+  piece = each("phandle+ = <9>", "linux,phandle+", "+ = <9>", "odd++ = <9>", "++")
+  position = each(0, 1)
+  var overlays: List<List<u8>> = [dtc.overlay(tow)]
+  overlays.insert(position, dtc.overlay("&gw \{ {piece}; };"))
+  expect applied_to_bytes(car, overlays) fails :damaged_overlay(blamed, Damage {
+    problem: :bad_name,
+    ..,
+  }) and blamed == position
+}
+
+test "a thousand options keep their lists aligned" {
+  words = List.filled_by(1000, i => "o{i.zero_pad(3)}")
+  var overlays = words.map(word => dtc.overlay(option(word))), rng = random.new(1)
+  rng.shuffle(edit overlays)
+  finished = applied_to_bytes(car, overlays, 100_000)
+  expect strings(finished, "names") == ["door"] + words
+  expect wakers(finished) == ["door"] + words
+}
