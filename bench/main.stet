@@ -8,6 +8,7 @@ fn main() {
   measure("a huge car", base_with(100_000), options(1000, 100_000))
   measure("a chain", base_with(1000), chain(1000))
   measure("a crowd", base_with(1000), List.filled_by(1000, i => option(i, 0)))
+  measure("three long lists", base_with(1000), List.filled_by(1000, i => waker(i * 7919 % 1000)))
 }
 
 // The devices are in groups of 50, and each has a label and six properties.
@@ -30,6 +31,11 @@ fn option(number: Int, device: Int) -> Text {
 
 fn options(count: Int, devices: Int) -> List<Text> {
   List.filled_by(count, i => option(i, i * 7919 % devices))
+}
+
+fn waker(number: Int) -> Text {
+  option(number, number)
+    + " &d0 \{ clocks+ = <&o{number}>; names+ = \"o{number}\"; levels+ = <1>; };"
 }
 
 // Each builds on the next, so there are as many rounds as overlays.
