@@ -11,13 +11,17 @@ const room = 20_000
 const number_names = ["phandle", "linux,phandle"]
 
 test "made-up orders come out as the plain version says" (seed: Int) {
-  _ = compare(garage.make_order(seed))
+  _ = compare(garage.make_order(seed, with_lists: each(false, true)))
 }
 
 test "so do a thousand fixed ones, which have every outcome" {
   set_time_limit(120s)
   var counts = Map<Text, Int>()
-  for seed in 0..1000 { counts.increment(compare(garage.make_order(seed))) }
+  with_lists = each(false, true)
+  for seed in 0..1000 {
+    counts.increment(compare(garage.make_order(seed, with_lists)))
+  }
+
   expect counts["finished"] > 400
   for name in ["conflict", "label_taken", "missing_label", "missing_path", "cycle"] {
     expect counts[name] > 10
@@ -25,12 +29,12 @@ test "so do a thousand fixed ones, which have every outcome" {
 }
 
 test "so do those whose bytes aren't as dtc leaves them" (seed: Int) {
-  order = garage.make_order(seed)
+  order = garage.make_order(seed, with_lists: each(false, true))
   var rng = random.new(seed)
   for _ in 0..4 {
     base = disguise.at_random(dtc.base(order.base), edit rng)
     overlays = order.overlays.map(text => disguise.at_random(dtc.overlay(text), edit rng))
-    _ = compare_bytes(expected_of(order), base, overlays)
+    _ = compare_bytes(expected_of(order, overlays), base, overlays)
   }
 }
 
@@ -46,17 +50,31 @@ test "so does every way for two overlays to disagree about a node, with a third 
   }
 }
 
+test "so does every way for two overlays to set and extend a property, related or not" {
+  set_time_limit(120s)
+  (opening, other_opening) = each(("", ""), ("", `&{/} { };`), (`&{/} { l: n { }; };`, `&l { };`))
+  for first in garage.ways_to_write_a_list() {
+    for second in garage.ways_to_write_a_list() {
+      for third in ["", `&{/} { p = [01]; };`, `&{/} { p+ = [03]; };`] {
+        overlays: List<Text> = [other_opening + second, third, opening + first]
+        _ = compare(Order { base: `/ { p = [09]; };`, overlays })
+      }
+    }
+  }
+}
+
 test "the order of the list changes neither whether it works nor what's described" (seed: Int) {
-  order = garage.make_order(seed)
+  order = garage.make_order(seed, with_lists: each(false, true))
   backward = Order { ..order, overlays: order.overlays.reversed() }
-  match expected_of(order) {
+  match expected_of(order, order.overlays.map(text => dtc.overlay(text))) {
     :finished(car) => expect_same(finish(backward), car)
     :refused(_) => expect finish(backward) fails
   }
 }
 
-fn expected_of(order: Order) -> model.Outcome {
-  model.apply(source.parse_base(order.base), order.overlays.map(text => source.parse_overlay(text)))
+fn expected_of(order: Order, compiled: [List<u8>]) -> model.Outcome {
+  overlays = order.overlays.map(text => source.parse_overlay(text))
+  model.apply(source.parse_base(order.base), overlays, compiled)
 }
 
 fn finish(order: Order) -> List<u8> {
@@ -66,7 +84,7 @@ fn finish(order: Order) -> List<u8> {
 // Returns the name of the outcome.
 fn compare(order: Order) -> Text {
   overlays = order.overlays.map(text => dtc.overlay(text))
-  compare_bytes(expected_of(order), dtc.base(order.base), overlays)
+  compare_bytes(expected_of(order, overlays), dtc.base(order.base), overlays)
 }
 
 fn compare_bytes(expected: model.Outcome, base: [u8], overlays: [List<u8>]) -> Text {

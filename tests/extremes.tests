@@ -63,6 +63,13 @@ test "a value can be nothing but references, and overlays can agree on it" {
   expect all.value == by_hand.words([u32(1), 2].repeat(5000))
 }
 
+test "a list can have any number of pieces" {
+  fragments = List.filled_by(20_000, i => "&\{/} \{ p+ = <{i}>; };").join("")
+  expected = dtc.base("/ \{ p = [07], <{List.filled_by(20_000, i => "{i}").join(" ")}>; };")
+  base = dtc.base(`/ { p = [07]; };`)
+  expect applied_to_bytes(base, [dtc.overlay(fragments)], expected.size) == expected
+}
+
 test "names can be shared and added far into a large table" {
   had = List.filled_by(4000, i => "one-of-the-bases-{i};").join(" ")
   added = had.replace("bases", "overlays")
@@ -76,6 +83,13 @@ test "small inputs that would make a tree of over 4 GiB are refused" {
   base = dtc.base("/ \{ l: {"x".repeat(1 << 20)} \{ }; };")
   labels = List.filled_by(4096, i => "l{i}: ").join("")
   paths = List.filled_by(4096, i => "p{i} = \"/fragment@0/__overlay__\"; ").join("")
-  overlay = dtc.overlay(each("{labels}&l \{ };", "&l \{ {paths}};"))
+  pieces = `&l { p+ = "/fragment@0/__overlay__"; };`.repeat(4096)
+  overlay = dtc.overlay(each("{labels}&l \{ };", "&l \{ {paths}};", pieces))
   expect applied_to_bytes(base, [overlay], base.size) fails :no_room(needed) and needed == 1 << 32
+}
+
+test "but over 4 GiB of pieces take no room if they're discarded" {
+  base = dtc.base("/ \{ l: {"x".repeat(1 << 20)} \{ p; }; };")
+  pieces = `&l { p+ = "/fragment@0/__overlay__"; };`.repeat(4096)
+  expect applied_to_bytes(base, [dtc.overlay(pieces + `&l { p; };`)], base.size) == base
 }

@@ -22,6 +22,8 @@ data Writer {
   // In percent, the chance of each property, and of using something that may not be there.
   busyness: Int,
   sloppiness: Int = 0,
+  // In percent, the chance that a property's name ends in "+".
+  extending: Int = 0,
   paths: List<Text> = [""],
   labels: Map<Text, Text> = Map(),
   taken: Set<Text> = Set(),
@@ -32,12 +34,17 @@ data Writer {
   stored_paths: List<Text> = ["/fragment@0/__overlay__"],
 }
 
-pub fn make_order(seed: Int) -> Order {
+// An order `with_lists` has pieces, and may list an overlay twice.
+pub fn make_order(seed: Int, with_lists: Bool = false) -> Order {
   var rng = random.new(seed)
   busyness = 5 + rng.below(30)
-  var writer = Writer { rng, busyness }
+  var writer = Writer { rng, busyness, extending: if with_lists { 10 } else { 0 } }
   base = "/ {writer.body("", "", 3)}"
   writer.sloppiness = if writer.chance(30) { 12 } else { 0 }
+  if with_lists {
+    writer.busyness *= 2
+    writer.extending = [50, 80, 95][writer.rng.below(3)]
+  }
 
   var overlays = List<Text>()
   for _ in 0..1 + writer.rng.below(6) { overlays.push(writer.overlay()) }
@@ -45,6 +52,7 @@ pub fn make_order(seed: Int) -> Order {
     overlays.append(["&ring1 \{ ring2: a \{ }; };", "&ring2 \{ ring1: a \{ }; };"])
   }
 
+  if with_lists and writer.chance(30) { overlays.push(writer.pick(overlays)) }
   writer.rng.shuffle(edit overlays)
   Order { base, overlays }
 }
@@ -101,15 +109,24 @@ fn Writer.body(edit self, path: Str, stored: Str, depth: Int, labels: Str = "") 
   }
 
   for name in property_names {
-    if @chance(@busyness) { properties.add("{name} = {@value()}; ") }
+    if @chance(@busyness) { properties.add(@property(name)) }
   }
 
   for name in special_property_names {
-    if @chance(3) { properties.add("{name} = {@value()}; ") }
+    if @chance(3) { properties.add(@property(name)) }
   }
 
   if @chance(15) { properties = @number(labels) + properties }
   "\{ {properties}{children}};"
+}
+
+// A piece may come just before or after a value for the same property.
+fn Writer.property(edit self, name: Str) -> Text {
+  if @extending == 0 or not @chance(@extending) { return "{name} = {@value()}; " }
+  piece = "{name}+ = {@value()}; "
+  if @chance(50 + @extending / 2) { return piece }
+  whole = "{name} = {@value()}; "
+  if @chance(50) { piece + whole } else { whole + piece }
 }
 
 fn Writer.child_names(edit self, path: Str) -> List<Text> {
@@ -212,6 +229,18 @@ pub fn ways_to_reach_a_node(property: Str) -> List<Text> {
         overlays.push(fragment(first, "") + fragment(last, contents))
       }
     }
+  }
+
+  overlays
+}
+
+// Every way for an overlay to set and extend /:p in one or two fragments.
+pub fn ways_to_write_a_list() -> List<Text> {
+  writes = [`&{/} { p = [01]; };`, `&{/} { p = [02]; };`, `&{/} { p+ = [01]; };`, `&{/} { p+; };`]
+  var overlays = List<Text>()
+  for first in writes {
+    overlays.push(first)
+    for second in writes { overlays.push(first + second) }
   }
 
   overlays

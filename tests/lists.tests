@@ -136,6 +136,43 @@ test "a number can't be extended, and nor can a name that's empty or ends in +" 
   }) and blamed == position
 }
 
+test "a path reference that was set keeps its meaning, and pieces don't add up to one" {
+  finished = fitted([
+    `&can { tow: tow { }; }; &gw { names = &tow; halves = [2f]; };`,
+    `&tow { plug: plug { }; }; &gw { names+ = &plug; halves+ = "fragment@0/__overlay__"; };`,
+  ])
+
+  expect strings(finished, "names") == ["/can@1000/tow", "/can@1000/tow/plug"]
+  expect strings(finished, "halves") == ["/fragment@0/__overlay__"]
+}
+
+test "twins may differ past the size in their headers" {
+  finished = applied_to_bytes(car, [
+    dtc.overlay(tow) + [1; 99],
+    dtc.overlay(keyless),
+    dtc.overlay(tow) + [2],
+  ])
+  expect wakers(finished) == ["door", "tow", "keyless"]
+}
+
+test "a later call extends a finished list again" {
+  first = applied_to_bytes(car, [dtc.overlay(keyless)])
+  second = applied_to_bytes(first, [dtc.overlay(keyless), dtc.overlay(tow)])
+  expect wakers(second) == ["door", "keyless", "tow", "keyless"]
+}
+
+test "the base's names aren't special, and nor are those outside an overlay's bodies" {
+  overlay =
+    dtc.base(`/ { x++; f { target-path = "/gateway"; phandle+; __overlay__ { odd+ = [09]; }; }; };`)
+  finished = applied_to_bytes(car, [overlay])
+  expect of_gateway(finished, "odd").value == [9]
+    and of_gateway(finished, "odd+").value == [0, 0, 0, 7]
+
+  odd = dtc.base(`/ { +; phandle+ = <1>; x++; };`)
+  expect applied_to_bytes(odd, [dtc.overlay(`&{/} { x+; };`)])
+    == dtc.base(`/ { +; phandle+ = <1>; x++; x; };`)
+}
+
 test "a thousand options keep their lists aligned" {
   words = List.filled_by(1000, i => "o{i.zero_pad(3)}")
   var overlays = words.map(word => dtc.overlay(option(word))), rng = random.new(1)

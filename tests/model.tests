@@ -1,6 +1,6 @@
 // A plain version of applying overlays. It works on source, in which a reference is a label, and
-// knows nothing of bytes or the package's code. Of numbers, it only knows which nodes were given
-// one.
+// knows nothing of the package's code. Of numbers, it only knows which nodes were given one, and it
+// only uses the overlays' bytes to order what they add to lists, and to tell twins.
 
 import ../support/source { Fragment, Node }
 
@@ -17,10 +17,11 @@ pub data Car {
 pub type Outcome = finished(Car) | refused(reasons: Set<Text>)
 
 // What one overlay says, once its targets and references are known. `uses` has the labels and
-// target paths that it takes from the car.
-data Effect { changes: Car, uses: Set<Text> }
+// target paths that it takes from the car. `tails` has what it adds to the end of each property, by
+// path and name, after any value that `changes` sets.
+data Effect { changes: Car, tails: Map<(Text, Text), List<Piece>>, uses: Set<Text> }
 
-pub fn apply(base: Node, overlays: [List<Fragment>]) -> Outcome {
+pub fn apply(base: Node, overlays: [List<Fragment>], compiled: [List<u8>]) -> Outcome {
   var car = Car { nodes: Map.of_pairs([("", Map<Text, List<Piece>>())]) }
   car = (effect_of(car, [Fragment { target: :path("/"), body: base }], is_overlay: false)
     else panic("bad base")).changes
@@ -45,8 +46,8 @@ pub fn apply(base: Node, overlays: [List<Fragment>]) -> Outcome {
       }
 
       for j, other in effects {
-        if foundations.has(j) { continue }
-        for place in disagreements(effect.changes, other.changes) {
+        if foundations.has(j) or compiled[i] == compiled[j] { continue }
+        for place in disagreements(effect, other) + disagreements(other, effect) {
           reasons.add("conflict {min(i, j)} {max(i, j)} {place}")
         }
       }
@@ -69,16 +70,26 @@ pub fn apply(base: Node, overlays: [List<Fragment>]) -> Outcome {
 
     if not reasons.is_empty() { return :refused(reasons) }
     if effects.size == applied_before { return :refused(why_stuck(car, overlays, effects.keys())) }
+
+    var round = copy effects.keys()[applied_before..]
+    round.sort_by(i => (compiled[i].size, compiled[i][..]))
+    round.dedup_by(i => compiled[i][..])
+    for i in round {
+      for (path, name), tail in effects[i].tails {
+        car.nodes[path].get_or_insert(name, []).extend(tail)
+      }
+    }
   }
 
   :finished(car)
 }
 
-fn disagreements(one: Car, other: Car) -> List<Text> {
+fn disagreements(one: Effect, other: Effect) -> List<Text> {
   var places = List<Text>()
-  for path, properties in one.nodes {
+  for path, properties in one.changes.nodes {
     for name, value in properties {
-      if other.nodes.get(path)?.get(name) is some(rival) and rival != value {
+      differs = other.changes.nodes.get(path)?.get(name) is some(rival) and rival != value
+      if differs or other.tails.has((path, name)) {
         places.push("{if path == "" { "/" } else { path }}:{name}")
       }
     }
@@ -125,6 +136,7 @@ fn effect_of(car: Car, fragments: [Fragment], is_overlay: Bool = true) -> Effect
     }
   }
 
+  var tails = Map<(Text, Text), List<Piece>>()
   for (path, node) in placed {
     for property in node.properties {
       if property.name is "phandle" | "linux,phandle" {
@@ -139,11 +151,16 @@ fn effect_of(car: Car, fragments: [Fragment], is_overlay: Bool = true) -> Effect
         :path(_) => panic("a made-up order only uses a label's path as a whole value")
       })
 
-      changes.nodes[path][property.name] = with_path_moved(value, moves)
+      if is_overlay and property.name.strip_suffix("+") is some(name) {
+        tails.get_or_insert((path, name), []).append(with_path_moved(value, moves))
+      } else {
+        changes.nodes[path][property.name] = with_path_moved(value, moves)
+        _ = tails.swap_remove((path, property.name))
+      }
     }
   }
 
-  Effect { changes, uses }
+  Effect { changes, tails, uses }
 }
 
 fn with_path_moved(value: [Piece], moves: Map<Text, Text>) -> List<Piece> {
