@@ -26,11 +26,13 @@ internal fn run(edit buffer: [u8], overlays: [[u8]], slots: [Slot], plan: Splice
   // Whatever no splice replaces comes through unchanged, and each new token is written in full.
   claim has_kept_bytes(pack.packed_bytes(old buffer, plan.before), buffer, slots, plan)
   claim has_pieces(buffer, overlays, slots, plan, plan.end)
+  claim has_kept_values(pack.packed_bytes(old buffer, plan.before), buffer, slots, plan)
 
   spec base = pack.packed_bytes(buffer, plan.before)
   pack.move_blocks(edit buffer, plan.before)
   shift_kept_bytes(edit buffer, slots, plan)
   prove has_kept_bytes(base, buffer, slots, plan)
+  spec shifted = buffer
   write_pieces(edit buffer, overlays, slots, plan)
   prove has_kept_bytes(base, buffer, slots, plan)
   spec spliced = buffer
@@ -38,6 +40,14 @@ internal fn run(edit buffer: [u8], overlays: [[u8]], slots: [Slot], plan: Splice
   pack.write_header(edit buffer, plan.after)
   prove every index in plan.first..plan.end { has_piece(buffer, overlays, slots, plan, index) } by {
     piece_stays(spliced, buffer, overlays, slots, plan, index)
+  }
+
+  prove every index in plan.first..plan.end {
+    has_kept_value(base, listed(slots, index).at, buffer, slots, index)
+  } by {
+    prove has_kept_value(base, listed(slots, index).at, shifted, slots, index)
+    value_stays(base, listed(slots, index).at, shifted, spliced, slots, index)
+    value_stays(base, listed(slots, index).at, spliced, buffer, slots, index)
   }
 
   proof has_its_layout(old buffer, buffer, overlays, slots, plan)
@@ -76,25 +86,50 @@ fn shift_kept_bytes(edit buffer: [u8], slots: [Slot], plan: Splices) {
   proved require is_in_order(slots, plan), max(plan.packed.size, plan.after.size) <= buffer.size
   claim buffer.size == old buffer.size and has_kept_bytes(old buffer, buffer, slots, plan)
   claim was_copied(old buffer, 0, buffer, 0, format.header_size)
+  claim every index in plan.first..plan.end {
+    here = listed(slots, index)
+    was_copied(old buffer, here.at, buffer, here.to, here.carried())
+  }
+
   claim never panics
 
   for index in plan.first..plan.end {
     invariant every other in plan.first..plan.end {
-      has_run(old buffer, buffer, slots, plan, other, other < index and shift(slots, other) < 0)
+      has_long_run(
+        old buffer,
+        buffer,
+        slots,
+        plan,
+        other,
+        other < index and shift(slots, other) < 0,
+      )
     }
 
-    proof runs_are_apart(slots, plan, index)
+    proof long_runs_are_apart(slots, plan, index)
     kept = moving_after(slots, plan, index)
     if kept.to < kept.at { buffer.copy_items(kept.at, kept.to, kept.size) }
   }
 
   for index in reverse plan.first..plan.end {
-    invariant was_copied(old buffer, 0, buffer, 0, start_to(slots, plan, plan.first))
+    invariant was_copied(
+      old buffer,
+      0,
+      buffer,
+      0,
+      start_to(slots, plan, plan.first) + carried_by(slots, plan, plan.first),
+    )
     invariant every other in plan.first..plan.end {
-      has_run(old buffer, buffer, slots, plan, other, other >= index or shift(slots, other) < 0)
+      has_long_run(
+        old buffer,
+        buffer,
+        slots,
+        plan,
+        other,
+        other >= index or shift(slots, other) < 0,
+      )
     }
 
-    proof runs_are_apart(slots, plan, index)
+    proof long_runs_are_apart(slots, plan, index)
     kept = moving_after(slots, plan, index)
     if kept.to > kept.at { buffer.copy_items(kept.at, kept.to, kept.size) }
   }
@@ -102,6 +137,15 @@ fn shift_kept_bytes(edit buffer: [u8], slots: [Slot], plan: Splices) {
 
 fn moving_after(slots: [Slot], plan: Splices, index: Int) -> preflight.Run {
   proved require is_in_order(slots, plan), plan.first <= index < plan.end
+  claim result.at == listed(slots, index).at + listed(slots, index).removed
+  claim result.to == listed(slots, index).to + listed(slots, index).size
+  claim 0 <= result.size
+  claim result.at + result.size
+    == start_at(slots, plan, index + 1) + carried_by(slots, plan, index + 1)
+    <= plan.packed.size
+  claim result.to + result.size
+    == start_to(slots, plan, index + 1) + carried_by(slots, plan, index + 1)
+    <= plan.after.size
 
   var moving = run_after(slots, plan, index)
   if index + 1 < plan.end { moving.size += splice(slots, index + 1).carried() }
@@ -113,15 +157,23 @@ fn write_pieces(edit buffer: [u8], overlays: [[u8]], slots: [Slot], plan: Splice
   claim never panics
   claim has_pieces(buffer, overlays, slots, plan, plan.end)
   claim leaves_runs(old buffer, buffer, slots, plan)
+  claim leaves_values(old buffer, buffer, slots, plan)
 
   for index in plan.first..plan.end {
     invariant leaves_runs(old buffer, buffer, slots, plan)
+    invariant leaves_values(old buffer, buffer, slots, plan)
 
     spec before = buffer
     write_piece(edit buffer, overlays, slots, plan, index)
     proof runs_are_apart(slots, plan, index)
     prove every done in plan.first..index { has_piece(buffer, overlays, slots, plan, done) } by {
       piece_stays(before, buffer, overlays, slots, plan, done)
+    }
+
+    prove every other in plan.first..plan.end {
+      has_kept_value(old buffer, listed(slots, other).to, buffer, slots, other)
+    } by {
+      value_stays(old buffer, listed(slots, other).to, before, buffer, slots, other)
     }
   }
 }
@@ -136,6 +188,7 @@ fn write_piece(edit buffer: [u8], overlays: [[u8]], slots: [Slot], plan: Splices
     listed(slots, index).to + listed(slots, index).size,
   )
   claim has_piece(buffer, overlays, slots, plan, index)
+  claim has_kept_value(old buffer, listed(slots, index).to, buffer, slots, index)
   claim never panics
 
   next = splice(slots, index)
@@ -174,6 +227,7 @@ fn write_property(
     format.property_header_size + format.padded(size),
   )
   claim is_same_outside(old buffer, buffer, to, to + format.property_header_size + size)
+  claim is_same_inside(old buffer, buffer, to + 12, kept_size(slots, :property(id, size)))
   claim is_piece(buffer, to, overlays, slots, plan, :property(id, size))
   claim never panics
 
@@ -204,6 +258,7 @@ fn write_value(
   proved require scratch.allows_change(known(slots), planned.change)
   proved require preflight.value_fits(slots, plan, planned, size), at + size <= buffer.size
   claim is_same_outside(old buffer, buffer, at, at + size)
+  claim is_same_inside(old buffer, buffer, at, kept_in(parts_of(slots, planned.change, size)[0]))
   claim has_value(buffer, at, size, overlays, slots, planned)
   claim never panics
 

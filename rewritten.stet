@@ -21,10 +21,17 @@ spec fn has_new_names(before: [u8], after: [u8], plan: Splices) -> Bool {
 spec fn has_kept_bytes(base: [u8], buffer: [u8], slots: [Slot], plan: Splices) -> Bool {
   start = format.header_size
   was_copied(base, start, buffer, start, start_to(slots, plan, plan.first) - start)
-    and (every index in plan.first..plan.end { has_run(base, buffer, slots, plan, index, true) })
+    and (every index in plan.first..plan.end { has_run(base, buffer, slots, plan, index) })
 }
 
-spec fn has_run(
+spec fn has_run(base: [u8], buffer: [u8], slots: [Slot], plan: Splices, index: Int) -> Bool {
+  at = listed(slots, index).at + listed(slots, index).removed
+  was_copied(base, at, buffer, at + shift(slots, index), start_at(slots, plan, index + 1) - at)
+}
+
+// The same for a run together with the bytes that the next splice carries, which may not have moved
+// yet.
+spec fn has_long_run(
   base: [u8],
   buffer: [u8],
   slots: [Slot],
@@ -33,12 +40,46 @@ spec fn has_run(
   has_moved: Bool,
 ) -> Bool {
   at = listed(slots, index).at + listed(slots, index).removed
-  size = start_at(slots, plan, index + 1) - at
+  size = start_at(slots, plan, index + 1) + carried_by(slots, plan, index + 1) - at
   if has_moved {
     was_copied(base, at, buffer, at + shift(slots, index), size)
   } else {
     was_copied(base, at, buffer, at, size)
   }
+}
+
+spec fn carried_by(slots: [Slot], plan: Splices, index: Int) -> Int {
+  if index < plan.end { listed(slots, index).carried() } else { 0 }
+}
+
+// A value that extends one of the base's starts with what the token that it replaces held.
+spec fn has_kept_values(base: [u8], buffer: [u8], slots: [Slot], plan: Splices) -> Bool {
+  every index in plan.first..plan.end {
+    has_kept_value(base, listed(slots, index).at, buffer, slots, index)
+  }
+}
+
+spec fn has_kept_value(before: [u8], at: Int, buffer: [u8], slots: [Slot], index: Int) -> Bool {
+  opaque
+
+  here = listed(slots, index)
+  size = min(kept_size(slots, here.piece), min(here.removed, here.size) - 12)
+  size <= 0 or was_copied(before, at + 12, buffer, here.to + 12, size)
+}
+
+// How many bytes at the start of a property's value are the base's.
+spec fn kept_size(slots: [Slot], piece: Piece) -> Int {
+  :property(id, size) = piece else return 0
+  :property(planned) = scratch.item_at(slots, Int(id)) else return 0
+  kept_in(parts_of(slots, planned.change, size)[0])
+}
+
+spec fn kept_in(first: Part) -> Int {
+  if first.change is :kept { first.size } else { 0 }
+}
+
+spec fn is_same_inside(before: [u8], after: [u8], start: Int, size: Int) -> Bool {
+  size <= 0 or was_copied(before, start, after, start, size)
 }
 
 // How far the run after a splice moves.
@@ -54,6 +95,12 @@ spec fn leaves_runs(before: [u8], after: [u8], slots: [Slot], plan: Splices) -> 
       to = listed(slots, index).to + listed(slots, index).size
       was_copied(before, to, after, to, start_to(slots, plan, index + 1) - to)
     })
+}
+
+spec fn leaves_values(before: [u8], after: [u8], slots: [Slot], plan: Splices) -> Bool {
+  every index in plan.first..plan.end {
+    has_kept_value(before, listed(slots, index).to, after, slots, index)
+  }
 }
 
 spec fn has_pieces(buffer: [u8], overlays: [[u8]], slots: [Slot], plan: Splices, end: Int) -> Bool {

@@ -279,7 +279,7 @@ proof fn names_are_kept(base: [u8], buffer: [u8], overlays: [[u8]], slots: [Slot
   )
 
   if plan.first < plan.end {
-    prove has_run(pack.packed_bytes(base, plan.before), buffer, slots, plan, plan.end - 1, true)
+    prove has_run(pack.packed_bytes(base, plan.before), buffer, slots, plan, plan.end - 1)
   }
 }
 
