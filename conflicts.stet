@@ -50,6 +50,10 @@ internal fn check(edit slots: [Slot], inputs: Inputs, planned: PropertyId) fails
     earlier = giver(slots, id)
     is_related = overlay(slots, earlier.input).supports == latest.input
     if not is_related and not get_along(slots, inputs, earlier, latest) {
+      // These are the two that the refusal's claim is about.
+      prove clash(slots, inputs, earlier, latest)
+        and givers_of(slots, planned)[1..][compared.size] == earlier
+
       (one, other) = (earlier.input.position(), latest.input.position())
       fail :conflict(
         min(one, other),

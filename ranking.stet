@@ -19,6 +19,7 @@ internal fn rank(edit slots: [Slot], inputs: Inputs) {
 
   var count = 0
   for position in 0..inputs.overlays.size {
+    // The overlays before this position have been dealt with.
     invariant stays_sound(old slots, slots) and has_ranked(slots, inputs, position, count)
 
     if add(edit slots, inputs, position, count) { count += 1 }
@@ -155,7 +156,6 @@ fn goes_before(one: [u8], other: [u8]) -> Bool {
 
   if one.size != other.size { return one.size < other.size }
   same = one.common_prefix(other).size
-  prove one[..same] == other[..same]
   one[same] < other[same]
 }
 

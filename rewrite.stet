@@ -47,7 +47,6 @@ internal fn run(edit buffer: [u8], overlays: [[u8]], slots: [Slot], plan: Splice
   } by {
     prove has_kept_value(base, listed(slots, index).at, shifted, slots, index)
     value_stays(base, listed(slots, index).at, shifted, spliced, slots, index)
-    value_stays(base, listed(slots, index).at, spliced, buffer, slots, index)
   }
 
   proof has_its_layout(old buffer, buffer, overlays, slots, plan)

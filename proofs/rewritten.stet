@@ -72,13 +72,6 @@ proof fn long_runs_are_apart(slots: [Slot], plan: Splices, index: Int) {
   claim every other in index + 1..plan.end { ends_before(slots, plan, index, other) }
 
   ends_rise(slots, plan, plan.first - 1, index)
-  prove every other in plan.first..index { ends_before(slots, plan, other, index) } by {
-    ends_rise(slots, plan, other, index)
-  }
-
-  prove every other in index + 1..plan.end { ends_before(slots, plan, index, other) } by {
-    ends_rise(slots, plan, index, other)
-  }
 }
 
 proof fn ends_rise(slots: [Slot], plan: Splices, one: Int, other: Int) {
