@@ -41,7 +41,7 @@ demo/ has the source of those three files, and a program that also shows two ref
 | `open(bytes)` | Checks a tree's structure and returns a `Tree`, or fails with a `Damage`. |
 | `Tree`: `root`, `at_path`, `labeled`, `numbered` | Find a node. `numbered` follows a reference. Each search reads through the tree, so `walk` is the way to visit many nodes. |
 | `Node`: `name`, `number`, `property`, `child`, `properties`, `children`, `walk` | Read a node. |
-| `Property`: `name`, `value`, `cell`, `text` | Read a property as bytes, 32-bit numbers or a string. |
+| `Property`: `name`, `value`, `cell`, `text`, `texts` | Read a property as bytes, 32-bit numbers, a string or a list of strings. |
 
 An overlay *builds on* another if it uses a label, or targets a path, that the other adds, directly or
 through others. It's then applied later, and may override the other's values. To say so without
@@ -49,6 +49,8 @@ changing anything, give it an empty fragment such as `&seat_controller { };`. A 
 itself doesn't count, and nor does the path of a node that's written inside one of its earlier fragments.
 An overlay that targets a shared parent, such as /options, builds on all who add it. To stay unrelated,
 and have its conflicts reported, it should write that parent itself, as in `&{/} { options { … }; };`.
+
+### Path references
 
 An overlay can give one of its own nodes an alias:
 
@@ -68,13 +70,55 @@ earlier or later, and the node needs no label.
   same node, and with a plain string that spells the finished path.
 - It gives no node a number, and makes no overlay build on another.
 - **A path with a suffix, such as ":9600", or in a list of strings, isn't rewritten,** and nothing
-  warns of it. Nor is any of the base's values.
+  warns of it. Nor is any of the base's values. To get a path into a list, give it as a piece of its own.
+
+### Extending a list
+
+Several options can each add to one property. One that's named `NAME+` *extends* its node's NAME: its
+value, a *piece*, goes on the end with nothing between. No property `NAME+` is written.
+
+```dts
+gw: gateway { wake = <&door>; names = "door"; };  // The base
+
+&gw { wake+ = <&tow>; names+ = "tow"; };          // In the towing option
+&gw { wake+ = <&keyless>; names+ = "keyless"; };  // In keyless entry, whose overlay is larger
+
+gw: gateway { wake = <&door &tow &keyless>; names = "door", "tow", "keyless"; };  // The result
+```
+
+- A missing NAME starts empty, so even an empty piece creates it. A later call extends it again.
+- References in a piece work as in any value, and each piece is judged on its own as a path reference.
+- Overlays go in rounds, each as soon as what it needs is there, and pieces go in the order of those
+  rounds. Within a round the smaller overlay goes first, by the size in its header, and in a tie the one
+  with the lower byte where they first differ. Within an overlay they go as written.
+- So your list's order doesn't matter, but any edit to an overlay can move its pieces. **An option that
+  must come after another should build on it,** as by `&tow { };`. Extending doesn't itself do that.
+- Equal pieces are all kept, so lists that run side by side stay aligned. But an overlay that's listed
+  twice, byte for byte up to its header's size, contributes once, and never conflicts with its *twin*.
+- Overlays that only extend a property never conflict over it. If one sets it and an unrelated one
+  extends it, they conflict over NAME, whatever the values.
+- An overlay that builds on a setter extends the value that was set. Setting a property discards its
+  earlier pieces, from the overlays that the setter builds on and from the setter itself. Its own
+  discarded pieces cause no conflict.
+- `phandle+`, `linux,phandle+`, a lone `+` and a name that ends in `++` are refused as a damaged overlay.
+  The base's names are never special.
+
+`texts` steps through a list of strings. An empty value is an empty list, and it returns none for any
+other that doesn't end in a zero byte or isn't UTF-8.
+
+```stet
+if tree.labeled("gw")?.property("names")?.texts() is some(names) {
+  for name in names { Console.print("{name} can wake the car") }
+}
+```
+
+### Refusals
 
 A `Refusal` prints as a message, and names overlays by their positions in your list, from 0.
 
 | Refusal | When |
 |-|-|
-| `:conflict` | Two overlays give one property different values, and neither builds on the other. |
+| `:conflict` | Two overlays give one property different values, or one sets it and the other extends it, and neither builds on the other. |
 | `:missing_label`, `:missing_path`, `:missing_number` | An overlay needs something that isn't there. |
 | `:cycle` | Overlays need each other's labels. |
 | `:label_taken` | An overlay puts a label that's in use on a different node. |
@@ -100,9 +144,10 @@ result takes 0.07 ms.
 | 190 KB, 1,000 devices | 40 | 0.3 ms |
 | 20 MB, 100,000 devices | 1,000 | 80 ms |
 | 190 KB | 1,000, each building on the next | 36 ms |
+| 190 KB | 1,000, each extending the same three lists | 26 ms |
 
-The time grows with the square of a chain's length, or of the number of overlays that set one
-property. It grows with the cube if each overlay of a chain also overrides a property of a node that
+The time grows with the square of a chain's length, or of the number of overlays that set or extend
+one property. It grows with the cube if each overlay of a chain also overrides a property of a node that
 many others add: 1,000 of each take a second. Nothing limits it for input that was made to be slow.
 
 ## What's proved
@@ -115,6 +160,8 @@ These hold for any bytes, and whatever the slots held before the call.
   only panic at the checks in the next section.
 - `open` ends and doesn't panic. The same goes for every call on a `Tree` or its parts, and their
   iterators all come to an end.
+- `texts` accepts just the values that are empty, or are UTF-8 and end in a zero byte. It starts at the
+  value's start, and each step gives what's before the next zero byte, until nothing is left.
 - No call in the first table allocates memory in a native build. The compiler checks that in this
   package's own builds, and not again in an importer's. Printing a refusal does allocate.
 
@@ -126,7 +173,8 @@ rule as a whole is only tested.
 | Numbers stay unique | No two nodes of the finished plan have the same number. Numbering a node keeps the number that it has, or else gives it a valid one. | That every `phandle` in the base is noted in the plan, and that the finished tree has just the planned ones. |
 | Numbered references reach their nodes | When a value is set, each reference that was found in it gets the number of the node that it was resolved to. A value that isn't taken for a path reference is written with those numbers, and its other bytes as they were. | Reading the fixups, and resolving labels, paths and targets to the right nodes. Writing a label's path. |
 | Path references reach their nodes | Looking up a value only gives a node if the value is exactly the path of one of its overlay's nodes, and then gives the one that this was merged into. | That every path reference is found, that nodes are merged into the right ones, and that the path of the node that was found is what's written. |
-| Conflicts are reported | When a property's latest value is compared, a conflict is reported exactly if it differs from an earlier one on the property's list, whose overlay isn't marked as built on. It names two such overlays. Values differ if they'd be written differently, or if one refers to a newly numbered node where the other doesn't. A path reference counts as its node's path in the plan, and two differ if their nodes do. | That the right overlays are marked, that each path reference has the right node, and that every value gets on the list and is compared. The path in the message. |
+| Conflicts are reported | When a property's latest value is compared, a conflict is reported exactly if it clashes with an earlier one on the property's list, whose overlay isn't marked as built on. It names two such overlays. They clash if one is noted as setting and the other as extending, or if both set and their values differ. Values differ if they'd be written differently, or if one refers to a newly numbered node where the other doesn't. A path reference counts as its node's path in the plan, and two differ if their nodes do. | That the right overlays are marked, and noted as setting or extending, that each path reference has the right node, and that every value gets on the list and is compared. The path in the message. |
+| Lists are whole and in order | The overlays that are marked as able to extend are ranked by size and then by bytes, and the only ones left out are twins of ones that are in. Joining a piece plans the value that was there and then that piece. A planned list's parts fill its value, in order and with nothing between. Each that's copied from an overlay is written with its references' numbers, and one from the base keeps the bytes of the property that the list replaces. | That the right overlays are marked, with their headers' sizes. That each piece is joined once, in its round and by that ranking, and that the right ones are discarded. That the list replaces the right property. The bytes of a part that's a path. |
 | Nothing else changes | Each byte of the base's blocks that the plan doesn't replace is in the finished tree, in the same order. | That the plan changes what the overlays ask for and nothing else, under the right names. |
 
 soundness.stet has the rules that each step of planning keeps, grammar.stet says which bytes open,
@@ -155,8 +203,10 @@ The claim on `apply` lists them.
   - over a thousand made-up orders, with addresses, scattered numbers, labeled fragments, nodes that
     have two labels, path references, values that nearly are, and the format's special names where
     they mean nothing;
+  - as many again with pieces, and with overlays that are listed twice;
   - such orders with their blocks rearranged, their names shared and `nothing` tokens put in;
-  - every way for three small overlays to add, label or target one node, while two disagree about it.
+  - every way for three small overlays to add, label or target one node, while two disagree about it;
+  - every way for two overlays to set and extend a property in one or two fragments, related or not.
 - That the checks above never fail. They're also tried on damaged input, on trees that are 100,000
   nodes deep, and by slow/oversized.sh on a tree that would have over 2^56 bytes.
 - That a buffer of exactly the finished size is enough. That `slots_needed` gives enough slots, ends and
