@@ -1,11 +1,13 @@
 # Notes
 
 ## Open questions about the spec
-- **Is a name that ends in `+` special outside an overlay's `__overlay__` nodes?** We say no, since it
-  isn't given to any node of the car. So a fragment's own `target+` or `x++` is left out and isn't
-  refused, and a label named `a+`, which dtc can't write, is an ordinary label.
-- **Do two unrelated overlays conflict if each sets a property and then extends it, in just the same
-  way?** We say yes, unless they're twins, since each sets what the other extends.
+- **May an option remove a node's number?** The ticket says "any property", but rule 1 outranks it, and a
+  base doesn't mark its references. So we refuse `phandle-` and `linux,phandle-` if they'd take away a
+  number that the node has, or gets in the same call, even one that nothing uses or that's then set
+  again. They work as usual if it has none, or still has it under the other name.
+- **What if one overlay removes a property, and an unrelated one sets or extends it?** We say that they
+  conflict, even if the base doesn't have it, or the result would depend on which went last. So do two
+  that each remove it and then extend it, unless they're twins.
 
 ## Rules that must always hold
 1. Every reference still reaches the node that its author meant, whether it's a number or a path
@@ -13,7 +15,8 @@
 2. No two nodes have the same number.
 3. Two unrelated overlays that give one property different values are reported as conflicting, in any
    order. That includes pointing it at different nodes, and one setting it while the other extends it,
-   whatever the values. Overlays that only extend it don't conflict over it, and nor do twins.
+   whatever the values. It also includes one removing it while the other sets or extends it. Overlays
+   that only extend it don't conflict over it, and nor do those that leave it removed, or twins.
 4. A refusal, such as for a missing label or too little room, leaves the buffer byte for byte
    unchanged.
 5. Each overlay is applied after those that it builds on, however they're listed, and nothing that
@@ -23,6 +26,9 @@
 8. The buffer is never left half changed. A finished tree opens, and walking an opened tree can't fail.
 9. A finished list is its starting value and then each piece that wasn't discarded, whole and exactly
    once, in the same order however the overlays are listed.
+10. A property that was removed, and not given again, isn't in the finished tree. It takes no room, and
+    the base's table of names stays whole but gains no name that the finished tree doesn't use.
+11. The size that a refusal gives for room is exact, and `slots_needed` gives enough slots.
 
 ## Other rules
 - The base is a flattened devicetree (a .dtb) of version 17, and the overlays are .dtbo files. A "node
@@ -58,20 +64,30 @@
 - A value that has a fixup is never a path reference, even if its stored bytes spell such a path.
 - A fragment's own `target-path` isn't a path reference, so targeting "/fragment@0/__overlay__/tow" is
   refused as `:missing_path`.
-- If an overlay sets a property twice, only its last value counts. A conflict stands even if a third
-  overlay would override both, or would discard the piece that caused it.
-- Within a node, `NAME` and `NAME+` take effect as written, so `p+ = <1>; p = <2>;` gives `<2>`.
-- A discarded piece's references still have to lead somewhere, and still give their nodes numbers, as an
-  overridden value's do.
+- If an overlay sets or removes a property twice, only the last counts, so `p-; p = <1>;` agrees with
+  another's `p = <1>;`. A conflict stands even if a third overlay would override both, remove the
+  property, or discard the piece that caused it.
+- Two unrelated overlays conflict if each sets a property and then extends it, even in just the same way,
+  unless they're twins. The owner has settled this.
+- A name that ends in `+` or `-` is only special inside an overlay's `__overlay__` nodes. So a fragment's
+  own `target-` or `x++` is left out and isn't refused, and a label named `a+` or `a-` is an ordinary
+  label. The owner has settled this.
+- Within a node, `NAME`, `NAME+` and `NAME-` take effect as written, so `p+ = <1>; p = <2>;` gives `<2>`.
+- The references in a discarded piece or a removed value still have to lead somewhere, and still give
+  their nodes numbers, as an overridden value's do.
+- A property that's removed and given again in one call keeps its place in its node. An added one's
+  place is where it was first mentioned, even if that was to remove it.
 - A conflict with an overlay that extends something, and is listed twice, names the first of the twins.
-- `phandle+`, `linux,phandle+`, `+` and a name that ends in `++` are refused with the problem `:bad_name`.
-- An overlay can't set or extend a property of the base whose name ends in `+`. Its `odd+` extends `odd`.
+- Each `NAME+` or `NAME-` that's refused as damaged has the problem `:bad_name`, even if it's for having a
+  value or taking away a number.
+- An overlay can't set, extend or remove a property of the base whose name ends in `+` or `-`. Its `odd+`
+  extends `odd`, and its `odd-` removes `odd`.
 - A fragment may target a node that an earlier fragment of its overlay added, but not a later one.
 - A path starts with `/` and spells each name in full, with its `@address`. Aliases aren't followed.
 - Only the references that an overlay lists as fixups are renumbered.
 - Whatever is outside the `__overlay__` nodes of an overlay is left out, as are labels on it. So a
   tree that has no fragments is an overlay that changes nothing.
-- An overlay can't delete anything, or write to `/__symbols__` through a fragment.
+- An overlay can't remove a node or a label, or write to `/__symbols__` through a fragment.
 - Names have to be ASCII. `apply` refuses two siblings of one name, and two properties of one name in
   an overlay or in a node whose properties it looks up. `open` doesn't check for those, or that
   numbers are unique.
