@@ -129,9 +129,11 @@ internal fn opens(piece: Piece) -> Int {
   match piece {
     :begin_node(_) => 1
     :end_node => -1
-    :property(_, _) => 0
+    :property(_, _) | :removal => 0
   }
 }
+
+internal fn is_among_properties(piece: Piece) -> Bool { piece is :property(_, _) | :removal }
 
 // An added node's pieces are together, it ends, and no property follows a child.
 internal spec fn is_nested(slots: [Slot], plan: Splices, index: Int) -> Bool {
@@ -142,7 +144,7 @@ internal spec fn is_nested(slots: [Slot], plan: Splices, index: Int) -> Bool {
     and open + opens(here.piece) >= 0
     and here.is_for_added_node == (open > 0 or here.piece is :begin_node(_))
     and (is_joined or open + opens(here.piece) == 0)
-    and not (is_joined and here.piece is :end_node and next.piece is :property(_, _))
+    and not (is_joined and here.piece is :end_node and is_among_properties(next.piece))
 }
 
 fn check_nesting(slots: [Slot], plan: Splices) -> Bool {
@@ -162,7 +164,9 @@ fn check_nesting(slots: [Slot], plan: Splices) -> Bool {
     open += opens(here.piece)
     is_joined = index + 1 < plan.end and splice(slots, index + 1).at == here.at
     if open < 0 or (open > 0 and not is_joined) { return false }
-    if is_joined and here.piece is :end_node and splice(slots, index + 1).piece is :property(_, _) {
+    if is_joined
+        and here.piece is :end_node
+        and is_among_properties(splice(slots, index + 1).piece) {
       return false
     }
   }
@@ -180,7 +184,7 @@ internal spec fn has_valid_name(
   match piece {
     :begin_node(id) => scratch.item_at(slots, Int(id)) is :node(added)
       and format.is_name(new_text(overlays, added.name))
-    :end_node => true
+    :end_node | :removal => true
     :property(id, _) => scratch.item_at(slots, Int(id)) is :property(planned)
       and if planned.new_name == no_name {
         planned.name.at - plan.before.names.start <= plan.last_name
@@ -209,7 +213,7 @@ fn check_name(overlays: [[u8]], slots: [Slot], plan: Splices, piece: Piece) -> B
       name = new_bytes(overlays, node(slots, id).name)
       format.is_node_name(name) and not name.has(0)
     }
-    :end_node => true
+    :end_node | :removal => true
     :property(id, _) => {
       planned = property(slots, id)
       if planned.new_name == no_name {
@@ -231,6 +235,7 @@ internal spec fn piece_fits(slots: [Slot], plan: Splices, piece: Piece, size: In
       and added.name.input != base_input
       and size == 4 + format.padded(added.name.size + 1)
     :end_node => size == 4
+    :removal => size == 0
     :property(id, value_size) => known(slots).has_property(id)
       and scratch.item_at(slots, Int(id)) is :property(planned)
       and size == format.property_header_size + format.padded(value_size)
@@ -241,7 +246,7 @@ internal spec fn piece_fits(slots: [Slot], plan: Splices, piece: Piece, size: In
 }
 
 internal spec fn value_fits(slots: [Slot], plan: Splices, planned: Property, size: Int) -> Bool {
-  planned.change is not :kept and every part in parts_of(slots, planned.change, size) {
+  planned.change is not (:kept | :removed) and every part in parts_of(slots, planned.change, size) {
     part_fits(slots, plan, planned, part.change, part.size)
   }
 }
@@ -255,6 +260,7 @@ internal spec fn part_fits(
 ) -> Bool {
   scratch.allows_change(known(slots), change) and match change {
     :kept => size == planned.value.size
+    :removed => size == 0
     :copy_of(given) => known(slots).entry(Int(given)).kind is :property(stored) and size == stored
     :number => size == 4
     :path_of(labeled) =>
@@ -276,6 +282,7 @@ fn check_piece(slots: [Slot], plan: Splices, piece: Piece, size: Size) -> Bool {
       name.input != base_input and size == 4 + format.padded(Int(name.size) + 1)
     }
     :end_node => size == 4
+    :removal => size == 0
     :property(id, value_size) => {
       planned = property(slots, id)
       size == format.property_header_size + format.padded(value_size)
@@ -293,7 +300,7 @@ fn check_value(slots: [Slot], plan: Splices, planned: Property, size: Size) -> B
   claim never panics
   claim if result { value_fits(slots, plan, planned, size) }
 
-  if planned.change is :kept { return false }
+  if planned.change is :kept | :removed { return false }
 
   var change = planned.change, left = size
   spec var checked = List<splices.Part>()
@@ -322,6 +329,7 @@ fn check_part(slots: [Slot], plan: Splices, planned: Property, change: Change, s
 
   match change {
     :kept => size == planned.value.size
+    :removed => size == 0
     :copy_of(given) => size == property(slots, given).value.size
     :number => size == 4
     :path_of(labeled) => check_path(slots, plan, labeled, size)

@@ -200,6 +200,7 @@ fn write_piece(edit buffer: [u8], overlays: [[u8]], slots: [Slot], plan: Splices
       buffer[next.to + 4..next.to + 4 + name.size].copy_from(name)
     }
     :end_node => buffer.store_be32(next.to, format.end_node_tag)
+    :removal => {}
     :property(id, size) => {
       buffer[next.to + format.property_header_size + size..next.to + next.size].fill(0)
       write_property(edit buffer, overlays, slots, plan, id, next.to, size)
@@ -304,6 +305,7 @@ fn write_part(
   claim never panics
 
   match change {
+    :removed => {}
     :copy_of(given) => write_copy(edit buffer[at..at + size], overlays, slots, given)
     :number => buffer.store_be32(at, node(slots, planned.owner).number)
     :path_of(labeled) => write_path(edit buffer, overlays, slots, plan, labeled, at, size)

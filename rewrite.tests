@@ -1,11 +1,12 @@
 import ./index
 import ./inputs { Inputs, base_input }
 import ./support/dtc
+import ./support/helpers { outline_of }
 import ./tree
 
 // Plans by hand that each node of `changes` is added or changed at the same path of the base, and
 // returns the tree that results in a buffer of this size. If there are `extensions`, each value
-// goes on the end of the old one that many times.
+// goes on the end of the old one that many times. A value of "gone" plans a removal instead.
 fn rewritten(base: Str, changes: Str, room: Size, extensions: Size = 0) -> List<u8> {
   original = dtc.base(base)
   overlay = dtc.base(changes)
@@ -46,7 +47,8 @@ fn plan_changes(
       change = :extended(scratch.ExtensionId(longer))
     }
 
-    property(edit slots, planned).change = change
+    is_gone = given.bytes(property(slots, id).value) == "gone\0".bytes
+    property(edit slots, planned).change = if is_gone { :removed } else { change }
     id = property(slots, id).next
   }
 
@@ -93,6 +95,33 @@ test "the base's values are extended at any alignment, in a buffer with no room 
   all = "[{had}{added.repeat(3)}]"
   expected = dtc.base("/ \{ p = {all}; q = {all}; n \{ kept = <7>; p = {all}; }; };")
   expect rewritten(base, changes, expected.size, extensions: 3) == expected
+}
+
+test "properties are removed among others that grow, in a buffer with no room to spare" {
+  base = `/ { p = <1 2 3>; q; n { p = [01]; q = <4>; }; };`
+  values = List.filled_by(4, _ => each(`"gone"`, "[]", "<5 6 7 8 9>"))
+  changes =
+    "/ \{ p = {values[0]}; q = {values[1]}; n \{ p = {values[2]}; q = {values[3]}; m \{ }; }; };"
+  expected = dtc.base(changes.replace(`p = "gone";`, "").replace(`q = "gone";`, ""))
+  size = expected.load_be32(12) + "p\0q\0".size
+  finished = rewritten(base, changes, max(size, dtc.base(base).size))
+  expect outline_of(finished) == outline_of(expected) and finished.size == size
+}
+
+test "an added property that's removed leaves no name, unless another uses it" {
+  changes = `/ { p = "gone"; q = "gone"; n { r = "gone"; q; }; };`
+  expected = dtc.base(`/ { n { q; }; };`)
+  expect rewritten(`/ { };`, changes, expected.size) == expected
+}
+
+test "a plan is stopped if it would write a property that's removed" {
+  base = dtc.base(`/ { p; };`)
+  overlays = [base[..]]
+  var slots = [Slot(); 100]
+  plan = plan_by_hand(edit slots, Inputs { base: tree.open(base), overlays }, 1000)
+  :property(planned, _) = splice(slots, plan.first).piece else panic("only p is changed")
+  property(edit slots, planned).change = :removed
+  expect not preflight.check(overlays, slots, plan)
 }
 
 test "a plan is stopped if an extension has the wrong size" {

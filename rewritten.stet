@@ -134,6 +134,7 @@ spec fn is_piece(
       and has_bytes(buffer, to + 4, inputs.new_text(overlays, added.name))
       and buffer.get(to + 4 + added.name.size) == 0
     :end_node => has_word(buffer, to, format.end_node_tag)
+    :removal => true
     :property(id, size) => scratch.item_at(slots, Int(id)) is :property(planned)
       and has_word(buffer, to, format.property_tag)
       and has_word(buffer, to + 4, size)
@@ -172,7 +173,7 @@ spec fn has_part(
     :copy_of(given) => has_bytes(buffer, at, references.final_value(slots, overlays, given))
     :number => scratch.item_at(slots, Int(planned.owner)) is :node(owner)
       and has_word(buffer, at, owner.number)
-    :kept | :path_of(_) => true
+    :kept | :removed | :path_of(_) => true
     :extended(_) => false
   }
 }

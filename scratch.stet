@@ -142,8 +142,15 @@ internal data Property {
   givers: GiverId = no_giver,
 }
 
-// What a planned property's value will be.
-internal type Change = kept | copy_of(PropertyId) | number | path_of(NodeId) | extended(ExtensionId)
+// What a planned property's value will be. One that's removed isn't written, and is empty if it's
+// then extended.
+internal type Change =
+  | kept
+  | removed
+  | copy_of(PropertyId)
+  | number
+  | path_of(NodeId)
+  | extended(ExtensionId)
 
 // The value `before`, with `added` on its end, which is a copy or a path. `added_size` is worked
 // out when the splices are listed.
@@ -163,8 +170,9 @@ internal data Reference {
 // A node of the overlay itself, or the planned node that has an outside label.
 internal type Target = own(NodeId) | planned(NodeId)
 
-// A name that added properties use, and its offset among the finished tree's names.
-internal data Name { text: Span, offset: Size? = none }
+// A name of added properties, and its offset among the finished tree's names. It's only used if one
+// of them is written.
+internal data Name { text: Span, is_used: Bool = false, offset: Size? = none }
 
 // Says that `removed` bytes at `at` in the packed base give way to a piece of `size` bytes, which
 // will be at `to` in the finished tree.
@@ -181,7 +189,12 @@ internal data Splice {
 // That's how a value of the base's gets to the start of its extended one.
 internal fn Splice.carried(self) -> Size { min(@removed, @size) }
 
-internal type Piece = begin_node(NodeId) | end_node | property(id: PropertyId, value_size: Size)
+// A removal has no bytes, and takes the place of one of the base's properties.
+internal type Piece =
+  | begin_node(NodeId)
+  | end_node
+  | property(id: PropertyId, value_size: Size)
+  | removal
 
 // Forgets whatever the slots held. Only as many are cleared as will serve as buckets, so a generous
 // scratch space costs no time.

@@ -233,7 +233,7 @@ spec fn allows_property(ledger: Ledger, id: PropertyId, found: Property) -> Bool
 
 internal spec fn allows_change(ledger: Ledger, change: Change) -> Bool {
   match change {
-    :kept | :number => true
+    :kept | :removed | :number => true
     :copy_of(given) => ledger.has_given(given)
     :path_of(labeled) => ledger.has_planned(labeled)
     :extended(id) => ledger.entry(Int(id)).kind is :extension
@@ -265,7 +265,7 @@ internal spec fn allows_target(ledger: Ledger, target: Target) -> Bool {
 internal spec fn allows_piece(ledger: Ledger, piece: Piece) -> Bool {
   match piece {
     :begin_node(id) => ledger.has_node(id)
-    :end_node => true
+    :end_node | :removal => true
     :property(id, _) => ledger.has_property(id)
   }
 }

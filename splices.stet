@@ -7,8 +7,8 @@ import ./ledger
 import ./pack
 import ./refusal { Refusal, too_large }
 import ./scratch {
-  Change, NameId, NodeId, Piece, Property, Slot, Splice, extension, is_ready, is_sound, known,
-  no_name, no_node, no_property, node, property, stays_sound,
+  Change, NameId, NodeId, Piece, Property, PropertyId, Slot, Splice, extension, is_ready, is_sound,
+  known, no_name, no_node, no_property, node, property, stays_sound,
 }
 
 // The splices are in the slots from `first` up to `end`, in the order of their offsets.
@@ -154,26 +154,41 @@ fn splice_properties(edit slots: [Slot], owner: NodeId, site: Site, edit progres
     invariant id == no_property or known(slots).has_property_in(id, base_input)
     decreases ledger.properties_left(id)
 
-    planned = property(slots, id)
-    if planned.change is not :kept {
-      new_size = measure_value(edit slots, planned)
-      (size, piece) = (token_size(new_size), Piece.property(id, new_size))
-      if planned.new_name == no_name {
-        at = planned.value.at - format.property_header_size
-        add(
-          edit slots,
-          edit progress,
-          Site { at, removed: token_size(planned.value.size) },
-          size,
-          piece,
-        )
-      } else {
-        add(edit slots, edit progress, site, size, piece)
-      }
+    next = property(slots, id).next
+    splice_property(edit slots, id, site, edit progress)
+    id = next
+  }
+}
+
+// `site` is where the property goes if it's being added.
+fn splice_property(edit slots: [Slot], id: PropertyId, site: Site, edit progress: Progress)
+    fails Refusal {
+  proved require is_sound(slots),
+    known(slots).has_property_in(id, base_input),
+    site.is_allowed(slots)
+  proved require progress.shift == known(slots).sources.shift
+  claim if succeeds { stays_sound(old slots, slots) }
+
+  if property(slots, id).change is :kept { return }
+  planned = property(slots, id)
+  is_stored = planned.new_name == no_name
+  if planned.change is :removed {
+    if is_stored {
+      add(edit slots, edit progress, site_of(planned), 0, :removal)
     }
 
-    id = planned.next
+    return
   }
+
+  value_size = measure_value(edit slots, planned)
+  if not is_stored { scratch.name(edit slots, planned.new_name).is_used = true }
+  place = if is_stored { site_of(planned) } else { site }
+  add(edit slots, edit progress, place, token_size(value_size), :property(id, value_size))
+}
+
+// The token of one of the base's properties.
+fn site_of(stored: Property) -> Site fails Refusal {
+  Site { at: stored.value.at - format.property_header_size, removed: token_size(stored.value.size) }
 }
 
 fn token_size(size: u32) -> u32 fails Refusal {
@@ -205,6 +220,7 @@ fn part_size(slots: [Slot], planned: Property, change: Change) -> u32 fails Refu
 
   match change {
     :kept => planned.value.size
+    :removed => 0
     :copy_of(given) => property(slots, given).value.size
     :number => 4
     :path_of(labeled) => in_32_bits(Int(path_size(slots, labeled)) + 1)
@@ -284,7 +300,7 @@ fn add(edit slots: [Slot], edit progress: Progress, site: Site, size: u32, piece
   progress.growth += Int(size) - removed
 }
 
-// Gives an offset to each name that added properties use, and returns the size of all the names.
+// Gives an offset to each name that's used, and returns the size of all the names.
 // A name that the base has already is shared, and the rest go after the base's.
 fn place_names(edit slots: [Slot], inputs: Inputs) -> u32 fails Refusal {
   proved require is_ready(slots, inputs)
@@ -314,7 +330,7 @@ fn place_names(edit slots: [Slot], inputs: Inputs) -> u32 fails Refusal {
 
     if not slots[id].is_name() { continue }
     edit name = scratch.name(edit slots, NameId(id))
-    if name.offset is none {
+    if name.is_used and name.offset is none {
       name.offset = end
       end = in_32_bits(Int(end) + name.text.size + 1)
     }
