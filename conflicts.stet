@@ -1,6 +1,7 @@
 // An overlay may override the base, and the overlays that it builds on. With any other overlay it
 // has to agree, or the result would depend on which of the two happened to go last. For the
-// same reason it can't set what the other extends, though both may extend it.
+// same reason it can't set what the other extends, or remove what the other gives, though both may
+// extend it and both may remove it.
 
 import ./givers
 import ./inputs { Inputs, base_input }
@@ -80,12 +81,13 @@ spec fn listed_from(slots: [Slot], id: GiverId) -> [Giver] {
   [found] + if found.next < id { listed_from(slots, found.next) } else { [] }
 }
 
-// The later overlay isn't marked as building on the earlier, and either one sets what the other
-// extends, or both set it and their values differ.
+// The later overlay isn't marked as building on the earlier, and either just one of them removes
+// the property, or one sets what the other extends, or both set it and their values differ.
 spec fn clash(slots: [Slot], inputs: Inputs, earlier: Giver, latest: Giver) -> Bool {
   scratch.item_at(slots, Int(earlier.input)) is :overlay(found)
     and found.supports != latest.input
-    and ((sets(earlier.role) and extends(latest.role))
+    and ((earlier.role is :removes) != (latest.role is :removes)
+      or (sets(earlier.role) and extends(latest.role))
       or (extends(earlier.role) and sets(latest.role))
       or (sets(earlier.role)
         and sets(latest.role)
@@ -136,7 +138,7 @@ fn get_along(slots: [Slot], inputs: Inputs, one: Giver, other: Giver) -> Bool {
 
   match (one.role, other.role) {
     (:sets, :sets) => have_same_value(slots, inputs, one.given, other.given)
-    (:extends, :extends) => true
+    (:extends, :extends) | (:removes, :removes) => true
     else => false
   }
 }

@@ -1,6 +1,7 @@
 // Gives an overlay's properties to the planned nodes that its own nodes have landed on.
 //
-// One that's named NAME+ is a piece, which goes on the end of NAME. Any other sets its property.
+// One that's named NAME+ is a piece, which goes on the end of NAME, and one that's named NAME-
+// removes NAME. Any other sets its property.
 
 import ./conflicts
 import ./givers
@@ -12,11 +13,14 @@ import ./paths
 import ./references
 import ./refusal { Refusal }
 import ./scratch {
-  Change, Extension, ExtensionId, Giver, NodeId, PropertyId, Role, Slot, giver, is_ready, is_sound,
-  known, no_giver, no_node, no_property, no_reference, node, overlay, property, stays_sound,
+  Change, Extension, ExtensionId, Giver, NodeId, Property, PropertyId, Role, Slot, giver, is_ready,
+  is_sound, known, no_giver, no_node, no_property, no_reference, node, overlay, property,
+  stays_sound,
 }
 
 type Pass = setting | comparing | joining
+
+type Action = set | extend | remove
 
 internal fn set_properties(edit slots: [Slot], inputs: Inputs, input: Input) fails Refusal {
   proved require is_ready(slots, inputs), known(slots).has_overlay(input)
@@ -85,42 +89,53 @@ fn set(edit slots: [Slot], inputs: Inputs, target: NodeId, given: PropertyId) fa
   claim if succeeds { stays_sound(old slots, slots) }
   claim if succeeds { references.are_connected(slots, given, after: no_reference) }
 
-  name = property(slots, given).name
-  is_piece = names_a_piece(inputs, name)
-  if is_piece and not can_be_extended(inputs.bytes(planned_name(inputs, name))) {
-    fail name.damaged(:bad_name)
-  }
+  Property { name, value: stored, .. } = property(slots, given)
+  (action, stem) = (action_of(inputs, name), planned_name(inputs, name))
+  if not is_allowed(action, inputs.bytes(stem), stored) { fail name.damaged(:bad_name) }
 
-  planned = index.find_or_add_property(edit slots, inputs, target, planned_name(inputs, name))
+  // Even a property that isn't there is planned as removed, since a stranger may go on to give it.
+  planned = index.find_or_add_property(edit slots, inputs, target, stem)
   path_to = paths.destination(slots, inputs, given)
   property(edit slots, given).path_to = path_to
-  value = value_of(slots, given)
-  if not is_piece { property(edit slots, planned).change = value }
+  value = value_of(slots, given, action)
+  if action is not :extend { property(edit slots, planned).change = value }
 
-  note_giver(edit slots, planned, given, is_piece)
+  note_giver(edit slots, planned, given, action)
   references.connect(edit slots, inputs, given)
 }
 
-fn names_a_piece(inputs: Inputs, name: Span) -> Bool { inputs.bytes(name).last() == '+' }
+fn action_of(inputs: Inputs, name: Span) -> Action {
+  match inputs.bytes(name).last() {
+    some('+') => :extend
+    some('-') => :remove
+    else => :set
+  }
+}
 
 fn planned_name(inputs: Inputs, name: Span) -> Span {
-  if names_a_piece(inputs, name) { Span { ..name, size: name.size - 1 } } else { name }
+  if action_of(inputs, name) is :set { name } else { Span { ..name, size: name.size - 1 } }
 }
 
-// A node has only one number, and no name that's empty or ends in "+" may be written.
-fn can_be_extended(name: [u8]) -> Bool {
-  name.last() is some(last)
-    and last != '+'
-    and name != "phandle".bytes
-    and name != "linux,phandle".bytes
+// A node has only one number, which its references rely on.
+fn is_allowed(action: Action, name: [u8], value: Span) -> Bool {
+  match action {
+    :set => true
+    :extend => is_plain(name) and not names_a_number(name)
+    :remove => is_plain(name) and not names_a_number(name) and value.size == 0
+  }
 }
 
-fn value_of(slots: [Slot], given: PropertyId) -> Change {
+fn is_plain(name: [u8]) -> Bool { name.last() is not (none | some('+' | '-')) }
+
+fn names_a_number(name: [u8]) -> Bool { name == "phandle".bytes or name == "linux,phandle".bytes }
+
+fn value_of(slots: [Slot], given: PropertyId, action: Action) -> Change {
+  if action is :remove { return :removed }
   path_to = property(slots, given).path_to
   if path_to == no_node { :copy_of(given) } else { :path_of(path_to) }
 }
 
-fn note_giver(edit slots: [Slot], planned: PropertyId, given: PropertyId, is_piece: Bool)
+fn note_giver(edit slots: [Slot], planned: PropertyId, given: PropertyId, action: Action)
     fails Refusal {
   proved require is_sound(slots), known(slots).has_property(planned), known(slots).has_given(given)
   claim if succeeds { stays_sound(old slots, slots) }
@@ -131,7 +146,8 @@ fn note_giver(edit slots: [Slot], planned: PropertyId, given: PropertyId, is_pie
     now = giver(slots, property(slots, planned).givers)
     now.given == given
       and now.input == known(slots).entry(Int(given)).tree
-      and (now.role is :sets) != is_piece
+      and (now.role is :sets) == (action is :set)
+      and (now.role is :removes) == (action is :remove)
       and (now.next == was or now == Giver { ..giver(old slots, was), given, role: now.role })
   }
 
@@ -139,19 +155,20 @@ fn note_giver(edit slots: [Slot], planned: PropertyId, given: PropertyId, is_pie
   latest = property(slots, planned).givers
   if latest == no_giver or giver(slots, latest).input != name.input {
     longer = givers.prepend(edit slots, name.input, given, latest)
-    giver(edit slots, longer).role = role_after(none, is_piece)
+    giver(edit slots, longer).role = role_after(none, action)
     property(edit slots, planned).givers = longer
   } else {
     edit own = giver(edit slots, latest)
     own.given = given
-    own.role = role_after(own.role, is_piece)
+    own.role = role_after(own.role, action)
   }
 }
 
-table role_after(earlier: Role?, is_piece: Bool) -> Role {
-  _                      | false => :sets
-  none or some(:extends) | true  => :extends
-  _                      | true  => :sets_and_extends
+table role_after(earlier: Role?, action: Action) -> Role {
+  _                      | :set    => :sets
+  _                      | :remove => :removes
+  none or some(:extends) | :extend => :extends
+  _                      | :extend => :sets_and_extends
 }
 
 fn compare(edit slots: [Slot], inputs: Inputs, target: NodeId, given: PropertyId) fails Refusal {
@@ -164,16 +181,17 @@ fn compare(edit slots: [Slot], inputs: Inputs, target: NodeId, given: PropertyId
   conflicts.check(edit slots, inputs, planned)
 }
 
-// A value that isn't a piece is set again, which discards its overlay's earlier pieces. It can't
-// discard another's from this round, since those would have conflicted with it.
+// Setting or removing is done again, which discards its overlay's earlier pieces. It can't discard
+// another's from this round, since those would have conflicted with it.
 fn join(edit slots: [Slot], inputs: Inputs, target: NodeId, given: PropertyId) fails Refusal {
   proved require is_ready(slots, inputs)
   proved require known(slots).has_planned(target), known(slots).has_given(given)
   claim if succeeds { stays_sound(old slots, slots) }
 
   planned = find_planned(slots, inputs, target, given)
-  value = value_of(slots, given)
-  if names_a_piece(inputs, property(slots, given).name) {
+  action = action_of(inputs, property(slots, given).name)
+  value = value_of(slots, given, action)
+  if action is :extend {
     extend(edit slots, planned, value)
   } else {
     property(edit slots, planned).change = value

@@ -96,8 +96,9 @@ internal fn Overlay.is_applied(self) -> Bool { @round != 0 }
 // A link in a list of overlays. If they gave a value or a label, `given` is the overlay's property.
 internal data Giver { input: Input, next: GiverId, given: PropertyId, role: Role = :sets }
 
-// What an overlay does to a property in all, leaving out the pieces that it discards itself.
-internal type Role = sets | extends | sets_and_extends
+// What an overlay does to a property in all, leaving out the pieces that it discards itself. To
+// remove it and then extend it counts as setting and extending.
+internal type Role = sets | extends | sets_and_extends | removes
 
 // An overlay builds on those of these givers that were applied in this round. Pointing at their
 // list takes one slot, however many they are.

@@ -17,6 +17,9 @@ test "there are enough slots for an order that's nearly all one kind of thing" {
     ("", many("p#+;")),
     ("", many("p#; p#+;")),
     (many("p#;"), many("p#+;")),
+    ("", many("p#-;")),
+    ("", many("p#-; p#+;")),
+    (many("p#;"), many("p#-;")),
     ("", many("l#: n# \{ };")),
     ("", "p = <{many("&l")}>; l: n \{ };"),
     ("l: n \{ };", "p = <{many("&l")}>;"),
