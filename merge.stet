@@ -100,6 +100,11 @@ fn set(edit slots: [Slot], inputs: Inputs, target: NodeId, given: PropertyId) fa
   value = value_of(slots, given, action)
   if action is not :extend { property(edit slots, planned).change = value }
 
+  // References rely on a node's number, and the base's aren't marked, so any may be in use.
+  if action is :remove and not numbers.is_written(slots, inputs, target) {
+    fail name.damaged(:bad_name)
+  }
+
   note_giver(edit slots, planned, given, action)
   references.connect(edit slots, inputs, given)
 }
@@ -116,18 +121,16 @@ fn planned_name(inputs: Inputs, name: Span) -> Span {
   if action_of(inputs, name) is :set { name } else { Span { ..name, size: name.size - 1 } }
 }
 
-// A node has only one number, which its references rely on.
+// A node has only one number, so that can't be extended.
 fn is_allowed(action: Action, name: [u8], value: Span) -> Bool {
   match action {
     :set => true
-    :extend => is_plain(name) and not names_a_number(name)
-    :remove => is_plain(name) and not names_a_number(name) and value.size == 0
+    :extend => is_plain(name) and name != "phandle".bytes and name != "linux,phandle".bytes
+    :remove => is_plain(name) and value.size == 0
   }
 }
 
 fn is_plain(name: [u8]) -> Bool { name.last() is not (none | some('+' | '-')) }
-
-fn names_a_number(name: [u8]) -> Bool { name == "phandle".bytes or name == "linux,phandle".bytes }
 
 fn value_of(slots: [Slot], given: PropertyId, action: Action) -> Change {
   if action is :remove { return :removed }

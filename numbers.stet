@@ -79,10 +79,34 @@ internal fn assign(edit slots: [Slot], inputs: Inputs, id: NodeId) -> u32 fails 
     number = fresh(edit slots)
     scratch.set_number(edit slots, id, number)
     planned = index.find_or_add_property(edit slots, inputs, id, number_name)
+
+    // Removing it is refused just as it would be if the number had come first. The name is in the
+    // overlay that removed it.
+    if property(slots, planned).change is :removed {
+      fail property(slots, planned).name.damaged(:bad_name)
+    }
+
     property(edit slots, planned).change = :number
   }
 
   node(slots, id).number
+}
+
+// Whether a planned node's number, if it has one, is still there under one of its two names. Its
+// properties have to have been listed.
+internal fn is_written(slots: [Slot], inputs: Inputs, id: NodeId) -> Bool {
+  proved require is_ready(slots, inputs), known(slots).has_planned(id)
+
+  node(slots, id).number == 0
+    or keeps_property(slots, inputs, id, "phandle")
+    or keeps_property(slots, inputs, id, "linux,phandle")
+}
+
+fn keeps_property(slots: [Slot], inputs: Inputs, id: NodeId, name: [u8]) -> Bool {
+  proved require is_ready(slots, inputs)
+
+  index.find_property(slots, inputs, id, name) is some(found)
+    and property(slots, found).change is not :removed
 }
 
 // Counts up from the base's highest number. If that reaches the top, it goes on with the low
