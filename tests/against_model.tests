@@ -11,16 +11,14 @@ const room = 20_000
 const number_names = ["phandle", "linux,phandle"]
 
 test "made-up orders come out as the plain version says" (seed: Int) {
-  _ = compare(garage.make_order(seed, with_lists: each(false, true)))
+  _ = compare(garage.make_order(seed, each(garage.Style.all)))
 }
 
 test "so do a thousand fixed ones, which have every outcome" {
   set_time_limit(120s)
   var counts = Map<Text, Int>()
-  with_lists = each(false, true)
-  for seed in 0..1000 {
-    counts.increment(compare(garage.make_order(seed, with_lists)))
-  }
+  style = each(garage.Style.all)
+  for seed in 0..1000 { counts.increment(compare(garage.make_order(seed, style))) }
 
   expect counts["finished"] > 400
   for name in ["conflict", "label_taken", "missing_label", "missing_path", "cycle"] {
@@ -29,7 +27,7 @@ test "so do a thousand fixed ones, which have every outcome" {
 }
 
 test "so do those whose bytes aren't as dtc leaves them" (seed: Int) {
-  order = garage.make_order(seed, with_lists: each(false, true))
+  order = garage.make_order(seed, each(garage.Style.all))
   var rng = random.new(seed)
   for _ in 0..4 {
     base = disguise.at_random(dtc.base(order.base), edit rng)
@@ -50,21 +48,22 @@ test "so does every way for two overlays to disagree about a node, with a third 
   }
 }
 
-test "so does every way for two overlays to set and extend a property, related or not" {
+test "so does every way for two overlays to set, extend and remove a property, related or not" {
   set_time_limit(120s)
+  base: Text = each(`/ { p = [09]; };`, `/ { };`)
   (opening, other_opening) = each(("", ""), ("", `&{/} { };`), (`&{/} { l: n { }; };`, `&l { };`))
   for first in garage.ways_to_write_a_list() {
     for second in garage.ways_to_write_a_list() {
-      for third in ["", `&{/} { p = [01]; };`, `&{/} { p+ = [03]; };`] {
+      for third in ["", `&{/} { p = [01]; };`, `&{/} { p+ = [03]; };`, `&{/} { p-; };`] {
         overlays: List<Text> = [other_opening + second, third, opening + first]
-        _ = compare(Order { base: `/ { p = [09]; };`, overlays })
+        _ = compare(Order { base, overlays })
       }
     }
   }
 }
 
 test "the order of the list changes neither whether it works nor what's described" (seed: Int) {
-  order = garage.make_order(seed, with_lists: each(false, true))
+  order = garage.make_order(seed, each(garage.Style.all))
   backward = Order { ..order, overlays: order.overlays.reversed() }
   match expected_of(order, order.overlays.map(text => dtc.overlay(text))) {
     :finished(car) => expect_same(finish(backward), car)
@@ -103,13 +102,28 @@ fn compare_bytes(expected: model.Outcome, base: [u8], overlays: [List<u8>]) -> T
     }
   }
 
+  expect_no_waste(base, finished)
   expect applied_to_bytes(base, overlays, max(base.size, finished.size)) == finished
   if finished.size > base.size {
-    expect applied_to_bytes(base, overlays, finished.size - 1) fails :no_room(_)
+    expect applied_to_bytes(base, overlays, finished.size - 1) fails :no_room(needed)
+      and needed == finished.size
   }
 
   "finished"
 }
+
+// The base's table of names is still whole, and each name after it is new and is in use.
+fn expect_no_waste(base: [u8], finished: [u8]) {
+  had = table_of_names(base)
+  added = table_of_names(finished).strip_prefix(had) else panic("the base's names have changed")
+  var unplaced = Set.of(nodes_of(finished).values().flat_map(properties => properties.keys()))
+  for name in had.utf8_lossy().split('\0') { _ = unplaced.swap_remove(name) }
+  for name in added.utf8_lossy().split('\0') {
+    expect name.is_empty() or unplaced.swap_remove(name)
+  }
+}
+
+fn table_of_names(tree: [u8]) -> [u8] { tree[tree.load_be32(12)..][..tree.load_be32(32)] }
 
 fn reason_for(refusal: Refusal) -> Text {
   match refusal {

@@ -22,6 +22,7 @@ const sample = [
   dtc.overlay(`&pad { level = <3>; }; &{/body/seat/pad} { bus = [01], <&can>; };`),
   dtc.overlay(`&seat { level = <2 2>; pad: pad { links = <&can &pad>; }; };`),
   dtc.overlay(`&seat { bus+ = [01], <&pad>; }; &pad { links+ = &fan; fan: fan { }; };`),
+  dtc.overlay(`&fan { gone-; }; &seat { level-; bus-; bus+ = [02]; };`),
 ]
 
 test "any one byte of a base or an overlay can be wrong" {
@@ -37,7 +38,7 @@ test "any one byte of a base or an overlay can be wrong" {
 }
 
 test "words can be copied from one place to another" (seed: Int) {
-  order = garage.make_order(seed, with_lists: each(false, true))
+  order = garage.make_order(seed, each(garage.Style.all))
   var rng = random.new(seed)
   compiled = [dtc.base(order.base)] + order.overlays.map(text => dtc.overlay(text))
   for _ in 0..20 {
@@ -54,7 +55,7 @@ test "words can be copied from one place to another" (seed: Int) {
 
 // Most damage to bytes is refused when they're opened. This kind usually gets as far as the plan.
 test "whole properties can be moved, repeated, renamed or lost" (seed: Int) {
-  order = garage.make_order(seed, with_lists: each(false, true))
+  order = garage.make_order(seed, each(garage.Style.all))
   var rng = random.new(seed)
   compiled = [dtc.base(order.base)] + order.overlays.map(text => dtc.overlay(text))
   for _ in 0..20 {

@@ -92,4 +92,6 @@ test "but over 4 GiB of pieces take no room if they're discarded" {
   base = dtc.base("/ \{ l: {"x".repeat(1 << 20)} \{ p; }; };")
   pieces = `&l { p+ = "/fragment@0/__overlay__"; };`.repeat(4096)
   expect applied_to_bytes(base, [dtc.overlay(pieces + `&l { p; };`)], base.size) == base
+  expect applied_to_bytes(base, [dtc.overlay(pieces + `&l { p-; };`)], base.size).size
+    == base.size - 12
 }

@@ -24,6 +24,8 @@ data Writer {
   sloppiness: Int = 0,
   // In percent, the chance that a property's name ends in "+".
   extending: Int = 0,
+  // In percent, the chance that an overlay removes a property that it mentions.
+  removing: Int = 0,
   paths: List<Text> = [""],
   labels: Map<Text, Text> = Map(),
   taken: Set<Text> = Set(),
@@ -34,8 +36,11 @@ data Writer {
   stored_paths: List<Text> = ["/fragment@0/__overlay__"],
 }
 
-// An order `with_lists` has pieces, and may list an overlay twice.
-pub fn make_order(seed: Int, with_lists: Bool = false) -> Order {
+// An order with lists has pieces, and may list an overlay twice. One with removals has lists too.
+pub type Style = plain | with_lists | with_removals
+
+pub fn make_order(seed: Int, style: Style) -> Order {
+  with_lists = style is not :plain
   var rng = random.new(seed)
   busyness = 5 + rng.below(30)
   var writer = Writer { rng, busyness, extending: if with_lists { 10 } else { 0 } }
@@ -45,6 +50,8 @@ pub fn make_order(seed: Int, with_lists: Bool = false) -> Order {
     writer.busyness *= 2
     writer.extending = [50, 80, 95][writer.rng.below(3)]
   }
+
+  if style is :with_removals { writer.removing = [20, 60, 90][writer.rng.below(3)] }
 
   var overlays = List<Text>()
   for _ in 0..1 + writer.rng.below(6) { overlays.push(writer.overlay()) }
@@ -120,8 +127,16 @@ fn Writer.body(edit self, path: Str, stored: Str, depth: Int, labels: Str = "") 
   "\{ {properties}{children}};"
 }
 
-// A piece may come just before or after a value for the same property.
+// A removal may come just before or after what's given to the same property.
 fn Writer.property(edit self, name: Str) -> Text {
+  if @removing == 0 or not @chance(@removing) { return @given(name) }
+  removal = "{name}-; "
+  if @chance(70) { return removal }
+  if @chance(50) { removal + @given(name) } else { @given(name) + removal }
+}
+
+// A piece may come just before or after a value for the same property.
+fn Writer.given(edit self, name: Str) -> Text {
   if @extending == 0 or not @chance(@extending) { return "{name} = {@value()}; " }
   piece = "{name}+ = {@value()}; "
   if @chance(50 + @extending / 2) { return piece }
@@ -234,9 +249,15 @@ pub fn ways_to_reach_a_node(property: Str) -> List<Text> {
   overlays
 }
 
-// Every way for an overlay to set and extend /:p in one or two fragments.
+// Every way for an overlay to set, extend and remove /:p in one or two fragments.
 pub fn ways_to_write_a_list() -> List<Text> {
-  writes = [`&{/} { p = [01]; };`, `&{/} { p = [02]; };`, `&{/} { p+ = [01]; };`, `&{/} { p+; };`]
+  writes = [
+    `&{/} { p = [01]; };`,
+    `&{/} { p = [02]; };`,
+    `&{/} { p+ = [01]; };`,
+    `&{/} { p+; };`,
+    `&{/} { p-; };`,
+  ]
   var overlays = List<Text>()
   for first in writes {
     overlays.push(first)

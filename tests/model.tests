@@ -18,8 +18,14 @@ pub type Outcome = finished(Car) | refused(reasons: Set<Text>)
 
 // What one overlay says, once its targets and references are known. `uses` has the labels and
 // target paths that it takes from the car. `tails` has what it adds to the end of each property, by
-// path and name, after any value that `changes` sets.
-data Effect { changes: Car, tails: Map<(Text, Text), List<Piece>>, uses: Set<Text> }
+// path and name, after any value that `changes` sets. `removed` has those that it takes away and
+// doesn't set again, though it may give them a tail.
+data Effect {
+  changes: Car,
+  tails: Map<(Text, Text), List<Piece>>,
+  removed: Set<(Text, Text)>,
+  uses: Set<Text>,
+}
 
 pub fn apply(base: Node, overlays: [List<Fragment>], compiled: [List<u8>]) -> Outcome {
   var car = Car { nodes: Map.of_pairs([("", Map<Text, List<Piece>>())]) }
@@ -63,6 +69,7 @@ pub fn apply(base: Node, overlays: [List<Fragment>], compiled: [List<u8>]) -> Ou
         for name, value in properties { node[name] = value }
       }
 
+      for (path, name) in effect.removed { _ = car.nodes[path].swap_remove(name) }
       car.numbered.add_all(effect.changes.numbered)
       effects[i] = effect
       builds_on[i] = foundations
@@ -89,14 +96,20 @@ fn disagreements(one: Effect, other: Effect) -> List<Text> {
   for path, properties in one.changes.nodes {
     for name, value in properties {
       differs = other.changes.nodes.get(path)?.get(name) is some(rival) and rival != value
-      if differs or other.tails.has((path, name)) {
-        places.push("{if path == "" { "/" } else { path }}:{name}")
-      }
+      if differs or other.tails.has((path, name)) { places.push(place_of(path, name)) }
+    }
+  }
+
+  for (path, name) in one.removed {
+    if other.changes.nodes.get(path)?.get(name) is not none or other.tails.has((path, name)) {
+      places.push(place_of(path, name))
     }
   }
 
   places
 }
+
+fn place_of(path: Str, name: Str) -> Text { "{if path == "" { "/" } else { path }}:{name}" }
 
 // Returns none if the car lacks something that the overlay needs.
 fn effect_of(car: Car, fragments: [Fragment], is_overlay: Bool = true) -> Effect? {
@@ -136,7 +149,7 @@ fn effect_of(car: Car, fragments: [Fragment], is_overlay: Bool = true) -> Effect
     }
   }
 
-  var tails = Map<(Text, Text), List<Piece>>()
+  var tails = Map<(Text, Text), List<Piece>>(), removed = Set<(Text, Text)>()
   for (path, node) in placed {
     for property in node.properties {
       if property.name is "phandle" | "linux,phandle" {
@@ -153,14 +166,19 @@ fn effect_of(car: Car, fragments: [Fragment], is_overlay: Bool = true) -> Effect
 
       if is_overlay and property.name.strip_suffix("+") is some(name) {
         tails.get_or_insert((path, name), []).append(with_path_moved(value, moves))
+      } else if is_overlay and property.name.strip_suffix("-") is some(name) {
+        _ = changes.nodes[path].swap_remove(name)
+        _ = tails.swap_remove((path, name))
+        removed.add((path, name))
       } else {
         changes.nodes[path][property.name] = with_path_moved(value, moves)
+        _ = removed.swap_remove((path, property.name))
         _ = tails.swap_remove((path, property.name))
       }
     }
   }
 
-  Effect { changes, tails, uses }
+  Effect { changes, tails, removed, uses }
 }
 
 fn with_path_moved(value: [Piece], moves: Map<Text, Text>) -> List<Piece> {

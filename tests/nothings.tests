@@ -57,3 +57,9 @@ test "a node that was erased can't be targeted" {
   expect applied_to_bytes(base, [dtc.overlay(`&{/seat} { };`)]) fails :missing_path(0, _)
   expect applied_to_bytes(base, [by_number]) fails :missing_number(0, 7)
 }
+
+test "removing a property leaves the tokens that mean nothing on both sides of it" {
+  base = with_nothings(dtc.base(`/ { p; q = <1>; n { }; };`), _ => 1)
+  finished = applied_to_bytes(base, [dtc.overlay(`&{/} { q-; p-; };`)], base.size)
+  expect outline_of(finished) == outline(`/ { n { }; };`) and finished.size == base.size - 28
+}
