@@ -9,6 +9,11 @@ fn main() {
   measure("a chain", base_with(1000), chain(1000))
   measure("a crowd", base_with(1000), List.filled_by(1000, i => option(i, 0)))
   measure("three long lists", base_with(1000), List.filled_by(1000, i => waker(i * 7919 % 1000)))
+  measure(
+    "a thousand removals",
+    base_with(1000),
+    List.filled_by(1000, i => remover(i * 7919 % 1000)),
+  )
 }
 
 // The devices are in groups of 50, and each has a label and six properties.
@@ -37,6 +42,8 @@ fn waker(number: Int) -> Text {
   option(number, number)
     + " &d0 \{ clocks+ = <&o{number}>; names+ = \"o{number}\"; levels+ = <1>; };"
 }
+
+fn remover(number: Int) -> Text { option(number, number) + " &d{number} \{ interrupts-; };" }
 
 // Each builds on the next, so there are as many rounds as overlays.
 fn chain(count: Int) -> List<Text> {
