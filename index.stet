@@ -153,6 +153,10 @@ internal fn add_property(edit slots: [Slot], inputs: Inputs, added: Property) ->
     known(slots).has_property_in(result, known(slots).tree_of(added.owner))
   }
 
+  claim if succeeds {
+    property(slots, result).owner == added.owner and property(slots, result).name == added.name
+  }
+
   hash = scratch.hash_name(u32(added.owner), inputs.bytes(added.name))
   id = PropertyId(scratch.add_keyed(edit slots, hash, :property(added)))
   last = replace(edit node(edit slots, added.owner).last_property, id)
@@ -251,6 +255,10 @@ internal fn find_or_add_property(
   claim never panics
   claim if succeeds { keeps_references(old slots, slots) }
   claim if succeeds { known(slots).has_property_in(result, base_input) }
+  claim if succeeds {
+    property(slots, result).owner == owner
+      and inputs.bytes(property(slots, result).name) == inputs.bytes(name)
+  }
 
   list_base_properties(edit slots, inputs, owner)
   text = inputs.bytes(name)

@@ -89,24 +89,51 @@ fn set(edit slots: [Slot], inputs: Inputs, target: NodeId, given: PropertyId) fa
   claim if succeeds { stays_sound(old slots, slots) }
   claim if succeeds { references.are_connected(slots, given, after: no_reference) }
 
-  Property { name, value: stored, .. } = property(slots, given)
-  (action, stem) = (action_of(inputs, name), planned_name(inputs, name))
-  if not is_allowed(action, inputs.bytes(stem), stored) { fail name.damaged(:bad_name) }
-
-  // Even a property that isn't there is planned as removed, since a stranger may go on to give it.
-  planned = index.find_or_add_property(edit slots, inputs, target, stem)
-  path_to = paths.destination(slots, inputs, given)
-  property(edit slots, given).path_to = path_to
-  value = value_of(slots, given, action)
-  if action is not :extend { property(edit slots, planned).change = value }
-
-  // References rely on a node's number, and the base's aren't marked, so any may be in use.
-  if action is :remove and not numbers.is_written(slots, inputs, target) {
+  Property { name, value, .. } = property(slots, given)
+  action = action_of(inputs, name)
+  if not is_allowed(action, inputs.bytes(planned_name(inputs, name)), value) {
     fail name.damaged(:bad_name)
   }
 
+  planned = if action is :remove {
+    remove(edit slots, inputs, target, name)
+  } else {
+    index.find_or_add_property(edit slots, inputs, target, planned_name(inputs, name))
+  }
+
+  path_to = paths.destination(slots, inputs, given)
+  property(edit slots, given).path_to = path_to
+  change = value_of(slots, given, action)
+  if action is :set { property(edit slots, planned).change = change }
+
   note_giver(edit slots, planned, given, action)
   references.connect(edit slots, inputs, given)
+}
+
+// Even a property that isn't there is planned as removed, since a stranger may go on to give it.
+fn remove(edit slots: [Slot], inputs: Inputs, target: NodeId, name: Span) -> PropertyId
+    fails Refusal {
+  proved require is_ready(slots, inputs), known(slots).has_planned(target)
+  proved require known(slots).sources.has(name), known(slots).has_overlay(name.input)
+  proved require inputs.bytes(name).last() == '-'
+  claim if succeeds {
+    stays_sound(old slots, slots) and known(slots).has_property(result)
+  }
+
+  // It's the target's property of that name, without the "-", that's planned as removed.
+  claim if succeeds {
+    planned = property(slots, result)
+    planned.change is :removed
+      and planned.owner == target
+      and inputs.bytes(planned.name) == inputs.bytes(name)[..name.size - 1]
+  }
+
+  id = index.find_or_add_property(edit slots, inputs, target, planned_name(inputs, name))
+  property(edit slots, id).change = :removed
+
+  // References rely on a node's number, and the base's aren't marked, so any may be in use.
+  if not numbers.is_written(slots, inputs, target) { fail name.damaged(:bad_name) }
+  id
 }
 
 fn action_of(inputs: Inputs, name: Span) -> Action {

@@ -169,6 +169,23 @@ fn splice_property(edit slots: [Slot], id: PropertyId, site: Site, edit progress
   proved require progress.shift == known(slots).sources.shift
   claim if succeeds { stays_sound(old slots, slots) }
 
+  // A removed property that the base lacks adds nothing. One that it has gives up its whole token,
+  // with nothing in its place.
+  spec was = property(old slots, id)
+  spec first = known(old slots).entries.size
+  claim if was.change is :removed and was.new_name != no_name {
+    succeeds and identical(slots, old slots) and progress == old progress
+  }
+
+  claim if succeeds and was.change is :removed and was.new_name == no_name {
+    known(slots).entries.size == first + 1
+      and scratch.item_at(slots, first) is :splice(cut)
+      and cut.at == was.value.at - 12 + progress.shift
+      and cut.removed == 12 + (was.value.size + 3) / 4 * 4
+      and cut.size == 0
+      and progress.growth == (old progress).growth - cut.removed
+  }
+
   if property(slots, id).change is :kept { return }
   planned = property(slots, id)
   is_stored = planned.new_name == no_name

@@ -70,7 +70,10 @@ spec fn finishes_from(
   phase: Phase,
 ) -> Bool {
   Splice { at, to, piece, .. } = listed(slots, index)
-  if index == plan.end or (piece is :property(_, _) and phase is not :properties) { return true }
+  if index == plan.end or (preflight.is_among_properties(piece) and phase is not :properties) {
+    return true
+  }
+
   site = base_place(slots, at) else return false
   finished.finish_from(Place {
     at: to,
@@ -186,6 +189,7 @@ proof fn piece_is_a_token(
   require is_spliced(finished, overlays, slots, plan), plan.first <= index < plan.end
   require place.at == here.to,
     place.depth > 0,
+    here.piece is not :removal,
     here.piece is not :property(_, _) or place.phase is :properties
 
   claim finished.step(place) == place_past(here, place.depth)
@@ -225,7 +229,10 @@ proof fn splice_finishes(
   decreases plan.end - index
 
   here = listed(slots, index)
-  if index == plan.end or (here.piece is :property(_, _) and phase is not :properties) { return }
+  if index == plan.end or (preflight.is_among_properties(here.piece) and phase is not :properties) {
+    return
+  }
+
   prove every later: Phase { finishes_from(finished, slots, plan, index + 1, later) } by {
     splice_finishes(finished, overlays, slots, plan, index + 1, later)
   }
@@ -234,7 +241,10 @@ proof fn splice_finishes(
   if base_place(slots, here.at) is some(site) {
     depth = site.depth + nesting(slots, plan.first, index)
     next = place_past(here, depth)
-    piece_is_a_token(finished, overlays, slots, plan, index, Place { at: here.to, depth, phase })
+    if here.piece is not :removal {
+      piece_is_a_token(finished, overlays, slots, plan, index, Place { at: here.to, depth, phase })
+    }
+
     if here.is_for_added_node and index + 1 < plan.end and listed(slots, index + 1).at == here.at {
       // More of the added nodes follows at once, with no run between.
       prove finishes_from(finished, slots, plan, index + 1, next.phase)
