@@ -112,13 +112,40 @@ if tree.labeled("gw")?.property("names")?.texts() is some(names) {
 }
 ```
 
+### Removing a property
+
+A flag counts as on just by being there, so an option has to be able to take it away. An empty property
+that's named `NAME-` *removes* its node's NAME. No property `NAME-` is written.
+
+```dts
+seat: seat { manual; level = <1>; };  // The base
+
+&seat { manual-; };                   // In the power seat option
+
+seat: seat { level = <1>; };          // The result
+```
+
+- NAME may come from the base, from an overlay that this one builds on, or from this one. A list goes
+  with all its pieces.
+- Removing what isn't there is no error and adds nothing. Several options may remove the same property.
+- Within an overlay, removing, setting and extending take effect as written. After a removal, that
+  overlay or one that builds on it may set NAME again, or extend it from empty.
+- If one overlay removes NAME and an unrelated one sets or extends it, they conflict, even if the base
+  has no NAME. Removing it and then extending it counts as setting and extending.
+- A removed property takes no room, so the finished tree may be smaller than the base. The base's table
+  of names stays whole, and gains no name that the finished tree doesn't use.
+- A `NAME-` that has a value, a lone `-`, and a name that ends in `--`, `+-` or `-+` are refused as a
+  damaged overlay. The base's names are never special.
+- **A node's number can't be taken away,** since references rely on it. A `phandle-` or `linux,phandle-`
+  that would do so is refused as a damaged overlay too.
+
 ### Refusals
 
 A `Refusal` prints as a message, and names overlays by their positions in your list, from 0.
 
 | Refusal | When |
 |-|-|
-| `:conflict` | Two overlays give one property different values, or one sets it and the other extends it, and neither builds on the other. |
+| `:conflict` | Two overlays give one property different values, or one sets it and the other extends it, or one removes it and the other sets or extends it, and neither builds on the other. |
 | `:missing_label`, `:missing_path`, `:missing_number` | An overlay needs something that isn't there. |
 | `:cycle` | Overlays need each other's labels. |
 | `:label_taken` | An overlay puts a label that's in use on a different node. |
@@ -145,10 +172,11 @@ result takes 0.07 ms.
 | 20 MB, 100,000 devices | 1,000 | 80 ms |
 | 190 KB | 1,000, each building on the next | 36 ms |
 | 190 KB | 1,000, each extending the same three lists | 26 ms |
+| 190 KB | 1,000, each removing a property of a different device | 19 ms |
 
-The time grows with the square of a chain's length, or of the number of overlays that set or extend
-one property. It grows with the cube if each overlay of a chain also overrides a property of a node that
-many others add: 1,000 of each take a second. Nothing limits it for input that was made to be slow.
+The time grows with the square of a chain's length, or of the number of overlays that set, extend or
+remove one property. It grows with the cube if each overlay of a chain also overrides a property of a node
+that many others add: 1,000 of each take a second. Nothing limits it for input that was made to be slow.
 
 ## What's proved
 
@@ -173,8 +201,9 @@ rule as a whole is only tested.
 | Numbers stay unique | No two nodes of the finished plan have the same number. Numbering a node keeps the number that it has, or else gives it a valid one. | That every `phandle` in the base is noted in the plan, and that the finished tree has just the planned ones. |
 | Numbered references reach their nodes | When a value is set, each reference that was found in it gets the number of the node that it was resolved to. A value that isn't taken for a path reference is written with those numbers, and its other bytes as they were. | Reading the fixups, and resolving labels, paths and targets to the right nodes. Writing a label's path. |
 | Path references reach their nodes | Looking up a value only gives a node if the value is exactly the path of one of its overlay's nodes, and then gives the one that this was merged into. | That every path reference is found, that nodes are merged into the right ones, and that the path of the node that was found is what's written. |
-| Conflicts are reported | When a property's latest value is compared, a conflict is reported exactly if it clashes with an earlier one on the property's list, whose overlay isn't marked as built on. It names two such overlays. They clash if one is noted as setting and the other as extending, or if both set and their values differ. Values differ if they'd be written differently, or if one refers to a newly numbered node where the other doesn't. A path reference counts as its node's path in the plan, and two differ if their nodes do. | That the right overlays are marked, and noted as setting or extending, that each path reference has the right node, and that every value gets on the list and is compared. The path in the message. |
+| Conflicts are reported | When a property's latest value is compared, a conflict is reported exactly if it clashes with an earlier one on the property's list, whose overlay isn't marked as built on. It names two such overlays. They clash if just one is noted as removing, if one is noted as setting and the other as extending, or if both set and their values differ. Values differ if they'd be written differently, or if one refers to a newly numbered node where the other doesn't. A path reference counts as its node's path in the plan, and two differ if their nodes do. | That the right overlays are marked, and noted as setting, extending or removing, that each path reference has the right node, and that every value gets on the list and is compared. The path in the message. |
 | Lists are whole and in order | The overlays that are marked as able to extend are ranked by size and then by bytes, and the only ones left out are twins of ones that are in. Joining a piece plans the value that was there and then that piece. A planned list's parts fill its value, in order and with nothing between. Each that's copied from an overlay is written with its references' numbers, and one from the base keeps the bytes of the property that the list replaces. | That the right overlays are marked, with their headers' sizes. That each piece is joined once, in its round and by that ranking, and that the right ones are discarded. That the list replaces the right property. The bytes of a part that's a path. |
+| Removed properties are gone | A removal that's accepted plans its target's property of that name as removed. Listing the edits for one that's planned as removed adds none if the base lacks it, and otherwise one that cuts out its whole token and puts nothing there. | That each `NAME-` is taken for a removal, that the property stays removed until it's given again, and that its edit is listed. That no unused name is added, and that no node loses its number. |
 | Nothing else changes | Each byte of the base's blocks that the plan doesn't replace is in the finished tree, in the same order. | That the plan changes what the overlays ask for and nothing else, under the right names. |
 
 soundness.stet has the rules that each step of planning keeps, grammar.stet says which bytes open,
@@ -189,9 +218,9 @@ rule out.
 A bug in planning could fail one of these checks. That's a panic, with the buffer still unchanged.
 The claim on `apply` lists them.
 
-- The planned edits are in order, don't overlap, add up to the finished size, and have valid names and
-  nesting (preflight.stet). The proofs that the rewrite can't panic, and that its result opens, rest on
-  this check.
+- The planned edits are in order, don't overlap, add up to the finished size, have valid names and
+  nesting, and write no property that's planned as removed (preflight.stet). The proofs that the rewrite
+  can't panic, and that its result opens, rest on this check.
 - No offset or size comes out negative.
 - There's a number left to give, a property that was just set can be found, and an overlay that's stuck
   is waiting for something.
@@ -203,14 +232,15 @@ The claim on `apply` lists them.
   - over a thousand made-up orders, with addresses, scattered numbers, labeled fragments, nodes that
     have two labels, path references, values that nearly are, and the format's special names where
     they mean nothing;
-  - as many again with pieces, and with overlays that are listed twice;
+  - as many again with pieces, and with overlays that are listed twice, and again with removals too;
   - such orders with their blocks rearranged, their names shared and `nothing` tokens put in;
   - every way for three small overlays to add, label or target one node, while two disagree about it;
-  - every way for two overlays to set and extend a property in one or two fragments, related or not.
+  - every way for two overlays to set, extend and remove a property in one or two fragments, related
+    or not.
 - That the checks above never fail. They're also tried on damaged input, on trees that are 100,000
   nodes deep, and by slow/oversized.sh on a tree that would have over 2^56 bytes.
-- That a buffer of exactly the finished size is enough. That `slots_needed` gives enough slots, ends and
-  doesn't panic.
+- That `:no_room` has the exact size, and that a buffer of that size is enough. That `slots_needed` gives
+  enough slots, ends and doesn't panic.
 - That a walk or a search gives the right nodes and values.
 
 The tests' trees are written by hand from the Devicetree Specification, or compiled by a stand-in for
