@@ -78,8 +78,8 @@
 - A property that's removed and given again in one call keeps its place in its node. An added one's
   place is where it was first mentioned, even if that was to remove it.
 - A conflict with an overlay that extends something, and is listed twice, names the first of the twins.
-- Each `NAME+` or `NAME-` that's refused as damaged has the problem `:bad_name`, even if it's for having a
-  value or taking away a number.
+- The problem is `:bad_name` for each name ending in `+` or `-` that README.md forbids, and for a `NAME-`
+  that has a value or would take away a number.
 - An overlay can't set, extend or remove a property of the base whose name ends in `+` or `-`. Its `odd+`
   extends `odd`, and its `odd-` removes `odd`.
 - A fragment may target a node that an earlier fragment of its overlay added, but not a later one.
