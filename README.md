@@ -190,21 +190,25 @@ These hold for any bytes, and whatever the slots held before the call.
   iterators all come to an end.
 - `texts` accepts just the values that are empty, or are UTF-8 and end in a zero byte. It starts at the
   value's start, and each step gives what's before the next zero byte, until nothing is left.
-- No call in the first table allocates memory in a native build. The compiler checks that in this
-  package's own builds, and not again in an importer's. Printing a refusal does allocate.
+- No call that's listed under "Using it" allocates memory in a native build. The compiler checks that in
+  this package's own builds, and not again in an importer's. Printing a refusal does allocate.
 
-The spec's other rules are proved for single steps of `apply`. No proof joins the steps up, so each
-rule as a whole is only tested.
+The rules below are proved only in part, for single steps of `apply`. **Each rule as a whole is only
+tested,** since no proof joins the steps up. That leaves three gaps that they all share:
 
-| Rule | Proved | Only tested |
+- finding every number, reference, piece and removal in the inputs;
+- finding the right node for each label, path and target, and the right property for each name;
+- taking each step wherever it's needed, and carrying its answer through to the finished tree.
+
+| Rule | The part that's proved | Also only tested |
 |-|-|-|
-| Numbers stay unique | No two nodes of the finished plan have the same number. Numbering a node keeps the number that it has, or else gives it a valid one. | That every `phandle` in the base is noted in the plan, and that the finished tree has just the planned ones. |
-| Numbered references reach their nodes | When a value is set, each reference that was found in it gets the number of the node that it was resolved to. A value that isn't taken for a path reference is written with those numbers, and its other bytes as they were. | Reading the fixups, and resolving labels, paths and targets to the right nodes. Writing a label's path. |
-| Path references reach their nodes | Looking up a value only gives a node if the value is exactly the path of one of its overlay's nodes, and then gives the one that this was merged into. | That every path reference is found, that nodes are merged into the right ones, and that the path of the node that was found is what's written. |
-| Conflicts are reported | When a property's latest value is compared, a conflict is reported exactly if it clashes with an earlier one on the property's list, whose overlay isn't marked as built on. It names two such overlays. They clash if just one is noted as removing, if one is noted as setting and the other as extending, or if both set and their values differ. Values differ if they'd be written differently, or if one refers to a newly numbered node where the other doesn't. A path reference counts as its node's path in the plan, and two differ if their nodes do. | That the right overlays are marked, and noted as setting, extending or removing, that each path reference has the right node, and that every value gets on the list and is compared. The path in the message. |
-| Lists are whole and in order | The overlays that are marked as able to extend are ranked by size and then by bytes, and the only ones left out are twins of ones that are in. Joining a piece plans the value that was there and then that piece. A planned list's parts fill its value, in order and with nothing between. Each that's copied from an overlay is written with its references' numbers, and one from the base keeps the bytes of the property that the list replaces. | That the right overlays are marked, with their headers' sizes. That each piece is joined once, in its round and by that ranking, and that the right ones are discarded. That the list replaces the right property. The bytes of a part that's a path. |
-| Removed properties are gone | A removal that's accepted plans its target's property of that name as removed. Listing the edits for one that's planned as removed adds none if the base lacks it, and otherwise one that cuts out its whole token and puts nothing there. | That each `NAME-` is taken for a removal, that the property stays removed until it's given again, and that its edit is listed. That no unused name is added, and that no node loses its number. |
-| Nothing else changes | Each byte of the base's blocks that the plan doesn't replace is in the finished tree, in the same order. | That the plan changes what the overlays ask for and nothing else, under the right names. |
+| Numbers stay unique | The plan never gives two nodes the same number. Numbering a node keeps the number that it has, or else gives it a valid one. | That the finished tree has just the planned numbers. |
+| Numbered references reach their nodes | Each reference gets the number of the node that was found for it. A value that's copied from an overlay is written with those numbers, and its other bytes as they were. | The path that's written for a label. |
+| Path references reach their nodes | A value is only taken for a path reference if it's exactly the path of one of its overlay's nodes. It then leads to the node that this was merged into. | The path that's written for it, alone or in a list. |
+| Conflicts are reported | Given which overlays are related, and what each does to a property, comparing them reports a conflict exactly when there is one, and names two that conflict. The table of refusals says what a conflict is. Values are compared as they'd be written, and a new node number never matches a plain one. | Which overlays are related, and whether each sets, extends or removes. The path in the message. |
+| Lists are whole and in order | Overlays with pieces are sorted by size and then by bytes, and only a twin is left out. A piece goes on the end of the value so far. The base's value and the pieces are written in the planned order, with nothing between. | That each piece is added just once, by its round and then in that sorted order. That the right pieces are discarded. |
+| Removed properties are gone | A removal marks NAME as removed from its node, in the plan. If NAME was found in the base, the edit for it cuts out the whole property and puts nothing there. If not, there's no edit. | That it stays removed until it's given again. That no unused name is added, and that no node loses its number. |
+| Nothing else changes | Apart from its header and the gaps between its blocks, each byte of the base that the plan doesn't replace is in the finished tree, in its block and in order. | That the plan changes what the overlays ask for and nothing else, under the right names. |
 
 soundness.stet has the rules that each step of planning keeps, grammar.stet says which bytes open,
 and rewritten.stet says what the rewrite leaves in the buffer.
@@ -219,16 +223,18 @@ A bug in planning could fail one of these checks. That's a panic, with the buffe
 The claim on `apply` lists them.
 
 - The planned edits are in order, don't overlap, add up to the finished size, have valid names and
-  nesting, and write no property that's planned as removed (preflight.stet). The proofs that the rewrite
-  can't panic, and that its result opens, rest on this check.
+  nesting, and write no property that's planned as removed. Each value, and each piece of a list, has
+  exactly the room that it needs (preflight.stet). All that's proved about writing rests on this check:
+  that it can't panic, that the result opens, and that values, lists and kept bytes come out whole.
 - No offset or size comes out negative.
 - There's a number left to give, a property that was just set can be found, and an overlay that's stuck
   is waiting for something.
 
 ## What's only tested
 
-- The last column above, that `apply` succeeds when it should, and that overlays go in dependency
-  order. Besides examples, `apply` is compared with a plain version (tests/model.tests) on:
+- Each rule in the table above as a whole, and that overlays go in dependency order. That `apply`
+  succeeds when it should, and that it refuses a missing label or path, a cycle, a taken label or a
+  forbidden name. Besides examples, it's compared with a plain version (tests/model.tests) on:
   - over a thousand made-up orders, with addresses, scattered numbers, labeled fragments, nodes that
     have two labels, path references, values that nearly are, and the format's special names where
     they mean nothing;
