@@ -61,3 +61,60 @@ These are refused, or are slow:
    has a character that isn't allowed". A conflict over a removal says that both give "different values".
 9. **Equal lists of references are slow to compare.** 1,000 overlays that each set one property to the
    same 100 references took 16 s, and 40 of them took 18 ms.
+
+## 2027-01-08, a second look, at 184da9e
+
+No new bug. The one above is still there.
+
+### What was tried
+
+This looked where the first review didn't, from a separate program that imports the package by
+`stet add`. The tree writer, the reader and the model were again new. There was still no dtc or libfdt.
+
+- slow/importer.sh, and README.md's first example just as it's printed. Both work. So does a freestanding
+  C library that applies and walks the demo's car, and it links with no allocator.
+- 120,000 made-up calls, half of them in a release build, in runs of three where each finished tree was
+  the next base. They had targets by number and by the overlay's own labels, fragments with both kinds of
+  target or with no `__overlay__`, labels on a fragment's body, and nodes with the format's special
+  names. All agreed with the model.
+- The 45,000 refusals among those. Each named the right overlays, and the right label, path or property.
+- Each call on `Tree`, `Node` and `Property`, throughout the 75,000 finished trees, with values that were
+  empty, unaligned or not UTF-8. All gave the right answers.
+- The gaps below, a base of 200 MB (49 ms), and 200,000 siblings with similar names or evenly spaced
+  numbers (under 0.25 s).
+
+### For the owner to decide
+
+Each of these was seen, is allowed by README.md or NOTES.md, and could hurt a user. The base is the one
+above, and the numbers carry on from its list.
+
+These succeed with no warning:
+
+10. **A part of an overlay that's left out can still hide a conflict.** `&seat { level = <2>; };` conflicts
+    with `&can { tow: tow { }; }; &seat { level = <1>; };`. Give the first a switched-off fragment,
+    `fragment@9 { target = <&tow>; __dormant__ { x; }; };`, and it builds on the second and overrides it.
+    Alone, it's then refused for lack of `&tow`. So is `/ { x = <&tow>; };`. That does use a label, but
+    NOTES.md also says that such parts are left out, and doesn't say which rule wins.
+11. **Two devices at one address become one.** `&can { tow: ecu@20 { tow-load = <750>; }; };` and
+    `&can { cam: ecu@20 { pixels = <9>; }; };` give one node with both properties and both labels.
+12. **A name without its address makes a second node.** `&{/} { can { status = "okay"; }; };` adds /can,
+    and leaves /can@1000 as it was.
+13. **A flag whose real name ends in `+` turns on another.** `&gw { dab+; };`, as for a DAB+ radio, gives
+    `dab`, even where the base has `dab+`.
+14. **Twins go by their bytes alone.** Two different options that each say just `&gw { loads+ = <5>; };`
+    add one 5 between them. Two copies of one option add its piece twice if one copy's size has padding.
+15. **There's no checksum, so one bad bit can misdirect a reference.** In
+    `&can { tow: tow { }; }; &gw { wake = <&tow>; };`, turn `__local_fixups__` into `__local_fixupr__`, and
+    wake leads to /can@1000. Likewise, a fragment whose `__overlay__` is misspelled is skipped while the
+    rest of its option is applied. README.md doesn't tell callers to check their files first.
+16. **A node that only has `linux,phandle` can't be given `phandle`.** On `n { linux,phandle = <1>; };`,
+    `phandle = <1>;` adds nothing, and `phandle = <1>; linux,phandle-;` is refused. This is worth settling
+    along with the bug above.
+
+These are refused, or are slow:
+
+17. **Labels that options only use for themselves still collide.** `&can { pins: a { }; };` and
+    `&seat { pins: b { }; };` are refused together as `:label_taken`, so the car gets none of its options.
+18. **Two slow cases aren't among README.md's.** An overlay that writes a new /o in each of 20,000
+    fragments, with one that targets /o as often, took 4.7 s. And 2,000 overlays that each use 100 labels
+    of the last one apply in 0.1 s, but took 2 s to refuse when that one lacked a label.
