@@ -1,13 +1,7 @@
 # Notes
 
 ## Open questions about the spec
-- **May an option remove a node's number?** The ticket says "any property", but rule 1 outranks it, and a
-  base doesn't mark its references. So we refuse `phandle-` and `linux,phandle-` if they'd take away a
-  number that the node has, or gets in the same call, even one that nothing uses or that's then set
-  again. They work as usual if it has none, or still has it under the other name.
-- **What if one overlay removes a property, and an unrelated one sets or extends it?** We say that they
-  conflict, even if the base doesn't have it, or the result would depend on which went last. So do two
-  that each remove it and then extend it, unless they're twins.
+None.
 
 ## Rules that must always hold
 1. Every reference still reaches the node that its author meant, whether it's a number or a path
@@ -69,6 +63,12 @@
   property, or discard the piece that caused it.
 - Two unrelated overlays conflict if each sets a property and then extends it, even in just the same way,
   unless they're twins. The owner has settled this.
+- `phandle-` and `linux,phandle-` are refused if they'd take away a number that the node has, or gets in
+  the same call, even one that nothing uses or that's then set again. They work as usual if it has none,
+  or still has it under the other name. The owner has settled this.
+- An overlay that removes a property conflicts with an unrelated one that sets or extends it, even if the
+  base doesn't have it. So do two that each remove it and then extend it, unless they're twins. The owner
+  has settled this.
 - A name that ends in `+` or `-` is only special inside an overlay's `__overlay__` nodes. So a fragment's
   own `target-` or `x++` is left out and isn't refused, and a label named `a+` or `a-` is an ordinary
   label. The owner has settled this.
