@@ -13,15 +13,16 @@ pub fn base(text: Str) -> List<u8> {
 }
 
 pub fn overlay(text: Str) -> List<u8> {
-  var root = Node { name: "" }
-  for index, fragment in source.parse_overlay(text) {
+  parsed = source.parse_overlay(text)
+  var root = copy parsed.root
+  for index, fragment in parsed.fragments {
     target = match fragment.target {
       :label(label) => Property { name: "target", value: [:reference(label)] }
       :path(path) => text_property("target-path", [path])
     }
 
     name = "fragment@{index}"
-    root.children.push(Node { name, properties: [target], children: [fragment.body] })
+    root.children.insert(index, Node { name, properties: [target], children: [fragment.body] })
   }
 
   links = link(edit root)
@@ -119,7 +120,8 @@ fn resolve(
           offsets.push(u32(bytes.size))
           bytes.put_be32(number)
         } else {
-          outside.get_or_insert(label, []).push("{path}:{property.name}:{bytes.size}")
+          holder: Str = if path == "" { "/" } else { path }
+          outside.get_or_insert(label, []).push("{holder}:{property.name}:{bytes.size}")
           bytes.put_be32(0xffff_ffff)
         }
       }

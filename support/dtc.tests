@@ -53,3 +53,14 @@ test "a label that isn't among cells stands for its node's path in the same sour
 
   expect overlay(`&bus { p = &bus; };`) fails UnknownLabel { label: "bus" }
 }
+
+test "what's written at an overlay's root follows its fragments, and has its references listed" {
+  expect overlay(`/ { p = <&bus>; off { target = <&bus>; }; }; &{/} { };`) == base(`
+    / {
+      p = <0xffffffff>;
+      fragment@0 { target-path = "/"; __overlay__ { }; };
+      off { target = <0xffffffff>; };
+      __fixups__ { bus = "/:p:0", "/off:target:0"; };
+    };
+    `)
+}

@@ -57,3 +57,14 @@ pub fn problem_in_raw(base: Str, overlay: Str) -> devicetree.Problem? {
   _ = applied_raw(base, overlay) catch :damaged_overlay(0, damage) { return damage.problem }
   none
 }
+
+// Tries the sources in every order.
+pub fn in_any_order(take sources: List<Text>) -> List<Text> {
+  var listed = List<Text>()
+  while not sources.is_empty() { listed.push(sources.remove(each(0..sources.size))) }
+  listed
+}
+
+pub fn applied_in_any_order(base: [u8], sources: [Text]) -> List<u8> {
+  applied_to_bytes(base, in_any_order(sources).map(text => dtc.overlay(text)))
+}

@@ -2,6 +2,7 @@
 //
 //   / { seat: seat@1 { side = "left"; size = <1 0x20 &bus>, [00 ff]; heated; }; };   a base
 //   &seat { level = <3>; };  body: &{/body} { roof {}; };                            an overlay
+//   &seat { };  / { off { target = <&seat>; __dormant__ { }; }; };                   with a root
 
 import codec
 import scan { Scanner }
@@ -21,6 +22,9 @@ pub data Node {
 pub type Target = label(Text) | path(Text)
 pub data Fragment { target: Target, body: Node }
 
+// `root` has whatever is written straight into the overlay's own tree, as `/ { … };`.
+pub data Overlay { fragments: List<Fragment>, root: Node }
+
 const comments = scan.Comments { line: "//" }
 const label_bytes = ascii_set_where(c => c is 'a'..='z' | 'A'..='Z' | '0'..='9' | '_')
 const name_bytes = ascii_set_where(c => label_bytes.has(c) or ",.+-@#?".has(c))
@@ -34,11 +38,16 @@ pub fn parse_base(text: Str) -> Node {
   root
 }
 
-pub fn parse_overlay(text: Str) -> List<Fragment> {
-  var input = scan.new(text, comments), fragments = List<Fragment>()
+pub fn parse_overlay(text: Str) -> Overlay {
+  var input = scan.new(text, comments), fragments = List<Fragment>(), root = Node { name: "" }
   _ = input.eat_token("/dts-v1/;")
   _ = input.eat_token("/plugin/;")
   while input.skip_to_token() is not none {
+    if input.eat_token("/") {
+      root = parse_body(edit input, root)
+      continue
+    }
+
     var body = Node { name: "__overlay__" }
     while not input.eat_token("&") {
       body.labels.push(input.eat_word(label_bytes))
@@ -56,7 +65,7 @@ pub fn parse_overlay(text: Str) -> List<Fragment> {
     fragments.push(Fragment { target, body: parse_body(edit input, body) })
   }
 
-  fragments
+  Overlay { fragments, root }
 }
 
 fn parse_body(edit input: Scanner, take node: Node) -> Node {

@@ -72,7 +72,7 @@ test "the order of the list changes neither whether it works nor what's describe
 }
 
 fn expected_of(order: Order, compiled: [List<u8>]) -> model.Outcome {
-  overlays = order.overlays.map(text => source.parse_overlay(text))
+  overlays = order.overlays.map(text => copy source.parse_overlay(text).fragments)
   model.apply(source.parse_base(order.base), overlays, compiled)
 }
 

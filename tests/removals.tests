@@ -2,7 +2,7 @@
 
 import devicetree { Damage }
 import ../support/dtc
-import ../support/helpers { applied_to_bytes, outline, outline_of }
+import ../support/helpers { applied_to_bytes, in_any_order, outline, outline_of }
 
 const source = `
   / {
@@ -14,13 +14,6 @@ const source = `
 
 const car = dtc.base(source)
 const power_seat = `&seat { manual-; };`
-
-// Tries the sources in every order.
-fn in_any_order(take sources: List<Text>) -> List<Text> {
-  var listed = List<Text>()
-  while not sources.is_empty() { listed.push(sources.remove(each(0..sources.size))) }
-  listed
-}
 
 fn fitted_as_listed(sources: [Text], room: Size = 4000) -> List<u8> {
   applied_to_bytes(car, sources.map(text => dtc.overlay(text)), room)
