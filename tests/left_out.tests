@@ -1,0 +1,48 @@
+// The parts of an overlay that are outside its fragments' bodies.
+
+import devicetree
+import ../support/dtc
+import ../support/helpers { applied_in_any_order, applied_to_bytes }
+
+const source = `/ { can: can@1000 { }; seat: seat { manual; }; gw: gateway { names = "door"; }; };`
+const car = dtc.base(source)
+const wake = dtc.overlay(`&can { tow: tow { }; }; &gw { wake = <&tow>; };`)
+
+// Changes the last byte of the first place that has this text.
+fn misspelled(take overlay: List<u8>, text: Str, last: u8) -> List<u8> {
+  at = overlay.find_bytes(text) else panic("{text} is missing")
+  overlay[at + text.size - 1] = last
+  overlay
+}
+
+fn expect_outside(overlay: List<u8>, name: Str) {
+  at = overlay.find_bytes("{name}\0") else panic("{name} is missing")
+  expect applied_to_bytes(car, [overlay]) fails refusal
+    and "{refusal}" == "overlay 0 is damaged: a node is outside every fragment (at byte {at})"
+}
+
+test "an option's reference leads to its own node" {
+  finished = applied_to_bytes(car, [wake])
+  tree = devicetree.open(finished)
+  expect tree.numbered(try tree.labeled("gw")?.property("wake")?.cell(0))?.name == "tow"
+}
+
+test "but it's refused if its list of references or labels is misnamed" {
+  stem = each("__local_fixup", "__fixup", "__symbol")
+  expect_outside(misspelled(wake, "{stem}s", 'r'), "{stem}r__")
+}
+
+test "so is an option with a misnamed body" {
+  overlay = each(dtc.overlay(`&{/seat} { manual-; }; &{/seat} { power; };`), wake)
+  expect_outside(misspelled(overlay, "__overlay", 'x'), "fragment@0")
+}
+
+test "and a plain tree" {
+  expect_outside(dtc.overlay(`/ { seat { manual-; }; };`), "seat")
+  expect_outside(car, "can@1000")
+}
+
+test "an overlay needn't have a fragment" {
+  overlay: Text = each(`/ { };`, `/ { compatible = "car"; __overrides__ { }; };`)
+  expect applied_in_any_order(car, [overlay]) == car
+}
