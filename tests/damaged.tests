@@ -76,3 +76,36 @@ test "whole properties can be moved, repeated, renamed or lost" (seed: Int) {
     expect_no_harm(inputs)
   }
 }
+
+// Where each name is that tells a part of an overlay from the others, as its offset and size.
+fn names_of_parts(overlay: [u8]) -> List<(Int, Int)> {
+  var found = List<(Int, Int)>(), path = List<Text>(), at = Int(overlay.load_be32(8))
+  for token in disguise.tokens_of(overlay) {
+    if token[0] == 1 {
+      name = overlay[at + 4..].cut(0).0.utf8_lossy()
+      is_near_top = path.size == 1 or (path.size == 2 and not path[1].starts_with("__"))
+      if is_near_top and name.starts_with("__") { found.push((at + 4, name.size)) }
+      path.push(name)
+    }
+
+    if token[0] == 2 { _ = path.pop() }
+    at += 4 * token.size
+  }
+
+  found
+}
+
+test "no part of an option is passed over because its name has a bad bit" (seed: Int) {
+  order = garage.make_order(seed, each(garage.Style.all))
+  var rng = random.new(seed)
+  base = dtc.base(order.base)
+  compiled = order.overlays.map(text => dtc.overlay(text))
+  for which, overlay in compiled {
+    for (at, size) in names_of_parts(overlay) {
+      var overlays = copy compiled
+      overlays[which][at + rng.below(size)] ^= u8(1 << rng.below(8))
+      expect applied_to_bytes(base, overlays, 20_000) fails :damaged_overlay(blamed, _)
+        and blamed == which
+    }
+  }
+}

@@ -46,3 +46,31 @@ test "an overlay needn't have a fragment" {
   overlay: Text = each(`/ { };`, `/ { compatible = "car"; __overrides__ { }; };`)
   expect applied_in_any_order(car, [overlay]) == car
 }
+
+test "a child of the root is accepted just if it's a fragment or has one of the four names" {
+  own_names = ["__symbols__", "__fixups__", "__local_fixups__", "__overrides__"]
+  for name in own_names {
+    expect applied_in_any_order(car, ["/ \{ {name} \{ }; };"]) == car
+  }
+
+  name = each("f", "__overlay__", "__dormant__", "__symbols__@1", "__overrides")
+  (inside, is_fragment) = each(
+    (`__overlay__ { };`, true),
+    (`__dormant__ { x; };`, true),
+    (`a { }; __dormant__ { x; }; __overlay__ { };`, true),
+    ("", false),
+    (`__overlay__; __dormant__;`, false),
+    (`__overlay__@1 { }; __overrides__ { };`, false),
+    (`a { __overlay__ { }; __dormant__ { }; };`, false),
+  )
+
+  var children: List<Text> = [`g { __dormant__ { }; };`, `h { __dormant__ { }; };`]
+  children.insert(each(0..3), "{name} \{ target-path = \"/\"; {inside} };")
+  overlay = "/ \{ {children.join(" ")} };"
+  if is_fragment {
+    expect applied_in_any_order(car, [overlay]) == car
+  } else {
+    expect applied_in_any_order(car, [overlay]) fails refusal
+      and "{refusal}".contains("a node is outside every fragment")
+  }
+}
