@@ -85,8 +85,9 @@ None.
 - A fragment may target a node that an earlier fragment of its overlay added, but not a later one.
 - A path starts with `/` and spells each name in full, with its `@address`. Aliases aren't followed.
 - Only the references that an overlay lists as fixups are renumbered.
-- Whatever is outside the `__overlay__` nodes of an overlay is left out, as are labels on it. So a
-  tree that has no fragments is an overlay that changes nothing.
+- Whatever README.md allows outside the `__overlay__` nodes of an overlay is left out, as are labels on it.
+  A child of the root that has an `__overlay__` is a fragment, even if it's named `__overrides__`.
+- `:outside_fragment` has the byte where the first such node's name starts.
 - An overlay can't remove a node or a label, or write to `/__symbols__` through a fragment.
 - Names have to be ASCII. `apply` refuses two siblings of one name, and two properties of one name in
   an overlay or in a node whose properties it looks up. `open` doesn't check for those, or that

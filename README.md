@@ -50,6 +50,15 @@ itself doesn't count, and nor does the path of a node that's written inside one 
 An overlay that targets a shared parent, such as /options, builds on all who add it. To stay unrelated,
 and have its conflicts reported, it should write that parent itself, as in `&{/} { options { … }; };`.
 
+### An overlay's parts
+
+Each child of an overlay's root has to be a fragment, with a child named `__overlay__` or `__dormant__`, or
+else be named `__symbols__`, `__fixups__`, `__local_fixups__` or `__overrides__`. Any other makes it a damaged
+overlay. Switched-off (`__dormant__`) parts, `__overrides__` and the root's properties are left out.
+
+**The format has no checksum, so check your files before you apply them.** A bad bit that leaves a
+well-formed file, as in a value or a device's name, isn't noticed.
+
 ### Path references
 
 An overlay can give one of its own nodes an alias:

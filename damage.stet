@@ -17,6 +17,7 @@ pub table Problem  | message: Str {
   bad_reference    | "a reference is out of bounds, overlaps another or leads nowhere"
   bad_label        | "a label's value isn't the path of a node"
   edits_labels     | "a fragment changes /__symbols__ directly"
+  outside_fragment | "a node is outside every fragment"
 }
 
 Damage is Shown {

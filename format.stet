@@ -47,6 +47,9 @@ pub const symbols_name = "__symbols__"
 pub const fixups_name = "__fixups__"
 pub const local_fixups_name = "__local_fixups__"
 
+// This child of an overlay's root has settings for other tools, and is left out.
+pub const overrides_name = "__overrides__"
+
 pub data Block { start: u32, size: u32 }
 
 pub fn Block.end(self) -> Size { Int(@start) + @size }

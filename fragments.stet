@@ -1,7 +1,8 @@
 // Finds the planned node that each node of an overlay lands on, and adds those that are new.
 //
 // A fragment is a child of an overlay's root that has a child named __overlay__, its body. The body
-// lands on the fragment's target, and each node below it on the child of the same name.
+// lands on the fragment's target, and each node below it on the child of the same name. One
+// that's switched off has a child named __dormant__ instead, which is left out.
 
 import ./format
 import ./givers
@@ -13,11 +14,40 @@ import ./numbers
 import ./references
 import ./refusal { Refusal }
 import ./scratch {
-  NodeId, PropertyId, Slot, header, is_ready, keeps_references, known, no_node, no_property,
-  no_reference, node, overlay, property, stays_sound,
+  NodeId, PropertyId, Slot, header, is_ready, is_sound_for, keeps_references, known, no_node,
+  no_property, no_reference, node, overlay, property, stays_sound,
 }
 
 const body_name = "__overlay__"
+const dormant_name = "__dormant__"
+
+// A child of the root that's none of an overlay's parts may be one whose name is damaged. Passing
+// over it would apply half of an option, or misdirect its references.
+internal fn check_parts(slots: [Slot], inputs: Inputs, root: NodeId) fails Refusal {
+  proved require is_sound_for(slots, inputs), known(slots).has_node(root)
+  claim never panics
+
+  var id = node(slots, root).first_child
+  while id != no_node {
+    invariant id == no_node or known(slots).has_node(id)
+    decreases ledger.siblings_left(id)
+
+    if not is_part(slots, inputs, id) { fail node(slots, id).name.damaged(:outside_fragment) }
+    id = node(slots, id).next_sibling
+  }
+}
+
+fn is_part(slots: [Slot], inputs: Inputs, id: NodeId) -> Bool {
+  proved require is_sound_for(slots, inputs), known(slots).has_node(id)
+
+  name = inputs.bytes(node(slots, id).name)
+  name == format.symbols_name.bytes
+    or name == format.fixups_name.bytes
+    or name == format.local_fixups_name.bytes
+    or name == format.overrides_name.bytes
+    or index.find_child(slots, inputs, id, body_name) is not none
+    or index.find_child(slots, inputs, id, dormant_name) is not none
+}
 
 // Carries on from the fragment where it last stopped, and returns false if it has to stop again,
 // for a target path that isn't there yet.

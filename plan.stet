@@ -2,6 +2,7 @@
 // reason to refuse is found here.
 
 import ./format
+import ./fragments
 import ./index
 import ./inputs { Input, Inputs, base_input, overlay_at }
 import ./merge
@@ -61,6 +62,7 @@ fn index_overlay(edit slots: [Slot], inputs: Inputs, input: Input, opened: Tree)
   claim if succeeds { has_indexed(slots, inputs, Int(input) + 1) }
 
   root = index.add_input(edit slots, inputs, input, opened)
+  fragments.check_parts(slots, inputs, root)
   overlay(edit slots, input).root = root
   overlay(edit slots, input).next_fragment = node(slots, root).first_child
   overlay(edit slots, input).size = opened.layout.size

@@ -45,9 +45,10 @@ test "a fragment can target a node of an earlier fragment, but not of a later on
   expect problem_in_raw(car, "/ \{ {uses} {adds} {fixups} };") == :bad_target
 }
 
-test "a reference to a node outside any fragment is refused, unless it's outside too" {
-  nodes = `f { phandle = <1>; target-path = "/"; __overlay__ { p = <1>; }; }; notes { p = <1>; };`
-  expect applied_raw(car, "/ \{ {nodes} __local_fixups__ \{ notes \{ p = <0>; }; }; };") succeeds
+test "a reference to a node outside any body is refused, unless it's outside too" {
+  nodes = `f { phandle = <1>; target-path = "/"; __overlay__ { p = <1>; }; notes { p = <1>; }; };`
+  outside = `__local_fixups__ { f { notes { p = <0>; }; }; };`
+  expect applied_raw(car, "/ \{ {nodes} {outside} };") succeeds
   inside = `__local_fixups__ { f { __overlay__ { p = <0>; }; }; };`
   expect problem_in_raw(car, "/ \{ {nodes} {inside} };") == :bad_reference
 }
