@@ -74,3 +74,32 @@ test "a child of the root is accepted just if it's a fragment or has one of the 
       and "{refusal}".contains("a node is outside every fragment")
   }
 }
+
+const tow = `&can { tow: tow { }; }; &seat { level = <1>; };`
+const level_two = `&seat { level = <2>; };`
+const switched_off = `/ { fragment@9 { target = <&tow>; __dormant__ { x; }; }; };`
+
+fn level_with(sources: [Text]) -> u32? {
+  finished = applied_in_any_order(car, sources)
+  devicetree.open(finished).labeled("seat")?.property("level")?.cell(0)
+}
+
+test "a label that's only used in a part that's left out isn't needed, and hides no conflict" {
+  off = level_two + each(switched_off, `/ { x = <&tow>; };`)
+  expect level_with([tow, off]) fails :conflict(0, 1, place) and "{place}" == "/seat:level"
+  expect level_with([off]) == 2
+}
+
+test "but it's built on if a fragment that's switched on uses it too" {
+  on = level_two + switched_off + `&tow { };`
+  expect level_with([tow, on]) == 2
+  expect level_with([on]) fails :missing_label(0, label) and "{label}" == "tow"
+}
+
+test "a switched-off fragment changes nothing, but its fixups have to be well formed" {
+  overlay =
+    dtc.overlay(`/ { fragment@0 { target = <&nowhere>; __dormant__ { x = <&nowhere>; }; }; };`)
+  expect applied_to_bytes(car, [overlay]) == car
+  expect applied_to_bytes(car, [misspelled(overlay, ":x:0", '4')]) fails :damaged_overlay(0, damage)
+    and damage.problem is :bad_reference
+}
