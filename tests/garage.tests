@@ -37,10 +37,10 @@ data Writer {
 }
 
 // An order with lists has pieces, and may list an overlay twice. One with removals has lists too.
-pub type Style = plain | with_lists | with_removals
+pub type Style = plain | with_lists | with_removals | with_parts_left_out
 
 pub fn make_order(seed: Int, style: Style) -> Order {
-  with_lists = style is not :plain
+  with_lists = style is :with_lists | :with_removals
   var rng = random.new(seed)
   busyness = 5 + rng.below(30)
   var writer = Writer { rng, busyness, extending: if with_lists { 10 } else { 0 } }
@@ -57,6 +57,10 @@ pub fn make_order(seed: Int, style: Style) -> Order {
   for _ in 0..1 + writer.rng.below(6) { overlays.push(writer.overlay()) }
   if writer.chance(8) {
     overlays.append(["&ring1 \{ ring2: a \{ }; };", "&ring2 \{ ring1: a \{ }; };"])
+  }
+
+  if style is :with_parts_left_out {
+    for edit text in overlays { text.add(writer.parts_left_out()) }
   }
 
   if with_lists and writer.chance(30) { overlays.push(writer.pick(overlays)) }
@@ -99,6 +103,24 @@ fn Writer.overlay(edit self) -> Text {
   }
 
   text
+}
+
+// These use labels of the base, of any overlay or of none.
+fn Writer.parts_left_out(edit self) -> Text {
+  labels = ["nowhere"] + @labels.keys()
+  parts = [
+    `p = <&#>;`,
+    `off { target = <&#>; __dormant__ { level = [01]; }; };`,
+    `off@1 { target-path = "/gone"; __dormant__ { a { p = [01], <&#>; }; }; };`,
+    `__overrides__ { level = <&#>, "level:0"; };`,
+  ]
+
+  var text = ""
+  for written in parts {
+    if @chance(50) { text.add(written.replace("#", @pick(labels))) }
+  }
+
+  "/ \{ {text} };"
 }
 
 // The children are made first, so that the properties can refer to them. `labels` is what was

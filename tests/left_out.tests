@@ -103,3 +103,48 @@ test "a switched-off fragment changes nothing, but its fixups have to be well fo
   expect applied_to_bytes(car, [misspelled(overlay, ":x:0", '4')]) fails :damaged_overlay(0, damage)
     and damage.problem is :bad_reference
 }
+
+// What an overlay has at its root, with # for a use of a label, and whether that use counts.
+const places = [
+  (`f { target = #; __overlay__ { }; };`, true),
+  (`f { target = #; __dormant__ { }; __overlay__ { }; };`, true),
+  (`f { target-path = "/"; __overlay__ { x = #; }; };`, true),
+  (`f { target-path = "/"; __overlay__ { __dormant__ { a { x = #; }; }; }; };`, true),
+  (`f { target-path = "/"; __overlay__ { x = #; x-; }; };`, true),
+  (`f { target-path = "/"; x = #; __overlay__ { }; };`, false),
+  (`f { target = <1>; target-path = #; __overlay__ { }; };`, false),
+  (`f { target-path = "/"; __overlay__ { }; __dormant__ { x = #; }; };`, false),
+  (`f { target-path = "/"; __overlay__ { }; __overlay__2 { x = #; }; };`, false),
+  (`f { target-path = "/"; __overlay__ { }; g { target = #; __overlay__ { }; }; };`, false),
+  (`f { target = #; __dormant__ { __overlay__ { }; }; };`, false),
+  (`f { __dormant__ { __overlay__ { x = #; }; }; };`, false),
+  (`target = #; __overlay__ { __dormant__ { }; };`, false),
+  (`__overlay__ { x = #; __dormant__ { }; };`, false),
+  (`__overrides__ { target = #; };`, false),
+]
+
+test "a use of a label counts just in a body, or as the target of a fragment that has one" {
+  (place, counts) = places[each(0..places.size)]
+  option = "{level_two} / \{ {place.replace("#", "<&tow>")} };"
+  if counts {
+    expect level_with([tow, option]) == 2
+    expect level_with([option]) fails :missing_label(0, _)
+  } else {
+    expect level_with([tow, option]) fails :conflict(0, 1, _)
+    expect level_with([option]) == 2
+  }
+}
+
+test "a malformed fixup is damage wherever it points, and whether or not its label is there" {
+  (place, _) = places[each(0..places.size)]
+  overlay =
+    dtc.overlay("/ \{ {place.replace("#", each("<&can &can>", "<&can &no>", "<&no &nor>"))} };")
+
+  // The second of the two uses then overlaps the first, is out of bounds or has no offset.
+  for offset in "05x".bytes {
+    expect applied_to_bytes(car, [misspelled(overlay, ":4", offset)]) fails :damaged_overlay(
+      0,
+      damage,
+    ) and damage.problem is :bad_reference
+  }
+}

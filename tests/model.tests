@@ -1,6 +1,7 @@
 // A plain version of applying overlays. It works on source, in which a reference is a label, and
 // knows nothing of the package's code. Of numbers, it only knows which nodes were given one, and it
-// only uses the overlays' bytes to order what they add to lists, and to tell twins.
+// only uses the overlays' bytes to order what they add to lists, and to tell twins. It's given
+// just the fragments that are switched on, so nothing that's left out can change its answer.
 
 import ../support/source { Fragment, Node }
 
