@@ -23,6 +23,7 @@ None.
 10. A property that was removed, and not given again, isn't in the finished tree. It takes no room, and
     the base's table of names stays whole but gains no name that the finished tree doesn't use.
 11. The size that a refusal gives for room is exact, and `slots_needed` gives enough slots.
+12. A part of an overlay that's left out never changes which overlays build on which.
 
 ## Other rules
 - The base is a flattened devicetree (a .dtb) of version 17, and the overlays are .dtbo files. A "node
@@ -87,6 +88,7 @@ None.
 - Only the references that an overlay lists as fixups are renumbered.
 - Whatever README.md allows outside the `__overlay__` nodes of an overlay is left out, as are labels on it.
   A child of the root that has an `__overlay__` is a fragment, even if it's named `__overrides__`.
+- A malformed fixup is reported as damage even if its label is missing too.
 - `:outside_fragment` has the byte where the first such node's name starts.
 - An overlay can't remove a node or a label, or write to `/__symbols__` through a fragment.
 - Names have to be ASCII. `apply` refuses two siblings of one name, and two properties of one name in

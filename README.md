@@ -56,6 +56,10 @@ Each child of an overlay's root has to be a fragment, with a child named `__over
 else be named `__symbols__`, `__fixups__`, `__local_fixups__` or `__overrides__`. Any other makes it a damaged
 overlay. Switched-off (`__dormant__`) parts, `__overrides__` and the root's properties are left out.
 
+A use of a label only counts inside a fragment's `__overlay__`, or as the target of a fragment that has one.
+Any other needs no such label, makes nothing wait, and makes no overlay build on another. A malformed fixup
+is damage, wherever it points.
+
 **The format has no checksum, so check your files before you apply them.** A bad bit that leaves a
 well-formed file, as in a value or a device's name, isn't noticed.
 

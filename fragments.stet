@@ -20,6 +20,7 @@ import ./scratch {
 
 const body_name = "__overlay__"
 const dormant_name = "__dormant__"
+const target_name = "target"
 
 // A child of the root that's none of an overlay's parts may be one whose name is damaged. Passing
 // over it would apply half of an option, or misdirect its references.
@@ -47,6 +48,32 @@ fn is_part(slots: [Slot], inputs: Inputs, id: NodeId) -> Bool {
     or name == format.overrides_name.bytes
     or index.find_child(slots, inputs, id, body_name) is not none
     or index.find_child(slots, inputs, id, dormant_name) is not none
+}
+
+// Whether a property of the overlay with this root is in a fragment's body, or is the target of a
+// fragment that has one.
+internal fn is_target_or_in_body(
+  slots: [Slot],
+  inputs: Inputs,
+  root: NodeId,
+  given: PropertyId,
+) -> Bool {
+  proved require is_sound_for(slots, inputs), known(slots).has_property(given)
+  claim never panics
+
+  // This climbs to the root's child, and `below` is the node that it came through.
+  var id = property(slots, given).owner, below = no_node
+  while node(slots, id).parent != root {
+    invariant known(slots).has_node(id)
+    decreases Int(id)
+
+    if node(slots, id).parent == no_node { return false }
+    (id, below) = (node(slots, id).parent, id)
+  }
+
+  body = index.find_child(slots, inputs, id, body_name) else return false
+  below == body
+    or (below == no_node and inputs.bytes(property(slots, given).name) == target_name.bytes)
 }
 
 // Carries on from the fragment where it last stopped, and returns false if it has to stop again,
@@ -77,7 +104,7 @@ fn find_target(edit slots: [Slot], inputs: Inputs, fragment: NodeId) -> NodeId? 
   claim if succeeds { stays_sound(old slots, slots) }
   claim if succeeds and result is some(id) { known(slots).has_planned(id) }
 
-  if index.find_property(slots, inputs, fragment, "target") is some(target) {
+  if index.find_property(slots, inputs, fragment, target_name) is some(target) {
     return numbered_target(slots, inputs, target)
   }
 

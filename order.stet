@@ -14,7 +14,6 @@ import ./ledger
 import ./merge
 import ./numbers
 import ./ranking
-import ./references
 import ./refusal { Excerpt, Refusal }
 import ./scratch {
   Slot, header, is_ready, known, no_node, no_property, overlay, property, round_of, stays_sound,
@@ -74,10 +73,14 @@ fn connect_labels(edit slots: [Slot], inputs: Inputs, input: Input) -> Bool fail
     decreases ledger.properties_left(overlay(slots, input).next_fixup)
 
     fixup = overlay(slots, input).next_fixup
-    name = inputs.bytes(property(slots, fixup).name)
-    label = labels.find(edit slots, inputs, name) else return false
-    if not givers.build_on(edit slots, input, property(slots, label).givers) { return false }
-    references.read_outside(edit slots, inputs, fixup, labels.node_of(slots, inputs, label))
+    if property(slots, fixup).is_needed {
+      name = inputs.bytes(property(slots, fixup).name)
+      label = labels.find(edit slots, inputs, name) else return false
+      if not givers.build_on(edit slots, input, property(slots, label).givers) { return false }
+      labeled = labels.node_of(slots, inputs, label)
+      property(edit slots, fixup).path_to = labeled
+    }
+
     overlay(edit slots, input).next_fixup = property(slots, fixup).next
   }
 
@@ -115,7 +118,8 @@ fn why_stuck(edit slots: [Slot], inputs: Inputs) -> Refusal fails Refusal {
       decreases ledger.properties_left(fixup)
 
       name = inputs.bytes(property(slots, fixup).name)
-      if labels.find(edit slots, inputs, name) is none
+      if property(slots, fixup).is_needed
+          and labels.find(edit slots, inputs, name) is none
           and waiting_definer(slots, inputs, name) is none {
         return :missing_label(position, Excerpt(name))
       }

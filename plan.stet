@@ -71,6 +71,7 @@ fn index_overlay(edit slots: [Slot], inputs: Inputs, input: Input, opened: Tree)
   first_fixup = index.first_property_of(slots, inputs, input, format.fixups_name)
   overlay(edit slots, input).next_fixup = first_fixup
   references.read_local(edit slots, inputs, input)
+  references.read_outside(edit slots, inputs, input)
 }
 
 spec fn has_indexed(slots: [Slot], inputs: Inputs, count: Int) -> Bool {

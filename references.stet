@@ -9,6 +9,7 @@
 part proofs/references
 
 import ./format
+import ./fragments
 import ./index
 import ./inputs { Input, Inputs, Span, base_input, new_text }
 import ./ledger
@@ -94,22 +95,41 @@ fn read_offsets(edit slots: [Slot], inputs: Inputs, lists: NodeId, described: No
   }
 }
 
-// Reads one property of __fixups__, whose label is on this planned node.
-internal fn read_outside(edit slots: [Slot], inputs: Inputs, fixup: PropertyId, planned: NodeId)
-    fails Refusal {
-  proved require is_ready(slots, inputs), known(slots).has_given(fixup)
-  proved require known(slots).has_planned(planned)
+// Every fixup is checked here, even if its label is missing or won't be looked for.
+internal fn read_outside(edit slots: [Slot], inputs: Inputs, input: Input) fails Refusal {
+  proved require is_sound_for(slots, inputs), known(slots).has_overlay(input)
+  proved require Int(input) < known(slots).indexed
   claim never panics
   claim if succeeds { stays_sound(old slots, slots) }
 
+  root = overlay(slots, input).root
+  var fixup = overlay(slots, input).next_fixup
+  while fixup != no_property {
+    invariant stays_sound(old slots, slots)
+    invariant fixup == no_property or known(slots).has_property(fixup)
+    decreases ledger.properties_left(fixup)
+
+    read_uses(edit slots, inputs, root, fixup)
+    fixup = property(slots, fixup).next
+  }
+}
+
+fn read_uses(edit slots: [Slot], inputs: Inputs, root: NodeId, fixup: PropertyId) fails Refusal {
+  proved require is_sound_for(slots, inputs)
+  proved require known(slots).has_node(root), known(slots).has_property(fixup)
+  claim if succeeds { stays_sound(old slots, slots) }
+
   value = property(slots, fixup).value
-  root = overlay(slots, value.input).root
   places = inputs.bytes(value).strip_suffix("\0") else fail value.damaged(:bad_reference)
   for place in places.split(0) {
     invariant stays_sound(old slots, slots)
 
     (owner, offset) = find_place(slots, inputs, root, place) else fail value.damaged(:bad_reference)
-    add(edit slots, Reference { owner, offset, target: :planned(planned) }, value)
+    if fragments.is_target_or_in_body(slots, inputs, root, owner) {
+      property(edit slots, fixup).is_needed = true
+    }
+
+    add(edit slots, Reference { owner, offset, target: :outside(fixup) }, value)
   }
 }
 
@@ -174,7 +194,7 @@ internal fn covering(slots: [Slot], owner: PropertyId, at: u32) -> ReferenceId? 
 }
 
 // Returns the planned node that a reference leads to. It's none for one of the overlay's own nodes
-// that hasn't landed anywhere.
+// that hasn't landed anywhere, and for a label that hasn't been found.
 internal fn destination(slots: [Slot], id: ReferenceId) -> NodeId? {
   proved require is_sound(slots), known(slots).entry(Int(id)).kind is :reference(_, _, _)
   claim if result is some(found) {
@@ -183,7 +203,7 @@ internal fn destination(slots: [Slot], id: ReferenceId) -> NodeId? {
 
   planned = match reference(slots, id).target {
     :own(own) => node(slots, own).lands_on
-    :planned(labeled) => labeled
+    :outside(fixup) => property(slots, fixup).path_to
   }
 
   if planned == no_node { none } else { planned }
@@ -193,7 +213,11 @@ internal fn destination(slots: [Slot], id: ReferenceId) -> NodeId? {
 spec fn leads_to(slots: [Slot], id: Int) -> NodeId {
   :reference(found) = scratch.item_at(slots, id) else return no_node
   match found.target {
-    :planned(labeled) => labeled
+    :outside(fixup) => if scratch.item_at(slots, Int(fixup)) is :property(label) {
+      label.path_to
+    } else {
+      no_node
+    }
     :own(own) => if scratch.item_at(slots, Int(own)) is :node(target) {
       target.lands_on
     } else {

@@ -136,8 +136,11 @@ internal data Property {
   change: Change = :kept,
   // Whether it's a stored property that gives its node's number.
   is_number: Bool = false,
+  // Whether it's in an overlay's __fixups__, and lists a use of its label that counts.
+  is_needed: Bool = false,
   first_reference: ReferenceId = no_reference,
-  // For an overlay's path reference, the planned node that it leads to, once it has been set.
+  // The planned node that an overlay's path reference leads to, once it has been set, or that a
+  // label in its __fixups__ does, once that has been found.
   path_to: NodeId = no_node,
   // For a planned property or an added label, the overlays that set it, latest first.
   givers: GiverId = no_giver,
@@ -168,8 +171,8 @@ internal data Reference {
   next: ReferenceId = no_reference,
 }
 
-// A node of the overlay itself, or the planned node that has an outside label.
-internal type Target = own(NodeId) | planned(NodeId)
+// A node of the overlay itself, or an outside label, by its property in the overlay's __fixups__.
+internal type Target = own(NodeId) | outside(fixup: PropertyId)
 
 // A name of added properties, and its offset among the finished tree's names. It's only used if one
 // of them is written.

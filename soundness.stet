@@ -69,6 +69,7 @@ internal spec fn keeps_references(before: [Slot], after: [Slot]) -> Bool {
 spec fn leads_alike(before: Item, after: Item) -> Bool {
   match before {
     :node(was) => after is :node(now) and now.lands_on == was.lands_on
+    :property(was) => after is :property(now) and now.path_to == was.path_to
     :reference(_) => after == before
     else => true
   }
@@ -258,7 +259,7 @@ spec fn allows_reference(ledger: Ledger, id: ReferenceId, found: Reference) -> B
 internal spec fn allows_target(ledger: Ledger, target: Target) -> Bool {
   match target {
     :own(own) => ledger.has_node(own)
-    :planned(labeled) => ledger.has_planned(labeled)
+    :outside(fixup) => ledger.has_property(fixup)
   }
 }
 
