@@ -1,0 +1,50 @@
+// Removing and setting the two names of a node's number.
+
+import ../support/dtc
+import ../support/helpers { applied_in_any_order, outline, outline_of }
+
+const source = `/ { door { phandle = <1>; linux,phandle = <1>; }; gw { wake = <1>; }; };`
+const door = dtc.base(source)
+
+// Puts the name in place of each #, and tries the overlays in every order.
+fn fitted(name: Str, sources: [Text], base: [u8] = door) -> List<u8> {
+  applied_in_any_order(base, sources.map(text => text.replace("#", name)))
+}
+
+fn either_name() -> Text { each("phandle", "linux,phandle") }
+
+test "a name comes back with the node's own number when its remover sets it again" {
+  option: Text = each(`&{/door} { #-; # = <1>; };`, `&{/door} { #-; # = <7>; };`)
+  expect fitted(either_name(), List.filled(each(1, 2), option)) == door
+}
+
+test "or when an overlay that builds on the remover does" {
+  finished = fitted(either_name(), [
+    `&{/} { a: a { }; }; &{/door} { #-; };`,
+    `&a { }; &{/door} { # = <7>; };`,
+  ])
+
+  expect outline_of(finished) == outline(source.replace("}; };", "}; a: a \{ }; };"))
+}
+
+test "an unrelated setter conflicts with the remover" {
+  name = either_name()
+  expect fitted(name, [`&{/door} { #-; };`, `&{/door} { # = <7>; };`]) fails :conflict(0, 1, place)
+    and "{place}" == "/door:{name}"
+}
+
+test "but not with another setter" {
+  expect fitted(either_name(), [`&{/door} { # = <7>; };`, `&{/door} { # = <8>; };`]) == door
+}
+
+test "both names can't be removed, even if one is set again" {
+  sources: List<Text> = [`&{/door} { phandle-; phandle = <7>; };`, `&{/door} { linux,phandle-; };`]
+  expect applied_in_any_order(door, sources) fails :damaged_overlay(1, _)
+}
+
+test "a numbered node gains no name that it lacked" {
+  name = either_name()
+  base = dtc.base(source.replace(" {name} = <1>;", ""))
+  option: Text = each(`&{/door} { # = <7>; };`, `&{/door} { #-; # = <7>; };`)
+  expect fitted(name, [option], base) == base
+}
