@@ -21,6 +21,8 @@ test "there are enough slots for an order that's nearly all one kind of thing" {
     ("", many("p#-; p#+;")),
     (many("p#;"), many("p#-;")),
     ("", many("l#: n# \{ };")),
+    ("", many("n# \{ phandle = <1#>; };")),
+    ("", many("n# \{ linux,phandle = <1#>; };")),
     ("", "p = <{many("&l")}>; l: n \{ };"),
     ("l: n \{ };", "p = <{many("&l")}>;"),
   )

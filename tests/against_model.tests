@@ -5,10 +5,9 @@ import ../support/dtc
 import ../support/helpers { applied_to_bytes }
 import ../support/source
 import ./garage { Order }
-import ./model { Car }
+import ./model { Car, number_names }
 
 const room = 20_000
-const number_names = ["phandle", "linux,phandle"]
 
 test "made-up orders come out as the plain version says" (seed: Int) {
   _ = compare(garage.make_order(seed, each(garage.Style.all)))
@@ -62,6 +61,19 @@ test "so does every way for two overlays to set, extend and remove a property, r
   }
 }
 
+test "so does every way for two overlays to set and remove a number's names, related or not" {
+  set_time_limit(120s)
+  had = each("", "phandle = <1>;", "linux,phandle = <1>;", "phandle = <1>; linux,phandle = <1>;")
+  (opening, other_opening) = each(("", ""), (`&{/} { l: m { }; };`, `&l { };`))
+  (piece, other_piece) = (each("", `&{/} { p+; };`), each("", `&{/} { p+; };`))
+  for first in garage.ways_to_write_a_number() {
+    for second in garage.ways_to_write_a_number() {
+      overlays: List<Text> = [other_opening + second + other_piece, opening + first + piece]
+      _ = compare(Order { base: "/ \{ n \{ {had} }; };", overlays })
+    }
+  }
+}
+
 test "the order of the list changes neither whether it works nor what's described" (seed: Int) {
   order = garage.make_order(seed, each(garage.Style.all))
   backward = Order { ..order, overlays: order.overlays.reversed() }
@@ -98,7 +110,9 @@ fn compare_bytes(expected: model.Outcome, base: [u8], overlays: [List<u8>]) -> T
   now = nodes_of(finished)
   for path, node in nodes_of(base) {
     for name in number_names {
-      if node.get(name) is some(number) { expect now[path][name] == number }
+      if node.get(name) is some(number) and car.nodes[path].has(name) {
+        expect now[path][name] == number
+      }
     }
   }
 
@@ -131,6 +145,7 @@ fn reason_for(refusal: Refusal) -> Text {
     :label_taken(overlay, label) | :missing_label(overlay, label) | :cycle(overlay, label) =>
       "{refusal.name} {overlay} {label}"
     :missing_path(overlay, _) => "missing_path {overlay}"
+    :damaged_overlay(overlay, damage) if damage.problem is :bad_name => "loses_number {overlay}"
     else => "{refusal}"
   }
 }
@@ -145,9 +160,9 @@ fn expect_same(bytes: [u8], car: Car) {
     )
   )
 
-  for path, edit properties in nodes {
+  for path, properties in nodes {
     for name in number_names {
-      number = properties.swap_remove(name) else continue
+      number = properties.get(name) else continue
       expect numbers.get_or_insert(path, number) == number
     }
   }

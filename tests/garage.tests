@@ -26,6 +26,9 @@ data Writer {
   extending: Int = 0,
   // In percent, the chance that an overlay removes a property that it mentions.
   removing: Int = 0,
+  // In percent, the chances that a node is given a number, and has a name of its number removed.
+  numbering: Int = 15,
+  unnumbering: Int = 0,
   paths: List<Text> = [""],
   labels: Map<Text, Text> = Map(),
   taken: Set<Text> = Set(),
@@ -36,14 +39,16 @@ data Writer {
   stored_paths: List<Text> = ["/fragment@0/__overlay__"],
 }
 
-// An order with lists has pieces, and may list an overlay twice. One with removals has lists too.
-pub type Style = plain | with_lists | with_removals | with_parts_left_out
+// An order with lists has pieces, and may list an overlay twice. One with removals of either kind
+// has lists too.
+pub type Style = plain | with_lists | with_removals | with_number_removals | with_parts_left_out
 
 pub fn make_order(seed: Int, style: Style) -> Order {
-  with_lists = style is :with_lists | :with_removals
+  with_lists = style is :with_lists | :with_removals | :with_number_removals
   var rng = random.new(seed)
   busyness = 5 + rng.below(30)
   var writer = Writer { rng, busyness, extending: if with_lists { 10 } else { 0 } }
+  if style is :with_number_removals { writer.numbering = 60 }
   base = "/ {writer.body("", "", 3)}"
   writer.sloppiness = if writer.chance(30) { 12 } else { 0 }
   if with_lists {
@@ -52,6 +57,7 @@ pub fn make_order(seed: Int, style: Style) -> Order {
   }
 
   if style is :with_removals { writer.removing = [20, 60, 90][writer.rng.below(3)] }
+  if style is :with_number_removals { writer.unnumbering = 6 }
 
   var overlays = List<Text>()
   for _ in 0..1 + writer.rng.below(6) { overlays.push(writer.overlay()) }
@@ -145,7 +151,12 @@ fn Writer.body(edit self, path: Str, stored: Str, depth: Int, labels: Str = "") 
     if @chance(3) { properties.add(@property(name)) }
   }
 
-  if @chance(15) { properties = @number(labels) + properties }
+  if @chance(@numbering) { properties = @number(labels) + properties }
+  if @unnumbering > 0 and @chance(@unnumbering) {
+    removal = if @chance(20) { "phandle-; " } else { "linux,phandle-; " }
+    properties = if @chance(50) { removal + properties } else { properties + removal }
+  }
+
   "\{ {properties}{children}};"
 }
 
@@ -273,17 +284,32 @@ pub fn ways_to_reach_a_node(property: Str) -> List<Text> {
 
 // Every way for an overlay to set, extend and remove /:p in one or two fragments.
 pub fn ways_to_write_a_list() -> List<Text> {
-  writes = [
+  one_or_two_of([
     `&{/} { p = [01]; };`,
     `&{/} { p = [02]; };`,
     `&{/} { p+ = [01]; };`,
     `&{/} { p+; };`,
     `&{/} { p-; };`,
-  ]
+  ])
+}
+
+// The same for setting and removing the names of /n's number.
+pub fn ways_to_write_a_number() -> List<Text> {
+  one_or_two_of([
+    `&{/n} { phandle = <#>; };`,
+    `&{/n} { linux,phandle = <#>; };`,
+    `&{/n} { phandle-; };`,
+    `&{/n} { linux,phandle-; };`,
+  ])
+}
+
+// Each fragment has a different number in place of #.
+fn one_or_two_of(writes: [Str]) -> List<Text> {
   var overlays = List<Text>()
   for first in writes {
-    overlays.push(first)
-    for second in writes { overlays.push(first + second) }
+    opening = first.replace("#", "7")
+    overlays.push(opening)
+    for second in writes { overlays.push(opening + second.replace("#", "8")) }
   }
 
   overlays

@@ -1,9 +1,11 @@
 // A plain version of applying overlays. It works on source, in which a reference is a label, and
-// knows nothing of the package's code. Of numbers, it only knows which nodes were given one, and it
+// knows nothing of the package's code. It takes a node's number as a reference to that node, and it
 // only uses the overlays' bytes to order what they add to lists, and to tell twins. It's given
 // just the fragments that are switched on, so nothing that's left out can change its answer.
 
-import ../support/source { Fragment, Node }
+import ../support/source { Fragment, Node, Property }
+
+pub const number_names = ["phandle", "linux,phandle"]
 
 pub type Piece = byte(u8) | reference(path: Text)
 
@@ -20,11 +22,13 @@ pub type Outcome = finished(Car) | refused(reasons: Set<Text>)
 // What one overlay says, once its targets and references are known. `uses` has the labels and
 // target paths that it takes from the car. `tails` has what it adds to the end of each property, by
 // path and name, after any value that `changes` sets. `removed` has those that it takes away and
-// doesn't set again, though it may give them a tail.
+// doesn't set again, though it may give them a tail. `ever_removed` has those that it sets again
+// too.
 data Effect {
   changes: Car,
   tails: Map<(Text, Text), List<Piece>>,
   removed: Set<(Text, Text)>,
+  ever_removed: Set<(Text, Text)>,
   uses: Set<Text>,
 }
 
@@ -33,6 +37,7 @@ pub fn apply(base: Node, overlays: [List<Fragment>], compiled: [List<u8>]) -> Ou
   car = (effect_of(car, [Fragment { target: :path("/"), body: base }], is_overlay: false)
     else panic("bad base")).changes
 
+  start = copy car
   var effects = Map<Int, Effect>()
   var adders = Map<Text, List<Int>>()
   var builds_on = Map<Int, Set<Int>>()
@@ -76,6 +81,7 @@ pub fn apply(base: Node, overlays: [List<Fragment>], compiled: [List<u8>]) -> Ou
       builds_on[i] = foundations
     }
 
+    for path in car.numbered { reasons.add_all(losses_of_number(start, effects, path)) }
     if not reasons.is_empty() { return :refused(reasons) }
     if effects.size == applied_before { return :refused(why_stuck(car, overlays, effects.keys())) }
 
@@ -89,7 +95,32 @@ pub fn apply(base: Node, overlays: [List<Fragment>], compiled: [List<u8>]) -> Ou
     }
   }
 
+  for path in car.numbered {
+    if not start.numbered.has(path) { car.nodes[path]["phandle"] = [:reference(path)] }
+    for name in number_names {
+      if not names_of_number(start, path).has(name) { _ = car.nodes[path].swap_remove(name) }
+    }
+  }
+
   :finished(car)
+}
+
+// A node that the base numbers gains no name, and any other only gets "phandle".
+fn names_of_number(base: Car, path: Str) -> List<Text> {
+  if not base.numbered.has(path) { return ["phandle"] }
+  base.nodes[path].keys().filter(name => number_names.has(name))
+}
+
+// If overlays between them remove every name of a node's number, any of them may be blamed.
+fn losses_of_number(base: Car, effects: Map<Int, Effect>, path: Text) -> Set<Text> {
+  var reasons = Set<Text>()
+  for name in names_of_number(base, path) {
+    removers = effects.keys().filter(i => effects[i].ever_removed.has((path, name)))
+    if removers.is_empty() { return Set() }
+    for i in removers { reasons.add("loses_number {i}") }
+  }
+
+  reasons
 }
 
 fn disagreements(one: Effect, other: Effect) -> List<Text> {
@@ -151,10 +182,13 @@ fn effect_of(car: Car, fragments: [Fragment], is_overlay: Bool = true) -> Effect
   }
 
   var tails = Map<(Text, Text), List<Piece>>(), removed = Set<(Text, Text)>()
+  var ever_removed = Set<(Text, Text)>()
   for (path, node) in placed {
-    for property in node.properties {
-      if property.name is "phandle" | "linux,phandle" {
+    for property in as_compiled(node) {
+      if number_names.has(property.name) {
         changes.numbered.add(path)
+        changes.nodes[path][property.name] = [:reference(path)]
+        _ = removed.swap_remove((path, property.name))
         continue
       }
 
@@ -171,6 +205,7 @@ fn effect_of(car: Car, fragments: [Fragment], is_overlay: Bool = true) -> Effect
         _ = changes.nodes[path].swap_remove(name)
         _ = tails.swap_remove((path, name))
         removed.add((path, name))
+        ever_removed.add((path, name))
       } else {
         changes.nodes[path][property.name] = with_path_moved(value, moves)
         _ = removed.swap_remove((path, property.name))
@@ -179,7 +214,18 @@ fn effect_of(car: Car, fragments: [Fragment], is_overlay: Bool = true) -> Effect
     }
   }
 
-  Effect { changes, tails, removed, uses }
+  Effect { changes, tails, removed, ever_removed, uses }
+}
+
+// The compiler ends a labeled node's properties with "phandle", unless its source gives it a
+// number.
+fn as_compiled(node: Node) -> List<Property> {
+  has_number = node.properties.any(given => {
+    given.name == "phandle" or (given.name == "linux,phandle" and given.value is [:bytes(_)])
+  })
+
+  if node.labels.is_empty() or has_number { return node.properties }
+  node.properties + [Property { name: "phandle", value: [] }]
 }
 
 fn with_path_moved(value: [Piece], moves: Map<Text, Text>) -> List<Piece> {

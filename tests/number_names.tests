@@ -1,5 +1,6 @@
 // Removing and setting the two names of a node's number.
 
+import devicetree
 import ../support/dtc
 import ../support/helpers { applied_in_any_order, outline, outline_of }
 
@@ -48,3 +49,24 @@ test "a numbered node gains no name that it lacked" {
   option: Text = each(`&{/door} { # = <7>; };`, `&{/door} { #-; # = <7>; };`)
   expect fitted(name, [option], base) == base
 }
+
+test "whatever a property is named, removing it and setting it again never silently loses it" {
+  names = ["phandle", "linux,phandle", "level", "target", "phandles", "__overlay__"]
+  base = dtc.base("/ \{ door \{ {names.map(had => "{had} = <1>;").join(" ")} }; };")
+  name = names[each(0..names.size)]
+  (remover, setter) =
+    (`&{/door} { #-; };` + maybe_piece(), `&{/door} { # = <1>; };` + maybe_piece())
+  expect fitted(name, [remover, each(setter, remover + setter)], base) fails :conflict(0, 1, _)
+
+  sources: List<Text> = each(
+    [remover + setter],
+    [remover + setter, setter],
+    [remover + `&{/} { a { }; };`, setter + `&{/a} { };`],
+  )
+
+  finished = fitted(name, sources, base)
+  expect devicetree.open(finished).at_path("/door")?.property(name)?.cell(0) == 1
+}
+
+// An overlay that has a piece is gone over once more, at the end of its round.
+fn maybe_piece() -> Text { each("", `&{/} { list+; };`) }
