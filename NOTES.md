@@ -10,7 +10,8 @@ None.
 3. Two unrelated overlays that give one property different values are reported as conflicting, in any
    order. That includes pointing it at different nodes, and one setting it while the other extends it,
    whatever the values. It also includes one removing it while the other sets or extends it. Overlays
-   that only extend it don't conflict over it, and nor do those that leave it removed, or twins.
+   that only extend it don't conflict over it, and nor do those that leave it removed, or twins, or
+   those that set a name of a node's number.
 4. A refusal, such as for a missing label or too little room, leaves the buffer byte for byte
    unchanged.
 5. Each overlay is applied after those that it builds on, however they're listed, and nothing that
@@ -24,6 +25,8 @@ None.
     the base's table of names stays whole but gains no name that the finished tree doesn't use.
 11. The size that a refusal gives for room is exact, and `slots_needed` gives enough slots.
 12. A part of an overlay that's left out never changes which overlays build on which.
+13. Removing a property and setting it again never silently loses it.
+14. With enough room and slots, whether options are accepted doesn't depend on how they're listed.
 
 ## Other rules
 - The base is a flattened devicetree (a .dtb) of version 17, and the overlays are .dtbo files. A "node
@@ -44,7 +47,7 @@ None.
 - The base's node numbers never change. A node keeps its number when an overlay that's merged into it
   has another, and that overlay's references get the kept one.
 - New numbers count up from the base's highest, and after 0xfffffffe use the gaps from 1. They're
-  written as `phandle`. `linux,phandle` is read too.
+  written as `phandle` alone, whichever name an overlay sets. `linux,phandle` is read too.
 - A base doesn't mark its references. If one is left over from an erased node, a new node may get its
   number.
 - A label named `phandle` or `linux,phandle` is read as a number, so an overlay with one is refused.
@@ -67,6 +70,8 @@ None.
 - `phandle-` and `linux,phandle-` are refused if they'd take away a number that the node has, or gets in
   the same call, even one that nothing uses or that's then set again. They work as usual if it has none,
   or still has it under the other name. The owner has settled this.
+- So a call can't remove both names of a node's number, even if one is set again before the other goes.
+  Such a removal is reported as damage, even if it also conflicts with a setter.
 - An overlay that removes a property conflicts with an unrelated one that sets or extends it, even if the
   base doesn't have it. So do two that each remove it and then extend it, unless they're twins. The owner
   has settled this.

@@ -150,7 +150,11 @@ seat: seat { level = <1>; };          // The result
 - A `NAME-` that has a value, a lone `-`, and a name that ends in `--`, `+-` or `-+` are refused as a
   damaged overlay. The base's names are never special.
 - **A node's number can't be taken away,** since references rely on it. A `phandle-` or `linux,phandle-`
-  that would do so is refused as a damaged overlay too.
+  that would do so is refused as a damaged overlay too, even if it's then set again.
+- A node that has both names may lose one. That comes back if its remover, or an overlay that builds on
+  the remover, sets it again, and holds the node's own number whatever was written. An unrelated setter
+  conflicts with the remover, but two setters never conflict. A numbered node gains no name that it lacked.
+  dtc sets `phandle` in each node that an overlay labels, so that overlay is a setter too.
 
 ### Refusals
 

@@ -99,6 +99,7 @@ spec fn sets(role: Role) -> Bool { role is :sets | :sets_and_extends }
 spec fn extends(role: Role) -> Bool { role is :extends | :sets_and_extends }
 
 spec fn agree(slots: [Slot], inputs: Inputs, one: PropertyId, other: PropertyId) -> Bool {
+  if is_number(slots, one) and is_number(slots, other) { return true }
   (first, second) = (path_to(slots, one), path_to(slots, other))
   match (first != no_node, second != no_node) {
     (true, true) => first == second
@@ -106,6 +107,11 @@ spec fn agree(slots: [Slot], inputs: Inputs, one: PropertyId, other: PropertyId)
     (false, true) => is_path_of(slots, inputs, one, second)
     (false, false) => are_written_alike(slots, inputs, one, other)
   }
+}
+
+// It would be written as its node's own number, whatever its value.
+spec fn is_number(slots: [Slot], given: PropertyId) -> Bool {
+  scratch.item_at(slots, Int(given)) is :property(found) and found.is_number
 }
 
 spec fn path_to(slots: [Slot], given: PropertyId) -> NodeId {
@@ -148,6 +154,7 @@ fn have_same_value(slots: [Slot], inputs: Inputs, one: PropertyId, other: Proper
   proved require known(slots).has_given(one), known(slots).has_given(other)
   claim result == agree(slots, inputs, one, other)
 
+  if property(slots, one).is_number and property(slots, other).is_number { return true }
   (first, second) = (property(slots, one).path_to, property(slots, other).path_to)
   if first == no_node and second == no_node { return have_same_bytes(slots, inputs, one, other) }
   if first == no_node { return spells_path(slots, inputs, one, second) }

@@ -71,12 +71,11 @@ fn visit_properties(edit slots: [Slot], inputs: Inputs, own: NodeId, target: Nod
     invariant given == no_property or known(slots).has_given(given)
     decreases ledger.properties_left(given)
 
-    is_number = property(slots, given).is_number
     match pass {
-      :setting if is_number => _ = numbers.assign(edit slots, inputs, target)
+      :setting if property(slots, given).is_number => set_number(edit slots, inputs, target, given)
       :setting => set(edit slots, inputs, target, given)
-      :comparing => if not is_number { compare(edit slots, inputs, target, given) }
-      :joining => if not is_number { join(edit slots, inputs, target, given) }
+      :comparing => compare(edit slots, inputs, target, given)
+      :joining => join(edit slots, inputs, target, given)
     }
 
     given = property(slots, given).next
@@ -110,6 +109,19 @@ fn set(edit slots: [Slot], inputs: Inputs, target: NodeId, given: PropertyId) fa
   references.connect(edit slots, inputs, given)
 }
 
+// Whatever value an overlay gives to a name of a node's number, it stands for the node's own.
+fn set_number(edit slots: [Slot], inputs: Inputs, target: NodeId, given: PropertyId) fails Refusal {
+  proved require is_ready(slots, inputs)
+  proved require known(slots).has_planned(target), known(slots).has_given(given)
+  claim if succeeds { stays_sound(old slots, slots) }
+
+  name = property(slots, given).name
+  _ = numbers.assign(edit slots, inputs, target)
+  planned = index.find_or_add_property(edit slots, inputs, target, name)
+  numbers.restore_name(edit slots, planned)
+  note_giver(edit slots, planned, given, :set)
+}
+
 // Even a property that isn't there is planned as removed, since a stranger may go on to give it.
 fn remove(edit slots: [Slot], inputs: Inputs, target: NodeId, name: Span) -> PropertyId
     fails Refusal {
@@ -130,6 +142,7 @@ fn remove(edit slots: [Slot], inputs: Inputs, target: NodeId, name: Span) -> Pro
 
   id = index.find_or_add_property(edit slots, inputs, target, planned_name(inputs, name))
   property(edit slots, id).change = :removed
+  property(edit slots, id).was_removed = true
 
   // References rely on a node's number, and the base's aren't marked, so any may be in use.
   if not numbers.is_written(slots, inputs, target) { fail name.damaged(:bad_name) }
@@ -208,6 +221,9 @@ fn compare(edit slots: [Slot], inputs: Inputs, target: NodeId, given: PropertyId
 
   planned = find_planned(slots, inputs, target, given)
   if property(slots, planned).givers == no_giver { property_was_lost() }
+
+  // Only a removal can conflict with setting a number, and many overlays may label one node.
+  if property(slots, given).is_number and not property(slots, planned).was_removed { return }
   conflicts.check(edit slots, inputs, planned)
 }
 
@@ -223,6 +239,8 @@ fn join(edit slots: [Slot], inputs: Inputs, target: NodeId, given: PropertyId) f
   value = value_of(slots, given, action)
   if action is :extend {
     extend(edit slots, planned, value)
+  } else if property(slots, given).is_number {
+    numbers.restore_name(edit slots, planned)
   } else {
     property(edit slots, planned).change = value
   }

@@ -7,8 +7,8 @@ import ./index
 import ./inputs { Input, Inputs, base_input, number_name }
 import ./refusal { Refusal }
 import ./scratch {
-  NodeId, Number, Slot, header, is_ready, is_sound, keeps_references, known, lists_number,
-  max_number, node, property,
+  NodeId, Number, PropertyId, Slot, header, is_ready, is_sound, keeps_references, known,
+  lists_number, max_number, no_name, node, property, stays_sound,
 }
 
 // Notes the number that a property of an input gives to its node.
@@ -92,8 +92,21 @@ internal fn assign(edit slots: [Slot], inputs: Inputs, id: NodeId) -> u32 fails 
   node(slots, id).number
 }
 
-// Whether a planned node's number, if it has one, is still there under one of its two names. Its
-// properties have to have been listed.
+// Undoes any removal of one of a numbered node's two names. It gains no name that it lacked.
+internal fn restore_name(edit slots: [Slot], planned: PropertyId) {
+  proved require is_sound(slots), known(slots).has_property(planned)
+  claim stays_sound(old slots, slots)
+
+  edit named = property(edit slots, planned)
+  is_stored = named.new_name == no_name
+  if named.change is not :number {
+    named.change = if is_stored { :kept } else { :removed }
+  }
+}
+
+// Whether a planned node's number, if it has one, is under a name that no overlay has removed. If a
+// restored name counted, the answer would depend on which overlay went first. The node's properties
+// have to have been listed.
 internal fn is_written(slots: [Slot], inputs: Inputs, id: NodeId) -> Bool {
   proved require is_ready(slots, inputs), known(slots).has_planned(id)
 
@@ -107,6 +120,7 @@ fn keeps_property(slots: [Slot], inputs: Inputs, id: NodeId, name: [u8]) -> Bool
 
   index.find_property(slots, inputs, id, name) is some(found)
     and property(slots, found).change is not :removed
+    and not property(slots, found).was_removed
 }
 
 // Counts up from the base's highest number. If that reaches the top, it goes on with the low

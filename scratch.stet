@@ -134,6 +134,8 @@ internal data Property {
   // Only a property that's being added has this.
   new_name: NameId = no_name,
   change: Change = :kept,
+  // Whether any overlay has removed it, even if it has been given again since.
+  was_removed: Bool = false,
   // Whether it's a stored property that gives its node's number.
   is_number: Bool = false,
   // Whether it's in an overlay's __fixups__, and lists a use of its label that counts.

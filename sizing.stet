@@ -12,11 +12,14 @@ const fixed_slots = 5
 const slots_per_overlay_node = 5
 
 // Its own slot, the planned property's, a name, a giver and a splice. A number, a target or a list
-// of fixups takes other slots, but fewer.
+// of fixups takes other slots, but no more.
 const slots_per_overlay_property = 5
 
 // A piece takes an extension too.
 const slots_per_piece = slots_per_overlay_property + 1
+
+// A new number that's given as "linux,phandle" is planned under both names.
+const slots_per_legacy_number = slots_per_overlay_property + 2
 
 internal fn slots_needed(base: [u8], overlays: [[u8]]) -> Size fails Refusal {
   var total = fixed_slots + overlays.size
@@ -35,6 +38,7 @@ internal fn slots_needed(base: [u8], overlays: [[u8]]) -> Size fails Refusal {
       match step {
         :enter(_) => total += slots_per_overlay_node
         :property(given) if given.name().ends_with("+") => total += slots_per_piece
+        :property(given) if given.name() == "linux,phandle" => total += slots_per_legacy_number
         :property(_) => total += slots_per_overlay_property
         :leave => {}
       }
