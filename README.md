@@ -106,6 +106,8 @@ gw: gateway { wake = <&door &tow &keyless>; names = "door", "tow", "keyless"; };
   with the lower byte where they first differ. Within an overlay they go as written.
 - So your list's order doesn't matter, but any edit to an overlay can move its pieces. **An option that
   must come after another should build on it,** as by `&tow { };`. Extending doesn't itself do that.
+  If several options add a label or a path, only those of the earliest round are built on, so **use a
+  label that just one option defines.**
 - Equal pieces are all kept, so lists that run side by side stay aligned. But an overlay that's listed
   twice, byte for byte up to its header's size, contributes once, and never conflicts with its *twin*.
 - Overlays that only extend a property never conflict over it. If one sets it and an unrelated one

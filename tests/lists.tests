@@ -76,6 +76,18 @@ test "a later round goes last, however small its overlay is" {
   expect wakers(finished) == ["door", "tow", "keyless", "can@1000"]
 }
 
+test "an option only follows the earliest to add a label, so it should use one that isn't shared" {
+  early = `&can { k: k { }; };`
+  first = `&k { }; &{/} { ctl: ctl { }; }; &gw { names+ = "first"; };`
+  second = `&ctl { }; &gw { names+ = "second"; };`
+  sharer = `&{/} { ctl: ctl { }; };`
+  expect strings(fitted([early, first, second]), "names") == ["door", "first", "second"]
+  expect strings(fitted([early, first, second, sharer]), "names") == ["door", "second", "first"]
+
+  (own, user) = (first.replace("ctl:", "ctl: mine:"), second.replace("&ctl", "&mine"))
+  expect strings(fitted([early, own, user, sharer]), "names") == ["door", "first", "second"]
+}
+
 test "setting conflicts with an unrelated piece, even if it sets the base's value" {
   expect fitted([tow, `&gw { wake = <&door>; };`]) fails :conflict(0, 1, place)
     and "{place}" == "/gateway:wake"
