@@ -41,3 +41,26 @@ test "a conflict doesn't say that the values differ" {
   expect applied_in_any_order(car, [one, other]) fails refusal
     and "{refusal}" == "overlays 0 and 1 conflict over {place}, and neither builds on the other"
 }
+
+// Each message is asked for just where its words are true.
+test "every kind of name and value is accepted, or refused for a mistake that it has" {
+  stem = each("", "level", "phandles", "phandle", "linux,phandle")
+  name = stem + each("+", "-", "++", "--", "+-", "-+")
+  value = each("", " = <1>")
+  number = each("", "phandle", "linux,phandle")
+  base = dtc.base("/ \{ {if number == "" { "" } else { "{number} = <1>;" }} };")
+  source = "&\{/} \{ {name}{value}; };"
+  if stem == "" or name.size > stem.size + 1 {
+    expect_damage(base, source, name, bad_name)
+  } else if name.ends_with("-") and value != "" {
+    expect_damage(base, source, name, has_value)
+  } else if name is "phandle+" | "linux,phandle+" or name == "{number}-" {
+    expect_damage(base, source, name, edits_number)
+  } else {
+    expect applied_in_any_order(base, [source]) succeeds
+  }
+}
+
+test "a number that the node only gets afterward is named as the mistake too" {
+  expect_damage(dtc.base(`/ { };`), `&{/} { phandle-; phandle = <7>; };`, "phandle-", edits_number)
+}
