@@ -43,6 +43,8 @@ None.
   may override it.
 - `:missing_path` names the first overlay in the list that's waiting for a path, even if another would
   have added it but is stuck too, on a path of its own or in a cycle.
+- A label in a part that's left out is never added. But while its overlay is stuck, one that waits for that
+  label isn't blamed by `:missing_label`, and the two may be reported as a `:cycle`.
 - For a tree that's too large for the format, `:no_room` has 2^32 as the size.
 - The base's node numbers never change. A node keeps its number when an overlay that's merged into it
   has another, and that overlay's references get the kept one.
@@ -84,8 +86,8 @@ None.
 - A property that's removed and given again in one call keeps its place in its node. An added one's
   place is where it was first mentioned, even if that was to remove it.
 - A conflict with an overlay that extends something, and is listed twice, names the first of the twins.
-- The problem is `:bad_name` for each name ending in `+` or `-` that README.md forbids, and for a `NAME-`
-  that has a value or would take away a number.
+- Of a property's problems, `:bad_name` comes first, then `:removal_has_value`, and then `:edits_number`.
+  So `odd-- = <1>` has a bad name, and `phandle- = <1>` is a removal with a value.
 - An overlay can't set, extend or remove a property of the base whose name ends in `+` or `-`. Its `odd+`
   extends `odd`, and its `odd-` removes `odd`.
 - A fragment may target a node that an earlier fragment of its overlay added, but not a later one.

@@ -172,6 +172,9 @@ A `Refusal` prints as a message, and names overlays by their positions in your l
 | `:out_of_scratch` | There are too few slots. |
 | `:damaged_base`, `:damaged_overlay` | The bytes are invalid. It says how and where. |
 
+A `Damage` has a `problem` that a caller can match, and damage.stet lists them all. Among them are
+`:outside_fragment`, `:removal_has_value`, and `:edits_number` for removing or extending a node's number.
+
 The overlay that `:missing_path` names may only be waiting for another that's stuck.
 
 NOTES.md has the finer rules.
@@ -224,9 +227,9 @@ tested,** since no proof joins the steps up. That leaves three gaps that they al
 | Numbers stay unique | The plan never gives two nodes the same number. Numbering a node keeps the number that it has, or else gives it a valid one. | That the finished tree has just the planned numbers. |
 | Numbered references reach their nodes | Each reference gets the number of the node that was found for it. A value that's copied from an overlay is written with those numbers, and its other bytes as they were. | The path that's written for a label. |
 | Path references reach their nodes | A value is only taken for a path reference if it's exactly the path of one of its overlay's nodes. It then leads to the node that this was merged into. | The path that's written for it, alone or in a list. |
-| Conflicts are reported | Given which overlays are related, and what each does to a property, comparing them reports a conflict exactly when there is one, and names two that conflict. The table of refusals says what a conflict is. Values are compared as they'd be written, and a new node number never matches a plain one. | Which overlays are related, and whether each sets, extends or removes. The path in the message. |
+| Conflicts are reported | Given which overlays are related, and what each does to a property, comparing them reports a conflict exactly when there is one, and names two that conflict. The table of refusals says what a conflict is. Values are compared as they'd be written, so two that give a node's number always agree, and a new node number never matches a plain one. | Which overlays are related, whether each sets, extends or removes, and which values give a node's number. The path in the message. |
 | Lists are whole and in order | Overlays with pieces are sorted by size and then by bytes, and only a twin is left out. A piece goes on the end of the value so far. The base's value and the pieces are written in the planned order, with nothing between. | That each piece is added just once, by its round and then in that sorted order. That the right pieces are discarded. |
-| Removed properties are gone | A removal marks NAME as removed from its node, in the plan. If NAME was found in the base, the edit for it cuts out the whole property and puts nothing there. If not, there's no edit. | That it stays removed until it's given again. That no unused name is added, and that no node loses its number. |
+| Removed properties are gone | A removal marks NAME as removed from its node, in the plan. If NAME was found in the base, the edit for it cuts out the whole property and puts nothing there. If not, there's no edit. | That it stays removed until it's given again, and then comes back. That no unused name is added, and that no node loses its number. |
 | Nothing else changes | Apart from its header and the gaps between its blocks, each byte of the base that the plan doesn't replace is in the finished tree, in its block and in order. | That the plan changes what the overlays ask for and nothing else, under the right names. |
 
 soundness.stet has the rules that each step of planning keeps, grammar.stet says which bytes open,
@@ -252,16 +255,19 @@ The claim on `apply` lists them.
 ## What's only tested
 
 - Each rule in the table above as a whole, and that overlays go in dependency order. That `apply`
-  succeeds when it should, and that it refuses a missing label or path, a cycle, a taken label or a
-  forbidden name. Besides examples, it's compared with a plain version (tests/model.tests) on:
+  succeeds when it should, and that it refuses a missing label or path, a cycle, a taken label, a
+  forbidden name or a node outside every fragment, and names the right mistake. That parts that are left
+  out need no label and hide no conflict, and that the list's order doesn't change what's accepted.
+  Besides examples, it's compared with a plain version (tests/model.tests) on:
   - over a thousand made-up orders, with addresses, scattered numbers, labeled fragments, nodes that
     have two labels, path references, values that nearly are, and the format's special names where
     they mean nothing;
   - as many again with pieces, and with overlays that are listed twice, and again with removals too;
+  - as many that remove the names of numbers, and that use labels in parts that are left out;
   - such orders with their blocks rearranged, their names shared and `nothing` tokens put in;
   - every way for three small overlays to add, label or target one node, while two disagree about it;
   - every way for two overlays to set, extend and remove a property in one or two fragments, related
-    or not.
+    or not, and likewise to set and remove the two names of a number.
 - That the checks above never fail. They're also tried on damaged input, on trees that are 100,000
   nodes deep, and by slow/oversized.sh on a tree that would have over 2^56 bytes.
 - That `:no_room` has the exact size, and that a buffer of that size is enough. That `slots_needed` gives

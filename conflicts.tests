@@ -14,7 +14,7 @@ test "a conflict names both overlays and the property" {
     `&seat { level = <1>; };`,
     `&can { p; };`,
     `&{/body} { seat { level = <2>; }; };`,
-  ]) == "overlays 0 and 2 give /body/seat:level different values"
+  ]) == "overlays 0 and 2 conflict over /body/seat:level, and neither builds on the other"
 
   expect conflict_in([`&{/} { p; };`, `&{/} { p = [00]; };`]) == "/:p"
 }

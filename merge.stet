@@ -4,6 +4,7 @@
 // removes NAME. Any other sets its property.
 
 import ./conflicts
+import ./damage { Problem }
 import ./givers
 import ./index
 import ./inputs { Input, Inputs, Span }
@@ -90,8 +91,8 @@ fn set(edit slots: [Slot], inputs: Inputs, target: NodeId, given: PropertyId) fa
 
   Property { name, value, .. } = property(slots, given)
   action = action_of(inputs, name)
-  if not is_allowed(action, inputs.bytes(planned_name(inputs, name)), value) {
-    fail name.damaged(:bad_name)
+  if problem_with(action, inputs.bytes(planned_name(inputs, name)), value) is some(problem) {
+    fail name.damaged(problem)
   }
 
   planned = if action is :remove {
@@ -145,7 +146,7 @@ fn remove(edit slots: [Slot], inputs: Inputs, target: NodeId, name: Span) -> Pro
   property(edit slots, id).was_removed = true
 
   // References rely on a node's number, and the base's aren't marked, so any may be in use.
-  if not numbers.is_written(slots, inputs, target) { fail name.damaged(:bad_name) }
+  if not numbers.is_written(slots, inputs, target) { fail name.damaged(:edits_number) }
   id
 }
 
@@ -161,12 +162,13 @@ fn planned_name(inputs: Inputs, name: Span) -> Span {
   if action_of(inputs, name) is :set { name } else { Span { ..name, size: name.size - 1 } }
 }
 
-// A node has only one number, so that can't be extended.
-fn is_allowed(action: Action, name: [u8], value: Span) -> Bool {
+fn problem_with(action: Action, name: [u8], value: Span) -> Problem? {
   match action {
-    :set => true
-    :extend => is_plain(name) and name != "phandle".bytes and name != "linux,phandle".bytes
-    :remove => is_plain(name) and value.size == 0
+    :extend | :remove if not is_plain(name) => :bad_name
+    // A node has only one number.
+    :extend if name == "phandle".bytes or name == "linux,phandle".bytes => :edits_number
+    :remove if value.size != 0 => :removal_has_value
+    else => none
   }
 }
 

@@ -83,7 +83,7 @@ internal fn assign(edit slots: [Slot], inputs: Inputs, id: NodeId) -> u32 fails 
     // Removing it is refused just as it would be if the number had come first. The name is in the
     // overlay that removed it.
     if property(slots, planned).change is :removed {
-      fail property(slots, planned).name.damaged(:bad_name)
+      fail property(slots, planned).name.damaged(:edits_number)
     }
 
     property(edit slots, planned).change = :number

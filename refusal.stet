@@ -30,7 +30,7 @@ Refusal is Shown {
         "overlay {overlay} needs &{label} from an overlay that's waiting for it"
       :label_taken(overlay, label) => "overlay {overlay} puts &{label} on a second node"
       :conflict(first, second, property) =>
-        "overlays {first} and {second} give {property} different values"
+        "overlays {first} and {second} conflict over {property}, and neither builds on the other"
       :no_room(needed) if needed >= too_large => "the finished tree is too large for the format"
       :no_room(needed) => "the finished tree needs a buffer of {needed} bytes"
       :out_of_scratch => "the scratch space has too few slots"

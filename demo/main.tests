@@ -16,7 +16,7 @@ test "one order is built, and two are refused with the base intact" {
       seat@1: not heated
       seat@2: not heated
     Heated seats and sport seats:
-      refused: overlays 0 and 1 give /body/seat@1:cover different values
+      refused: overlays 0 and 1 conflict over /body/seat@1:cover, and neither builds on the other
       the tree takes 522 bytes
       seat@1: not heated
       seat@2: not heated

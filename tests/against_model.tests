@@ -145,7 +145,7 @@ fn reason_for(refusal: Refusal) -> Text {
     :label_taken(overlay, label) | :missing_label(overlay, label) | :cycle(overlay, label) =>
       "{refusal.name} {overlay} {label}"
     :missing_path(overlay, _) => "missing_path {overlay}"
-    :damaged_overlay(overlay, damage) if damage.problem is :bad_name => "loses_number {overlay}"
+    :damaged_overlay(overlay, damage) if damage.problem is :edits_number => "loses_number {overlay}"
     else => "{refusal}"
   }
 }

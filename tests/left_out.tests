@@ -70,8 +70,8 @@ test "a child of the root is accepted just if it's a fragment or has one of the 
   if is_fragment {
     expect applied_in_any_order(car, [overlay]) == car
   } else {
-    expect applied_in_any_order(car, [overlay]) fails refusal
-      and "{refusal}".contains("a node is outside every fragment")
+    expect applied_in_any_order(car, [overlay]) fails :damaged_overlay(0, damage)
+      and damage.problem is :outside_fragment
   }
 }
 
@@ -142,9 +142,8 @@ test "a malformed fixup is damage wherever it points, and whether or not its lab
 
   // The second of the two uses then overlaps the first, is out of bounds or has no offset.
   for offset in "05x".bytes {
-    expect applied_to_bytes(car, [misspelled(overlay, ":4", offset)]) fails :damaged_overlay(
-      0,
-      damage,
-    ) and damage.problem is :bad_reference
+    malformed = misspelled(overlay, ":4", offset)
+    expect applied_to_bytes(car, [malformed]) fails :damaged_overlay(0, damage)
+      and damage.problem is :bad_reference
   }
 }

@@ -1,6 +1,6 @@
 // Properties named NAME+, with which several options extend one list.
 
-import devicetree { Damage }
+import devicetree { Problem }
 import random
 import ../support/dtc
 import ../support/helpers { applied_to_bytes }
@@ -139,13 +139,13 @@ test "a reference can follow a path, at any offset" {
 
 test "a number can't be extended, and nor can a name that's empty or ends in +" {
   piece = each("phandle+ = <9>", "linux,phandle+", "+ = <9>", "odd++ = <9>", "++")
+  expected: Problem = if piece.contains("phandle") { :edits_number } else { :bad_name }
   position = each(0, 1)
   var overlays: List<List<u8>> = [dtc.overlay(tow)]
   overlays.insert(position, dtc.overlay("&gw \{ {piece}; };"))
-  expect applied_to_bytes(car, overlays) fails :damaged_overlay(blamed, Damage {
-    problem: :bad_name,
-    ..,
-  }) and blamed == position
+  expect applied_to_bytes(car, overlays) fails :damaged_overlay(blamed, damage)
+    and blamed == position
+    and damage.problem == expected
 }
 
 test "a path reference that was set keeps its meaning, and pieces don't add up to one" {

@@ -40,7 +40,8 @@ test "but not with another setter" {
 
 test "both names can't be removed, even if one is set again" {
   sources: List<Text> = [`&{/door} { phandle-; phandle = <7>; };`, `&{/door} { linux,phandle-; };`]
-  expect applied_in_any_order(door, sources) fails :damaged_overlay(1, _)
+  expect applied_in_any_order(door, sources) fails :damaged_overlay(1, damage)
+    and damage.problem is :edits_number
 }
 
 test "a numbered node gains no name that it lacked" {

@@ -1,6 +1,6 @@
 // Properties named NAME-, with which an option removes NAME.
 
-import devicetree { Damage }
+import devicetree { Damage, Problem }
 import ../support/dtc
 import ../support/helpers { applied_to_bytes, in_any_order, outline, outline_of }
 
@@ -108,19 +108,20 @@ test "what an overlay removes or discards for itself causes no conflict" {
 }
 
 test "a removal with a value or a bad name is refused" {
-  wrong = each(
-    `&seat { level- = <1>; };`,
-    `&seat { -; };`,
-    `&seat { odd--; };`,
-    `&gw { wake+-; };`,
-    `&seat { odd-+ = <1>; };`,
-    `&seat { -+; };`,
-    `&door { phandle-; };`,
+  (wrong, expected) = each(
+    (`&seat { level- = <1>; };`, Problem.removal_has_value),
+    (`&seat { -; };`, Problem.bad_name),
+    (`&seat { odd--; };`, Problem.bad_name),
+    (`&gw { wake+-; };`, Problem.bad_name),
+    (`&seat { odd-+ = <1>; };`, Problem.bad_name),
+    (`&seat { -+; };`, Problem.bad_name),
+    (`&door { phandle-; };`, Problem.edits_number),
   )
 
   listed = in_any_order([power_seat, wrong])
-  expect fitted_as_listed(listed) fails :damaged_overlay(blamed, Damage { problem: :bad_name, .. })
+  expect fitted_as_listed(listed) fails :damaged_overlay(blamed, damage)
     and listed[blamed] == wrong
+    and damage.problem == expected
 }
 
 const numbered = `
@@ -150,7 +151,8 @@ test "a node's number can't be taken away, whether it has it or gets it before o
   expect applied_to_bytes(
     dtc.base(numbered),
     listed.map(text => dtc.overlay(text)),
-  ) fails :damaged_overlay(blamed, Damage { problem: :bad_name, .. }) and listed[blamed] == remover
+  ) fails :damaged_overlay(blamed, Damage { problem: :edits_number, .. })
+    and listed[blamed] == remover
 }
 
 test "nor can two overlays each remove one of its names" {
@@ -158,7 +160,7 @@ test "nor can two overlays each remove one of its names" {
   expect applied_to_bytes(
     dtc.base(numbered),
     listed.map(text => dtc.overlay(text)),
-  ) fails :damaged_overlay(1, Damage { problem: :bad_name, .. })
+  ) fails :damaged_overlay(1, Damage { problem: :edits_number, .. })
 }
 
 test "a number's name can be removed if no node loses its number" {
