@@ -25,7 +25,8 @@ None.
     the base's table of names stays whole but gains no name that the finished tree doesn't use.
 11. The size that a refusal gives for room is exact, and `slots_needed` gives enough slots.
 12. A part of an overlay that's left out never changes which overlays build on which.
-13. Removing a property and setting it again never silently loses it.
+13. Removing a property and setting it again never silently loses it. A name of a number that the node
+    never had isn't lost, and stays absent.
 14. With enough room and slots, whether options are accepted doesn't depend on how they're listed.
 
 ## Other rules
@@ -73,7 +74,7 @@ None.
   the same call, even one that nothing uses or that's then set again. They work as usual if it has none,
   or still has it under the other name. The owner has settled this.
 - So a call can't remove both names of a node's number, even if one is set again before the other goes.
-  Such a removal is reported as damage, even if it also conflicts with a setter.
+  Removing its only name is reported as damage, even beside an unrelated setter.
 - An overlay that removes a property conflicts with an unrelated one that sets or extends it, even if the
   base doesn't have it. So do two that each remove it and then extend it, unless they're twins. The owner
   has settled this.
