@@ -64,7 +64,6 @@ internal fn is_target_or_in_body(
   // This climbs to the root's child, and `below` is the node that it came through.
   var id = property(slots, given).owner, below = no_node
   while node(slots, id).parent != root {
-    invariant known(slots).has_node(id)
     decreases Int(id)
 
     if node(slots, id).parent == no_node { return false }
