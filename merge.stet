@@ -118,7 +118,7 @@ fn set_number(edit slots: [Slot], inputs: Inputs, target: NodeId, given: Propert
 
   name = property(slots, given).name
   _ = numbers.assign(edit slots, inputs, target)
-  planned = index.find_or_add_property(edit slots, inputs, target, name)
+  planned = index.find_or_add_absent(edit slots, inputs, target, name)
   numbers.restore_name(edit slots, planned)
   note_giver(edit slots, planned, given, :set)
 }

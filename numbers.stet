@@ -92,16 +92,13 @@ internal fn assign(edit slots: [Slot], inputs: Inputs, id: NodeId) -> u32 fails 
   node(slots, id).number
 }
 
-// Undoes any removal of one of a numbered node's two names. It gains no name that it lacked.
+// Undoes any removal of a name that the base has for a node's number. A new number has only one
+// name, so that can't have been removed.
 internal fn restore_name(edit slots: [Slot], planned: PropertyId) {
   proved require is_sound(slots), known(slots).has_property(planned)
   claim stays_sound(old slots, slots)
 
-  edit named = property(edit slots, planned)
-  is_stored = named.new_name == no_name
-  if named.change is not :number {
-    named.change = if is_stored { :kept } else { :removed }
-  }
+  if property(slots, planned).new_name == no_name { property(edit slots, planned).change = :kept }
 }
 
 // Whether a planned node's number, if it has one, is under a name that no overlay has removed. If a

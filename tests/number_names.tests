@@ -71,3 +71,10 @@ test "whatever a property is named, removing it and setting it again never silen
 
 // An overlay that has a piece is gone over once more, at the end of its round.
 fn maybe_piece() -> Text { each("", `&{/} { list+; };`) }
+
+test "setting a name that the node doesn't gain changes no byte, even of the table of names" {
+  base = dtc.base(`/ { door { linux,phandle = <1>; }; };`)
+  rest = `&{/} { added; n { phandle = <8>; }; };`
+  expect applied_in_any_order(base, [`&{/door} { phandle = <7>; };` + rest])
+    == applied_in_any_order(base, [rest])
+}
