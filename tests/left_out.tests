@@ -2,7 +2,7 @@
 
 import devicetree
 import ../support/dtc
-import ../support/helpers { applied_in_any_order, applied_to_bytes }
+import ../support/helpers { applied_in_any_order, applied_to_bytes, in_any_order }
 
 const source = `/ { can: can@1000 { }; seat: seat { manual; }; gw: gateway { names = "door"; }; };`
 const car = dtc.base(source)
@@ -102,6 +102,22 @@ test "a switched-off fragment changes nothing, but its fixups have to be well fo
   expect applied_to_bytes(car, [overlay]) == car
   expect applied_to_bytes(car, [misspelled(overlay, ":x:0", '4')]) fails :damaged_overlay(0, damage)
     and damage.problem is :bad_reference
+}
+
+test "a label in a switched-off fragment isn't added" {
+  off = `/ { f { target-path = "/"; __dormant__ { tow: tow { }; }; }; };`
+  expect applied_in_any_order(car, [off]) == car
+
+  listed = in_any_order([off, `&tow { };`])
+  user = try listed.find(`&tow { };`)
+  expect applied_to_bytes(car, listed.map(text => dtc.overlay(text))) fails refusal
+    and "{refusal}" == "overlay {user} uses &tow, which nothing defines"
+}
+
+test "a child of the root that has a body is a fragment, even if it's named __overrides__" {
+  option = `/ { __overrides__ { target-path = "/seat"; __overlay__ { heated; }; }; };`
+  finished = applied_in_any_order(car, [option])
+  expect devicetree.open(finished).labeled("seat")?.property("heated") is not none
 }
 
 // What an overlay has at its root, with # for a use of a label, and whether that use counts.

@@ -38,10 +38,22 @@ test "but not with another setter" {
   expect fitted(either_name(), [`&{/door} { # = <7>; };`, `&{/door} { # = <8>; };`]) == door
 }
 
+test "an overlay that labels the node is a setter too" {
+  sources: List<Text> = [`&{/door} { phandle-; };`, `&{/} { d: door { }; };`]
+  expect applied_in_any_order(door, sources) fails :conflict(0, 1, place)
+    and "{place}" == "/door:phandle"
+}
+
 test "both names can't be removed, even if one is set again" {
   sources: List<Text> = [`&{/door} { phandle-; phandle = <7>; };`, `&{/door} { linux,phandle-; };`]
   expect applied_in_any_order(door, sources) fails :damaged_overlay(1, damage)
     and damage.problem is :edits_number
+}
+
+test "one overlay can't remove both names either, even if it sets one again in between" {
+  option = `&{/door} { phandle-; phandle = <7>; linux,phandle-; };`
+  expect applied_in_any_order(door, [option]) fails :damaged_overlay(0, damage)
+    and damage.problem.message == "a node's number can't be removed or extended"
 }
 
 test "a numbered node gains no name that it lacked" {
