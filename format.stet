@@ -40,6 +40,15 @@ pub const finish_tag: u32 = 9
 // A property's tag, size and name offset come before its value.
 pub const property_header_size = 12
 
+// A node's number is the value of a property with one of these names. Older compilers wrote the
+// legacy one, or both.
+pub const number_name = "phandle"
+pub const legacy_number_name = "linux,phandle"
+
+pub fn is_number_name(name: [u8]) -> Bool {
+  name == number_name.bytes or name == legacy_number_name.bytes
+}
+
 // This child of the root has a property for each label, whose value is the path of its node.
 pub const symbols_name = "__symbols__"
 

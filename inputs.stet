@@ -22,10 +22,15 @@ pub const base_input = Input(0)
 
 // This stands for the names that are written even if no input has them.
 pub const built_in = Input(0xffff_ffff)
-pub const built_in_names = "phandle__symbols__"
+pub const built_in_names: Str = format.number_name + format.symbols_name
 
-pub const number_name = Span { input: built_in, at: 0, size: 7 }
-pub const symbols_name = Span { input: built_in, at: 7, size: 11 }
+pub const number_name = Span { input: built_in, at: 0, size: u32(format.number_name.size) }
+
+pub const symbols_name = Span {
+  input: built_in,
+  at: number_name.size,
+  size: u32(format.symbols_name.size),
+}
 
 pub fn overlay_at(position: Size) -> Input { Input(u32(position + 1)) }
 

@@ -5,6 +5,7 @@
 
 import ./conflicts
 import ./damage { Problem }
+import ./format
 import ./givers
 import ./index
 import ./inputs { Input, Inputs, Span }
@@ -166,7 +167,7 @@ fn problem_with(action: Action, name: [u8], value: Span) -> Problem? {
   match action {
     :extend | :remove if not is_plain(name) => :bad_name
     // A node has only one number.
-    :extend if name == "phandle".bytes or name == "linux,phandle".bytes => :edits_number
+    :extend if format.is_number_name(name) => :edits_number
     :remove if value.size != 0 => :removal_has_value
     else => none
   }

@@ -108,8 +108,8 @@ internal fn is_written(slots: [Slot], inputs: Inputs, id: NodeId) -> Bool {
   proved require is_ready(slots, inputs), known(slots).has_planned(id)
 
   node(slots, id).number == 0
-    or keeps_property(slots, inputs, id, "phandle")
-    or keeps_property(slots, inputs, id, "linux,phandle")
+    or keeps_property(slots, inputs, id, format.number_name)
+    or keeps_property(slots, inputs, id, format.legacy_number_name)
 }
 
 fn keeps_property(slots: [Slot], inputs: Inputs, id: NodeId, name: [u8]) -> Bool {

@@ -5,7 +5,7 @@ import ./plan
 import ./refusal { Refusal }
 import ./tree { Node }
 
-// The header, the name "phandle", and a new /__symbols__ with its two splices.
+// The header, the name of new numbers, and a new /__symbols__ with its two splices.
 const fixed_slots = 5
 
 // Its own slot, the planned node's, a giver and two splices.
@@ -18,7 +18,7 @@ const slots_per_overlay_property = 5
 // A piece takes an extension too.
 const slots_per_piece = slots_per_overlay_property + 1
 
-// A new number that's given as "linux,phandle" is planned under both names.
+// A new number that's given under the legacy name is planned under both names.
 const slots_per_legacy_number = slots_per_overlay_property + 2
 
 internal fn slots_needed(base: [u8], overlays: [[u8]]) -> Size fails Refusal {
@@ -38,7 +38,8 @@ internal fn slots_needed(base: [u8], overlays: [[u8]]) -> Size fails Refusal {
       match step {
         :enter(_) => total += slots_per_overlay_node
         :property(given) if given.name().ends_with("+") => total += slots_per_piece
-        :property(given) if given.name() == "linux,phandle" => total += slots_per_legacy_number
+        :property(given) if given.name() == format.legacy_number_name =>
+          total += slots_per_legacy_number
         :property(_) => total += slots_per_overlay_property
         :leave => {}
       }

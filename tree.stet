@@ -317,10 +317,14 @@ internal fn Tree.name_at(self, offset: u32) -> [u8] {
   rest[..rest.find_or_end(0)]
 }
 
-// Older compilers wrote a node's number as "linux,phandle", or under both names.
+// This is asked of every property in the base, so it doesn't search for the name's end.
 internal fn Tree.is_number_name(self, offset: u32) -> Bool {
   rest = @names_from(offset)
-  rest.starts_with("phandle\0") or rest.starts_with("linux,phandle\0")
+  starts_with_name(rest, format.number_name) or starts_with_name(rest, format.legacy_number_name)
+}
+
+inline fn starts_with_name(names: [u8], name: [u8]) -> Bool {
+  names.starts_with(name) and names.get(name.size) == 0
 }
 
 internal fn Tree.has_name_ending_in_plus(self) -> Bool { @names_from(0).contains("+\0") }
