@@ -1,16 +1,12 @@
 // Gives an overlay's properties to the planned nodes that its own nodes have landed on.
-//
-// One that's named NAME+ is a piece, which goes on the end of NAME, and one that's named NAME-
-// removes NAME. Any other sets its property.
 
 import ./conflicts
 import ./damage { Problem }
-import ./format
 import ./givers
 import ./index
 import ./inputs { Input, Inputs, Span }
 import ./ledger
-import ./numbers
+import ./number_names
 import ./paths
 import ./references
 import ./refusal { Refusal }
@@ -20,17 +16,25 @@ import ./scratch {
   stays_sound,
 }
 
-type Pass = setting | comparing | joining
+type Pass = planning | comparing | joining
 
-type Action = set | extend | remove
+// All that one of an overlay's properties can do.
+type Action =
+  | set
+  // It has one of the names of a node's number, whose rules are in number_names.stet.
+  | give_number
+  // It's named NAME+, and its value is a piece, which goes on the end of NAME.
+  | extend
+  // It's named NAME-, and removes NAME.
+  | remove
 
 internal fn set_properties(edit slots: [Slot], inputs: Inputs, input: Input) fails Refusal {
   proved require is_ready(slots, inputs), known(slots).has_overlay(input)
   claim if succeeds { stays_sound(old slots, slots) }
 
-  visit_nodes(edit slots, inputs, input, :setting)
+  visit_nodes(edit slots, inputs, input, :planning)
 
-  // This waits until they're all set, since a later fragment may override an earlier one.
+  // This waits until they're all planned, since a later fragment may override an earlier one.
   visit_nodes(edit slots, inputs, input, :comparing)
 }
 
@@ -74,8 +78,7 @@ fn visit_properties(edit slots: [Slot], inputs: Inputs, own: NodeId, target: Nod
     decreases ledger.properties_left(given)
 
     match pass {
-      :setting if property(slots, given).is_number => set_number(edit slots, inputs, target, given)
-      :setting => set(edit slots, inputs, target, given)
+      :planning => plan(edit slots, inputs, target, given)
       :comparing => compare(edit slots, inputs, target, given)
       :joining => join(edit slots, inputs, target, given)
     }
@@ -84,44 +87,53 @@ fn visit_properties(edit slots: [Slot], inputs: Inputs, own: NodeId, target: Nod
   }
 }
 
-fn set(edit slots: [Slot], inputs: Inputs, target: NodeId, given: PropertyId) fails Refusal {
+fn plan(edit slots: [Slot], inputs: Inputs, target: NodeId, given: PropertyId) fails Refusal {
   proved require is_ready(slots, inputs)
   proved require known(slots).has_planned(target), known(slots).has_given(given)
+  claim if succeeds { stays_sound(old slots, slots) }
+  claim if succeeds and action_of(inputs, property(old slots, given)) is not :give_number {
+    references.are_connected(slots, given, after: no_reference)
+  }
+
+  Property { name: written_name, value, .. } = property(slots, given)
+  action = action_of(inputs, property(slots, given))
+  name = planned_name(written_name, action)
+  if problem_with(action, inputs.bytes(name), value) is some(problem) {
+    fail written_name.damaged(problem)
+  }
+
+  planned = match action {
+    :set => index.find_or_add_property(edit slots, inputs, target, name)
+    :give_number => number_names.set(edit slots, inputs, target, name)
+    :extend => {
+      number_names.check_piece(inputs.bytes(name), written_name)
+      index.find_or_add_property(edit slots, inputs, target, name)
+    }
+    :remove => remove(edit slots, inputs, target, written_name)
+  }
+
+  note_giver(edit slots, planned, given, action)
+  if action is :set | :extend { plan_value(edit slots, inputs, planned, given, action) }
+}
+
+// Works out where the references in a value lead. A piece then waits for `join`.
+fn plan_value(
+  edit slots: [Slot],
+  inputs: Inputs,
+  planned: PropertyId,
+  given: PropertyId,
+  action: Action,
+) fails Refusal {
+  proved require is_ready(slots, inputs)
+  proved require known(slots).has_property(planned), known(slots).has_given(given)
   claim if succeeds { stays_sound(old slots, slots) }
   claim if succeeds { references.are_connected(slots, given, after: no_reference) }
 
-  Property { name, value, .. } = property(slots, given)
-  action = action_of(inputs, name)
-  if problem_with(action, inputs.bytes(planned_name(inputs, name)), value) is some(problem) {
-    fail name.damaged(problem)
-  }
-
-  planned = if action is :remove {
-    remove(edit slots, inputs, target, name)
-  } else {
-    index.find_or_add_property(edit slots, inputs, target, planned_name(inputs, name))
-  }
-
   path_to = paths.destination(slots, inputs, given)
   property(edit slots, given).path_to = path_to
-  change = value_of(slots, given, action)
-  if action is :set { property(edit slots, planned).change = change }
-
-  note_giver(edit slots, planned, given, action)
+  value = value_of(slots, given)
+  if action is :set { property(edit slots, planned).change = value }
   references.connect(edit slots, inputs, given)
-}
-
-// Whatever value an overlay gives to a name of a node's number, it stands for the node's own.
-fn set_number(edit slots: [Slot], inputs: Inputs, target: NodeId, given: PropertyId) fails Refusal {
-  proved require is_ready(slots, inputs)
-  proved require known(slots).has_planned(target), known(slots).has_given(given)
-  claim if succeeds { stays_sound(old slots, slots) }
-
-  name = property(slots, given).name
-  _ = numbers.assign(edit slots, inputs, target)
-  planned = index.find_or_add_absent(edit slots, inputs, target, name)
-  numbers.restore_name(edit slots, planned)
-  note_giver(edit slots, planned, given, :set)
 }
 
 // Even a property that isn't there is planned as removed, since a stranger may go on to give it.
@@ -142,32 +154,33 @@ fn remove(edit slots: [Slot], inputs: Inputs, target: NodeId, name: Span) -> Pro
       and inputs.bytes(planned.name) == inputs.bytes(name)[..name.size - 1]
   }
 
-  id = index.find_or_add_property(edit slots, inputs, target, planned_name(inputs, name))
+  id = index.find_or_add_property(edit slots, inputs, target, planned_name(name, :remove))
   property(edit slots, id).change = :removed
   property(edit slots, id).was_removed = true
-
-  // References rely on a node's number, and the base's aren't marked, so any may be in use.
-  if not numbers.is_written(slots, inputs, target) { fail name.damaged(:edits_number) }
+  number_names.check_removal(slots, inputs, target, name)
   id
 }
 
-fn action_of(inputs: Inputs, name: Span) -> Action {
-  match inputs.bytes(name).last() {
+fn action_of(inputs: Inputs, given: Property) -> Action {
+  if given.is_number { return :give_number }
+  match inputs.bytes(given.name).last() {
     some('+') => :extend
     some('-') => :remove
     else => :set
   }
 }
 
-fn planned_name(inputs: Inputs, name: Span) -> Span {
-  if action_of(inputs, name) is :set { name } else { Span { ..name, size: name.size - 1 } }
+// The name of the property that's acted on.
+fn planned_name(written: Span, action: Action) -> Span {
+  match action {
+    :set | :give_number => written
+    :extend | :remove => Span { ..written, size: written.size - 1 }
+  }
 }
 
 fn problem_with(action: Action, name: [u8], value: Span) -> Problem? {
   match action {
     :extend | :remove if not is_plain(name) => :bad_name
-    // A node has only one number.
-    :extend if format.is_number_name(name) => :edits_number
     :remove if value.size != 0 => :removal_has_value
     else => none
   }
@@ -175,8 +188,7 @@ fn problem_with(action: Action, name: [u8], value: Span) -> Problem? {
 
 fn is_plain(name: [u8]) -> Bool { name.last() is not (none | some('+' | '-')) }
 
-fn value_of(slots: [Slot], given: PropertyId, action: Action) -> Change {
-  if action is :remove { return :removed }
+fn value_of(slots: [Slot], given: PropertyId) -> Change {
   path_to = property(slots, given).path_to
   if path_to == no_node { :copy_of(given) } else { :path_of(path_to) }
 }
@@ -192,7 +204,7 @@ fn note_giver(edit slots: [Slot], planned: PropertyId, given: PropertyId, action
     now = giver(slots, property(slots, planned).givers)
     now.given == given
       and now.input == known(slots).entry(Int(given)).tree
-      and (now.role is :sets) == (action is :set)
+      and (now.role is :sets) == (action is :set | :give_number)
       and (now.role is :removes) == (action is :remove)
       and (now.next == was or now == Giver { ..giver(old slots, was), given, role: now.role })
   }
@@ -211,10 +223,10 @@ fn note_giver(edit slots: [Slot], planned: PropertyId, given: PropertyId, action
 }
 
 table role_after(earlier: Role?, action: Action) -> Role {
-  _                      | :set    => :sets
-  _                      | :remove => :removes
-  none or some(:extends) | :extend => :extends
-  _                      | :extend => :sets_and_extends
+  _                      | :set or :give_number => :sets
+  _                      | :remove              => :removes
+  none or some(:extends) | :extend              => :extends
+  _                      | :extend              => :sets_and_extends
 }
 
 fn compare(edit slots: [Slot], inputs: Inputs, target: NodeId, given: PropertyId) fails Refusal {
@@ -224,9 +236,8 @@ fn compare(edit slots: [Slot], inputs: Inputs, target: NodeId, given: PropertyId
 
   planned = find_planned(slots, inputs, target, given)
   if property(slots, planned).givers == no_giver { property_was_lost() }
-
-  // Only a removal can conflict with setting a number, and many overlays may label one node.
-  if property(slots, given).is_number and not property(slots, planned).was_removed { return }
+  action = action_of(inputs, property(slots, given))
+  if action is :give_number and not number_names.can_setter_conflict(slots, planned) { return }
   conflicts.check(edit slots, inputs, planned)
 }
 
@@ -238,14 +249,11 @@ fn join(edit slots: [Slot], inputs: Inputs, target: NodeId, given: PropertyId) f
   claim if succeeds { stays_sound(old slots, slots) }
 
   planned = find_planned(slots, inputs, target, given)
-  action = action_of(inputs, property(slots, given).name)
-  value = value_of(slots, given, action)
-  if action is :extend {
-    extend(edit slots, planned, value)
-  } else if property(slots, given).is_number {
-    numbers.restore_name(edit slots, planned)
-  } else {
-    property(edit slots, planned).change = value
+  match action_of(inputs, property(slots, given)) {
+    :set => property(edit slots, planned).change = value_of(slots, given)
+    :give_number => number_names.restore(edit slots, planned)
+    :extend => extend(edit slots, planned, value_of(slots, given))
+    :remove => property(edit slots, planned).change = :removed
   }
 }
 
@@ -270,7 +278,7 @@ fn find_planned(slots: [Slot], inputs: Inputs, target: NodeId, given: PropertyId
   proved require is_ready(slots, inputs), known(slots).has_given(given)
   claim known(slots).has_property(result)
 
-  name = planned_name(inputs, property(slots, given).name)
+  name = planned_name(property(slots, given).name, action_of(inputs, property(slots, given)))
   index.find_property(slots, inputs, target, inputs.bytes(name)) else property_was_lost()
 }
 

@@ -1,14 +1,15 @@
 // Node numbers. The base's never change, so its references stay good. An overlay's numbers only
 // mean something inside that overlay, and are never copied: a node that needs one gets a fresh one,
 // and a node that has one keeps it, even if an overlay that's merged into it had another.
+// number_names.stet has the rules for the properties that hold them.
 
 import ./format { Token }
-import ./index
-import ./inputs { Input, Inputs, base_input, number_name }
+import ./inputs { Input, Inputs, base_input }
+import ./number_names
 import ./refusal { Refusal }
 import ./scratch {
-  NodeId, Number, PropertyId, Slot, header, is_ready, is_sound, keeps_references, known,
-  lists_number, max_number, no_name, node, property, stays_sound,
+  NodeId, Number, Slot, header, is_ready, is_sound, keeps_references, known, lists_number,
+  max_number, node, stays_sound,
 }
 
 // Notes the number that a property of an input gives to its node.
@@ -78,46 +79,10 @@ internal fn assign(edit slots: [Slot], inputs: Inputs, id: NodeId) -> u32 fails 
   if node(slots, id).number == 0 {
     number = fresh(edit slots)
     scratch.set_number(edit slots, id, number)
-    planned = index.find_or_add_property(edit slots, inputs, id, number_name)
-
-    // Removing it is refused just as it would be if the number had come first. The name is in the
-    // overlay that removed it.
-    if property(slots, planned).change is :removed {
-      fail property(slots, planned).name.damaged(:edits_number)
-    }
-
-    property(edit slots, planned).change = :number
+    number_names.add_for_new_number(edit slots, inputs, id)
   }
 
   node(slots, id).number
-}
-
-// Undoes any removal of a name that the base has for a node's number. A new number has only one
-// name, so that can't have been removed.
-internal fn restore_name(edit slots: [Slot], planned: PropertyId) {
-  proved require is_sound(slots), known(slots).has_property(planned)
-  claim stays_sound(old slots, slots)
-
-  if property(slots, planned).new_name == no_name { property(edit slots, planned).change = :kept }
-}
-
-// Whether a planned node's number, if it has one, is under a name that no overlay has removed. If a
-// restored name counted, the answer would depend on which overlay went first. The node's properties
-// have to have been listed.
-internal fn is_written(slots: [Slot], inputs: Inputs, id: NodeId) -> Bool {
-  proved require is_ready(slots, inputs), known(slots).has_planned(id)
-
-  node(slots, id).number == 0
-    or keeps_property(slots, inputs, id, format.number_name)
-    or keeps_property(slots, inputs, id, format.legacy_number_name)
-}
-
-fn keeps_property(slots: [Slot], inputs: Inputs, id: NodeId, name: [u8]) -> Bool {
-  proved require is_ready(slots, inputs)
-
-  index.find_property(slots, inputs, id, name) is some(found)
-    and property(slots, found).change is not :removed
-    and not property(slots, found).was_removed
 }
 
 // Counts up from the base's highest number. If that reaches the top, it goes on with the low
