@@ -111,11 +111,12 @@ spec fn agree(slots: [Slot], inputs: Inputs, one: PropertyId, other: PropertyId)
 
 // It would be written as its node's own number, whatever its value.
 spec fn is_number(slots: [Slot], given: PropertyId) -> Bool {
-  scratch.item_at(slots, Int(given)) is :property(found) and found.is_number
+  scratch.item_at(slots, Int(given)) is :property(found) and found.kind is :number
 }
 
 spec fn path_to(slots: [Slot], given: PropertyId) -> NodeId {
-  if scratch.item_at(slots, Int(given)) is :property(found) { found.path_to } else { no_node }
+  :property(found) = scratch.item_at(slots, Int(given)) else return no_node
+  if found.kind is :path_reference(id) { id } else { no_node }
 }
 
 // A value would be written as this node's path, whichever new numbers were given.
@@ -154,12 +155,13 @@ fn have_same_value(slots: [Slot], inputs: Inputs, one: PropertyId, other: Proper
   proved require known(slots).has_given(one), known(slots).has_given(other)
   claim result == agree(slots, inputs, one, other)
 
-  if property(slots, one).is_number and property(slots, other).is_number { return true }
-  (first, second) = (property(slots, one).path_to, property(slots, other).path_to)
-  if first == no_node and second == no_node { return have_same_bytes(slots, inputs, one, other) }
-  if first == no_node { return spells_path(slots, inputs, one, second) }
-  if second == no_node { return spells_path(slots, inputs, other, first) }
-  first == second
+  match (property(slots, one).kind, property(slots, other).kind) {
+    (:number, :number) => true
+    (:path_reference(first), :path_reference(second)) => first == second
+    (:path_reference(first), _) => spells_path(slots, inputs, other, first)
+    (_, :path_reference(second)) => spells_path(slots, inputs, one, second)
+    else => have_same_bytes(slots, inputs, one, other)
+  }
 }
 
 fn have_same_bytes(slots: [Slot], inputs: Inputs, one: PropertyId, other: PropertyId) -> Bool {

@@ -5,8 +5,8 @@ import ./inputs { Input, Inputs, Span, base_input }
 import ./numbers
 import ./refusal { Refusal }
 import ./scratch {
-  Name, NameId, Node, NodeId, Property, PropertyId, Slot, is_ready, is_sound, is_sound_for,
-  keeps_references, known, no_node, no_property, node, property,
+  Name, NameId, Node, NodeId, Property, PropertyId, PropertyKind, Slot, is_ready, is_sound,
+  is_sound_for, keeps_references, known, no_node, no_property, node, property,
 }
 import ./sites
 import ./tree as trees { Tree }
@@ -114,12 +114,17 @@ fn list_properties(edit slots: [Slot], inputs: Inputs, owner: NodeId, tree: Tree
     }
 
     if find_property(slots, inputs, owner, text) is not none { fail value.damaged(:duplicate_name) }
-    is_number = tree.is_number_name(token.name_offset)
-    _ = add_property(edit slots, inputs, Property { owner, name, value, is_number })
+    kind = stored_kind(input, tree, token)
+    _ = add_property(edit slots, inputs, Property { kind, owner, name, value })
     at = token.next
   }
 
   node(edit slots, owner).properties_end = u32(at)
+}
+
+fn stored_kind(input: Input, tree: Tree, token: Token) -> PropertyKind {
+  if input == base_input { return :in_base }
+  if tree.is_number_name(token.name_offset) { :number } else { :plain }
 }
 
 fn add_child(edit slots: [Slot], inputs: Inputs, parent: NodeId, name: Span) -> NodeId
@@ -267,7 +272,7 @@ internal fn find_or_add_property(
     NameId(scratch.add_keyed(edit slots, scratch.hash_name(0, text), :name(Name { text: name })))
   }
 
-  add_property(edit slots, inputs, Property { owner, name, new_name })
+  add_property(edit slots, inputs, Property { kind: :added(new_name), owner, name })
 }
 
 // The same for a property that's never written unless it's there already. Names are written in the
@@ -287,7 +292,12 @@ internal fn find_or_add_absent(
   list_base_properties(edit slots, inputs, owner)
   if find_property(slots, inputs, owner, inputs.bytes(name)) is some(found) { return found }
   new_name = NameId(scratch.add(edit slots, :name(Name { text: name })))
-  add_property(edit slots, inputs, Property { owner, name, new_name, change: :removed })
+  add_property(edit slots, inputs, Property {
+    kind: :added(new_name),
+    owner,
+    name,
+    change: :removed,
+  })
 }
 
 internal fn find_name(slots: [Slot], inputs: Inputs, text: [u8]) -> NameId? {

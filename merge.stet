@@ -129,8 +129,11 @@ fn plan_value(
   claim if succeeds { stays_sound(old slots, slots) }
   claim if succeeds { references.are_connected(slots, given, after: no_reference) }
 
-  path_to = paths.destination(slots, inputs, given)
-  property(edit slots, given).path_to = path_to
+  destination = paths.destination(slots, inputs, given)
+  if destination != no_node {
+    property(edit slots, given).kind = :path_reference(destination)
+  }
+
   value = value_of(slots, given)
   if action is :set { property(edit slots, planned).change = value }
   references.connect(edit slots, inputs, given)
@@ -162,7 +165,7 @@ fn remove(edit slots: [Slot], inputs: Inputs, target: NodeId, name: Span) -> Pro
 }
 
 fn action_of(inputs: Inputs, given: Property) -> Action {
-  if given.is_number { return :give_number }
+  if given.kind is :number { return :give_number }
   match inputs.bytes(given.name).last() {
     some('+') => :extend
     some('-') => :remove
@@ -189,8 +192,7 @@ fn problem_with(action: Action, name: [u8], value: Span) -> Problem? {
 fn is_plain(name: [u8]) -> Bool { name.last() is not (none | some('+' | '-')) }
 
 fn value_of(slots: [Slot], given: PropertyId) -> Change {
-  path_to = property(slots, given).path_to
-  if path_to == no_node { :copy_of(given) } else { :path_of(path_to) }
+  if property(slots, given).kind is :path_reference(id) { :path_of(id) } else { :copy_of(given) }
 }
 
 fn note_giver(edit slots: [Slot], planned: PropertyId, given: PropertyId, action: Action)

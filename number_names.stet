@@ -13,7 +13,7 @@ import ./inputs { Inputs, Span, base_input, number_name }
 import ./numbers
 import ./refusal { Refusal }
 import ./scratch {
-  NodeId, PropertyId, Slot, is_ready, is_sound, keeps_references, known, no_name, node, property,
+  NodeId, PropertyId, Slot, is_ready, is_sound, keeps_references, known, node, property,
   stays_sound,
 }
 
@@ -51,7 +51,7 @@ internal fn restore(edit slots: [Slot], planned: PropertyId) {
   proved require is_sound(slots), known(slots).has_property(planned)
   claim stays_sound(old slots, slots)
 
-  if property(slots, planned).new_name == no_name { property(edit slots, planned).change = :kept }
+  if property(slots, planned).kind is :in_base { property(edit slots, planned).change = :kept }
 }
 
 // Many overlays may label one node, and so set its number. This saves comparing each pair of them.

@@ -73,12 +73,12 @@ fn connect_labels(edit slots: [Slot], inputs: Inputs, input: Input) -> Bool fail
     decreases ledger.properties_left(overlay(slots, input).next_fixup)
 
     fixup = overlay(slots, input).next_fixup
-    if property(slots, fixup).is_needed {
+    if property(slots, fixup).kind is :awaited_label {
       name = inputs.bytes(property(slots, fixup).name)
       label = labels.find(edit slots, inputs, name) else return false
       if not givers.build_on(edit slots, input, property(slots, label).givers) { return false }
       labeled = labels.node_of(slots, inputs, label)
-      property(edit slots, fixup).path_to = labeled
+      property(edit slots, fixup).kind = :found_label(labeled)
     }
 
     overlay(edit slots, input).next_fixup = property(slots, fixup).next
@@ -118,7 +118,7 @@ fn why_stuck(edit slots: [Slot], inputs: Inputs) -> Refusal fails Refusal {
       decreases ledger.properties_left(fixup)
 
       name = inputs.bytes(property(slots, fixup).name)
-      if property(slots, fixup).is_needed
+      if property(slots, fixup).kind is :awaited_label
           and labels.find(edit slots, inputs, name) is none
           and waiting_definer(slots, inputs, name) is none {
         return :missing_label(position, Excerpt(name))

@@ -7,7 +7,7 @@ import ./ledger
 import ./pack
 import ./scratch {
   Change, Extension, Name, NodeId, Piece, Property, Slot, Splice, extension, is_sound, known,
-  no_name, no_node, node, property, splice,
+  no_node, node, property, splice,
 }
 import ./splices { Splices, parts_of }
 
@@ -186,11 +186,11 @@ internal spec fn has_valid_name(
       and format.is_name(new_text(overlays, added.name))
     :end_node | :removal => true
     :property(id, _) => scratch.item_at(slots, Int(id)) is :property(planned)
-      and if planned.new_name == no_name {
-        planned.name.at - plan.before.names.start <= plan.last_name
-      } else {
-        scratch.item_at(slots, Int(planned.new_name)) is :name(name)
-          and is_placed(overlays, plan, name)
+      and match planned.kind {
+        :in_base => planned.name.at - plan.before.names.start <= plan.last_name
+        :added(new_name) =>
+          scratch.item_at(slots, Int(new_name)) is :name(name) and is_placed(overlays, plan, name)
+        else => false
       }
   }
 }
@@ -216,11 +216,12 @@ fn check_name(overlays: [[u8]], slots: [Slot], plan: Splices, piece: Piece) -> B
     :end_node | :removal => true
     :property(id, _) => {
       planned = property(slots, id)
-      if planned.new_name == no_name {
+      if planned.kind is :in_base {
         return Int(planned.name.at) - plan.before.names.start <= plan.last_name
       }
 
-      name = scratch.name(slots, planned.new_name)
+      :added(new_name) = planned.kind else return false
+      name = scratch.name(slots, new_name)
       offset = name.offset else return false
       if offset < plan.before.names.size { return offset <= plan.last_name }
       offset + name.text.size < plan.after.names.size and new_bytes(overlays, name.text).is_ascii()
@@ -239,7 +240,7 @@ internal spec fn piece_fits(slots: [Slot], plan: Splices, piece: Piece, size: In
     :property(id, value_size) => known(slots).has_property(id)
       and scratch.item_at(slots, Int(id)) is :property(planned)
       and size == format.property_header_size + format.padded(value_size)
-      and (planned.new_name != no_name
+      and (planned.kind is not :in_base
         or plan.before.names.start <= planned.name.at < plan.before.names.end())
       and value_fits(slots, plan, planned, value_size)
   }
@@ -286,7 +287,7 @@ fn check_piece(slots: [Slot], plan: Splices, piece: Piece, size: Size) -> Bool {
     :property(id, value_size) => {
       planned = property(slots, id)
       size == format.property_header_size + format.padded(value_size)
-        and (planned.new_name != no_name
+        and (planned.kind is not :in_base
           or plan.before.names.start <= planned.name.at < plan.before.names.end())
         and check_value(slots, plan, planned, value_size)
     }

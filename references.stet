@@ -126,7 +126,7 @@ fn read_uses(edit slots: [Slot], inputs: Inputs, root: NodeId, fixup: PropertyId
 
     (owner, offset) = find_place(slots, inputs, root, place) else fail value.damaged(:bad_reference)
     if fragments.is_target_or_in_body(slots, inputs, root, owner) {
-      property(edit slots, fixup).is_needed = true
+      property(edit slots, fixup).kind = :awaited_label
     }
 
     add(edit slots, Reference { owner, offset, target: :outside(fixup) }, value)
@@ -203,7 +203,11 @@ internal fn destination(slots: [Slot], id: ReferenceId) -> NodeId? {
 
   planned = match reference(slots, id).target {
     :own(own) => node(slots, own).lands_on
-    :outside(fixup) => property(slots, fixup).path_to
+    :outside(fixup) => if property(slots, fixup).kind is :found_label(labeled) {
+      labeled
+    } else {
+      no_node
+    }
   }
 
   if planned == no_node { none } else { planned }
@@ -213,8 +217,9 @@ internal fn destination(slots: [Slot], id: ReferenceId) -> NodeId? {
 spec fn leads_to(slots: [Slot], id: Int) -> NodeId {
   :reference(found) = scratch.item_at(slots, id) else return no_node
   match found.target {
-    :outside(fixup) => if scratch.item_at(slots, Int(fixup)) is :property(label) {
-      label.path_to
+    :outside(fixup) => if scratch.item_at(slots, Int(fixup)) is :property(label)
+        and label.kind is :found_label(labeled) {
+      labeled
     } else {
       no_node
     }

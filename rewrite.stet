@@ -11,7 +11,7 @@ import ./preflight { is_in_order, listed, moved, nesting, run_after, start_at, s
 import ./references
 import ./scratch {
   Change, Extension, NodeId, Piece, Property, PropertyId, ReferenceId, Slot, Splice, extension,
-  is_sound, known, no_name, no_node, no_reference, node, property, reference, splice,
+  is_sound, known, no_node, no_reference, node, property, reference, splice,
 }
 import ./sites
 import ./splices { Part, Splices, parts_of }
@@ -68,8 +68,8 @@ fn write_names(edit buffer: [u8], overlays: [[u8]], slots: [Slot], plan: Splices
   buffer[plan.after.names.start + plan.before.names.size..plan.after.size].fill(0)
   for index in plan.first..plan.end {
     :property(id, _) = splice(slots, index).piece else continue
-    if property(slots, id).new_name == no_name { continue }
-    name = scratch.name(slots, property(slots, id).new_name)
+    :added(new_name) = property(slots, id).kind else continue
+    name = scratch.name(slots, new_name)
     if name.offset is some(offset) and offset >= plan.before.names.size {
       at = plan.after.names.start + offset
       buffer[at..at + name.text.size].copy_from(new_bytes(overlays, name.text))
@@ -232,10 +232,10 @@ fn write_property(
   claim never panics
 
   planned = property(slots, id)
-  name_offset = if planned.new_name == no_name {
-    Int(planned.name.at - plan.before.names.start)
+  name_offset = if planned.kind is :added(new_name) {
+    scratch.name(slots, new_name).offset else panic("every name has been placed")
   } else {
-    scratch.name(slots, planned.new_name).offset else panic("every name has been placed")
+    Int(planned.name.at - plan.before.names.start)
   }
 
   buffer.store_be32(to, format.property_tag)

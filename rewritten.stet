@@ -144,8 +144,8 @@ spec fn is_piece(
 }
 
 spec fn offset_of_name(slots: [Slot], plan: Splices, planned: Property) -> Int {
-  if planned.new_name == no_name { return planned.name.at - plan.before.names.start }
-  if scratch.item_at(slots, Int(planned.new_name)) is :name(name) { name.offset else 0 } else { 0 }
+  :added(new_name) = planned.kind else return planned.name.at - plan.before.names.start
+  if scratch.item_at(slots, Int(new_name)) is :name(name) { name.offset else 0 } else { 0 }
 }
 
 spec fn has_value(

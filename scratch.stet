@@ -53,7 +53,6 @@ internal const no_property = PropertyId(0)
 internal const no_reference = ReferenceId(0)
 internal const no_giver = GiverId(0)
 internal const no_foundation = FoundationId(0)
-internal const no_name = NameId(0)
 
 internal const max_number: u32 = 0xffff_fffe
 
@@ -125,28 +124,41 @@ internal data Node {
   givers: GiverId = no_giver,
 }
 
+// A property of the planned tree, or of an overlay's own tree. A label is a property too, of
+// /__symbols__.
 internal data Property {
+  kind: PropertyKind,
   owner: NodeId,
   name: Span,
-  // The value as it's stored in an input. It's empty for a property that's being added.
+  // The value as it's stored in an input. It's empty for a planned one that the base lacks.
   value: Span = Span { input: base_input, at: 0, size: 0 },
   next: PropertyId = no_property,
-  // Only a property that's being added has this.
-  new_name: NameId = no_name,
-  change: Change = :kept,
-  // Whether any overlay has removed it, even if it has been given again since.
-  was_removed: Bool = false,
-  // Whether it's a stored property that gives its node's number.
-  is_number: Bool = false,
-  // Whether it's in an overlay's __fixups__, and lists a use of its label that counts.
-  is_needed: Bool = false,
+  // Only an overlay lists the references in its values.
   first_reference: ReferenceId = no_reference,
-  // The planned node that an overlay's path reference leads to, once it has been set, or that a
-  // label in its __fixups__ does, once that has been found.
-  path_to: NodeId = no_node,
-  // For a planned property or an added label, the overlays that set it, latest first.
+  // The rest say what overlays have done to a planned property.
+  change: Change = :kept,
+  // Whether any has removed it, even if it has been given again since.
+  was_removed: Bool = false,
+  // Those that have set, extended or removed it, latest first.
   givers: GiverId = no_giver,
 }
+
+// What a property stands for.
+internal type PropertyKind =
+  // A planned property that the base has.
+  | in_base
+  // A planned property that the base lacks, and its entry in the finished table of names.
+  | added(NameId)
+  // The rest are an overlay's. Each starts as one of these two, by whether it has one of the names
+  // of a node's number.
+  | plain
+  | number
+  // A value that has turned out to be the path of a node, and the planned node that it leads to.
+  | path_reference(NodeId)
+  // A fixup that lists a use of its label that counts. One that lists none is never awaited.
+  | awaited_label
+  // That fixup once its label has been found, and the planned node that has the label.
+  | found_label(NodeId)
 
 // What a planned property's value will be. One that's removed isn't written, and is empty if it's
 // then extended.

@@ -69,7 +69,7 @@ internal spec fn keeps_references(before: [Slot], after: [Slot]) -> Bool {
 spec fn leads_alike(before: Item, after: Item) -> Bool {
   match before {
     :node(was) => after is :node(now) and now.lands_on == was.lands_on
-    :property(was) => after is :property(now) and now.path_to == was.path_to
+    :property(was) => after is :property(now) and now.kind == was.kind
     :reference(_) => after == before
     else => true
   }
@@ -217,7 +217,7 @@ spec fn allows_property(ledger: Ledger, id: PropertyId, found: Property) -> Bool
     and ledger.sources.has(found.value)
     and found.value.input == tree
     and (tree != base_input
-      or found.new_name != no_name
+      or found.kind is not :in_base
       or ledger.sources.sites.takes_property(
         found.value.at - 12,
         12 + format.padded(found.value.size),
@@ -225,11 +225,18 @@ spec fn allows_property(ledger: Ledger, id: PropertyId, found: Property) -> Bool
     and (tree == base_input or found.name.input == tree)
     and (found.next == no_property
       or (found.next > id and ledger.has_property_in(found.next, tree)))
-    and (found.new_name == no_name or ledger.has_name(found.new_name))
+    and allows_kind(ledger, found.kind)
     and ledger.has_references(found.first_reference, id)
-    and (found.path_to == no_node or ledger.has_planned(found.path_to))
     and ledger.has_givers(found.givers, true)
     and allows_change(ledger, found.change)
+}
+
+spec fn allows_kind(ledger: Ledger, kind: PropertyKind) -> Bool {
+  match kind {
+    :in_base | :plain | :number | :awaited_label => true
+    :added(id) => ledger.has_name(id)
+    :path_reference(id) | :found_label(id) => ledger.has_planned(id)
+  }
 }
 
 internal spec fn allows_change(ledger: Ledger, change: Change) -> Bool {

@@ -8,7 +8,7 @@ import ./pack
 import ./refusal { Refusal, too_large }
 import ./scratch {
   Change, NameId, NodeId, Piece, Property, PropertyId, Slot, Splice, extension, is_ready, is_sound,
-  known, no_name, no_node, no_property, node, property, stays_sound,
+  known, no_node, no_property, node, property, stays_sound,
 }
 
 // The splices are in the slots from `first` up to `end`, in the order of their offsets.
@@ -173,11 +173,11 @@ fn splice_property(edit slots: [Slot], id: PropertyId, site: Site, edit progress
   // with nothing in its place.
   spec was = property(old slots, id)
   spec first = known(old slots).entries.size
-  claim if was.change is :removed and was.new_name != no_name {
+  claim if was.change is :removed and was.kind is not :in_base {
     succeeds and identical(slots, old slots) and progress == old progress
   }
 
-  claim if succeeds and was.change is :removed and was.new_name == no_name {
+  claim if succeeds and was.change is :removed and was.kind is :in_base {
     known(slots).entries.size == first + 1
       and scratch.item_at(slots, first) is :splice(cut)
       and cut.at == was.value.at - 12 + progress.shift
@@ -188,9 +188,8 @@ fn splice_property(edit slots: [Slot], id: PropertyId, site: Site, edit progress
 
   if property(slots, id).change is :kept { return }
   planned = property(slots, id)
-  is_stored = planned.new_name == no_name
   if planned.change is :removed {
-    if is_stored {
+    if planned.kind is :in_base {
       add(edit slots, edit progress, site_of(planned), 0, :removal)
     }
 
@@ -198,8 +197,8 @@ fn splice_property(edit slots: [Slot], id: PropertyId, site: Site, edit progress
   }
 
   value_size = measure_value(edit slots, planned)
-  if not is_stored { scratch.name(edit slots, planned.new_name).is_used = true }
-  place = if is_stored { site_of(planned) } else { site }
+  if planned.kind is :added(name) { scratch.name(edit slots, name).is_used = true }
+  place = if planned.kind is :in_base { site_of(planned) } else { site }
   add(edit slots, edit progress, place, token_size(value_size), :property(id, value_size))
 }
 
