@@ -275,31 +275,6 @@ internal fn find_or_add_property(
   add_property(edit slots, inputs, Property { kind: :added(new_name), owner, name })
 }
 
-// The same for a property that's never written unless it's there already. Names are written in the
-// order of their slots, so this one's is kept apart, where no other property will find and use it.
-internal fn find_or_add_absent(
-  edit slots: [Slot],
-  inputs: Inputs,
-  owner: NodeId,
-  name: Span,
-) -> PropertyId fails Refusal {
-  proved require is_ready(slots, inputs), known(slots).has_planned(owner)
-  proved require known(slots).sources.has(name), name.input != base_input
-  claim never panics
-  claim if succeeds { keeps_references(old slots, slots) }
-  claim if succeeds { known(slots).has_property_in(result, base_input) }
-
-  list_base_properties(edit slots, inputs, owner)
-  if find_property(slots, inputs, owner, inputs.bytes(name)) is some(found) { return found }
-  new_name = NameId(scratch.add(edit slots, :name(Name { text: name })))
-  add_property(edit slots, inputs, Property {
-    kind: :added(new_name),
-    owner,
-    name,
-    change: :removed,
-  })
-}
-
 internal fn find_name(slots: [Slot], inputs: Inputs, text: [u8]) -> NameId? {
   proved require is_sound_for(slots, inputs)
   claim never panics

@@ -13,7 +13,7 @@ import ./inputs { Inputs, Span, base_input, number_name }
 import ./numbers
 import ./refusal { Refusal }
 import ./scratch {
-  NodeId, PropertyId, Slot, is_ready, is_sound, keeps_references, known, node, property,
+  NodeId, Property, PropertyId, Slot, is_ready, is_sound, keeps_references, known, node, property,
   stays_sound,
 }
 
@@ -40,7 +40,10 @@ internal fn set(edit slots: [Slot], inputs: Inputs, id: NodeId, name: Span) -> P
   }
 
   _ = numbers.assign(edit slots, inputs, id)
-  planned = index.find_or_add_absent(edit slots, inputs, id, name)
+  index.list_base_properties(edit slots, inputs, id)
+  planned = index.find_property(slots, inputs, id, inputs.bytes(name))
+    else index.add_property(edit slots, inputs, Property { kind: :absent, owner: id, name })
+
   restore(edit slots, planned)
   planned
 }
@@ -82,7 +85,7 @@ fn keeps_name(slots: [Slot], inputs: Inputs, id: NodeId, name: [u8]) -> Bool {
   proved require is_ready(slots, inputs)
 
   index.find_property(slots, inputs, id, name) is some(found)
-    and property(slots, found).change is not :removed
+    and property(slots, found).kind is not :absent
     and not property(slots, found).was_removed
 }
 

@@ -149,6 +149,9 @@ internal type PropertyKind =
   | in_base
   // A planned property that the base lacks, and its entry in the finished table of names.
   | added(NameId)
+  // A name of a node's number that an overlay sets, but that the node doesn't gain. It's never
+  // written, and is only planned so that removing it can conflict.
+  | absent
   // The rest are an overlay's. Each starts as one of these two, by whether it has one of the names
   // of a node's number.
   | plain
@@ -160,8 +163,8 @@ internal type PropertyKind =
   // That fixup once its label has been found, and the planned node that has the label.
   | found_label(NodeId)
 
-// What a planned property's value will be. One that's removed isn't written, and is empty if it's
-// then extended.
+// What a planned property's value will be. One that's kept is as in the base, which may lack it.
+// One that's removed isn't written, and is empty if it's then extended.
 internal type Change =
   | kept
   | removed

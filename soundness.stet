@@ -233,7 +233,7 @@ spec fn allows_property(ledger: Ledger, id: PropertyId, found: Property) -> Bool
 
 spec fn allows_kind(ledger: Ledger, kind: PropertyKind) -> Bool {
   match kind {
-    :in_base | :plain | :number | :awaited_label => true
+    :in_base | :absent | :plain | :number | :awaited_label => true
     :added(id) => ledger.has_name(id)
     :path_reference(id) | :found_label(id) => ledger.has_planned(id)
   }
