@@ -46,11 +46,11 @@ test "the base takes a slot for each node, and one for the header" {
   expect index_base(edit slots[..each(0..6)], inputs) fails :out_of_scratch
 }
 
-test "twins are refused, since a path couldn't tell them apart" {
-  twins = dtc.base(`/ { a { }; a { }; };`)
+test "siblings of one name are refused, since a path couldn't tell them apart" {
+  ambiguous = dtc.base(`/ { a { }; a { }; };`)
   var slots = [Slot(); 20]
   expect index_base(edit slots, Inputs {
-    base: trees.open(twins),
+    base: trees.open(ambiguous),
     overlays: [],
   }) fails :damaged_base(Damage { problem: :duplicate_name, at: 80 })
 }

@@ -6,7 +6,7 @@ import ./inputs { base_input, new_bytes, new_text }
 import ./ledger
 import ./pack
 import ./scratch {
-  Change, Extension, Name, NodeId, Piece, Property, Slot, Splice, extension, is_sound, known,
+  Change, Content, Extension, Name, NodeId, Property, Slot, Splice, extension, is_sound, known,
   no_node, node, property, splice,
 }
 import ./splices { Splices, parts_of }
@@ -26,8 +26,8 @@ internal spec fn is_valid(overlays: [[u8]], slots: [Slot], plan: Splices) -> Boo
 }
 
 spec fn can_write(overlays: [[u8]], slots: [Slot], plan: Splices, next: Splice) -> Bool {
-  piece_fits(slots, plan, next.piece, next.size)
-    and has_valid_name(overlays, slots, plan, next.piece)
+  content_fits(slots, plan, next.content, next.size)
+    and has_valid_name(overlays, slots, plan, next.content)
 }
 
 internal fn check(overlays: [[u8]], slots: [Slot], plan: Splices) -> Bool {
@@ -38,9 +38,9 @@ internal fn check(overlays: [[u8]], slots: [Slot], plan: Splices) -> Bool {
 
   if not check_order(slots, plan) or not check_nesting(slots, plan) { return false }
   for index in plan.first..plan.end {
-    Splice { piece, size, .. } = splice(slots, index)
-    if not check_piece(slots, plan, piece, size) { return false }
-    if not check_name(overlays, slots, plan, piece) { return false }
+    Splice { content, size, .. } = splice(slots, index)
+    if not check_content(slots, plan, content, size) { return false }
+    if not check_name(overlays, slots, plan, content) { return false }
   }
 
   true
@@ -48,7 +48,7 @@ internal fn check(overlays: [[u8]], slots: [Slot], plan: Splices) -> Bool {
 
 internal spec fn listed(slots: [Slot], index: Int) -> Splice {
   :splice(found) = scratch.item_at(slots, index)
-    else return Splice { at: 0, removed: 0, to: 0, size: 0, piece: :end_node }
+    else return Splice { at: 0, removed: 0, to: 0, size: 0, content: :end_node }
   found
 }
 
@@ -66,7 +66,7 @@ internal spec fn start_to(slots: [Slot], plan: Splices, index: Int) -> Int {
   }
 }
 
-// The pieces and the runs between them fill the finished structure, with no gap and no overlap.
+// The splices and the runs between them fill the finished structure, with no gap and no overlap.
 internal spec fn is_in_order(slots: [Slot], plan: Splices) -> Bool {
   plan.is_laid_out()
     and plan.first <= plan.end <= slots.size <= Size.max_items()
@@ -122,29 +122,29 @@ internal spec fn nesting(slots: [Slot], first: Int, index: Int) -> Int {
   decreases max(index - first, 0)
 
   if index <= first { return 0 }
-  nesting(slots, first, index - 1) + opens(listed(slots, index - 1).piece)
+  nesting(slots, first, index - 1) + opens(listed(slots, index - 1).content)
 }
 
-internal fn opens(piece: Piece) -> Int {
-  match piece {
+internal fn opens(content: Content) -> Int {
+  match content {
     :begin_node(_) => 1
     :end_node => -1
     :property(_, _) | :removal => 0
   }
 }
 
-internal fn is_among_properties(piece: Piece) -> Bool { piece is :property(_, _) | :removal }
+internal fn is_among_properties(content: Content) -> Bool { content is :property(_, _) | :removal }
 
-// An added node's pieces are together, it ends, and no property follows a child.
+// An added node's splices are together, it ends, and no property follows a child.
 internal spec fn is_nested(slots: [Slot], plan: Splices, index: Int) -> Bool {
   (here, next) = (listed(slots, index), listed(slots, index + 1))
   open = nesting(slots, plan.first, index)
   is_joined = index + 1 < plan.end and next.at == here.at
   open >= 0
-    and open + opens(here.piece) >= 0
-    and here.is_for_added_node == (open > 0 or here.piece is :begin_node(_))
-    and (is_joined or open + opens(here.piece) == 0)
-    and not (is_joined and here.piece is :end_node and is_among_properties(next.piece))
+    and open + opens(here.content) >= 0
+    and here.is_for_added_node == (open > 0 or here.content is :begin_node(_))
+    and (is_joined or open + opens(here.content) == 0)
+    and not (is_joined and here.content is :end_node and is_among_properties(next.content))
 }
 
 fn check_nesting(slots: [Slot], plan: Splices) -> Bool {
@@ -160,13 +160,13 @@ fn check_nesting(slots: [Slot], plan: Splices) -> Bool {
     invariant every done in plan.first..index { is_nested(slots, plan, done) }
 
     here = splice(slots, index)
-    if here.is_for_added_node != (open > 0 or here.piece is :begin_node(_)) { return false }
-    open += opens(here.piece)
+    if here.is_for_added_node != (open > 0 or here.content is :begin_node(_)) { return false }
+    open += opens(here.content)
     is_joined = index + 1 < plan.end and splice(slots, index + 1).at == here.at
     if open < 0 or (open > 0 and not is_joined) { return false }
     if is_joined
-        and here.piece is :end_node
-        and is_among_properties(splice(slots, index + 1).piece) {
+        and here.content is :end_node
+        and is_among_properties(splice(slots, index + 1).content) {
       return false
     }
   }
@@ -179,9 +179,9 @@ internal spec fn has_valid_name(
   overlays: [[u8]],
   slots: [Slot],
   plan: Splices,
-  piece: Piece,
+  content: Content,
 ) -> Bool {
-  match piece {
+  match content {
     :begin_node(id) => scratch.item_at(slots, Int(id)) is :node(added)
       and format.is_name(new_text(overlays, added.name))
     :end_node | :removal => true
@@ -201,13 +201,13 @@ spec fn is_placed(overlays: [[u8]], plan: Splices, name: Name) -> Bool {
   offset + name.text.size < plan.after.names.size and format.is_text(new_text(overlays, name.text))
 }
 
-fn check_name(overlays: [[u8]], slots: [Slot], plan: Splices, piece: Piece) -> Bool {
+fn check_name(overlays: [[u8]], slots: [Slot], plan: Splices, content: Content) -> Bool {
   proved require is_sound(slots), known(slots).sources.has_overlays(overlays)
-  proved require scratch.allows_piece(known(slots), piece)
+  proved require scratch.allows_content(known(slots), content)
   claim never panics
-  claim if result { has_valid_name(overlays, slots, plan, piece) }
+  claim if result { has_valid_name(overlays, slots, plan, content) }
 
-  match piece {
+  match content {
     :begin_node(id) => {
       if node(slots, id).name.input == base_input { return false }
       name = new_bytes(overlays, node(slots, id).name)
@@ -229,8 +229,8 @@ fn check_name(overlays: [[u8]], slots: [Slot], plan: Splices, piece: Piece) -> B
   }
 }
 
-internal spec fn piece_fits(slots: [Slot], plan: Splices, piece: Piece, size: Int) -> Bool {
-  match piece {
+internal spec fn content_fits(slots: [Slot], plan: Splices, content: Content, size: Int) -> Bool {
+  match content {
     :begin_node(id) => known(slots).has_node(id)
       and scratch.item_at(slots, Int(id)) is :node(added)
       and added.name.input != base_input
@@ -270,14 +270,14 @@ internal spec fn part_fits(
   }
 }
 
-fn check_piece(slots: [Slot], plan: Splices, piece: Piece, size: Size) -> Bool {
+fn check_content(slots: [Slot], plan: Splices, content: Content, size: Size) -> Bool {
   proved require is_sound(slots),
     is_in_order(slots, plan),
-    scratch.allows_piece(known(slots), piece)
+    scratch.allows_content(known(slots), content)
   claim never panics
-  claim if result { piece_fits(slots, plan, piece, size) }
+  claim if result { content_fits(slots, plan, content, size) }
 
-  match piece {
+  match content {
     :begin_node(id) => {
       name = node(slots, id).name
       name.input != base_input and size == 4 + format.padded(Int(name.size) + 1)

@@ -10,7 +10,7 @@ import ./pack { was_copied }
 import ./preflight { is_in_order, listed, moved, nesting, run_after, start_at, start_to }
 import ./references
 import ./scratch {
-  Change, Extension, NodeId, Piece, Property, PropertyId, ReferenceId, Slot, Splice, extension,
+  Change, Content, Extension, NodeId, Property, PropertyId, ReferenceId, Slot, Splice, extension,
   is_sound, known, no_node, no_reference, node, property, reference, splice,
 }
 import ./sites
@@ -25,7 +25,7 @@ internal fn run(edit buffer: [u8], overlays: [[u8]], slots: [Slot], plan: Splice
 
   // Whatever no splice replaces comes through unchanged, and each new token is written in full.
   claim has_kept_bytes(pack.packed_bytes(old buffer, plan.before), buffer, slots, plan)
-  claim has_pieces(buffer, overlays, slots, plan, plan.end)
+  claim has_contents(buffer, overlays, slots, plan, plan.end)
   claim has_kept_values(pack.packed_bytes(old buffer, plan.before), buffer, slots, plan)
 
   spec base = pack.packed_bytes(buffer, plan.before)
@@ -33,13 +33,15 @@ internal fn run(edit buffer: [u8], overlays: [[u8]], slots: [Slot], plan: Splice
   shift_kept_bytes(edit buffer, slots, plan)
   prove has_kept_bytes(base, buffer, slots, plan)
   spec shifted = buffer
-  write_pieces(edit buffer, overlays, slots, plan)
+  write_contents(edit buffer, overlays, slots, plan)
   prove has_kept_bytes(base, buffer, slots, plan)
   spec spliced = buffer
   write_names(edit buffer, overlays, slots, plan)
   pack.write_header(edit buffer, plan.after)
-  prove every index in plan.first..plan.end { has_piece(buffer, overlays, slots, plan, index) } by {
-    piece_stays(spliced, buffer, overlays, slots, plan, index)
+  prove every index in plan.first..plan.end {
+    has_content(buffer, overlays, slots, plan, index)
+  } by {
+    content_stays(spliced, buffer, overlays, slots, plan, index)
   }
 
   prove every index in plan.first..plan.end {
@@ -67,7 +69,7 @@ fn write_names(edit buffer: [u8], overlays: [[u8]], slots: [Slot], plan: Splices
 
   buffer[plan.after.names.start + plan.before.names.size..plan.after.size].fill(0)
   for index in plan.first..plan.end {
-    :property(id, _) = splice(slots, index).piece else continue
+    :property(id, _) = splice(slots, index).content else continue
     :added(new_name) = property(slots, id).kind else continue
     name = scratch.name(slots, new_name)
     if name.offset is some(offset) and offset >= plan.before.names.size {
@@ -151,10 +153,10 @@ fn moving_after(slots: [Slot], plan: Splices, index: Int) -> preflight.Run {
   moving
 }
 
-fn write_pieces(edit buffer: [u8], overlays: [[u8]], slots: [Slot], plan: Splices) {
+fn write_contents(edit buffer: [u8], overlays: [[u8]], slots: [Slot], plan: Splices) {
   proved require can_run(buffer.size, overlays, slots, plan)
   claim never panics
-  claim has_pieces(buffer, overlays, slots, plan, plan.end)
+  claim has_contents(buffer, overlays, slots, plan, plan.end)
   claim leaves_runs(old buffer, buffer, slots, plan)
   claim leaves_values(old buffer, buffer, slots, plan)
 
@@ -163,10 +165,10 @@ fn write_pieces(edit buffer: [u8], overlays: [[u8]], slots: [Slot], plan: Splice
     invariant leaves_values(old buffer, buffer, slots, plan)
 
     spec before = buffer
-    write_piece(edit buffer, overlays, slots, plan, index)
+    write_content(edit buffer, overlays, slots, plan, index)
     proof runs_are_apart(slots, plan, index)
-    prove every done in plan.first..index { has_piece(buffer, overlays, slots, plan, done) } by {
-      piece_stays(before, buffer, overlays, slots, plan, done)
+    prove every done in plan.first..index { has_content(buffer, overlays, slots, plan, done) } by {
+      content_stays(before, buffer, overlays, slots, plan, done)
     }
 
     prove every other in plan.first..plan.end {
@@ -177,7 +179,7 @@ fn write_pieces(edit buffer: [u8], overlays: [[u8]], slots: [Slot], plan: Splice
   }
 }
 
-fn write_piece(edit buffer: [u8], overlays: [[u8]], slots: [Slot], plan: Splices, index: Int) {
+fn write_content(edit buffer: [u8], overlays: [[u8]], slots: [Slot], plan: Splices, index: Int) {
   proved require can_run(buffer.size, overlays, slots, plan)
   proved require plan.first <= index < plan.end
   claim is_same_outside(
@@ -186,12 +188,12 @@ fn write_piece(edit buffer: [u8], overlays: [[u8]], slots: [Slot], plan: Splices
     listed(slots, index).to,
     listed(slots, index).to + listed(slots, index).size,
   )
-  claim has_piece(buffer, overlays, slots, plan, index)
+  claim has_content(buffer, overlays, slots, plan, index)
   claim has_kept_value(old buffer, listed(slots, index).to, buffer, slots, index)
   claim never panics
 
   next = splice(slots, index)
-  match next.piece {
+  match next.content {
     :begin_node(id) => {
       // The name's zero byte and any padding are in the last word.
       buffer.store_be32(next.to + next.size - 4, 0)
@@ -220,7 +222,7 @@ fn write_property(
   proved require can_run(buffer.size, overlays, slots, plan)
   proved require preflight.has_valid_name(overlays, slots, plan, :property(id, size))
   proved require to + format.property_header_size + size <= plan.after.size
-  proved require preflight.piece_fits(
+  proved require preflight.content_fits(
     slots,
     plan,
     :property(id, size),
@@ -228,7 +230,7 @@ fn write_property(
   )
   claim is_same_outside(old buffer, buffer, to, to + format.property_header_size + size)
   claim is_same_inside(old buffer, buffer, to + 12, kept_size(slots, :property(id, size)))
-  claim is_piece(buffer, to, overlays, slots, plan, :property(id, size))
+  claim is_content(buffer, to, overlays, slots, plan, :property(id, size))
   claim never panics
 
   planned = property(slots, id)

@@ -119,7 +119,7 @@ test "a plan is stopped if it would write a property that's removed" {
   overlays = [base[..]]
   var slots = [Slot(); 100]
   plan = plan_by_hand(edit slots, Inputs { base: tree.open(base), overlays }, 1000)
-  :property(planned, _) = splice(slots, plan.first).piece else panic("only p is changed")
+  :property(planned, _) = splice(slots, plan.first).content else panic("only p is changed")
   property(edit slots, planned).change = :removed
   expect not preflight.check(overlays, slots, plan)
 }
@@ -131,7 +131,7 @@ test "a plan is stopped if an extension has the wrong size" {
   plan = plan_by_hand(edit slots, Inputs { base: tree.open(base), overlays }, 1000, 2)
   expect preflight.check(overlays, slots, plan)
 
-  :property(planned, _) = splice(slots, plan.first).piece else panic("only p is changed")
+  :property(planned, _) = splice(slots, plan.first).content else panic("only p is changed")
   :extended(last) = property(slots, planned).change else panic("p was extended")
   extension(edit slots, last).added_size = each(0, 7, 9, 100)
   expect not preflight.check(overlays, slots, plan)
@@ -154,7 +154,11 @@ test "a plan is stopped if any splice is out of place, the wrong size or left ou
     2 => wrong.removed += 4
     3 => (wrong.at, wrong.to) = (wrong.at + 400, wrong.to + 400)
     4 => wrong.is_for_added_node = not wrong.is_for_added_node
-    else => wrong.piece = if wrong.piece is :end_node { :begin_node(NodeId(2)) } else { :end_node }
+    else => wrong.content = if wrong.content is :end_node {
+      :begin_node(NodeId(2))
+    } else {
+      :end_node
+    }
   }
 
   expect not preflight.check(overlays, slots, plan)

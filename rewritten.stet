@@ -63,13 +63,13 @@ spec fn has_kept_value(before: [u8], at: Int, buffer: [u8], slots: [Slot], index
   opaque
 
   here = listed(slots, index)
-  size = min(kept_size(slots, here.piece), min(here.removed, here.size) - 12)
+  size = min(kept_size(slots, here.content), min(here.removed, here.size) - 12)
   size <= 0 or was_copied(before, at + 12, buffer, here.to + 12, size)
 }
 
 // How many bytes at the start of a property's value are the base's.
-spec fn kept_size(slots: [Slot], piece: Piece) -> Int {
-  :property(id, size) = piece else return 0
+spec fn kept_size(slots: [Slot], content: Content) -> Int {
+  :property(id, size) = content else return 0
   :property(planned) = scratch.item_at(slots, Int(id)) else return 0
   kept_in(parts_of(slots, planned.change, size)[0])
 }
@@ -103,11 +103,17 @@ spec fn leaves_values(before: [u8], after: [u8], slots: [Slot], plan: Splices) -
   }
 }
 
-spec fn has_pieces(buffer: [u8], overlays: [[u8]], slots: [Slot], plan: Splices, end: Int) -> Bool {
-  every index in plan.first..end { has_piece(buffer, overlays, slots, plan, index) }
+spec fn has_contents(
+  buffer: [u8],
+  overlays: [[u8]],
+  slots: [Slot],
+  plan: Splices,
+  end: Int,
+) -> Bool {
+  every index in plan.first..end { has_content(buffer, overlays, slots, plan, index) }
 }
 
-spec fn has_piece(
+spec fn has_content(
   buffer: [u8],
   overlays: [[u8]],
   slots: [Slot],
@@ -116,19 +122,19 @@ spec fn has_piece(
 ) -> Bool {
   opaque
 
-  is_piece(buffer, listed(slots, index).to, overlays, slots, plan, listed(slots, index).piece)
+  is_content(buffer, listed(slots, index).to, overlays, slots, plan, listed(slots, index).content)
 }
 
 // This doesn't spell out a node's path, or a value that was carried from the base.
-spec fn is_piece(
+spec fn is_content(
   buffer: [u8],
   to: Int,
   overlays: [[u8]],
   slots: [Slot],
   plan: Splices,
-  piece: Piece,
+  content: Content,
 ) -> Bool {
-  match piece {
+  match content {
     :begin_node(id) => scratch.item_at(slots, Int(id)) is :node(added)
       and has_word(buffer, to, format.begin_node_tag)
       and has_bytes(buffer, to + 4, inputs.new_text(overlays, added.name))

@@ -195,23 +195,23 @@ internal type Target = own(NodeId) | outside(fixup: PropertyId)
 // of them is written.
 internal data Name { text: Span, is_used: Bool = false, offset: Size? = none }
 
-// Says that `removed` bytes at `at` in the packed base give way to a piece of `size` bytes, which
+// Says that `removed` bytes at `at` in the packed base give way to `size` bytes of content, which
 // will be at `to` in the finished tree.
 internal data Splice {
   at: Size,
   removed: Size,
   to: Size,
   size: Size,
-  piece: Piece,
+  content: Content,
   is_for_added_node: Bool = false,
 }
 
-// How many of the removed bytes are moved to where the piece goes, before it's written over them.
+// How many of the removed bytes are moved to where the content goes, before it's written over them.
 // That's how a value of the base's gets to the start of its extended one.
 internal fn Splice.carried(self) -> Size { min(@removed, @size) }
 
-// A removal has no bytes, and takes the place of one of the base's properties.
-internal type Piece =
+// What a splice writes. A removal has no bytes, and takes the place of a property of the base's.
+internal type Content =
   | begin_node(NodeId)
   | end_node
   | property(id: PropertyId, value_size: Size)

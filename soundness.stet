@@ -134,7 +134,7 @@ internal spec fn allows(ledger: Ledger, id: u32, item: Item) -> Bool {
       and u32(found.next) < id
     :extension(found) => allows_extension(ledger, id, found)
     :name(found) => ledger.sources.has(found.text) and found.text.input != base_input
-    :splice(found) => allows_piece(ledger, found.piece)
+    :splice(found) => allows_content(ledger, found.content)
       and allows_site(
         ledger,
         found.at - ledger.sources.shift,
@@ -270,8 +270,8 @@ internal spec fn allows_target(ledger: Ledger, target: Target) -> Bool {
   }
 }
 
-internal spec fn allows_piece(ledger: Ledger, piece: Piece) -> Bool {
-  match piece {
+internal spec fn allows_content(ledger: Ledger, content: Content) -> Bool {
+  match content {
     :begin_node(id) => ledger.has_node(id)
     :end_node | :removal => true
     :property(id, _) => ledger.has_property(id)

@@ -7,8 +7,8 @@ import ./ledger
 import ./pack
 import ./refusal { Refusal, too_large }
 import ./scratch {
-  Change, NameId, NodeId, Piece, Property, PropertyId, Slot, Splice, extension, is_ready, is_sound,
-  known, no_node, no_property, node, property, stays_sound,
+  Change, Content, NameId, NodeId, Property, PropertyId, Slot, Splice, extension, is_ready,
+  is_sound, known, no_node, no_property, node, property, stays_sound,
 }
 
 // The splices are in the slots from `first` up to `end`, in the order of their offsets.
@@ -42,7 +42,7 @@ data Progress { shift: Distance, growth: Distance = 0 }
 // It's made from a few offsets and sizes of 32 bits.
 type Distance = Int where -(1 << 34) <= it <= 1 << 34
 
-// Where a piece goes in the base as it's stored.
+// Where a splice goes in the base as it's stored.
 data Site { at: u32, removed: u32 = 0, is_for_added_node: Bool = false }
 
 spec fn Site.is_allowed(self, slots: [Slot]) -> Bool {
@@ -295,10 +295,10 @@ fn path_size(slots: [Slot], last: NodeId) -> u32 fails Refusal {
   max(size, 1)
 }
 
-fn add(edit slots: [Slot], edit progress: Progress, site: Site, size: u32, piece: Piece)
+fn add(edit slots: [Slot], edit progress: Progress, site: Site, size: u32, content: Content)
     fails Refusal {
   proved require is_sound(slots)
-  proved require scratch.allows_piece(known(slots), piece), site.is_allowed(slots)
+  proved require scratch.allows_content(known(slots), content), site.is_allowed(slots)
   proved require progress.shift == known(slots).sources.shift
   claim if succeeds { stays_sound(old slots, slots) }
 
@@ -309,7 +309,7 @@ fn add(edit slots: [Slot], edit progress: Progress, site: Site, size: u32, piece
     removed,
     to: in_32_bits(at + progress.growth),
     size,
-    piece,
+    content,
     is_for_added_node,
   }))
 

@@ -1,5 +1,5 @@
 // Proves that the finished tree opens. Its tokens are followed back from the finish: each run is
-// read as it was in the base, and each piece is a token that's allowed where it's put.
+// read as it was in the base, and each splice's content is a token that's allowed where it's put.
 
 part of rewrite
 
@@ -57,11 +57,11 @@ spec fn is_spliced(finished: Tokens, overlays: [[u8]], slots: [Slot], plan: Spli
     and (plan.after.names.size == plan.before.names.size
       or finished.last_name == plan.after.names.size - 1)
     and finished.bytes.size == plan.after.names.start
-    and has_pieces(finished.bytes, overlays, slots, plan, plan.end)
+    and has_contents(finished.bytes, overlays, slots, plan, plan.end)
     and (every index in plan.first..plan.end { keeps_tokens_after(finished, slots, plan, index) })
 }
 
-// The finished tokens can be read from this splice on, in any phase that allows its piece.
+// The finished tokens can be read from this splice on, in any phase that allows its content.
 spec fn finishes_from(
   finished: Tokens,
   slots: [Slot],
@@ -69,8 +69,8 @@ spec fn finishes_from(
   index: Int,
   phase: Phase,
 ) -> Bool {
-  Splice { at, to, piece, .. } = listed(slots, index)
-  if index == plan.end or (preflight.is_among_properties(piece) and phase is not :properties) {
+  Splice { at, to, content, .. } = listed(slots, index)
+  if index == plan.end or (preflight.is_among_properties(content) and phase is not :properties) {
     return true
   }
 
@@ -176,7 +176,7 @@ proof fn run_finishes(
   }
 }
 
-proof fn piece_is_a_token(
+proof fn content_is_a_token(
   finished: Tokens,
   overlays: [[u8]],
   slots: [Slot],
@@ -189,13 +189,13 @@ proof fn piece_is_a_token(
   require is_spliced(finished, overlays, slots, plan), plan.first <= index < plan.end
   require place.at == here.to,
     place.depth > 0,
-    here.piece is not :removal,
-    here.piece is not :property(_, _) or place.phase is :properties
+    here.content is not :removal,
+    here.content is not :property(_, _) or place.phase is :properties
 
   claim finished.step(place) == place_past(here, place.depth)
 
-  unfold has_piece(finished.bytes, overlays, slots, plan, index)
-  if here.piece is :begin_node(id) and scratch.item_at(slots, Int(id)) is :node(added) {
+  unfold has_content(finished.bytes, overlays, slots, plan, index)
+  if here.content is :begin_node(id) and scratch.item_at(slots, Int(id)) is :node(added) {
     name_ends(finished.bytes, here.to + 4, inputs.new_text(overlays, added.name))
   }
 }
@@ -203,8 +203,8 @@ proof fn piece_is_a_token(
 spec fn place_past(here: Splice, depth: Int) -> Place {
   Place {
     at: here.to + here.size,
-    depth: depth + preflight.opens(here.piece),
-    phase: if here.piece is :end_node { :children } else { :properties },
+    depth: depth + preflight.opens(here.content),
+    phase: if here.content is :end_node { :children } else { :properties },
   }
 }
 
@@ -229,7 +229,8 @@ proof fn splice_finishes(
   decreases plan.end - index
 
   here = listed(slots, index)
-  if index == plan.end or (preflight.is_among_properties(here.piece) and phase is not :properties) {
+  if index == plan.end
+      or (preflight.is_among_properties(here.content) and phase is not :properties) {
     return
   }
 
@@ -241,8 +242,12 @@ proof fn splice_finishes(
   if base_place(slots, here.at) is some(site) {
     depth = site.depth + nesting(slots, plan.first, index)
     next = place_past(here, depth)
-    if here.piece is not :removal {
-      piece_is_a_token(finished, overlays, slots, plan, index, Place { at: here.to, depth, phase })
+    if here.content is not :removal {
+      content_is_a_token(finished, overlays, slots, plan, index, Place {
+        at: here.to,
+        depth,
+        phase,
+      })
     }
 
     if here.is_for_added_node and index + 1 < plan.end and listed(slots, index + 1).at == here.at {
@@ -278,7 +283,7 @@ spec fn is_rewritten(
   can_run(base.size, overlays, slots, plan)
     and buffer.size == base.size
     and has_kept_bytes(pack.packed_bytes(base, plan.before), buffer, slots, plan)
-    and has_pieces(buffer, overlays, slots, plan, plan.end)
+    and has_contents(buffer, overlays, slots, plan, plan.end)
     and has_new_names(buffer, buffer, plan)
 }
 
@@ -304,9 +309,9 @@ proof fn tokens_are_kept(
   require is_rewritten(base, buffer, overlays, slots, plan), is_plan_for(base, slots, plan)
   require plan.first <= index < plan.end
   claim keeps_tokens_after(format.tokens_of(buffer, plan.after), slots, plan, index)
-  claim has_piece(format.tokens_of(buffer, plan.after).bytes, overlays, slots, plan, index)
+  claim has_content(format.tokens_of(buffer, plan.after).bytes, overlays, slots, plan, index)
 
-  piece_stays(buffer, format.tokens_of(buffer, plan.after).bytes, overlays, slots, plan, index)
+  content_stays(buffer, format.tokens_of(buffer, plan.after).bytes, overlays, slots, plan, index)
 }
 
 proof fn was_spliced(base: [u8], buffer: [u8], overlays: [[u8]], slots: [Slot], plan: Splices) {
@@ -320,7 +325,7 @@ proof fn was_spliced(base: [u8], buffer: [u8], overlays: [[u8]], slots: [Slot], 
   names_are_kept(base, buffer, overlays, slots, plan)
   prove every index in plan.first..plan.end {
     keeps_tokens_after(finished, slots, plan, index)
-      and has_piece(finished.bytes, overlays, slots, plan, index)
+      and has_content(finished.bytes, overlays, slots, plan, index)
   } by {
     tokens_are_kept(base, buffer, overlays, slots, plan, index)
   }

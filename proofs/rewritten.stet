@@ -25,7 +25,7 @@ proof fn patches_one_more(
   unfold scratch.are_in_sequence(known(slots).entries)
 }
 
-proof fn piece_stays(
+proof fn content_stays(
   before: [u8],
   after: [u8],
   overlays: [[u8]],
@@ -36,11 +36,11 @@ proof fn piece_stays(
   spec next = listed(slots, index)
 
   require is_sound(slots), known(slots).sources.has_overlays(overlays)
-  require preflight.piece_fits(slots, plan, next.piece, next.size)
-  require has_piece(before, overlays, slots, plan, index),
+  require preflight.content_fits(slots, plan, next.content, next.size)
+  require has_content(before, overlays, slots, plan, index),
     was_copied(before, next.to, after, next.to, next.size)
 
-  claim has_piece(after, overlays, slots, plan, index)
+  claim has_content(after, overlays, slots, plan, index)
 }
 
 proof fn value_stays(base: [u8], at: Int, before: [u8], after: [u8], slots: [Slot], index: Int) {

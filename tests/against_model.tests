@@ -173,8 +173,8 @@ fn expect_same(bytes: [u8], car: Car) {
   var expected = Map<Text, Map<Text, List<u8>>>()
   for path, properties in car.nodes {
     expected[path] = Map()
-    for name, pieces in properties {
-      expected[path][name] = pieces.flat_map(piece => match piece {
+    for name, value in properties {
+      expected[path][name] = value.flat_map(element => match element {
         :byte(byte) => [byte]
         :reference(target) => numbers[target]
       })

@@ -7,11 +7,12 @@ import ../support/source { Fragment, Node, Property }
 
 pub const number_names = ["phandle", "linux,phandle"]
 
-pub type Piece = byte(u8) | reference(path: Text)
+// A value is a list of these.
+pub type Element = byte(u8) | reference(path: Text)
 
 // The root's path is "".
 pub data Car {
-  nodes: Map<Text, Map<Text, List<Piece>>> = Map(),
+  nodes: Map<Text, Map<Text, List<Element>>> = Map(),
   labels: Map<Text, Text> = Map(),
   numbered: Set<Text> = Set(),
 }
@@ -26,14 +27,14 @@ pub type Outcome = finished(Car) | refused(reasons: Set<Text>)
 // too.
 data Effect {
   changes: Car,
-  tails: Map<(Text, Text), List<Piece>>,
+  tails: Map<(Text, Text), List<Element>>,
   removed: Set<(Text, Text)>,
   ever_removed: Set<(Text, Text)>,
   uses: Set<Text>,
 }
 
 pub fn apply(base: Node, overlays: [List<Fragment>], compiled: [List<u8>]) -> Outcome {
-  var car = Car { nodes: Map.of_pairs([("", Map<Text, List<Piece>>())]) }
+  var car = Car { nodes: Map.of_pairs([("", Map<Text, List<Element>>())]) }
   car = (effect_of(car, [Fragment { target: :path("/"), body: base }], is_overlay: false)
     else panic("bad base")).changes
 
@@ -181,7 +182,7 @@ fn effect_of(car: Car, fragments: [Fragment], is_overlay: Bool = true) -> Effect
     }
   }
 
-  var tails = Map<(Text, Text), List<Piece>>(), removed = Set<(Text, Text)>()
+  var tails = Map<(Text, Text), List<Element>>(), removed = Set<(Text, Text)>()
   var ever_removed = Set<(Text, Text)>()
   for (path, node) in placed {
     for property in as_compiled(node) {
@@ -193,7 +194,7 @@ fn effect_of(car: Car, fragments: [Fragment], is_overlay: Bool = true) -> Effect
       }
 
       value = property.value.flat_map(part => match part {
-        :bytes(bytes) => bytes.map(Piece.byte)
+        :bytes(bytes) => bytes.map(Element.byte)
         :reference(label) => [:reference(changes.labels.get(label) else car.labels[label])]
         :path(label) if property.value.size == 1 => spelled(changes.labels[label])
         :path(_) => panic("a made-up order only uses a label's path as a whole value")
@@ -228,7 +229,7 @@ fn as_compiled(node: Node) -> List<Property> {
   node.properties + [Property { name: "phandle", value: [] }]
 }
 
-fn with_path_moved(value: [Piece], moves: Map<Text, Text>) -> List<Piece> {
+fn with_path_moved(value: [Element], moves: Map<Text, Text>) -> List<Element> {
   for stored, finished in moves {
     if value == spelled(stored) { return spelled(finished) }
   }
@@ -236,8 +237,8 @@ fn with_path_moved(value: [Piece], moves: Map<Text, Text>) -> List<Piece> {
   value
 }
 
-fn spelled(path: Str) -> List<Piece> {
-  concat([if path == "" { "/" } else { path }, "\0"]).map(Piece.byte)
+fn spelled(path: Str) -> List<Element> {
+  concat([if path == "" { "/" } else { path }, "\0"]).map(Element.byte)
 }
 
 fn flattened(path: Str, node: Node) -> List<(Text, Node)> {
