@@ -37,7 +37,8 @@ fn add(edit slots: [Slot], inputs: Inputs, position: Size, count: Size) -> Bool 
   input = overlay_at(position)
   may_extend = overlay(slots, input).may_extend
   found = if may_extend { place_for(slots, inputs, input, count) } else { none }
-  make_room(edit slots, input, is_twin: may_extend and found is none)
+  note_whether_twin(edit slots, input, is_twin: may_extend and found is none)
+  add_empty_place(edit slots, input)
   place = found else {
     proof one_more_is_left_out(old slots, slots, inputs, position, count)
     return false
@@ -48,15 +49,22 @@ fn add(edit slots: [Slot], inputs: Inputs, position: Size, count: Size) -> Bool 
   true
 }
 
-// Notes whether an overlay is a twin, and gives the ranking one more place, which is empty.
-fn make_room(edit slots: [Slot], input: Input, is_twin: Bool) {
+fn note_whether_twin(edit slots: [Slot], input: Input, is_twin: Bool) {
   proved require is_sound(slots), known(slots).has_overlay(input)
   claim stays_sound(old slots, slots)
-  claim noted(slots, Int(input))
-    == Overlay { ..noted(old slots, Int(input)), is_twin, ranked: base_input }
+  claim noted(slots, Int(input)) == Overlay { ..noted(old slots, Int(input)), is_twin }
   claim every other in 1..Int(input) { noted(slots, other) == noted(old slots, other) }
 
   overlay(edit slots, input).is_twin = is_twin
+}
+
+// Gives the ranking one more place, which is in this overlay's slot.
+fn add_empty_place(edit slots: [Slot], input: Input) {
+  proved require is_sound(slots), known(slots).has_overlay(input)
+  claim stays_sound(old slots, slots)
+  claim noted(slots, Int(input)) == Overlay { ..noted(old slots, Int(input)), ranked: base_input }
+  claim every other in 1..Int(input) { noted(slots, other) == noted(old slots, other) }
+
   overlay(edit slots, input).ranked = base_input
 }
 
