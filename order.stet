@@ -102,11 +102,21 @@ fn finish(edit slots: [Slot], inputs: Inputs, input: Input) fails Refusal {
 }
 
 // Looks for the root of the trouble, since most of the waiting overlays may only be waiting for one
-// of the others. It can't tell which paths a waiting overlay would add, so it blames the first that
-// lacks one.
+// of the others.
 fn why_stuck(edit slots: [Slot], inputs: Inputs) -> Refusal fails Refusal {
   proved require is_ready(slots, inputs)
   claim never panics except [no_reason_to_wait]
+
+  if find_missing_label(edit slots, inputs) is some(refusal) { return refusal }
+  if find_missing_path(slots, inputs) is some(refusal) { return refusal }
+  find_cycle(slots, inputs)
+}
+
+// Looks for a label that's awaited, and that neither the tree nor any waiting overlay has.
+fn find_missing_label(edit slots: [Slot], inputs: Inputs) -> Refusal? fails Refusal {
+  proved require is_ready(slots, inputs)
+  claim never panics
+  claim if succeeds { stays_sound(old slots, slots) }
 
   for position in 0..inputs.overlays.size {
     invariant stays_sound(old slots, slots)
@@ -128,31 +138,32 @@ fn why_stuck(edit slots: [Slot], inputs: Inputs) -> Refusal fails Refusal {
     }
   }
 
-  var member: Input? = none
-  for position in 0..inputs.overlays.size {
-    invariant if member is some(input) { known(slots).has_overlay(input) }
+  none
+}
 
+// Blames the first overlay that has all of its labels and still waits, since there's no telling
+// which paths the other waiting ones would add.
+fn find_missing_path(slots: [Slot], inputs: Inputs) -> Refusal? fails Refusal {
+  proved require is_ready(slots, inputs)
+  claim never panics
+
+  for position in 0..inputs.overlays.size {
     waiting = overlay(slots, overlay_at(position))
-    if waiting.next_fixup != no_property {
-      member = member else overlay_at(position)
-    } else if waiting.next_fragment != no_node {
-      return :missing_path(
-        position,
-        Excerpt(fragments.target_path(slots, inputs, waiting.next_fragment)),
-      )
+    if not waiting.awaits_label() and waiting.next_fragment != no_node {
+      path = fragments.target_path(slots, inputs, waiting.next_fragment)
+      return :missing_path(position, Excerpt(path))
     }
   }
 
-  find_cycle(slots, inputs, member else no_reason_to_wait())
+  none
 }
 
 // Every waiting overlay needs a label from another, so following them for long enough ends in a
 // cycle.
-fn find_cycle(slots: [Slot], inputs: Inputs, start: Input) -> Refusal {
+fn find_cycle(slots: [Slot], inputs: Inputs) -> Refusal {
   proved require is_ready(slots, inputs)
-  proved require known(slots).has_overlay(start)
 
-  var input = start
+  var input = first_to_await_label(slots, inputs) else no_reason_to_wait()
   for _ in inputs.overlays {
     input =
       waiting_definer(slots, inputs, awaited_label(slots, inputs, input)) else no_reason_to_wait()
@@ -161,13 +172,24 @@ fn find_cycle(slots: [Slot], inputs: Inputs, start: Input) -> Refusal {
   :cycle(input.position(), Excerpt(awaited_label(slots, inputs, input)))
 }
 
+fn first_to_await_label(slots: [Slot], inputs: Inputs) -> Input? {
+  proved require is_ready(slots, inputs)
+  claim if result is some(input) { known(slots).has_overlay(input) }
+
+  for position in 0..inputs.overlays.size {
+    if overlay(slots, overlay_at(position)).awaits_label() { return overlay_at(position) }
+  }
+
+  none
+}
+
 fn awaited_label(slots: [Slot], inputs: Inputs, input: Input) -> [u8] {
   from inputs
   proved require is_ready(slots, inputs), known(slots).has_overlay(input)
 
-  fixup = overlay(slots, input).next_fixup
-  if fixup == no_property { no_reason_to_wait() }
-  inputs.bytes(property(slots, fixup).name)
+  waiting = overlay(slots, input)
+  if not waiting.awaits_label() { no_reason_to_wait() }
+  inputs.bytes(property(slots, waiting.next_fixup).name)
 }
 
 fn waiting_definer(slots: [Slot], inputs: Inputs, label: [u8]) -> Input? {

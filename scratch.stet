@@ -92,6 +92,9 @@ internal data Overlay {
 
 internal fn Overlay.is_applied(self) -> Bool { @round != 0 }
 
+// Whether its last try stopped at a label that it couldn't use yet.
+internal fn Overlay.awaits_label(self) -> Bool { @next_fixup != no_property }
+
 // A link in a list of overlays. If they gave a value or a label, `given` is the overlay's property.
 internal data Giver { input: Input, next: GiverId, given: PropertyId, role: Role = :sets }
 
