@@ -103,7 +103,7 @@ internal fn read_outside(edit slots: [Slot], inputs: Inputs, input: Input) fails
   claim if succeeds { stays_sound(old slots, slots) }
 
   root = overlay(slots, input).root
-  var fixup = overlay(slots, input).next_fixup
+  var fixup = index.first_property_of(slots, inputs, input, format.fixups_name)
   while fixup != no_property {
     invariant stays_sound(old slots, slots)
     invariant fixup == no_property or known(slots).has_property(fixup)
