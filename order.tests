@@ -1,17 +1,16 @@
-import ./support/helpers { applied, outline, refused }
+import ./support/dtc
+import ./support/helpers { applied_as_listed, applied_in_any_order, outline, outline_of, refused }
 
 const car = `/ { seat: seat { }; };`
 
-const every_order = [[0, 1, 2], [0, 2, 1], [1, 0, 2], [1, 2, 0], [2, 0, 1], [2, 1, 0]]
-
 test "an overlay follows those whose labels and paths it uses, however they're listed" {
-  overlays = [
+  overlays: List<Text> = [
     `&seat { pad: pad { level = <1>; }; };`,
     `&pad { level = <2>; sensor { }; };`,
     `&{/seat/pad/sensor} { reads = <&pad>; }; &pad { level = <3>; };`,
   ]
 
-  expect applied(car, every_order[each(0..6)].map(i => overlays[i])) == outline(`
+  expect outline_of(applied_in_any_order(dtc.base(car), overlays)) == outline(`
     / {
       seat { phandle = <1>; pad { level = <3>; phandle = <2>; sensor { reads = <2>; }; }; };
       __symbols__ { seat = "/seat"; pad = "/seat/pad"; };
@@ -20,13 +19,14 @@ test "an overlay follows those whose labels and paths it uses, however they're l
 }
 
 test "mentioning a node that's been added already doesn't make a cycle" {
-  overlays = [
+  overlays: List<Text> = [
     `&seat { pad { }; };`,
     `&{/seat/pad} { sensor: sensor { }; };`,
     `&seat { pad { reads = <&sensor>; }; };`,
   ]
 
-  expect applied(car, every_order[each(0..6)].map(i => overlays[i])) == applied(car, overlays)
+  expect outline_of(applied_in_any_order(dtc.base(car), overlays))
+    == outline_of(applied_as_listed(dtc.base(car), overlays))
 }
 
 test "a cycle is reported by one of its members" {

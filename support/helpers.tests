@@ -65,6 +65,11 @@ pub fn in_any_order(take sources: List<Text>) -> List<Text> {
   listed
 }
 
-pub fn applied_in_any_order(base: [u8], sources: [Text]) -> List<u8> {
-  applied_to_bytes(base, in_any_order(sources).map(text => dtc.overlay(text)))
+// Applies overlays that are given as source, and returns the finished tree.
+pub fn applied_as_listed(base: [u8], sources: [Text], room: Size = 4000) -> List<u8> {
+  applied_to_bytes(base, sources.map(text => dtc.overlay(text)), room)
+}
+
+pub fn applied_in_any_order(base: [u8], sources: [Text], room: Size = 4000) -> List<u8> {
+  applied_as_listed(base, in_any_order(sources), room)
 }

@@ -2,7 +2,9 @@
 
 import devicetree
 import ../support/dtc
-import ../support/helpers { applied_in_any_order, applied_to_bytes, in_any_order }
+import ../support/helpers {
+  applied_as_listed, applied_in_any_order, applied_to_bytes, in_any_order,
+}
 
 const source = `/ { can: can@1000 { }; seat: seat { manual; }; gw: gateway { names = "door"; }; };`
 const car = dtc.base(source)
@@ -110,7 +112,7 @@ test "a label in a switched-off fragment isn't added" {
 
   listed = in_any_order([off, `&tow { };`])
   user = try listed.find(`&tow { };`)
-  expect applied_to_bytes(car, listed.map(text => dtc.overlay(text))) fails refusal
+  expect applied_as_listed(car, listed) fails refusal
     and "{refusal}" == "overlay {user} uses &tow, which nothing defines"
 }
 

@@ -3,7 +3,9 @@
 import devicetree { Problem }
 import random
 import ../support/dtc
-import ../support/helpers { applied_to_bytes }
+import ../support/helpers {
+  applied_as_listed, applied_in_any_order, applied_to_bytes, in_any_order,
+}
 
 const car = dtc.base(`
   / {
@@ -18,16 +20,6 @@ fn option(word: Str) -> Text {
 
 const tow = option("tow")
 const keyless = option("keyless")
-
-// Tries the overlays in every order.
-fn fitted(take sources: List<Text>, room: Size = 4000) -> List<u8> {
-  var overlays = List<List<u8>>()
-  while not sources.is_empty() {
-    overlays.push(dtc.overlay(sources.remove(each(0..sources.size))))
-  }
-
-  applied_to_bytes(car, overlays, room)
-}
 
 fn of_gateway(finished: [u8], name: Str) -> devicetree.Property {
   from finished
@@ -48,7 +40,8 @@ fn wakers(finished: [u8]) -> List<Text> {
 }
 
 test "each option's piece goes on the end, and one that's listed twice counts once" {
-  finished = fitted(if each(false, true) { [tow, keyless, tow] } else { [tow, keyless] })
+  finished =
+    applied_in_any_order(car, if each(false, true) { [tow, keyless, tow] } else { [tow, keyless] })
   expect wakers(finished) == ["door", "tow", "keyless"]
   expect strings(finished, "names") == ["door", "tow", "keyless"]
   expect of_gateway(finished, "levels").value == [0, 0, 0, 1, 0, 0, 0, 1]
@@ -63,16 +56,18 @@ test "each option's piece goes on the end, and one that's listed twice counts on
 
 test "the room that's needed is exact" {
   size = applied_to_bytes(car, [dtc.overlay(tow), dtc.overlay(keyless)]).size
-  expect fitted([tow, keyless], size).size == size
-  expect fitted([tow, keyless], size - 1) fails :no_room(needed) and needed == size
+  expect applied_in_any_order(car, [tow, keyless], size).size == size
+  expect applied_in_any_order(car, [tow, keyless], size - 1) fails :no_room(needed)
+    and needed == size
 }
 
 test "options of one size go in the order of their bytes" {
-  expect wakers(fitted([option("horn"), option("hook")])) == ["door", "hook", "horn"]
+  expect wakers(applied_in_any_order(car, [option("horn"), option("hook")]))
+    == ["door", "hook", "horn"]
 }
 
 test "a later round goes last, however small its overlay is" {
-  finished = fitted([tow, keyless, `&tow { }; &gw { wake+ = <&can>; };`])
+  finished = applied_in_any_order(car, [tow, keyless, `&tow { }; &gw { wake+ = <&can>; };`])
   expect wakers(finished) == ["door", "tow", "keyless", "can@1000"]
 }
 
@@ -81,56 +76,56 @@ test "an option only follows the earliest to add a label, so it should use one t
   first = `&k { }; &{/} { ctl: ctl { }; }; &gw { names+ = "first"; };`
   second = `&ctl { }; &gw { names+ = "second"; };`
   sharer = `&{/} { ctl: ctl { }; };`
-  expect strings(fitted([early, first, second]), "names") == ["door", "first", "second"]
-  expect strings(fitted([early, first, second, sharer]), "names") == ["door", "second", "first"]
+  expect strings(applied_in_any_order(car, [early, first, second]), "names")
+    == ["door", "first", "second"]
+  expect strings(applied_in_any_order(car, [early, first, second, sharer]), "names")
+    == ["door", "second", "first"]
 
   (own, user) = (first.replace("ctl:", "ctl: mine:"), second.replace("&ctl", "&mine"))
-  expect strings(fitted([early, own, user, sharer]), "names") == ["door", "first", "second"]
+  expect strings(applied_in_any_order(car, [early, own, user, sharer]), "names")
+    == ["door", "first", "second"]
 }
 
 test "setting conflicts with an unrelated piece, even if it sets the base's value" {
-  expect fitted([tow, `&gw { wake = <&door>; };`]) fails :conflict(0, 1, place)
+  expect applied_in_any_order(car, [tow, `&gw { wake = <&door>; };`]) fails :conflict(0, 1, place)
     and "{place}" == "/gateway:wake"
 }
 
 const tow_only = `&gw { wake = <&tow>; };`
 
 test "setting discards the pieces of an overlay that it builds on" {
-  finished = fitted([tow, tow_only])
+  finished = applied_in_any_order(car, [tow, tow_only])
   expect wakers(finished) == ["tow"] and strings(finished, "names") == ["door", "tow"]
 }
 
 test "but it can't discard a stranger's" {
-  var sources: List<Text> = [tow]
-  sources.insert(each(0..2), keyless)
-  sources.insert(each(0..3), tow_only)
-  expect applied_to_bytes(car, sources.map(text => dtc.overlay(text))) fails :conflict(
-    first, second, place,
-  )
+  sources = in_any_order([tow, keyless, tow_only])
+  expect applied_as_listed(car, sources) fails :conflict(first, second, place)
     and Set.of([sources[first], sources[second]]) == Set.of([keyless, tow_only])
     and "{place}" == "/gateway:wake"
 }
 
 test "an overlay that builds on a setter extends what was set" {
   van = `&can { van: van { }; }; &gw { wake = <&van>; };`
-  expect wakers(fitted([van, `&van { }; &gw { wake+ = <&door>; };`])) == ["van", "door"]
+  expect wakers(applied_in_any_order(car, [van, `&van { }; &gw { wake+ = <&door>; };`]))
+    == ["van", "door"]
 }
 
 test "an overlay discards its own pieces, and doesn't conflict with its twin" {
   both: Text = `&gw { wake+ = <&door>; }; &gw { wake = <&can>; }; &gw { wake+ = <&gw>; };`
-  expect wakers(fitted(List.filled(each(1, 2), both))) == ["can@1000", "gateway"]
+  expect wakers(applied_in_any_order(car, List.filled(each(1, 2), both))) == ["can@1000", "gateway"]
 }
 
 const tow_by_path = `&can { tow: tow { }; }; &gw { names+ = &tow; flag+; };`
 
 test "a piece can be a path reference, and an empty one creates its property" {
-  finished = fitted([tow_by_path])
+  finished = applied_in_any_order(car, [tow_by_path])
   expect strings(finished, "names") == ["door", "/can@1000/tow"]
   expect strings(finished, "flag") == []
 }
 
 test "a reference can follow a path, at any offset" {
-  finished = fitted([tow_by_path + `&gw { names+ = <&tow>; };`])
+  finished = applied_in_any_order(car, [tow_by_path + `&gw { names+ = <&tow>; };`])
   number = try devicetree.open(finished).labeled("tow")?.number()
   names = of_gateway(finished, "names")
   expect names.value == concat(["door\0/can@1000/tow\0", number.be_bytes()])
@@ -149,7 +144,7 @@ test "a number can't be extended, and nor can a name that's empty or ends in +" 
 }
 
 test "a path reference that was set keeps its meaning, and pieces don't add up to one" {
-  finished = fitted([
+  finished = applied_in_any_order(car, [
     `&can { tow: tow { }; }; &gw { names = &tow; halves = [2f]; };`,
     `&tow { plug: plug { }; }; &gw { names+ = &plug; halves+ = "fragment@0/__overlay__"; };`,
   ])

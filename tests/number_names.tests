@@ -7,35 +7,39 @@ import ../support/helpers { applied_in_any_order, outline, outline_of }
 const source = `/ { door { phandle = <1>; linux,phandle = <1>; }; gw { wake = <1>; }; };`
 const door = dtc.base(source)
 
-// Puts the name in place of each #, and tries the overlays in every order.
-fn fitted(name: Str, sources: [Text], base: [u8] = door) -> List<u8> {
-  applied_in_any_order(base, sources.map(text => text.replace("#", name)))
+// Puts the name in place of each #.
+fn with_name(name: Str, sources: [Text]) -> List<Text> {
+  sources.map(text => text.replace("#", name))
 }
 
 fn either_name() -> Text { each("phandle", "linux,phandle") }
 
 test "a name comes back with the node's own number when its remover sets it again" {
   option: Text = each(`&{/door} { #-; # = <1>; };`, `&{/door} { #-; # = <7>; };`)
-  expect fitted(either_name(), List.filled(each(1, 2), option)) == door
+  sources = with_name(either_name(), List.filled(each(1, 2), option))
+  expect applied_in_any_order(door, sources) == door
 }
 
 test "or when an overlay that builds on the remover does" {
-  finished = fitted(either_name(), [
+  sources = with_name(either_name(), [
     `&{/} { a: a { }; }; &{/door} { #-; };`,
     `&a { }; &{/door} { # = <7>; };`,
   ])
 
+  finished = applied_in_any_order(door, sources)
   expect outline_of(finished) == outline(source.replace("}; };", "}; a: a \{ }; };"))
 }
 
 test "an unrelated setter conflicts with the remover" {
   name = either_name()
-  expect fitted(name, [`&{/door} { #-; };`, `&{/door} { # = <7>; };`]) fails :conflict(0, 1, place)
+  sources = with_name(name, [`&{/door} { #-; };`, `&{/door} { # = <7>; };`])
+  expect applied_in_any_order(door, sources) fails :conflict(0, 1, place)
     and "{place}" == "/door:{name}"
 }
 
 test "but not with another setter" {
-  expect fitted(either_name(), [`&{/door} { # = <7>; };`, `&{/door} { # = <8>; };`]) == door
+  sources = with_name(either_name(), [`&{/door} { # = <7>; };`, `&{/door} { # = <8>; };`])
+  expect applied_in_any_order(door, sources) == door
 }
 
 test "an overlay that labels the node is a setter too" {
@@ -60,7 +64,7 @@ test "a numbered node gains no name that it lacked" {
   name = either_name()
   base = dtc.base(source.replace(" {name} = <1>;", ""))
   option: Text = each(`&{/door} { # = <7>; };`, `&{/door} { #-; # = <7>; };`)
-  expect fitted(name, [option], base) == base
+  expect applied_in_any_order(base, with_name(name, [option])) == base
 }
 
 test "whatever a property is named, removing it and setting it again never silently loses it" {
@@ -69,7 +73,8 @@ test "whatever a property is named, removing it and setting it again never silen
   name = names[each(0..names.size)]
   (remover, setter) =
     (`&{/door} { #-; };` + maybe_piece(), `&{/door} { # = <1>; };` + maybe_piece())
-  expect fitted(name, [remover, each(setter, remover + setter)], base) fails :conflict(0, 1, _)
+  strangers = with_name(name, [remover, each(setter, remover + setter)])
+  expect applied_in_any_order(base, strangers) fails :conflict(0, 1, _)
 
   sources: List<Text> = each(
     [remover + setter],
@@ -77,7 +82,7 @@ test "whatever a property is named, removing it and setting it again never silen
     [remover + `&{/} { a { }; };`, setter + `&{/a} { };`],
   )
 
-  finished = fitted(name, sources, base)
+  finished = applied_in_any_order(base, with_name(name, sources))
   expect devicetree.open(finished).at_path("/door")?.property(name)?.cell(0) == 1
 }
 

@@ -2,27 +2,20 @@
 
 import devicetree
 import ../support/dtc
-import ../support/helpers { applied_raw, applied_to_bytes, outline, outline_of }
-
-const car = `/ { aliases { }; chosen { }; can: can@1000 { }; seat: seat { }; };`
-const tow = `&can { tow: tow { }; }; &{/aliases} { hitch = &tow; };`
-
-// Tries the overlays in every order.
-fn fitted(take sources: List<Text>) -> List<u8> {
-  var overlays = List<List<u8>>()
-  while not sources.is_empty() {
-    overlays.push(dtc.overlay(sources.remove(each(0..sources.size))))
-  }
-
-  applied_to_bytes(dtc.base(car), overlays)
+import ../support/helpers {
+  applied_in_any_order, applied_raw, applied_to_bytes, outline, outline_of,
 }
+
+const car_source = `/ { aliases { }; chosen { }; can: can@1000 { }; seat: seat { }; };`
+const car = dtc.base(car_source)
+const tow = `&can { tow: tow { }; }; &{/aliases} { hitch = &tow; };`
 
 fn text_at(finished: [u8], path: Str, name: Str) -> Text? {
   devicetree.open(finished).at_path(path)?.property(name)?.text()
 }
 
 test "an alias to an option's own device leads to it" {
-  finished = fitted([tow])
+  finished = applied_in_any_order(car, [tow])
   hitch = try text_at(finished, "/aliases", "hitch")
   expect hitch == "/can@1000/tow"
 
@@ -32,11 +25,12 @@ test "an alias to an option's own device leads to it" {
 
 test "aliases to different devices conflict, though they're stored alike" {
   other = `&seat { tow { }; }; &{/aliases} { hitch = "/fragment@0/__overlay__/tow"; };`
-  expect fitted([tow, other]) fails :conflict(0, 1, place) and "{place}" == "/aliases:hitch"
+  expect applied_in_any_order(car, [tow, other]) fails :conflict(0, 1, place)
+    and "{place}" == "/aliases:hitch"
 }
 
 test "aliases to one device agree, however they're stored" {
-  finished = fitted([
+  finished = applied_in_any_order(car, [
     tow,
     `&{/aliases} { hitch = "/fragment@1/__overlay__/tow"; }; &can { tow { }; };`,
     `&{/aliases} { hitch = "/can@1000/tow"; };`,
@@ -47,13 +41,13 @@ test "aliases to one device agree, however they're stored" {
 
 test "an overlay can move the alias of one that it builds on, to a node that gets no number" {
   plug = `&tow { plug { }; }; &{/aliases} { hitch = "/fragment@0/__overlay__/plug"; };`
-  finished = fitted([tow, plug])
+  finished = applied_in_any_order(car, [tow, plug])
   expect text_at(finished, "/aliases", "hitch") == "/can@1000/tow/plug"
   expect (try devicetree.open(finished).at_path("/can@1000/tow/plug")).number() is none
 }
 
 test "a path can lead to a fragment's target, or to a node that the base has too" {
-  finished = fitted([
+  finished = applied_in_any_order(car, [
     `
       &{/} { seat { }; };
       &{/chosen} { a = "/fragment@0/__overlay__"; b = "/fragment@0/__overlay__/seat"; };
@@ -73,7 +67,7 @@ test "values that only resemble such a path stay as they're written" {
     e = [2f 667261676d656e744030 2f 5f5f6f7665726c61795f5f 2f 746f77];
     `
 
-  finished = fitted(["&can \{ tow \{ }; }; &\{/chosen} \{ {values} };"])
+  finished = applied_in_any_order(car, ["&can \{ tow \{ }; }; &\{/chosen} \{ {values} };"])
   expect outline_of(finished).contains("chosen{outline("/ \{ {values} };")}")
 }
 
@@ -88,7 +82,7 @@ test "a buffer of the finished size is just enough, whether the path shrinks or 
     `
 
   (source, hitch) =
-    each((car, "/can@1000/tow"), (zoned, "/body-domain-controller/rear-zone/can@1000/tow"))
+    each((car_source, "/can@1000/tow"), (zoned, "/body-domain-controller/rear-zone/can@1000/tow"))
 
   (base, overlays) = (dtc.base(source), [dtc.overlay(tow)])
   finished = applied_to_bytes(base, overlays)
@@ -162,17 +156,14 @@ test "a fragment can have any name, but what's beside its body isn't inside it" 
 }
 
 test "a fragment's target is always a path in the car" {
-  expect fitted([`&can { tow { }; }; &{/fragment@0/__overlay__/tow} { };`]) fails :missing_path(
-    0,
-    _,
-  )
+  option = `&can { tow { }; }; &{/fragment@0/__overlay__/tow} { };`
+  expect applied_in_any_order(car, [option]) fails :missing_path(0, _)
 }
 
 test "a path to a node that another overlay adds too doesn't build on that one" {
   points = `&can { p = <2>; q = "/fragment@0/__overlay__/tow"; tow { }; }; &{/seat/late} { };`
-  expect fitted([`&can { p = <1>; tow { }; };`, points, `&seat { late { }; };`]) fails :conflict(
-    _, _, _,
-  )
+  sources: List<Text> = [`&can { p = <1>; tow { }; };`, points, `&seat { late { }; };`]
+  expect applied_in_any_order(car, sources) fails :conflict(_, _, _)
 }
 
 test "a path doesn't agree with a reference whose new number happens to spell it" {

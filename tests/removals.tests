@@ -1,8 +1,10 @@
 // Properties named NAME-, with which an option removes NAME.
 
-import devicetree { Damage, Problem }
+import devicetree { Problem }
 import ../support/dtc
-import ../support/helpers { applied_to_bytes, in_any_order, outline, outline_of }
+import ../support/helpers {
+  applied_as_listed, applied_in_any_order, applied_to_bytes, in_any_order, outline, outline_of,
+}
 
 const source = `
   / {
@@ -14,14 +16,6 @@ const source = `
 
 const car = dtc.base(source)
 const power_seat = `&seat { manual-; };`
-
-fn fitted_as_listed(sources: [Text], room: Size = 4000) -> List<u8> {
-  applied_to_bytes(car, sources.map(text => dtc.overlay(text)), room)
-}
-
-fn fitted(take sources: List<Text>, room: Size = 4000) -> List<u8> {
-  fitted_as_listed(in_any_order(sources), room)
-}
 
 // The outline of the car, with one part of its source replaced.
 fn car_with(before: Str, after: Str) -> Text { outline(source.replace(before, after)) }
@@ -35,25 +29,27 @@ fn table_of_names(tree: [u8]) -> [u8] { tree[tree.load_be32(12)..] }
 
 test "a removed flag takes no room, however many options remove it" {
   others: List<Text> = each([], [power_seat], [`&{/seat} { manual-; };`])
-  finished = fitted(others + [power_seat], car.size)
+  finished = applied_in_any_order(car, others + [power_seat], car.size)
   expect outline_of(finished) == car_with("manual;", "")
   expect finished.size == car.size - 12 and table_of_names(finished) == table_of_names(car)
 }
 
 test "removing what isn't there changes no byte" {
-  expect fitted([each(`&seat { heated-; };`, `&seat { odd-; };`)], car.size) == car
+  expect applied_in_any_order(car, [each(`&seat { heated-; };`, `&seat { odd-; };`)], car.size)
+    == car
 }
 
 test "the room that's needed is exact" {
   option: Text = `&seat { manual-; level = <1 2 3 4 5>; };`
-  finished = fitted([option], car.size + 4)
+  finished = applied_in_any_order(car, [option], car.size + 4)
   expect finished.size == car.size + 4
   expect outline_of(finished) == car_with("manual; level = <1>;", "level = <1 2 3 4 5>;")
-  expect fitted([option], car.size + 3) fails :no_room(needed) and needed == car.size + 4
+  expect applied_in_any_order(car, [option], car.size + 3) fails :no_room(needed)
+    and needed == car.size + 4
 }
 
 test "an option removes what one that it builds on gave, and a list goes with its pieces" {
-  finished = fitted([
+  finished = applied_in_any_order(car, [
     `&can { tow: tow { lamp; load = <750>; }; }; &gw { wake+ = <&tow>; };`,
     `&tow { lamp-; }; &gw { wake-; };`,
   ])
@@ -64,8 +60,10 @@ test "an option removes what one that it builds on gave, and a list goes with it
 }
 
 test "a name stays if another node or a label still has it" {
-  finished =
-    fitted([`&can { tow: tow { tow; lamp; }; }; &seat { lamp; };`, `&tow { tow-; lamp-; };`])
+  finished = applied_in_any_order(car, [
+    `&can { tow: tow { tow; lamp; }; }; &seat { lamp; };`,
+    `&tow { tow-; lamp-; };`,
+  ])
 
   expect names_at(finished, "/can@1000/tow") == ["phandle"]
   expect names_at(finished, "/seat").has("lamp") and names_at(finished, "/__symbols__").has("tow")
@@ -81,11 +79,12 @@ test "within an overlay, removing, setting and extending take effect as written"
     (`&gw { wake+ = <&gw>; wake-; }; &gw { wake+ = <&can>; };`, "wake = <&can>;"),
   )
 
-  expect outline_of(fitted(List.filled(each(1, 2), option))) == car_with("wake = <&door>;", wake)
+  expect outline_of(applied_in_any_order(car, List.filled(each(1, 2), option)))
+    == car_with("wake = <&door>;", wake)
 }
 
 test "an overlay that builds on a remover sets it again, or extends it from empty" {
-  finished = fitted([
+  finished = applied_in_any_order(car, [
     `&can { van: van { }; }; &gw { names-; };`,
     each(`&van { }; &gw { names+ = "van"; };`, `&van { }; &gw { names = "van"; };`),
   ])
@@ -96,15 +95,19 @@ test "an overlay that builds on a remover sets it again, or extends it from empt
 test "removing conflicts with a stranger that gives the property, even one that the base lacks" {
   name = each("manual", "heated")
   giving = each("#;", "# = <1>;", "#+;", "#+ = <1>;", "#-; #;", "#-; #+;").replace("#", name)
-  expect fitted(["&seat \{ {name}-; };", "&seat \{ {giving} };"]) fails :conflict(0, 1, place)
-    and "{place}" == "/seat:{name}"
+  expect applied_in_any_order(car, [
+    "&seat \{ {name}-; };",
+    "&seat \{ {giving} };",
+  ]) fails :conflict(0, 1, place) and "{place}" == "/seat:{name}"
 }
 
 test "what an overlay removes or discards for itself causes no conflict" {
-  expect fitted([power_seat, `&seat { manual+ = <1>; manual = <2>; manual-; };`])
-    == fitted_as_listed([power_seat])
-  expect outline_of(fitted([`&seat { level = <2>; };`, `&seat { level-; level = <2>; };`]))
-    == car_with("level = <1>;", "level = <2>;")
+  expect applied_in_any_order(car, [power_seat, `&seat { manual+ = <1>; manual = <2>; manual-; };`])
+    == applied_as_listed(car, [power_seat])
+  expect outline_of(applied_in_any_order(car, [
+    `&seat { level = <2>; };`,
+    `&seat { level-; level = <2>; };`,
+  ])) == car_with("level = <1>;", "level = <2>;")
 }
 
 test "a removal with a value or a bad name is refused" {
@@ -119,7 +122,7 @@ test "a removal with a value or a bad name is refused" {
   )
 
   listed = in_any_order([power_seat, wrong])
-  expect fitted_as_listed(listed) fails :damaged_overlay(blamed, damage)
+  expect applied_as_listed(car, listed) fails :damaged_overlay(blamed, damage)
     and listed[blamed] == wrong
     and damage.problem == expected
 }
@@ -148,19 +151,15 @@ test "a node's number can't be taken away, whether it has it or gets it before o
   )
 
   listed = in_any_order([remover, other])
-  expect applied_to_bytes(
-    dtc.base(numbered),
-    listed.map(text => dtc.overlay(text)),
-  ) fails :damaged_overlay(blamed, Damage { problem: :edits_number, .. })
+  expect applied_as_listed(dtc.base(numbered), listed) fails :damaged_overlay(blamed, damage)
+    and damage.problem is :edits_number
     and listed[blamed] == remover
 }
 
 test "nor can two overlays each remove one of its names" {
   listed = in_any_order([`&{/both} { phandle-; };`, `&{/both} { linux,phandle-; };`])
-  expect applied_to_bytes(
-    dtc.base(numbered),
-    listed.map(text => dtc.overlay(text)),
-  ) fails :damaged_overlay(1, Damage { problem: :edits_number, .. })
+  expect applied_as_listed(dtc.base(numbered), listed) fails :damaged_overlay(1, damage)
+    and damage.problem is :edits_number
 }
 
 test "a number's name can be removed if no node loses its number" {
