@@ -33,6 +33,8 @@ pub fn with_word(bytes: [u8], at: Size, word: u32) -> List<u8> {
   changed
 }
 
+pub fn table_of_names(tree: [u8]) -> [u8] { tree[tree.load_be32(12)..][..tree.load_be32(32)] }
+
 pub type BlockName = reservations | structure | names
 
 // Lays a packed tree out again, with its blocks in this order and at least `gap` bytes before each.
@@ -43,7 +45,7 @@ pub fn rearranged(tree: [u8], order: [BlockName], gap: Size) -> List<u8> {
     (start_at, alignment, block) = match name {
       :reservations => (16, 8, words([0, 0x1000, 0, 0x2000, 0, 0, 0, 0]))
       :structure => (8, 4, copy tree[tree.load_be32(8)..tree.load_be32(12)])
-      :names => (12, 1, copy tree[tree.load_be32(12)..])
+      :names => (12, 1, copy table_of_names(tree))
     }
 
     bytes.grow_to((bytes.size + gap).round_up(alignment), 0xee)

@@ -2,7 +2,7 @@
 // describe. Each function takes a tree that's laid out as dtc does it.
 
 import random { Rng }
-import ./by_hand
+import ./by_hand { table_of_names }
 
 const nothing: u32 = 4
 
@@ -27,18 +27,18 @@ pub fn tokens_of(tree: [u8]) -> List<List<u32>> {
 pub fn with_nothings(tree: [u8], count: fn(Int) -> Int) -> List<u8> {
   var words = List<u32>()
   for i, token in tokens_of(tree) { words.append([nothing].repeat(count(i)) + token) }
-  by_hand.tree_of(words, tree[tree.load_be32(12)..])
+  by_hand.tree_of(words, table_of_names(tree))
 }
 
 pub fn without_nothings(tree: [u8]) -> List<u8> {
   words = tokens_of(tree).filter(token => token != [nothing]).flatten()
-  by_hand.tree_of(words, tree[tree.load_be32(12)..])
+  by_hand.tree_of(words, table_of_names(tree))
 }
 
 // Points each property at the first name that ends with its own, as the real dtc does, so "vel"
 // may become the end of "level". It also leaves junk in each value's padding, as libfdt may.
 fn with_shared_names_and_junk(tree: [u8]) -> List<u8> {
-  names = tree[tree.load_be32(12)..]
+  names = table_of_names(tree)
   var tokens = tokens_of(tree)
   for edit token in tokens {
     if token[0] != 3 { continue }

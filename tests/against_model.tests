@@ -1,7 +1,7 @@
 import devicetree { Node, Refusal }
 import random
+import ../support/by_hand { table_of_names }
 import ../support/disguise
-import ../support/dtc
 import ../support/helpers { applied_to_bytes }
 import ../support/source
 import ./garage { Order }
@@ -29,9 +29,7 @@ test "so do those whose bytes aren't as dtc leaves them" (seed: Int) {
   order = garage.make_order(seed, each(garage.Style.all))
   var rng = random.new(seed)
   for _ in 0..4 {
-    base = disguise.at_random(dtc.base(order.base), edit rng)
-    overlays = order.overlays.map(text => disguise.at_random(dtc.overlay(text), edit rng))
-    _ = compare_bytes(expected_of(order, overlays), base, overlays)
+    _ = compare_bytes(order, order.compile().map(bytes => disguise.at_random(bytes, edit rng)))
   }
 }
 
@@ -76,10 +74,10 @@ test "so does every way for two overlays to set and remove a number's names, rel
 
 test "the order of the list changes neither whether it works nor what's described" (seed: Int) {
   order = garage.make_order(seed, each(garage.Style.all))
-  backward = Order { ..order, overlays: order.overlays.reversed() }
-  match expected_of(order, order.overlays.map(text => dtc.overlay(text))) {
-    :finished(car) => expect_same(finish(backward), car)
-    :refused(_) => expect finish(backward) fails
+  backward = Order { ..order, overlays: order.overlays.reversed() }.compile()
+  match expected_of(order, order.compile()[1..]) {
+    :finished(car) => expect_same(applied_to_bytes(backward[0], backward[1..], room), car)
+    :refused(_) => expect applied_to_bytes(backward[0], backward[1..], room) fails
   }
 }
 
@@ -88,17 +86,12 @@ fn expected_of(order: Order, compiled: [List<u8>]) -> model.Outcome {
   model.apply(source.parse_base(order.base), overlays, compiled)
 }
 
-fn finish(order: Order) -> List<u8> {
-  applied_to_bytes(dtc.base(order.base), order.overlays.map(text => dtc.overlay(text)), room)
-}
-
 // Returns the name of the outcome.
-fn compare(order: Order) -> Text {
-  overlays = order.overlays.map(text => dtc.overlay(text))
-  compare_bytes(expected_of(order, overlays), dtc.base(order.base), overlays)
-}
+fn compare(order: Order) -> Text { compare_bytes(order, order.compile()) }
 
-fn compare_bytes(expected: model.Outcome, base: [u8], overlays: [List<u8>]) -> Text {
+fn compare_bytes(order: Order, inputs: [List<u8>]) -> Text {
+  (base, overlays) = (inputs[0], inputs[1..])
+  expected = expected_of(order, overlays)
   finished = applied_to_bytes(base, overlays, room) catch refusal {
     expect expected is :refused(reasons) and reasons.has(reason_for(refusal))
     return refusal.name
@@ -136,8 +129,6 @@ fn expect_no_waste(base: [u8], finished: [u8]) {
     expect name.is_empty() or unplaced.swap_remove(name)
   }
 }
-
-fn table_of_names(tree: [u8]) -> [u8] { tree[tree.load_be32(12)..][..tree.load_be32(32)] }
 
 fn reason_for(refusal: Refusal) -> Text {
   match refusal {

@@ -38,9 +38,8 @@ test "any one byte of a base or an overlay can be wrong" {
 }
 
 test "words can be copied from one place to another" (seed: Int) {
-  order = garage.make_order(seed, each(garage.Style.all))
+  compiled = garage.make_order(seed, each(garage.Style.all)).compile()
   var rng = random.new(seed)
-  compiled = [dtc.base(order.base)] + order.overlays.map(text => dtc.overlay(text))
   for _ in 0..20 {
     var inputs = copy compiled
     edit bytes = inputs[rng.below(compiled.size)]
@@ -55,9 +54,8 @@ test "words can be copied from one place to another" (seed: Int) {
 
 // Most damage to bytes is refused when they're opened. This kind usually gets as far as the plan.
 test "whole properties can be moved, repeated, renamed or lost" (seed: Int) {
-  order = garage.make_order(seed, each(garage.Style.all))
+  compiled = garage.make_order(seed, each(garage.Style.all)).compile()
   var rng = random.new(seed)
-  compiled = [dtc.base(order.base)] + order.overlays.map(text => dtc.overlay(text))
   for _ in 0..20 {
     var inputs = copy compiled
     which = rng.below(compiled.size)
@@ -71,7 +69,7 @@ test "whole properties can be moved, repeated, renamed or lost" (seed: Int) {
       else => tokens.remove(one)
     }
 
-    names = compiled[which][compiled[which].load_be32(12)..]
+    names = by_hand.table_of_names(compiled[which])
     inputs[which] = disguise.at_random(by_hand.tree_of(tokens.flatten(), names), edit rng)
     expect_no_harm(inputs)
   }
@@ -96,15 +94,13 @@ fn names_of_parts(overlay: [u8]) -> List<(Int, Int)> {
 }
 
 test "no part of an option is passed over because its name has a bad bit" (seed: Int) {
-  order = garage.make_order(seed, each(garage.Style.all))
+  compiled = garage.make_order(seed, each(garage.Style.all)).compile()
   var rng = random.new(seed)
-  base = dtc.base(order.base)
-  compiled = order.overlays.map(text => dtc.overlay(text))
-  for which, overlay in compiled {
+  for which, overlay in compiled[1..] {
     for (at, size) in names_of_parts(overlay) {
-      var overlays = copy compiled
+      var overlays = copy compiled[1..]
       overlays[which][at + rng.below(size)] ^= u8(1 << rng.below(8))
-      expect applied_to_bytes(base, overlays, 20_000) fails :damaged_overlay(blamed, _)
+      expect applied_to_bytes(compiled[0], overlays, 20_000) fails :damaged_overlay(blamed, _)
         and blamed == which
     }
   }

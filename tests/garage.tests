@@ -2,8 +2,14 @@
 
 import codec
 import random { Rng }
+import ../support/dtc
 
 pub data Order { base: Text, overlays: List<Text> }
+
+// Returns the bytes of the base, and then those of each overlay.
+pub fn Order.compile(self) -> List<List<u8>> {
+  [dtc.base(@base)] + @overlays.map(text => dtc.overlay(text))
+}
 
 const node_names = ["a", "bus", "seat", "seat@1", "seat@10"]
 const property_names = ["p", "level", "a-much-longer-name", "vel"]

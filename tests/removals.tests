@@ -1,6 +1,7 @@
 // Properties named NAME-, with which an option removes NAME.
 
 import devicetree { Problem }
+import ../support/by_hand { table_of_names }
 import ../support/dtc
 import ../support/helpers {
   applied_as_listed, applied_in_any_order, applied_to_bytes, in_any_order, outline, outline_of,
@@ -24,8 +25,6 @@ fn names_at(finished: [u8], path: Str) -> List<Text> {
   node = devicetree.open(finished).at_path(path) else panic("{path} is missing")
   node.properties().map(property => copy property.name())
 }
-
-fn table_of_names(tree: [u8]) -> [u8] { tree[tree.load_be32(12)..] }
 
 test "a removed flag takes no room, however many options remove it" {
   others: List<Text> = each([], [power_seat], [`&{/seat} { manual-; };`])
