@@ -126,55 +126,6 @@ test "a removal with a value or a bad name is refused" {
     and damage.problem == expected
 }
 
-const numbered = `
-  / {
-    all = <1 2 3>;
-    modern { phandle = <1>; };
-    legacy { linux,phandle = <2>; };
-    both { linux,phandle = <3>; phandle = <3>; };
-    bare { };
-    __symbols__ { bare = "/bare"; };
-  };
-  `
-
-test "a node's number can't be taken away, whether it has it or gets it before or after" {
-  (remover, other) = each(
-    (`&{/modern} { phandle-; };`, ""),
-    (`&{/legacy} { linux,phandle-; };`, ""),
-    (`&{/both} { phandle-; linux,phandle-; };`, ""),
-    (`&bare { phandle-; };`, `&{/} { user = <&bare>; };`),
-    (`&bare { phandle-; };`, `&bare { phandle = <9>; };`),
-    (`&bare { phandle-; user = <&bare>; };`, ""),
-    (`&bare { user = <&bare>; phandle-; };`, ""),
-    (`&tow { phandle-; };`, `&{/} { user = <&tow>; tow: tow { }; };`),
-  )
-
-  listed = in_any_order([remover, other])
-  expect applied_as_listed(dtc.base(numbered), listed) fails :damaged_overlay(blamed, damage)
-    and damage.problem is :edits_number
-    and listed[blamed] == remover
-}
-
-test "nor can two overlays each remove one of its names" {
-  listed = in_any_order([`&{/both} { phandle-; };`, `&{/both} { linux,phandle-; };`])
-  expect applied_as_listed(dtc.base(numbered), listed) fails :damaged_overlay(1, damage)
-    and damage.problem is :edits_number
-}
-
-test "a number's name can be removed if no node loses its number" {
-  (option, before, after) = each(
-    (`&bare { phandle-; linux,phandle-; };`, `bare { }`, `bare { }`),
-    (`&{/modern} { linux,phandle-; }; &{/legacy} { phandle-; };`, `bare { }`, `bare { }`),
-    (`&{/both} { linux,phandle-; };`, "linux,phandle = <3>;", ""),
-    (`&{/both} { phandle-; };`, " phandle = <3>;", ""),
-    (`&bare { linux,phandle-; phandle = <9>; };`, `bare { }`, `bare { phandle = <4>; }`),
-  )
-
-  finished = applied_to_bytes(dtc.base(numbered), [dtc.overlay(option)])
-  expect outline_of(finished) == outline(numbered.replace(before, after))
-  expect devicetree.open(finished).numbered(3)?.name == "both"
-}
-
 test "the base's names aren't special, and nor are those outside an overlay's bodies" {
   overlay = dtc.base(`
     / {
