@@ -20,25 +20,37 @@ pub data Car {
 // If several things are wrong, any of them may be reported.
 pub type Outcome = finished(Car) | refused(reasons: Set<Text>)
 
-// What one overlay says, once its targets and references are known. `uses` has the labels and
-// target paths that it takes from the car. `tails` has what it adds to the end of each property, by
-// path and name, after any value that `changes` sets. `removed` has those that it takes away and
-// doesn't set again, though it may give them a tail. `ever_removed` has those that it sets again
-// too.
+// A node's path and the name of one of its properties.
+type Place = (Text, Text)
+
+// What one overlay says, once its targets and references are known.
 data Effect {
+  // Its nodes and labels, and the values that it sets.
   changes: Car,
-  tails: Map<(Text, Text), List<Element>>,
-  removed: Set<(Text, Text)>,
-  ever_removed: Set<(Text, Text)>,
+  // The labels and target paths that it takes from the car.
+  uses: Set<Text>,
+  // Its pieces for each property, joined. They go after any value that it sets.
+  tails: Map<Place, List<Element>> = Map(),
+  // What it removes and doesn't set again, though it may extend it.
+  removed: Set<Place> = Set(),
+  // What it removes, even if it sets it again.
+  ever_removed: Set<Place> = Set(),
+}
+
+// Where an overlay's nodes go in the car.
+data Placement {
+  // Each node, after its path in the car.
+  nodes: List<(Text, Node)> = [],
+  // The car's labels and the overlay's own.
+  labels: Map<Text, Text>,
+  // Each node's path in the compiled overlay, and its path in the car.
+  moves: Map<Text, Text> = Map(),
   uses: Set<Text>,
 }
 
 pub fn apply(base: Node, overlays: [List<Fragment>], compiled: [List<u8>]) -> Outcome {
-  var car = Car { nodes: Map.of_pairs([("", Map<Text, List<Element>>())]) }
-  car = (effect_of(car, [Fragment { target: :path("/"), body: base }], is_overlay: false)
-    else panic("bad base")).changes
-
-  start = copy car
+  start = car_of(base)
+  var car = copy start
   var effects = Map<Int, Effect>()
   var adders = Map<Text, List<Int>>()
   var builds_on = Map<Int, Set<Int>>()
@@ -144,78 +156,115 @@ fn disagreements(one: Effect, other: Effect) -> List<Text> {
 
 fn place_of(path: Str, name: Str) -> Text { "{if path == "" { "/" } else { path }}:{name}" }
 
-// Returns none if the car lacks something that the overlay needs.
-fn effect_of(car: Car, fragments: [Fragment], is_overlay: Bool = true) -> Effect? {
-  var changes = Car {}, uses = Set<Text>(), placed = List<(Text, Node)>()
-  var supplied = Set<Text>()
-
-  // Each node's path in the compiled overlay, and its path in the car.
-  var moves = Map<Text, Text>()
-  for label in outside_labels(fragments) {
-    if not car.labels.has(label) { return none }
-    uses.add(label)
+fn car_of(base: Node) -> Car {
+  nodes = flattened("", base)
+  var car = without_properties(nodes)
+  for (path, node) in nodes {
+    for property in as_compiled(node) {
+      car.set((path, property.name), value_of(property, path, car.labels))
+    }
   }
 
+  car
+}
+
+fn without_properties(nodes: [(Text, Node)]) -> Car {
+  var car = Car {}
+  for (path, node) in nodes {
+    car.nodes[path] = Map()
+    for label in node.labels { car.labels[label] = path }
+  }
+
+  car
+}
+
+fn Car.set(edit self, place: Place, take value: List<Element>) {
+  (path, name) = place
+  @nodes[path][name] = value
+  if number_names.has(name) { @numbered.add(path) }
+}
+
+fn Car.remove(edit self, place: Place) {
+  (path, name) = place
+  _ = @nodes[path].swap_remove(name)
+}
+
+// Returns none if the car lacks a label or a path that the overlay needs.
+fn placement_of(car: Car, fragments: [Fragment]) -> Placement? {
+  needed = outside_labels(fragments)
+  if not needed.all(label => car.labels.has(label)) { return none }
+
+  var placement = Placement { labels: car.labels, uses: Set.of(needed) }, supplied = Set<Text>()
   for i, fragment in fragments {
     target: Text = match fragment.target {
-      :label(label) => changes.labels.get(label) else car.labels[label]
-      :path(written) => {
-        path = written.trim_suffix("/")
-        if not supplied.has(path) {
-          if not car.nodes.has(path) { return none }
-          uses.add(path)
-        }
+      :label(label) => placement.labels[label]
+      :path(path) => path.trim_suffix("/")
+    }
 
-        path
-      }
+    // A node that's written inside an earlier fragment isn't taken from the car.
+    if fragment.target is :path(_) and not supplied.has(target) {
+      if not car.nodes.has(target) { return none }
+      placement.uses.add(target)
     }
 
     for (path, node) in flattened(target, fragment.body) {
-      _ = changes.nodes.get_or_insert(path, Map())
-      for label in node.labels { changes.labels[label] = path }
       if path != target { supplied.add(path) }
-      if is_overlay {
-        moves["/fragment@{i}/__overlay__{path.trim_prefix(target)}"] = path
-      }
-
-      placed.push((path, node))
+      for label in node.labels { placement.labels[label] = path }
+      placement.moves["/fragment@{i}/__overlay__{path.trim_prefix(target)}"] = path
+      placement.nodes.push((path, node))
     }
   }
 
-  var tails = Map<(Text, Text), List<Element>>(), removed = Set<(Text, Text)>()
-  var ever_removed = Set<(Text, Text)>()
-  for (path, node) in placed {
+  placement
+}
+
+// Returns none if the overlay has to wait. Its properties take effect in the order that it has
+// them.
+fn effect_of(car: Car, fragments: [Fragment]) -> Effect? {
+  placement = try placement_of(car, fragments)
+  var effect = Effect { changes: without_properties(placement.nodes), uses: placement.uses }
+  for (path, node) in placement.nodes {
     for property in as_compiled(node) {
-      if number_names.has(property.name) {
-        changes.numbered.add(path)
-        changes.nodes[path][property.name] = [:reference(path)]
-        _ = removed.swap_remove((path, property.name))
-        continue
-      }
-
-      value = property.value.flat_map(part => match part {
-        :bytes(bytes) => bytes.map(Element.byte)
-        :reference(label) => [:reference(changes.labels.get(label) else car.labels[label])]
-        :path(label) if property.value.size == 1 => spelled(changes.labels[label])
-        :path(_) => panic("a made-up order only uses a label's path as a whole value")
-      })
-
-      if is_overlay and property.name.strip_suffix("+") is some(name) {
-        tails.get_or_insert((path, name), []).append(with_path_moved(value, moves))
-      } else if is_overlay and property.name.strip_suffix("-") is some(name) {
-        _ = changes.nodes[path].swap_remove(name)
-        _ = tails.swap_remove((path, name))
-        removed.add((path, name))
-        ever_removed.add((path, name))
+      value = with_path_moved(value_of(property, path, placement.labels), placement.moves)
+      if property.name.strip_suffix("+") is some(name) {
+        effect.extend((path, name), value)
+      } else if property.name.strip_suffix("-") is some(name) {
+        effect.remove((path, name))
       } else {
-        changes.nodes[path][property.name] = with_path_moved(value, moves)
-        _ = removed.swap_remove((path, property.name))
-        _ = tails.swap_remove((path, property.name))
+        effect.set((path, property.name), value)
       }
     }
   }
 
-  Effect { changes, tails, removed, ever_removed, uses }
+  effect
+}
+
+fn Effect.set(edit self, place: Place, take value: List<Element>) {
+  @changes.set(place, value)
+  _ = @tails.swap_remove(place)
+  _ = @removed.swap_remove(place)
+}
+
+fn Effect.extend(edit self, place: Place, take piece: List<Element>) {
+  @tails.get_or_insert(place, []).append(piece)
+}
+
+fn Effect.remove(edit self, place: Place) {
+  @changes.remove(place)
+  _ = @tails.swap_remove(place)
+  @removed.add(place)
+  @ever_removed.add(place)
+}
+
+// `path` is that of the property's node. A number stands for that node, whatever is written.
+fn value_of(property: Property, path: Str, labels: Map<Text, Text>) -> List<Element> {
+  if number_names.has(property.name) { return [:reference(path)] }
+  property.value.flat_map(part => match part {
+    :bytes(bytes) => bytes.map(Element.byte)
+    :reference(label) => [:reference(labels[label])]
+    :path(label) if property.value.size == 1 => spelled(labels[label])
+    :path(_) => panic("a made-up order only uses a label's path as a whole value")
+  })
 }
 
 // The compiler ends a labeled node's properties with "phandle", unless its source gives it a
