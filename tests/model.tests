@@ -48,94 +48,84 @@ data Placement {
   uses: Set<Text>,
 }
 
+// An overlay whose round has come. It `adds` the labels and paths that the car lacked until then.
+data Option { position: Int, bytes: List<u8>, effect: Effect, adds: Set<Text>, builds_on: Set<Int> }
+
 pub fn apply(base: Node, overlays: [List<Fragment>], compiled: [List<u8>]) -> Outcome {
   start = car_of(base)
-  var car = copy start
-  var effects = Map<Int, Effect>()
-  var adders = Map<Text, List<Int>>()
-  var builds_on = Map<Int, Set<Int>>()
-  while effects.size < overlays.size {
-    before = copy car
-    applied_before = effects.size
+  var car = copy start, applied = List<Option>()
+  while applied.size < overlays.size {
+    round = next_round(car, applied, overlays, compiled)
+    if round.is_empty() { return :refused(why_stuck(car, applied, overlays)) }
+
     var reasons = Set<Text>()
-    for i, fragments in overlays {
-      if effects.has(i) { continue }
-      effect = effect_of(before, fragments) else continue
-
-      var foundations = Set<Int>()
-      for used in effect.uses {
-        for adder in adders.get(used) else [] {
-          foundations.add(adder)
-          foundations.add_all(builds_on[adder])
-        }
-      }
-
-      for j, other in effects {
-        if foundations.has(j) or compiled[i] == compiled[j] { continue }
-        for place in disagreements(effect, other) + disagreements(other, effect) {
-          reasons.add("conflict {min(i, j)} {max(i, j)} {place}")
-        }
-      }
-
-      for label, path in effect.changes.labels {
-        if not before.labels.has(label) { adders.get_or_insert(label, []).push(i) }
-        if car.labels.get_or_insert(label, path) != path { reasons.add("label_taken {i} {label}") }
-      }
-
-      for path, properties in effect.changes.nodes {
-        if not before.nodes.has(path) { adders.get_or_insert(path, []).push(i) }
-        edit node = car.nodes.get_or_insert(path, Map())
-        for name, value in properties { node[name] = value }
-      }
-
-      for (path, name) in effect.removed { _ = car.nodes[path].swap_remove(name) }
-      car.numbered.add_all(effect.changes.numbered)
-      effects[i] = effect
-      builds_on[i] = foundations
+    for option in round {
+      reasons.extend(conflicts_of(option, applied) + taken_labels(option, car))
+      car.merge(option.effect)
+      applied.push(option)
     }
 
-    for path in car.numbered { reasons.add_all(losses_of_number(start, effects, path)) }
+    for path in car.numbered { reasons.extend(losses_of_number(start, applied, path)) }
     if not reasons.is_empty() { return :refused(reasons) }
-    if effects.size == applied_before { return :refused(why_stuck(car, overlays, effects.keys())) }
-
-    var round = copy effects.keys()[applied_before..]
-    round.sort_by(i => (compiled[i].size, compiled[i][..]))
-    round.dedup_by(i => compiled[i][..])
-    for i in round {
-      for (path, name), tail in effects[i].tails {
-        car.nodes[path].get_or_insert(name, []).extend(tail)
-      }
-    }
+    car.join_pieces(round)
   }
 
-  for path in car.numbered {
-    if not start.numbered.has(path) { car.nodes[path]["phandle"] = [:reference(path)] }
-    for name in number_names {
-      if not names_of_number(start, path).has(name) { _ = car.nodes[path].swap_remove(name) }
-    }
-  }
-
+  car.name_numbers(start)
   :finished(car)
 }
 
-// A node that the base numbers gains no name, and any other only gets "phandle".
-fn names_of_number(base: Car, path: Str) -> List<Text> {
-  if not base.numbered.has(path) { return ["phandle"] }
-  base.nodes[path].keys().filter(name => number_names.has(name))
+// A round has each waiting overlay that finds all that it needs in the car.
+fn next_round(
+  car: Car,
+  applied: [Option],
+  overlays: [List<Fragment>],
+  compiled: [List<u8>],
+) -> List<Option> {
+  var round = List<Option>()
+  for position, fragments in overlays {
+    if applied.any(option => option.position == position) { continue }
+    effect = effect_of(car, fragments) else continue
+    (adds, builds_on) = (additions(effect.changes, car), foundations(effect, applied))
+    round.push(Option { position, bytes: compiled[position], effect, adds, builds_on })
+  }
+
+  round
 }
 
-// If overlays between them remove every name of a node's number, any of them may be blamed.
-fn losses_of_number(base: Car, effects: Map<Int, Effect>, path: Text) -> Set<Text> {
-  var reasons = Set<Text>()
-  for name in names_of_number(base, path) {
-    removers = effects.keys().filter(i => effects[i].ever_removed.has((path, name)))
-    if removers.is_empty() { return Set() }
-    for i in removers { reasons.add("loses_number {i}") }
+fn additions(changes: Car, car: Car) -> Set<Text> {
+  labels = changes.labels.keys().filter(label => not car.labels.has(label))
+  paths = changes.nodes.keys().filter(path => not car.nodes.has(path))
+  Set.of(labels + paths)
+}
+
+// An overlay builds on those that add something that it uses, and on all that they build on.
+fn foundations(effect: Effect, applied: [Option]) -> Set<Int> {
+  var positions = Set<Int>()
+  for other in applied {
+    if other.adds.has_any(effect.uses) {
+      positions.add(other.position)
+      positions.add_all(other.builds_on)
+    }
+  }
+
+  positions
+}
+
+// An overlay has to agree with each earlier one, unless it builds on it or is its twin.
+fn conflicts_of(option: Option, earlier: [Option]) -> List<Text> {
+  var reasons = List<Text>()
+  for other in earlier {
+    if option.builds_on.has(other.position) or option.bytes == other.bytes { continue }
+    pair = "{min(option.position, other.position)} {max(option.position, other.position)}"
+    places = disagreements(option.effect, other.effect) + disagreements(other.effect, option.effect)
+    for place in places { reasons.push("conflict {pair} {place}") }
   }
 
   reasons
 }
 
+// Lists what one sets and the other extends or sets differently, and what one removes and the other
+// sets or extends.
 fn disagreements(one: Effect, other: Effect) -> List<Text> {
   var places = List<Text>()
   for path, properties in one.changes.nodes {
@@ -155,6 +145,71 @@ fn disagreements(one: Effect, other: Effect) -> List<Text> {
 }
 
 fn place_of(path: Str, name: Str) -> Text { "{if path == "" { "/" } else { path }}:{name}" }
+
+fn taken_labels(option: Option, car: Car) -> List<Text> {
+  var reasons = List<Text>()
+  for label, path in option.effect.changes.labels {
+    if car.labels.get(label) is some(labeled) and labeled != path {
+      reasons.push("label_taken {option.position} {label}")
+    }
+  }
+
+  reasons
+}
+
+// Does all that an overlay says, except for its pieces. A label never moves.
+fn Car.merge(edit self, effect: Effect) {
+  for label, path in effect.changes.labels { _ = @labels.get_or_insert(label, path) }
+  for path, properties in effect.changes.nodes {
+    _ = @nodes.get_or_insert(path, Map())
+    for name, value in properties { @set((path, name), value) }
+  }
+
+  for place in effect.removed { @remove(place) }
+
+  // A node is numbered even if the overlay goes on to remove the name that it set.
+  @numbered.add_all(effect.changes.numbered)
+}
+
+// Within a round the smaller overlay goes first, and then the one with the lower bytes. Twins count
+// once.
+fn Car.join_pieces(edit self, take round: List<Option>) {
+  round.sort_by(option => (option.bytes.size, option.bytes[..]))
+  round.dedup_by(option => option.bytes[..])
+  for option in round {
+    for (path, name), tail in option.effect.tails {
+      @nodes[path].get_or_insert(name, []).extend(tail)
+    }
+  }
+}
+
+// A node that the base numbers gains no name, and any other only gets "phandle".
+fn names_of_number(base: Car, path: Str) -> List<Text> {
+  if not base.numbered.has(path) { return ["phandle"] }
+  base.nodes[path].keys().filter(name => number_names.has(name))
+}
+
+// Leaves each number with just those names, whichever ones the overlays set.
+fn Car.name_numbers(edit self, base: Car) {
+  for path in @numbered {
+    if not base.numbered.has(path) { @nodes[path]["phandle"] = [:reference(path)] }
+    for name in number_names {
+      if not names_of_number(base, path).has(name) { _ = @nodes[path].swap_remove(name) }
+    }
+  }
+}
+
+// If overlays between them remove every name of a node's number, any of them may be blamed.
+fn losses_of_number(base: Car, applied: [Option], path: Text) -> List<Text> {
+  var reasons = List<Text>()
+  for name in names_of_number(base, path) {
+    removers = applied.filter(option => option.effect.ever_removed.has((path, name)))
+    if removers.is_empty() { return [] }
+    for option in removers { reasons.push("loses_number {option.position}") }
+  }
+
+  reasons
+}
 
 fn car_of(base: Node) -> Car {
   nodes = flattened("", base)
@@ -218,8 +273,7 @@ fn placement_of(car: Car, fragments: [Fragment]) -> Placement? {
   placement
 }
 
-// Returns none if the overlay has to wait. Its properties take effect in the order that it has
-// them.
+// Returns none if the overlay has to wait. Its properties take effect as written.
 fn effect_of(car: Car, fragments: [Fragment]) -> Effect? {
   placement = try placement_of(car, fragments)
   var effect = Effect { changes: without_properties(placement.nodes), uses: placement.uses }
@@ -320,11 +374,11 @@ fn outside_labels(fragments: [Fragment]) -> List<Text> {
   used.filter(label => not own.has(label))
 }
 
-fn why_stuck(car: Car, overlays: [List<Fragment>], applied: [Int]) -> Set<Text> {
+fn why_stuck(car: Car, applied: [Option], overlays: [List<Fragment>]) -> Set<Text> {
   defined = overlays.flat_map(fragments => own_labels(fragments))
   var missing = Set<Text>(), lacking_paths = Set<Text>(), waiting = Set<Text>()
   for i, fragments in overlays {
-    if applied.has(i) { continue }
+    if applied.any(option => option.position == i) { continue }
     awaited = outside_labels(fragments).filter(label => not car.labels.has(label))
     if awaited.is_empty() { lacking_paths.add("missing_path {i}") }
     for label in awaited {
