@@ -1,27 +1,34 @@
 # devicetree
 
-Applies option overlays to the description of a car's hardware, in a fixed buffer and with no heap.
-The base is a flattened devicetree (a .dtb, version 17), and each option is an overlay (a .dtbo), in
-the form that `dtc -@` writes. The package puts the overlays in dependency order, renumbers their
-nodes and references, and connects their labels. Startup code can then walk the result where it lies.
+A carmaker ships one description of a car's electronics, the *base*, and a small *overlay* for each
+option, such as heated seats. This Stet package applies a car's overlays to its base at startup, in a
+fixed buffer and with no heap. Startup code can then walk the finished description where it lies. If the
+options conflict, need something that's missing or don't fit, the package refuses them all and leaves the
+buffer as it was.
 
-## Using it
+The base is a flattened devicetree (a .dtb file, version 17), and each overlay is a .dtbo file, in the form
+that the devicetree compiler writes with `dtc -@`.
 
-Add it to your program with `stet add PATH/TO/devicetree cars/devicetree`.
+## A first example
+
+This program is demo/first.stet. Its base has a seat, one option adds a heater to the seat, and another
+turns that heater up and adds a heated wheel. It compiles them with the project's stand-in for dtc, so it
+needs nothing but Stet.
 
 ```stet
-import cars/devicetree { Slot }
+import devicetree { Slot }
+import ../support/dtc
 
-const car: [u8] = embed "car.dtb"
-const heated_seats: [u8] = embed "heated-seats.dtbo"
-const winter_pack: [u8] = embed "winter-pack.dtbo"
+const car = dtc.base(`/ { seat: seat { }; };`)
+const heated_seat = dtc.overlay(`&seat { heater: heater { watts = <60>; }; };`)
+const winter_pack = dtc.overlay(`&heater { watts = <90>; }; &{/} { wheel { watts = <40>; }; };`)
 
 fn main() {
   var buffer = [u8(0); 4096], slots = [Slot(); 256]
   buffer[..car.size].copy_from(car)
 
   // List all of the car's options in one call, in any order.
-  size = devicetree.apply(edit buffer, [winter_pack, heated_seats], edit slots)
+  size = devicetree.apply(edit buffer, [winter_pack, heated_seat], edit slots)
 
   for step in devicetree.open(buffer[..size]).root().walk() {
     if step is :enter(node) and node.property("watts")?.cell(0) is some(watts) {
@@ -31,8 +38,46 @@ fn main() {
 }
 ```
 
-demo/ has the source of those three files, and a program that also shows two refusals. Build it with
-`stet build demo/main.stet -o tmp/demo`, and run tmp/demo.
+Run it from the top of this project:
+
+```console
+$ stet run demo/first.stet
+heater: 90 W
+wheel: 40 W
+```
+
+The winter pack is listed first, but it's applied second, because it uses the heater that the other option
+adds. For a larger car and two refusals, run `stet run demo/main.stet`.
+
+## The words that this page uses
+
+- A devicetree is a tree of *nodes*, such as `seat`. Each has named values, its *properties*, such as
+  `watts = <60>`. A node's name may end in an address, as in `can@1000`, and its *path* lists the names
+  down from the root, as in /seat/heater.
+- A *label* is a name by which any overlay can find a node. `heater: heater { };` defines one, and
+  `&heater` uses it.
+- A *fragment* is one part of an overlay. It has a *target*, which is a node of the car, and a *body*, whose
+  properties and nodes are merged into that target. `&seat { … };` targets a label, and `&{/} { … };`
+  targets a path. In a compiled overlay, the first fragment's body is the node `/fragment@0/__overlay__`.
+- A *node number* identifies a node. It's stored in the node's `phandle` property, or under the older name
+  `linux,phandle`, or under both. A *reference*, written `<&heater>`, puts that number in a value. Each
+  overlay is compiled with numbers of its own, so the package renumbers its nodes and references.
+- A *fixup* is the compiler's note of where an overlay has a reference.
+- Overlays are applied in *rounds*. The first round takes each overlay that needs only the base, and each
+  later one takes those whose labels and target paths the earlier rounds have added.
+- An overlay *builds on* another if it uses a label, or targets a path, that the other adds, directly or
+  through others. Two overlays are *unrelated* if neither builds on the other.
+- Two overlays are *twins* if they have the same bytes, up to the size in their headers.
+
+## Using it in your program
+
+Add the package with `stet add PATH/TO/devicetree cars/devicetree`, and write
+`import cars/devicetree { Slot }`. The stand-in for dtc is only for this project, so compile your own sources
+with the real one, as in `dtc -@ -I dts -O dtb -o car.dtb car.dts`, and include each file as in
+`const car: [u8] = embed "car.dtb"`. The example's `main` then stays the same.
+
+You provide all the memory. The buffer starts with the base, and the rest of it is room to grow. The
+*slots* are scratch space, in which `apply` plans the result.
 
 | Call | What it does |
 |-|-|
@@ -43,12 +88,37 @@ demo/ has the source of those three files, and a program that also shows two ref
 | `Node`: `name`, `number`, `property`, `child`, `properties`, `children`, `walk` | Read a node. |
 | `Property`: `name`, `value`, `cell`, `text`, `texts` | Read a property as bytes, 32-bit numbers, a string or a list of strings. |
 
-An overlay *builds on* another if it uses a label, or targets a path, that the other adds, directly or
-through others. It's then applied later, and may override the other's values. To say so without
-changing anything, give it an empty fragment such as `&seat_controller { };`. A label that it defines
-itself doesn't count, and nor does the path of a node that's written inside one of its earlier fragments.
-An overlay that targets a shared parent, such as /options, builds on all who add it. To stay unrelated,
-and have its conflicts reported, it should write that parent itself, as in `&{/} { options { … }; };`.
+### Refusals
+
+A `Refusal` prints as a message, and names overlays by their positions in your list, from 0. "Writing an
+option", below, explains how an overlay extends or removes a property.
+
+| Refusal | When |
+|-|-|
+| `:conflict` | Two overlays give one property different values, or one sets it and the other extends it, or one removes it and the other sets or extends it, and neither builds on the other. |
+| `:missing_label`, `:missing_path`, `:missing_number` | An overlay needs something that isn't there. |
+| `:cycle` | Overlays need each other's labels. |
+| `:label_taken` | An overlay puts a label that's in use on a different node. |
+| `:no_room` | The finished tree wouldn't fit. It has the exact size that's needed, or 2^32 if the tree would be too large for the format, and then no buffer will do. |
+| `:out_of_scratch` | There are too few slots. |
+| `:damaged_base`, `:damaged_overlay` | The bytes are invalid. It says how and where. |
+
+A `Damage` has a `problem` that a caller can match, and damage.stet lists them all. Among them are
+`:outside_fragment`, `:removal_has_value`, and `:edits_number` for removing or extending a node's number.
+
+The overlay that `:missing_path` names may only be waiting for another that's stuck.
+
+## Writing an option
+
+### Overriding another option
+
+Any overlay may override the base's values. It may also override those of the overlays that it builds on,
+since it's applied after them. But two unrelated overlays that give one property different values
+*conflict*, and the call is refused.
+
+To build on another overlay without changing anything, add an empty fragment such as `&heater { };`. A label
+that an overlay defines itself doesn't count, and nor does the path of a node that's written inside one of
+its earlier fragments.
 
 ### An overlay's parts
 
@@ -101,15 +171,15 @@ gw: gateway { wake = <&door &tow &keyless>; names = "door", "tow", "keyless"; };
 
 - A missing NAME starts empty, so even an empty piece creates it. A later call extends it again.
 - References in a piece work as in any value, and each piece is judged on its own as a path reference.
-- Overlays go in rounds, each as soon as what it needs is there, and pieces go in the order of those
-  rounds. Within a round the smaller overlay goes first, by the size in its header, and in a tie the one
-  with the lower byte where they first differ. Within an overlay they go as written.
+- Pieces go in the order of their overlays' rounds. Within a round the smaller overlay goes first, by the
+  size in its header, and in a tie the one with the lower byte where they first differ. Within an overlay
+  they go as written.
 - So your list's order doesn't matter, but any edit to an overlay can move its pieces. **An option that
   must come after another should build on it,** as by `&tow { };`. Extending doesn't itself do that.
   If several options add a label or a path, only those of the earliest round are built on, so **use a
   label that just one option defines.**
-- Equal pieces are all kept, so lists that run side by side stay aligned. But an overlay that's listed
-  twice, byte for byte up to its header's size, contributes once, and never conflicts with its *twin*.
+- Equal pieces are all kept, so lists that run side by side stay aligned. But twins contribute once
+  between them, and never conflict with each other.
 - Overlays that only extend a property never conflict over it. If one sets it and an unrelated one
   extends it, they conflict over NAME, whatever the values.
 - An overlay that builds on a setter extends the value that was set. Setting a property discards its
@@ -158,25 +228,6 @@ seat: seat { level = <1>; };          // The result
   conflicts with the remover, but two setters never conflict. A numbered node gains no name that it lacked.
   dtc sets `phandle` in each node that an overlay labels, so that overlay is a setter too.
 
-### Refusals
-
-A `Refusal` prints as a message, and names overlays by their positions in your list, from 0.
-
-| Refusal | When |
-|-|-|
-| `:conflict` | Two overlays give one property different values, or one sets it and the other extends it, or one removes it and the other sets or extends it, and neither builds on the other. |
-| `:missing_label`, `:missing_path`, `:missing_number` | An overlay needs something that isn't there. |
-| `:cycle` | Overlays need each other's labels. |
-| `:label_taken` | An overlay puts a label that's in use on a different node. |
-| `:no_room` | The finished tree wouldn't fit. It has the exact size that's needed, or 2^32 if the tree would be too large for the format, and then no buffer will do. |
-| `:out_of_scratch` | There are too few slots. |
-| `:damaged_base`, `:damaged_overlay` | The bytes are invalid. It says how and where. |
-
-A `Damage` has a `problem` that a caller can match, and damage.stet lists them all. Among them are
-`:outside_fragment`, `:removal_has_value`, and `:edits_number` for removing or extending a node's number.
-
-The overlay that `:missing_path` names may only be waiting for another that's stuck.
-
 NOTES.md has the finer rules.
 
 ## How it works
@@ -202,7 +253,11 @@ that many others add: 1,000 of each take a second. Nothing limits it for input t
 
 ## What's proved
 
-These hold for any bytes, and whatever the slots held before the call.
+In short, it's proved that a refusal changes nothing, that a finished tree is well formed, and that reading
+a tree can't crash or hang. **That the finished tree is the one that the options ask for is only tested,**
+though some steps on the way to it are proved.
+
+These statements are proved in full. They hold for any bytes, and whatever the slots held before the call.
 
 - Whenever `apply` refuses, for any reason, the whole buffer is byte for byte unchanged.
 - Whenever it succeeds, the finished tree opens, and has the size that was returned.
