@@ -130,9 +130,6 @@ A use of a label only counts inside a fragment's `__overlay__`, or as the target
 Any other needs no such label, makes nothing wait, and makes no overlay build on another. A malformed fixup
 is damage, wherever it points.
 
-**The format has no checksum, so check your files before you apply them.** A bad bit that leaves a
-well-formed file, as in a value or a device's name, isn't noticed.
-
 ### Path references
 
 An overlay can give one of its own nodes an alias:
@@ -152,8 +149,6 @@ earlier or later, and the node needs no label.
 - For conflicts it's compared as it would be written, so it agrees with another path reference to the
   same node, and with a plain string that spells the finished path.
 - It gives no node a number, and makes no overlay build on another.
-- **A path with a suffix, such as ":9600", or in a list of strings, isn't rewritten,** and nothing
-  warns of it. Nor is any of the base's values. To get a path into a list, give it as a piece of its own.
 
 ### Extending a list
 
@@ -174,10 +169,6 @@ gw: gateway { wake = <&door &tow &keyless>; names = "door", "tow", "keyless"; };
 - Pieces go in the order of their overlays' rounds. Within a round the smaller overlay goes first, by the
   size in its header, and in a tie the one with the lower byte where they first differ. Within an overlay
   they go as written.
-- So your list's order doesn't matter, but any edit to an overlay can move its pieces. **An option that
-  must come after another should build on it,** as by `&tow { };`. Extending doesn't itself do that.
-  If several options add a label or a path, only those of the earliest round are built on, so **use a
-  label that just one option defines.**
 - Equal pieces are all kept, so lists that run side by side stay aligned. But twins contribute once
   between them, and never conflict with each other.
 - Overlays that only extend a property never conflict over it. If one sets it and an unrelated one
@@ -230,6 +221,52 @@ seat: seat { level = <1>; };          // The result
 
 NOTES.md has the finer rules.
 
+## Limits that can surprise you
+
+These cases succeed with no warning, though the result may not be what you meant.
+
+- **Two options' nodes of one name and parent become one node.** If each adds its own `ecu@20` to a bus,
+  the car gets one device with the properties and labels of both, unless their values conflict.
+- **A node that's written without its `@address` is a different node.** `&{/} { can { … }; };` adds /can,
+  and leaves /can@1000 as it was.
+- **A reference that's written as a plain number isn't renumbered,** since it has no fixup. `hitch = <2>`
+  leads to whichever node ends up with that number, so write `hitch = <&tow>`. Likewise, a reference that
+  the base has left over from an erased node can come to lead to a new node.
+- **A path with a suffix, such as ":9600", or in a list of strings, isn't rewritten.** Nor is any of the
+  base's values. To get a path into a list, give it as a piece of its own.
+- **Targeting a shared parent hides conflicts.** An overlay that targets /options builds on all who add it,
+  and can then override or remove any of their values, anywhere. To stay unrelated, it should write that
+  parent itself, as in `&{/} { options { … }; };`.
+- **Any edit to an overlay can move its pieces in a list,** though the order of your call's list can't. An
+  option that must come after another should build on it, as by `&tow { };`, since extending doesn't itself
+  do that. If several options add a label or a path, only those of the earliest round are built on, so use a
+  label that just one option defines.
+- **Two different options with the same bytes are twins.** If each says only `&gw { loads+ = <5>; };`, they
+  add one 5 between them. Two copies of one option aren't twins if the size in one's header includes padding.
+- **Separate calls aren't checked against each other.** A finished tree is just a base to the next call,
+  which may override its values with no conflict, or add the same pieces again.
+- **An overlay can't set, extend or remove a property whose own name ends in `+` or `-`.** Its `dab+`
+  extends `dab`, even where the base has a flag named `dab+`.
+- **The format has no checksum, so check your files before you apply them.** A bad bit that leaves a
+  well-formed file, as in a value or a device's name, isn't noticed.
+
+One case is refused, though each option would work alone.
+
+- **All options share their labels, even those that an option only uses for itself.** If two put `pins:`
+  on different nodes, the call fails with `:label_taken`, and the car gets none of its options.
+
+Some large inputs are slow, and nothing limits the time for input that was made to be slow.
+
+- The time grows with the square of the length of a chain, in which each overlay builds on the next, or of
+  the number of overlays that set, extend or remove one property. It grows with the cube if each overlay of
+  a chain also overrides a property of a node that many others add: 1,000 of each take a second.
+- Hundreds of equal lists of references are slow to compare. 1,000 overlays that each set one property to
+  the same 100 references took 16 s, where 40 took 18 ms.
+- Thousands of fragments that add and target one node are slow. An overlay that writes a new /o in each of
+  20,000 fragments, with another that targets /o as often, took 4.7 s.
+- Thousands of waiting overlays are slow to refuse. 2,000 that each use 100 labels of the last one applied
+  in 0.1 s, but took 2 s to refuse when that one lacked a label.
+
 ## How it works
 
 `apply` first plans the whole result in the slots, without writing to the buffer (plan.stet), and
@@ -246,10 +283,6 @@ result takes 0.07 ms.
 | 190 KB | 1,000, each building on the next | 36 ms |
 | 190 KB | 1,000, each extending the same three lists | 26 ms |
 | 190 KB | 1,000, each removing a property of a different device | 19 ms |
-
-The time grows with the square of a chain's length, or of the number of overlays that set, extend or
-remove one property. It grows with the cube if each overlay of a chain also overrides a property of a node
-that many others add: 1,000 of each take a second. Nothing limits it for input that was made to be slow.
 
 ## What's proved
 

@@ -1,4 +1,4 @@
-// Limits that can surprise an option's author.
+// Limits that can surprise an option's author, which README.md lists.
 
 import devicetree
 import ../support/by_hand
