@@ -31,7 +31,7 @@ README.md defines the words that are used here.
 ### Targets, labels and building on
 - A fragment may target a node that an earlier fragment of its overlay added, but not a later one. So an
   overlay that targets /n and then adds /n waits for another that adds /n, and builds on it.
-- A path starts with `/`, and aliases aren't followed.
+- A path starts with `/` and spells each name in full, with its `@address`. Aliases aren't followed.
 - An overlay can't remove a node or a label, or write to `/__symbols__` through a fragment.
 
 ### Parts that are left out
@@ -42,8 +42,8 @@ README.md defines the words that are used here.
 ### Node numbers
 - The base's numbers never change. A node keeps its number when an overlay that's merged into it has
   another, and that overlay's references get the kept one.
-- A node that has no number gets one when an overlay sets either name, or when a value refers to it. New
-  numbers count up from the base's highest, and after 0xfffffffe use the gaps from 1.
+- A node that has no number gets one when an overlay sets either name, or when a value has a numbered
+  reference to it. New numbers count up from the base's highest, and after 0xfffffffe use the gaps from 1.
 - A new number is written as `phandle` alone, whichever name an overlay sets. Each number that a node
   has, or gets in the same call, has to keep a name that no overlay removes, even if nothing uses it. So a
   call can't remove both names, even if one is set again before the other goes. Removing the only name is
@@ -95,5 +95,6 @@ README.md defines the words that are used here.
 - Names have to be ASCII. `apply` refuses two siblings of one name, and two properties of one name in
   an overlay or in a node whose properties it looks up. `open` doesn't check for those, or that
   numbers are unique.
+- A conflict with an overlay that extends something, and is listed twice, names the first of the twins.
 - `:outside_fragment` has the byte where the first such node's name starts.
 - A name or path in a refusal keeps only its last 120 bytes, and is shown after "…" if it was cut.

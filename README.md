@@ -286,11 +286,12 @@ result takes 0.07 ms.
 
 ## What's proved
 
-In short, it's proved that a refusal changes nothing, that a finished tree is well formed, and that reading
-a tree can't crash or hang. **That the finished tree is the one that the options ask for is only tested,**
-though some steps on the way to it are proved.
+In short, it's proved that a refusal changes nothing, that `open` accepts every finished tree, and that
+reading a tree can't crash or hang. **That the finished tree is the one that the options ask for is only
+tested,** though some steps on the way to it are proved.
 
-These statements are proved in full. They hold for any bytes, and whatever the slots held before the call.
+These statements are proved in full. They hold for any bytes, and whatever the slots held
+before the call.
 
 - Whenever `apply` refuses, for any reason, the whole buffer is byte for byte unchanged.
 - Whenever it succeeds, the finished tree opens, and has the size that was returned.
