@@ -261,11 +261,11 @@ Some large inputs are slow, and nothing limits the time for input that was made 
   the number of overlays that set, extend or remove one property. It grows with the cube if each overlay of
   a chain also overrides a property of a node that many others add: 1,000 of each take a second.
 - Hundreds of equal lists of references are slow to compare. 1,000 overlays that each set one property to
-  the same 100 references took 16 s, where 40 took 18 ms.
+  the same 100 references take tens of seconds.
 - Thousands of fragments that add and target one node are slow. An overlay that writes a new /o in each of
-  20,000 fragments, with another that targets /o as often, took 4.7 s.
-- Thousands of waiting overlays are slow to refuse. 2,000 that each use 100 labels of the last one applied
-  in 0.1 s, but took 2 s to refuse when that one lacked a label.
+  20,000 fragments, with another that targets /o as often, takes a few seconds.
+- Thousands of waiting overlays are slow to refuse. 2,000 that each use 100 labels of the last one take a
+  few seconds to refuse if that one lacks a label.
 
 ## How it works
 
